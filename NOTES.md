@@ -1,0 +1,41 @@
+# Notes
+
+## Open questions
+1. **Does a bigger option cost more, even when nothing has to be redone?** The brief says that a change is never charged for work that isn't done. But if that were the whole price, a client could order one character and get three for free, or drop to one and still pay for three. So a quote has two parts, shown apart. The *redo charge* is the brief's rule exactly. The *price difference*, up or down, makes the loop cost what it would have if they'd ordered it that way. An animator who wants only the redo charge can set every extra to $0.
+2. **When is a stage finished?** We say when the animator marks it done, approved or not. Otherwise a client could keep changes free by not approving.
+3. **What if a stage is finished after the client confirms, but before the animator answers?** We treat it like the brief's case: the client has to see and confirm a new quote.
+4. **What does a canceled commission cost?** The brief has no canceling. We bill the finished stages and the redo charges, whoever cancels, and nothing for the rest.
+
+## Rules that must always hold
+**Who sees and does what**
+- A visitor sees the shop: its prices, whether it's open and how many slots are free.
+- A client sees only their own commissions. Only they can order, approve a stage, or ask for, confirm or withdraw a change on one.
+- The animator sees every commission. Only the animator can change the shop, take or decline an order, mark a stage done, accept or decline a change, or record a payment.
+- A guardian, such as the animator's parent, can read every commission and its messages, and can invite and disable clients. They can't change a commission.
+- Either the client or the animator can cancel, and both can send messages.
+
+**Prices**
+- A change is charged for each finished stage from the one that it affects onward, once, at what that stage cost.
+- Nobody pays to redo work that isn't done, or work that their change doesn't touch.
+- A change reopens just the stages that it's charged for, and the animator is still paid for the work that it undoes.
+- My loop only changes when I've confirmed a quote and the animator has accepted it.
+- If another stage is finished before a change is settled, I have to see and confirm a new quote.
+- I order at the prices that I saw, and later changes to the price list never touch my commission.
+
+**Work**
+- Stages go in order: sketch, motion, clean lines, color. Each is marked done only after the one before it is approved, and approved only after it's marked done.
+- Nobody can order while the shop is closed or its slots are full.
+- A declined or canceled commission stays that way.
+- Every step is in the commission's history, and nobody can rewrite that.
+
+## Other rules that a user would notice
+- A choice's extra is added to its option's stage and to each later one. So a second character at $3 a stage adds $12, and a background that's settled at clean lines adds its extra twice.
+- One change can swap several options. It affects the earliest of their stages, and no stage is charged twice.
+- A commission has one change waiting at a time. Changes can be asked for once the order is taken, and even after the loop is complete, which puts it back in the queue whatever the slots say.
+- The queue goes by when each order was placed. An order holds a slot until it's complete, declined or canceled.
+- A client can have one order waiting for an answer at a time. The animator and guardians can't order.
+- The animator can take back "done" until the client approves that stage.
+- A complete commission can't be canceled.
+- A new shop is closed, with a suggested price list, until the animator opens it.
+- Money is in US dollars, and changes hands elsewhere. The animator records payments and refunds, and can't refund more than was paid.
+- Art is shared elsewhere too. A link to it has to start with https://.
