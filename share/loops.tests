@@ -1,0 +1,27 @@
+import ./storefront { suggested_shop }
+
+// Picks from the suggested prices, where a choice's id starts with its option's.
+pub fn loop_with(choice_ids: [Int]) -> Loop {
+  Loop.choose(suggested_shop.prices, Map.of(choice_ids, id => (id / 10, id)))
+}
+
+test "an extra is added to its option's stage and each later one" {
+  two_in_a_scene = loop_with([12, 33])
+  expect Stage.all.map(stage => two_in_a_scene.stage_price(stage)) == [9, 15, 20, 18]
+  expect two_in_a_scene.price() == 62 and two_in_a_scene.price_of_first(2) == 24
+  expect loop_with([]).price() == 36
+}
+
+test "a loop is only on offer with every option, and at the listed prices" {
+  var forged = loop_with([12, 33])
+  expect forged.is_offered_by(suggested_shop.prices)
+  match each(0..5) {
+    0 => forged.base.color = 1
+    1 => forged.picks[0].choice.extra = 0
+    2 => forged.picks[0].stage = :color
+    3 => forged.picks.truncate(3)
+    else => forged.picks.swap(0, 1)
+  }
+
+  expect not forged.is_offered_by(suggested_shop.prices)
+}

@@ -1,0 +1,77 @@
+// What a change of mind undoes, and what it costs.
+import ./loops { Loop, Pick }
+import ./prices { Usd }
+import ./stages { Stage, StageCount }
+
+// An offer to change a loop from `was` to `wanted`. It records how many stages were finished, so it
+// stops being the current quote as soon as another one is, even if the price stays the same.
+pub data Quote { was: Loop, wanted: Loop, finished: StageCount }
+
+// Whether an option that differs is settled at this stage or an earlier one.
+pub spec fn Quote.affects(self, stage: Stage) -> Bool {
+  any i in 0..min(@was.picks.size, @wanted.picks.size) {
+    @was.picks[i] != @wanted.picks[i]
+      and (Int(@was.picks[i].stage) <= Int(stage) or Int(@wanted.picks[i].stage) <= Int(stage))
+  }
+}
+
+// How many stages come before the earliest one that the change affects.
+fn Quote.untouched(self) -> StageCount {
+  claim every stage: Stage { (Int(stage) >= result) == @affects(stage) }
+
+  var count: StageCount = 4
+  for i in 0..min(@was.picks.size, @wanted.picks.size) {
+    if @was.picks[i] != @wanted.picks[i] {
+      count = min(count, min(Int(@was.picks[i].stage), Int(@wanted.picks[i].stage)))
+    }
+  }
+
+  count
+}
+
+// The earliest stage that the change affects, or none if nothing changes.
+pub fn Quote.affected(self) -> Stage? { Stage.all.get(@untouched()) }
+
+// How many stages are still finished once the change is made.
+pub fn Quote.kept(self) -> StageCount { min(@finished, @untouched()) }
+
+pub fn Quote.reopens(self, stage: Stage) -> Bool {
+  claim result == (Int(stage) < @finished and @affects(stage))
+
+  stage.is_among_first(@finished) and not stage.is_among_first(@kept())
+}
+
+pub fn Quote.reopened(self) -> List<Stage> { Stage.all.filter(stage => @reopens(stage)) }
+
+// The brief's rule for one stage: it's charged at its price if it's finished and is affected.
+spec fn Quote.charge_for(self, stage: Stage) -> Int {
+  if Int(stage) < @finished and @affects(stage) { @was.stage_price(stage).units } else { 0 }
+}
+
+pub fn Quote.redo_charge(self) -> Usd {
+  claim result.units
+    == @charge_for(:sketch) + @charge_for(:motion) + @charge_for(:lines) + @charge_for(:color)
+
+  // Nobody pays to redo more work than there is, or anything at all before work has begun.
+  claim 0 <= result <= @was.price_of_first(@finished)
+  claim if @finished == 0 or @wanted == @was { result == 0 }
+
+  @was.price_of_first(@finished) - @was.price_of_first(@kept())
+}
+
+// How much more the loop would have cost if it had been ordered this way. It may be below zero.
+pub fn Quote.difference(self) -> Usd { @wanted.price() - @was.price() }
+
+pub fn Quote.added_price(self) -> Usd { @redo_charge() + @difference() }
+
+// One option's choice, before and after a change.
+pub data Swap { was: Pick, wanted: Pick }
+
+pub fn Quote.swaps(self) -> List<Swap> {
+  var swaps = List<Swap>()
+  for i, was in @was.picks {
+    if @wanted.picks.get(i) is some(wanted) and wanted != was { swaps.push(Swap { was, wanted }) }
+  }
+
+  swaps
+}

@@ -1,0 +1,36 @@
+import ./loops { loop_with }
+
+// The plainest loop's stages cost $6, $12, $10 and $8.
+fn from_plain(choice_ids: [Int], finished: StageCount) -> Quote {
+  Quote { was: loop_with([]), wanted: loop_with(choice_ids), finished }
+}
+
+test "a longer loop is charged for the finished stages from motion onward" {
+  expect [0, 1, 2, 3, 4].map(finished => from_plain([22], finished).redo_charge())
+    == [0, 0, 12, 22, 30]
+
+  quote = from_plain([22], 3)
+  expect quote.reopened() == [:motion, :lines]
+  expect quote.kept() == 1 and quote.difference() == 15 and quote.added_price() == 37
+}
+
+test "two options that change together don't pay for a stage twice" {
+  quote = from_plain([22, 33], 4)
+  expect quote.affected() == some(:motion) and quote.redo_charge() == 30
+  expect quote.swaps().map(swap => Text(swap.wanted.choice.label)) == ["4 seconds", "Full scene"]
+}
+
+test "a cheaper choice pays for the work as it was drawn, and takes the difference off" {
+  quote = Quote { was: loop_with([13]), wanted: loop_with([]), finished: 1 }
+  expect quote.redo_charge() == 12 and quote.difference() == -24 and quote.added_price() == -12
+}
+
+test "changing nothing reopens nothing" {
+  quote = from_plain([], 4)
+  expect quote.affected() is none and quote.added_price() == 0 and quote.kept() == 4
+}
+
+test "a quote goes out of date when a stage is finished, even at the same price" {
+  expect from_plain([42], 1).added_price() == from_plain([42], 2).added_price()
+  expect from_plain([42], 1) != from_plain([42], 2)
+}
