@@ -13,12 +13,18 @@ pub type Label = Text
 // `extra` is added to the option's stage, and again to each later one.
 pub data Choice { key id: Int, label: Label, extra: Price }
 
-pub type Choices = List<Choice> where 1 <= it.size <= 8, "An option needs 1 to 8 choices."
+pub type Choices = List<Choice>
+  where 1 <= it.size <= 8 and are_distinct(it.map(choice => choice.id)),
+    "An option needs 1 to 8 different choices."
 
 // `stage` is where the option is settled.
 pub data Option { key id: Int, name: Label, stage: Stage, choices: Choices }
 
-pub type Options = List<Option> where it.size <= 8, "You can offer up to 8 options."
+pub type Options = List<Option>
+  where it.size <= 8 and are_distinct(it.map(option => option.id)),
+    "You can offer up to 8 different options."
+
+fn are_distinct(ids: [Int]) -> Bool { ids.all(id => ids.count(other => other == id) == 1) }
 
 // What each stage costs before any extras.
 pub data BasePrices { sketch: Price, motion: Price, lines: Price, color: Price }

@@ -47,8 +47,12 @@ fn set_up_users(name: Str) -> Customer {
   Customer {
     people: [user],
     staff: [copy admin, copy clerk],  // They may see every user's data.
-    staff_only: ["/_calls/people/*"],
-    refused: [(signed_out, "/_calls/account/me"), (clerk, only_for_the_animator)],
+    staff_only: ["/_calls/people/*", "/_calls/shop/save", "/_calls/shop/settings"],
+    refused: [
+      (signed_out, "/_calls/account/me"),
+      (copy clerk, only_for_the_animator),
+      (clerk, "/_calls/shop/* except /_calls/shop/front"),
+    ],
     leavers: [(leaver, admin.new_call(Server.people.set_disabled(leaver_id, true)))],
   }
 }

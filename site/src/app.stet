@@ -6,6 +6,7 @@ import ./account_screen
 import ./home_screen
 import ./people_screen
 import ./reset_screens
+import ./shop_screen
 import ./welcome { Welcome }
 
 const config = site.Config {}

@@ -39,6 +39,12 @@ pub view Shell(children: view()) in Layout {
           <Icon name={icons.film}/>
           "Home"
         </a>
+        if @me.role is :animator {
+          <a href="/shop" aria-current={if is_at("shop") { "page" }}>
+            <Icon name={icons.store}/>
+            "Shop"
+          </a>
+        }
         if @me.role is not :client {
           <a href="/people" aria-current={if is_at("people") { "page" }}>
             <Icon name={icons.users}/>
