@@ -6,10 +6,11 @@ import ./stages { Stage, StageCount }
 // An offer to change a loop from `was` to `wanted`. It records how many stages were finished, so it
 // stops being the current quote as soon as another one is, even if the price stays the same.
 pub data Quote { was: Loop, wanted: Loop, finished: StageCount }
+  where was.base == wanted.base and was.picks.size == wanted.picks.size
 
 // Whether an option that differs is settled at this stage or an earlier one.
 pub spec fn Quote.affects(self, stage: Stage) -> Bool {
-  any i in 0..min(@was.picks.size, @wanted.picks.size) {
+  any i in 0..@was.picks.size {
     @was.picks[i] != @wanted.picks[i]
       and (Int(@was.picks[i].stage) <= Int(stage) or Int(@wanted.picks[i].stage) <= Int(stage))
   }
@@ -20,7 +21,7 @@ fn Quote.untouched(self) -> StageCount {
   claim every stage: Stage { (Int(stage) >= result) == @affects(stage) }
 
   var count: StageCount = 4
-  for i in 0..min(@was.picks.size, @wanted.picks.size) {
+  for i in 0..@was.picks.size {
     if @was.picks[i] != @wanted.picks[i] {
       count = min(count, min(Int(@was.picks[i].stage), Int(@wanted.picks[i].stage)))
     }
@@ -70,7 +71,7 @@ pub data Swap { was: Pick, wanted: Pick }
 pub fn Quote.swaps(self) -> List<Swap> {
   var swaps = List<Swap>()
   for i, was in @was.picks {
-    if @wanted.picks.get(i) is some(wanted) and wanted != was { swaps.push(Swap { was, wanted }) }
+    if @wanted.picks[i] != was { swaps.push(Swap { was, wanted: @wanted.picks[i] }) }
   }
 
   swaps

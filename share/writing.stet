@@ -1,0 +1,20 @@
+// What people type about a commission. A form shows the message that follows each `where`.
+
+pub type Title = Text
+  where not it.is_blank() and it.char_count() <= 60, "Give it a name of up to 60 characters."
+
+pub type Message = Text
+  where not it.is_blank() and it.char_count() <= 2_000, "Write up to 2,000 characters."
+
+pub type Note = Text where it.char_count() <= 2_000, "Keep this to 2,000 characters."
+
+// The art itself is kept elsewhere.
+pub type Link = Text where is_link(it), "Enter a link that starts with https://."
+
+fn is_link(text: Str) -> Bool {
+  rest = text.strip_prefix("https://") else return false
+  1 <= rest.size <= 500 and not rest.has(' ') and not rest.has_controls()
+}
+
+expect is_link("https://art.example/cat?take=2")
+expect not is_link(each("", "https://", "javascript:alert(1)", "art.example", "https://a b"))

@@ -1,0 +1,92 @@
+// One client's commission: how far along it is, what it costs, and what can happen to it next.
+import ../share/loops { Loop }
+import ../share/prices { PriceList, Usd }
+import ../share/quotes { Quote }
+import ../share/stages { Stage, StageCount }
+import ../share/writing { Link, Message, Note, Title }
+
+pub data Brief { title: Title, idea: Message, reference: Link? }
+
+pub type Status = requested | taken | declined | canceled
+
+// A stage that the animator has marked done.
+pub data Delivery { link: Link?, at: Moment }
+
+// A change that's waiting for an answer, with the quote that the client last confirmed.
+pub data Request { quote: Quote, reason: Note }
+
+pub data Commission {
+  brief: Brief,
+  placed: Moment,
+  prices: PriceList,  // The shop's, as they were when this was ordered.
+  animation: Loop,
+  status: Status = :requested,
+  deliveries: List<Delivery> = [],  // One for each stage that's finished, in order.
+  approved: StageCount = 0,
+  request: Request? = none,
+  changes: List<Quote> = [],  // Those that were accepted, oldest first.
+  paid: Usd = 0,
+} where approved <= deliveries.size <= min(approved + 1, 4) and paid >= 0
+
+// ## Progress
+
+pub fn Commission.finished(self) -> StageCount { @deliveries.size }
+
+// The first stage that isn't approved, which is either being drawn or being looked at.
+pub fn Commission.stage(self) -> Stage? { Stage.all.get(@approved) }
+
+pub fn Commission.awaits_approval(self) -> Bool { @finished() > @approved }
+pub fn Commission.is_complete(self) -> Bool { @approved == 4 }
+pub fn Commission.has_ended_early(self) -> Bool { @status is :declined | :canceled }
+pub fn Commission.holds_a_slot(self) -> Bool { not @has_ended_early() and not @is_complete() }
+
+// ## Money
+
+pub fn Commission.redo_charges(self) -> Usd { @changes.sum(quote => quote.redo_charge()) }
+
+// The price of all the work that has been finished, including any that a change has since undone.
+pub fn Commission.earned(self) -> Usd { @animation.price_of_first(@finished()) + @redo_charges() }
+
+pub fn Commission.total(self) -> Usd {
+  // Nobody is billed for stages that will never be drawn, and finished work is never free.
+  claim if @status is :declined | :canceled { result == @earned() }
+  claim result >= @earned()
+
+  if @has_ended_early() { @earned() } else { @animation.price() + @redo_charges() }
+}
+
+// ## Changes
+
+// Whether a quote was made for this loop, with the stages that are finished now.
+pub fn Commission.is_current(self, quote: Quote) -> Bool {
+  quote.was == @animation and quote.finished == @finished()
+}
+
+// Whether the client has confirmed a quote that has since gone out of date.
+pub fn Commission.needs_new_quote(self) -> Bool {
+  @request is some(request) and not @is_current(request.quote)
+}
+
+pub fn Commission.with_change(self, quote: Quote) -> Commission {
+  require @is_current(quote) and @status is :taken
+
+  // The total moves by just what was quoted, and the animator keeps what they've earned.
+  claim result.total() == @total() + quote.added_price()
+  claim result.earned() == @earned()
+
+  // Just the stages that were charged for have to be drawn and approved again.
+  claim every stage: Stage {
+    (Int(stage) < result.finished()) == (Int(stage) < @finished() and not quote.reopens(stage))
+      and (Int(stage) < result.approved) == (Int(stage) < @approved and not quote.reopens(stage))
+  }
+
+  kept = quote.kept()
+  Commission {
+    ..self,
+    animation: quote.wanted,
+    deliveries: @deliveries[..kept],
+    approved: min(@approved, kept),
+    request: none,
+    changes: @changes + [quote],
+  }
+}
