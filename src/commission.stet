@@ -26,6 +26,8 @@ pub data Commission {
   request: Request? = none,
   changes: List<Quote> = [],  // Those that were accepted, oldest first.
   paid: Usd = 0,
+  // This goes up at each step, so that a decision from an old screen is noticed.
+  revision: Int = 0,
 } where approved <= deliveries.size <= min(approved + 1, 4) and paid >= 0
 
 // ## Progress

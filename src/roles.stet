@@ -18,3 +18,19 @@ pub fn with_rank(rank: Int) -> Role {
 pub fn check_at_least(rank: Int, least: Role) {
   if rank < least.rank() { fail calls.forbidden("You aren't allowed to do that.") }
 }
+
+// The part that someone plays in one commission.
+pub type Side = client | animator | guardian
+
+// Returns none for a stranger. Someone who is given a role after ordering is still the client of
+// their own commission, so nobody is ever on both sides of one.
+pub fn side_of(user_id: Str, rank: Int, client_id: Str) -> Side? {
+  claim (result is some(:client)) == (user_id == client_id)
+  claim (result is some(:animator)) == (user_id != client_id and rank >= Role.animator.rank())
+  claim (result is none) == (user_id != client_id and rank < Role.guardian.rank())
+
+  if user_id == client_id { return :client }
+  if rank >= Role.animator.rank() { return :animator }
+  if rank >= Role.guardian.rank() { return :guardian }
+  none
+}

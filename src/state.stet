@@ -1,10 +1,16 @@
 // What the server saves, and the rules that it follows. Rows are held in memory, and each change is
 // synced to a log on disk before the reply is sent.
 import server/members
+import server/private_rows
+import server/private_rows { Private }
 import server/saved_state
 import server/store
 import ../share/storefront { Shop, suggested_shop }
-import ./roles { Role }
+import ./commission { Commission }
+import ./commission_rules as rules
+import ./history { Event }
+import ./roles
+import ./roles { Role, Side }
 
 // A form shows the message that follows each `where`.
 pub type UserName = Text
@@ -14,6 +20,20 @@ pub type State {
   // By user id. Show these to others, and not email addresses.
   pub names: store.Table<Text, UserName> = store.Table(),
   pub shop: Shop = suggested_shop,
+
+  // By id, so the oldest is first. Each row here and in `history` is owned by the client.
+  pub commissions: store.Table<Text, Private<Commission>, store.InMemory, CommissionIndexes> =
+    store.Table(),
+  pub history: store.Table<(Text, Text), Private<Event>> = store.Table(),  // by commission, then id
+}
+
+pub data CommissionIndexes { client: store.Index<Text>, holds_a_slot: store.Index<Bool> }
+
+pub CommissionIndexes is store.Indexes<Text, Private<Commission>> {
+  fn add_keys(edit self, _id: Text, row: Private<Commission>) {
+    @client.add(row.owner)
+    @holds_a_slot.add(row.read_for_index(@holds_a_slot).holds_a_slot())
+  }
 }
 
 pub State is store.Tables
@@ -38,7 +58,7 @@ pub State is saved_state.Stored {
   // This runs after every change, whichever mutation, job or sign-up made it. If a rule is broken,
   // nothing is saved. Each `proved require` says that no mutation can break its rule.
   fn rules(before: State, after: State, edit tx: saved_state.Tx) {
-    State { names, shop } = after
+    State { names, shop, commissions, history } = after
 
     only_own_name = names.all_changes(before.names, (member_id, _, _) => member_id == tx.user_id)
     tx.guard_rule(
@@ -51,5 +71,87 @@ pub State is saved_state.Stored {
       shop == before.shop or tx.role >= Role.animator.rank(),
     )
     proved require kept_shop
+
+    is_fair_order = commissions.all_changes(before.commissions, (_, old_row, new_row) => {
+      if old_row is not none { return true }
+      row = new_row else return true
+      row.owner == tx.user_id and before.would_take(contents(row))
+    })
+
+    kept_orders = tx.keeps_rule("an order needs a free slot and the shop's prices", is_fair_order)
+    proved require kept_orders
+
+    keeps_terms = all_steps(before, after, tx, (was, now, side) => {
+      side is not :guardian and rules.keeps_its_terms(was, now)
+    })
+
+    kept_terms =
+      tx.keeps_rule("only its two sides touch a commission, and never its terms", keeps_terms)
+    proved require kept_terms
+
+    is_fair_status = all_steps(before, after, tx, rules.moves_status_fairly)
+    kept_status =
+      tx.keeps_rule("the animator answers an order, and an end is final", is_fair_status)
+    proved require kept_status
+
+    is_in_order = all_steps(before, after, tx, rules.works_in_order)
+    kept_order =
+      tx.keeps_rule("the animator finishes a stage, then the client approves it", is_in_order)
+    proved require kept_order
+
+    is_confirmed = all_steps(before, after, tx, rules.confirms_current_quote)
+    kept_quotes =
+      tx.keeps_rule("only the client confirms a quote, and only a current one", is_confirmed)
+    proved require kept_quotes
+
+    is_agreed = all_steps(before, after, tx, rules.changes_by_agreement)
+    kept_agreement =
+      tx.keeps_rule("a loop only changes by a current quote that both agreed", is_agreed)
+    proved require kept_agreement
+
+    is_fair_payment =
+      all_steps(before, after, tx, (was, now, side) => now.paid == was.paid or side is :animator)
+    kept_payments = tx.keeps_rule("only the animator records a payment", is_fair_payment)
+    proved require kept_payments
+
+    is_recorded = commissions.all_changes(before.commissions, (id, _, _) => {
+      history.count_under(id) > before.history.count_under(id)
+    })
+
+    is_unedited = history.all_old_rows(before.history, _ => false)
+    kept_history =
+      tx.keeps_rule("every step is in the history for good", is_recorded and is_unedited)
+    proved require kept_history
   }
+}
+
+pub fn State.slots_taken(self) -> Int { @commissions.count_by(it => it.holds_a_slot, true) }
+
+fn State.would_take(self, order: Commission) -> Bool {
+  @shop.is_open
+    and @slots_taken() < @shop.slots
+    and order.prices == @shop.prices
+    and order.animation.is_offered_by(@shop.prices)
+    and rules.starts_afresh(order)
+}
+
+// Tests each commission that was there before and has changed. It's false if one was removed, given
+// to another client or changed by a stranger.
+fn all_steps(
+  before: State,
+  after: State,
+  tx: saved_state.Tx,
+  is_fair: fn(Commission, Commission, Side) -> Bool,
+) -> Bool {
+  after.commissions.all_changes(before.commissions, (_, old_row, new_row) => {
+    was = old_row else return true
+    now = new_row else return false
+    side = roles.side_of(tx.user_id, tx.role, was.owner) else return false
+    now.owner == was.owner and is_fair(contents(was), contents(now), side)
+  })
+}
+
+// Only the rules may use this, as a claim in main.stet says.
+fn contents(row: Private<Commission>) -> read Commission {
+  row.read(private_rows.read_as(row.owner)) else panic("its owner can read a row")
 }

@@ -1,22 +1,140 @@
 // These tests break each rule in `State.rules` on purpose. The mutations never do, so nothing else
 // would notice if a rule were weakened or removed.
 
-// Returns whether the rules let this person make this edit to a new State.
-fn is_allowed(user_id: Str, role: Role, make_edit: fn(edit State)) -> Bool {
-  before = State {}
-  var after = copy before, tx = saved_state.fake_tx(user_id, Moment.epoch(), role.rank())
+import ./commission { Delivery, Request, quote_on, sample }
+
+// Ann and Bo are clients, Kit is the animator, and Mum is a guardian.
+table role_of(user_id: Str) -> Role {
+  "kit" => :animator
+  "mum" => :guardian
+  else  => :client
+}
+
+fn is_allowed(before: State, user_id: Str, make_edit: fn(edit State)) -> Bool {
+  var after = copy before
+  var tx = saved_state.fake_tx(user_id, Moment.epoch(), role_of(user_id).rank())
   make_edit(edit after)
   saved_state.run_rules(before, after, edit tx)
   tx.broken_rule is none
 }
 
+fn allowed_people(before: State, make_edit: fn(edit State)) -> List<Text> {
+  everyone: List<Text> = ["ann", "bo", "kit", "mum"]
+  everyone.filter(user_id => is_allowed(before, user_id, current => make_edit(edit current)))
+}
+
+// Saves one of Ann's commissions, with a line in its history.
+fn put(edit current: State, id: Str, commission: Commission) {
+  current.commissions.put(id, Private("ann", commission))
+  event = Event { at: Moment.epoch(), author_id: "ann", what: :wrote, note: "" }
+  current.history.put((id, "{current.history.size()}"), Private("ann", event))
+}
+
+fn holding(commission: Commission) -> State {
+  var current = State {}
+  current.shop.is_open = true
+  put(edit current, "1", commission)
+  current
+}
+
+// Who the rules would let take Ann's commission from `was` to `now`.
+fn who_may(was: Commission, now: Commission) -> List<Text> {
+  allowed_people(holding(was), current => put(edit current, "1", now))
+}
+
+fn asking(was: Commission, choice_ids: [Int]) -> Commission {
+  Commission { ..was, request: Request { quote: quote_on(was, choice_ids), reason: "" } }
+}
+
+fn new_order() -> Commission { Commission { ..sample(0, 0), status: :requested } }
+
 test "only staff can set someone else's name" {
-  expect is_allowed("ann", :client, current => current.names.put("ann", "Ann"))
-  expect not is_allowed("bo", :client, current => current.names.put("ann", "Ann"))
-  expect is_allowed("bo", :guardian, current => current.names.put("ann", "Ann"))
+  expect allowed_people(State {}, current => current.names.put("ann", "Ann"))
+    == ["ann", "kit", "mum"]
 }
 
 test "only the animator can change the shop" {
-  role = each(Role.client, Role.guardian, Role.animator)
-  expect is_allowed("ann", role, current => { current.shop.slots = 9 }) == (role is :animator)
+  expect allowed_people(State {}, current => { current.shop.slots = 9 }) == ["kit"]
+}
+
+test "an order needs an open shop, a free slot, the shop's prices and a fresh start" {
+  var before = holding(sample(0, 0)), order = new_order()
+  expect allowed_people(before, current => put(edit current, "2", order)) == ["ann"]
+  match each(0..6) {
+    0 => before.shop.is_open = false
+    1 => before.shop.slots = 1
+    2 => order.animation.base.color = 0
+    3 => order.prices.base.color = 0
+    4 => order.status = :taken
+    else => order.paid = 36
+  }
+
+  expect allowed_people(before, current => put(edit current, "2", order)) == []
+}
+
+test "nobody can reprice a commission, remove it or give it away" {
+  var repriced = sample(0, 0)
+  repriced.prices.base.color = 99
+  expect who_may(sample(0, 0), repriced) == []
+  expect allowed_people(holding(sample(0, 0)), current => {
+    put(edit current, "1", sample(0, 0))
+    if each(true, false) {
+      current.commissions.remove("1")
+    } else {
+      current.commissions.put("1", Private("bo", sample(0, 0)))
+    }
+  }) == []
+}
+
+test "the animator answers an order, either side cancels, and an end is final" {
+  canceled = Commission { ..sample(0, 0), status: :canceled }
+  expect who_may(new_order(), sample(0, 0)) == ["kit"]
+  expect who_may(sample(0, 0), canceled) == ["ann", "kit"]
+  expect who_may(canceled, sample(0, 0)) == []
+  expect who_may(canceled, Commission { ..sample(1, 0), status: :canceled }) == []
+  expect who_may(sample(4, 4), Commission { ..sample(4, 4), status: :canceled }) == []
+}
+
+test "the animator finishes a stage, and then the client approves it" {
+  expect who_may(sample(1, 1), sample(2, 1)) == ["kit"]
+  expect who_may(sample(2, 1), sample(2, 2)) == ["ann"]
+  expect who_may(sample(2, 1), sample(1, 1)) == ["kit"]
+  expect who_may(sample(1, 1), each(sample(2, 2), sample(1, 0), sample(0, 0))) == []
+}
+
+test "only the client confirms a quote, and only a current one at the order's prices" {
+  was = sample(2, 1)
+  expect who_may(was, asking(was, [22])) == ["ann"]
+  expect who_may(was, Commission { ..was, request: asking(sample(1, 1), [22]).request }) == []
+
+  var cheap = quote_on(was, [22])
+  cheap.wanted.picks[1].choice.extra = 0
+  expect who_may(was, Commission { ..was, request: Request { quote: cheap, reason: "" } }) == []
+}
+
+test "a loop only changes when the animator accepts the client's current quote" {
+  was = asking(sample(2, 1), [22])
+  changed = was.with_change(quote_on(was, [22]))
+  expect who_may(was, changed) == ["kit"]
+  expect who_may(sample(2, 1), changed) == []
+  expect who_may(was, was.with_change(quote_on(was, [23]))) == []
+  expect who_may(was, Commission { ..changed, changes: [] }) == []
+  expect who_may(was, Commission { ..changed, deliveries: was.deliveries }) == []
+
+  // Clean lines were finished after Ann confirmed.
+  overtaken = Commission { ..sample(3, 2), request: was.request }
+  expect who_may(overtaken, changed) == []
+  expect who_may(overtaken, overtaken.with_change(quote_on(overtaken, [22]))) == []
+}
+
+test "only the animator records a payment" {
+  expect who_may(sample(0, 0), Commission { ..sample(0, 0), paid: 5 }) == ["kit"]
+}
+
+test "every step is in the history for good" {
+  before = holding(sample(0, 0))
+  expect not is_allowed(before, "kit", current => current.history.remove(("1", "0")))
+  expect not is_allowed(before, "kit", current => {
+    current.commissions.put("1", Private("ann", sample(1, 0)))
+  })
 }

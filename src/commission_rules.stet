@@ -1,0 +1,64 @@
+// How a commission may go from what it `was` to what it is `now`. `State.rules` holds every change
+// to these. The mutations don't call them, so a slip in one can't also be a slip in its rule.
+import ./commission { Commission }
+import ./roles { Side }
+
+pub fn starts_afresh(now: Commission) -> Bool {
+  now.status is :requested
+    and now.deliveries.is_empty()
+    and now.request is none
+    and now.changes.is_empty()
+    and now.paid == 0
+}
+
+pub fn keeps_its_terms(was: Commission, now: Commission) -> Bool {
+  now.brief == was.brief and now.placed == was.placed and now.prices == was.prices
+}
+
+pub fn moves_status_fairly(was: Commission, now: Commission, side: Side) -> Bool {
+  match (was.status, now.status) {
+    (:requested, :taken | :declined) => side is :animator
+    (:requested | :taken, :canceled) => was.approved < 4
+    else => now.status == was.status
+  }
+}
+
+pub fn changes_by_agreement(was: Commission, now: Commission, side: Side) -> Bool {
+  if is_same_loop(was, now) { return true }
+  request = was.request else return false
+  quote = request.quote
+  side is :animator
+    and was.status is :taken
+    and quote.was == was.animation
+    and quote.finished == was.deliveries.size
+    and now.animation == quote.wanted
+    and now.changes == was.changes + [quote]
+    and now.deliveries.size == quote.kept()
+    and now.approved == min(was.approved, quote.kept())
+    and now.request is none
+}
+
+pub fn confirms_current_quote(was: Commission, now: Commission, side: Side) -> Bool {
+  request = now.request else return true
+  if now.request == was.request { return true }
+  side is :client
+    and request.quote.was == now.animation
+    and request.quote.finished == now.deliveries.size
+    and request.quote.wanted.is_offered_by(now.prices)
+}
+
+pub fn works_in_order(was: Commission, now: Commission, side: Side) -> Bool {
+  // `changes_by_agreement` says what an accepted change does to the stages.
+  if not is_same_loop(was, now) { return true }
+  if now.deliveries == was.deliveries and now.approved == was.approved { return true }
+  if was.status is not :taken { return false }
+  match side {
+    :client => now.deliveries == was.deliveries and now.approved == was.approved + 1
+    :animator => now.approved == was.approved and now.deliveries.size != was.deliveries.size
+    :guardian => false
+  }
+}
+
+fn is_same_loop(was: Commission, now: Commission) -> Bool {
+  now.animation == was.animation and now.changes == was.changes
+}

@@ -1,0 +1,23 @@
+// What has happened to a commission, which is kept for good.
+import ../share/prices { Usd }
+import ../share/quotes { Quote }
+import ../share/stages { Stage }
+import ../share/writing { Link, Note }
+
+pub type Happening =
+  | ordered
+  | took_order
+  | declined_order
+  | canceled
+  | finished(stage: Stage, link: Link?)
+  | unfinished(stage: Stage)
+  | approved(stage: Stage)
+  | asked_for_change(quote: Quote)
+  | confirmed_new_quote(quote: Quote)
+  | withdrew_change
+  | accepted_change(quote: Quote)
+  | declined_change
+  | recorded_payment(amount: Usd)
+  | wrote
+
+pub data Event { at: Moment, author_id: Text, what: Happening, note: Note }
