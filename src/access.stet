@@ -1,9 +1,98 @@
 // Who may see and do what. Queries and mutations get their rows from these functions, and don't
 // test the user themselves.
-import calls
-import server/backend { User }
-import ./roles { Role }
+import calls { Seen }
+import server/backend { Tx, User }
+import server/private_rows
+import server/private_rows { Private }
+import ../share/writing { Note }
+import ./actions
+import ./actions { Action }
+import ./commission { Commission }
+import ./history { Event, Happening }
+import ./roles
+import ./roles { Role, Side }
+import ./state { State }
 
 pub fn check_is_animator(user: User) {
   if user.role < Role.animator.rank() { fail calls.forbidden("Only the animator can do that.") }
+}
+
+pub fn check_may_order(user: User) {
+  if user.role != Role.client.rank() { fail calls.forbidden("Only a client can place an order.") }
+}
+
+// Returns none if the row is another client's.
+pub fn unlock<T>(user: User, row: Private<T>) -> read T? {
+  from row
+
+  claim (result is not none) == (row.owner == user.id or user.role >= Role.guardian.rank())
+
+  if roles.side_of(user.id, user.role, row.owner) is none { return none }
+  row.read(private_rows.read_as(row.owner))
+}
+
+// A commission that the user may see, and the part that they play in it.
+pub type Folder {
+  pub readonly id: Text,
+  pub readonly client_id: Text,
+  pub readonly side: Side,
+  pub commission: Commission,
+}
+
+// Which commission someone is deciding on, and how far it had got when they saw it.
+pub data Version { id: Text, revision: Int }
+
+pub fn Folder.version(self) -> Version { Version { id: @id, revision: @commission.revision } }
+
+fn find(db: State, user: User, id: Str) -> Folder? {
+  row = try db.commissions.get(id)
+  side = try roles.side_of(user.id, user.role, row.owner)
+  Folder { id, client_id: row.owner, side, commission: try unlock(user, row) }
+}
+
+// A stranger can't tell whether the commission exists.
+pub fn open(db: State, user: User, id: Str) -> Folder {
+  find(db, user, id) else fail calls.not_found("There's no such commission.")
+}
+
+pub fn open_to(db: State, user: User, id: Str, action: Action) -> Folder {
+  folder = open(db, user, id)
+  if actions.side_refusal(folder.side, action) is some(why) { fail calls.forbidden(why) }
+  if actions.timing_refusal(folder.commission, action) is some(why) { fail calls.invalid(why) }
+  folder
+}
+
+// This also refuses if the commission has moved on since the user saw it.
+pub fn open_as_seen(db: State, user: User, seen: Seen<Version>, action: Action) -> Folder {
+  folder = open_to(db, user, seen.value.id, action)
+  seen.check_unchanged(folder.version())
+  folder
+}
+
+// The commissions that the user has ordered, oldest first.
+pub fn own(db: State, user: User) -> List<Folder> {
+  ids = db.commissions.all_with_key(it => it.client, user.id).keys()
+  ids.filter_map(id => find(db, user, id))
+}
+
+// ## Saving
+
+// Saves a new order, and returns its id.
+pub fn add(edit db: State, edit tx: Tx, commission: Commission) -> Text {
+  folder = Folder { id: tx.new_id(), client_id: tx.user_id, side: :client, commission }
+  db.commissions.insert(folder.id, Private(folder.client_id, folder.commission))
+  folder.record(edit db, edit tx, :ordered)
+  folder.id
+}
+
+// Saves the edits to the commission, along with what they were for.
+pub fn Folder.save(self, edit db: State, edit tx: Tx, what: Happening, note: Note = "") {
+  saved = Commission { ..@commission, revision: @commission.revision + 1 }
+  db.commissions.put(@id, Private(@client_id, saved))
+  @record(edit db, edit tx, what, note)
+}
+
+fn Folder.record(self, edit db: State, edit tx: Tx, what: Happening, note: Note = "") {
+  event = Event { at: tx.now, author_id: tx.user_id, what, note }
+  db.history.insert((@id, tx.new_id()), Private(@client_id, event))
 }

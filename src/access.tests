@@ -3,13 +3,15 @@ import server/scenarios { anonymous }
 import server/two_worlds
 import ./account { joined, signed_in }
 import ./main { play }
+import ./orders { latest, ordering }
 import ./people { invited }
+import ./shop { open_shop }
 
 // This fails if a user can see or change what's another's, or use what's only for staff. It finds
 // each export by itself. What the app is meant to share is listed here.
 test "each route keeps users apart" with scenarios {
   set_time_limit(5m)
-  access_test.run(play, set_up_users, [
+  access_test.run(play_with_shop_open, set_up_users, [
     :shared("/_calls/account/join"),
     :shared("/_calls/reset/*"),
     :shared("/_calls/shop/front"),
@@ -37,6 +39,13 @@ const only_for_the_animator = """
   /_calls/people/set_disabled
   """
 
+fn play_with_shop_open(scene: fn()) {
+  play(() => {
+    _ = open_shop()
+    scene()
+  })
+}
+
 // This is called for each of two users, on one server. If the test can't make an export work, it
 // prints a line to add here, and a release waits for that.
 fn set_up_users(name: Str) -> Customer {
@@ -44,10 +53,16 @@ fn set_up_users(name: Str) -> Customer {
   expect signed_out.post("/_calls/sign_out", "").status() == 204
   ((clerk, _), (leaver, leaver_id)) =
     (invited("clerk-{name}", :guardian), invited("left-{name}", :guardian))
+  id = user.send(ordering("Loop for {name}"))
+  admin.send(Server.orders.take_on(latest(admin, id)))
+  _ = user.send(ordering("Second loop for {name}"))
   Customer {
     people: [user],
     staff: [copy admin, copy clerk],  // They may see every user's data.
-    staff_only: ["/_calls/people/*", "/_calls/shop/save", "/_calls/shop/settings"],
+    staff_only: [
+      "/_calls/people/*", "/_calls/shop/save", "/_calls/shop/settings", "/_calls/orders/take_on",
+      "/_calls/orders/decline",
+    ],
     refused: [
       (signed_out, "/_calls/account/me"),
       (copy clerk, only_for_the_animator),

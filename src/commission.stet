@@ -28,7 +28,9 @@ pub data Commission {
   paid: Usd = 0,
   // This goes up at each step, so that a decision from an old screen is noticed.
   revision: Int = 0,
-} where approved <= deliveries.size <= min(approved + 1, 4) and paid >= 0
+}
+  where approved <= deliveries.size <= min(approved + 1, 4) and paid >= 0,
+    status is :taken | :canceled or deliveries.is_empty()
 
 // ## Progress
 

@@ -5,9 +5,11 @@ import ../share/storefront { Shop }
 import ./access
 import ./state { State }
 
-pub data Front { shop: Shop }
+pub data Front { shop: Shop, free_slots: Int }
 
-export query front(_user: User?, db: State) -> Front by anyone { Front { shop: db.shop } }
+export query front(_user: User?, db: State) -> Front by anyone {
+  Front { shop: db.shop, free_slots: max(0, db.shop.slots - db.slots_taken()) }
+}
 
 // Commissions keep the prices that they were ordered at, so this changes none of them.
 // allow(mass-assignment): the animator sets every field of the shop.

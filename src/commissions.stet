@@ -1,0 +1,82 @@
+// What the page is shown of commissions.
+import server/backend { User }
+import ../share/loops { Loop }
+import ../share/prices { Usd }
+import ../share/stages { Stage, StageCount }
+import ./access
+import ./access { Folder, Version }
+import ./account
+import ./actions
+import ./actions { Action }
+import ./commission { Brief, Commission }
+import ./roles { Side }
+import ./state { State }
+
+pub type Phase = requested | drawing(Stage) | reviewing(Stage) | complete | declined | canceled
+
+// A commission in a list.
+pub data Summary {
+  key id: Text,
+  title: Text,
+  client: Text,
+  side: Side,
+  placed: Moment,
+  phase: Phase,
+  finished: StageCount,
+  approved: StageCount,
+  total: Usd,
+}
+
+// A commission on its own screen.
+pub data Details {
+  summary: Summary,
+  version: Version,
+  may: List<Action>,
+  brief: Brief,
+  animation: Loop,
+  earned: Usd,
+}
+
+export query one(user: User, db: State, id: Text) -> Details {
+  folder = access.open(db, user, id)
+  commission = folder.commission
+  Details {
+    summary: summarize(db, folder),
+    version: folder.version(),
+    may: actions.allowed(commission, folder.side),
+    brief: commission.brief,
+    animation: commission.animation,
+    earned: commission.earned(),
+  }
+}
+
+// Gives the newest first.
+export query mine(user: User, db: State) -> List<Summary> {
+  access.own(db, user).reversed().map(folder => summarize(db, folder))
+}
+
+fn summarize(db: State, folder: Folder) -> Summary {
+  commission = folder.commission
+  Summary {
+    id: folder.id,
+    title: commission.brief.title,
+    client: account.name_of(db, folder.client_id),
+    side: folder.side,
+    placed: commission.placed,
+    phase: phase_of(commission),
+    finished: commission.finished(),
+    approved: commission.approved,
+    total: commission.total(),
+  }
+}
+
+fn phase_of(commission: Commission) -> Phase {
+  match (commission.status, commission.stage()) {
+    (:requested, _) => :requested
+    (:declined, _) => :declined
+    (:canceled, _) => :canceled
+    (:taken, none) => :complete
+    (:taken, some(stage)) if commission.awaits_approval() => :reviewing(stage)
+    (:taken, some(stage)) => :drawing(stage)
+  }
+}

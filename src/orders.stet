@@ -1,0 +1,52 @@
+// How a commission begins, and how it can end early.
+import calls { Seen }
+import server/backend { Tx, User }
+import ../share/loops { Loop }
+import ../share/writing { Note }
+import ./access
+import ./access { Version }
+import ./commission { Brief, Commission }
+import ./state { State }
+
+// `seen` has the prices that the client was shown, and is refused unless they're still the shop's.
+export mutation place(
+  user: User,
+  edit db: State,
+  edit tx: Tx,
+  seen: Seen<Loop>,
+  brief: Brief,
+) -> Text {
+  access.check_may_order(user)
+  if not db.shop.is_open { fail calls.invalid("The shop is closed for now.") }
+  if db.slots_taken() >= db.shop.slots { fail calls.invalid("Every slot is taken for now.") }
+  if access.own(db, user).any(folder => folder.commission.status is :requested) {
+    fail calls.invalid("You already have an order that's waiting for an answer.")
+  }
+
+  if not seen.value.is_offered_by(db.shop.prices) {
+    fail calls.invalid("The prices have changed since you saw them. Check them, and order again.")
+  }
+
+  order = Commission { brief, placed: tx.now, prices: db.shop.prices, animation: seen.value }
+  access.add(edit db, edit tx, order)
+}
+
+export mutation take_on(user: User, edit db: State, edit tx: Tx, seen: Seen<Version>) {
+  var folder = access.open_as_seen(db, user, seen, :answer_order)
+  folder.commission.status = :taken
+  folder.save(edit db, edit tx, :took_order)
+}
+
+export mutation decline(user: User, edit db: State, edit tx: Tx, seen: Seen<Version>, note: Note) {
+  var folder = access.open_as_seen(db, user, seen, :answer_order)
+  folder.commission.status = :declined
+  folder.save(edit db, edit tx, :declined_order, note)
+}
+
+// Finished stages still have to be paid for, so it matters that the person has seen all of them.
+export mutation cancel(user: User, edit db: State, edit tx: Tx, seen: Seen<Version>) {
+  var folder = access.open_as_seen(db, user, seen, :cancel)
+  folder.commission.status = :canceled
+  folder.commission.request = none
+  folder.save(edit db, edit tx, :canceled)
+}

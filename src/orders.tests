@@ -1,0 +1,97 @@
+import tasks
+import server/scenarios { TestClient, anonymous, kill, start }
+import ../share/loops { loop_with }
+import ./account { joined }
+import ./commissions { Details }
+import ./main { play }
+import ./shop { edit_shop, open_shop }
+
+with scenarios
+
+pub fn ordering(title: Str, choice_ids: [Int] = []) -> calls.ExportCall<Text> {
+  brief = Brief { title, idea: "A cat that hops.", reference: none }
+  Server.orders.place(Seen.of(loop_with(choice_ids)), brief)
+}
+
+pub fn details(person: TestClient, id: Str) -> Details { person.send(Server.commissions.one(id)) }
+
+// The commission as a screen that's up to date has it.
+pub fn latest(person: TestClient, id: Str) -> Seen<Version> { Seen.of(details(person, id).version) }
+
+// Kit has taken Ann's order.
+pub data Cast { kit: TestClient, ann: TestClient, id: Text }
+
+pub fn taken_order(choice_ids: [Int] = []) -> Cast {
+  (kit, ann) = (open_shop(), joined("ann"))
+  id = ann.send(ordering("Hopping cat", choice_ids))
+  kit.send(Server.orders.take_on(latest(kit, id)))
+  Cast { kit, ann, id }
+}
+
+test "an order is refused while the shop is closed, and from the animator" {
+  play(() => {
+    ann = joined("ann")
+    expect ann.send(ordering("Cat")) fails e and e.message == "The shop is closed for now."
+    expect open_shop().send(ordering("Cat")) fails e and e.kind is :forbidden
+  })
+}
+
+test "a client has one order waiting at a time" {
+  play(() => {
+    (kit, ann) = (open_shop(), joined("ann"))
+    id = ann.send(ordering("Cat"))
+    expect ann.send(ordering("Dog")) fails e and e.message.contains("waiting for an answer")
+    kit.send(Server.orders.decline(latest(kit, id), "I can't draw cats."))
+    _ = ann.send(ordering("Dog"))
+    expect ann.send(Server.commissions.mine()).map(it => it.phase) == [:requested, :declined]
+  })
+}
+
+test "new prices stop an order that was made at the old ones, and leave earlier ones alone" {
+  play(() => {
+    Cast { kit, ann, id } = taken_order([12])
+    edit_shop(kit, shop => { shop.prices.base.motion = 50 })
+    expect ann.send(ordering("Dog")) fails e and e.message.contains("prices have changed")
+    expect details(ann, id).summary.total == 48
+  })
+}
+
+test "four clients race for two slots, and a canceled order frees one" {
+  play(() => {
+    simulate(only: [], () => {
+      edit_shop(open_shop(), shop => { shop.slots = 2 })
+      clients = ["ann", "bo", "cy", "di"].map(name => joined(name))
+      replies = tasks.map_index(clients.size, i => clients[i].post_call(ordering("Cat")))
+      expect replies.count(reply => reply.status() == 200) == 2
+      expect replies.count(reply => reply.contains("Every slot is taken")) == 2
+
+      winner = clients[replies.find_where(reply => reply.status() == 200) else never]
+      id = copy winner.send(Server.commissions.mine())[0].id
+      winner.send(Server.orders.cancel(latest(winner, id)))
+      expect anonymous().send(Server.shop.front()).free_slots == 1
+    })
+  })
+}
+
+test "an order is placed once, even if it's sent again after a restart" {
+  play(() => {
+    (_, ann) = (open_shop(), joined("ann"))
+    same_call = ann.with_header("idempotency-key", "k1")
+    id = same_call.send(ordering("Cat"))
+    kill()
+    start([])
+    expect same_call.send(ordering("Cat")) == id
+    expect ann.send(Server.commissions.mine()).size == 1
+  })
+}
+
+test "the animator can't take an order that has just been canceled" {
+  play(() => {
+    (kit, ann) = (open_shop(), joined("ann"))
+    id = ann.send(ordering("Cat"))
+    seen = latest(kit, id)
+    ann.send(Server.orders.cancel(latest(ann, id)))
+    expect kit.send(Server.orders.take_on(seen)) fails e
+      and e.message == "This commission has been canceled."
+  })
+}
