@@ -12,11 +12,24 @@
 
 .me { display: flex; align-items: center; gap: 0.5rem; color: inherit; text-decoration: none }
 
+.with-aside { display: grid; grid-template-columns: minmax(0, 1fr) 23rem; align-items: start; gap: 1.5rem; max-width: none }
+.roomy { --gap: 1.5rem }
+.sticky { position: sticky; top: 5rem }
+.written { white-space: pre-wrap; overflow-wrap: anywhere }
+.outside { display: inline-flex; align-items: center; gap: 0.4em; overflow-wrap: anywhere }
+h1, h2, h3 { overflow-wrap: anywhere }
+
+@media (max-width: 56rem) {
+  .with-aside { grid-template-columns: minmax(0, 1fr) }
+}
+
 /* Labels on the left, and amounts on the right. */
 .receipt { display: grid; gap: 0.5rem; margin: 0 }
 .receipt > div { display: flex; align-items: baseline; justify-content: space-between; gap: 1rem }
 .receipt dt { color: inherit; font-size: inherit; font-weight: inherit; overflow-wrap: anywhere }
 .receipt dd { margin: 0; font-variant-numeric: tabular-nums; white-space: nowrap }
+.receipt .total { padding-top: 0.5rem; border-top: 1px solid var(--border); font-size: 1.125rem; font-weight: 700 }
+.picks dd { font-weight: 600; text-align: end; white-space: normal }
 
 .sign-in { width: 100%; max-width: 24rem; margin-inline: auto }
 .signed-out { visibility: hidden }

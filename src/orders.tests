@@ -1,5 +1,6 @@
 import tasks
-import server/scenarios { TestClient, anonymous, kill, start }
+import test_tabs { BrowserTab, css }
+import server/scenarios { TestClient, anonymous, becomes_true, kill, start }
 import ../share/loops { loop_with }
 import ./account { joined }
 import ./commissions { Details }
@@ -93,5 +94,77 @@ test "the animator can't take an order that has just been canceled" {
     ann.send(Server.orders.cancel(latest(ann, id)))
     expect kit.send(Server.orders.take_on(seen)) fails e
       and e.message == "This commission has been canceled."
+  })
+}
+
+// ## Through the page
+
+pub fn shows(tab: BrowserTab, text: Str) -> Bool {
+  becomes_true(15s, () => tab.has_text(css("body"), text))
+}
+
+pub fn fill_in_order(tab: BrowserTab, title: Str) {
+  tab.type("Name your loop", title)
+  tab.type("What should happen in it?", "Two cats take turns to hop.")
+}
+
+test "a client sees the price follow their choices, and the animator takes the order"
+    with test_tabs {
+  play(() => {
+    (kit, tab) = (open_shop(), joined("ann").open_tab("/"))
+    tab.click("Order a loop")
+    tab.click("Characters: Two")
+    tab.click("Background: Full scene")
+    expect tab.texts(css(".receipt > div"))
+      == ["Sketch $9", "Motion $15", "Clean lines $20", "Color $18", "Total $62"]
+    fill_in_order(tab, "Hopping cats")
+    tab.type("Link to references (optional)", "javascript:alert(1)")
+    tab.click("Place order")
+    expect tab.is_visible("Enter a link that starts with https://.")
+    tab.type("Link to references (optional)", "https://refs.example/cats")
+    tab.click("Place order")
+    expect tab.is_visible("Waiting for an answer")
+
+    desk = kit.open_tab(tab.address())
+    expect desk.texts(css(".picks dd")) == ["Two", "2 seconds", "Full scene", "Flat"]
+    expect desk.is_visible("ann would pay $62 for it.")
+    expect desk.attribute("References on refs.example", "href") == "https://refs.example/cats"
+    desk.click("Take it on")
+    expect shows(tab, "Sketch in progress")
+  })
+}
+
+test "a price that rises while a client is typing stops their first press" with test_tabs {
+  play(() => {
+    (kit, ann) = (open_shop(), joined("ann"))
+    tab = ann.open_tab("/order")
+    fill_in_order(tab, "Cat")
+    edit_shop(kit, shop => { shop.prices.base.color = 18 })
+    expect shows(tab, "$46")
+    tab.click("Place order")
+    expect ann.send(Server.commissions.mine()).is_empty()
+    tab.click("Place order")
+    expect ann.send(Server.commissions.mine())[0].total == 46
+  })
+}
+
+test "an order that's declined or canceled says so, and offers nothing more" with test_tabs {
+  play(() => {
+    (kit, ann) = (open_shop(), joined("ann"))
+    address = "/commissions/{ann.send(ordering("Cat"))}"
+    tab = ann.open_tab(address)
+    if each(true, false) {
+      desk = kit.open_tab(address)
+      desk.click("Decline")
+      desk.click("Decline order")
+      expect shows(tab, "This order was declined")
+    } else {
+      tab.click("Cancel commission")
+      expect tab.is_visible("No stage is finished, so it costs nothing.")
+      tab.click("Yes, cancel it")
+      expect tab.is_visible("This commission was canceled")
+    }
+
+    expect not tab.is_visible("Cancel commission")
   })
 }

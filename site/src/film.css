@@ -13,7 +13,14 @@
 
 .frame { display: flex; flex-direction: column; gap: 0.1rem; margin: 0 }
 .frame strong { margin-top: 0.4rem; font-family: var(--font-heading) }
-.frame :global(.caption) { color: #cfc6e0; font-size: 0.875rem }
+.frame :global(.caption) { display: flex; align-items: center; gap: 0.3em; color: #cfc6e0; font-size: 0.875rem }
+
+.compact .art { max-height: 7rem }
+.frame.is-waiting .art { opacity: 0.18 }
+.frame.is-drawing .art { opacity: 0.6; outline: 2px dashed #c4b0ff; outline-offset: 3px }
+.frame.is-done .art { outline: 3px solid #ffc857; outline-offset: 2px }
+.frame.is-done :global(.caption) { color: #ffc857 }
+.frame.is-approved :global(.caption) { color: #8fe0a8 }
 
 .art { width: 100%; height: auto; border-radius: 6px; background: #fffdf7; fill: none; stroke-linecap: round; stroke-linejoin: round }
 .art-sketch { stroke: #4a9fd8; stroke-width: 1.2 }

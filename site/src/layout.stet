@@ -4,6 +4,7 @@ import icons { Icon }
 import router
 import widgets/dialog
 import widgets/toasts
+import ../../share/writing { Note }
 import ../../src/account
 import ./sign_in { SignInAgain }
 
@@ -69,3 +70,29 @@ fn is_at(section: Str) -> Bool { router.segments().first() == section }
 // An input and its label. If what's typed is refused, Stet puts the reason after the label, inside
 // the div.
 pub view Field(label: Str, ...input) {<div><label>{label} <input .../></label></div>}
+
+// A link that someone has typed. It shows its host, so that people know where they're going.
+pub view OutsideLink(link: Str, label: Str, ...a) {
+  if safe_href(link) is some(address) {
+    <a class="outside" href={address} target="_blank" rel="noopener noreferrer" ...>
+      <Icon name={icons.external_link}/>
+      "{label} on {address.host_and_port()}"
+    </a>
+  }
+}
+
+// Asks whether the person is sure, and lets them say why.
+pub view NoteDialog(title: Str, accept: Str, on.send: Note, on.close) {
+  fn send(note: Note) { await on.send(note) }
+
+  <dialog.Dialog aria-label={title} on.close={on.close()}>
+    <h2>{title}</h2>
+    <form on.submit={await send(form)}>
+      <div><label>"Say why (optional)" <textarea name="note" rows="3" autofocus/></label></div>
+      <footer>
+        <button class="danger">{accept}</button>
+        <button type="button" on.click={on.close()}>"Go back"</button>
+      </footer>
+    </form>
+  </dialog.Dialog>
+}

@@ -30,10 +30,12 @@ pub view Welcome() {
 }
 
 pub view Availability(front: Front) {
-  if front.shop.is_open {
-    <span class="badge success">"Open"</span>
-  } else {
+  if not front.shop.is_open {
     <span class="badge">"Closed for now"</span>
+  } else if front.free_slots == 0 {
+    <span class="badge warning">"Every slot is taken"</span>
+  } else {
+    <span class="badge success">"Open · {front.free_slots} of {front.shop.slots} slots free"</span>
   }
 }
 

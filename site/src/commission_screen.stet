@@ -1,0 +1,94 @@
+// One commission, as its client, the animator or a guardian sees it.
+import calls
+import icons { Icon }
+import locale
+import widgets/dialog
+import ../../share/stages { Stage }
+import ../../src/commissions { Details }
+import ../../src/orders
+import ./film { Film, Frame, StageTag }
+import ./layout { OutsideLink, Shell }
+import ./money { dollars }
+import ./next_step { NextStep }
+import ./phases { PhaseBadge, stage_state }
+
+view CommissionScreen(id: Text) at "/commissions/{id}" in Shell {
+  live details = await Server.commissions.one(id)
+  live summary = @details.summary
+
+  <title>{@summary.title}</title>
+  <header>
+    <hgroup>
+      <h1>{@summary.title}</h1>
+      <p>"Ordered by {@summary.client} on {locale.date_time(@summary.placed)}"</p>
+    </hgroup>
+    <PhaseBadge phase={@summary.phase}/>
+  </header>
+  <Progress details={@details}/>
+  <div class="with-aside">
+    <div class="stack">
+      <NextStep details={@details}/>
+    </div>
+    <aside class="stack">
+      <LoopCard details={@details}/>
+      if @details.may.has(:cancel) { <CancelButton details={@details}/> }
+    </aside>
+  </div>
+}
+
+view Progress(details: Details) {
+  <Film class="compact">
+    for stage in Stage.all key stage {
+      state = stage_state(details.summary, stage)
+      <Frame stage={stage} class="is-{state.name}">
+        <span class="caption">
+          if state is :approved { <Icon name={icons.check}/> }
+          {state.title}
+        </span>
+      </Frame>
+    }
+  </Film>
+}
+
+view LoopCard(details: Details) {
+  <div class="card stack">
+    <h2>"The loop"</h2>
+    <p class="written">{details.brief.idea}</p>
+    if details.brief.reference is some(link) { <OutsideLink link={link} label="References"/> }
+    <dl class="receipt picks">
+      for pick in details.animation.picks key pick.option_id {
+        <div>
+          <dt>"{pick.option} " <StageTag stage={pick.stage}/></dt>
+          <dd>{pick.choice.label}</dd>
+        </div>
+      }
+    </dl>
+  </div>
+}
+
+view CancelButton(details: Details) {
+  live decision = calls.deciding_on(details.version)
+
+  fn is_sure() -> Bool {
+    cost = if details.earned == 0 {
+      "No stage is finished, so it costs nothing."
+    } else {
+      "The bill will be {dollars(details.earned)}, for the work that's been finished."
+    }
+
+    await dialog.confirm(
+      "Cancel “{details.summary.title}” for good?",
+      detail: cost,
+      accept: "Yes, cancel it",
+      decline: "Keep it",
+      is_destructive: true,
+    )
+  }
+
+  <button
+    class="ghost"
+    on.click={if await is_sure() { await Server.orders.cancel(@decision.seen) }}
+  >
+    "Cancel commission"
+  </button>
+}

@@ -1,0 +1,38 @@
+// How a commission's progress is put into words.
+import ../../share/stages { Stage }
+import ../../src/commissions { Phase, Summary }
+
+pub fn phase_title(phase: Phase) -> Text {
+  match phase {
+    :requested => "New order"
+    :drawing(stage) => "{stage.title} in progress"
+    :reviewing(stage) => "{stage.title} to approve"
+    :complete => "Complete"
+    :declined => "Declined"
+    :canceled => "Canceled"
+  }
+}
+
+pub view PhaseBadge(phase: Phase) {
+  <span
+    class="badge phase"
+    class.primary={phase is :drawing(_)}
+    class.warning={phase is :requested | :reviewing(_)}
+    class.success={phase is :complete}
+  >
+    {phase_title(phase)}
+  </span>
+}
+
+pub table StageState | title: Str {
+  approved           | "Approved"
+  done               | "Done, to approve"
+  drawing            | "In progress"
+  waiting            | "Not started"
+}
+
+pub fn stage_state(summary: Summary, stage: Stage) -> StageState {
+  if stage.is_among_first(summary.approved) { return :approved }
+  if stage.is_among_first(summary.finished) { return :done }
+  if summary.phase == :drawing(stage) { :drawing } else { :waiting }
+}

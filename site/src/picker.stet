@@ -1,0 +1,40 @@
+// A row of choices for each option. Ordering and asking for a change both use it.
+import ../../share/loops { Loop }
+import ../../share/prices { Choice, Option, PriceList, full_extra }
+import ./film { StageTag }
+import ./money { signed_dollars }
+
+// `chosen` has a choice's id under its option's id. `current` is the loop that's being changed.
+pub view Picker(prices: PriceList, edit chosen: Map<Int, Int>, current: Loop? = none) {
+  live picked = Loop.choose(prices, @chosen).chosen()
+
+  for option in prices.options {
+    <fieldset class="picker">
+      <legend>{option.name} <StageTag stage={option.stage}/></legend>
+      <div class="tiles">
+        for choice in option.choices {
+          <label class="tile">
+            <input
+              type="radio"
+              name="option-{option.id}"
+              aria-label="{option.name}: {choice.label}"
+              checked={@picked.get(option.id) == choice.id}
+              on.change={@chosen[option.id] = choice.id}
+            />
+            <span>{choice.label} <small>{price_note(option, choice, current)}</small></span>
+          </label>
+        }
+      </div>
+    </fieldset>
+  }
+}
+
+// While a loop is being changed, each choice's price is compared with the one that it would
+// replace.
+fn price_note(option: Option, choice: Choice, current: Loop?) -> Text {
+  extra = full_extra(choice.extra, option.stage)
+  pick = current?.picks.first_where(it => it.option_id == option.id)
+    else return if extra == 0 { "included" } else { signed_dollars(extra) }
+  if pick.choice.id == choice.id { return "what you have now" }
+  signed_dollars(extra - full_extra(pick.choice.extra, option.stage))
+}
