@@ -3,9 +3,11 @@ import server/scenarios { anonymous }
 import server/two_worlds
 import ./account { joined, signed_in }
 import ./main { play }
-import ./orders { latest, ordering }
+import ./helpers { latest, ordering }
+import ./orders
 import ./people { invited }
 import ./shop { open_shop }
+import ./work
 
 // This fails if a user can see or change what's another's, or use what's only for staff. It finds
 // each export by itself. What the app is meant to share is listed here.
@@ -55,13 +57,14 @@ fn set_up_users(name: Str) -> Customer {
     (invited("clerk-{name}", :guardian), invited("left-{name}", :guardian))
   id = user.send(ordering("Loop for {name}"))
   admin.send(Server.orders.take_on(latest(admin, id)))
+  admin.send(Server.work.finish(latest(admin, id), none, "Sketch for {name}"))
   _ = user.send(ordering("Second loop for {name}"))
   Customer {
     people: [user],
     staff: [copy admin, copy clerk],  // They may see every user's data.
     staff_only: [
       "/_calls/people/*", "/_calls/shop/save", "/_calls/shop/settings", "/_calls/orders/take_on",
-      "/_calls/orders/decline",
+      "/_calls/orders/decline", "/_calls/work/finish", "/_calls/work/unfinish",
     ],
     refused: [
       (signed_out, "/_calls/account/me"),

@@ -8,7 +8,7 @@ import ./access { Folder, Version }
 import ./account
 import ./actions
 import ./actions { Action }
-import ./commission { Brief, Commission }
+import ./commission { Brief, Commission, Delivery }
 import ./roles { Side }
 import ./state { State }
 
@@ -34,6 +34,7 @@ pub data Details {
   may: List<Action>,
   brief: Brief,
   animation: Loop,
+  deliveries: List<Delivery>,
   earned: Usd,
 }
 
@@ -46,6 +47,7 @@ export query one(user: User, db: State, id: Text) -> Details {
     may: actions.allowed(commission, folder.side),
     brief: commission.brief,
     animation: commission.animation,
+    deliveries: commission.deliveries,
     earned: commission.earned(),
   }
 }

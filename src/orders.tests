@@ -1,33 +1,13 @@
 import tasks
 import test_tabs { BrowserTab, css }
 import server/scenarios { TestClient, anonymous, becomes_true, kill, start }
-import ../share/loops { loop_with }
 import ./account { joined }
-import ./commissions { Details }
+import ./commissions
+import ./helpers { Cast, details, latest, ordering, shows, taken_order }
 import ./main { play }
 import ./shop { edit_shop, open_shop }
 
 with scenarios
-
-pub fn ordering(title: Str, choice_ids: [Int] = []) -> calls.ExportCall<Text> {
-  brief = Brief { title, idea: "A cat that hops.", reference: none }
-  Server.orders.place(Seen.of(loop_with(choice_ids)), brief)
-}
-
-pub fn details(person: TestClient, id: Str) -> Details { person.send(Server.commissions.one(id)) }
-
-// The commission as a screen that's up to date has it.
-pub fn latest(person: TestClient, id: Str) -> Seen<Version> { Seen.of(details(person, id).version) }
-
-// Kit has taken Ann's order.
-pub data Cast { kit: TestClient, ann: TestClient, id: Text }
-
-pub fn taken_order(choice_ids: [Int] = []) -> Cast {
-  (kit, ann) = (open_shop(), joined("ann"))
-  id = ann.send(ordering("Hopping cat", choice_ids))
-  kit.send(Server.orders.take_on(latest(kit, id)))
-  Cast { kit, ann, id }
-}
 
 test "an order is refused while the shop is closed, and from the animator" {
   play(() => {
@@ -99,11 +79,7 @@ test "the animator can't take an order that has just been canceled" {
 
 // ## Through the page
 
-pub fn shows(tab: BrowserTab, text: Str) -> Bool {
-  becomes_true(15s, () => tab.has_text(css("body"), text))
-}
-
-pub fn fill_in_order(tab: BrowserTab, title: Str) {
+fn fill_in_order(tab: BrowserTab, title: Str) {
   tab.type("Name your loop", title)
   tab.type("What should happen in it?", "Two cats take turns to hop.")
 }

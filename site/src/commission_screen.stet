@@ -41,10 +41,16 @@ view Progress(details: Details) {
     for stage in Stage.all key stage {
       state = stage_state(details.summary, stage)
       <Frame stage={stage} class="is-{state.name}">
-        <span class="caption">
+        <span class="caption state">
           if state is :approved { <Icon name={icons.check}/> }
           {state.title}
         </span>
+        if details.deliveries.get(Int(stage))?.link is some(link)
+            and safe_href(link) is some(address) {
+          <a class="caption" href={address} target="_blank" rel="noopener noreferrer">
+            "See {stage.title.lower_ascii()}"
+          </a>
+        }
       </Frame>
     }
   </Film>

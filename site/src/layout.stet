@@ -96,3 +96,5 @@ pub view NoteDialog(title: Str, accept: Str, on.send: Note, on.close) {
     </form>
   </dialog.Dialog>
 }
+
+pub view Notice(title: Str, text: Str) { <hgroup><h2>{title}</h2><p>{text}</p></hgroup> }

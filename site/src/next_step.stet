@@ -1,42 +1,50 @@
 // Says whose turn it is on a commission, and lets them take it.
 import calls
+import ../../share/stages { Stage }
 import ../../src/commissions { Details }
 import ../../src/orders
-import ./layout { NoteDialog }
+import ../../src/work
+import ./layout { Field, NoteDialog, Notice, OutsideLink }
 import ./money { dollars }
 
 pub view NextStep(details: Details) {
-  live summary = details.summary
+  live client = details.summary.client
 
   <div class="card stack next-step">
-    match @summary.phase {
+    match details.summary.phase {
       :requested if details.may.has(:answer_order) => <AnswerOrder details={details}/>
-      :requested => <Notice title="Waiting for an answer">
-        "The animator will take this order or decline it."
-      </Notice>
-      :drawing(stage) | :reviewing(stage) => <Notice title="{stage.title} is under way">
-        {stage.about}
-      </Notice>
-      :complete => <Notice title="That's a wrap!">"All four stages are approved."</Notice>
-      :declined => <Notice title="This order was declined">"It costs nothing."</Notice>
-      :canceled => <Notice title="This commission was canceled">
-        "Only finished work is billed."
-      </Notice>
+      :requested => <Notice
+        title="Waiting for an answer"
+        text="The animator will take this order or decline it."
+      />
+      :drawing(stage) if details.may.has(:finish) => <FinishStage
+        details={details}
+        stage={stage}
+        key={stage}
+      />
+      :drawing(stage) => <Notice
+        title="Next up: {stage.title}"
+        text="{stage.about}. It will be here to approve once it's done."
+      />
+      :reviewing(stage) => <ReviewStage details={details} stage={stage} key={stage}/>
+      :complete => <Notice title="That's a wrap!" text="{@client} has approved all four stages."/>
+      :declined => <Notice title="This order was declined" text="It costs nothing."/>
+      :canceled => <Notice
+        title="This commission was canceled"
+        text="Only finished work is billed."
+      />
     }
   </div>
-}
-
-view Notice(title: Str, children: view()) {
-  <hgroup><h2>{title}</h2><p>children()</p></hgroup>
 }
 
 view AnswerOrder(details: Details) {
   live decision = calls.deciding_on(details.version)
   var is_declining = false
 
-  <Notice title="Will you take this order?">
-    "{details.summary.client} would pay {dollars(details.summary.total)} for it."
-  </Notice>
+  <Notice
+    title="Will you take this order?"
+    text="{details.summary.client} would pay {dollars(details.summary.total)} for it."
+  />
   <div class="row">
     <button class="primary" on.click={await Server.orders.take_on(@decision.seen)}>
       "Take it on"
@@ -51,4 +59,53 @@ view AnswerOrder(details: Details) {
       on.close={@is_declining = false}
     />
   }
+}
+
+view FinishStage(details: Details, stage: Stage) {
+  live decision = calls.deciding_on(details.version)
+
+  <Notice
+    title="Next up: {stage.title}"
+    text="Once it's marked done, {details.summary.client} can approve it, and a change that undoes it is charged."
+  />
+  <form key={stage} on.submit={await Server.work.finish(@decision.seen, form)}>
+    <Field
+      label="Link to the art (optional)"
+      name="link"
+      placeholder="https://"
+      autocomplete="off"
+    />
+    <Field label="Note (optional)" name="note" autocomplete="off"/>
+    <button class="primary">"Mark {stage.title.lower_ascii()} done"</button>
+  </form>
+}
+
+view ReviewStage(details: Details, stage: Stage) {
+  live decision = calls.deciding_on(details.version)
+  live name = stage.title.lower_ascii()
+
+  if details.may.has(:approve) {
+    <Notice
+      title="The {@name} stage is ready for you"
+      text="Have a look, and approve it so that the work can go on. If something's off, send a message."
+    />
+  } else {
+    <Notice
+      title="Waiting for {details.summary.client}"
+      text="The {@name} stage is done, and needs their approval."
+    />
+  }
+  <div class="row">
+    if details.may.has(:approve) {
+      <button class="primary" on.click={await Server.work.approve(@decision.seen)}>
+        "Approve {@name}"
+      </button>
+    }
+    if details.may.has(:unfinish) {
+      <button on.click={await Server.work.unfinish(@decision.seen)}>"Not done after all"</button>
+    }
+    if details.deliveries.get(Int(stage))?.link is some(link) {
+      <OutsideLink link={link} label="See it"/>
+    }
+  </div>
 }

@@ -1,0 +1,47 @@
+// What the scenes about commissions share.
+import calls { ExportCall, Seen }
+import test_tabs { BrowserTab, css }
+import server/scenarios { TestClient, becomes_true }
+import ../share/loops { loop_with }
+import ./access { Version }
+import ./account { joined }
+import ./commission { Brief }
+import ./commissions { Details }
+import ./orders
+import ./shop { open_shop }
+import ./work
+
+pub fn ordering(title: Str, choice_ids: [Int] = []) -> ExportCall<Text> {
+  brief = Brief { title, idea: "A cat that hops.", reference: none }
+  Server.orders.place(Seen.of(loop_with(choice_ids)), brief)
+}
+
+pub fn details(person: TestClient, id: Str) -> Details { person.send(Server.commissions.one(id)) }
+
+// The commission as a screen that's up to date has it.
+pub fn latest(person: TestClient, id: Str) -> Seen<Version> { Seen.of(details(person, id).version) }
+
+// Waits for someone else's change to reach the tab.
+pub fn shows(tab: BrowserTab, text: Str) -> Bool {
+  becomes_true(15s, () => tab.has_text(css("body"), text))
+}
+
+// Kit is the animator, and has taken Ann's order.
+pub data Cast { kit: TestClient, ann: TestClient, id: Text }
+
+pub fn taken_order(choice_ids: [Int] = []) -> Cast {
+  (kit, ann) = (open_shop(), joined("ann"))
+  id = ann.send(ordering("Hopping cat", choice_ids))
+  kit.send(Server.orders.take_on(latest(kit, id)))
+  Cast { kit, ann, id }
+}
+
+pub fn Cast.finish(self) { @kit.send(Server.work.finish(latest(@kit, @id), none, "")) }
+pub fn Cast.approve(self) { @ann.send(Server.work.approve(latest(@ann, @id))) }
+
+pub fn Cast.get_through(self, stage_count: Int) {
+  for _ in 0..stage_count {
+    @finish()
+    @approve()
+  }
+}
