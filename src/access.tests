@@ -2,12 +2,12 @@ import server/access_test { Customer }
 import server/scenarios { anonymous }
 import server/two_worlds
 import ./account { joined, signed_in }
+import ./changes
+import ./helpers { Cast, latest, ordering }
 import ./main { play }
-import ./helpers { latest, ordering }
 import ./orders
 import ./people { invited }
-import ./shop { open_shop }
-import ./work
+import ./shop { edit_shop, open_shop }
 
 // This fails if a user can see or change what's another's, or use what's only for staff. It finds
 // each export by itself. What the app is meant to share is listed here.
@@ -35,15 +35,16 @@ test "only staff can tell what a member's email address is" with scenarios {
   })
 }
 
-// List what a lower role may use after `except`, so that a route that's added later is refused too.
-const only_for_the_animator = """
-  /_calls/people/* except /_calls/people/list /_calls/people/invite /_calls/people/withdraw
-  /_calls/people/set_disabled
+// A guardian is refused every route but these, including any that's added later.
+const not_for_guardians = """
+  /_calls/* except /_calls/account/* /_calls/reset/* /_calls/session /_calls/sign_out
+  /_calls/commissions/* /_calls/shop/front /_calls/people/list /_calls/people/invite
+  /_calls/people/withdraw /_calls/people/set_disabled
   """
 
 fn play_with_shop_open(scene: fn()) {
   play(() => {
-    _ = open_shop()
+    edit_shop(open_shop(), shop => { shop.slots = 50 })
     scene()
   })
 }
@@ -53,24 +54,31 @@ fn play_with_shop_open(scene: fn()) {
 fn set_up_users(name: Str) -> Customer {
   (user, signed_out, admin) = (joined(name), joined("old-{name}"), signed_in("admin"))
   expect signed_out.post("/_calls/sign_out", "").status() == 204
-  ((clerk, _), (leaver, leaver_id)) =
-    (invited("clerk-{name}", :guardian), invited("left-{name}", :guardian))
-  id = user.send(ordering("Loop for {name}"))
-  admin.send(Server.orders.take_on(latest(admin, id)))
-  admin.send(Server.work.finish(latest(admin, id), none, "Sketch for {name}"))
+  ((guardian, _), (leaver, leaver_id)) =
+    (invited("guardian-{name}", :guardian), invited("left-{name}", :guardian))
+  cast = Cast { kit: admin, ann: user, id: user.send(ordering("Loop for {name}")) }
+  go_through_changes(cast)
   _ = user.send(ordering("Second loop for {name}"))
   Customer {
     people: [user],
-    staff: [copy admin, copy clerk],  // They may see every user's data.
+    staff: [copy admin, copy guardian],  // They may see every user's data.
     staff_only: [
       "/_calls/people/*", "/_calls/shop/save", "/_calls/shop/settings", "/_calls/orders/take_on",
       "/_calls/orders/decline", "/_calls/work/finish", "/_calls/work/unfinish",
+      "/_calls/changes/accept", "/_calls/changes/decline",
     ],
-    refused: [
-      (signed_out, "/_calls/account/me"),
-      (copy clerk, only_for_the_animator),
-      (clerk, "/_calls/shop/* except /_calls/shop/front"),
-    ],
+    refused: [(signed_out, "/_calls/account/me"), (guardian, not_for_guardians)],
     leavers: [(leaver, admin.new_call(Server.people.set_disabled(leaver_id, true)))],
   }
+}
+
+// The test can't make up a quote, so this shows it each call that needs one.
+fn go_through_changes(cast: Cast) {
+  Cast { kit, ann, id } = cast
+  kit.send(Server.orders.take_on(latest(kit, id)))
+  cast.ask([22])
+  cast.finish()
+  ann.send(Server.changes.confirm(id, cast.quote([22])))
+  cast.accept()
+  cast.ask([42])
 }

@@ -3,14 +3,28 @@
 import ./commission { Commission }
 import ./roles { Side }
 
-pub type Action = answer_order | cancel | finish | unfinish | approve
+// The columns say who may do each. A guardian may do none of them.
+pub table Action  | is_for_client: Bool | is_for_animator: Bool {
+  answer_order    | false               | true
+  cancel          | true                | true
+  finish          | false               | true
+  unfinish        | false               | true
+  approve         | true                | false
+  ask_for_change  | true                | false
+  confirm_quote   | true                | false
+  withdraw_change | true                | false
+  accept_change   | false               | true
+  decline_change  | false               | true
+}
 
-// Returns why this side may never do this, or none if it may. The first row that matches wins.
-pub table side_refusal(side: Side, action: Action) -> Str? {
-  :guardian | _                                     => "A guardian can read a commission, but can't change it."
-  :client   | :answer_order or :finish or :unfinish => "Only the animator can do that."
-  :animator | :approve                              => "Only the client can do that."
-  _         | _                                     => none
+// Returns why this side may never do this, or none if it may.
+pub fn side_refusal(side: Side, action: Action) -> Str? {
+  match side {
+    :guardian => "A guardian can read a commission, but can't change it."
+    :client if not action.is_for_client => "Only the animator can do that."
+    :animator if not action.is_for_animator => "Only the client can do that."
+    else => none
+  }
 }
 
 // Returns why this can't be done at the moment, or none if it can.
@@ -32,6 +46,12 @@ fn refusal_once_taken(commission: Commission, action: Action) -> Str? {
     :finish if commission.awaits_approval() => "The client has to approve the last stage first."
     :unfinish | :approve if not commission.awaits_approval() =>
       "There's no stage waiting for approval."
+    :ask_for_change if commission.request is not none => "A change is already waiting."
+    :confirm_quote | :withdraw_change | :accept_change | :decline_change
+      if commission.request is none => "That change is no longer waiting."
+    :confirm_quote if not commission.needs_new_quote() =>
+      "You've already confirmed the current quote."
+    :accept_change if commission.needs_new_quote() => "The client has to confirm a new quote first."
     else => none
   }
 }

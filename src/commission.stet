@@ -71,26 +71,27 @@ pub fn Commission.needs_new_quote(self) -> Bool {
   @request is some(request) and not @is_current(request.quote)
 }
 
-pub fn Commission.with_change(self, quote: Quote) -> Commission {
+pub fn Commission.make_change(edit self, quote: Quote) {
   require @is_current(quote) and @status is :taken
 
   // The total moves by just what was quoted, and the animator keeps what they've earned.
-  claim result.total() == @total() + quote.added_price()
-  claim result.earned() == @earned()
+  claim @total() == (old self).total() + quote.added_price()
+  claim @earned() == (old self).earned()
 
   // Just the stages that were charged for have to be drawn and approved again.
   claim every stage: Stage {
-    (Int(stage) < result.finished()) == (Int(stage) < @finished() and not quote.reopens(stage))
-      and (Int(stage) < result.approved) == (Int(stage) < @approved and not quote.reopens(stage))
+    (Int(stage) < @finished()) == (Int(stage) < quote.finished and not quote.reopens(stage))
+      and (Int(stage) < @approved) == (Int(stage) < old @approved and not quote.reopens(stage))
   }
 
   kept = quote.kept()
-  Commission {
+  self = Commission {
     ..self,
     animation: quote.wanted,
-    deliveries: @deliveries[..kept],
+    deliveries: copy @deliveries[..kept],
     approved: min(@approved, kept),
     request: none,
-    changes: @changes + [quote],
   }
+
+  @changes.push(quote)
 }

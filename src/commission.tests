@@ -22,23 +22,29 @@ pub fn quote_on(commission: Commission, choice_ids: [Int]) -> Quote {
   }
 }
 
+pub fn with_change(was: Commission, quote: Quote) -> Commission {
+  var changed = copy was
+  changed.make_change(quote)
+  changed
+}
+
 test "a change is charged for a finished stage even if it isn't approved yet" {
   before = sample(3, 2)
-  after = before.with_change(quote_on(before, [22]))
+  after = with_change(before, quote_on(before, [22]))
   expect after.finished() == 1 and after.approved == 1 and after.stage() == some(:motion)
   expect after.redo_charges() == 22 and after.total() == 73
 }
 
 test "a second change doesn't pay again for stages that the first has reopened" {
   done = sample(4, 4)
-  longer = done.with_change(quote_on(done, [22]))
+  longer = with_change(done, quote_on(done, [22]))
   expect longer.holds_a_slot() and not done.holds_a_slot()
-  expect longer.with_change(quote_on(longer, [23])).redo_charges() == 30
+  expect with_change(longer, quote_on(longer, [23])).redo_charges() == 30
 }
 
 test "a canceled commission costs its finished stages and its redo charges" {
   before = sample(2, 1)
-  canceled = Commission { ..before.with_change(quote_on(before, [22])), status: :canceled }
+  canceled = Commission { ..with_change(before, quote_on(before, [22])), status: :canceled }
   expect canceled.total() == 18
   expect Commission { ..sample(0, 0), status: :declined }.total() == 0
 }

@@ -1,18 +1,21 @@
 // What the page is shown of commissions.
 import server/backend { User }
 import ../share/loops { Loop }
-import ../share/prices { Usd }
+import ../share/prices { PriceList, Usd }
+import ../share/quotes { Quote }
 import ../share/stages { Stage, StageCount }
 import ./access
 import ./access { Folder, Version }
 import ./account
 import ./actions
 import ./actions { Action }
-import ./commission { Brief, Commission, Delivery }
+import ./commission { Brief, Commission, Delivery, Request }
 import ./roles { Side }
 import ./state { State }
 
 pub type Phase = requested | drawing(Stage) | reviewing(Stage) | complete | declined | canceled
+
+pub type ChangeState = needs_answer | needs_new_quote
 
 // A commission in a list.
 pub data Summary {
@@ -24,6 +27,7 @@ pub data Summary {
   phase: Phase,
   finished: StageCount,
   approved: StageCount,
+  change: ChangeState?,
   total: Usd,
 }
 
@@ -33,8 +37,11 @@ pub data Details {
   version: Version,
   may: List<Action>,
   brief: Brief,
+  prices: PriceList,
   animation: Loop,
   deliveries: List<Delivery>,
+  request: Request?,
+  changes: List<Quote>,
   earned: Usd,
 }
 
@@ -46,8 +53,11 @@ export query one(user: User, db: State, id: Text) -> Details {
     version: folder.version(),
     may: actions.allowed(commission, folder.side),
     brief: commission.brief,
+    prices: commission.prices,
     animation: commission.animation,
     deliveries: commission.deliveries,
+    request: commission.request,
+    changes: commission.changes,
     earned: commission.earned(),
   }
 }
@@ -68,6 +78,7 @@ fn summarize(db: State, folder: Folder) -> Summary {
     phase: phase_of(commission),
     finished: commission.finished(),
     approved: commission.approved,
+    change: change_state(commission),
     total: commission.total(),
   }
 }
@@ -81,4 +92,9 @@ fn phase_of(commission: Commission) -> Phase {
     (:taken, some(stage)) if commission.awaits_approval() => :reviewing(stage)
     (:taken, some(stage)) => :drawing(stage)
   }
+}
+
+fn change_state(commission: Commission) -> ChangeState? {
+  if commission.request is none { return none }
+  if commission.needs_new_quote() { :needs_new_quote } else { :needs_answer }
 }

@@ -3,10 +3,13 @@ import calls { ExportCall, Seen }
 import test_tabs { BrowserTab, css }
 import server/scenarios { TestClient, becomes_true }
 import ../share/loops { loop_with }
+import ../share/prices { Usd }
+import ../share/quotes { Quote }
 import ./access { Version }
 import ./account { joined }
+import ./changes
 import ./commission { Brief }
-import ./commissions { Details }
+import ./commissions { Details, Phase }
 import ./orders
 import ./shop { open_shop }
 import ./work
@@ -45,3 +48,22 @@ pub fn Cast.get_through(self, stage_count: Int) {
     @approve()
   }
 }
+
+// The quote that Ann's screen would show now.
+pub fn Cast.quote(self, choice_ids: [Int]) -> Seen<Quote> {
+  shown = details(@ann, @id)
+  Seen.of(Quote {
+    was: shown.animation,
+    wanted: loop_with(choice_ids),
+    finished: shown.summary.finished,
+  })
+}
+
+pub fn Cast.ask(self, choice_ids: [Int]) {
+  @ann.send(Server.changes.ask(@id, @quote(choice_ids), ""))
+}
+
+pub fn Cast.accept(self) { @kit.send(Server.changes.accept(latest(@kit, @id))) }
+
+pub fn Cast.total(self) -> Usd { details(@ann, @id).summary.total }
+pub fn Cast.phase(self) -> Phase { details(@ann, @id).summary.phase }

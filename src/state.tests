@@ -1,7 +1,7 @@
 // These tests break each rule in `State.rules` on purpose. The mutations never do, so nothing else
 // would notice if a rule were weakened or removed.
 
-import ./commission { Delivery, Request, quote_on, sample }
+import ./commission { Delivery, Request, quote_on, sample, with_change }
 
 // Ann and Bo are clients, Kit is the animator, and Mum is a guardian.
 table role_of(user_id: Str) -> Role {
@@ -114,17 +114,17 @@ test "only the client confirms a quote, and only a current one at the order's pr
 
 test "a loop only changes when the animator accepts the client's current quote" {
   was = asking(sample(2, 1), [22])
-  changed = was.with_change(quote_on(was, [22]))
+  changed = with_change(was, quote_on(was, [22]))
   expect who_may(was, changed) == ["kit"]
   expect who_may(sample(2, 1), changed) == []
-  expect who_may(was, was.with_change(quote_on(was, [23]))) == []
+  expect who_may(was, with_change(was, quote_on(was, [23]))) == []
   expect who_may(was, Commission { ..changed, changes: [] }) == []
   expect who_may(was, Commission { ..changed, deliveries: was.deliveries }) == []
 
   // Clean lines were finished after Ann confirmed.
   overtaken = Commission { ..sample(3, 2), request: was.request }
   expect who_may(overtaken, changed) == []
-  expect who_may(overtaken, overtaken.with_change(quote_on(overtaken, [22]))) == []
+  expect who_may(overtaken, with_change(overtaken, quote_on(overtaken, [22]))) == []
 }
 
 test "only the animator records a payment" {

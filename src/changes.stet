@@ -1,0 +1,78 @@
+// A change of mind. The client confirms a quote, and the animator accepts or declines it. If a
+// stage is finished anywhere along the way, the client has to confirm a new one.
+import calls { Seen }
+import server/backend { Tx, User }
+import ../share/quotes { Quote }
+import ../share/writing { Note }
+import ./access
+import ./access { Version }
+import ./commission { Commission, Request }
+import ./state { State }
+
+export mutation ask(
+  user: User,
+  edit db: State,
+  edit tx: Tx,
+  id: Text,
+  seen: Seen<Quote>,
+  reason: Note,
+) {
+  var folder = access.open_to(db, user, id, :ask_for_change)
+  check_quote(folder.commission, seen.value)
+  folder.commission.request = Request { quote: seen.value, reason }
+  folder.save(edit db, edit tx, :asked_for_change(seen.value), reason)
+}
+
+// Replaces a quote that has gone out of date with a new one for the same change.
+export mutation confirm(user: User, edit db: State, edit tx: Tx, id: Text, seen: Seen<Quote>) {
+  var folder = access.open_to(db, user, id, :confirm_quote)
+  request = waiting(folder.commission)
+  if seen.value.wanted != request.quote.wanted {
+    fail calls.invalid("That quote is for a different change than the one that's waiting.")
+  }
+
+  check_quote(folder.commission, seen.value)
+  folder.commission.request = Request { quote: seen.value, reason: request.reason }
+  folder.save(edit db, edit tx, :confirmed_new_quote(seen.value))
+}
+
+export mutation withdraw(user: User, edit db: State, edit tx: Tx, seen: Seen<Version>) {
+  var folder = access.open_as_seen(db, user, seen, :withdraw_change)
+  folder.commission.request = none
+  folder.save(edit db, edit tx, :withdrew_change)
+}
+
+export mutation accept(user: User, edit db: State, edit tx: Tx, seen: Seen<Version>) {
+  var folder = access.open_as_seen(db, user, seen, :accept_change)
+  quote = waiting(folder.commission).quote
+  folder.commission.make_change(quote)
+  folder.save(edit db, edit tx, :accepted_change(quote))
+}
+
+export mutation decline(user: User, edit db: State, edit tx: Tx, seen: Seen<Version>, note: Note) {
+  var folder = access.open_as_seen(db, user, seen, :decline_change)
+  folder.commission.request = none
+  folder.save(edit db, edit tx, :declined_change, note)
+}
+
+// The quote comes from the browser, so it may be out of date or made up.
+fn check_quote(commission: Commission, quote: Quote) {
+  claim succeeds
+    == (quote.was == commission.animation
+      and quote.finished == commission.deliveries.size
+      and quote.wanted != quote.was
+      and quote.wanted.is_offered_by(commission.prices))
+
+  if not commission.is_current(quote) {
+    fail calls.invalid("The work has moved on since that quote. Check the new one, and confirm it.")
+  }
+
+  if quote.wanted == quote.was { fail calls.invalid("Pick something different first.") }
+  if not quote.wanted.is_offered_by(commission.prices) {
+    fail calls.invalid("That isn't on this commission's price list.")
+  }
+}
+
+fn waiting(commission: Commission) -> Request {
+  commission.request else panic("these actions are refused unless a change is waiting")
+}
