@@ -15,6 +15,7 @@
 .with-aside { display: grid; grid-template-columns: minmax(0, 1fr) 23rem; align-items: start; gap: 1.5rem; max-width: none }
 .roomy { --gap: 1.5rem }
 .sticky { position: sticky; top: 5rem }
+.waiting-change { border: 2px solid var(--primary) }
 .written { white-space: pre-wrap; overflow-wrap: anywhere }
 .outside { display: inline-flex; align-items: center; gap: 0.4em; overflow-wrap: anywhere }
 h1, h2, h3 { overflow-wrap: anywhere }

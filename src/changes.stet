@@ -18,7 +18,7 @@ export mutation ask(
   reason: Note,
 ) {
   var folder = access.open_to(db, user, id, :ask_for_change)
-  check_quote(folder.commission, seen.value)
+  check_quote(folder.commission, seen)
   folder.commission.request = Request { quote: seen.value, reason }
   folder.save(edit db, edit tx, :asked_for_change(seen.value), reason)
 }
@@ -31,7 +31,7 @@ export mutation confirm(user: User, edit db: State, edit tx: Tx, id: Text, seen:
     fail calls.invalid("That quote is for a different change than the one that's waiting.")
   }
 
-  check_quote(folder.commission, seen.value)
+  check_quote(folder.commission, seen)
   folder.commission.request = Request { quote: seen.value, reason: request.reason }
   folder.save(edit db, edit tx, :confirmed_new_quote(seen.value))
 }
@@ -56,17 +56,22 @@ export mutation decline(user: User, edit db: State, edit tx: Tx, seen: Seen<Vers
 }
 
 // The quote comes from the browser, so it may be out of date or made up.
-fn check_quote(commission: Commission, quote: Quote) {
+fn check_quote(commission: Commission, seen: Seen<Quote>) {
   claim succeeds
-    == (quote.was == commission.animation
-      and quote.finished == commission.deliveries.size
-      and quote.wanted != quote.was
-      and quote.wanted.is_offered_by(commission.prices))
+    == (seen.value.was == commission.animation
+      and seen.value.finished == commission.deliveries.size
+      and seen.value.wanted != seen.value.was
+      and seen.value.wanted.is_offered_by(commission.prices))
 
-  if not commission.is_current(quote) {
-    fail calls.invalid("The work has moved on since that quote. Check the new one, and confirm it.")
+  quote = seen.value
+  if quote.was != commission.animation {
+    fail calls.invalid("The loop has changed since that quote. Check the new one, and confirm it.")
   }
 
+  seen.check_unchanged(
+    Quote { ..quote, finished: commission.finished() },
+    message: "The work has moved on since that quote. Check the new one, and confirm it.",
+  )
   if quote.wanted == quote.was { fail calls.invalid("Pick something different first.") }
   if not quote.wanted.is_offered_by(commission.prices) {
     fail calls.invalid("That isn't on this commission's price list.")

@@ -1,7 +1,8 @@
 import tasks
+import test_tabs { BrowserTab, css }
 import server/scenarios { kill, start }
 import ../share/loops { loop_with }
-import ./helpers { Cast, details, latest, taken_order }
+import ./helpers { Cast, details, latest, shows, taken_order }
 import ./main { play }
 import ./work
 
@@ -87,7 +88,8 @@ test "a made-up quote is refused" {
     cast = taken_order()
     cast.get_through(2)
     var forged = copy cast.quote([22]).value
-    match each(0..4) {
+    trick = each(0..4)
+    match trick {
       0 => forged.finished = 0
       1 => forged.wanted.picks[1].choice.extra = 0
       2 => forged.was = loop_with([23])
@@ -95,7 +97,9 @@ test "a made-up quote is refused" {
     }
 
     expect cast.ann.send(Server.changes.ask(cast.id, Seen.of(forged), "")) fails e
-      and e.kind is :invalid
+      and e.message.contains(
+        ["moved on", "price list", "has changed", "something different"][trick]
+      )
   })
 }
 
@@ -137,5 +141,137 @@ test "a change is charged once, even if the server crashes or its disk fails" {
     _ = simulate(() => same_call.post_call(Server.changes.accept(seen)))
     same_call.send(Server.changes.accept(seen))
     expect cast.total() == 63
+  })
+}
+
+// ## Through the page
+
+fn quote_lines(tab: BrowserTab) -> List<Text> { tab.texts(css(".quote .receipt > div")) }
+
+test "a client tries out changes, and the animator accepts the quote that they confirm"
+    with test_tabs {
+  play(() => {
+    cast = taken_order([12])  // With two characters, the stages cost $9, $15, $13 and $11.
+    cast.get_through(2)
+    cast.finish()
+    tab = cast.ann.open_tab("/commissions/{cast.id}")
+    tab.click("Ask for a change")
+    expect tab.is_disabled("Confirm quote")
+    expect tab.texts(css(".tile small"))[..3] == ["−$12", "what you have now", "+$12"]
+
+    tab.click("Shading: Cel shaded")
+    expect quote_lines(tab) == [
+      "No finished work to redo $0",
+      "Price difference of the new choice +$6",
+      "Added price $6",
+      "New total $54",
+    ]
+
+    tab.click("Length: 4 seconds")
+    lines: List<Text> = [
+      "Redo motion +$15",
+      "Redo clean lines +$13",
+      "Price difference of the new choice +$21",
+      "Added price $49",
+      "New total $97",
+    ]
+
+    expect quote_lines(tab) == lines
+    expect tab.texts(css(".fates li"))
+      == ["Sketch Kept", "Motion Reopens", "Clean lines Reopens", "Color Not done yet"]
+    tab.click("Confirm quote")
+    expect tab.is_visible("You've asked for a change") and not tab.is_visible("Ask for a change")
+
+    desk = cast.kit.open_tab(tab.address())
+    expect quote_lines(desk) == lines
+    expect desk.texts(css(".swaps li"))
+      == ["Length: 2 seconds → 4 seconds", "Shading: Flat → Cel shaded"]
+    desk.click("Accept change")
+    expect desk.texts(css(".frame .state"))
+      == ["Approved", "In progress", "Not started", "Not started"]
+    expect desk.texts(css(".picks dd")) == ["Two", "4 seconds", "Transparent", "Cel shaded"]
+    expect cast.total() == 97
+  })
+}
+
+test "a cheaper choice shows the price dropping" with test_tabs {
+  play(() => {
+    cast = taken_order([13])
+    cast.finish()
+    tab = cast.ann.open_tab("/commissions/{cast.id}/change")
+    tab.click("Characters: One")
+    expect quote_lines(tab) == [
+      "Redo sketch +$12",
+      "Price difference of the new choice −$24",
+      "Price drops by $12",
+      "New total $48",
+    ]
+  })
+}
+
+test "a stage that's finished while a quote is on screen stops the first press" with test_tabs {
+  play(() => {
+    cast = taken_order()
+    cast.get_through(1)
+    tab = cast.ann.open_tab("/commissions/{cast.id}/change")
+    tab.click("Length: 4 seconds")
+    expect quote_lines(tab).has("Added price $15")
+
+    // Either the new quote reaches the page first, or the press does and is overtaken on its way.
+    if each(true, false) {
+      cast.finish()
+      expect shows(tab, "this is a new quote")
+      tab.click("Confirm quote")
+    } else {
+      tab.set_network(:late_request(2s))
+      tab.click("Confirm quote")
+      cast.finish()
+      expect shows(tab, "The work has moved on since that quote.")
+      tab.set_network(:ok)
+    }
+
+    expect shows(tab, "this is a new quote") and quote_lines(tab).has("Added price $27")
+    expect details(cast.ann, cast.id).request is none
+    scenarios.wait(5s)
+    tab.click("Confirm quote")
+    expect details(cast.ann, cast.id).request?.quote.added_price() == 27
+  })
+}
+
+test "a waiting change gets a new quote, which has to be confirmed before it's accepted"
+    with test_tabs {
+  play(() => {
+    cast = taken_order()
+    cast.get_through(1)
+    cast.ask([22])
+    address = "/commissions/{cast.id}"
+    (desk, tab) = (cast.kit.open_tab(address), cast.ann.open_tab(address))
+    desk.click("Mark motion done")
+    expect desk.is_visible("ann has to confirm a new quote")
+      and not desk.is_visible("Accept change")
+    expect shows(tab, "The work has moved on since you confirmed +$15.")
+    expect quote_lines(tab)[0] == "Redo motion +$12" and quote_lines(tab).has("New total $63")
+    tab.click("Confirm new quote")
+    expect shows(desk, "Accept change")
+    desk.click("Accept change")
+    expect cast.total() == 63
+  })
+}
+
+test "a change that's declined or withdrawn leaves the loop as it was" with test_tabs {
+  play(() => {
+    cast = taken_order()
+    cast.get_through(2)
+    cast.ask([22])
+    if each(true, false) {
+      desk = cast.kit.open_tab("/commissions/{cast.id}")
+      desk.click("Decline")
+      desk.click("Decline change")
+    } else {
+      cast.ann.open_tab("/commissions/{cast.id}").click("Withdraw change")
+    }
+
+    expect cast.total() == 36 and cast.phase() == :drawing(:lines)
+    expect details(cast.ann, cast.id).may.has(:ask_for_change)
   })
 }

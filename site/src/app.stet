@@ -3,6 +3,7 @@ import calls { CallError }
 import site
 import ./layout { Layout }
 import ./account_screen
+import ./change_screen
 import ./commission_screen
 import ./home_screen
 import ./order_screen

@@ -11,6 +11,7 @@ import ./layout { OutsideLink, Shell }
 import ./money { dollars }
 import ./next_step { NextStep }
 import ./phases { PhaseBadge, stage_state }
+import ./waiting_change { WaitingChange }
 
 view CommissionScreen(id: Text) at "/commissions/{id}" in Shell {
   live details = await Server.commissions.one(id)
@@ -27,6 +28,7 @@ view CommissionScreen(id: Text) at "/commissions/{id}" in Shell {
   <Progress details={@details}/>
   <div class="with-aside">
     <div class="stack">
+      if @details.request is some(request) { <WaitingChange details={@details} request={request}/> }
       <NextStep details={@details}/>
     </div>
     <aside class="stack">
@@ -69,6 +71,12 @@ view LoopCard(details: Details) {
         </div>
       }
     </dl>
+    if details.may.has(:ask_for_change) {
+      <a class="button" href="/commissions/{details.summary.id}/change">
+        <Icon name={icons.rotate_ccw}/>
+        "Ask for a change"
+      </a>
+    }
   </div>
 }
 

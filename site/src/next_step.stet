@@ -68,6 +68,11 @@ view FinishStage(details: Details, stage: Stage) {
     title="Next up: {stage.title}"
     text="Once it's marked done, {details.summary.client} can approve it, and a change that undoes it is charged."
   />
+  if details.summary.change is some(:needs_answer) {
+    <p class="alert warning">
+      "If you mark this done before you answer the change, {details.summary.client} has to confirm a new quote."
+    </p>
+  }
   <form key={stage} on.submit={await Server.work.finish(@decision.seen, form)}>
     <Field
       label="Link to the art (optional)"

@@ -1,0 +1,78 @@
+// Where a client tries out a change of mind, and sees what it would undo before they ask for it.
+import calls
+import router
+import ../../share/loops { Loop }
+import ../../share/quotes { Quote }
+import ../../src/changes
+import ../../src/commissions { Details }
+import ./layout { Notice, Shell }
+import ./picker { Picker }
+import ./quote_view { QuoteView }
+
+view ChangeScreen(id: Text) at "/commissions/{id}/change" in Shell {
+  live details = await Server.commissions.one(id)
+
+  <title>"Ask for a change"</title>
+  <header>
+    <hgroup>
+      <h1>"Ask for a change"</h1>
+      <p>"Try out any choice. Nothing changes until you confirm it and the animator accepts."</p>
+    </hgroup>
+    <a class="button ghost" href="/commissions/{id}">"Back to {@details.summary.title}"</a>
+  </header>
+  if @details.may.has(:ask_for_change) {
+    <ChangeForm details={@details}/>
+  } else {
+    <Notice
+      title="You can't ask for a change right now"
+      text="A client can ask for one change at a time, once the animator has taken their order."
+    />
+  }
+}
+
+view ChangeForm(details: Details) {
+  var chosen = details.animation.chosen()
+  var finished_at_first = details.summary.finished
+  live quote = Quote {
+    was: details.animation,
+    wanted: Loop.choose(details.prices, @chosen),
+    finished: details.summary.finished,
+  }
+
+  live decision = calls.deciding_on(@quote)
+
+  <form
+    class="with-aside"
+    on.submit={
+      id = copy details.summary.id
+      await Server.changes.ask(id, @decision.seen, form)
+      router.push("/commissions/{id}")
+    }
+  >
+    <div class="stack roomy">
+      <Picker prices={details.prices} chosen={edit @chosen} current={details.animation}/>
+      <div>
+        <label>"Tell the animator more (optional)" <textarea name="reason" rows="2"/></label>
+      </div>
+    </div>
+    <aside class="card stack sticky">
+      <h2>"Your quote"</h2>
+      if details.summary.finished > @finished_at_first {
+        <p class="alert warning" role="status">
+          "Another stage has just been finished, so this is a new quote."
+        </p>
+      }
+      if @quote.affected() is none {
+        <p class="muted">
+          "Pick something different to see which stages would reopen, and the price."
+        </p>
+      } else {
+        <QuoteView quote={@quote} total={details.summary.total}/>
+      }
+      <button class="primary" disabled={@quote.affected() is none}>"Confirm quote"</button>
+      <small class="muted">
+        "If another stage is finished before this is accepted, you'll get a new quote."
+      </small>
+    </aside>
+  </form>
+}

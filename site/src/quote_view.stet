@@ -1,0 +1,73 @@
+// A quote: what changes, which stages reopen, and what that adds to the price.
+import icons { Icon }
+import ../../share/prices { Usd }
+import ../../share/quotes { Quote }
+import ../../share/stages { Stage }
+import ./money { dollars, signed_dollars }
+import ./receipt { Line }
+
+table Fate | title: Str {
+  kept     | "Kept"
+  reopens  | "Reopens"
+  not_done | "Not done yet"
+}
+
+fn fate(quote: Quote, stage: Stage) -> Fate {
+  if quote.reopens(stage) { return :reopens }
+  if stage.is_among_first(quote.finished) { :kept } else { :not_done }
+}
+
+// `total` is the commission's, before the change.
+pub view QuoteView(quote: Quote, total: Usd) {
+  <div class="stack quote">
+    <ul class="swaps">
+      for swap in quote.swaps() key swap.was.option_id {
+        <li>
+          <span class="muted">"{swap.was.option}: "</span>
+          "{swap.was.choice.label} → "
+          <strong>{swap.wanted.choice.label}</strong>
+        </li>
+      }
+    </ul>
+    <ol class="fates">
+      for stage in Stage.all key stage {
+        outcome = fate(quote, stage)
+        <li class="fate-{outcome.name}">
+          match outcome {
+            :kept => <Icon name={icons.check}/>
+            :reopens => <Icon name={icons.rotate_ccw}/>
+            :not_done => <Icon name={icons.circle_dashed}/>
+          }
+          <strong>"{stage.title} "</strong>
+          <small>{outcome.title}</small>
+        </li>
+      }
+    </ol>
+    <dl class="receipt">
+      for stage in quote.reopened() key stage {
+        <Line
+          label="Redo {stage.title.lower_ascii()}"
+          amount={signed_dollars(quote.was.stage_price(stage))}
+        />
+      }
+      if quote.reopened().is_empty() { <Line label="No finished work to redo" amount="$0"/> }
+      if quote.difference() != 0 {
+        <Line
+          label="Price difference of the new choice"
+          amount={signed_dollars(quote.difference())}
+        />
+      }
+      <Line
+        label={if quote.added_price() < 0 { "Price drops by" } else { "Added price" }}
+        amount={dollars(quote.added_price().abs())}
+        class="total"
+      />
+      <Line label="New total" amount={dollars(total + quote.added_price())} class="muted"/>
+    </dl>
+  </div>
+}
+
+// Gives "Length to 4 seconds, Shading to Flat".
+pub fn swaps_text(quote: Quote) -> Text {
+  quote.swaps().map(swap => "{swap.was.option} to {swap.wanted.choice.label}").join(", ")
+}

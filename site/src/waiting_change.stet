@@ -1,0 +1,84 @@
+// A change that has been asked for, and isn't settled yet.
+import calls
+import ../../share/quotes { Quote }
+import ../../src/access { Version }
+import ../../src/changes
+import ../../src/commission { Request }
+import ../../src/commissions { Details }
+import ./layout { NoteDialog, Notice }
+import ./money { signed_dollars }
+import ./quote_view { QuoteView }
+
+pub view WaitingChange(details: Details, request: Request) {
+  // This is the quote that the client confirmed, unless the work has moved on since.
+  live quote = Quote { ..request.quote, finished: details.summary.finished }
+
+  <div class="card stack waiting-change">
+    <Heading details={details} confirmed={request.quote}/>
+    if not request.reason.is_blank() { <blockquote class="written">{request.reason}</blockquote> }
+    <QuoteView quote={@quote} total={details.summary.total}/>
+    <div class="row">
+      if details.may.has(:confirm_quote) { <ConfirmButton id={details.summary.id} quote={@quote}/> }
+      if details.may.has(:accept_change) { <AcceptButton version={details.version}/> }
+      <DropButtons details={details}/>
+    </div>
+  </div>
+}
+
+view Heading(details: Details, confirmed: Quote) {
+  live client = details.summary.client
+  live old_price = signed_dollars(confirmed.added_price())
+
+  match (details.summary.change, details.summary.side) {
+    (some(:needs_new_quote), :client) => <Notice
+      title="Your change has a new quote"
+      text="The work has moved on since you confirmed {@old_price}. Confirm this quote, or withdraw the change."
+    />
+    (some(:needs_new_quote), _) => <Notice
+      title="{@client} has to confirm a new quote"
+      text="The work has moved on since they confirmed {@old_price}, so this can't be accepted yet."
+    />
+    (_, :client) => <Notice
+      title="You've asked for a change"
+      text="You've confirmed this quote. Now the animator accepts or declines it."
+    />
+    else => <Notice title="{@client} would like a change" text="They've confirmed this quote."/>
+  }
+}
+
+view ConfirmButton(id: Text, quote: Quote) {
+  live decision = calls.deciding_on(quote)
+
+  <button class="primary" on.click={await Server.changes.confirm(id, @decision.seen)}>
+    "Confirm new quote"
+  </button>
+}
+
+// This has a decision of its own, so that the new quote that brings it back doesn't stop it.
+view AcceptButton(version: Version) {
+  live decision = calls.deciding_on(version)
+
+  <button class="primary" on.click={await Server.changes.accept(@decision.seen)}>
+    "Accept change"
+  </button>
+}
+
+view DropButtons(details: Details) {
+  live decision = calls.deciding_on(details.version)
+  var is_declining = false
+
+  if details.may.has(:decline_change) {
+    <button on.click={@is_declining = true}>"Decline"</button>
+  }
+  if details.may.has(:withdraw_change) {
+    <button on.click={await Server.changes.withdraw(@decision.seen)}>"Withdraw change"</button>
+  }
+  if @is_declining {
+    <NoteDialog
+      title="Decline this change?"
+      accept="Decline change"
+      on.send={await Server.changes.decline(@decision.seen, value)}
+      on.close={@is_declining = false}
+    />
+  }
+}
