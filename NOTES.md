@@ -35,6 +35,7 @@
 - The queue goes by when each order was placed. An order holds a slot until it's complete, declined or canceled.
 - A client can have one order waiting for an answer at a time. The animator and guardians can't order.
 - The animator can take back "done" until the client approves that stage.
+- Messages can be sent even after a commission has ended. Once its history has 500 entries, it takes no more messages or new changes.
 - A complete commission can't be canceled.
 - A new shop is closed, with a suggested price list, until the animator opens it.
 - Money is in US dollars, and changes hands elsewhere. The animator records payments and refunds, and can't refund more than was paid.

@@ -55,10 +55,19 @@ pub fn open(db: State, user: User, id: Str) -> Folder {
   find(db, user, id) else fail calls.not_found("There's no such commission.")
 }
 
+// The history is sent whole, so this limits the steps that a client could repeat without end.
+pub const max_history = 500
+
 pub fn open_to(db: State, user: User, id: Str, action: Action) -> Folder {
   folder = open(db, user, id)
   if actions.side_refusal(folder.side, action) is some(why) { fail calls.forbidden(why) }
   if actions.timing_refusal(folder.commission, action) is some(why) { fail calls.invalid(why) }
+  if action is :write | :ask_for_change and db.history.count_under(id) >= max_history {
+    fail calls.invalid(
+      "This commission's history is full, so it takes no more messages or changes."
+    )
+  }
+
   folder
 }
 
@@ -73,6 +82,17 @@ pub fn open_as_seen(db: State, user: User, seen: Seen<Version>, action: Action) 
 pub fn own(db: State, user: User) -> List<Folder> {
   ids = db.commissions.all_with_key(it => it.client, user.id).keys()
   ids.filter_map(id => find(db, user, id))
+}
+
+// What has happened to a commission, oldest first, with each event's id.
+pub fn events(db: State, user: User, id: Str) -> List<(Text, Event)> {
+  folder = open(db, user, id)
+  var found = List<(Text, Event)>()
+  for row in db.history.all().under(folder.id) {
+    if unlock(user, row.value()) is some(event) { found.push((row.key().1, event)) }
+  }
+
+  found
 }
 
 // ## Saving
@@ -92,7 +112,8 @@ pub fn Folder.save(self, edit db: State, edit tx: Tx, what: Happening, note: Not
   @record(edit db, edit tx, what, note)
 }
 
-fn Folder.record(self, edit db: State, edit tx: Tx, what: Happening, note: Note = "") {
+// Adds to the history alone, so it doesn't stop a decision that someone is making.
+pub fn Folder.record(self, edit db: State, edit tx: Tx, what: Happening, note: Note = "") {
   event = Event { at: tx.now, author_id: tx.user_id, what, note }
   db.history.insert((@id, tx.new_id()), Private(@client_id, event))
 }

@@ -38,7 +38,8 @@ test "only staff can tell what a member's email address is" with scenarios {
 // A guardian is refused every route but these, including any that's added later.
 const not_for_guardians = """
   /_calls/* except /_calls/account/* /_calls/reset/* /_calls/session /_calls/sign_out
-  /_calls/commissions/* /_calls/shop/front /_calls/people/list /_calls/people/invite
+  /_calls/commissions/* /_calls/conversation/entries
+  /_calls/shop/front /_calls/people/list /_calls/people/invite
   /_calls/people/withdraw /_calls/people/set_disabled
   """
 

@@ -15,6 +15,7 @@ pub table Action  | is_for_client: Bool | is_for_animator: Bool {
   withdraw_change | true                | false
   accept_change   | false               | true
   decline_change  | false               | true
+  write           | true                | true
 }
 
 // Returns why this side may never do this, or none if it may.
@@ -30,6 +31,7 @@ pub fn side_refusal(side: Side, action: Action) -> Str? {
 // Returns why this can't be done at the moment, or none if it can.
 pub fn timing_refusal(commission: Commission, action: Action) -> Str? {
   match (commission.status, action) {
+    (_, :write) => none
     (:declined, _) => "This order was declined."
     (:canceled, _) => "This commission has been canceled."
     (:requested, :answer_order | :cancel) => none

@@ -5,6 +5,7 @@ import ./account
 import ./account_mail
 import ./changes
 import ./commissions
+import ./conversation
 import ./orders
 import ./people
 import ./reset
@@ -24,6 +25,7 @@ pub fn add(edit router: backend.Router) {
   account.add_routes(edit router)
   changes.add_routes(edit router)
   commissions.add_routes(edit router)
+  conversation.add_routes(edit router)
   orders.add_routes(edit router)
   people.add_routes(edit router)
   reset.add_routes(edit router)

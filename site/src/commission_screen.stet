@@ -5,16 +5,19 @@ import locale
 import widgets/dialog
 import ../../share/stages { Stage }
 import ../../src/commissions { Details }
+import ../../src/conversation
 import ../../src/orders
 import ./film { Film, Frame, StageTag }
 import ./layout { OutsideLink, Shell }
 import ./money { dollars }
 import ./next_step { NextStep }
 import ./phases { PhaseBadge, stage_state }
+import ./timeline { Timeline }
 import ./waiting_change { WaitingChange }
 
 view CommissionScreen(id: Text) at "/commissions/{id}" in Shell {
   live details = await Server.commissions.one(id)
+  live entries = await Server.conversation.entries(id)
   live summary = @details.summary
 
   <title>{@summary.title}</title>
@@ -30,6 +33,7 @@ view CommissionScreen(id: Text) at "/commissions/{id}" in Shell {
     <div class="stack">
       if @details.request is some(request) { <WaitingChange details={@details} request={request}/> }
       <NextStep details={@details}/>
+      <Timeline id={id} entries={@entries} may_write={@details.may.has(:write)}/>
     </div>
     <aside class="stack">
       <LoopCard details={@details}/>

@@ -5,7 +5,7 @@ import ./film { StageTag }
 import ./money { signed_dollars }
 
 // `chosen` has a choice's id under its option's id. `current` is the loop that's being changed.
-pub view Picker(prices: PriceList, edit chosen: Map<Int, Int>, current: Loop? = none) {
+pub view Picker(prices: PriceList, edit chosen: Map<Int, Int>, current: read Loop? = none) {
   live picked = Loop.choose(prices, @chosen).chosen()
 
   for option in prices.options {
@@ -31,7 +31,7 @@ pub view Picker(prices: PriceList, edit chosen: Map<Int, Int>, current: Loop? = 
 
 // While a loop is being changed, each choice's price is compared with the one that it would
 // replace.
-fn price_note(option: Option, choice: Choice, current: Loop?) -> Text {
+fn price_note(option: Option, choice: Choice, current: read Loop?) -> Text {
   extra = full_extra(choice.extra, option.stage)
   pick = current?.picks.first_where(it => it.option_id == option.id)
     else return if extra == 0 { "included" } else { signed_dollars(extra) }

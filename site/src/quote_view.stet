@@ -71,3 +71,8 @@ pub view QuoteView(quote: Quote, total: Usd) {
 pub fn swaps_text(quote: Quote) -> Text {
   quote.swaps().map(swap => "{swap.was.option} to {swap.wanted.choice.label}").join(", ")
 }
+
+// Gives "motion, clean lines".
+pub fn reopened_text(quote: Quote) -> Text {
+  quote.reopened().map(stage => stage.title.lower_ascii()).join(", ")
+}

@@ -1,0 +1,25 @@
+// A commission's history, with the messages that its two sides have sent.
+import server/backend { Tx, User }
+import ../share/writing { Message }
+import ./access
+import ./account
+import ./history { Happening }
+import ./state { State }
+
+pub data Entry { key id: Text, at: Moment, author: Text, what: Happening, note: Text }
+
+// Gives the newest first.
+export query entries(user: User, db: State, id: Text) -> List<Entry> {
+  access.events(db, user, id).reversed().map(((event_id, event)) => Entry {
+    id: event_id,
+    at: event.at,
+    author: account.name_of(db, event.author_id),
+    what: event.what,
+    note: event.note,
+  })
+}
+
+export mutation write(user: User, edit db: State, edit tx: Tx, id: Text, text: Message) {
+  folder = access.open_to(db, user, id, :write)
+  folder.record(edit db, edit tx, :wrote, text)
+}

@@ -1,0 +1,63 @@
+import test_tabs { css }
+import server/scenarios
+import ./changes
+import ./helpers { Cast, latest, shows, taken_order }
+import ./main { play }
+import ./people { invited }
+
+with scenarios
+
+test "the history tells the whole story, and a guardian can read it but not act" with test_tabs {
+  play(() => {
+    cast = taken_order()
+    cast.get_through(1)
+    cast.ask([12, 42])
+    cast.finish()
+    cast.ann.send(Server.changes.confirm(cast.id, cast.quote([12, 42])))
+    cast.accept()
+    cast.ask([13, 42])
+    cast.kit.send(Server.changes.decline(latest(cast.kit, cast.id), "Three won't fit."))
+
+    tab = invited("mum", :guardian).0.open_tab("/commissions/{cast.id}")
+    expect tab.texts(css(".what")).reversed() == [
+      "ann placed the order",
+      "Animator took the order",
+      "Animator marked sketch done",
+      "ann approved sketch",
+      "ann asked to change Characters to Two, Shading to Cel shaded (+$24)",
+      "Animator marked motion done",
+      "ann confirmed a new quote (+$36)",
+      "Animator accepted the change (+$36), reopening sketch, motion",
+      "ann asked to change Characters to Three (+$12)",
+      "Animator declined the change",
+    ]
+
+    expect tab.texts(css(".note")) == ["Three won't fit."]
+    expect tab.count(css("main button")) == 0
+  })
+}
+
+test "a message reaches the other side, and doesn't get in the way of a decision" with test_tabs {
+  play(() => {
+    cast = taken_order()
+    address = "/commissions/{cast.id}"
+    (desk, tab) = (cast.kit.open_tab(address), cast.ann.open_tab(address))
+    tab.type("Message", "Could it wink?")
+    tab.click("Send")
+    expect tab.value("Message") == "" and shows(desk, "Could it wink?")
+    desk.click("Mark sketch done")
+    expect cast.phase() == :reviewing(:sketch)
+  })
+}
+
+test "a full history takes no more messages or changes, but the loop can still be finished" {
+  set_time_limit(2m)
+  play(() => {
+    cast = taken_order()
+    for _ in 2..access.max_history { cast.ann.send(Server.conversation.write(cast.id, "Hello")) }
+    expect cast.ann.send(Server.conversation.write(cast.id, "Hello")) fails e
+      and e.message.contains("history is full")
+    expect cast.ask([22]) fails e and e.message.contains("history is full")
+    cast.get_through(4)
+  })
+}
