@@ -30,6 +30,7 @@ h1, h2, h3 { overflow-wrap: anywhere }
 .receipt dt { color: inherit; font-size: inherit; font-weight: inherit; overflow-wrap: anywhere }
 .receipt dd { margin: 0; font-variant-numeric: tabular-nums; white-space: nowrap }
 .receipt .total { padding-top: 0.5rem; border-top: 1px solid var(--border); font-size: 1.125rem; font-weight: 700 }
+.receipt .redo { color: light-dark(#a92a20, #ffaaa1) }
 .picks dd { font-weight: 600; text-align: end; white-space: normal }
 
 .sign-in { width: 100%; max-width: 24rem; margin-inline: auto }

@@ -66,7 +66,7 @@ fn set_up_users(name: Str) -> Customer {
     staff_only: [
       "/_calls/people/*", "/_calls/shop/save", "/_calls/shop/settings", "/_calls/orders/take_on",
       "/_calls/orders/decline", "/_calls/work/finish", "/_calls/work/unfinish",
-      "/_calls/changes/accept", "/_calls/changes/decline",
+      "/_calls/changes/accept", "/_calls/changes/decline", "/_calls/payments/*",
     ],
     refused: [(signed_out, "/_calls/account/me"), (guardian, not_for_guardians)],
     leavers: [(leaver, admin.new_call(Server.people.set_disabled(leaver_id, true)))],

@@ -15,6 +15,7 @@ pub table Action  | is_for_client: Bool | is_for_animator: Bool {
   withdraw_change | true                | false
   accept_change   | false               | true
   decline_change  | false               | true
+  record_payment  | false               | true
   write           | true                | true
 }
 
@@ -31,7 +32,7 @@ pub fn side_refusal(side: Side, action: Action) -> Str? {
 // Returns why this can't be done at the moment, or none if it can.
 pub fn timing_refusal(commission: Commission, action: Action) -> Str? {
   match (commission.status, action) {
-    (_, :write) => none
+    (_, :write | :record_payment) => none
     (:declined, _) => "This order was declined."
     (:canceled, _) => "This commission has been canceled."
     (:requested, :answer_order | :cancel) => none

@@ -29,6 +29,7 @@ pub data Summary {
   approved: StageCount,
   change: ChangeState?,
   total: Usd,
+  paid: Usd,
 }
 
 // A commission on its own screen.
@@ -80,6 +81,7 @@ fn summarize(db: State, folder: Folder) -> Summary {
     approved: commission.approved,
     change: change_state(commission),
     total: commission.total(),
+    paid: commission.paid,
   }
 }
 

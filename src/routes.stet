@@ -7,6 +7,7 @@ import ./changes
 import ./commissions
 import ./conversation
 import ./orders
+import ./payments
 import ./people
 import ./reset
 import ./shop
@@ -27,6 +28,7 @@ pub fn add(edit router: backend.Router) {
   commissions.add_routes(edit router)
   conversation.add_routes(edit router)
   orders.add_routes(edit router)
+  payments.add_routes(edit router)
   people.add_routes(edit router)
   reset.add_routes(edit router)
   shop.add_routes(edit router)

@@ -7,6 +7,7 @@ import ../../share/stages { Stage }
 import ../../src/commissions { Details }
 import ../../src/conversation
 import ../../src/orders
+import ./bill { Bill }
 import ./film { Film, Frame, StageTag }
 import ./layout { OutsideLink, Shell }
 import ./money { dollars }
@@ -37,6 +38,7 @@ view CommissionScreen(id: Text) at "/commissions/{id}" in Shell {
     </div>
     <aside class="stack">
       <LoopCard details={@details}/>
+      <Bill details={@details}/>
       if @details.may.has(:cancel) { <CancelButton details={@details}/> }
     </aside>
   </div>

@@ -1,0 +1,79 @@
+// What a commission costs, line by line, and how much of that has been paid.
+import calls
+import widgets/dialog
+import ../../share/stages { Stage }
+import ../../src/commissions { Details }
+import ../../src/payments
+import ./layout { Field }
+import ./money { dollars }
+import ./quote_view { reopened_text }
+import ./receipt { Line }
+
+pub view Bill(details: Details) {
+  live summary = details.summary
+  live left = @summary.total - @summary.paid
+  live has_ended = @summary.phase is :declined | :canceled
+
+  <div class="card stack bill">
+    <h2>"The bill"</h2>
+    <dl class="receipt">
+      for stage in Stage.all key stage {
+        if not @has_ended or stage.is_among_first(@summary.finished) {
+          <Line label={stage.title} amount={dollars(details.animation.stage_price(stage))}/>
+        }
+      }
+      for i, quote in details.changes key i {
+        if not quote.reopened().is_empty() {
+          <Line
+            label="Redo of {reopened_text(quote)}"
+            amount={dollars(quote.redo_charge())}
+            class="redo"
+          />
+        }
+      }
+      <Line label="Total" amount={dollars(@summary.total)} class="total"/>
+      <Line label="Paid" amount={dollars(@summary.paid)} class="muted"/>
+      <Line
+        label={if @left < 0 { "Overpaid by" } else { "Left to pay" }}
+        amount={dollars(@left.abs())}
+      />
+    </dl>
+    if details.may.has(:record_payment) { <PaymentButton details={details}/> }
+  </div>
+}
+
+view PaymentButton(details: Details) {
+  var is_open = false
+
+  <button on.click={@is_open = true}>"Record a payment"</button>
+  if @is_open {
+    <PaymentDialog details={details} on.close={@is_open = false}/>
+  }
+}
+
+view PaymentDialog(details: Details, on.close) {
+  live decision = calls.deciding_on(details.version)
+  live summary = details.summary
+
+  <dialog.Dialog aria-label="Record a payment" on.close={on.close()}>
+    <h2>"Record a payment"</h2>
+    <p class="muted">
+      "So far, {@summary.client} has paid {dollars(@summary.paid)} of {dollars(@summary.total)}."
+    </p>
+    <form
+      on.submit={
+        await Server.payments.record(@decision.seen, form)
+        on.close()
+      }
+    >
+      <Field label="Amount in dollars" name="amount" inputmode="decimal" required autofocus/>
+      <label>
+        <input type="checkbox" name="is_refund"/> "This is a refund, or corrects a mistake"
+      </label>
+      <footer>
+        <button class="primary">"Record"</button>
+        <button type="button" on.click={on.close()}>"Go back"</button>
+      </footer>
+    </form>
+  </dialog.Dialog>
+}
