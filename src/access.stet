@@ -84,6 +84,11 @@ pub fn own(db: State, user: User) -> List<Folder> {
   ids.filter_map(id => find(db, user, id))
 }
 
+// The commissions in the queue that the user may see, oldest first.
+pub fn queued(db: State, user: User) -> List<Folder> {
+  db.queue().filter_map(id => find(db, user, id))
+}
+
 // What has happened to a commission, oldest first, with each event's id.
 pub fn events(db: State, user: User, id: Str) -> List<(Text, Event)> {
   folder = open(db, user, id)

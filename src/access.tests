@@ -17,6 +17,7 @@ test "each route keeps users apart" with scenarios {
     :shared("/_calls/account/join"),
     :shared("/_calls/reset/*"),
     :shared("/_calls/shop/front"),
+    :shared_reply("/_calls/queue/my_places"),  // A place in the queue counts other people's orders.
   ])
 }
 
@@ -38,7 +39,7 @@ test "only staff can tell what a member's email address is" with scenarios {
 // A guardian is refused every route but these, including any that's added later.
 const not_for_guardians = """
   /_calls/* except /_calls/account/* /_calls/reset/* /_calls/session /_calls/sign_out
-  /_calls/commissions/* /_calls/conversation/entries
+  /_calls/commissions/* /_calls/queue/* /_calls/conversation/entries
   /_calls/shop/front /_calls/people/list /_calls/people/invite
   /_calls/people/withdraw /_calls/people/set_disabled
   """

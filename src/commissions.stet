@@ -68,7 +68,7 @@ export query mine(user: User, db: State) -> List<Summary> {
   access.own(db, user).reversed().map(folder => summarize(db, folder))
 }
 
-fn summarize(db: State, folder: Folder) -> Summary {
+pub fn summarize(db: State, folder: Folder) -> Summary {
   commission = folder.commission
   Summary {
     id: folder.id,

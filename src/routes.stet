@@ -9,6 +9,7 @@ import ./conversation
 import ./orders
 import ./payments
 import ./people
+import ./queue
 import ./reset
 import ./shop
 import ./state { database }
@@ -30,6 +31,7 @@ pub fn add(edit router: backend.Router) {
   orders.add_routes(edit router)
   payments.add_routes(edit router)
   people.add_routes(edit router)
+  queue.add_routes(edit router)
   reset.add_routes(edit router)
   shop.add_routes(edit router)
   work.add_routes(edit router)

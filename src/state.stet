@@ -127,6 +127,11 @@ pub State is saved_state.Stored {
 
 pub fn State.slots_taken(self) -> Int { @commissions.count_by(it => it.holds_a_slot, true) }
 
+// The ids of the commissions that hold a slot, oldest first.
+pub fn State.queue(self) -> List<Text> {
+  @commissions.all_with_key(it => it.holds_a_slot, true).keys()
+}
+
 fn State.would_take(self, order: Commission) -> Bool {
   @shop.is_open
     and @slots_taken() < @shop.slots

@@ -1,36 +1,23 @@
-// The first screen, for someone who is signed in.
-import icons { Icon }
-import ../../src/commissions { Summary }
+// The first screen, which is the queue for the animator and guardians, and their own loops for a
+// client.
+import ../../src/account
+import ../../src/commissions
+import ../../src/queue
 import ../../src/shop
+import ./board { Board }
 import ./layout { Shell }
-import ./money { dollars }
-import ./phases { PhaseBadge }
-import ./welcome { Availability, PriceGuide }
+import ./my_loops { MyLoops }
 
 view Home() at "/" in Shell {
+  live me = await Server.account.me()
   live front = await Server.shop.front()
+  live queued = await Server.queue.board()
   live mine = await Server.commissions.mine()
+  live places = await Server.queue.my_places()
 
-  <header>
-    <hgroup><h1>{@front.shop.name}</h1><p>{@front.shop.about}</p></hgroup>
-    <div class="row">
-      <Availability front={@front}/>
-      if @front.shop.is_open and @front.free_slots > 0 {
-        <a class="button primary" href="/order"><Icon name={icons.plus}/>"Order a loop"</a>
-      }
-    </div>
-  </header>
-  if @mine.is_empty() {
-    <PriceGuide prices={@front.shop.prices}/>
+  if @me.role is :client {
+    <MyLoops front={@front} mine={@mine} places={@places}/>
   } else {
-    <ul class="list">
-      for summary in @mine {
-        <li>
-          <a href="/commissions/{summary.id}">{summary.title}</a>
-          <PhaseBadge phase={summary.phase}/>
-          {dollars(summary.total)}
-        </li>
-      }
-    </ul>
+    <Board front={@front} queued={@queued} may_edit_shop={@me.role is :animator}/>
   }
 }

@@ -38,7 +38,7 @@ pub view Shell(children: view()) in Layout {
       <nav>
         <a href="/" aria-current={if router.segments().is_empty() { "page" }}>
           <Icon name={icons.film}/>
-          "Home"
+          if @me.role is :client { "Your loops" } else { "Queue" }
         </a>
         if @me.role is :animator {
           <a href="/shop" aria-current={if is_at("shop") { "page" }}>

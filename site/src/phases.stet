@@ -1,6 +1,6 @@
 // How a commission's progress is put into words.
 import ../../share/stages { Stage }
-import ../../src/commissions { Phase, Summary }
+import ../../src/commissions { ChangeState, Phase, Summary }
 
 pub fn phase_title(phase: Phase) -> Text {
   match phase {
@@ -22,6 +22,14 @@ pub view PhaseBadge(phase: Phase) {
   >
     {phase_title(phase)}
   </span>
+}
+
+pub view ChangeBadge(change: ChangeState?) {
+  match change {
+    some(:needs_answer) => <span class="badge danger">"Change requested"</span>
+    some(:needs_new_quote) => <span class="badge warning">"New quote to confirm"</span>
+    none => {}
+  }
 }
 
 pub table StageState | title: Str {
