@@ -12,7 +12,7 @@
 
 .me { display: flex; align-items: center; gap: 0.5rem; color: inherit; text-decoration: none }
 
-.with-aside { display: grid; grid-template-columns: minmax(0, 1fr) 23rem; align-items: start; gap: 1.5rem; max-width: none }
+.with-aside { display: grid; grid-template-columns: minmax(0, 1fr) 25rem; align-items: start; gap: 1.5rem; max-width: none }
 .roomy { --gap: 1.5rem }
 .sticky { position: sticky; top: 5rem }
 .waiting-change { border: 2px solid var(--primary) }
@@ -31,6 +31,7 @@ h1, h2, h3 { overflow-wrap: anywhere }
 .receipt dd { margin: 0; font-variant-numeric: tabular-nums; white-space: nowrap }
 .receipt .total { padding-top: 0.5rem; border-top: 1px solid var(--border); font-size: 1.125rem; font-weight: 700 }
 .receipt .redo { color: light-dark(#a92a20, #ffaaa1) }
+.picks dt { display: flex; flex-wrap: wrap; align-items: baseline; gap: 0 0.6rem }
 .picks dd { font-weight: 600; text-align: end; white-space: normal }
 
 .sign-in { width: 100%; max-width: 24rem; margin-inline: auto }

@@ -158,6 +158,12 @@ test "a client tries out changes, and the animator accepts the quote that they c
     tab.click("Ask for a change")
     expect tab.is_disabled("Confirm quote")
     expect tab.texts(css(".tile small"))[..3] == ["−$12", "what you have now", "+$12"]
+    expect tab.texts(css(".hint")) == [
+      "Plus $37 to redo sketch, motion, clean lines",
+      "Plus $28 to redo motion, clean lines",
+      "Plus $13 to redo clean lines",
+      "Nothing to redo",
+    ]
 
     tab.click("Shading: Cel shaded")
     expect quote_lines(tab) == [

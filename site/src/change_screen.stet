@@ -2,12 +2,14 @@
 import calls
 import router
 import ../../share/loops { Loop }
+import ../../share/prices { Option }
 import ../../share/quotes { Quote }
 import ../../src/changes
 import ../../src/commissions { Details }
 import ./layout { Notice, Shell }
+import ./money { dollars }
 import ./picker { Picker }
-import ./quote_view { QuoteView }
+import ./quote_view { QuoteView, reopened_text }
 
 view ChangeScreen(id: Text) at "/commissions/{id}/change" in Shell {
   live details = await Server.commissions.one(id)
@@ -18,7 +20,7 @@ view ChangeScreen(id: Text) at "/commissions/{id}/change" in Shell {
       <h1>"Ask for a change"</h1>
       <p>"Try out any choice. Nothing changes until you confirm it and the animator accepts."</p>
     </hgroup>
-    <a class="button ghost" href="/commissions/{id}">"Back to {@details.summary.title}"</a>
+    <a class="button" href="/commissions/{id}">"Back to the commission"</a>
   </header>
   if @details.may.has(:ask_for_change) {
     <ChangeForm details={@details}/>
@@ -30,14 +32,15 @@ view ChangeScreen(id: Text) at "/commissions/{id}/change" in Shell {
   }
 }
 
+fn quote_for(details: Details, chosen: Map<Int, Int>) -> Quote {
+  wanted = Loop.choose(details.prices, chosen)
+  Quote { was: details.animation, wanted, finished: details.summary.finished }
+}
+
 view ChangeForm(details: Details) {
   var chosen = details.animation.chosen()
   var finished_at_first = details.summary.finished
-  live quote = Quote {
-    was: details.animation,
-    wanted: Loop.choose(details.prices, @chosen),
-    finished: details.summary.finished,
-  }
+  live quote = quote_for(details, @chosen)
 
   live decision = calls.deciding_on(@quote)
 
@@ -50,7 +53,9 @@ view ChangeForm(details: Details) {
     }
   >
     <div class="stack roomy">
-      <Picker prices={details.prices} chosen={edit @chosen} current={details.animation}/>
+      <Picker prices={details.prices} chosen={edit @chosen} current={details.animation}>
+        view hint(option) { <RedoHint details={details} option={option}/> }
+      </Picker>
       <div>
         <label>"Tell the animator more (optional)" <textarea name="reason" rows="2"/></label>
       </div>
@@ -75,4 +80,24 @@ view ChangeForm(details: Details) {
       </small>
     </aside>
   </form>
+}
+
+// Says what it would cost in redone work to change just this option, whichever choice is picked.
+view RedoHint(details: Details, option: Option) {
+  if quote_for_any_change(details, option) is some(quote) {
+    if quote.reopened().is_empty() {
+      <span class="badge success hint">"Nothing to redo"</span>
+    } else {
+      <span class="badge warning hint">
+        "Plus {dollars(quote.redo_charge())} to redo {reopened_text(quote)}"
+      </span>
+    }
+  }
+}
+
+fn quote_for_any_change(details: Details, option: Option) -> Quote? {
+  var chosen = details.animation.chosen()
+  other = try option.choices.first_where(choice => chosen.get(option.id) != choice.id)
+  chosen[option.id] = other.id
+  quote_for(details, chosen)
 }

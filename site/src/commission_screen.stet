@@ -30,17 +30,17 @@ view CommissionScreen(id: Text) at "/commissions/{id}" in Shell {
     <PhaseBadge phase={@summary.phase}/>
   </header>
   <Progress details={@details}/>
-  <div class="with-aside">
+  <div class="with-aside commission">
     <div class="stack">
       if @details.request is some(request) { <WaitingChange details={@details} request={request}/> }
       <NextStep details={@details}/>
-      <Timeline id={id} entries={@entries} may_write={@details.may.has(:write)}/>
     </div>
     <aside class="stack">
       <LoopCard details={@details}/>
       <Bill details={@details}/>
       if @details.may.has(:cancel) { <CancelButton details={@details}/> }
     </aside>
+    <Timeline id={id} entries={@entries} may_write={@details.may.has(:write)}/>
   </div>
 }
 

@@ -38,7 +38,7 @@ pub view StageArt(stage: Stage) {
       }
       :color => {
         <circle class="sun" cx="134" cy="22" r="11"/>
-        <path class="grass" d="M0 82Q80 72 160 82V100H0Z"/>
+        <path class="grass" d="M-160 92Q80 66 320 92V100H-160Z"/>
         <g class="hop"><Cat/></g>
       }
     }

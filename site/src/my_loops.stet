@@ -1,4 +1,4 @@
-// A client's commissions, or the price list if they have none yet.
+// A client's commissions, and the prices for another.
 import icons { Icon }
 import ../../share/stages { Stage }
 import ../../src/commissions { Summary }
@@ -21,16 +21,16 @@ pub view MyLoops(front: Front, mine: List<Summary>, places: List<Place>) {
       }
     </div>
   </header>
-  if mine.is_empty() {
-    <PriceGuide prices={front.shop.prices}/>
-  } else {
+  if not mine.is_empty() {
     <h2>"Your loops"</h2>
     <div class="loops">
       for summary in mine {
         <LoopTile summary={summary} place={places.first_where(it => it.id == summary.id)?.number}/>
       }
     </div>
+    <h2>"Prices for a new loop"</h2>
   }
+  <PriceGuide prices={front.shop.prices}/>
 }
 
 view LoopTile(summary: Summary, place: Int?) {

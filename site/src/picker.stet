@@ -5,12 +5,18 @@ import ./film { StageTag }
 import ./money { signed_dollars }
 
 // `chosen` has a choice's id under its option's id. `current` is the loop that's being changed.
-pub view Picker(prices: PriceList, edit chosen: Map<Int, Int>, current: read Loop? = none) {
+// `hint` is drawn beside an option's name.
+pub view Picker(
+  prices: PriceList,
+  edit chosen: Map<Int, Int>,
+  current: read Loop? = none,
+  hint: view(Option),
+) {
   live picked = Loop.choose(prices, @chosen).chosen()
 
   for option in prices.options {
     <fieldset class="picker">
-      <legend>{option.name} <StageTag stage={option.stage}/></legend>
+      <legend>{option.name} <StageTag stage={option.stage}/> hint(option)</legend>
       <div class="tiles">
         for choice in option.choices {
           <label class="tile">

@@ -4,6 +4,7 @@
 .option { --gap: 0.6rem; align-content: start }
 .choice { display: grid; grid-template-columns: 1fr 6.5rem 6.5rem 2rem; align-items: center; gap: 0.5rem }
 .choice input { width: 100%; min-width: 0 }
+hgroup { margin-top: 1rem }
 footer { position: sticky; bottom: 0; padding-block: 0.75rem; background: var(--background) }
 
 @media (max-width: 40rem) {

@@ -94,7 +94,7 @@ view StagePriceField(stage: Stage, edit price: Draft<Price>) {
     <label>
       {stage.title}
       <span class="input">
-        "$"
+        <span>"$"</span>
         <input aria-label="{stage.title} price" inputmode="decimal" value={edit @price} required/>
       </span>
       <small>{stage.about}</small>
@@ -163,7 +163,7 @@ view ChoiceFields(edit choice: Draft<Choice>, label: Str, stage: Stage?) {
   <div><input aria-label={label} value={edit @choice.label} required/></div>
   <div>
     <span class="input">
-      "$"
+      <span>"$"</span>
       <input aria-label="{label} extra" inputmode="decimal" value={edit @choice.extra} required/>
     </span>
   </div>

@@ -15,7 +15,7 @@ pub view WaitingChange(details: Details, request: Request) {
 
   <div class="card stack waiting-change">
     <Heading details={details} confirmed={request.quote}/>
-    if not request.reason.is_blank() { <blockquote class="written">{request.reason}</blockquote> }
+    if not request.reason.is_blank() { <p class="written">"“{request.reason}”"</p> }
     <QuoteView quote={@quote} total={details.summary.total}/>
     <div class="row">
       if details.may.has(:confirm_quote) { <ConfirmButton id={details.summary.id} quote={@quote}/> }
