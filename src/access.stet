@@ -89,6 +89,14 @@ pub fn queued(db: State, user: User) -> List<Folder> {
   db.queue().filter_map(id => find(db, user, id))
 }
 
+pub fn everyones(db: State, user: User) -> List<Folder> {
+  if user.role < Role.guardian.rank() {
+    fail calls.forbidden("Only the animator and guardians can see that.")
+  }
+
+  db.commissions.all().keys().filter_map(id => find(db, user, id))
+}
+
 // What has happened to a commission, oldest first, with each event's id.
 pub fn events(db: State, user: User, id: Str) -> List<(Text, Event)> {
   folder = open(db, user, id)

@@ -39,7 +39,7 @@ test "only staff can tell what a member's email address is" with scenarios {
 // A guardian is refused every route but these, including any that's added later.
 const not_for_guardians = """
   /_calls/* except /_calls/account/* /_calls/reset/* /_calls/session /_calls/sign_out
-  /_calls/commissions/* /_calls/queue/* /_calls/conversation/entries
+  /_calls/commissions/* /_calls/queue/* /_calls/ledger/rows /_calls/conversation/entries
   /_calls/shop/front /_calls/people/list /_calls/people/invite
   /_calls/people/withdraw /_calls/people/set_disabled
   """
@@ -67,7 +67,7 @@ fn set_up_users(name: Str) -> Customer {
     staff_only: [
       "/_calls/people/*", "/_calls/shop/save", "/_calls/shop/settings", "/_calls/orders/take_on",
       "/_calls/orders/decline", "/_calls/work/finish", "/_calls/work/unfinish",
-      "/_calls/changes/accept", "/_calls/changes/decline", "/_calls/payments/*",
+      "/_calls/changes/accept", "/_calls/changes/decline", "/_calls/payments/*", "/_calls/ledger/*",
     ],
     refused: [(signed_out, "/_calls/account/me"), (guardian, not_for_guardians)],
     leavers: [(leaver, admin.new_call(Server.people.set_disabled(leaver_id, true)))],

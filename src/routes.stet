@@ -6,6 +6,7 @@ import ./account_mail
 import ./changes
 import ./commissions
 import ./conversation
+import ./ledger
 import ./orders
 import ./payments
 import ./people
@@ -28,6 +29,7 @@ pub fn add(edit router: backend.Router) {
   changes.add_routes(edit router)
   commissions.add_routes(edit router)
   conversation.add_routes(edit router)
+  ledger.add_routes(edit router)
   orders.add_routes(edit router)
   payments.add_routes(edit router)
   people.add_routes(edit router)

@@ -6,6 +6,7 @@ import ./account_screen
 import ./change_screen
 import ./commission_screen
 import ./home_screen
+import ./ledger_screen
 import ./order_screen
 import ./people_screen
 import ./reset_screens

@@ -47,6 +47,10 @@ pub view Shell(children: view()) in Layout {
           </a>
         }
         if @me.role is not :client {
+          <a href="/ledger" aria-current={if is_at("ledger") { "page" }}>
+            <Icon name={icons.coins}/>
+            "Ledger"
+          </a>
           <a href="/people" aria-current={if is_at("people") { "page" }}>
             <Icon name={icons.users}/>
             "People"
