@@ -33,10 +33,11 @@
 - One change can swap several options. It affects the earliest of their stages, and no stage is charged twice.
 - A commission has one change waiting at a time. Changes can be asked for once the order is taken, and even after the loop is complete, which puts it back in the queue whatever the slots say.
 - The queue goes by when each order was placed. An order holds a slot until it's complete, declined or canceled.
-- A client can have one order waiting for an answer at a time. The animator and guardians can't order.
+- A client can have one order waiting for an answer at a time, and can place five in 24 hours. The animator and guardians can't order.
 - The animator can take back "done" until the client approves that stage.
 - Messages can be sent even after a commission has ended. Once its history has 500 entries, it takes no more messages or new changes.
 - A complete commission can't be canceled.
 - A new shop is closed, with a suggested price list, until the animator opens it.
 - Money is in US dollars, and changes hands elsewhere. The animator records payments and refunds, and can't refund more than was paid.
+- Each side is mailed a link when the other acts, except for a payment, a withdrawn change or a stage that's taken back. Messages that one person sends in a row, under an hour apart, share one mail. Guardians get none.
 - Art is shared elsewhere too. A link to it has to start with https://.

@@ -9,6 +9,7 @@ import ./actions
 import ./actions { Action }
 import ./commission { Commission }
 import ./history { Event, Happening }
+import ./notices
 import ./roles
 import ./roles { Role, Side }
 import ./state { State }
@@ -115,6 +116,7 @@ pub fn add(edit db: State, edit tx: Tx, commission: Commission) -> Text {
   folder = Folder { id: tx.new_id(), client_id: tx.user_id, side: :client, commission }
   db.commissions.insert(folder.id, Private(folder.client_id, folder.commission))
   folder.record(edit db, edit tx, :ordered)
+  folder.announce(edit tx, :ordered)
   folder.id
 }
 
@@ -123,10 +125,15 @@ pub fn Folder.save(self, edit db: State, edit tx: Tx, what: Happening, note: Not
   saved = Commission { ..@commission, revision: @commission.revision + 1 }
   db.commissions.put(@id, Private(@client_id, saved))
   @record(edit db, edit tx, what, note)
+  @announce(edit tx, what)
 }
 
 // Adds to the history alone, so it doesn't stop a decision that someone is making.
 pub fn Folder.record(self, edit db: State, edit tx: Tx, what: Happening, note: Note = "") {
   event = Event { at: tx.now, author_id: tx.user_id, what, note }
   db.history.insert((@id, tx.new_id()), Private(@client_id, event))
+}
+
+pub fn Folder.announce(self, edit tx: Tx, what: Happening) {
+  notices.tell_other_side(edit tx, @id, @client_id, what)
 }

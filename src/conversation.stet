@@ -21,5 +21,12 @@ export query entries(user: User, db: State, id: Text) -> List<Entry> {
 
 export mutation write(user: User, edit db: State, edit tx: Tx, id: Text, text: Message) {
   folder = access.open_to(db, user, id, :write)
+
+  // A run of messages from one person sends only one mail.
+  is_following_on = access.events(db, user, id).last() is some((_, event))
+    and event.what is :wrote
+    and event.author_id == user.id
+    and tx.now - event.at < 1h
   folder.record(edit db, edit tx, :wrote, text)
+  if not is_following_on { folder.announce(edit tx, :wrote) }
 }

@@ -4,7 +4,7 @@ import server/backend { Tx, User }
 import ../share/loops { Loop }
 import ../share/writing { Note }
 import ./access
-import ./access { Version }
+import ./access { Folder, Version }
 import ./commission { Brief, Commission }
 import ./state { State }
 
@@ -19,16 +19,26 @@ export mutation place(
   access.check_may_order(user)
   if not db.shop.is_open { fail calls.invalid("The shop is closed for now.") }
   if db.slots_taken() >= db.shop.slots { fail calls.invalid("Every slot is taken for now.") }
-  if access.own(db, user).any(folder => folder.commission.status is :requested) {
-    fail calls.invalid("You already have an order that's waiting for an answer.")
-  }
-
+  check_pace(access.own(db, user), tx.now)
   if not seen.value.is_offered_by(db.shop.prices) {
     fail calls.invalid("The prices have changed since you saw them. Check them, and order again.")
   }
 
   order = Commission { brief, placed: tx.now, prices: db.shop.prices, animation: seen.value }
   access.add(edit db, edit tx, order)
+}
+
+const max_orders_a_day = 5
+
+// Keeps one client from taking every slot, or flooding the animator by ordering and canceling.
+fn check_pace(earlier: [Folder], now: Moment) {
+  if earlier.any(folder => folder.commission.status is :requested) {
+    fail calls.invalid("You already have an order that's waiting for an answer.")
+  }
+
+  if earlier.count(folder => now - folder.commission.placed < 24h) >= max_orders_a_day {
+    fail calls.invalid("That's enough orders for one day. Try again tomorrow.")
+  }
 }
 
 export mutation take_on(user: User, edit db: State, edit tx: Tx, seen: Seen<Version>) {

@@ -28,6 +28,20 @@ test "a client has one order waiting at a time" {
   })
 }
 
+test "a client can place five orders in a day" {
+  play(() => {
+    (_, ann) = (open_shop(), joined("ann"))
+    for _ in 0..5 {
+      ann.send(Server.orders.cancel(latest(ann, ann.send(ordering("Cat")))))
+    }
+
+    scenarios.wait(23h)
+    expect ann.send(ordering("Cat")) fails e and e.message.contains("Try again tomorrow.")
+    scenarios.wait(1h)
+    _ = ann.send(ordering("Cat"))
+  })
+}
+
 test "new prices stop an order that was made at the old ones, and leave earlier ones alone" {
   play(() => {
     Cast { kit, ann, id } = taken_order([12])

@@ -7,6 +7,7 @@ import ./changes
 import ./commissions
 import ./conversation
 import ./ledger
+import ./notices
 import ./orders
 import ./payments
 import ./people
@@ -16,7 +17,6 @@ import ./shop
 import ./state { database }
 import ./work
 
-// To keep one user from filling the server, add `calls_per_tenant` (`stet doc OVERLOAD`).
 pub fn config() -> http.Config {
   http.Config {
     logged_params: ["id"],  // The log shows each mutation's id, so it mustn't be a secret.
@@ -40,6 +40,7 @@ pub fn add(edit router: backend.Router) {
   backend.add_sign_out(edit router, database)
   router.background(() => account_mail.send_codes(database))
   router.background(() => account_mail.send_links(database))
+  router.background(() => notices.send_all())
 }
 
 // Says who sent each request.

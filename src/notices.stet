@@ -1,0 +1,77 @@
+// Mail that tells someone when the other side has done something. It has only a fixed sentence and
+// a link, so nothing that's private leaves the app, and nobody can make it send their own words.
+import error
+import json { Json }
+import smtp
+import server/jobs
+import server/mail
+import server/saved_state { Tx }
+import ./history { Happening }
+import ./mail_settings { Mailer }
+import ./roles { Role }
+import ./state { database }
+
+data Notice { recipient_id: Text, commission_id: Text, subject: Text }
+Notice is Json { is_saved = true }
+
+data Notices {}
+
+Notices is jobs.Queue {
+  name = "notices"
+  Value = Notice
+}
+
+pub fn tell_other_side(edit tx: Tx, commission_id: Str, client_id: Str, what: Happening) {
+  subject = subject_of(what) else return
+  for recipient_id in other_side(tx, client_id) {
+    Notices {}.add(edit tx, recipient_id, Notice { recipient_id, commission_id, subject })
+  }
+}
+
+fn other_side(tx: Tx, client_id: Str) -> List<Text> {
+  if tx.user_id != client_id { return [Text(client_id)] }
+  animators = tx.members.list().items.filter(member => member.role >= Role.animator.rank())
+  animators.map(member => member.id).filter(id => id != client_id)
+}
+
+// Returns none for what can wait until they next look.
+fn subject_of(what: Happening) -> Text? {
+  match what {
+    :ordered => "You have a new order"
+    :took_order => "Your order has been taken"
+    :declined_order => "Your order was declined"
+    :canceled => "A commission was canceled"
+    :finished(stage, _) => "Ready for your approval: {stage.title}"
+    :approved(stage) => "Approved: {stage.title}"
+    :asked_for_change(_) | :confirmed_new_quote(_) => "A change is waiting for your answer"
+    :accepted_change(_) => "Your change was accepted"
+    :declined_change => "Your change was declined"
+    :wrote => "You have a new message"
+    :unfinished(_) | :withdrew_change | :recorded_payment(_) => none
+  }
+}
+
+// Sends the notices until the server stops. account_mail logs what's wrong with the settings.
+pub fn send_all() {
+  (mailer, site_url) = (mail_settings.mailer(), mail_settings.site_url()) catch _ { return }
+  Notices {}.run_calls(database, :one_peer, job => send(mailer, site_url, job))
+}
+
+// If this fails, it's called again later.
+fn send(mailer: Mailer, site_url: Href, job: jobs.Job<Notice>) {
+  member = database.members().get(job.value.recipient_id) else return
+  if member.disabled or member.invited { return }
+  address = smtp.Address.parse_international(member.name)
+    else fail jobs.give_up(error.other("a member's address can't be mailed"))
+  link: Href = "{site_url}/commissions/{job.value.commission_id}"
+  message = smtp.Mail {
+    sender: smtp.Mailbox { name: "", address: mailer.sender },
+    to: [smtp.Mailbox { name: "", address }],
+    subject: job.value.subject,
+    text: "{job.value.subject}\n\n{link}\n",
+  }
+
+  with mail.Transport = mailer.relay {
+    jobs.require_sent(mail.try_send(job.idempotency_key, message))
+  }
+}
