@@ -1,13 +1,16 @@
 import server/access_test { Customer }
-import server/scenarios { anonymous }
+import server/scenarios { TestClient, anonymous }
 import server/two_worlds
 import ./account { joined, signed_in }
 import ./changes
-import ./helpers { Cast, latest, ordering }
+import ./conversation
+import ./helpers { Cast, latest, ordering, taken_order }
 import ./main { play }
 import ./orders
 import ./people { invited }
+import ./reset
 import ./shop { edit_shop, open_shop }
+import ./work
 
 // This fails if a user can see or change what's another's, or use what's only for staff. It finds
 // each export by itself. What the app is meant to share is listed here.
@@ -26,14 +29,40 @@ test "each route keeps users apart" with scenarios {
 test "only staff can tell what a member's email address is" with scenarios {
   set_time_limit(5m)
   two_worlds.run(play, worlds => {
-    (admin, (bo, _)) = (signed_in("admin"), invited("bo"))
+    (cast, (bo, _)) = (taken_order(), invited("bo"))
+    admin = cast.kit
     _ = worlds.secretly_either(
       owner: admin,
       outsiders: [bo, anonymous()],
-      () => admin.post_call(Server.people.invite("Ann", "ann@example.com", :client)),
-      () => admin.post_call(Server.people.invite("Ann", "amy@example.com", :client)),
+      () => admin.post_call(Server.people.invite("Amy", "amy@example.com", :client)),
+      () => admin.post_call(Server.people.invite("Amy", "ami@example.com", :client)),
     )
+
+    try_calls_with_arguments(bo, cast)
   })
+}
+
+test "one client can't tell what another has said or asked to change" with scenarios {
+  set_time_limit(5m)
+  two_worlds.run(play, worlds => {
+    (cast, bo) = (taken_order(), joined("bo"))
+    cast.finish()
+    _ = worlds.secretly(owner: cast.ann, outsiders: [bo, anonymous()], () => {
+      cast.ann.send(Server.conversation.write(cast.id, "It's a birthday surprise."))
+      cast.ann.post_call(Server.changes.ask(cast.id, cast.quote([13]), "Add her sisters."))
+    })
+
+    try_calls_with_arguments(bo, cast)
+  })
+}
+
+// two_worlds can't make up the arguments of these calls.
+fn try_calls_with_arguments(outsider: TestClient, cast: Cast) {
+  _ = outsider.send(ordering("Fox"))
+  expect edit_shop(outsider, shop => { shop.slots = 9 }) fails e and e.kind is :forbidden
+  expect outsider.send(Server.reset.set_password("a-guess", "a-password")) fails _
+  guess = Seen.of(Version { id: cast.id, revision: 2 })
+  expect outsider.send(Server.work.finish(guess, none, "")) fails e and e.kind is :not_found
 }
 
 // A guardian is refused every route but these, including any that's added later.
