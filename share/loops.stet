@@ -13,6 +13,8 @@ pub fn Pick.of(option: Option, choice: Choice) -> Pick {
 }
 
 fn Pick.extra_in(self, stage: Stage) -> Price {
+  claim result == if Int(@stage) <= Int(stage) { @choice.extra } else { 0 }
+
   if stage.builds_on(@stage) { @choice.extra } else { 0 }
 }
 
@@ -43,8 +45,18 @@ pub fn Loop.chosen(self) -> Map<Int, Int> {
   Map.of(@picks, pick => (pick.option_id, pick.choice.id))
 }
 
+spec fn Pick.is_from(self, option: Option) -> Bool {
+  (@option_id, @option, @stage) == (option.id, option.name, option.stage)
+    and option.choices.has(@choice)
+}
+
 // A loop comes from the browser, prices and all, so the server asks this before it believes one.
 pub fn Loop.is_offered_by(self, prices: PriceList) -> Bool {
+  claim result
+    == (@base == prices.base
+      and @picks.size == prices.options.size
+      and every i in 0..@picks.size { @picks[i].is_from(prices.options[i]) })
+
   if @base != prices.base or @picks.size != prices.options.size { return false }
   for i, option in prices.options {
     if not option.choices.any(choice => @picks[i] == Pick.of(option, choice)) { return false }

@@ -78,6 +78,9 @@ pub fn Commission.make_change(edit self, quote: Quote) {
   claim @total() == (old self).total() + quote.added_price()
   claim @earned() == (old self).earned()
 
+  // The loop then costs what ordering it this way would have, plus only the work that's redone.
+  claim @total() == quote.wanted.price() + (old self).redo_charges() + quote.redo_charge()
+
   // Just the stages that were charged for have to be drawn and approved again.
   claim every stage: Stage {
     (Int(stage) < @finished()) == (Int(stage) < quote.finished and not quote.reopens(stage))

@@ -95,9 +95,9 @@ pub State is saved_state.Stored {
     proved require kept_status
 
     is_in_order = all_steps(before, after, tx, rules.works_in_order)
-    kept_order =
+    kept_stages =
       tx.keeps_rule("the animator finishes a stage, then the client approves it", is_in_order)
-    proved require kept_order
+    proved require kept_stages
 
     is_confirmed = all_steps(before, after, tx, rules.confirms_current_quote)
     kept_quotes =
