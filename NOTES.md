@@ -3,7 +3,7 @@
 ## Open questions
 1. **Does a bigger option cost more, even when nothing has to be redone?** The brief says that a change is never charged for work that isn't done. But if that were the whole price, a client could order one character and get three for free, or drop to one and still pay for three. So a quote has two parts, shown apart. The *redo charge* is the brief's rule exactly. The *price difference*, up or down, makes the loop cost what it would have if they'd ordered it that way. An animator who wants only the redo charge can set every extra to $0.
 2. **When is a stage finished?** We say when the animator marks it done, approved or not. Otherwise a client could keep changes free by not approving.
-3. **What if a stage is finished after the client confirms, but before the animator answers?** We treat it like the brief's case: the client has to see and confirm a new quote.
+3. **What if a stage is finished after the client confirms, but before the animator answers?** We treat it like the brief's case: the client has to see and confirm a new quote. So the animator can raise a waiting change's price by marking a stage done, though the client can then withdraw it. The other way would be to make the animator answer first.
 4. **What does a canceled commission cost?** The brief has no canceling. We bill the finished stages and the redo charges, whoever cancels, and nothing for the rest.
 
 ## Rules that must always hold
@@ -31,7 +31,7 @@
 ## Other rules that a user would notice
 - A choice's extra is added to its option's stage and to each later one. So a second character at $3 a stage adds $12, and a background that's settled at clean lines adds its extra twice.
 - One change can swap several options. It affects the earliest of their stages, and no stage is charged twice.
-- A commission has one change waiting at a time. Changes can be asked for once the order is taken, and even after the loop is complete, which puts it back in the queue whatever the slots say.
+- A commission has one change waiting at a time. Changes can be asked for once the order is taken, and even after the loop is complete. Asking then puts it back in its old place in the queue, whatever the slots say.
 - The queue goes by when each order was placed. An order holds a slot until it's complete, declined or canceled.
 - A client can have one order waiting for an answer at a time, and can place five in 24 hours. The animator and guardians can't order.
 - The animator can take back "done" until the client approves that stage.

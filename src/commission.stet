@@ -42,7 +42,11 @@ pub fn Commission.stage(self) -> Stage? { Stage.all.get(@approved) }
 pub fn Commission.awaits_approval(self) -> Bool { @finished() > @approved }
 pub fn Commission.is_complete(self) -> Bool { @approved == 4 }
 pub fn Commission.has_ended_early(self) -> Bool { @status is :declined | :canceled }
-pub fn Commission.holds_a_slot(self) -> Bool { not @has_ended_early() and not @is_complete() }
+
+// A complete loop is back in the queue as soon as a change is asked for, so that it isn't missed.
+pub fn Commission.holds_a_slot(self) -> Bool {
+  not @has_ended_early() and (not @is_complete() or @request is not none)
+}
 
 // ## Money
 

@@ -1,6 +1,7 @@
 import test_tabs { css }
 import server/scenarios { TestClient }
 import ./account { joined, signed_in }
+import ./changes
 import ./helpers { Cast, latest, ordering, shows, taken_order }
 import ./main { play }
 import ./orders
@@ -54,6 +55,19 @@ test "a client sees their own loops, and moves up the queue" {
     first.ask([42])
     first.accept()
     expect shows(tab, "number 2 in the queue")
+  })
+}
+
+test "a change to a complete loop is on the board until it's declined" {
+  play(() => {
+    cast = taken_order()
+    cast.get_through(4)
+    cast.ask([42])
+    desk = cast.kit.open_tab("/")
+    expect desk.texts(css(".lane-color .badge")) == ["Complete", "Change requested"]
+    expect desk.texts(css(".stats dd"))[0] == "1"
+    cast.kit.send(Server.changes.decline(latest(cast.kit, cast.id), ""))
+    expect shows(desk, "5 of 5 slots free") and desk.count(css(".ticket")) == 0
   })
 }
 

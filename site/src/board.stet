@@ -36,15 +36,19 @@ pub view Board(front: Front, queued: List<Summary>, may_edit_shop: Bool) {
   </div>
 }
 
-// A new order isn't at any stage yet.
+// A new order isn't at any stage yet. A complete loop is only here while a change is waiting.
 fn lane_of(summary: Summary) -> Stage? {
-  if summary.phase is :drawing(stage) | :reviewing(stage) { stage } else { none }
+  match summary.phase {
+    :drawing(stage) | :reviewing(stage) => stage
+    :complete => :color
+    else => none
+  }
 }
 
 view Lane(queued: List<Summary>, stage: Stage?) {
   live is_empty = not queued.any(summary => lane_of(summary) == stage)
 
-  <div class="lane lane-{stage?.name else "new"}" class.is-empty={@is_empty}>
+  <div class="lane lane-{stage?.name else "new"}">
     <h2>
       if stage is some(pictured) {
         <span class="thumbnail"><StageArt stage={pictured}/></span>
@@ -65,6 +69,7 @@ view Ticket(summary: Summary, number: Int) {
     match summary.phase {
       :requested => <span class="badge warning">"Needs an answer"</span>
       :reviewing(_) => <span class="badge">"Awaiting approval"</span>
+      :complete => <span class="badge success">"Complete"</span>
       else => <span class="badge primary">"To draw"</span>
     }
     <ChangeBadge change={summary.change}/>
