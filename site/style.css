@@ -13,6 +13,8 @@
 .me { display: flex; align-items: center; gap: 0.5rem; color: inherit; text-decoration: none }
 
 .with-aside { display: grid; grid-template-columns: minmax(0, 1fr) 25rem; align-items: start; gap: 1.5rem; max-width: none }
+.stats { margin-bottom: 1.75rem }
+.columns > form { align-content: start }
 .roomy { --gap: 1.5rem }
 .sticky { position: sticky; top: 5rem }
 .waiting-change { border: 2px solid var(--primary) }

@@ -57,3 +57,13 @@ test "an animator can disable another, even the first, but not themselves" with 
     expect ann.send(Server.people.set_disabled(ann_id, true)) fails e and e.kind is :forbidden
   })
 }
+
+test "a client is only given a role once the animator has confirmed it" with scenarios, test_tabs {
+  play(() => {
+    ((ann, _), office) = (invited("ann"), signed_in("admin").open_tab("/people"))
+    office.click("Make ann@example.com guardian")
+    expect ann.send(Server.people.list()) fails e and e.kind is :forbidden
+    office.click("Give the role")
+    expect ann.send(Server.people.list()).size == 2
+  })
+}

@@ -1,4 +1,4 @@
-.board { display: grid; grid-template-columns: repeat(5, minmax(0, 1fr)); gap: 0.75rem; margin-top: 1.5rem }
+.board { display: grid; grid-template-columns: repeat(5, minmax(0, 1fr)); gap: 0.75rem }
 .lane { display: grid; align-content: start; gap: 0.5rem; min-height: 18rem; padding: 0.6rem; border-radius: var(--radius); background: var(--muted) }
 .lane h2 { display: flex; align-items: center; gap: 0.6rem; min-height: 2.25rem; margin: 0; padding-inline: 0.2rem; font-size: 0.9375rem }
 .thumbnail { display: grid; flex: none; width: 3.6rem }

@@ -1,4 +1,6 @@
-// The staff's list of accounts. For anyone else the query is refused, and they get the error page.
+// The list of accounts, for the animator and guardians. For anyone else the query is refused, and
+// they get the error page.
+import widgets/dialog
 import ../../src/account
 import ../../src/people { Person }
 import ../../src/roles { Role }
@@ -41,6 +43,21 @@ view PeopleScreen() at "/people" in Shell {
   </form>
 }
 
+// A slip here would show a stranger every commission, so giving someone a role asks first.
+fn is_sure(name: Str, role: Role) -> Bool {
+  detail = match role {
+    :client => return true
+    :guardian => "They'll be able to read every commission and message."
+    :animator => "They'll be able to do all that you can, including disabling your account."
+  }
+
+  await dialog.confirm(
+    "Give {name} the {role.name}'s role?",
+    detail: detail,
+    accept: "Give the role",
+  )
+}
+
 view PersonRow(person: Person, is_animator: Bool) {
   <li tabindex="-1">
     <div>
@@ -54,7 +71,10 @@ view PersonRow(person: Person, is_animator: Bool) {
       for role in Role.all.filter(it => is_animator and it != person.role) key role {
         <button
           aria-label="Make {person.email} {role.name}"
-          on.click={await Server.people.set_role(person.id, role)}
+          class="ghost"
+          on.click={
+            if await is_sure(person.name, role) { await Server.people.set_role(person.id, role) }
+          }
         >
           "Make {role.name}"
         </button>

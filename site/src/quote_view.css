@@ -6,3 +6,7 @@
 .fates .fate-kept { background: light-dark(#e3f5e8, #17301f); color: light-dark(#1c6335, #8fe0a8) }
 .fates .fate-reopens { border-color: currentColor; background: light-dark(#fde8e6, #3d1a1a); color: light-dark(#a92a20, #ffaaa1) }
 .fates .fate-not_done { border: 1px dashed var(--border); color: var(--muted-foreground) }
+
+@media (max-width: 26rem) {
+  .fates { grid-template-columns: repeat(2, minmax(0, 1fr)) }
+}
