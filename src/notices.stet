@@ -42,12 +42,13 @@ fn subject_of(what: Happening) -> Text? {
     :declined_order => "Your order was declined"
     :canceled => "A commission was canceled"
     :finished(stage, _) => "Ready for your approval: {stage.title}"
+    :unfinished(stage) => "Back in progress: {stage.title}"
     :approved(stage) => "Approved: {stage.title}"
     :asked_for_change(_) | :confirmed_new_quote(_) => "A change is waiting for your answer"
     :accepted_change(_) => "Your change was accepted"
     :declined_change => "Your change was declined"
     :wrote => "You have a new message"
-    :unfinished(_) | :withdrew_change | :recorded_payment(_) => none
+    :withdrew_change | :recorded_payment(_) => none
   }
 }
 

@@ -1,8 +1,9 @@
 import server/scenarios { Checkpoint, checkpoint, wait }
 import ./conversation
-import ./helpers { Cast, taken_order }
+import ./helpers { Cast, latest, taken_order }
 import ./main { play }
 import ./people { invited }
+import ./work
 
 with scenarios
 
@@ -28,6 +29,17 @@ test "each side is mailed what the other has done, and a guardian isn't" {
     expect mail_to("mum", since) == []
     expect since.outgoing_calls("MAIL ann@example.com")[0].body
       .contains("https://app.example/commissions/{cast.id}")
+  })
+}
+
+test "a client is mailed when a stage is taken back, since their change needs a new quote" {
+  play(() => {
+    cast = taken_order()
+    cast.finish()
+    cast.ask([12])
+    since = quiet_checkpoint()
+    cast.kit.send(Server.work.unfinish(latest(cast.kit, cast.id)))
+    expect mail_to("ann", since) == ["Back in progress: Sketch"]
   })
 }
 
