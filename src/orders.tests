@@ -1,7 +1,7 @@
 import tasks
-import test_tabs { BrowserTab, css }
+import test_tabs { BrowserTab, css, open_tab }
 import server/scenarios { TestClient, anonymous, becomes_true, kill, start }
-import ./account { joined }
+import ./account { join_by_form, joined }
 import ./commissions
 import ./helpers { Cast, details, latest, ordering, shows, taken_order }
 import ./main { play }
@@ -121,6 +121,19 @@ test "a client sees the price follow their choices, and the animator takes the o
     expect desk.attribute("References on refs.example", "href") == "https://refs.example/cats"
     desk.click("Take it on")
     expect shows(tab, "Sketch in progress")
+  })
+}
+
+test "a visitor joins and orders, and signing out clears every tab" with test_tabs {
+  play(() => {
+    (_, tab) = (open_shop(), open_tab("/"))
+    join_by_form(tab, "ann")
+    tab.click("Order a loop")
+    fill_in_order(tab, "Hopping cats")
+    tab.click("Place order")
+    expect tab.is_visible("Hopping cats")
+    open_tab("/").click("Sign out")
+    expect tab.is_visible("Sign in") and not tab.is_visible("Hopping cats")
   })
 }
 
