@@ -18,6 +18,7 @@ test "the bill has each stage, each redo and what's left to pay" {
     cast.accept()
     desk = cast.kit.open_tab("/commissions/{cast.id}")
     desk.click("Record a payment")
+    expect desk.is_visible("So far, ann has paid $0 of $79.")
     desk.type("Amount in dollars", "30.50")
     desk.click("Record")
 
@@ -40,6 +41,17 @@ test "the bill has each stage, each redo and what's left to pay" {
       "Paid $30.50",
       "Overpaid by $2.50",
     ]
+  })
+}
+
+test "a canceled commission's bill has a stage that was done but never approved" {
+  play(() => {
+    cast = taken_order()
+    cast.get_through(1)
+    cast.finish()
+    cast.ann.send(Server.orders.cancel(latest(cast.ann, cast.id)))
+    expect bill(cast.ann.open_tab("/commissions/{cast.id}"))[..3]
+      == ["Sketch $6", "Motion $12", "Total $18"]
   })
 }
 

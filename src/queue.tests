@@ -58,6 +58,17 @@ test "a client sees their own loops, and moves up the queue" {
   })
 }
 
+test "a client's tile pictures the stage that their loop has reached" {
+  play(() => {
+    cast = taken_order()
+    cast.get_through(1)
+    cast.finish()
+    tab = cast.ann.open_tab("/")
+    expect tab.count(css(".loop .art-motion")) == 1 and tab.is_visible("Motion to approve")
+    expect tab.count(css(".step-approved")) == 1 and tab.count(css(".step-done")) == 1
+  })
+}
+
 test "a change to a complete loop is on the board until it's declined" {
   play(() => {
     cast = taken_order()
