@@ -53,7 +53,16 @@ pub fn Commission.holds_a_slot(self) -> Bool {
 pub fn Commission.redo_charges(self) -> Usd { @changes.sum(quote => quote.redo_charge()) }
 
 // The price of all the work that has been finished, including any that a change has since undone.
-pub fn Commission.earned(self) -> Usd { @animation.price_of_first(@finished()) + @redo_charges() }
+pub fn Commission.earned(self) -> Usd {
+  claim result.units - @redo_charges().units
+    == @earned_by(:sketch) + @earned_by(:motion) + @earned_by(:lines) + @earned_by(:color)
+
+  @animation.price_of_first(@finished()) + @redo_charges()
+}
+
+spec fn Commission.earned_by(self, stage: Stage) -> Int {
+  if Int(stage) < @deliveries.size { @animation.stage_price(stage).units } else { 0 }
+}
 
 pub fn Commission.total(self) -> Usd {
   // Nobody is billed for stages that will never be drawn, and finished work is never free.
