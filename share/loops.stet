@@ -1,5 +1,5 @@
 // A loop as a client has picked it from a price list, and what each of its stages costs.
-import ./prices { BasePrices, Choice, Label, Option, Price, PriceList, Usd }
+import ./prices { BasePrices, Choice, Label, Option, Price, PriceList, Usd, full_extra }
 import ./stages { Stage, StageCount }
 
 // The choice that was made for one option.
@@ -18,7 +18,16 @@ fn Pick.extra_in(self, stage: Stage) -> Price {
   if stage.builds_on(@stage) { @choice.extra } else { 0 }
 }
 
+// The price list's rule, in cents: a stage costs its base price, plus each extra that's settled at
+// that stage or an earlier one. This calls none of the code that it judges.
+pub spec fn Loop.listed_cents(self, stage: Stage) -> Int {
+  base = [@base.sketch, @base.motion, @base.lines, @base.color][Int(stage)]
+  base.units
+    + @picks.sum(pick => if Int(pick.stage) <= Int(stage) { pick.choice.extra.units } else { 0 })
+}
+
 pub fn Loop.stage_price(self, stage: Stage) -> Usd {
+  claim result.units == @listed_cents(stage)
   claim result >= @base.of_stage(stage)
 
   Usd(@base.of_stage(stage)) + @picks.sum(pick => Usd(pick.extra_in(stage)))
@@ -29,10 +38,32 @@ pub fn Loop.price_of_first(self, count: StageCount) -> Usd {
   Stage.all.sum(stage => if stage.is_among_first(count) { @stage_price(stage) } else { 0 })
 }
 
-pub fn Loop.price(self) -> Usd { @price_of_first(4) }
+pub fn Loop.price(self) -> Usd {
+  claim result.units
+    == @listed_cents(:sketch)
+      + @listed_cents(:motion)
+      + @listed_cents(:lines)
+      + @listed_cents(:color)
+
+  @price_of_first(4)
+}
+
+// A loop costs its base prices and what the shop says that each of its choices adds, and no more.
+pub proof fn costs_what_was_advertised(animation: Loop) {
+  spec base = animation.base
+  claim animation.price().units
+    == base.sketch.units
+      + base.motion.units
+      + base.lines.units
+      + base.color.units
+      + animation.picks.sum(pick => full_extra(pick.choice.extra, pick.stage).units)
+}
 
 // `chosen` has a choice's id under its option's id. Any other option gets its first choice.
 pub fn Loop.choose(prices: PriceList, chosen: Map<Int, Int>) -> Loop {
+  // Whatever a client picks on the page is a loop that the server believes.
+  claim result.is_offered_by(prices)
+
   picks = prices.options.map(option => {
     found = option.choices.first_where(choice => chosen.get(option.id) == choice.id)
     Pick.of(option, found else option.choices[0])

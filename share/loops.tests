@@ -12,6 +12,20 @@ test "an extra is added to its option's stage and each later one" {
   expect loop_with([]).price() == 36
 }
 
+fn costing(extra: Price, stage: Stage) -> Pick {
+  Pick { option_id: 1, option: "Option", stage, choice: Choice { id: 1, label: "Choice", extra } }
+}
+
+test "extras add up to the cent, in any order, and when they share a stage" {
+  odd = Loop {
+    base: BasePrices { sketch: 0, motion: 1.99, lines: 1_000, color: 0.01 },
+    picks: [costing(0.07, :color), costing(2.50, :motion), costing(0.33, :motion)],
+  }
+
+  expect Stage.all.map(stage => odd.stage_price(stage)) == [0, 4.82, 1_002.83, 2.91]
+  expect odd.price() == 1_010.56
+}
+
 test "a loop is only on offer with every option, and at the listed prices" {
   var forged = loop_with([12, 33])
   expect forged.is_offered_by(suggested_shop.prices)

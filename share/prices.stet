@@ -42,6 +42,8 @@ pub fn BasePrices.of_stage(self, stage: Stage) -> Price {
 
 // What a choice adds to a whole loop.
 pub fn full_extra(extra: Price, settled_at: Stage) -> Usd {
+  claim result.units == extra.units * (4 - Int(settled_at))
+
   Usd(extra) * Stage.all.count(stage => stage.builds_on(settled_at))
 }
 

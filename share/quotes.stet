@@ -34,7 +34,13 @@ fn Quote.untouched(self) -> StageCount {
 pub fn Quote.affected(self) -> Stage? { Stage.all.get(@untouched()) }
 
 // How many stages are still finished once the change is made.
-pub fn Quote.kept(self) -> StageCount { min(@finished, @untouched()) }
+pub fn Quote.kept(self) -> StageCount {
+  claim every stage: Stage {
+    (Int(stage) < result) == (Int(stage) < @finished and not @affects(stage))
+  }
+
+  min(@finished, @untouched())
+}
 
 pub fn Quote.reopens(self, stage: Stage) -> Bool {
   claim result == (Int(stage) < @finished and @affects(stage))
@@ -42,7 +48,13 @@ pub fn Quote.reopens(self, stage: Stage) -> Bool {
   stage.is_among_first(@finished) and not stage.is_among_first(@kept())
 }
 
-pub fn Quote.reopened(self) -> List<Stage> { Stage.all.filter(stage => @reopens(stage)) }
+pub fn Quote.reopened(self) -> List<Stage> {
+  claim every stage: Stage {
+    result.has(stage) == (Int(stage) < @finished and @affects(stage))
+  }
+
+  Stage.all.filter(stage => @reopens(stage))
+}
 
 // The brief's rule for one stage: it's charged at its price if it's finished and is affected.
 spec fn Quote.charge_for(self, stage: Stage) -> Int {
@@ -63,7 +75,20 @@ pub fn Quote.redo_charge(self) -> Usd {
 // How much more the loop would have cost if it had been ordered this way. It may be below zero.
 pub fn Quote.difference(self) -> Usd { @wanted.price() - @was.price() }
 
-pub fn Quote.added_price(self) -> Usd { @redo_charge() + @difference() }
+pub fn Quote.added_price(self) -> Usd {
+  claim result.units
+    == @added_by(:sketch) + @added_by(:motion) + @added_by(:lines) + @added_by(:color)
+
+  @redo_charge() + @difference()
+}
+
+// What the client pays for one stage because of the change. One that's thrown away is paid for
+// again in full, and one that isn't drawn yet only moves to its new price.
+spec fn Quote.added_by(self, stage: Stage) -> Int {
+  if not @affects(stage) { return 0 }
+  if Int(stage) < @finished { return @wanted.listed_cents(stage) }
+  @wanted.listed_cents(stage) - @was.listed_cents(stage)
+}
 
 // One option's choice, before and after a change.
 pub data Swap { was: Pick, wanted: Pick }

@@ -45,6 +45,9 @@ pub fn Commission.has_ended_early(self) -> Bool { @status is :declined | :cancel
 
 // A complete loop is back in the queue as soon as a change is asked for, so that it isn't missed.
 pub fn Commission.holds_a_slot(self) -> Bool {
+  // The rule about slots and the code both count by this, so only a claim would notice a slip.
+  claim result == (@status is :requested | :taken and (@approved < 4 or @request is not none))
+
   not @has_ended_early() and (not @is_complete() or @request is not none)
 }
 
@@ -68,6 +71,9 @@ pub fn Commission.total(self) -> Usd {
   // Nobody is billed for stages that will never be drawn, and finished work is never free.
   claim if @status is :declined | :canceled { result == @earned() }
   claim result >= @earned()
+
+  // Any other commission costs its loop and its redo charges, and nothing else.
+  claim if @status is :requested | :taken { result == @animation.price() + @redo_charges() }
 
   if @has_ended_early() { @earned() } else { @animation.price() + @redo_charges() }
 }
