@@ -33,7 +33,7 @@ pub fn changes_by_agreement(was: Commission, now: Commission, side: Side) -> Boo
     and quote.finished == was.deliveries.size
     and now.animation == quote.wanted
     and now.changes == was.changes + [quote]
-    and now.deliveries.size == quote.kept()
+    and now.deliveries == was.deliveries[..quote.kept()]
     and now.approved == min(was.approved, quote.kept())
     and now.request is none
 }
@@ -54,9 +54,21 @@ pub fn works_in_order(was: Commission, now: Commission, side: Side) -> Bool {
   if was.status is not :taken { return false }
   match side {
     :client => now.deliveries == was.deliveries and now.approved == was.approved + 1
-    :animator => now.approved == was.approved and now.deliveries.size != was.deliveries.size
+    :animator => now.approved == was.approved and (is_one_more(was, now) or is_one_more(now, was))
     :guardian => false
   }
+}
+
+// Whatever the step was, the client never finds that they've approved art that they didn't see.
+pub fn keeps_approved_art(was: Commission, now: Commission) -> Bool {
+  now.approved <= was.deliveries.size
+    and now.deliveries[..now.approved] == was.deliveries[..now.approved]
+}
+
+// Whether `longer` has the very same deliveries as `shorter`, and then one more.
+fn is_one_more(shorter: Commission, longer: Commission) -> Bool {
+  count = shorter.deliveries.size
+  longer.deliveries.size == count + 1 and longer.deliveries[..count] == shorter.deliveries
 }
 
 fn is_same_loop(was: Commission, now: Commission) -> Bool {

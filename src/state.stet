@@ -99,6 +99,10 @@ pub State is saved_state.Stored {
       tx.keeps_rule("the animator finishes a stage, then the client approves it", is_in_order)
     proved require kept_stages
 
+    is_same_art = all_steps(before, after, tx, (was, now, _) => rules.keeps_approved_art(was, now))
+    kept_art = tx.keeps_rule("an approved stage keeps its link and its time", is_same_art)
+    proved require kept_art
+
     is_confirmed = all_steps(before, after, tx, rules.confirms_current_quote)
     kept_quotes =
       tx.keeps_rule("only the client confirms a quote, and only a current one", is_confirmed)

@@ -102,6 +102,41 @@ test "the animator finishes a stage, and then the client approves it" {
   expect who_may(sample(1, 1), each(sample(2, 2), sample(1, 0), sample(0, 0))) == []
 }
 
+// Replaces the link or the time of one finished stage.
+fn with_other_art(commission: Commission, stage: Int) -> Commission {
+  var swapped = copy commission
+  if each(true, false) {
+    swapped.deliveries[stage].link = "https://art.example/other"
+  } else {
+    swapped.deliveries[stage].at += 1s
+  }
+
+  swapped
+}
+
+test "no step can replace a finished stage that it leaves finished" {
+  asked = asking(sample(3, 2), [33])
+  (was, now) = match each(0..5) {
+    0 => (sample(2, 2), sample(2, 2))
+    1 => (sample(2, 2), sample(3, 2))                           // Clean lines are finished,
+    2 => (sample(3, 2), sample(2, 2))                           // or taken back,
+    3 => (sample(3, 2), sample(3, 3))                           // or approved,
+    else => (asked, with_change(asked, quote_on(asked, [33])))  // or reopened by a change.
+  }
+
+  expect who_may(was, now) != []
+  swapped = with_other_art(now, each(0, 1))
+  expect who_may(was, swapped) == [] and not rules.keeps_approved_art(was, swapped)
+}
+
+test "a stage that's waiting for approval can't be replaced either" {
+  asked = asking(sample(2, 1), [33])
+  (was, now) =
+    each((sample(2, 1), sample(2, 1)), (asked, with_change(asked, quote_on(asked, [33]))))
+  expect who_may(was, now) != []
+  expect who_may(was, with_other_art(now, 1)) == []
+}
+
 test "only the client confirms a quote, and only a current one at the order's prices" {
   was = sample(2, 1)
   expect who_may(was, asking(was, [22])) == ["ann"]
