@@ -74,6 +74,10 @@ pub fn open_to(db: State, user: User, id: Str, action: Action) -> Folder {
 
 // This also refuses if the commission has moved on since the user saw it.
 pub fn open_as_seen(db: State, user: User, seen: Seen<Version>, action: Action) -> Folder {
+  claim if succeeds {
+    result.id == seen.value.id and result.commission.revision == seen.value.revision
+  }
+
   folder = open_to(db, user, seen.value.id, action)
   seen.check_unchanged(folder.version())
   folder

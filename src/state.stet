@@ -118,6 +118,11 @@ pub State is saved_state.Stored {
     kept_payments = tx.keeps_rule("only the animator records a payment", is_fair_payment)
     proved require kept_payments
 
+    // `access.open_as_seen` goes by the revision, so an old screen would miss a step that kept it.
+    is_counted = all_steps(before, after, tx, (was, now, _) => now.revision > was.revision)
+    kept_revisions = tx.keeps_rule("every step raises the revision", is_counted)
+    proved require kept_revisions
+
     is_recorded = commissions.all_changes(before.commissions, (id, _, _) => {
       history.count_under(id) > before.history.count_under(id)
     })

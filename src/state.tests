@@ -25,7 +25,11 @@ fn allowed_people(before: State, make_edit: fn(edit State)) -> List<Text> {
 
 // Saves one of Ann's commissions, with a line in its history.
 fn put(edit current: State, id: Str, commission: Commission) {
-  current.commissions.put(id, Private("ann", commission))
+  put_at_revision(edit current, id, commission, current.history.count_under(id))
+}
+
+fn put_at_revision(edit current: State, id: Str, commission: Commission, revision: Int) {
+  current.commissions.put(id, Private("ann", Commission { ..commission, revision }))
   event = Event { at: Moment.epoch(), author_id: "ann", what: :wrote, note: "" }
   current.history.put((id, "{current.history.size()}"), Private("ann", event))
 }
@@ -81,7 +85,7 @@ test "nobody can reprice a commission, remove it or give it away" {
     if each(true, false) {
       current.commissions.remove("1")
     } else {
-      current.commissions.put("1", Private("bo", sample(0, 0)))
+      current.commissions.put("1", Private("bo", Commission { ..sample(0, 0), revision: 1 }))
     }
   }) == []
 }
@@ -166,10 +170,19 @@ test "only the animator records a payment" {
   expect who_may(sample(0, 0), Commission { ..sample(0, 0), paid: 5 }) == ["kit"]
 }
 
+test "every step raises the revision" {
+  (before, revision) = (holding(sample(0, 0)), each(-1, 0, 1))
+  is_saved = is_allowed(before, "kit", current => {
+    put_at_revision(edit current, "1", sample(1, 0), revision)
+  })
+
+  expect is_saved == (revision == 1)
+}
+
 test "every step is in the history for good" {
   before = holding(sample(0, 0))
   expect not is_allowed(before, "kit", current => current.history.remove(("1", "0")))
   expect not is_allowed(before, "kit", current => {
-    current.commissions.put("1", Private("ann", sample(1, 0)))
+    current.commissions.put("1", Private("ann", Commission { ..sample(1, 0), revision: 1 }))
   })
 }
