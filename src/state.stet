@@ -131,6 +131,19 @@ pub State is saved_state.Stored {
     kept_history =
       tx.keeps_rule("every step is in the history for good", is_recorded and is_unedited)
     proved require kept_history
+
+    is_signed = history.all_changes(before.history, ((id, _), _, new_row) => {
+      entry = new_row else return true
+      row = commissions.get(id) else return false
+      roles.side_of(tx.user_id, tx.role, row.owner) is some(:client | :animator)
+        and entry.owner == row.owner
+        and contents(entry).author_id == tx.user_id
+        and contents(entry).at == tx.now
+    })
+
+    kept_authors =
+      tx.keeps_rule("only its two sides add to a history, under their own names", is_signed)
+    proved require kept_authors
   }
 }
 
@@ -166,6 +179,6 @@ fn all_steps(
 }
 
 // Only the rules may use this, as a claim in main.stet says.
-fn contents(row: Private<Commission>) -> read Commission {
+fn contents<T>(row: Private<T>) -> read T {
   row.read(private_rows.read_as(row.owner)) else panic("its owner can read a row")
 }

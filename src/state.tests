@@ -18,32 +18,37 @@ fn is_allowed(before: State, user_id: Str, make_edit: fn(edit State)) -> Bool {
   tx.broken_rule is none
 }
 
-fn allowed_people(before: State, make_edit: fn(edit State)) -> List<Text> {
+// `make_edit` is given the id of whoever is trying it.
+fn allowed_people(before: State, make_edit: fn(edit State, Str)) -> List<Text> {
   everyone: List<Text> = ["ann", "bo", "kit", "mum"]
-  everyone.filter(user_id => is_allowed(before, user_id, current => make_edit(edit current)))
+  everyone.filter(user => is_allowed(before, user, current => make_edit(edit current, user)))
 }
 
 // Saves one of Ann's commissions, with a line in its history.
-fn put(edit current: State, id: Str, commission: Commission) {
-  put_at_revision(edit current, id, commission, current.history.count_under(id))
+fn put(edit current: State, author: Str, id: Str, commission: Commission) {
+  revision = current.history.count_under(id)
+  current.commissions.put(id, Private("ann", Commission { ..commission, revision }))
+  add_entry(edit current, id, Private("ann", message_from(author)))
 }
 
-fn put_at_revision(edit current: State, id: Str, commission: Commission, revision: Int) {
-  current.commissions.put(id, Private("ann", Commission { ..commission, revision }))
-  event = Event { at: Moment.epoch(), author_id: "ann", what: :wrote, note: "" }
-  current.history.put((id, "{current.history.size()}"), Private("ann", event))
+fn message_from(author_id: Str) -> Event {
+  Event { at: Moment.epoch(), author_id, what: :wrote, note: "Hello" }
+}
+
+fn add_entry(edit current: State, id: Str, entry: Private<Event>) {
+  current.history.put((id, "{current.history.size()}"), entry)
 }
 
 fn holding(commission: Commission) -> State {
   var current = State {}
   current.shop.is_open = true
-  put(edit current, "1", commission)
+  put(edit current, "ann", "1", commission)
   current
 }
 
 // Who the rules would let take Ann's commission from `was` to `now`.
 fn who_may(was: Commission, now: Commission) -> List<Text> {
-  allowed_people(holding(was), current => put(edit current, "1", now))
+  allowed_people(holding(was), (current, user) => put(edit current, user, "1", now))
 }
 
 fn asking(was: Commission, choice_ids: [Int]) -> Commission {
@@ -53,17 +58,17 @@ fn asking(was: Commission, choice_ids: [Int]) -> Commission {
 fn new_order() -> Commission { Commission { ..sample(0, 0), status: :requested } }
 
 test "only staff can set someone else's name" {
-  expect allowed_people(State {}, current => current.names.put("ann", "Ann"))
+  expect allowed_people(State {}, (current, _) => current.names.put("ann", "Ann"))
     == ["ann", "kit", "mum"]
 }
 
 test "only the animator can change the shop" {
-  expect allowed_people(State {}, current => { current.shop.slots = 9 }) == ["kit"]
+  expect allowed_people(State {}, (current, _) => { current.shop.slots = 9 }) == ["kit"]
 }
 
 test "an order needs an open shop, a free slot, the shop's prices and a fresh start" {
   var before = holding(sample(0, 0)), order = new_order()
-  expect allowed_people(before, current => put(edit current, "2", order)) == ["ann"]
+  expect allowed_people(before, (current, user) => put(edit current, user, "2", order)) == ["ann"]
   match each(0..6) {
     0 => before.shop.is_open = false
     1 => before.shop.slots = 1
@@ -73,15 +78,15 @@ test "an order needs an open shop, a free slot, the shop's prices and a fresh st
     else => order.paid = 36
   }
 
-  expect allowed_people(before, current => put(edit current, "2", order)) == []
+  expect allowed_people(before, (current, user) => put(edit current, user, "2", order)) == []
 }
 
 test "nobody can reprice a commission, remove it or give it away" {
   var repriced = sample(0, 0)
   repriced.prices.base.color = 99
   expect who_may(sample(0, 0), repriced) == []
-  expect allowed_people(holding(sample(0, 0)), current => {
-    put(edit current, "1", sample(0, 0))
+  expect allowed_people(holding(sample(0, 0)), (current, user) => {
+    put(edit current, user, "1", sample(0, 0))
     if each(true, false) {
       current.commissions.remove("1")
     } else {
@@ -173,7 +178,8 @@ test "only the animator records a payment" {
 test "every step raises the revision" {
   (before, revision) = (holding(sample(0, 0)), each(-1, 0, 1))
   is_saved = is_allowed(before, "kit", current => {
-    put_at_revision(edit current, "1", sample(1, 0), revision)
+    put(edit current, "kit", "1", sample(1, 0))
+    current.commissions.put("1", Private("ann", Commission { ..sample(1, 0), revision }))
   })
 
   expect is_saved == (revision == 1)
@@ -182,7 +188,34 @@ test "every step raises the revision" {
 test "every step is in the history for good" {
   before = holding(sample(0, 0))
   expect not is_allowed(before, "kit", current => current.history.remove(("1", "0")))
+  expect not is_allowed(before, "ann", current => {
+    current.history.put(("1", "0"), Private("ann", Event { ..message_from("ann"), note: "Bye" }))
+  })
+
   expect not is_allowed(before, "kit", current => {
     current.commissions.put("1", Private("ann", Commission { ..sample(1, 0), revision: 1 }))
   })
+}
+
+// Who the rules would let add an entry to a history, which `entry_by` makes from their id.
+fn who_may_add(id: Str, entry_by: fn(Str) -> Private<Event>) -> List<Text> {
+  allowed_people(
+    holding(sample(0, 0)),
+    (current, user) => add_entry(edit current, id, entry_by(user)),
+  )
+}
+
+test "only a commission's two sides can add to its history" {
+  expect who_may_add("1", user => Private("ann", message_from(user))) == ["ann", "kit"]
+  expect who_may_add("no such id", user => Private(user, message_from(user))) == []
+}
+
+test "an entry has its real author and time, and is owned by the commission's client" {
+  expect who_may_add("1", _ => Private("ann", message_from("ann"))) == ["ann"]
+  expect who_may_add("1", _ => Private("ann", message_from("kit"))) == ["kit"]
+  owner = each("bo", "kit")
+  expect who_may_add("1", user => Private(owner, message_from(user))) == []
+  expect who_may_add("1", user => {
+    Private("ann", Event { ..message_from(user), at: Moment.epoch() + 1s })
+  }) == []
 }
