@@ -22,6 +22,12 @@ pub fn quote_on(commission: Commission, choice_ids: [Int]) -> Quote {
   }
 }
 
+pub fn asking(was: Commission, choice_ids: [Int]) -> Commission {
+  Commission { ..was, request: Request { quote: quote_on(was, choice_ids), reason: "" } }
+}
+
+pub fn new_order() -> Commission { Commission { ..sample(0, 0), status: :requested } }
+
 pub fn with_change(was: Commission, quote: Quote) -> Commission {
   var changed = copy was
   changed.make_change(quote)

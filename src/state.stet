@@ -9,6 +9,7 @@ import ../share/storefront { Shop, suggested_shop }
 import ./commission { Commission }
 import ./commission_rules as rules
 import ./history { Event }
+import ./history_rules { tells_the_step }
 import ./roles
 import ./roles { Role, Side }
 
@@ -124,7 +125,7 @@ pub State is saved_state.Stored {
     proved require kept_revisions
 
     is_recorded = commissions.all_changes(before.commissions, (id, _, _) => {
-      history.count_under(id) > before.history.count_under(id)
+      history.count_under(id) == before.history.count_under(id) + 1
     })
 
     is_unedited = history.all_old_rows(before.history, _ => false)
@@ -144,6 +145,17 @@ pub State is saved_state.Stored {
     kept_authors =
       tx.keeps_rule("only its two sides add to a history, under their own names", is_signed)
     proved require kept_authors
+
+    is_true = history.all_changes(before.history, ((id, _), _, new_row) => {
+      entry = new_row else return true
+      row = commissions.get(id) else return false
+      side = roles.side_of(tx.user_id, tx.role, row.owner) else return false
+      earlier = before.commissions.get(id).map(old_row => copy contents(old_row))
+      tells_the_step(contents(entry), earlier, contents(row), side)
+    })
+
+    kept_truth = tx.keeps_rule("an entry says just what happened", is_true)
+    proved require kept_truth
   }
 }
 

@@ -1,7 +1,8 @@
 // These tests break each rule in `State.rules` on purpose. The mutations never do, so nothing else
 // would notice if a rule were weakened or removed.
 
-import ./commission { Delivery, Request, quote_on, sample, with_change }
+import ./commission { Request, asking, new_order, quote_on, sample, with_change }
+import ./history { Happening }
 
 // Ann and Bo are clients, Kit is the animator, and Mum is a guardian.
 table role_of(user_id: Str) -> Role {
@@ -10,12 +11,22 @@ table role_of(user_id: Str) -> Role {
   else  => :client
 }
 
-fn is_allowed(before: State, user_id: Str, make_edit: fn(edit State)) -> Bool {
+// The first rule that the edit breaks.
+fn broken_rule(before: State, user_id: Str, make_edit: fn(edit State)) -> Text? {
   var after = copy before
   var tx = saved_state.fake_tx(user_id, Moment.epoch(), role_of(user_id).rank())
   make_edit(edit after)
   saved_state.run_rules(before, after, edit tx)
-  tx.broken_rule is none
+  tx.broken_rule.map(failure => Text(failure.text()))
+}
+
+const last_rule = "an entry says just what happened"
+
+// This leaves out the last rule, which has its own test. It would refuse most bad steps too, and so
+// hide the loss of the rule that's being tested.
+fn is_allowed(before: State, user_id: Str, make_edit: fn(edit State)) -> Bool {
+  name = broken_rule(before, user_id, current => make_edit(edit current)) else return true
+  name == last_rule
 }
 
 // `make_edit` is given the id of whoever is trying it.
@@ -50,12 +61,6 @@ fn holding(commission: Commission) -> State {
 fn who_may(was: Commission, now: Commission) -> List<Text> {
   allowed_people(holding(was), (current, user) => put(edit current, user, "1", now))
 }
-
-fn asking(was: Commission, choice_ids: [Int]) -> Commission {
-  Commission { ..was, request: Request { quote: quote_on(was, choice_ids), reason: "" } }
-}
-
-fn new_order() -> Commission { Commission { ..sample(0, 0), status: :requested } }
 
 test "only staff can set someone else's name" {
   expect allowed_people(State {}, (current, _) => current.names.put("ann", "Ann"))
@@ -195,6 +200,11 @@ test "every step is in the history for good" {
   expect not is_allowed(before, "kit", current => {
     current.commissions.put("1", Private("ann", Commission { ..sample(1, 0), revision: 1 }))
   })
+
+  expect not is_allowed(before, "kit", current => {
+    put(edit current, "kit", "1", sample(1, 0))
+    add_entry(edit current, "1", Private("ann", message_from("kit")))
+  })
 }
 
 // Who the rules would let add an entry to a history, which `entry_by` makes from their id.
@@ -218,4 +228,15 @@ test "an entry has its real author and time, and is owned by the commission's cl
   expect who_may_add("1", user => {
     Private("ann", Event { ..message_from(user), at: Moment.epoch() + 1s })
   }) == []
+}
+
+// history_rules.tests tries each kind of entry.
+test "an entry says just what happened" {
+  what: Happening = each(:finished(:sketch, none), :approved(:sketch), :wrote)
+  broken = broken_rule(holding(sample(0, 0)), "kit", current => {
+    current.commissions.put("1", Private("ann", Commission { ..sample(1, 0), revision: 1 }))
+    add_entry(edit current, "1", Private("ann", Event { ..message_from("kit"), what }))
+  })
+
+  expect if what is :finished(_, _) { broken is none } else { broken == last_rule }
 }

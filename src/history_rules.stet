@@ -1,0 +1,67 @@
+// What each kind of entry in a history means. `State.rules` holds every new entry to this, so the
+// history can't say what didn't happen, or leave out part of a step. The mutations don't call it.
+import ../share/prices { Usd }
+import ./commission { Commission, Delivery, Request, Status }
+import ./history { Event }
+import ./roles { Side }
+
+// All that a step can move. The loop and the art go with these, by commission_rules.stet.
+data Progress {
+  status: Status,
+  finished: Int,
+  approved: Int,
+  request: Request?,
+  changes: Int,
+  paid: Usd,
+}
+
+fn Progress.of(commission: Commission) -> Progress {
+  Progress {
+    status: commission.status,
+    finished: commission.deliveries.size,
+    approved: commission.approved,
+    request: commission.request,
+    changes: commission.changes.size,
+    paid: commission.paid,
+  }
+}
+
+// Whether `side` did what the entry says, and nothing else. `earlier` is none for a new order.
+pub fn tells_the_step(entry: Event, earlier: Commission?, later: Commission, side: Side) -> Bool {
+  was = Progress.of(earlier else return entry.what is :ordered)
+  now = Progress.of(later)
+  match entry.what {
+    :ordered => false
+    :took_order => was.status is :requested and now == Progress { ..was, status: :taken }
+    :declined_order => was.status is :requested and now == Progress { ..was, status: :declined }
+    :canceled => was.status is not :canceled
+      and now == Progress { ..was, status: :canceled, request: none }
+    :finished(stage, link) => Int(stage) == was.finished
+      and now == Progress { ..was, finished: was.finished + 1 }
+      and later.deliveries.last() == Delivery { link, at: entry.at }
+    :unfinished(stage) => Int(stage) == now.finished
+      and was == Progress { ..now, finished: now.finished + 1 }
+    :approved(stage) => Int(stage) == was.approved
+      and now == Progress { ..was, approved: was.approved + 1 }
+    :asked_for_change(quote) => was.request is none
+      and now == Progress { ..was, request: Request { quote, reason: entry.note } }
+    :confirmed_new_quote(quote) => was.request is some(request)
+      and quote != request.quote
+      and quote.wanted == request.quote.wanted
+      and now == Progress { ..was, request: Request { ..request, quote } }
+    :withdrew_change => side is :client and drops_the_request(was, now)
+    :declined_change => side is :animator and drops_the_request(was, now)
+    :accepted_change(quote) => was.request?.quote == quote
+      and now.changes == was.changes + 1
+      and now.status == was.status
+      and now.paid == was.paid
+    :recorded_payment(amount) => now.paid - was.paid == amount
+      and amount != 0
+      and now == Progress { ..was, paid: now.paid }
+    :wrote => earlier == later
+  }
+}
+
+fn drops_the_request(was: Progress, now: Progress) -> Bool {
+  was.request is not none and now == Progress { ..was, request: none }
+}

@@ -1,0 +1,66 @@
+import ./commission { asking, new_order, quote_on, sample, with_change }
+import ./history { Happening }
+
+data Step { what: Happening, side: Side, was: Commission?, now: Commission }
+
+fn step(what: Happening, side: Side, was: Commission?, now: Commission) -> Step {
+  Step { what, side, was, now }
+}
+
+// One fair step for each kind of entry.
+fn fair_steps() -> List<Step> {
+  (going, asked) = (sample(1, 1), asking(sample(1, 1), [22]))
+  (quote, later) = (quote_on(going, [22]), sample(2, 1))
+  overtaken = Commission { ..later, request: asked.request }
+  [
+    step(:ordered, :client, none, new_order()),
+    step(:took_order, :animator, new_order(), sample(0, 0)),
+    step(:declined_order, :animator, new_order(), Commission { ..new_order(), status: :declined }),
+    step(:canceled, :client, asked, Commission { ..going, status: :canceled }),
+    step(:finished(:motion, none), :animator, going, later),
+    step(:unfinished(:motion), :animator, later, going),
+    step(:approved(:motion), :client, later, sample(2, 2)),
+    step(:asked_for_change(quote), :client, going, asked),
+    step(:confirmed_new_quote(quote_on(later, [22])), :client, overtaken, asking(later, [22])),
+    step(:withdrew_change, :client, asked, going),
+    step(:declined_change, :animator, asked, going),
+    step(:accepted_change(quote), :animator, asked, with_change(asked, quote)),
+    step(:recorded_payment(5), :animator, going, Commission { ..going, paid: 5 }),
+    step(:wrote, :client, going, going),
+  ]
+}
+
+fn Step.is_told_by(self, what: Happening) -> Bool {
+  tells_the_step(Event { at: Moment.epoch(), author_id: "", what, note: "" }, @was, @now, @side)
+}
+
+test "each step is told by its own kind of entry, and by no other" {
+  kinds = fair_steps().map(fair => copy fair.what)
+  for fair in fair_steps() {
+    expect kinds.filter(what => fair.is_told_by(what)) == [fair.what]
+  }
+}
+
+test "an entry can't name another stage, link, quote or amount" {
+  lies: List<Happening> = [
+    :finished(:lines, none),
+    :finished(:motion, "https://art.example/other"),
+    :unfinished(:sketch),
+    :approved(:sketch),
+    :asked_for_change(quote_on(sample(1, 1), [23])),
+    :confirmed_new_quote(quote_on(sample(2, 1), [23])),
+    :accepted_change(quote_on(sample(1, 1), [23])),
+    :recorded_payment(-5),
+  ]
+
+  for fair in fair_steps() { expect not lies.any(what => fair.is_told_by(what)) }
+}
+
+test "a payment can't ride along with another step" {
+  for fair in fair_steps() {
+    if fair.what is :ordered { continue }  // `starts_afresh` covers that one.
+    var padded = copy fair
+    padded.now.paid += 1
+    expect not padded.is_told_by(fair.what)
+  }
+}
