@@ -40,10 +40,13 @@ pub fn changes_by_agreement(was: Commission, now: Commission, side: Side) -> Boo
 
 pub fn confirms_current_quote(was: Commission, now: Commission, side: Side) -> Bool {
   request = now.request else return true
-  if now.request == was.request { return true }
+  // A change that was waiting may stay, but not once the commission stops being taken.
+  if now.request == was.request { return now.status is :taken or was.status is not :taken }
   side is :client
+    and now.status is :taken
     and request.quote.was == now.animation
     and request.quote.finished == now.deliveries.size
+    and request.quote.wanted != now.animation
     and request.quote.wanted.is_offered_by(now.prices)
 }
 

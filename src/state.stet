@@ -76,10 +76,14 @@ pub State is saved_state.Stored {
     is_fair_order = commissions.all_changes(before.commissions, (_, old_row, new_row) => {
       if old_row is not none { return true }
       row = new_row else return true
-      row.owner == tx.user_id and before.would_take(contents(row))
+      row.owner == tx.user_id
+        and tx.role == Role.client.rank()
+        and contents(row).placed == tx.now
+        and before.would_take(contents(row))
     })
 
-    kept_orders = tx.keeps_rule("an order needs a free slot and the shop's prices", is_fair_order)
+    kept_orders =
+      tx.keeps_rule("an order needs a client, a free slot and the shop's prices", is_fair_order)
     proved require kept_orders
 
     keeps_terms = all_steps(before, after, tx, (was, now, side) => {

@@ -74,16 +74,24 @@ test "only the animator can change the shop" {
 test "an order needs an open shop, a free slot, the shop's prices and a fresh start" {
   var before = holding(sample(0, 0)), order = new_order()
   expect allowed_people(before, (current, user) => put(edit current, user, "2", order)) == ["ann"]
-  match each(0..6) {
+  match each(0..7) {
     0 => before.shop.is_open = false
     1 => before.shop.slots = 1
     2 => order.animation.base.color = 0
     3 => order.prices.base.color = 0
     4 => order.status = :taken
+    5 => order.placed -= 24h
     else => order.paid = 36
   }
 
   expect allowed_people(before, (current, user) => put(edit current, user, "2", order)) == []
+}
+
+test "the animator and guardians can't order, even for themselves" {
+  expect allowed_people(holding(sample(0, 0)), (current, user) => {
+    current.commissions.put("2", Private(user, new_order()))
+    add_entry(edit current, "2", Private(user, message_from(user)))
+  }) == ["ann", "bo"]
 }
 
 test "nobody can reprice a commission, remove it or give it away" {
@@ -156,9 +164,19 @@ test "only the client confirms a quote, and only a current one at the order's pr
   expect who_may(was, asking(was, [22])) == ["ann"]
   expect who_may(was, Commission { ..was, request: asking(sample(1, 1), [22]).request }) == []
 
+  expect who_may(was, asking(was, [])) == []
+
   var cheap = quote_on(was, [22])
   cheap.wanted.picks[1].choice.extra = 0
   expect who_may(was, Commission { ..was, request: Request { quote: cheap, reason: "" } }) == []
+}
+
+test "a change only waits on a commission that's been taken and hasn't ended" {
+  idle = Commission { ..sample(0, 0), status: each(:requested, :declined, :canceled) }
+  expect who_may(idle, asking(idle, [22])) == []
+
+  asked = asking(sample(0, 0), [22])
+  expect who_may(asked, Commission { ..asked, status: :canceled }) == []
 }
 
 test "a loop only changes when the animator accepts the client's current quote" {
