@@ -1,106 +1,62 @@
-// Four people try every action at random, straight at the server. A plain model, which shares no
-// code with the app, says what should be allowed and what the bill should come to.
+// Four people try every action at random, straight at the server. The plain model in model.tests
+// says what should be allowed and what the bill should come to.
 import calls { ExportCall, Seen }
 import random
 import server/scenarios { TestClient }
-import ../share/loops { loop_with }
+import ../share/loops { Loop }
+import ../share/prices { BasePrices, Choice, Option, Price, PriceList, Usd }
 import ../share/quotes { Quote }
+import ../share/stages { Stage }
 import ./account { joined }
 import ./changes
+import ./commission { Brief }
 import ./commissions { Details }
 import ./conversation
-import ./helpers { details, ordering }
+import ./helpers { details }
 import ./main { play }
+import ./model { Menu, Model, awkward_menu, suggested_menu }
 import ./orders
 import ./payments
 import ./people { invited }
-import ./shop { open_shop }
+import ./shop { edit_shop, open_shop }
 import ./work
 
 with scenarios
 
-// In the suggested prices, the first option is settled at the first stage, and so on.
-const base_dollars: [Int] = [6, 12, 10, 8]
-const extra_dollars: List<List<Int>> = [[0, 3, 6], [0, 5, 9], [0, 2, 7], [0, 6]]
+// ## From the model's terms to the app's
 
-data Model {
-  is_taken: Bool = false,
-  is_canceled: Bool = false,
-  choices: List<Int> = [0, 0, 0, 0],
-  done: Int = 0,
-  approved: Int = 0,
-  wanted: List<Int>? = none,
-  done_when_confirmed: Int = 0,
-  thrown_away: Int = 0,
-}
+fn price(cents: Int) -> Price { Price(Usd.units(cents)) }
 
-fn Model.cost(self, stage: Int) -> Int {
-  var cost = base_dollars[stage]
-  for option in 0..=stage { cost += extra_dollars[option][@choices[option]] }
-  cost
-}
+// Ids run backward, and every option's choices have the same ones, so an id can't pass for a
+// position or for another option's.
+fn id_at(position: Int) -> Int { 7 - position }
 
-fn Model.total(self) -> Int {
-  var total = @thrown_away
-  for stage in 0..if @is_canceled { @done } else { 4 } { total += @cost(stage) }
-  total
-}
+fn price_list(menu: Menu) -> PriceList {
+  options = List.filled_by(menu.offers.size, i => {
+    extras = menu.offers[i].extras
+    choices = List.filled_by(extras.size, j => {
+      Choice { id: id_at(j), label: "Choice {j}", extra: price(extras[j]) }
+    })
 
-fn Model.allows(self, person: Str, action: Action) -> Bool {
-  (is_ann, is_kit) = (person == "ann", person == "kit")
-  is_going = @is_taken and not @is_canceled
-  is_waiting = is_going and @wanted is not none
-  match action {
-    :answer_order => is_kit and not @is_taken and not @is_canceled
-    :cancel => (is_ann or is_kit) and not @is_canceled and @approved < 4
-    :finish => is_kit and is_going and @done == @approved and @done < 4
-    :unfinish => is_kit and is_going and @done > @approved
-    :approve => is_ann and is_going and @done > @approved
-    :ask_for_change => is_ann and is_going and not is_waiting
-    :confirm_quote => is_ann and is_waiting and @done != @done_when_confirmed
-    :withdraw_change => is_ann and is_waiting
-    :accept_change => is_kit and is_waiting and @done == @done_when_confirmed
-    :decline_change => is_kit and is_waiting
-    :record_payment => is_kit
-    :write => is_ann or is_kit
+    Option { id: id_at(i), name: "Option {i}", stage: Stage.all[menu.offers[i].stage], choices }
+  })
+
+  base = menu.base.map(cents => price(cents))
+  PriceList {
+    base: BasePrices { sketch: base[0], motion: base[1], lines: base[2], color: base[3] },
+    options,
   }
 }
 
-fn Model.apply(edit self, action: Action, wanted: [Int]) {
-  match action {
-    :answer_order => @is_taken = true
-    :cancel => @is_canceled = true
-    :finish => @done += 1
-    :unfinish => @done -= 1
-    :approve => @approved += 1
-    :ask_for_change | :confirm_quote => {
-      @wanted = wanted
-      @done_when_confirmed = @done
-    }
-    :withdraw_change | :decline_change => @wanted = none
-    :accept_change => {
-      while @done > 0 and @choices[..@done] != wanted[..@done] {
-        @done -= 1
-        @thrown_away += @cost(@done)
-      }
-
-      @approved = min(@approved, @done)
-      @choices = wanted
-      @wanted = none
-    }
-    :record_payment | :write => {}
-  }
+fn loop_from(menu: Menu, choices: [Int]) -> Loop {
+  var chosen = Map<Int, Int>()
+  for i, choice in choices { chosen[id_at(i)] = id_at(choice) }
+  Loop.choose(price_list(menu), chosen)
 }
 
-fn call_for(action: Action, shown: Details, wanted: [Int]) -> ExportCall<()> {
+fn call_for(action: Action, shown: Details, wanted: Loop) -> ExportCall<()> {
   (id, seen) = (shown.version.id, Seen.of(shown.version))
-  choice_ids = List.filled_by(4, option => (option + 1) * 10 + wanted[option] + 1)
-  quote = Quote {
-    was: shown.animation,
-    wanted: loop_with(choice_ids),
-    finished: shown.summary.finished,
-  }
-
+  quote = Quote { was: shown.animation, wanted, finished: shown.summary.finished }
   match action {
     :answer_order => Server.orders.take_on(seen)
     :cancel => Server.orders.cancel(seen)
@@ -117,58 +73,94 @@ fn call_for(action: Action, shown: Details, wanted: [Int]) -> ExportCall<()> {
   }
 }
 
-// Returns the waiting change, or else a new one in one or two options.
-fn Model.next_wanted(self, edit rng: random.Rng) -> List<Int> {
-  if @wanted is some(waiting) { return waiting }
-  var wanted = copy @choices
-  for _ in 0..=rng.below(2) {
-    option = rng.below(4)
-    wanted[option] = (@choices[option] + 1) % extra_dollars[option].size
+// ## One commission, on the server and in the model
+
+// Kit is the animator, Ann is the client, Mum is a guardian, and Bo is a stranger.
+type Trial { people: Map<Text, TestClient>, id: Text, model: Model }
+
+fn Trial.new(menu: Menu, edit rng: random.Rng) -> Trial {
+  var people = Map<Text, TestClient>()
+  people["bo"] = joined("bo")
+  people["mum"] = invited("mum", :guardian).0
+  people["kit"] = open_shop()
+  people["ann"] = joined("ann")
+  edit_shop(people["kit"], shop => { shop.prices = price_list(menu) })
+
+  var choices = List<Int>()
+  for offer in menu.offers { choices.push(rng.below(offer.extras.size)) }
+  brief = Brief { title: "Cat", idea: "A cat that hops.", reference: none }
+  id = people["ann"].send(Server.orders.place(Seen.of(loop_from(menu, choices)), brief))
+  Trial { people, id, model: Model { menu, choices } }
+}
+
+fn Trial.let_everyone_try(edit self, action: Action, wanted: [Int]) {
+  for name, person in copy @people {
+    may = @model.allows(name, action)
+    if name != "bo" { expect details(person, @id).may.has(action) == may }
+    is_allowed = may and (action != :ask_for_change or wanted != @model.choices)
+    call = call_for(action, details(@people["ann"], @id), loop_from(@model.menu, wanted))
+    status = person.post_call(call).status()
+    expect if is_allowed {
+      status == 200
+    } else if name == "bo" {
+      status == 404
+    } else {
+      status is 400 | 403
+    }
+
+    if is_allowed { @model.apply(action, wanted) }
   }
 
-  wanted
+  @check()
+}
+
+fn Trial.check(self) {
+  shown = details(@people["ann"], @id)
+  expect shown.summary.total.units == @model.total()
+  expect shown.summary.finished == @model.done and shown.summary.approved == @model.approved
+  expect shown.prices == price_list(@model.menu)
+  expect shown.animation == loop_from(@model.menu, @model.choices)
+}
+
+// Steps forward are tried more often, so that most runs redo some work. The shop's prices change
+// now and then. Nobody cancels.
+fn Trial.wander(edit self, edit rng: random.Rng, step_count: Int) {
+  forward: List<Action> = [:finish, :approve, :ask_for_change, :confirm_quote, :accept_change]
+  usual = Action.all.filter(action => action != :cancel) + forward + forward
+  for step in 0..step_count {
+    if step % 20 == 0 {
+      prices = price_list(Menu.random(edit rng))
+      edit_shop(@people["kit"], shop => { shop.prices = prices })
+    }
+
+    action = usual[rng.below(usual.size)]
+    @let_everyone_try(action, @model.next_wanted(edit rng))
+  }
 }
 
 test "the server and the page's buttons allow just what the model does, at the model's price" {
   set_time_limit(3m)
   play(() => {
-    (kit, ann) = (open_shop(), joined("ann"))
-    people: List<(Text, TestClient)> = [
-      ("bo", joined("bo")),
-      ("mum", invited("mum", :guardian).0),
-      ("kit", kit),
-      ("ann", ann),
-    ]
-    id = ann.send(ordering("Cat"))
-
-    // Steps forward are tried more often, so that every run redoes some work. Canceling is left
-    // until near the end.
-    forward: List<Action> = [:finish, :approve, :ask_for_change, :confirm_quote, :accept_change]
-    usual = Action.all.filter(action => action != :cancel) + forward + forward
-    var model = Model {}, rng = random.new(each(1, 2, 3, 4))
-    for step in 0..120 {
-      action = if step == 100 { Action.cancel } else { usual[rng.below(usual.size)] }
-      wanted = model.next_wanted(edit rng)
-      for (name, person) in people {
-        is_allowed = model.allows(name, action)
-        if name != "bo" { expect details(person, id).may.has(action) == is_allowed }
-        status = person.post_call(call_for(action, details(ann, id), wanted)).status()
-        expect if is_allowed {
-          status == 200
-        } else if name == "bo" {
-          status == 404
-        } else {
-          status is 400 | 403
-        }
-
-        if is_allowed { model.apply(action, wanted) }
-      }
-
-      summary = details(ann, id).summary
-      expect summary.total.units == model.total() * 100
-      expect summary.finished == model.done and summary.approved == model.approved
+    var rng = random.new(each(1, 2, 3, 4))
+    var trial = Trial(each(suggested_menu, awkward_menu), edit rng)
+    trial.wander(edit rng, 100)
+    for _ in 0..10 {
+      if trial.model.thrown_away == 0 { trial.wander(edit rng, 20) }
     }
 
-    expect model.thrown_away > 0
+    expect trial.model.thrown_away > 0
+    trial.let_everyone_try(:cancel, copy trial.model.choices)
+    trial.wander(edit rng, 20)
+  })
+}
+
+test "the server agrees with the model on any price list" (seed: u32) {
+  set_time_limit(3m)
+  play(() => {
+    var rng = random.new(seed)
+    var trial = Trial(Menu.random(edit rng), edit rng)
+    trial.let_everyone_try(:answer_order, copy trial.model.choices)
+    trial.wander(edit rng, 60)
+    trial.let_everyone_try(:cancel, copy trial.model.choices)
   })
 }
