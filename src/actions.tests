@@ -1,8 +1,8 @@
-// Four people try every action at random, straight at the server. The plain model in model.tests
-// says what should be allowed and what the bill should come to.
+// Four people try every action at random, straight at the server, and sometimes from an old screen.
+// The plain model in model.tests says what each reply should be, and what the bill should come to.
 import calls { ExportCall, Seen }
 import random
-import server/scenarios { TestClient }
+import server/scenarios { Reply, TestClient }
 import ../share/loops { Loop }
 import ../share/prices { BasePrices, Choice, Option, Price, PriceList, Usd }
 import ../share/quotes { Quote }
@@ -14,10 +14,11 @@ import ./commissions { Details }
 import ./conversation
 import ./helpers { details }
 import ./main { play }
-import ./model { Menu, Model, awkward_menu, suggested_menu }
+import ./model { Answer, Attempt, Menu, Model, Move, Person, awkward_menu, suggested_menu }
 import ./orders
 import ./payments
 import ./people { invited }
+import ./queue
 import ./shop { edit_shop, open_shop }
 import ./work
 
@@ -54,103 +55,165 @@ fn loop_from(menu: Menu, choices: [Int]) -> Loop {
   Loop.choose(price_list(menu), chosen)
 }
 
-fn call_for(action: Action, shown: Details, wanted: Loop) -> ExportCall<()> {
+fn action_for(move: Move) -> Action {
+  match move {
+    :take_order | :decline_order => :answer_order
+    :cancel => :cancel
+    :finish => :finish
+    :unfinish => :unfinish
+    :approve => :approve
+    :ask => :ask_for_change
+    :confirm => :confirm_quote
+    :withdraw => :withdraw_change
+    :accept => :accept_change
+    :decline_change => :decline_change
+    :pay | :refund => :record_payment
+    :write => :write
+  }
+}
+
+fn call_for(attempt: Attempt, shown: Details) -> ExportCall<()> {
   (id, seen) = (shown.version.id, Seen.of(shown.version))
-  quote = Quote { was: shown.animation, wanted, finished: shown.summary.finished }
-  match action {
-    :answer_order => Server.orders.take_on(seen)
+  wanted = loop_from(attempt.seen.menu, attempt.wanted)
+  quote = Seen.of(Quote { was: shown.animation, wanted, finished: shown.summary.finished })
+  amount = payments.Amount(Usd.units(attempt.cents))
+  match attempt.move {
+    :take_order => Server.orders.take_on(seen)
+    :decline_order => Server.orders.decline(seen, "")
     :cancel => Server.orders.cancel(seen)
-    :finish => Server.work.finish(seen, none, "")
+    :finish => Server.work.finish(seen, attempt.link, "")
     :unfinish => Server.work.unfinish(seen)
     :approve => Server.work.approve(seen)
-    :ask_for_change => Server.changes.ask(id, Seen.of(quote), "")
-    :confirm_quote => Server.changes.confirm(id, Seen.of(quote))
-    :withdraw_change => Server.changes.withdraw(seen)
-    :accept_change => Server.changes.accept(seen)
+    :ask => Server.changes.ask(id, quote, "")
+    :confirm => Server.changes.confirm(id, quote)
+    :withdraw => Server.changes.withdraw(seen)
+    :accept => Server.changes.accept(seen)
     :decline_change => Server.changes.decline(seen, "")
-    :record_payment => Server.payments.record(seen, 1, false)
+    :pay => Server.payments.record(seen, amount, false)
+    :refund => Server.payments.record(seen, amount, true)
     :write => Server.conversation.write(id, "Hello")
+  }
+}
+
+fn answer_in(reply: Reply) -> Answer {
+  match reply.status() {
+    200 => :done
+    400 => if reply.contains("changed_elsewhere") { :out_of_date } else { :invalid }
+    403 => :forbidden
+    404 => :not_found
+    else => panic("the server replied with {reply.status()}")
   }
 }
 
 // ## One commission, on the server and in the model
 
-// Kit is the animator, Ann is the client, Mum is a guardian, and Bo is a stranger.
-type Trial { people: Map<Text, TestClient>, id: Text, model: Model }
+data Screen { shown: Details, model: Model }
 
-fn Trial.new(menu: Menu, edit rng: random.Rng) -> Trial {
-  var people = Map<Text, TestClient>()
-  people["bo"] = joined("bo")
-  people["mum"] = invited("mum", :guardian).0
-  people["kit"] = open_shop()
-  people["ann"] = joined("ann")
-  edit_shop(people["kit"], shop => { shop.prices = price_list(menu) })
+type Trial {
+  people: List<TestClient>,  // In the order of `Person`.
+  id: Text,
+  model: Model,
+  rng: random.Rng,
+  screens: List<Screen> = [],  // One for each step so far, so the last is up to date.
+}
+
+fn Trial.new(menu: Menu, take rng: random.Rng) -> Trial {
+  (bo, (mum, _), kit, ann) = (joined("bo"), invited("mum", :guardian), open_shop(), joined("ann"))
+  edit_shop(kit, shop => { shop.prices = price_list(menu) })
 
   var choices = List<Int>()
   for offer in menu.offers { choices.push(rng.below(offer.extras.size)) }
   brief = Brief { title: "Cat", idea: "A cat that hops.", reference: none }
-  id = people["ann"].send(Server.orders.place(Seen.of(loop_from(menu, choices)), brief))
-  Trial { people, id, model: Model { menu, choices } }
+  id = ann.send(Server.orders.place(Seen.of(loop_from(menu, choices)), brief))
+  var trial = Trial { people: [bo, mum, kit, ann], id, model: Model { menu, choices }, rng }
+  trial.compare()
+  trial
 }
 
-fn Trial.let_everyone_try(edit self, action: Action, wanted: [Int]) {
-  for name, person in copy @people {
-    may = @model.allows(name, action)
-    if name != "bo" { expect details(person, @id).may.has(action) == may }
-    is_allowed = may and (action != :ask_for_change or wanted != @model.choices)
-    call = call_for(action, details(@people["ann"], @id), loop_from(@model.menu, wanted))
-    status = person.post_call(call).status()
-    expect if is_allowed {
-      status == 200
-    } else if name == "bo" {
-      status == 404
-    } else {
-      status is 400 | 403
-    }
+fn Trial.client(self, person: Person) -> read TestClient { @people[Int(person)] }
 
-    if is_allowed { @model.apply(action, wanted) }
-  }
-
-  @check()
-}
-
-fn Trial.check(self) {
-  shown = details(@people["ann"], @id)
-  expect shown.summary.total.units == @model.total()
-  expect shown.summary.finished == @model.done and shown.summary.approved == @model.approved
+// Checks the server against the model, and keeps the screen for later.
+fn Trial.compare(edit self) {
+  shown = details(@client(:ann), @id)
+  summary = shown.summary
+  expect summary.total.units == @model.total() and shown.earned.units == @model.earned()
+  expect summary.paid.units == @model.paid and summary.approved == @model.approved
+  expect shown.deliveries.map(delivery => Text(delivery.link else "")) == @model.links
+  expect (summary.phase is :declined) == (@model.standing is :declined)
   expect shown.prices == price_list(@model.menu)
   expect shown.animation == loop_from(@model.menu, @model.choices)
+  expect shown.request?.quote.wanted == @model.wanted.map(wanted => loop_from(@model.menu, wanted))
+  expect @client(:kit).send(Server.queue.board()).size == Int(@model.holds_a_slot())
+
+  if @screens.size == @model.steps { @screens.push(Screen { shown, model: @model }) }
+}
+
+// Makes up the move's arguments, from a screen that's up to `age` steps old.
+fn Trial.prepare(edit self, move: Move, age: Int = 0) -> (Attempt, ExportCall<()>) {
+  screen = copy @screens[max(0, @screens.size - 1 - age)]
+
+  // A refund is often for all that was paid, or for a cent more.
+  is_at_limit = move is :refund and @rng.below(2) == 0
+  cents = if is_at_limit { max(1, @model.paid + @rng.below(2)) } else { 1 + @rng.below(5_000) }
+  attempt = Attempt {
+    move,
+    seen: screen.model,
+    wanted: screen.model.next_wanted(edit @rng),
+    cents,
+    link: "https://art.example/{@model.steps}",
+  }
+
+  (attempt, call_for(attempt, screen.shown))
+}
+
+// If both sides may make the move, it's luck who is first.
+fn Trial.let_everyone_try(edit self, move: Move, age: Int = 0) {
+  (attempt, call) = @prepare(move, age)
+  var everyone: List<Person> = Person.all
+  @rng.shuffle(edit everyone)
+  for person in everyone {
+    if person is not :bo {
+      expect details(@client(person), @id).may.has(action_for(move)) == @model.offers(person, move)
+    }
+
+    expect answer_in(@client(person).post_call(call)) == @model.attempt(person, attempt)
+  }
+
+  @compare()
 }
 
 // Steps forward are tried more often, so that most runs redo some work. The shop's prices change
-// now and then. Nobody cancels.
-fn Trial.wander(edit self, edit rng: random.Rng, step_count: Int) {
-  forward: List<Action> = [:finish, :approve, :ask_for_change, :confirm_quote, :accept_change]
-  usual = Action.all.filter(action => action != :cancel) + forward + forward
+// now and then. Ending the commission is only tried from an old screen.
+fn Trial.wander(edit self, step_count: Int) {
+  forward: List<Move> = [:finish, :approve, :ask, :confirm, :accept]
+  usual = Move.all.filter(move => move is not :cancel | :decline_order) + forward + forward
   for step in 0..step_count {
     if step % 20 == 0 {
-      prices = price_list(Menu.random(edit rng))
-      edit_shop(@people["kit"], shop => { shop.prices = prices })
+      prices = price_list(Menu.random(edit @rng))
+      edit_shop(@client(:kit), shop => { shop.prices = prices })
     }
 
-    action = usual[rng.below(usual.size)]
-    @let_everyone_try(action, @model.next_wanted(edit rng))
+    if @model.steps > 0 and @rng.below(3) == 0 {
+      (move, age) = (Move.all[@rng.below(Move.all.size)], 1 + @rng.below(4))
+      @let_everyone_try(move, age)
+    }
+
+    @let_everyone_try(usual[@rng.below(usual.size)])
   }
 }
 
 test "the server and the page's buttons allow just what the model does, at the model's price" {
   set_time_limit(3m)
   play(() => {
-    var rng = random.new(each(1, 2, 3, 4))
-    var trial = Trial(each(suggested_menu, awkward_menu), edit rng)
-    trial.wander(edit rng, 100)
+    var trial = Trial(each(suggested_menu, awkward_menu), random.new(each(1, 2, 3, 4)))
+    trial.wander(100)
     for _ in 0..10 {
-      if trial.model.thrown_away == 0 { trial.wander(edit rng, 20) }
+      if trial.model.thrown_away == 0 { trial.wander(20) }
     }
 
     expect trial.model.thrown_away > 0
-    trial.let_everyone_try(:cancel, copy trial.model.choices)
-    trial.wander(edit rng, 20)
+    trial.let_everyone_try(:cancel)
+    trial.wander(20)
   })
 }
 
@@ -158,9 +221,21 @@ test "the server agrees with the model on any price list" (seed: u32) {
   set_time_limit(3m)
   play(() => {
     var rng = random.new(seed)
-    var trial = Trial(Menu.random(edit rng), edit rng)
-    trial.let_everyone_try(:answer_order, copy trial.model.choices)
-    trial.wander(edit rng, 60)
-    trial.let_everyone_try(:cancel, copy trial.model.choices)
+    var trial = Trial(Menu.random(edit rng), rng)
+    trial.let_everyone_try(:take_order)
+    trial.wander(50)
+    trial.let_everyone_try(:cancel)
+  })
+}
+
+test "an order that's paid for and then ends unanswered takes only payments and messages" {
+  play(() => {
+    var trial = Trial(awkward_menu, random.new(1))
+    ending = each(Move.decline_order, :cancel)
+    trial.let_everyone_try(:pay)
+    for move in [Move.take_order, :decline_order, :cancel] { trial.let_everyone_try(move, age: 1) }
+    trial.let_everyone_try(ending)
+    expect trial.model.total() == 0 and trial.model.paid > 0
+    for move in Move.all { trial.let_everyone_try(move) }
   })
 }

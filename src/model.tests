@@ -1,7 +1,6 @@
 // A plain model of one commission, written from NOTES.md. It shares no code with the app, so keep it
 // that way. Money is in cents, and stages, options and choices are counted from 0.
 import random
-import ./actions { Action }
 
 // An option: the stage where it's settled, and what each of its choices adds.
 pub data Offer { stage: Int, extras: List<Int> }
@@ -55,17 +54,45 @@ fn random_prices(edit rng: random.Rng, count: Int) -> List<Int> {
   prices
 }
 
+// Kit is the animator, Ann is the client, Mum is a guardian, and Bo is a stranger.
+pub type Person = bo | mum | kit | ann
+
+pub table Move   | is_anns: Bool | is_kits: Bool {
+  take_order     | false         | true
+  decline_order  | false         | true
+  cancel         | true          | true
+  finish         | false         | true
+  unfinish       | false         | true
+  approve        | true          | false
+  ask            | true          | false
+  confirm        | true          | false
+  withdraw       | true          | false
+  accept         | false         | true
+  decline_change | false         | true
+  pay            | false         | true
+  refund         | false         | true
+  write          | true          | true
+}
+
+// A move that's made from a screen which showed `seen`. Each move uses only the fields that it needs.
+pub data Attempt { move: Move, seen: Model, wanted: List<Int>, cents: Int, link: Text }
+
+pub type Standing = waiting | going | declined | canceled
+
 pub data Model {
   menu: Menu,  // The one that it was ordered from.
   choices: List<Int>,
-  is_taken: Bool = false,
-  is_canceled: Bool = false,
-  done: Int = 0,
+  standing: Standing = :waiting,
+  links: List<Text> = [],  // One for each stage that's done.
   approved: Int = 0,
   wanted: List<Int>? = none,
   done_when_confirmed: Int = 0,
   thrown_away: Int = 0,
+  paid: Int = 0,
+  steps: Int = 0,  // A message isn't one.
 }
+
+pub fn Model.done(self) -> Int { @links.size }
 
 fn Model.cost(self, stage: Int) -> Int {
   var cost = @menu.base[stage]
@@ -76,62 +103,108 @@ fn Model.cost(self, stage: Int) -> Int {
   cost
 }
 
-pub fn Model.total(self) -> Int {
+fn Model.bill_for(self, stage_count: Int) -> Int {
   var total = @thrown_away
-  for stage in 0..if @is_canceled { @done } else { 4 } { total += @cost(stage) }
+  for stage in 0..stage_count { total += @cost(stage) }
   total
 }
 
-pub fn Model.allows(self, person: Str, action: Action) -> Bool {
-  (is_ann, is_kit) = (person == "ann", person == "kit")
-  is_going = @is_taken and not @is_canceled
+pub fn Model.earned(self) -> Int { @bill_for(@done()) }
+pub fn Model.total(self) -> Int { if @is_alive() { @bill_for(4) } else { @earned() } }
+pub fn Model.holds_a_slot(self) -> Bool { @is_alive() and (@approved < 4 or @wanted is not none) }
+
+fn Model.is_alive(self) -> Bool { @standing is :waiting | :going }
+
+fn Move.belongs_to(self, person: Person) -> Bool {
+  (person is :ann and @is_anns) or (person is :kit and @is_kits)
+}
+
+fn Model.is_time_for(self, move: Move) -> Bool {
+  is_going = @standing is :going
   is_waiting = is_going and @wanted is not none
-  match action {
-    :answer_order => is_kit and not @is_taken and not @is_canceled
-    :cancel => (is_ann or is_kit) and not @is_canceled and @approved < 4
-    :finish => is_kit and is_going and @done == @approved and @done < 4
-    :unfinish => is_kit and is_going and @done > @approved
-    :approve => is_ann and is_going and @done > @approved
-    :ask_for_change => is_ann and is_going and not is_waiting
-    :confirm_quote => is_ann and is_waiting and @done != @done_when_confirmed
-    :withdraw_change => is_ann and is_waiting
-    :accept_change => is_kit and is_waiting and @done == @done_when_confirmed
-    :decline_change => is_kit and is_waiting
-    :record_payment => is_kit
-    :write => is_ann or is_kit
+  match move {
+    :take_order | :decline_order => @standing is :waiting
+    :cancel => @is_alive() and @approved < 4
+    :finish => is_going and @done() == @approved and @done() < 4
+    :unfinish | :approve => is_going and @done() > @approved
+    :ask => is_going and not is_waiting
+    :confirm => is_waiting and @done() != @done_when_confirmed
+    :accept => is_waiting and @done() == @done_when_confirmed
+    :withdraw | :decline_change => is_waiting
+    :pay | :refund | :write => true
   }
 }
 
-pub fn Model.apply(edit self, action: Action, wanted: [Int]) {
-  match action {
-    :answer_order => @is_taken = true
-    :cancel => @is_canceled = true
-    :finish => @done += 1
-    :unfinish => @done -= 1
-    :approve => @approved += 1
-    :ask_for_change | :confirm_quote => {
-      @wanted = wanted
-      @done_when_confirmed = @done
-    }
-    :withdraw_change | :decline_change => @wanted = none
-    :accept_change => {
-      while @done > 0 and @has_drawn_other_than(wanted) {
-        @done -= 1
-        @thrown_away += @cost(@done)
-      }
+// Whether this person's screen should have a button for the move.
+pub fn Model.offers(self, person: Person, move: Move) -> Bool {
+  move.belongs_to(person) and @is_time_for(move)
+}
 
-      @approved = min(@approved, @done)
-      @choices = wanted
+pub type Answer = done | not_found | forbidden | invalid | out_of_date
+
+fn Model.answer_to(self, person: Person, attempt: Attempt) -> Answer {
+  Attempt { move, seen, wanted, cents, .. } = attempt
+  if person is :bo { return :not_found }
+  if not move.belongs_to(person) { return :forbidden }
+  if not @is_time_for(move) { return :invalid }
+  match move {
+    :write => :done
+
+    // A quote only goes by the loop and the stages that are done.
+    :confirm if @wanted != wanted => :invalid
+    :ask | :confirm if seen.choices != @choices => :invalid
+    :ask | :confirm if seen.done() != @done() => :out_of_date
+    :ask | :confirm => if wanted == @choices { :invalid } else { :done }
+
+    _ if seen.steps != @steps => :out_of_date
+    :refund if cents > @paid => :invalid
+    else => :done
+  }
+}
+
+// Makes the move if it's allowed, and returns what the server should answer.
+pub fn Model.attempt(edit self, person: Person, attempt: Attempt) -> Answer {
+  answer = @answer_to(person, attempt)
+  if answer != :done { return answer }
+  match attempt.move {
+    :take_order => @standing = :going
+    :decline_order => @standing = :declined
+    :cancel => {
+      @standing = :canceled
       @wanted = none
     }
-    :record_payment | :write => {}
+    :finish => @links.push(attempt.link)
+    :unfinish => @links.truncate(@done() - 1)
+    :approve => @approved += 1
+    :ask | :confirm => {
+      @wanted = attempt.wanted
+      @done_when_confirmed = @done()
+    }
+    :withdraw | :decline_change => @wanted = none
+    :accept => @change_to(@wanted.take() else never)
+    :pay => @paid += attempt.cents
+    :refund => @paid -= attempt.cents
+    :write => return answer
   }
+
+  @steps += 1
+  answer
+}
+
+fn Model.change_to(edit self, wanted: [Int]) {
+  while @has_drawn_other_than(wanted) {
+    @links.truncate(@done() - 1)
+    @thrown_away += @cost(@done())
+  }
+
+  @approved = min(@approved, @done())
+  @choices = wanted
 }
 
 // Whether a finished stage has settled an option in some other way than `wanted`.
 fn Model.has_drawn_other_than(self, wanted: [Int]) -> Bool {
   for i, offer in @menu.offers {
-    if offer.stage < @done and @choices[i] != wanted[i] { return true }
+    if offer.stage < @done() and @choices[i] != wanted[i] { return true }
   }
 
   false
