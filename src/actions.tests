@@ -12,7 +12,7 @@ import ./changes
 import ./commission { Brief }
 import ./commissions { Details }
 import ./conversation
-import ./helpers { details }
+import ./helpers { Lag, details, race }
 import ./main { play }
 import ./model { Answer, Attempt, Menu, Model, Move, Person, awkward_menu, suggested_menu }
 import ./orders
@@ -237,5 +237,48 @@ test "an order that's paid for and then ends unanswered takes only payments and 
     trial.let_everyone_try(ending)
     expect trial.model.total() == 0 and trial.model.paid > 0
     for move in Move.all { trial.let_everyone_try(move) }
+  })
+}
+
+// ## Races
+
+data Entrant { person: Person, attempt: Attempt, call: ExportCall<()> }
+
+// A move that this person's screen offers. A message never conflicts, so it's the last resort.
+fn Trial.enter(edit self, person: Person) -> Entrant {
+  moves = Move.all.filter(move => move is not :write and @model.offers(person, move))
+  move = if moves.is_empty() { Move.write } else { moves[@rng.below(moves.size)] }
+  (attempt, call) = @prepare(move)
+  Entrant { person, attempt, call }
+}
+
+// The model after the three have gone one at a time, in some order that gives these answers.
+fn explain(start: Model, entrants: [Entrant], answers: [Answer]) -> Model? {
+  for order in [[0, 1, 2], [0, 2, 1], [1, 0, 2], [1, 2, 0], [2, 0, 1], [2, 1, 0]] {
+    var model = copy start, fits = true
+    for i in order {
+      if model.attempt(entrants[i].person, entrants[i].attempt) != answers[i] { fits = false }
+    }
+
+    if fits { return model }
+  }
+
+  none
+}
+
+test "three moves at once end as if they had been made one at a time" (seed: u32, lags: List<Lag>) {
+  set_time_limit(3m)
+  play(() => {
+    var trial = Trial(awkward_menu, random.new(seed))
+    if trial.rng.below(8) > 0 { trial.let_everyone_try(:take_order) }
+    trial.wander(trial.rng.below(25))
+
+    // One of the two has a second device.
+    third: Person = if trial.rng.below(2) == 0 { :ann } else { :kit }
+    entrants = [trial.enter(:ann), trial.enter(:kit), trial.enter(third)]
+    replies = race(entrants.map(it => (copy trial.client(it.person), copy it.call)), lags)
+    answers = replies.map(reply => answer_in(reply))
+    trial.model = explain(trial.model, entrants, answers) else panic("no order gives these answers")
+    trial.compare()
   })
 }

@@ -1,8 +1,7 @@
-import tasks
 import test_tabs { BrowserTab, css }
 import server/scenarios { kill, start }
 import ../share/loops { loop_with }
-import ./helpers { Cast, details, latest, shows, taken_order }
+import ./helpers { Cast, Lag, details, latest, race, shows, taken_order }
 import ./main { play }
 import ./work
 
@@ -115,19 +114,35 @@ test "the animator can't accept a change that has been swapped for another" {
   })
 }
 
-test "if a client confirms just as the animator finishes, only one of them gets through" {
+test "if a client confirms just as the animator finishes, only one of them gets through" (
+  lags: List<Lag>,
+  is_second_quote: Bool,
+) {
   play(() => {
-    simulate(only: [], () => {
-      cast = taken_order()
-      cast.get_through(1)
-      (quote, seen) = (cast.quote([22]), latest(cast.kit, cast.id))
-      replies = tasks.map_index(2, i => match i {
-        0 => cast.ann.post_call(Server.changes.ask(cast.id, quote, ""))
-        else => cast.kit.post_call(Server.work.finish(seen, none, ""))
-      })
+    cast = taken_order()
+    Cast { kit, ann, id } = cast
+    if is_second_quote { cast.ask([22]) }
+    cast.get_through(1)
+    quote = cast.quote([22])
+    confirming = if is_second_quote {
+      Server.changes.confirm(id, quote)
+    } else {
+      Server.changes.ask(id, quote, "")
+    }
 
-      expect replies.count(reply => reply.status() == 200) == 1
-    })
+    finishing = Server.work.finish(latest(kit, id), none, "")
+    replies = race([(copy ann, confirming), (copy kit, finishing)], lags)
+    expect replies.count(reply => reply.status() == 200) == 1
+    expect replies.count(reply => reply.contains("changed_elsewhere")) == 1
+
+    // Ann pays what she saw, or else nothing until she has seen the price with motion in it.
+    if replies[0].status() == 200 {
+      cast.accept()
+      expect cast.total() == 51 and cast.phase() == :drawing(:motion)
+    } else {
+      expect cast.accept() fails e and e.kind is :invalid
+      expect cast.total() == 36 and cast.phase() == :reviewing(:motion)
+    }
   })
 }
 

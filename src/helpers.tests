@@ -1,7 +1,8 @@
 // What the scenes about commissions share.
 import calls { ExportCall, Seen }
+import tasks
 import test_tabs { BrowserTab, css }
-import server/scenarios { TestClient, becomes_true }
+import server/scenarios { Reply, TestClient, becomes_true, wait }
 import ../share/loops { loop_with }
 import ../share/prices { Usd }
 import ../share/quotes { Quote }
@@ -27,6 +28,19 @@ pub fn latest(person: TestClient, id: Str) -> Seen<Version> { Seen.of(details(pe
 // Waits for someone else's change to reach the tab.
 pub fn shows(tab: BrowserTab, text: Str) -> Bool {
   becomes_true(15s, () => tab.has_text(css("body"), text))
+}
+
+// How many milliseconds each caller in a race waits before it starts. A scene's simulation gets
+// through only about ten orders of its tasks, but a test that takes this runs in a new order for
+// each of hundreds of inputs.
+pub type Lag = Int where 0 <= it <= 5
+
+// Sends the calls at about the same time, and returns their replies.
+pub fn race<T: Owned>(entrants: [(TestClient, ExportCall<T>)], lags: [Lag]) -> List<Reply> {
+  simulate(only: [], () => tasks.map_index(entrants.size, i => {
+    wait(1ms * (lags.get(i) else 0))
+    entrants[i].0.post_call(entrants[i].1)
+  }))
 }
 
 // Kit is the animator, and has taken Ann's order.

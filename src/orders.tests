@@ -1,9 +1,8 @@
-import tasks
 import test_tabs { BrowserTab, css, open_tab }
 import server/scenarios { TestClient, anonymous, becomes_true, kill, start }
 import ./account { join_by_form, joined }
 import ./commissions
-import ./helpers { Cast, details, latest, ordering, shows, taken_order }
+import ./helpers { Cast, Lag, details, latest, ordering, race, shows, taken_order }
 import ./main { play }
 import ./shop { edit_shop, open_shop }
 
@@ -51,20 +50,21 @@ test "new prices stop an order that was made at the old ones, and leave earlier 
   })
 }
 
-test "four clients race for two slots, and a canceled order frees one" {
+test "four clients race for two slots, and a canceled order frees one" (lags: List<Lag>) {
   play(() => {
-    simulate(only: [], () => {
-      edit_shop(open_shop(), shop => { shop.slots = 2 })
-      clients = ["ann", "bo", "cy", "di"].map(name => joined(name))
-      replies = tasks.map_index(clients.size, i => clients[i].post_call(ordering("Cat")))
-      expect replies.count(reply => reply.status() == 200) == 2
-      expect replies.count(reply => reply.contains("Every slot is taken")) == 2
+    edit_shop(open_shop(), shop => { shop.slots = 2 })
+    clients = ["ann", "bo", "cy", "di"].map(name => joined(name))
+    replies = race(clients.map(client => (copy client, ordering("Cat"))), lags)
+    expect replies.count(reply => reply.status() == 200) == 2
+    expect replies.count(reply => reply.contains("Every slot is taken")) == 2
+    for i, client in clients {
+      expect client.send(Server.commissions.mine()).size == Int(replies[i].status() == 200)
+    }
 
-      winner = clients[replies.find_where(reply => reply.status() == 200) else never]
-      id = copy winner.send(Server.commissions.mine())[0].id
-      winner.send(Server.orders.cancel(latest(winner, id)))
-      expect anonymous().send(Server.shop.front()).free_slots == 1
-    })
+    winner = clients[replies.find_where(reply => reply.status() == 200) else never]
+    id = copy winner.send(Server.commissions.mine())[0].id
+    winner.send(Server.orders.cancel(latest(winner, id)))
+    expect anonymous().send(Server.shop.front()).free_slots == 1
   })
 }
 
