@@ -1,12 +1,17 @@
 import server/access_test { Customer }
-import server/scenarios { TestClient, anonymous }
+import server/scenarios { Reply, TestClient, anonymous, checkpoint, wait }
 import server/two_worlds
+import ../share/loops { loop_with }
+import ../share/writing { Link }
 import ./account { joined, signed_in }
 import ./changes
+import ./commission { Brief }
+import ./commissions
 import ./conversation
 import ./helpers { Cast, latest, ordering, taken_order }
 import ./main { play }
 import ./orders
+import ./payments { Amount }
 import ./people { invited }
 import ./shop { edit_shop, open_shop }
 import ./work
@@ -52,6 +57,88 @@ test "one client can't tell what another has said or asked to change" with scena
     })
 
     try_calls_with_arguments(bo, cast)
+  })
+}
+
+// Everything that the client and the animator put into a commission.
+data Story { brief: Brief, choice_ids: List<Int>, art: Link, note: Note, paid: Amount, stages: Int }
+
+const cat_story = Story {
+  brief: Brief { title: "Cat", idea: "A cat that hops.", reference: "https://refs.example/cat" },
+  choice_ids: [12],
+  art: "https://art.example/cat",
+  note: "The tail was hard.",
+  paid: 5,
+  stages: 1,
+}
+
+const dragon_story = Story {
+  brief: Brief { title: "Dragons", idea: "Three dragons take a nap.", reference: none },
+  choice_ids: [13, 22, 33, 42],
+  art: "https://other.example/dragons",
+  note: "I added some smoke.",
+  paid: 70.25,
+  stages: 3,
+}
+
+// Returns the reply to the order, which has its id.
+fn Story.act_out(self, kit: TestClient, ann: TestClient) -> Reply {
+  placed = ann.post_call(Server.orders.place(Seen.of(loop_with(@choice_ids)), @brief))
+  id = copy ann.send(Server.commissions.mine())[0].id
+  kit.send(Server.orders.take_on(latest(kit, id)))
+  kit.send(Server.payments.record(latest(kit, id), @paid, false))
+  for _ in 0..@stages {
+    kit.send(Server.work.finish(latest(kit, id), @art, @note))
+    ann.send(Server.work.approve(latest(ann, id)))
+  }
+
+  placed
+}
+
+test "one client can't tell another's brief, choices, art, progress or payments" with scenarios {
+  set_time_limit(15m)
+  two_worlds.run(play, worlds => {
+    (kit, ann, (bo, _)) = (open_shop(), joined("ann"), invited("bo"))
+    placed = worlds.secretly_either(
+      owner: ann,
+      outsiders: [bo, anonymous()],
+      () => cat_story.act_out(kit, ann),
+      () => dragon_story.act_out(kit, ann),
+    )
+
+    try_calls_with_arguments(bo, Cast { kit, ann, id: placed.text_at("") })
+  })
+}
+
+// While a commission holds a slot, everyone can count it.
+test "one client can't tell that another had a commission, once it has ended" with scenarios {
+  set_time_limit(15m)
+  two_worlds.run(play, worlds => {
+    (kit, ann, (bo, _)) = (open_shop(), joined("ann"), invited("bo"))
+    placed = worlds.secretly(owner: ann, outsiders: [bo, anonymous()], () => {
+      reply = cat_story.act_out(kit, ann)
+      ann.send(Server.orders.cancel(latest(ann, reply.text_at(""))))
+      reply
+    })
+
+    try_calls_with_arguments(bo, Cast { kit, ann, id: placed.text_at("") })
+  })
+}
+
+// two_worlds doesn't compare mail or the log.
+test "what's written about a commission is never mailed or logged" with scenarios {
+  play(() => {
+    (kit, ann, since) = (open_shop(), joined("ann"), checkpoint())
+    id = cat_story.act_out(kit, ann).text_at("")
+    cast = Cast { kit, ann, id }
+    ann.send(Server.conversation.write(id, "It's a birthday surprise."))
+    ann.send(Server.changes.ask(id, cast.quote([13]), "Add her sisters."))
+    wait(1m)
+
+    expect since.places_reached("Ready for your approval") == [:mail("ann@example.com")]
+    for secret in ["that hops", "refs.example", "art.example", "The tail", "birthday", "sisters"] {
+      expect since.places_reached(secret) == []
+    }
   })
 }
 
