@@ -4,6 +4,7 @@ import calls { Seen }
 import server/backend { Tx, User }
 import server/private_rows
 import server/private_rows { Private }
+import server/store
 import ../share/writing { Note }
 import ./actions
 import ./actions { Action }
@@ -104,9 +105,17 @@ pub fn everyones(db: State, user: User) -> List<Folder> {
 
 // What has happened to a commission, oldest first, with each event's id.
 pub fn events(db: State, user: User, id: Str) -> List<(Text, Event)> {
-  folder = open(db, user, id)
+  events_in(db.history, user, open(db, user, id).id)
+}
+
+// This takes only the one table, so that privacy.stet can tell that it reads no other.
+fn events_in(
+  history: store.Table<(Text, Text), Private<Event>>,
+  user: User,
+  id: Str,
+) -> List<(Text, Event)> {
   var found = List<(Text, Event)>()
-  for row in db.history.all().under(folder.id) {
+  for row in history.all().under(id) {
     if unlock(user, row.value()) is some(event) { found.push((row.key().1, event)) }
   }
 

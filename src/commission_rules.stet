@@ -40,6 +40,7 @@ pub fn changes_by_agreement(was: Commission, now: Commission, side: Side) -> Boo
 
 pub fn confirms_current_quote(was: Commission, now: Commission, side: Side) -> Bool {
   request = now.request else return true
+
   // A change that was waiting may stay, but not once the commission stops being taken.
   if now.request == was.request { return now.status is :taken or was.status is not :taken }
   side is :client

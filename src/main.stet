@@ -14,11 +14,13 @@ import server/private_rows
 import server/saved_state
 import ./access
 import ./people
+import ./privacy
 import ./routes
 import ./state { database }
 
 // Nothing else can look inside a saved commission or its history.
 claim never uses private_rows.read_as except [access.unlock, state.State.rules]
+claim never uses private_rows.Private.read_for_index except [state.CommissionIndexes.add_keys]
 
 fn main() {
   system.private_file_modes()  // so that this machine's other users can't read what it saves

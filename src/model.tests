@@ -1,5 +1,5 @@
-// A plain model of one commission, written from NOTES.md. It shares no code with the app, so keep it
-// that way. Money is in cents, and stages, options and choices are counted from 0.
+// A plain model of one commission, written from NOTES.md. It shares no code with the app, so keep
+// it that way. Money is in cents, and stages, options and choices are counted from 0.
 import random
 
 // An option: the stage where it's settled, and what each of its choices adds.
@@ -74,7 +74,8 @@ pub table Move   | is_anns: Bool | is_kits: Bool {
   write          | true          | true
 }
 
-// A move that's made from a screen which showed `seen`. Each move uses only the fields that it needs.
+// A move that's made from a screen which showed `seen`. Each move uses only the fields that it
+// needs.
 pub data Attempt { move: Move, seen: Model, wanted: List<Int>, cents: Int, link: Text }
 
 pub type Standing = waiting | going | declined | canceled
@@ -110,7 +111,11 @@ fn Model.bill_for(self, stage_count: Int) -> Int {
 }
 
 pub fn Model.earned(self) -> Int { @bill_for(@done()) }
-pub fn Model.total(self) -> Int { if @is_alive() { @bill_for(4) } else { @earned() } }
+
+pub fn Model.total(self) -> Int {
+  if @is_alive() { @bill_for(4) } else { @earned() }
+}
+
 pub fn Model.holds_a_slot(self) -> Bool { @is_alive() and (@approved < 4 or @wanted is not none) }
 
 fn Model.is_alive(self) -> Bool { @standing is :waiting | :going }
