@@ -1,8 +1,13 @@
 import test_tabs { BrowserTab, css }
 import server/scenarios { kill, start }
-import ../share/loops { loop_with }
+import ../share/loops { Loop, loop_with }
+import ../share/prices { BasePrices, Choice, Option, PriceList }
+import ./account { joined }
+import ./commission { Brief }
 import ./helpers { Cast, Lag, details, latest, race, shows, taken_order }
 import ./main { play }
+import ./orders
+import ./shop { edit_shop, open_shop }
 import ./work
 
 with scenarios
@@ -156,6 +161,34 @@ test "a change is charged once, even if the server crashes or its disk fails" {
     _ = simulate(() => same_call.post_call(Server.changes.accept(seen)))
     same_call.send(Server.changes.accept(seen))
     expect cast.total() == 63
+  })
+}
+
+// It has 8 options of 8 choices, at the top price, and each label is 40 of the widest characters.
+fn largest_prices() -> PriceList {
+  label = "🎬".repeat(40)
+  choices = List.filled_by(8, id => Choice { id, label, extra: 1_000 })
+  PriceList {
+    base: BasePrices { sketch: 1_000, motion: 1_000, lines: 1_000, color: 1_000 },
+    options: List.filled_by(8, id => Option { id, name: label, stage: :sketch, choices }),
+  }
+}
+
+test "the largest price list can be saved, ordered from and changed, with the longest notes" {
+  play(() => {
+    (kit, ann, prices, note) = (open_shop(), joined("ann"), largest_prices(), "🎬".repeat(2_000))
+    edit_shop(kit, shop => { shop.prices = prices })
+    edit_shop(kit, shop => { shop.about = "🎬".repeat(500) })
+    was = Loop.choose(prices, Map())
+    brief = Brief { title: "🎬".repeat(60), idea: note, reference: none }
+    cast = Cast { kit, ann, id: ann.send(Server.orders.place(Seen.of(was), brief)) }
+    kit.send(Server.orders.take_on(latest(kit, cast.id)))
+    cast.get_through(4)
+
+    wanted = Loop.choose(prices, Map.of(prices.options, option => (option.id, 7)))
+    ann.send(Server.changes.ask(cast.id, Seen.of(Quote { was, wanted, finished: 4 }), note))
+    cast.accept()
+    expect cast.total() == 72_000 and cast.phase() == :drawing(:sketch)
   })
 }
 

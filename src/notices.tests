@@ -1,8 +1,13 @@
 import server/scenarios { Checkpoint, checkpoint, wait }
+import ./account { joined }
+import ./changes
 import ./conversation
-import ./helpers { Cast, latest, taken_order }
+import ./helpers { Cast, latest, ordering, taken_order }
 import ./main { play }
+import ./orders
+import ./payments
 import ./people { invited }
+import ./shop { open_shop }
 import ./work
 
 with scenarios
@@ -29,6 +34,35 @@ test "each side is mailed what the other has done, and a guardian isn't" {
     expect mail_to("mum", since) == []
     expect since.outgoing_calls("MAIL ann@example.com")[0].body
       .contains("https://app.example/commissions/{cast.id}")
+  })
+}
+
+test "every step mails the other side, except a payment or a withdrawn change" {
+  play(() => {
+    (kit, ann, since) = (open_shop(), joined("ann"), quiet_checkpoint())
+    kit.send(Server.orders.decline(latest(kit, ann.send(ordering("Dog"))), ""))
+    id = ann.send(ordering("Cat"))
+    cast = Cast { kit, ann, id }
+    kit.send(Server.orders.take_on(latest(kit, id)))
+    kit.send(Server.payments.record(latest(kit, id), 5, false))
+    cast.ask([22])
+    cast.get_through(1)
+    ann.send(Server.changes.confirm(id, cast.quote([22])))
+    cast.accept()
+    cast.ask([23])
+    ann.send(Server.changes.withdraw(latest(ann, id)))
+    cast.ask([23])
+    kit.send(Server.changes.decline(latest(kit, id), ""))
+    kit.send(Server.orders.cancel(latest(kit, id)))
+
+    expect mail_to("ann", since) == [
+      "Your order was declined", "Your order has been taken", "Ready for your approval: Sketch",
+      "Your change was accepted", "Your change was declined", "A commission was canceled",
+    ]
+
+    (order, change) = ("You have a new order", "A change is waiting for your answer")
+    expect mail_to("admin", since)
+      == [order, order, change, "Approved: Sketch", change, change, change]
   })
 }
 

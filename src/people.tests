@@ -38,6 +38,19 @@ test "the animator invites a guardian, demotes them, and disables them" with sce
   })
 }
 
+test "a guardian invites a client and disables them, but can't promote them" with scenarios {
+  play(() => {
+    ((mum, _), since) = (invited("mum", :guardian), checkpoint())
+    mum.send(Server.people.invite("ann", "ann@example.com", :client))
+    anonymous().send(Server.reset.set_password(mailed_code("ann", since), "a-password"))
+    (ann, ann_id) = (signed_in("ann"), id_of(mum, "ann"))
+    expect mum.send(Server.people.set_role(ann_id, :guardian)) fails e and e.kind is :forbidden
+    expect ann.send(Server.account.me()).role == :client
+    mum.send(Server.people.set_disabled(ann_id, true))
+    expect ann.send(Server.account.me()) fails e and e.kind is :signed_out
+  })
+}
+
 test "a guardian can't give a role, or change their equals or the animator" with scenarios {
   play(() => {
     ((ann, _), _) = (invited("ann", :guardian), invited("bo", :guardian))
