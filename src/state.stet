@@ -62,10 +62,12 @@ pub State is saved_state.Stored {
     State { names, shop, commissions, history } = after
 
     only_own_name = names.all_changes(before.names, (member_id, _, _) => member_id == tx.user_id)
-    tx.guard_rule(
+    kept_names = tx.keeps_rule(
       "only staff can set someone else's name",
       only_own_name or tx.role >= Role.guardian.rank(),
     )
+
+    proved require kept_names
 
     kept_shop = tx.keeps_rule(
       "only the animator can change the shop",
