@@ -3,7 +3,7 @@
 ## Open questions
 1. **Does a bigger option cost more, even when nothing has to be redone?** The brief says that a change is never charged for work that isn't done. But if that were the whole price, a client could order one character and get three for free, or drop to one and still pay for three. So a quote has two parts, shown apart. The *redo charge* is the brief's rule exactly. The *price difference*, up or down, makes the loop cost what it would have if they'd ordered it that way. An animator who wants only the redo charge can set every extra to $0.
 2. **When is a stage finished?** We say when the animator marks it done, approved or not. Otherwise a client could keep changes free by not approving.
-3. **What if a stage is finished after the client confirms, but before the animator answers?** We treat it like the brief's case: the client has to see and confirm a new quote. So the animator can raise a waiting change's price by marking a stage done, though the client can then withdraw it. The other way would be to make the animator answer first.
+3. **What if a stage is finished after the client confirms, but before the animator answers?** We treat it like the brief's case: the client has to see and confirm a new quote. So the animator can raise a waiting change's price by marking a stage done, though the client can then withdraw it. The other way would be to make the animator answer first. If they take that "done" back before the client has confirmed again, the first quote stands, since it's for the same work at the same price.
 4. **What does a canceled commission cost?** The brief has no canceling. We bill the finished stages and the redo charges, whoever cancels, and nothing for the rest.
 
 ## Rules that must always hold
@@ -24,9 +24,11 @@
 
 **Work**
 - Stages go in order: sketch, motion, clean lines, color. Each is marked done only after the one before it is approved, and approved only after it's marked done.
+- A finished stage keeps its link and its time until it's taken back or reopened, so nobody swaps art that I've approved.
+- A decision that's made from an out-of-date screen is refused. A quote is only out of date if the loop or the number of finished stages has changed.
 - Nobody can order while the shop is closed or its slots are full.
 - A declined or canceled commission stays that way.
-- Every step is in the commission's history, and nobody can rewrite that.
+- Every step is in the commission's history, as it happened and under the name of whoever took it, and nobody can rewrite that. Only its client and the animator can add to it.
 
 ## Other rules that a user would notice
 - A choice's extra is added to its option's stage and to each later one. So a second character at $3 a stage adds $12, and a background that's settled at clean lines adds its extra twice.
@@ -34,6 +36,7 @@
 - A commission has one change waiting at a time. Changes can be asked for once the order is taken, and even after the loop is complete. Asking then puts it back in its old place in the queue, whatever the slots say.
 - The queue goes by when each order was placed. An order holds a slot until it's complete, declined or canceled.
 - A client can have one order waiting for an answer at a time, and can place five in 24 hours. The animator and guardians can't order.
+- A client who is made a guardian or an animator is still the client of what they'd ordered.
 - The animator can take back "done" until the client approves that stage.
 - Messages can be sent even after a commission has ended. Once its history has 500 entries, it takes no more messages or new changes.
 - A complete commission can't be canceled.

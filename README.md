@@ -14,36 +14,50 @@ Open http://127.0.0.1:8081, sign in as the animator, and open your shop under Sh
 Anyone can join as a client. Under People, the animator can add a *guardian*, such as a parent, who can read everything and disable clients. A second animator can demote or disable the first.
 
 ## What's proved
-`stet prove` shows these for every input. It trusts Stet's store and accounts.
+`stet prove` shows these for every input, of calls that return. It trusts Stet's store and accounts.
 
-**Prices** (share/quotes.stet and src/commission.stet)
+**Prices** (share/loops.stet, share/quotes.stet and src/commission.stet)
+- A stage costs its base price, plus each extra that's settled at that stage or an earlier one. So a loop costs its base prices and what the shop says that each choice adds.
 - A change's redo charge is the price of each finished stage from the one that it affects onward, once each. It's never more than all the finished work, and it's nothing before a stage is done.
-- Accepting a change reopens just those stages, moves the total by exactly the quoted amount, and leaves the animator with all that they'd earned.
+- A quote adds nothing for a stage that the change doesn't affect, and only the price difference for one that isn't done.
+- Accepting a change reopens just the stages that were charged for, moves the total by exactly the quoted amount, and leaves the animator with all that they'd earned.
 - A declined or canceled commission costs just the work that was finished.
 
-These take each stage's price as given. Adding that up from the price list is only tested.
+These stop at the functions that work out the amounts. Passing them on to the page, and showing them, is only tested.
 
 **Every mutation** (`State.rules` in src/state.stet, which also checks them on every save)
-- A loop only changes when the animator accepts a quote that the client confirmed, and only if the same number of stages is finished as when they confirmed it.
-- An order is only saved while the shop is open and has a free slot, and only at the shop's prices. Its own price list never changes after that.
-- Only the animator changes the shop, answers an order, marks a stage done or records a payment. Only the client approves a stage, and only once it's done. A stranger or a guardian can't change a commission.
-- A declined or canceled commission is never reopened.
-- Every change to a commission adds to its history, and no entry is edited or removed. That the entry describes the change is only tested.
+- A loop only changes when the animator accepts a quote that the client confirmed, and only if the same number of stages is finished as when they confirmed it. Only the client withdraws a change, and only the animator declines one.
+- An order is only saved for a client, while the shop is open and has a free slot, and at the shop's prices. Its own price list never changes after that. Counting the slots that are taken is only tested.
+- Only the animator changes the shop, answers an order, marks a stage done, takes that back or records a payment. Only the client approves a stage, and only once it's done. A stranger or a guardian can't change a commission.
+- A stage keeps its link and its time for as long as it stays finished. Once it's approved, only an accepted change can reopen it.
+- A declined or canceled commission is never reopened, and no change can be asked for on one.
+- Every step adds one entry to the history, which says what happened and leaves no part of it out. No entry is edited or removed.
+- Only a commission's client and the animator can add to its history. An entry has the real author and time, and is owned by that client.
+- Every step raises the commission's revision, and `access.open_as_seen` refuses a screen that has any other. That each decision goes through that function is only tested.
+- Only the animator and guardians can set someone else's name.
 
-**Privacy.** Apart from the rules and the store's index, one function can look inside a saved commission or its history. It opens them only for their client, the animator and guardians.
+These are about what may be saved. They don't say that a fair request is accepted, or that what's saved is what the person sent. Nor do they look back at rows that an earlier release saved.
+
+**Privacy** (src/privacy.stet and src/access.stet)
+- Apart from the rules and the store's index, one function can look inside a saved commission or its history. It opens them only for their client, the animator and guardians.
+- When a client asks by id for a commission or its history, the reply is the same whatever is in someone else's commission, and whether or not that exists. So is the check that each action on a commission starts with.
+
+The second doesn't cover lists, the rows of someone else's history, or how long a reply takes.
 
 ## What's only tested
-- That each person *can* do what they should. src/actions.tests has four people try every action, and compares the refusals and the total with a plain model.
-- That no reply gives away another client's commission. Everyone can see how many slots are free, and a client sees their place in the queue.
-- Races, lost replies, crashes and out-of-date screens, including a stage that's finished while a quote is showing.
-- Messages, mail, the limits on ordering, and the amounts of payments.
+- That each person *can* do what they should, and that what they sent is what's saved. src/actions.tests has four people try every action, also from old screens, on generated price lists that change as they go. It compares each answer, the bill, the payments and the art with the plain model in src/model.tests.
+- That no other reply gives away another client's brief, choices, art, progress, messages, changes or payments, or that they had a commission which has ended. Everyone can see how many slots are free, and a client sees their place in the queue.
+- Races, in a few hundred orders each: a stage that's finished as the client confirms, four clients after two slots, and any three moves on one commission.
+- Lost replies and crashes.
+- Who is mailed, and that nothing written about a commission reaches the mail or the log.
+- The limits on ordering and on a history's length, and who may invite or disable whom.
 - All of the page. Its tests read back the quotes, the bill, the board and the ledger.
 
 Run the tests with `stet test`, and add `--scripts` to open the built app in Chromium too.
 
 ## Finding your way
 - share/ has the prices and quotes, which the page and the server both use. Start at quotes.stet.
-- src/ is the server. commission.stet is the data, actions.stet says who may do what and when, access.stet hands out the rows, and commission_rules.stet has what every change must obey.
+- src/ is the server. commission.stet is the data, actions.stet says who may do what and when, access.stet hands out the rows, and commission_rules.stet and history_rules.stet have what every change must obey.
 - site/src/ is the page, with a file for each screen.
 
 The ledger uses Stet's extra/data_table. Bills and quotes are short lists of labels and amounts with nothing to sort, so they don't. The board doesn't use extra/sortable, since a commission only moves when its client approves a stage, and the queue is first come, first served.
