@@ -329,3 +329,21 @@ test "a change that's declined or withdrawn leaves the loop as it was" with test
     expect details(cast.ann, cast.id).may.has(:ask_for_change)
   })
 }
+
+test "an animator who is about to accept is stopped if the change is swapped meanwhile"
+    with test_tabs {
+  play(() => {
+    cast = taken_order()
+    cast.get_through(3)
+    cast.ask([42])
+    desk = cast.kit.open_tab("/commissions/{cast.id}")
+    cast.ann.send(Server.changes.withdraw(latest(cast.ann, cast.id)))
+    expect shows(desk, "withdrew the change")
+    cast.ask([13])
+    expect shows(desk, "One → Three")
+    desk.click("Accept change")
+    expect cast.phase() == :drawing(:color)
+    desk.click("Accept change")
+    expect cast.phase() == :drawing(:sketch)
+  })
+}

@@ -89,3 +89,20 @@ test "a client who is about to cancel is stopped if a stage is finished meanwhil
     expect details(cast.ann, cast.id).summary.total == 6
   })
 }
+
+test "a client who is about to approve is stopped if the art is replaced meanwhile" with test_tabs {
+  play(() => {
+    cast = taken_order()
+    Cast { kit, ann, id } = cast
+    kit.send(Server.work.finish(latest(kit, id), "https://art.example/first", ""))
+    tab = ann.open_tab("/commissions/{id}")
+    kit.send(Server.work.unfinish(latest(kit, id)))
+    expect shows(tab, "Next up: Sketch")
+    kit.send(Server.work.finish(latest(kit, id), "https://art.example/second", ""))
+    expect shows(tab, "Approve sketch")
+    tab.click("Approve sketch")
+    expect cast.phase() == :reviewing(:sketch)
+    tab.click("Approve sketch")
+    expect cast.phase() == :drawing(:motion)
+  })
+}
