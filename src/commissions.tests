@@ -1,0 +1,65 @@
+import test_tabs { BrowserTab, css }
+import server/scenarios { wait }
+import ./changes
+import ./helpers { Cast, details, latest, taken_order }
+import ./main { play }
+import ./work
+
+with scenarios, test_tabs
+
+// Takes one step, and is tried with each that either side could take without ending the commission.
+fn take_any_step(cast: Cast) {
+  Cast { kit, ann, id } = cast
+  shown = details(ann, id)
+  steps = (shown.may + details(kit, id).may).filter(
+    action => action is not :cancel | :record_payment | :write
+  )
+  match steps[each(0..steps.size)] {
+    :finish => cast.finish()
+    :unfinish => kit.send(Server.work.unfinish(latest(kit, id)))
+    :approve => cast.approve()
+    :ask_for_change => cast.ask([13])
+    :confirm_quote => {
+      request = shown.request else panic("a change is waiting")
+      cast.ann.send(Server.changes.confirm(id, cast.quote(request.quote.wanted.chosen().values())))
+    }
+    :withdraw_change => ann.send(Server.changes.withdraw(latest(ann, id)))
+    :accept_change => cast.accept()
+    :decline_change => kit.send(Server.changes.decline(latest(kit, id), ""))
+    else => panic("the order has been taken")
+  }
+}
+
+// This leaves out a message, and what's decided on figures of its own: a new quote, or a payment.
+fn decisions_on(tab: BrowserTab) -> List<Text> {
+  tab.texts(css(".commission button"))
+    .filter(label => label is not "Send" | "Confirm new quote" | "Record a payment")
+}
+
+fn decide(tab: BrowserTab, label: Str) {
+  tab.click(label)
+  if label == "Decline" { tab.click("Decline change") }
+  if label == "Cancel commission" { tab.click("Yes, cancel it") }
+}
+
+test "after any two steps elsewhere, a button that the person saw before them stops its first press" {
+  set_time_limit(3m)
+  play(() => {
+    cast = taken_order()
+    if each(true, false) { cast.finish() }
+    if each(true, false) { cast.ask([12]) }
+    person = if each(true, false) { copy cast.ann } else { copy cast.kit }
+    tab = person.open_tab("/commissions/{cast.id}")
+    at_first = decisions_on(tab)
+    for _ in 0..2 {
+      take_any_step(cast)
+      wait(2s)  // The screen draws each step, so a button may go and come back.
+    }
+
+    familiar = decisions_on(tab).filter(label => at_first.has(label))
+    version = details(cast.ann, cast.id).version
+    decide(tab, familiar[each(0..familiar.size)])
+    expect details(cast.ann, cast.id).version == version
+    expect tab.has_text(css("body"), "this has changed since you opened it")
+  })
+}
