@@ -37,6 +37,7 @@
 - The queue goes by when each order was placed. An order holds a slot until it's complete, declined or canceled.
 - A client can have one order waiting for an answer at a time, and can place five in 24 hours. The animator and guardians can't order.
 - A client who is made a guardian or an animator is still the client of what they'd ordered.
+- If a commission moves on while its screen is open, the next press of a button that has been on that screen before is stopped, and a second press goes through. So nobody approves art or accepts a change that was swapped while they looked away.
 - The animator can take back "done" until the client approves that stage.
 - Messages can be sent even after a commission has ended. Once its history has 500 entries, it takes no more messages or new changes.
 - A complete commission can't be canceled.

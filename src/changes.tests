@@ -307,6 +307,10 @@ test "a waiting change gets a new quote, which has to be confirmed before it's a
     expect quote_lines(tab)[0] == "Redo motion +$12" and quote_lines(tab).has("New total $63")
     tab.click("Confirm new quote")
     expect shows(desk, "Accept change")
+
+    // The button was last on this screen for the old quote, so its first press is stopped.
+    desk.click("Accept change")
+    expect cast.total() == 36
     desk.click("Accept change")
     expect cast.total() == 63
   })

@@ -1,9 +1,10 @@
 // One commission, as its client, the animator or a guardian sees it.
-import calls
+import calls { Seen }
 import icons { Icon }
 import locale
 import widgets/dialog
 import ../../share/stages { Stage }
+import ../../src/access { Version }
 import ../../src/commissions { Details }
 import ../../src/conversation
 import ../../src/orders
@@ -21,6 +22,10 @@ view CommissionScreen(id: Text) at "/commissions/{id}" in Shell {
   live entries = await Server.conversation.entries(id)
   live summary = @details.summary
 
+  // This belongs to the screen, since one in a card would forget what the person had seen whenever
+  // that card went away, as it does while art or a change is being swapped.
+  live decision = calls.deciding_on(@details.version)
+
   <title>{@summary.title}</title>
   <header>
     <hgroup>
@@ -32,13 +37,15 @@ view CommissionScreen(id: Text) at "/commissions/{id}" in Shell {
   <Progress details={@details}/>
   <div class="with-aside commission">
     <div class="stack">
-      if @details.request is some(request) { <WaitingChange details={@details} request={request}/> }
-      <NextStep details={@details}/>
+      if @details.request is some(request) {
+        <WaitingChange details={@details} request={request} seen={@decision.seen}/>
+      }
+      <NextStep details={@details} seen={@decision.seen}/>
     </div>
     <aside class="stack">
       <LoopCard details={@details}/>
       <Bill details={@details}/>
-      if @details.may.has(:cancel) { <CancelButton details={@details}/> }
+      if @details.may.has(:cancel) { <CancelButton details={@details} seen={@decision.seen}/> }
     </aside>
     <Timeline id={id} entries={@entries} may_write={@details.may.has(:write)}/>
   </div>
@@ -86,9 +93,7 @@ view LoopCard(details: Details) {
   </div>
 }
 
-view CancelButton(details: Details) {
-  live decision = calls.deciding_on(details.version)
-
+view CancelButton(details: Details, seen: Seen<Version>) {
   fn is_sure() -> Bool {
     cost = if details.earned == 0 {
       "No stage is finished, so it costs nothing."
@@ -105,10 +110,7 @@ view CancelButton(details: Details) {
     )
   }
 
-  <button
-    class="ghost"
-    on.click={if await is_sure() { await Server.orders.cancel(@decision.seen) }}
-  >
+  <button class="ghost" on.click={if await is_sure() { await Server.orders.cancel(seen) }}>
     "Cancel commission"
   </button>
 }

@@ -1,18 +1,19 @@
 // Says whose turn it is on a commission, and lets them take it.
-import calls
+import calls { Seen }
 import ../../share/stages { Stage }
+import ../../src/access { Version }
 import ../../src/commissions { Details }
 import ../../src/orders
 import ../../src/work
 import ./layout { Field, NoteDialog, Notice, OutsideLink }
 import ./money { dollars }
 
-pub view NextStep(details: Details) {
+pub view NextStep(details: Details, seen: Seen<Version>) {
   live client = details.summary.client
 
   <div class="card stack next-step">
     match details.summary.phase {
-      :requested if details.may.has(:answer_order) => <AnswerOrder details={details}/>
+      :requested if details.may.has(:answer_order) => <AnswerOrder details={details} seen={seen}/>
       :requested => <Notice
         title="Waiting for an answer"
         text="The animator will take this order or decline it."
@@ -20,13 +21,14 @@ pub view NextStep(details: Details) {
       :drawing(stage) if details.may.has(:finish) => <FinishStage
         details={details}
         stage={stage}
+        seen={seen}
         key={stage}
       />
       :drawing(stage) => <Notice
         title="Next up: {stage.title}"
         text="{stage.about}. It will be here to approve once it's done."
       />
-      :reviewing(stage) => <ReviewStage details={details} stage={stage} key={stage}/>
+      :reviewing(stage) => <ReviewStage details={details} stage={stage} seen={seen}/>
       :complete => <Notice title="That's a wrap!" text="{@client} has approved all four stages."/>
       :declined => <Notice title="This order was declined" text="It costs nothing."/>
       :canceled => <Notice
@@ -37,8 +39,7 @@ pub view NextStep(details: Details) {
   </div>
 }
 
-view AnswerOrder(details: Details) {
-  live decision = calls.deciding_on(details.version)
+view AnswerOrder(details: Details, seen: Seen<Version>) {
   var is_declining = false
 
   <Notice
@@ -46,24 +47,20 @@ view AnswerOrder(details: Details) {
     text="{details.summary.client} would pay {dollars(details.summary.total)} for it."
   />
   <div class="row">
-    <button class="primary" on.click={await Server.orders.take_on(@decision.seen)}>
-      "Take it on"
-    </button>
+    <button class="primary" on.click={await Server.orders.take_on(seen)}>"Take it on"</button>
     <button on.click={@is_declining = true}>"Decline"</button>
   </div>
   if @is_declining {
     <NoteDialog
       title="Decline this order?"
       accept="Decline order"
-      on.send={await Server.orders.decline(@decision.seen, value)}
+      on.send={await Server.orders.decline(seen, value)}
       on.close={@is_declining = false}
     />
   }
 }
 
-view FinishStage(details: Details, stage: Stage) {
-  live decision = calls.deciding_on(details.version)
-
+view FinishStage(details: Details, stage: Stage, seen: Seen<Version>) {
   <Notice
     title="Next up: {stage.title}"
     text="Once it's marked done, {details.summary.client} can approve it, and a change that undoes it is charged."
@@ -73,7 +70,7 @@ view FinishStage(details: Details, stage: Stage) {
       "If you mark this done before you answer the change, {details.summary.client} has to confirm a new quote."
     </p>
   }
-  <form key={stage} on.submit={await Server.work.finish(@decision.seen, form)}>
+  <form key={stage} on.submit={await Server.work.finish(seen, form)}>
     <Field
       label="Link to the art (optional)"
       name="link"
@@ -85,8 +82,7 @@ view FinishStage(details: Details, stage: Stage) {
   </form>
 }
 
-view ReviewStage(details: Details, stage: Stage) {
-  live decision = calls.deciding_on(details.version)
+view ReviewStage(details: Details, stage: Stage, seen: Seen<Version>) {
   live name = stage.title.lower_ascii()
 
   if details.may.has(:approve) {
@@ -102,12 +98,10 @@ view ReviewStage(details: Details, stage: Stage) {
   }
   <div class="row">
     if details.may.has(:approve) {
-      <button class="primary" on.click={await Server.work.approve(@decision.seen)}>
-        "Approve {@name}"
-      </button>
+      <button class="primary" on.click={await Server.work.approve(seen)}>"Approve {@name}"</button>
     }
     if details.may.has(:unfinish) {
-      <button on.click={await Server.work.unfinish(@decision.seen)}>"Not done after all"</button>
+      <button on.click={await Server.work.unfinish(seen)}>"Not done after all"</button>
     }
     if details.deliveries.get(Int(stage))?.link is some(link) {
       <OutsideLink link={link} label="See it"/>

@@ -1,5 +1,5 @@
 // A change that has been asked for, and isn't settled yet.
-import calls
+import calls { Seen }
 import ../../share/quotes { Quote }
 import ../../src/access { Version }
 import ../../src/changes
@@ -9,7 +9,7 @@ import ./layout { NoteDialog, Notice }
 import ./money { signed_dollars }
 import ./quote_view { QuoteView }
 
-pub view WaitingChange(details: Details, request: Request) {
+pub view WaitingChange(details: Details, request: Request, seen: Seen<Version>) {
   // This is the quote that the client confirmed, unless the work has moved on since.
   live quote = Quote { ..request.quote, finished: details.summary.finished }
 
@@ -19,8 +19,12 @@ pub view WaitingChange(details: Details, request: Request) {
     <QuoteView quote={@quote} total={details.summary.total}/>
     <div class="row">
       if details.may.has(:confirm_quote) { <ConfirmButton id={details.summary.id} quote={@quote}/> }
-      if details.may.has(:accept_change) { <AcceptButton version={details.version}/> }
-      <DropButtons details={details}/>
+      if details.may.has(:accept_change) {
+        <button class="primary" on.click={await Server.changes.accept(seen)}>
+          "Accept change"
+        </button>
+      }
+      <DropButtons details={details} seen={seen}/>
     </div>
   </div>
 }
@@ -54,30 +58,20 @@ view ConfirmButton(id: Text, quote: Quote) {
   </button>
 }
 
-// This has a decision of its own, so that the new quote that brings it back doesn't stop it.
-view AcceptButton(version: Version) {
-  live decision = calls.deciding_on(version)
-
-  <button class="primary" on.click={await Server.changes.accept(@decision.seen)}>
-    "Accept change"
-  </button>
-}
-
-view DropButtons(details: Details) {
-  live decision = calls.deciding_on(details.version)
+view DropButtons(details: Details, seen: Seen<Version>) {
   var is_declining = false
 
   if details.may.has(:decline_change) {
     <button on.click={@is_declining = true}>"Decline"</button>
   }
   if details.may.has(:withdraw_change) {
-    <button on.click={await Server.changes.withdraw(@decision.seen)}>"Withdraw change"</button>
+    <button on.click={await Server.changes.withdraw(seen)}>"Withdraw change"</button>
   }
   if @is_declining {
     <NoteDialog
       title="Decline this change?"
       accept="Decline change"
-      on.send={await Server.changes.decline(@decision.seen, value)}
+      on.send={await Server.changes.decline(seen, value)}
       on.close={@is_declining = false}
     />
   }
