@@ -1,5 +1,7 @@
+import calls { Edit }
 import test_tabs { css }
 import server/scenarios
+import ./account
 import ./changes
 import ./helpers { Cast, latest, shows, taken_order }
 import ./main { play }
@@ -59,5 +61,19 @@ test "a full history takes no more messages or changes, but the loop can still b
       and e.message.contains("history is full")
     expect cast.ask([22]) fails e and e.message.contains("history is full")
     cast.get_through(4)
+  })
+}
+
+test "a client who takes the animator's name can't pass their words off as the animator's"
+    with test_tabs {
+  play(() => {
+    Cast { kit, ann, id } = taken_order()
+    for author in [kit, copy ann] {
+      author.send(Server.conversation.write(id, "This one's free."))
+    }
+
+    _ = ann.send(Server.account.rename(Edit.of("ann", "Animator")))
+    entries = invited("mum", :guardian).0.open_tab("/commissions/{id}").texts(css(".timeline li"))
+    expect entries[0] != entries[1]
   })
 }
