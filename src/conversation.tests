@@ -5,7 +5,10 @@ import ./account
 import ./changes
 import ./helpers { Cast, latest, shows, taken_order }
 import ./main { play }
-import ./people { invited }
+import ./orders
+import ./payments
+import ./people { id_of, invited }
+import ./roles { Role }
 
 with scenarios
 
@@ -75,5 +78,29 @@ test "a client who takes the animator's name can't pass their words off as the a
     _ = ann.send(Server.account.rename(Edit.of("ann", "Animator")))
     entries = invited("mum", :guardian).0.open_tab("/commissions/{id}").texts(css(".timeline li"))
     expect entries[0] != entries[1]
+  })
+}
+
+test "each entry shows which side made it, whatever their names and roles have become"
+    with test_tabs {
+  play(() => {
+    cast = taken_order()
+    Cast { kit, ann, id } = cast
+    cast.get_through(1)
+    cast.ask([12])
+    cast.accept()
+    kit.send(Server.payments.record(latest(kit, id), 5, false))
+    for author in [copy ann, copy kit] { author.send(Server.conversation.write(id, "Hello")) }
+    ann.send(Server.orders.cancel(latest(ann, id)))
+
+    _ = ann.send(Server.account.rename(Edit.of("ann", each("ann", "Animator"))))
+    _ = kit.send(Server.account.rename(Edit.of("Animator", each("ann", "Animator"))))
+    (heir, _) = invited("heir", :animator)
+    (name, role) = (each("ann", "admin"), each(Role.client, :guardian, :animator))
+    heir.send(Server.people.set_role(id_of(heir, name), role))
+
+    (client, animator) = ("client", "animator")
+    expect heir.open_tab("/commissions/{id}").texts(css(".timeline .author-side")).reversed()
+      == [client, animator, animator, client, client, animator, animator, client, animator, client]
   })
 }
