@@ -28,7 +28,7 @@
 - A decision that's made from an out-of-date screen is refused. A quote is only out of date if the loop or the number of finished stages has changed.
 - Nobody can order while the shop is closed or its slots are full.
 - A declined or canceled commission stays that way.
-- Every step is in the commission's history, as it happened and under the name of whoever took it, and nobody can rewrite that. Only its client and the animator can add to it.
+- Every step is in the commission's history, as it happened and marked with the side that took it, and nobody can rewrite that. Only its client and the animator can add to it.
 
 ## Other rules that a user would notice
 - A choice's extra is added to its option's stage and to each later one. So a second character at $3 a stage adds $12, and a background that's settled at clean lines adds its extra twice.
@@ -36,6 +36,7 @@
 - A commission has one change waiting at a time. Changes can be asked for once the order is taken, and even after the loop is complete. Asking then puts it back in its old place in the queue, whatever the slots say.
 - The queue goes by when each order was placed. An order holds a slot until it's complete, declined or canceled.
 - A client can have one order waiting for an answer at a time, and can place five in 24 hours. The animator and guardians can't order.
+- Names needn't be unique, and a new name also shows on old entries in a history.
 - A client who is made a guardian or an animator is still the client of what they'd ordered.
 - If a commission moves on while its screen is open, the next press of a button that has been on that screen before is stopped, and a second press goes through. So nobody approves art or accepts a change that was swapped while they looked away.
 - The animator can take back "done" until the client approves that stage.

@@ -4,16 +4,20 @@ import ../share/writing { Message }
 import ./access
 import ./account
 import ./history { Happening }
+import ./roles { Side }
 import ./state { State }
 
-pub data Entry { key id: Text, at: Moment, author: Text, what: Happening, note: Text }
+// Anyone can take any name at any time, so only `side` says for sure who acted.
+pub data Entry { key id: Text, at: Moment, author: Text, side: Side, what: Happening, note: Text }
 
 // Gives the newest first.
 export query entries(user: User, db: State, id: Text) -> List<Entry> {
+  folder = access.open(db, user, id)
   access.events(db, user, id).reversed().map(((event_id, event)) => Entry {
     id: event_id,
     at: event.at,
     author: account.name_of(db, event.author_id),
+    side: if event.author_id == folder.client_id { :client } else { :animator },
     what: event.what,
     note: event.note,
   })

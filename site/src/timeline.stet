@@ -46,7 +46,13 @@ view EntryRow(entry: Entry) {
       if not entry.note.is_blank() { <p class="note written">{entry.note}</p> }
       if entry.what is :finished(_, some(link)) { <OutsideLink link={link} label="Art"/> }
     </div>
-    <small class="muted"><RelativeTime at={entry.at} is_past={true}/></small>
+    // This is apart from the name, so that no name can imitate it.
+    <div class="stamp">
+      <span class="badge author-side" class.primary={entry.side is :animator}>
+        {entry.side.name}
+      </span>
+      <small class="muted"><RelativeTime at={entry.at} is_past={true}/></small>
+    </div>
   </li>
 }
 
