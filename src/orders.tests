@@ -171,3 +171,18 @@ test "an order that's declined or canceled says so, and offers nothing more" wit
     expect not tab.is_visible("Cancel commission")
   })
 }
+
+test "an order is stopped if a choice that the client didn't pick has gone up in price"
+    with test_tabs {
+  play(() => {
+    (kit, ann) = (open_shop(), joined("ann"))
+    tab = ann.open_tab("/order")
+    fill_in_order(tab, "Cat")
+    tab.set_network(:late_request(2s))
+    tab.click("Place order")
+    edit_shop(kit, shop => { shop.prices.options[0].choices[1].extra = 300 })
+    scenarios.wait(5s)
+    expect ann.send(Server.commissions.mine()).is_empty()
+    expect shows(tab, "The prices have changed since you saw them.")
+  })
+}
