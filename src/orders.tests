@@ -1,5 +1,6 @@
 import test_tabs { BrowserTab, css, open_tab }
 import server/scenarios { TestClient, anonymous, becomes_true, kill, start }
+import ../share/prices { Choice, PriceList }
 import ./account { join_by_form, joined }
 import ./commissions
 import ./helpers { Cast, Lag, details, latest, ordering, race, shows, taken_order }
@@ -184,5 +185,45 @@ test "an order is stopped if a choice that the client didn't pick has gone up in
     scenarios.wait(5s)
     expect ann.send(Server.commissions.mine()).is_empty()
     expect shows(tab, "The prices have changed since you saw them.")
+  })
+}
+
+// Is tried with a change to each part of a price list, whether or not the plainest loop uses it.
+fn change_any_part(edit prices: PriceList) {
+  choice = each(0, 1)
+  match each(0..7) {
+    0 => prices.base.lines += 1
+    1 => prices.options[1].choices[choice].extra += 1
+    2 => prices.options[1].choices[choice].label = "An hour"
+    3 => _ = prices.options[1].choices.remove(choice)
+    4 => prices.options[1].choices.push(Choice { id: 24, label: "An hour", extra: 99 })
+    5 => prices.options[1].stage = :sketch
+    else => _ = prices.options.remove(1)
+  }
+}
+
+test "a commission has just the price list that was on screen, whichever part changes and when"
+    with test_tabs {
+  play(() => {
+    (kit, ann) = (open_shop(), joined("ann"))
+    tab = ann.open_tab("/order")
+    fill_in_order(tab, "Cat")
+
+    // Either the new list reaches the page first, or the press does and is overtaken on its way.
+    is_overtaken = each(false, true)
+    if is_overtaken {
+      tab.set_network(:late_request(2s))
+      tab.click("Place order")
+    }
+
+    edit_shop(kit, shop => change_any_part(edit shop.prices))
+    scenarios.wait(5s)
+    tab.set_network(:ok)
+    if not is_overtaken { tab.click("Place order") }
+    expect ann.send(Server.commissions.mine()).is_empty()
+
+    tab.click("Place order")
+    id = copy ann.send(Server.commissions.mine())[0].id
+    expect details(ann, id).prices == ann.send(Server.shop.front()).shop.prices
   })
 }
