@@ -20,7 +20,7 @@
 - A change reopens just the stages that it's charged for, and the animator is still paid for the work that it undoes.
 - My loop only changes when I've confirmed a quote and the animator has accepted it.
 - If another stage is finished before a change is settled, I have to see and confirm a new quote.
-- I order at the prices that I saw, and later changes to the price list never touch my commission.
+- I order from the price list that I saw, including the choices that I didn't pick, and later changes to it never touch my commission.
 
 **Work**
 - Stages go in order: sketch, motion, clean lines, color. Each is marked done only after the one before it is approved, and approved only after it's marked done.

@@ -2,6 +2,7 @@ import server/access_test { Customer }
 import server/scenarios { Reply, TestClient, anonymous, checkpoint, wait }
 import server/two_worlds
 import ../share/loops { loop_with }
+import ../share/storefront { suggested_shop }
 import ../share/writing { Link }
 import ./account { joined, signed_in }
 import ./changes
@@ -83,7 +84,8 @@ const dragon_story = Story {
 
 // Returns the reply to the order, which has its id.
 fn Story.act_out(self, kit: TestClient, ann: TestClient) -> Reply {
-  placed = ann.post_call(Server.orders.place(Seen.of(loop_with(@choice_ids)), @brief))
+  seen = Seen.of(suggested_shop.prices)
+  placed = ann.post_call(Server.orders.place(seen, loop_with(@choice_ids), @brief))
   id = copy ann.send(Server.commissions.mine())[0].id
   kit.send(Server.orders.take_on(latest(kit, id)))
   kit.send(Server.payments.record(latest(kit, id), @paid, false))

@@ -124,7 +124,7 @@ fn Trial.new(menu: Menu, take rng: random.Rng) -> Trial {
   var choices = List<Int>()
   for offer in menu.offers { choices.push(rng.below(offer.extras.size)) }
   brief = Brief { title: "Cat", idea: "A cat that hops.", reference: none }
-  id = ann.send(Server.orders.place(Seen.of(loop_from(menu, choices)), brief))
+  id = ann.send(Server.orders.place(Seen.of(price_list(menu)), loop_from(menu, choices), brief))
   var trial = Trial { people: [bo, mum, kit, ann], id, model: Model { menu, choices }, rng }
   trial.compare()
   trial

@@ -181,7 +181,7 @@ test "the largest price list can be saved, ordered from and changed, with the lo
     edit_shop(kit, shop => { shop.about = "🎬".repeat(500) })
     was = Loop.choose(prices, Map())
     brief = Brief { title: "🎬".repeat(60), idea: note, reference: none }
-    cast = Cast { kit, ann, id: ann.send(Server.orders.place(Seen.of(was), brief)) }
+    cast = Cast { kit, ann, id: ann.send(Server.orders.place(Seen.of(prices), was, brief)) }
     kit.send(Server.orders.take_on(latest(kit, cast.id)))
     cast.get_through(4)
 

@@ -6,6 +6,7 @@ import server/scenarios { Reply, TestClient, becomes_true, wait }
 import ../share/loops { loop_with }
 import ../share/prices { Usd }
 import ../share/quotes { Quote }
+import ../share/storefront { suggested_shop }
 import ./access { Version }
 import ./account { joined }
 import ./changes
@@ -17,7 +18,7 @@ import ./work
 
 pub fn ordering(title: Str, choice_ids: [Int] = []) -> ExportCall<Text> {
   brief = Brief { title, idea: "A cat that hops.", reference: none }
-  Server.orders.place(Seen.of(loop_with(choice_ids)), brief)
+  Server.orders.place(Seen.of(suggested_shop.prices), loop_with(choice_ids), brief)
 }
 
 pub fn details(person: TestClient, id: Str) -> Details { person.send(Server.commissions.one(id)) }

@@ -2,29 +2,35 @@
 import calls { Seen }
 import server/backend { Tx, User }
 import ../share/loops { Loop }
+import ../share/prices { PriceList }
 import ../share/writing { Note }
 import ./access
 import ./access { Folder, Version }
 import ./commission { Brief, Commission }
 import ./state { State }
 
-// `seen` has the prices that the client was shown, and is refused unless they're still the shop's.
+// `seen` is the whole price list that the client was shown, since it will price their changes too.
 export mutation place(
   user: User,
   edit db: State,
   edit tx: Tx,
-  seen: Seen<Loop>,
+  seen: Seen<PriceList>,
+  animation: Loop,
   brief: Brief,
 ) -> Text {
   access.check_may_order(user)
   if not db.shop.is_open { fail calls.invalid("The shop is closed for now.") }
   if db.slots_taken() >= db.shop.slots { fail calls.invalid("Every slot is taken for now.") }
   check_pace(access.own(db, user), tx.now)
-  if not seen.value.is_offered_by(db.shop.prices) {
-    fail calls.invalid("The prices have changed since you saw them. Check them, and order again.")
+  seen.check_unchanged(
+    db.shop.prices,
+    message: "The prices have changed since you saw them. Check them, and order again.",
+  )
+  if not animation.is_offered_by(db.shop.prices) {
+    fail calls.invalid("That isn't on the price list.")
   }
 
-  order = Commission { brief, placed: tx.now, prices: db.shop.prices, animation: seen.value }
+  order = Commission { brief, placed: tx.now, prices: db.shop.prices, animation }
   access.add(edit db, edit tx, order)
 }
 

@@ -1,6 +1,8 @@
 import test_tabs { BrowserTab, css, open_tab }
 import server/scenarios { TestClient, anonymous, becomes_true, kill, start }
+import ../share/loops { loop_with }
 import ../share/prices { Choice, PriceList }
+import ../share/storefront { suggested_shop }
 import ./account { join_by_form, joined }
 import ./commissions
 import ./helpers { Cast, Lag, details, latest, ordering, race, shows, taken_order }
@@ -48,6 +50,17 @@ test "new prices stop an order that was made at the old ones, and leave earlier 
     edit_shop(kit, shop => { shop.prices.base.motion = 50 })
     expect ann.send(ordering("Dog")) fails e and e.message.contains("prices have changed")
     expect details(ann, id).summary.total == 48
+  })
+}
+
+test "a loop at made-up prices is refused" {
+  play(() => {
+    (_, ann) = (open_shop(), joined("ann"))
+    var forged = loop_with([12])
+    forged.picks[0].choice.extra = 0
+    brief = Brief { title: "Cat", idea: "A cat that hops.", reference: none }
+    expect ann.send(Server.orders.place(Seen.of(suggested_shop.prices), forged, brief)) fails e
+      and e.message == "That isn't on the price list."
   })
 }
 

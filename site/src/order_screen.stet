@@ -15,7 +15,7 @@ view OrderScreen() at "/order" in Shell {
   live front = await Server.shop.front()
   var chosen = Map<Int, Int>()
   live animation = Loop.choose(@front.shop.prices, @chosen)
-  live decision = calls.deciding_on(@animation)
+  live decision = calls.deciding_on(@front.shop.prices)
 
   <title>"Order a loop"</title>
   <header>
@@ -28,7 +28,7 @@ view OrderScreen() at "/order" in Shell {
   <form
     class="with-aside"
     on.submit={
-      id = await Server.orders.place(@decision.seen, form)
+      id = await Server.orders.place(@decision.seen, @animation, form)
       router.push("/commissions/{id}")
     }
   >
