@@ -1,8 +1,15 @@
+import calls { Seen }
 import test_tabs { BrowserTab, css }
 import server/scenarios { wait }
+import ../share/loops { loop_with }
+import ../share/storefront { suggested_shop }
+import ../share/writing { Link }
+import ./account { joined }
 import ./changes
 import ./helpers { Cast, details, latest, taken_order }
 import ./main { play }
+import ./orders
+import ./shop { open_shop }
 import ./work
 
 with scenarios, test_tabs
@@ -61,5 +68,26 @@ test "after any two steps elsewhere, a button that the person saw before them st
     decide(tab, familiar[each(0..familiar.size)])
     expect details(cast.ann, cast.id).version == version
     expect tab.has_text(css("body"), "this has changed since you opened it")
+  })
+}
+
+test "any link that's saved reaches the other side, as a link or else as text" {
+  set_time_limit(3m)
+  play(() => {
+    marks = `!"#$%&'()*+,-./:;<=>?@[\]^_{|}~é猫`.chars.list()
+    mark = marks[each(0..marks.size)]
+    link = Link(each("https://{mark}a{mark}rt.example/cat", "https://art.example/c{mark}at"))
+    (kit, ann) = (open_shop(), joined("ann"))
+    brief = Brief { title: "Cat", idea: "A cat that hops.", reference: link }
+    id = ann.send(Server.orders.place(Seen.of(suggested_shop.prices), loop_with([]), brief))
+    kit.send(Server.orders.take_on(latest(kit, id)))
+    kit.send(Server.work.finish(latest(kit, id), link, ""))
+
+    tab = ann.open_tab("/commissions/{id}")
+    for place in [".commission > aside", ".next-step", ".timeline"] {
+      anchor = css("{place} a.outside")
+      expect tab.has_text(css(place), link)
+        or (tab.count(anchor) == 1 and tab.attribute(anchor, "href") == link)
+    }
   })
 }
