@@ -45,4 +45,4 @@
 - A new shop is closed, with a suggested price list, until the animator opens it.
 - Money is in US dollars, and changes hands elsewhere. The animator records payments and refunds, and can't refund more than was paid.
 - Each side is mailed a link when the other acts, except for a payment or a withdrawn change. Messages that one person sends in a row, under an hour apart, share one mail. Guardians get none.
-- Art is shared elsewhere too. A link to it has to start with https://.
+- Art is shared elsewhere too. A link to it has to start with https://. One that isn't a sound web address is kept, and shown as text.

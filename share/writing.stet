@@ -9,7 +9,9 @@ pub type Message = Text
 pub type Note = Text where it.char_count() <= 2_000, "Keep this to 2,000 characters."
 
 // The art itself is kept elsewhere.
-pub type Link = Text where is_link(it), "Enter a link that starts with https://."
+pub type Link = Text
+  where is_link(it),
+    "Enter a link that starts with https://, with no spaces and up to 500 characters."
 
 fn is_link(text: Str) -> Bool {
   rest = text.strip_prefix("https://") else return false

@@ -124,7 +124,9 @@ test "a client sees the price follow their choices, and the animator takes the o
     fill_in_order(tab, "Hopping cats")
     tab.type("Link to references (optional)", "javascript:alert(1)")
     tab.click("Place order")
-    expect tab.is_visible("Enter a link that starts with https://.")
+    expect tab.is_visible(
+      "Enter a link that starts with https://, with no spaces and up to 500 characters."
+    )
     tab.type("Link to references (optional)", "https://refs.example/cats")
     tab.click("Place order")
     expect tab.is_visible("Waiting for an answer")

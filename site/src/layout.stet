@@ -82,6 +82,8 @@ pub view OutsideLink(link: Str, label: Str, ...a) {
       <Icon name={icons.external_link}/>
       "{label} on {address.host_and_port()}"
     </a>
+  } else {
+    <p class="written">"This link may have a slip in it, and can't be opened from here: {link}"</p>
   }
 }
 
