@@ -351,3 +351,16 @@ test "an animator who is about to accept is stopped if the change is swapped mea
     expect cast.phase() == :drawing(:sketch)
   })
 }
+
+test "a change screen that has slept through another change doesn't ask to undo it" with test_tabs {
+  play(() => {
+    cast = taken_order()
+    tab = cast.ann.open_tab("/commissions/{cast.id}/change")
+    tab.hide()
+    cast.ask([12])
+    cast.accept()
+    tab.show()
+    tab.click("Shading: Cel shaded")
+    expect tab.texts(css(".swaps li")) == ["Shading: Flat → Cel shaded"]
+  })
+}
