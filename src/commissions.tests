@@ -91,3 +91,23 @@ test "any link that's saved reaches the other side, as a link or else as text" {
     }
   })
 }
+
+test "a tab that has slept through any two steps shows just what a new one does" {
+  set_time_limit(3m)
+  play(() => {
+    cast = taken_order()
+    cast.finish()
+    (person, screen) = each((copy cast.kit, ""), (copy cast.ann, ""), (copy cast.ann, "/change"))
+    address = "/commissions/{cast.id}{screen}"
+    tab = person.open_tab(address)
+    tab.hide()
+    for _ in 0..2 { take_any_step(cast) }
+    tab.show()
+
+    // Only the tab that was there before can say what has happened since.
+    news = "Another stage has just been finished, so this is a new quote."
+    fresh = person.open_tab(address, browser: "phone")
+    expect tab.texts(css("main")).map(text => text.replace("{news} ", ""))
+      == fresh.texts(css("main"))
+  })
+}
