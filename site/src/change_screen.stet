@@ -23,7 +23,8 @@ view ChangeScreen(id: Text) at "/commissions/{id}/change" in Shell {
     <a class="button" href="/commissions/{id}">"Back to the commission"</a>
   </header>
   if @details.may.has(:ask_for_change) {
-    <ChangeForm details={@details}/>
+    // The form starts from the loop's choices, so it has to start over when they change.
+    <ChangeForm details={@details} key={@details.changes.size}/>
   } else {
     <Notice
       title="You can't ask for a change right now"
