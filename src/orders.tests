@@ -242,3 +242,28 @@ test "a commission has just the price list that was on screen, whichever part ch
     expect details(ann, id).prices == ann.send(Server.shop.front()).shop.prices
   })
 }
+
+test "canceling after a free sketch doesn't say that no stage is finished" with test_tabs {
+  play(() => {
+    (kit, ann) = (open_shop(), joined("ann"))
+    edit_shop(kit, shop => { shop.prices.base.sketch = 0 })
+    tab = ann.open_tab("/order")
+    fill_in_order(tab, "Cat")
+    tab.click("Place order")
+    id = copy ann.send(Server.commissions.mine())[0].id
+    kit.send(Server.orders.take_on(latest(kit, id)))
+    Cast { kit, ann, id }.finish()
+    expect shows(tab, "Approve sketch")
+    tab.click("Cancel commission")
+    expect tab.is_visible("The bill will be $0, for the work that's been finished.")
+  })
+}
+
+test "a canceled commission doesn't say that a stage is still to approve" with test_tabs {
+  play(() => {
+    cast = taken_order()
+    cast.finish()
+    cast.ann.send(Server.orders.cancel(latest(cast.ann, cast.id)))
+    expect cast.ann.open_tab("/commissions/{cast.id}").texts(css(".frame .state"))[0] == "Done"
+  })
+}
