@@ -1,7 +1,8 @@
 import calls { Seen }
 import test_tabs { BrowserTab, css }
 import server/scenarios { wait }
-import ../share/loops { loop_with }
+import ../share/loops { Loop, loop_with }
+import ../share/prices { BasePrices, Price }
 import ../share/storefront { suggested_shop }
 import ../share/writing { Link }
 import ./account { joined }
@@ -9,7 +10,7 @@ import ./changes
 import ./helpers { Cast, details, latest, taken_order }
 import ./main { play }
 import ./orders
-import ./shop { open_shop }
+import ./shop { edit_shop, open_shop }
 import ./work
 
 with scenarios, test_tabs
@@ -109,5 +110,30 @@ test "a tab that has slept through any two steps shows just what a new one does"
     fresh = person.open_tab(address, browser: "phone")
     expect tab.texts(css("main")).map(text => text.replace("{news} ", ""))
       == fresh.texts(css("main"))
+  })
+}
+
+test "canceling at any point tells the truth about the stages, even if they're free" {
+  play(() => {
+    (kit, ann) = (open_shop(), joined("ann"))
+    price: Price = each(0, 5)
+    base = BasePrices { sketch: price, motion: price, lines: price, color: price }
+    edit_shop(kit, shop => { shop.prices.base = base })
+    prices = PriceList { ..suggested_shop.prices, base }
+    brief = Brief { title: "Cat", idea: "A cat that hops.", reference: none }
+    id = ann.send(Server.orders.place(Seen.of(prices), Loop.choose(prices, Map()), brief))
+    kit.send(Server.orders.take_on(latest(kit, id)))
+    (cast, approved, unapproved) = (Cast { kit, ann, id }, each(0..4), each(0, 1))
+    cast.get_through(approved)
+    if unapproved == 1 { cast.finish() }
+
+    tab = ann.open_tab("/commissions/{id}")
+    tab.click("Cancel commission")
+    expect tab.has_text(css("dialog"), "No stage is finished") == (approved + unapproved == 0)
+    tab.click("Yes, cancel it")
+    expect tab.texts(css(".frame .state"))
+      == List.filled(approved, Text("Approved"))
+        + List.filled(unapproved, Text("Done"))
+        + List.filled(4 - approved - unapproved, Text("Not started"))
   })
 }
