@@ -95,7 +95,7 @@ view LoopCard(details: Details) {
 
 view CancelButton(details: Details, seen: Seen<Version>) {
   fn is_sure() -> Bool {
-    cost = if details.earned == 0 {
+    cost = if details.summary.finished == 0 and details.earned == 0 {
       "No stage is finished, so it costs nothing."
     } else {
       "The bill will be {dollars(details.earned)}, for the work that's been finished."

@@ -8,4 +8,4 @@
 .ended .picture { opacity: 0.35; filter: grayscale(1) }
 .steps { display: grid; grid-template-columns: repeat(4, 1fr); gap: 3px }
 .steps span { height: 6px; border-radius: 3px; background: var(--border) }
-.steps .step-approved, .steps .step-done { background: var(--stage) }
+.steps .step-approved, .steps .step-done, .steps .step-never_approved { background: var(--stage) }

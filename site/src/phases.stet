@@ -35,12 +35,14 @@ pub view ChangeBadge(change: ChangeState?) {
 pub table StageState | title: Str {
   approved           | "Approved"
   done               | "Done, to approve"
+  never_approved     | "Done"
   drawing            | "In progress"
   waiting            | "Not started"
 }
 
 pub fn stage_state(summary: Summary, stage: Stage) -> StageState {
   if stage.is_among_first(summary.approved) { return :approved }
-  if stage.is_among_first(summary.finished) { return :done }
+  if summary.phase == :reviewing(stage) { return :done }
+  if stage.is_among_first(summary.finished) { return :never_approved }
   if summary.phase == :drawing(stage) { :drawing } else { :waiting }
 }
