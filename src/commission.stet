@@ -53,7 +53,12 @@ pub fn Commission.holds_a_slot(self) -> Bool {
 
 // ## Money
 
-pub fn Commission.redo_charges(self) -> Usd { @changes.sum(quote => quote.redo_charge()) }
+pub fn Commission.redo_charges(self) -> Usd {
+  // The bill starts with none, and `make_change` says what each change adds.
+  claim if @changes.is_empty() { result == 0 }
+
+  @changes.sum(quote => quote.redo_charge())
+}
 
 // The price of all the work that has been finished, including any that a change has since undone.
 pub fn Commission.earned(self) -> Usd {

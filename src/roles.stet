@@ -11,6 +11,9 @@ pub table Role.rank(self) -> Int {
   :animator => 5
 }
 
+// The rules about who may do what go by these ranks, so none of them would notice a slip here.
+claim Role.client.rank() < Role.guardian.rank() < Role.animator.rank()
+
 pub fn with_rank(rank: Int) -> Role {
   Role.all.filter(role => role.rank() <= rank).max_by(role => role.rank()) else :client
 }
