@@ -4,7 +4,11 @@
 1. **Does a bigger option cost more, even when nothing has to be redone?** The brief says that a change is never charged for work that isn't done. But if that were the whole price, a client could order one character and get three for free, or drop to one and still pay for three. So a quote has two parts, shown apart. The *redo charge* is the brief's rule exactly. The *price difference*, up or down, makes the loop cost what it would have if they'd ordered it that way. An animator who wants only the redo charge can set every extra to $0.
 2. **When is a stage finished?** We say when the animator marks it done, approved or not. Otherwise a client could keep changes free by not approving.
 3. **What if a stage is finished after the client confirms, but before the animator answers?** We treat it like the brief's case: the client has to see and confirm a new quote. So the animator can raise a waiting change's price by marking a stage done, though the client can then withdraw it. The other way would be to make the animator answer first. If they take that "done" back before the client has confirmed again, the first quote stands, since it's for the same work at the same price.
-4. **What does a canceled commission cost?** The brief has no canceling. We bill the finished stages and the redo charges, whoever cancels, and nothing for the rest.
+4. **What does a canceled commission cost?** The brief has no canceling. We bill the finished stages and the redo charges, whoever cancels, and nothing for the rest. So the animator can mark a stage done, with no link, and then cancel and bill it, and a client can cancel just before a stage is done and owe nothing for it. The other way would be to bill only approved stages when the animator cancels.
+5. **Should a change to a complete loop jump the queue?** It does, however old the loop is, and even if the shop is closed or full. It holds a slot from the moment that it's asked for, until the animator declines it or finishes the work. The other way would be to put it at the back, or to allow changes only for some days.
+6. **How much may one client send?** Anyone can join, and the only cure for a nuisance is to disable them. Five new accounts can fill five slots. A client can keep writing on a declined order, and store about 20 MB of messages a day, which are never deleted. Asking for a change and withdrawing it mails the animator each time, up to about 250 times a commission. The other way would be to invite every client, or to limit messages and mail by the day.
+7. **Should a full history block changes?** At 500 entries, messages included, a commission takes no more messages or changes, for good, and either side can fill it. The other way would be to count each side's messages apart from the steps.
+8. **Who has the last word, the animator or a guardian?** The animator can demote or disable a guardian, who isn't told. A guardian can enable a client whom the animator has disabled.
 
 ## Rules that must always hold
 **Who sees and does what**
@@ -24,7 +28,7 @@
 
 **Work**
 - Stages go in order: sketch, motion, clean lines, color. Each is marked done only after the one before it is approved, and approved only after it's marked done.
-- A finished stage keeps its link and its time until it's taken back or reopened, so nobody swaps art that I've approved.
+- A finished stage keeps its link and its time until it's taken back or reopened, so nobody swaps the link to art that I've approved.
 - A decision that's made from an out-of-date screen is refused. A quote is only out of date if the loop or the number of finished stages has changed.
 - Nobody can order while the shop is closed or its slots are full.
 - A declined or canceled commission stays that way.

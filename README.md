@@ -21,28 +21,28 @@ Anyone can join as a client. Under People, the animator can add a *guardian*, su
 - A change's redo charge is the price of each finished stage from the one that it affects onward, once each. It's never more than all the finished work, and it's nothing before a stage is done.
 - A quote adds nothing for a stage that the change doesn't affect, and only the price difference for one that isn't done.
 - Accepting a change reopens just the stages that were charged for, moves the total by exactly the quoted amount, and leaves the animator with all that they'd earned.
-- A declined or canceled commission costs just the work that was finished.
+- A declined or canceled commission costs just the work that was finished, including any that a change had undone.
 
 These stop at the functions that work out the amounts. Passing them on to the page, and showing them, is only tested.
 
 **Every mutation** (`State.rules` in src/state.stet, which also checks them on every save)
-- A loop only changes when the animator accepts a quote that the client confirmed, and only if the same number of stages is finished as when they confirmed it. Only the client withdraws a change, and only the animator declines one.
-- An order is only saved for a client, while the shop is open and has a free slot, and at the shop's prices. Its own price list never changes after that. Counting the slots that are taken is only tested.
+- A loop only changes when the animator accepts a quote that the client confirmed, and only if the same number of stages is finished as when they confirmed it. Only the client withdraws a change, and only the animator declines one. That the saved quote is the one that the client saw is only tested.
+- An order is only saved for a client, while the shop is open and has a free slot, and at the shop's prices. Its own price list never changes after that. Counting the slots that are taken, and that the client saw those prices, are only tested.
 - Only the animator changes the shop, answers an order, marks a stage done, takes that back or records a payment. Only the client approves a stage, and only once it's done. A stranger or a guardian can't change a commission.
-- A stage keeps its link and its time for as long as it stays finished. Once it's approved, only an accepted change can reopen it.
+- A stage keeps its link and its time for as long as it stays finished. Once it's approved, only an accepted change can reopen it. The app can't tell if the art behind a link is replaced.
 - A declined or canceled commission is never reopened, and no change can be asked for on one.
 - Every step adds one entry to the history, which says what happened and leaves no part of it out. No entry is edited or removed.
-- Only a commission's client and the animator can add to its history. An entry has the real author and time, and is owned by that client.
-- Every step raises the commission's revision, and `access.open_as_seen` refuses a screen that has any other. That each decision goes through that function is only tested.
+- Only a commission's client and the animator can add to its history. An entry has its real time and its author's account, and is private to that commission. The name and the side that are shown for it are only tested.
+- The check for an out-of-date screen notices every step that has been taken since. That each decision makes that check is only tested.
 - Only the animator and guardians can set someone else's name.
 
 These are about what may be saved. They don't say that a fair request is accepted, or that what's saved is what the person sent. Nor do they look back at rows that an earlier release saved.
 
 **Privacy** (src/privacy.stet and src/access.stet)
 - Apart from the rules and the store's index, one function can look inside a saved commission or its history. It opens them only for their client, the animator and guardians.
-- When a client asks by id for a commission or its history, the reply is the same whatever is in someone else's commission, and whether or not that exists. So is the check that each action on a commission starts with.
+- A client who asks for someone else's commission, or for its history, gets the same reply as if that commission didn't exist. So does one who fails the check on who may act on it. That each action starts with that check is only tested.
 
-The second doesn't cover lists, the rows of someone else's history, or how long a reply takes.
+The second doesn't cover lists, or how long a reply takes.
 
 ## What's only tested
 - That each person *can* do what they should, and that what they sent is what's saved. src/actions.tests has four people try every action, also from old screens, on generated price lists that change as they go. It compares each answer, the bill, the payments and the art with the plain model in src/model.tests.
@@ -51,7 +51,7 @@ The second doesn't cover lists, the rows of someone else's history, or how long 
 - Lost replies and crashes.
 - Who is mailed, and that nothing written about a commission reaches the mail or the log.
 - The limits on ordering and on a history's length, and who may invite or disable whom.
-- All of the page. Its tests read back the quotes, the bill, the board and the ledger.
+- All of the page. Its tests read back the quotes, the bill, the board and the ledger. src/commissions.tests also takes any two steps behind an open screen, and checks that it catches up, and stops a press that was meant for what it showed before.
 
 Run the tests with `stet test`, and add `--scripts` to open the built app in Chromium too.
 
