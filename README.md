@@ -40,9 +40,9 @@ These are about what may be saved. They don't say that a fair request is accepte
 
 **Privacy** (src/privacy.stet and src/access.stet)
 - Apart from the rules and the store's index, one function can look inside a saved commission or its history. It opens them only for their client, the animator and guardians.
-- A client who asks for someone else's commission, or for its history, gets the same reply as if that commission didn't exist. So does one who fails the check on who may act on it. That each action starts with that check is only tested.
+- A client who asks for someone else's commission, or for its history, gets the same reply as if that commission didn't exist. The check on who may act on a commission gives as little away. That each action starts with that check is only tested.
 
-The second doesn't cover lists, or how long a reply takes.
+The second doesn't cover lists, the length of a history, or how long a reply takes.
 
 ## What's only tested
 - That each person *can* do what they should, and that what they sent is what's saved. src/actions.tests has four people try every action, also from old screens, on generated price lists that change as they go. It compares each answer, the bill, the payments and the art with the plain model in src/model.tests.
