@@ -13,12 +13,12 @@ import ./work
 with scenarios
 
 // The first line of each mail to them, after waiting for it to be sent.
-fn mail_to(name: Str, since: Checkpoint) -> List<Text> {
+pub fn mail_to(name: Str, since: Checkpoint) -> List<Text> {
   wait(20s)
   since.outgoing_calls("MAIL {name}@example.com").map(call => Text(call.body.lines()[0]))
 }
 
-fn quiet_checkpoint() -> Checkpoint {
+pub fn quiet_checkpoint() -> Checkpoint {
   wait(20s)
   checkpoint()
 }

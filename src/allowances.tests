@@ -1,0 +1,100 @@
+import server/scenarios { TestClient, checkpoint, wait }
+import ./changes
+import ./conversation
+import ./helpers { Cast, details, latest, ordering, taken_order }
+import ./main { play }
+import ./notices { mail_to, quiet_checkpoint }
+import ./orders
+
+with scenarios
+
+fn write(author: TestClient, id: Str, count: Int = 1) {
+  for _ in 0..count { author.send(Server.conversation.write(id, "Hello")) }
+}
+
+fn ask_and_withdraw(cast: Cast, count: Int) {
+  for _ in 0..count {
+    cast.ask([22])
+    cast.ann.send(Server.changes.withdraw(latest(cast.ann, cast.id)))
+  }
+}
+
+fn history_size(cast: Cast) -> Int { cast.kit.send(Server.conversation.entries(cast.id)).size }
+
+// Another commission of the same client's.
+fn another(cast: Cast) -> Cast {
+  id = cast.ann.send(ordering("Dog"))
+  cast.kit.send(Server.orders.take_on(latest(cast.kit, id)))
+  Cast { ..cast, id }
+}
+
+const messages_today = "You've reached the limit of 50 messages in 24 hours. Waiting will help, since each one stops counting when it's 24 hours old."
+const asks_today = "You've reached the limit of 10 changes in 24 hours. Waiting will help, since each one stops counting when it's 24 hours old."
+
+const messages_for_good =
+  "You've reached the limit of 250 messages on this commission. Waiting won't help."
+
+test "a client can send 50 messages in 24 hours, over all their commissions" {
+  play(() => {
+    cat = taken_order()
+    dog = another(cat)
+    Cast { kit, ann, .. } = cat
+    write(ann, cat.id, count: 30)
+    write(ann, dog.id, count: 20)
+    for id in [cat.id, dog.id] {
+      expect write(ann, id) fails e and e.message == messages_today
+    }
+
+    cat.get_through(1)
+    ann.send(Server.changes.ask(cat.id, cat.quote([22]), "It's over too soon."))
+    write(kit, cat.id)
+
+    wait(23h + 59m)
+    expect write(ann, cat.id) fails e and e.message == messages_today
+    wait(1m)
+    write(ann, cat.id)
+  })
+}
+
+test "a client can ask for ten changes in 24 hours, and a new quote isn't one" {
+  play(() => {
+    cast = taken_order()
+    ask_and_withdraw(cast, 9)
+    cast.ask([22])
+    cast.finish()
+    cast.ann.send(Server.changes.confirm(cast.id, cast.quote([22])))
+    cast.ann.send(Server.changes.withdraw(latest(cast.ann, cast.id)))
+
+    (size, shown, since) = (history_size(cast), details(cast.ann, cast.id), quiet_checkpoint())
+    expect cast.ask([22]) fails e and e.message == asks_today
+    expect history_size(cast) == size and details(cast.ann, cast.id) == shown
+    expect mail_to("admin", since) == []
+  })
+}
+
+test "each side has 250 messages of its own, and can still change the loop after those" {
+  set_time_limit(2m)
+  play(() => {
+    cast = taken_order()
+    Cast { kit, ann, id } = cast
+    write(kit, id, count: 250)
+    expect write(kit, id) fails e and e.message == messages_for_good
+    wait(168h)
+    expect write(kit, id) fails e and e.message == messages_for_good
+
+    for _ in 0..5 {
+      wait(24h)
+      write(ann, id, count: 50)
+    }
+
+    // She has reached the day's limit too, but waiting for that to pass would be in vain.
+    expect write(ann, id) fails e and e.message == messages_for_good
+    wait(168h)
+    expect write(ann, id) fails e and e.message == messages_for_good
+
+    expect history_size(cast) == 502
+    cast.ask([22])
+    cast.accept()
+    cast.get_through(4)
+  })
+}
