@@ -2,7 +2,7 @@
 // The plain model in model.tests says what each reply should be, and what the bill should come to.
 import calls { ExportCall, Seen }
 import random
-import server/scenarios { Reply, TestClient }
+import server/scenarios { Reply, TestClient, wait }
 import ../share/loops { Loop }
 import ../share/prices { BasePrices, Choice, Option, Price, PriceList, Usd }
 import ../share/quotes { Quote }
@@ -95,9 +95,11 @@ fn call_for(attempt: Attempt, shown: Details) -> ExportCall<()> {
   }
 }
 
-fn answer_in(reply: Reply) -> Answer {
+pub fn answer_in(reply: Reply) -> Answer {
   match reply.status() {
     200 => :done
+    400 if reply.contains("Waiting will help") => :not_today
+    400 if reply.contains("Waiting won't help") => :never_again
     400 => if reply.contains("changed_elsewhere") { :out_of_date } else { :invalid }
     403 => :forbidden
     404 => :not_found
@@ -182,8 +184,15 @@ fn Trial.let_everyone_try(edit self, move: Move, age: Int = 0) {
   @compare()
 }
 
-// Steps forward are tried more often, so that most runs redo some work. The shop's prices change
-// now and then. Ending the commission is only tried from an old screen.
+// The calls in a run take far less than an hour in all, so the model can count whole hours.
+fn Trial.let_time_pass(edit self) {
+  hours = [1, 23, 24][@rng.below(3)]
+  wait(1h * hours, jumps: 1)
+  @model.hour += hours
+}
+
+// Steps forward are tried more often, so that most runs redo some work. Now and then the shop's
+// prices change, and time passes. Ending the commission is only tried from an old screen.
 fn Trial.wander(edit self, step_count: Int) {
   forward: List<Move> = [:finish, :approve, :ask, :confirm, :accept]
   usual = Move.all.filter(move => move is not :cancel | :decline_order) + forward + forward
@@ -191,6 +200,7 @@ fn Trial.wander(edit self, step_count: Int) {
     if step % 20 == 0 {
       prices = price_list(Menu.random(edit @rng))
       edit_shop(@client(:kit), shop => { shop.prices = prices })
+      @let_time_pass()
     }
 
     if @model.steps > 0 and @rng.below(3) == 0 {

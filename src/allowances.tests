@@ -1,8 +1,13 @@
-import server/scenarios { TestClient, checkpoint, wait }
+import calls { Seen }
+import random
+import server/scenarios { TestClient, wait }
+import ./account { joined }
+import ./actions { answer_in }
 import ./changes
 import ./conversation
 import ./helpers { Cast, details, latest, ordering, taken_order }
 import ./main { play }
+import ./model { Answer, Person, Sending, answer_by_limits }
 import ./notices { mail_to, quiet_checkpoint }
 import ./orders
 
@@ -96,5 +101,57 @@ test "each side has 250 messages of its own, and can still change the loop after
     cast.ask([22])
     cast.accept()
     cast.get_through(4)
+  })
+}
+
+// ## Against the model
+
+// Sends it, and ends a change that's been asked for in one way or the other, to make room for more.
+fn send(cast: Cast, sending: Sending, edit rng: random.Rng) -> Answer {
+  Cast { kit, ann, id } = cast
+  if not sending.is_ask {
+    author = if sending.sender is :kit { copy kit } else { copy ann }
+    return answer_in(author.post_call(Server.conversation.write(id, "Hello")))
+  }
+
+  answer = answer_in(ann.post_call(Server.changes.ask(id, cast.quote([22]), "A reason")))
+  if answer is not :done { return answer }
+  if rng.below(2) == 0 {
+    ann.send(Server.changes.withdraw(latest(ann, id)))
+  } else {
+    kit.send(Server.changes.decline(latest(kit, id), "A note"))
+  }
+
+  answer
+}
+
+test "whoever sends what, and when, each is stopped by just their own limits" (seed: u32) {
+  set_time_limit(3m)
+  play(() => {
+    // Ann has two commissions, and Bo has one. Most is sent on the first, so that it runs out.
+    first = taken_order()
+    casts = [copy first, another(first), another(Cast { ..first, ann: joined("bo") })]
+    var rng = random.new(seed), sent = List<Sending>(), hour = 0
+    var refusals = Set<(Bool, Answer)>()
+    while refusals.size < 4 {
+      commission = if rng.below(4) > 0 { 0 } else { 1 + rng.below(2) }
+      client: Person = if commission == 2 { :bo } else { :ann }
+      (sender, is_ask) = [(Person.kit, false), (client, false), (client, true)][rng.below(3)]
+      next = Sending { sender, commission, is_ask, hour }
+      for _ in 0..=rng.below(60) {
+        answer = send(casts[commission], next, edit rng)
+        expect answer == answer_by_limits(sent, next)
+        if answer is not :done {
+          refusals.add((is_ask, answer))
+          break
+        }
+
+        sent.push(next)
+      }
+
+      hours = [0, 1, 23, 24][rng.below(4)]
+      wait(1h * hours, jumps: 1)
+      hour += hours
+    }
   })
 }

@@ -78,6 +78,18 @@ pub table Move   | is_anns: Bool | is_kits: Bool {
 // needs.
 pub data Attempt { move: Move, seen: Model, wanted: List<Int>, cents: Int, link: Text }
 
+// A message or an ask. Commissions are told apart by any number.
+pub data Sending { sender: Person, commission: Int, is_ask: Bool, hour: Int }
+
+// What the limits say to `next`, after all that was sent `earlier`. Only the sender's own count.
+pub fn answer_by_limits(earlier: [Sending], next: Sending) -> Answer {
+  own = earlier.filter(it => it.sender == next.sender and it.is_ask == next.is_ask)
+  (in_all, in_a_day) = if next.is_ask { (100, 10) } else { (250, 50) }
+  if own.count(it => it.commission == next.commission) >= in_all { return :never_again }
+  if next.sender is :kit or own.count(it => it.hour + 24 > next.hour) < in_a_day { return :done }
+  :not_today
+}
+
 pub type Standing = waiting | going | declined | canceled
 
 pub data Model {
@@ -91,6 +103,8 @@ pub data Model {
   thrown_away: Int = 0,
   paid: Int = 0,
   steps: Int = 0,  // A message isn't one.
+  hour: Int = 0,
+  sent: List<Sending> = [],
 }
 
 pub fn Model.done(self) -> Int { @links.size }
@@ -145,13 +159,23 @@ pub fn Model.offers(self, person: Person, move: Move) -> Bool {
   move.belongs_to(person) and @is_time_for(move)
 }
 
-pub type Answer = done | not_found | forbidden | invalid | out_of_date
+pub type Answer = done | not_found | forbidden | invalid | out_of_date | not_today | never_again
+
+fn Model.sending(self, person: Person, move: Move) -> Sending? {
+  if move is not :write | :ask { return none }
+  Sending { sender: person, commission: 0, is_ask: move is :ask, hour: @hour }
+}
 
 fn Model.answer_to(self, person: Person, attempt: Attempt) -> Answer {
   Attempt { move, seen, wanted, cents, .. } = attempt
   if person is :bo { return :not_found }
   if not move.belongs_to(person) { return :forbidden }
   if not @is_time_for(move) { return :invalid }
+  if @sending(person, move) is some(next) {
+    answer = answer_by_limits(@sent, next)
+    if answer != :done { return answer }
+  }
+
   match move {
     :write => :done
 
@@ -171,6 +195,7 @@ fn Model.answer_to(self, person: Person, attempt: Attempt) -> Answer {
 pub fn Model.attempt(edit self, person: Person, attempt: Attempt) -> Answer {
   answer = @answer_to(person, attempt)
   if answer != :done { return answer }
+  if @sending(person, attempt.move) is some(next) { @sent.push(next) }
   match attempt.move {
     :take_order => @standing = :going
     :decline_order => @standing = :declined
