@@ -6,9 +6,7 @@
 3. **What if a stage is finished after the client confirms, but before the animator answers?** We treat it like the brief's case: the client has to see and confirm a new quote. So the animator can raise a waiting change's price by marking a stage done, though the client can then withdraw it. The other way would be to make the animator answer first. If they take that "done" back before the client has confirmed again, the first quote stands, since it's for the same work at the same price.
 4. **What does a canceled commission cost?** The brief has no canceling. We bill the finished stages and the redo charges, whoever cancels, and nothing for the rest. So the animator can mark a stage done, with no link, and then cancel and bill it, and a client can cancel just before a stage is done and owe nothing for it. The other way would be to bill only approved stages when the animator cancels.
 5. **Should a change to a complete loop jump the queue?** It does, however old the loop is, and even if the shop is closed or full. It holds a slot from the moment that it's asked for, until the animator declines it or finishes the work. The other way would be to put it at the back, or to allow changes only for some days.
-6. **How much may one client send?** Anyone can join, and the only cure for a nuisance is to disable them. Five new accounts can fill five slots. A client can keep writing on a declined order, and store about 20 MB of messages a day, which are never deleted. Asking for a change and withdrawing it mails the animator each time, up to about 250 times a commission. The other way would be to invite every client, or to limit messages and mail by the day.
-7. **Should a full history block changes?** At 500 entries, messages included, a commission takes no more messages or changes, for good, and either side can fill it. The other way would be to count each side's messages apart from the steps.
-8. **Who has the last word, the animator or a guardian?** The animator can demote or disable a guardian, who isn't told. A guardian can enable a client whom the animator has disabled.
+6. **Who has the last word, the animator or a guardian?** The animator can demote or disable a guardian, who isn't told. A guardian can enable a client whom the animator has disabled.
 
 ## Rules that must always hold
 **Who sees and does what**
@@ -17,6 +15,7 @@
 - The animator sees every commission. Only the animator can change the shop, take or decline an order, mark a stage done, accept or decline a change, or record a payment.
 - A guardian, such as the animator's parent, can read every commission and its messages, and can invite and disable clients. They can't change a commission.
 - Either the client or the animator can cancel, and both can send messages.
+- Nothing that the other side does uses up my messages or my changes.
 
 **Prices**
 - A change is charged for each finished stage from the one that it affects onward, once, at what that stage cost.
@@ -44,7 +43,12 @@
 - A client who is made a guardian or an animator is still the client of what they'd ordered.
 - If a commission moves on while its screen is open, the next press of a button that has been on that screen before is stopped, and a second press goes through. So nobody approves art or accepts a change that was swapped while they looked away.
 - The animator can take back "done" until the client approves that stage.
-- Messages can be sent even after a commission has ended. Once its history has 500 entries, it takes no more messages or new changes.
+- Messages can be sent even after a commission has ended.
+- On one commission, each side can send 250 messages, and the client can ask for 100 changes. If there are several animators, they share the 250.
+- In any 24 hours, a client can send 50 messages and ask for 10 changes, over all their commissions together. One stops counting when it's exactly 24 hours old. The animator has no daily limit.
+- An ask counts whatever becomes of it, and so does all that was saved before there were these limits. Confirming a new quote, a note that goes with a step, and anything refused don't count.
+- A refusal says which limit was reached, and whether waiting will help. At both limits, it names the commission's. It saves nothing and mails nobody, and every other step still works.
+- Anyone may join, and the only cure for a nuisance is to disable them. The limits are for each account, so five new accounts can fill five slots.
 - A complete commission can't be canceled.
 - A new shop is closed, with a suggested price list, until the animator opens it.
 - Money is in US dollars, and changes hands elsewhere. The animator records payments and refunds, and can't refund more than was paid.

@@ -57,19 +57,10 @@ pub fn open(db: State, user: User, id: Str) -> Folder {
   find(db, user, id) else fail calls.not_found("There's no such commission.")
 }
 
-// The history is sent whole, so this limits the steps that a client could repeat without end.
-pub const max_history = 500
-
 pub fn open_to(db: State, user: User, id: Str, action: Action) -> Folder {
   folder = open(db, user, id)
   if actions.side_refusal(folder.side, action) is some(why) { fail calls.forbidden(why) }
   if actions.timing_refusal(folder.commission, action) is some(why) { fail calls.invalid(why) }
-  if action is :write | :ask_for_change and db.history.count_under(id) >= max_history {
-    fail calls.invalid(
-      "This commission's history is full, so it takes no more messages or changes."
-    )
-  }
-
   folder
 }
 
@@ -86,8 +77,11 @@ pub fn open_as_seen(db: State, user: User, seen: Seen<Version>, action: Action) 
 
 // The commissions that the user has ordered, oldest first.
 pub fn own(db: State, user: User) -> List<Folder> {
-  ids = db.commissions.all_with_key(it => it.client, user.id).keys()
-  ids.filter_map(id => find(db, user, id))
+  own_ids(db, user).filter_map(id => find(db, user, id))
+}
+
+pub fn own_ids(db: State, user: User) -> List<Text> {
+  db.commissions.all_with_key(it => it.client, user.id).keys()
 }
 
 // The commissions in the queue that the user may see, oldest first.
@@ -120,6 +114,16 @@ fn events_in(
   }
 
   found
+}
+
+// Counts among the events of a commission that the user may see, without copying them.
+pub fn count_events(db: State, user: User, id: Str, is_counted: fn(Event) -> Bool) -> Int {
+  var count = 0
+  for row in db.history.all().under(id) {
+    if row.read(entry => unlock(user, entry) is some(event) and is_counted(event)) { count += 1 }
+  }
+
+  count
 }
 
 // ## Saving

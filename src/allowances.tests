@@ -1,15 +1,17 @@
 import calls { Seen }
 import random
-import server/scenarios { TestClient, wait }
-import ./account { joined }
+import test_tabs
+import server/scenarios { TestClient, kill, start, wait }
+import ./account { joined, signed_in }
 import ./actions { answer_in }
 import ./changes
 import ./conversation
-import ./helpers { Cast, details, latest, ordering, taken_order }
+import ./helpers { Cast, Lag, details, latest, ordering, race, taken_order }
 import ./main { play }
 import ./model { Answer, Person, Sending, answer_by_limits }
 import ./notices { mail_to, quiet_checkpoint }
 import ./orders
+import ./people { id_of, invited }
 
 with scenarios
 
@@ -104,6 +106,59 @@ test "each side has 250 messages of its own, and can still change the loop after
   })
 }
 
+test "a message stops counting when it's exactly 24 hours old" {
+  at = Moment.epoch()
+  message = Event { at, author_id: "ann", what: :wrote, note: "Hello" }
+  expect is_from_last_day(message, at + 24h - 1ms) and not is_from_last_day(message, at + 24h)
+}
+
+test "a limit outlasts a restart, a new role and a new animator" {
+  set_time_limit(2m)
+  play(() => {
+    Cast { kit, ann, id } = taken_order()
+    write(kit, id, count: 250)
+    write(ann, id, count: 50)
+    kit.send(Server.people.set_role(id_of(kit, "ann"), :animator))
+    (heir, _) = invited("heir", :animator)
+    kill()
+    start([])
+    expect write(ann, id) fails e and e.message == messages_today
+    expect write(heir, id) fails e and e.message == messages_for_good
+  })
+}
+
+test "of three messages at once, only one gets the day's last place" (lags: List<Lag>) {
+  set_time_limit(2m)
+  play(() => {
+    cat = taken_order()
+    dog = another(cat)
+    write(cat.ann, cat.id, count: 49)
+    entrants =
+      [cat.id, dog.id, dog.id].map(id => { (copy cat.ann, Server.conversation.write(id, "Hello")) })
+
+    answers = race(entrants, lags).map(reply => answer_in(reply))
+    expect answers.count(it => it is :done) == 1 and answers.count(it => it is :not_today) == 2
+    expect history_size(cat) + history_size(dog) == 4 + 50
+  })
+}
+
+test "the page says which limit was reached, and keeps what was typed" with test_tabs {
+  play(() => {
+    cast = taken_order()
+    write(cast.ann, cast.id, count: 50)
+    ask_and_withdraw(cast, 10)
+    (tab, since) = (cast.ann.open_tab("/commissions/{cast.id}"), quiet_checkpoint())
+    tab.type("Message", "Could it wink?")
+    tab.click("Send")
+    expect tab.is_visible(messages_today) and tab.value("Message") == "Could it wink?"
+    tab.click("Ask for a change")
+    tab.click("Characters: Two")
+    tab.click("Confirm quote")
+    expect tab.is_visible(asks_today)
+    expect history_size(cast) == 2 + 50 + 20 and mail_to("admin", since) == []
+  })
+}
+
 // ## Against the model
 
 // Sends it, and ends a change that's been asked for in one way or the other, to make room for more.
@@ -130,7 +185,7 @@ test "whoever sends what, and when, each is stopped by just their own limits" (s
   play(() => {
     // Ann has two commissions, and Bo has one. Most is sent on the first, so that it runs out.
     first = taken_order()
-    casts = [copy first, another(first), another(Cast { ..first, ann: joined("bo") })]
+    ids = [first.id, another(first).id, another(Cast { ..first, ann: joined("bo") }).id]
     var rng = random.new(seed), sent = List<Sending>(), hour = 0
     var refusals = Set<(Bool, Answer)>()
     while refusals.size < 4 {
@@ -138,8 +193,11 @@ test "whoever sends what, and when, each is stopped by just their own limits" (s
       client: Person = if commission == 2 { :bo } else { :ann }
       (sender, is_ask) = [(Person.kit, false), (client, false), (client, true)][rng.below(3)]
       next = Sending { sender, commission, is_ask, hour }
+
+      // A run can outlast a session.
+      cast = Cast { kit: signed_in("admin"), ann: signed_in(client.name), id: ids[commission] }
       for _ in 0..=rng.below(60) {
-        answer = send(casts[commission], next, edit rng)
+        answer = send(cast, next, edit rng)
         expect answer == answer_by_limits(sent, next)
         if answer is not :done {
           refusals.add((is_ask, answer))

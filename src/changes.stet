@@ -6,6 +6,7 @@ import ../share/quotes { Quote }
 import ../share/writing { Note }
 import ./access
 import ./access { Version }
+import ./allowances
 import ./commission { Commission, Request }
 import ./state { State }
 
@@ -18,6 +19,7 @@ export mutation ask(
   reason: Note,
 ) {
   var folder = access.open_to(db, user, id, :ask_for_change)
+  allowances.check_one_is_left(db, user, folder, :changes, tx.now)
   check_quote(folder.commission, seen)
   folder.commission.request = Request { quote: seen.value, reason }
   folder.save(edit db, edit tx, :asked_for_change(seen.value), reason)

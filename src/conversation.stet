@@ -3,6 +3,7 @@ import server/backend { Tx, User }
 import ../share/writing { Message }
 import ./access
 import ./account
+import ./allowances
 import ./history { Happening }
 import ./roles { Side }
 import ./state { State }
@@ -17,7 +18,7 @@ export query entries(user: User, db: State, id: Text) -> List<Entry> {
     id: event_id,
     at: event.at,
     author: account.name_of(db, event.author_id),
-    side: if event.author_id == folder.client_id { :client } else { :animator },
+    side: event.side(folder.client_id),
     what: event.what,
     note: event.note,
   })
@@ -25,6 +26,7 @@ export query entries(user: User, db: State, id: Text) -> List<Entry> {
 
 export mutation write(user: User, edit db: State, edit tx: Tx, id: Text, text: Message) {
   folder = access.open_to(db, user, id, :write)
+  allowances.check_one_is_left(db, user, folder, :messages, tx.now)
 
   // A run of messages from one person sends only one mail.
   is_following_on = access.events(db, user, id).last() is some((_, event))

@@ -55,18 +55,6 @@ test "a message reaches the other side, and doesn't get in the way of a decision
   })
 }
 
-test "a full history takes no more messages or changes, but the loop can still be finished" {
-  set_time_limit(2m)
-  play(() => {
-    cast = taken_order()
-    for _ in 2..access.max_history { cast.ann.send(Server.conversation.write(cast.id, "Hello")) }
-    expect cast.ann.send(Server.conversation.write(cast.id, "Hello")) fails e
-      and e.message.contains("history is full")
-    expect cast.ask([22]) fails e and e.message.contains("history is full")
-    cast.get_through(4)
-  })
-}
-
 test "a client who takes the animator's name can't pass their words off as the animator's"
     with test_tabs {
   play(() => {

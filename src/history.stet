@@ -3,6 +3,7 @@ import ../share/prices { Usd }
 import ../share/quotes { Quote }
 import ../share/stages { Stage }
 import ../share/writing { Link, Note }
+import ./roles { Side }
 
 pub type Happening =
   | ordered
@@ -21,3 +22,8 @@ pub type Happening =
   | wrote
 
 pub data Event { at: Moment, author_id: Text, what: Happening, note: Note }
+
+// Only a commission's two sides add to its history, and its client is never its animator.
+pub fn Event.side(self, client_id: Str) -> Side {
+  if @author_id == client_id { :client } else { :animator }
+}
