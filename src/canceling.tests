@@ -1,0 +1,95 @@
+// What a cancel bills. The stages cost $6, $12, $10 and $8.
+import test_tabs { BrowserTab, css }
+import server/scenarios { TestClient, kill, start, wait }
+import ./account { signed_in }
+import ./helpers { Cast, latest, taken_order }
+import ./main { play }
+import ./payments
+import ./work
+
+with scenarios, test_tabs
+
+// The sketch is approved, and motion has just been marked done.
+fn motion_just_done() -> Cast {
+  cast = taken_order()
+  cast.get_through(1)
+  cast.kit.send(Server.work.finish(latest(cast.kit, cast.id), "https://art.example/motion", ""))
+  cast
+}
+
+fn at_the_question(person: TestClient, id: Str) -> BrowserTab {
+  tab = person.open_tab("/commissions/{id}")
+  tab.click("Cancel commission")
+  tab
+}
+
+fn asks_about(tab: BrowserTab, amount: Str) -> Bool {
+  tab.has_text(css("dialog"), "The bill will be {amount},")
+}
+
+fn bill_on(tab: BrowserTab) -> List<Text> { tab.texts(css(".bill .receipt > div")) }
+
+const why_motion_is_off = "Motion was left off the bill, since it wasn't approved, and the animator canceled less than 7 days after marking it done."
+
+test "the animator's cancel leaves off a stage that the client has had for under a week" {
+  play(() => {
+    cast = motion_just_done()
+    wait(167h + 59m)
+    desk = at_the_question(cast.kit, cast.id)
+    expect asks_about(desk, "$6")
+    desk.click("Yes, cancel it")
+    desk.close()
+
+    wait(31 * 24h)
+    kill()
+    start([])
+    tab = signed_in("ann").open_tab("/commissions/{cast.id}")
+    expect bill_on(tab) == ["Sketch $6", "Motion left off", "Total $6", "Paid $0", "Left to pay $6"]
+    expect tab.is_visible(why_motion_is_off)
+    expect tab.texts(css(".frame .state")) == ["Approved", "Done", "Not started", "Not started"]
+    expect tab.attribute("See motion", "href") == "https://art.example/motion"
+
+    books = signed_in("admin").open_tab("/ledger")
+    expect books.texts(css("tbody td"))[3..] == ["Canceled", "$0", "$6", "$0", "$6"]
+    expect books.texts(css(".stats dd")) == ["$6", "$0", "$0", "$6"]
+  })
+}
+
+test "a stage is billed if the animator has waited a week, or if it's the client who cancels" {
+  play(() => {
+    cast = motion_just_done()
+    (person, time) = each((copy cast.kit, 168h), (copy cast.ann, 1m))
+    wait(time)
+    tab = at_the_question(person, cast.id)
+    expect asks_about(tab, "$18")
+    tab.click("Yes, cancel it")
+    expect bill_on(tab) == ["Sketch $6", "Motion $12", "Total $18", "Paid $0", "Left to pay $18"]
+    expect not tab.has_text(css("main"), "left off")
+  })
+}
+
+test "the week starts over when a stage is marked done again, and a redo is always billed" {
+  play(() => {
+    cast = taken_order()
+    Cast { kit, id, .. } = cast
+    cast.get_through(2)
+    kit.send(Server.payments.record(latest(kit, id), 30, false))
+    cast.ask([12])
+    cast.accept()
+    cast.finish()
+    wait(8 * 24h)
+    kit.send(Server.work.unfinish(latest(kit, id)))
+    cast.finish()
+
+    desk = at_the_question(kit, id)
+    expect asks_about(desk, "$18")
+    desk.click("Yes, cancel it")
+    expect bill_on(desk) == [
+      "Sketch left off",
+      "Redo of sketch, motion $18",
+      "Total $18",
+      "Paid $30",
+      "Overpaid by $12",
+    ]
+  })
+}
