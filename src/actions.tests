@@ -185,8 +185,8 @@ fn Trial.let_everyone_try(edit self, move: Move, age: Int = 0) {
 }
 
 // The calls in a run take far less than an hour in all, so the model can count whole hours.
-fn Trial.let_time_pass(edit self) {
-  hours = [1, 23, 24][@rng.below(3)]
+fn Trial.wait_one_of(edit self, choices: [Int]) {
+  hours = choices[@rng.below(choices.size)]
   wait(1h * hours, jumps: 1)
   @model.hour += hours
 }
@@ -200,7 +200,7 @@ fn Trial.wander(edit self, step_count: Int) {
     if step % 20 == 0 {
       prices = price_list(Menu.random(edit @rng))
       edit_shop(@client(:kit), shop => { shop.prices = prices })
-      @let_time_pass()
+      @wait_one_of([1, 23, 24])
     }
 
     if @model.steps > 0 and @rng.below(3) == 0 {
@@ -234,7 +234,11 @@ test "the server agrees with the model on any price list" (seed: u32) {
     var trial = Trial(Menu.random(edit rng), rng)
     trial.let_everyone_try(:take_order)
     trial.wander(50)
+    if trial.rng.below(4) > 0 { trial.let_everyone_try(:finish) }
+    trial.wait_one_of([0, 167, 168])
     trial.let_everyone_try(:cancel)
+    trial.wait_one_of([168])
+    trial.wander(5)
   })
 }
 

@@ -23,6 +23,19 @@ pub fn moves_status_fairly(was: Commission, now: Commission, side: Side) -> Bool
   }
 }
 
+// The animator can't bill a stage that the client has neither approved nor had a week to look at.
+// All other work that was finished is owed.
+pub fn cancels_for_a_fair_bill(was: Commission, now: Commission, side: Side, at: Moment) -> Bool {
+  if was.status is :canceled or now.status is not :canceled { return true }
+  has_had_a_week = was.deliveries.last() is some(latest) and at - latest.at >= 168h
+  owed = if side is :client or has_had_a_week { was.deliveries.size } else { was.approved }
+  now.total() == was.animation.price_of_first(owed) + was.redo_charges()
+}
+
+pub fn keeps_its_last_bill(was: Commission, now: Commission) -> Bool {
+  was.status is not :canceled or now.total() == was.total()
+}
+
 pub fn changes_by_agreement(was: Commission, now: Commission, side: Side) -> Bool {
   if is_same_loop(was, now) { return true }
   request = was.request else return false

@@ -97,7 +97,9 @@ pub data Model {
   choices: List<Int>,
   standing: Standing = :waiting,
   links: List<Text> = [],  // One for each stage that's done.
+  hours_done: List<Int> = [0, 0, 0, 0],  // When each stage was last marked done.
   approved: Int = 0,
+  unbilled: Int = 0,  // How many of the stages that are done.
   wanted: List<Int>? = none,
   done_when_confirmed: Int = 0,
   thrown_away: Int = 0,
@@ -124,7 +126,7 @@ fn Model.bill_for(self, stage_count: Int) -> Int {
   total
 }
 
-pub fn Model.earned(self) -> Int { @bill_for(@done()) }
+pub fn Model.earned(self) -> Int { @bill_for(@done() - @unbilled) }
 
 pub fn Model.total(self) -> Int {
   if @is_alive() { @bill_for(4) } else { @earned() }
@@ -202,8 +204,14 @@ pub fn Model.attempt(edit self, person: Person, attempt: Attempt) -> Answer {
     :cancel => {
       @standing = :canceled
       @wanted = none
+      for stage in @approved..@done() {
+        if person is :kit and @hour < @hours_done[stage] + 168 { @unbilled += 1 }
+      }
     }
-    :finish => @links.push(attempt.link)
+    :finish => {
+      @hours_done[@done()] = @hour
+      @links.push(attempt.link)
+    }
     :unfinish => @links.truncate(@done() - 1)
     :approve => @approved += 1
     :ask | :confirm => {

@@ -101,6 +101,14 @@ pub State is saved_state.Stored {
       tx.keeps_rule("the animator answers an order, and an end is final", is_fair_status)
     proved require kept_status
 
+    is_fair_bill = all_steps(before, after, tx, (was, now, side) => {
+      rules.cancels_for_a_fair_bill(was, now, side, tx.now) and rules.keeps_its_last_bill(was, now)
+    })
+
+    kept_bills =
+      tx.keeps_rule("a cancel bills what the client could see, and that's final", is_fair_bill)
+    proved require kept_bills
+
     is_in_order = all_steps(before, after, tx, rules.works_in_order)
     kept_stages =
       tx.keeps_rule("the animator finishes a stage, then the client approves it", is_in_order)
