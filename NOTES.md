@@ -4,9 +4,8 @@
 1. **Does a bigger option cost more, even when nothing has to be redone?** The brief says that a change is never charged for work that isn't done. But if that were the whole price, a client could order one character and get three for free, or drop to one and still pay for three. So a quote has two parts, shown apart. The *redo charge* is the brief's rule exactly. The *price difference*, up or down, makes the loop cost what it would have if they'd ordered it that way. An animator who wants only the redo charge can set every extra to $0.
 2. **When is a stage finished?** We say when the animator marks it done, approved or not. Otherwise a client could keep changes free by not approving.
 3. **What if a stage is finished after the client confirms, but before the animator answers?** We treat it like the brief's case: the client has to see and confirm a new quote. So the animator can raise a waiting change's price by marking a stage done, though the client can then withdraw it. The other way would be to make the animator answer first. If they take that "done" back before the client has confirmed again, the first quote stands, since it's for the same work at the same price.
-4. **What does a canceled commission cost?** The brief has no canceling. We bill the finished stages and the redo charges, whoever cancels, and nothing for the rest. So the animator can mark a stage done, with no link, and then cancel and bill it, and a client can cancel just before a stage is done and owe nothing for it. The other way would be to bill only approved stages when the animator cancels.
-5. **Should a change to a complete loop jump the queue?** It does, however old the loop is, and even if the shop is closed or full. It holds a slot from the moment that it's asked for, until the animator declines it or finishes the work. The other way would be to put it at the back, or to allow changes only for some days.
-6. **Who has the last word, the animator or a guardian?** The animator can demote or disable a guardian, who isn't told. A guardian can enable a client whom the animator has disabled.
+4. **Should a change to a complete loop jump the queue?** It does, however old the loop is, and even if the shop is closed or full. It holds a slot from the moment that it's asked for, until the animator declines it or finishes the work. The other way would be to put it at the back, or to allow changes only for some days.
+5. **Who has the last word, the animator or a guardian?** The animator can demote or disable a guardian, who isn't told. A guardian can enable a client whom the animator has disabled.
 
 ## Rules that must always hold
 **Who sees and does what**
@@ -24,6 +23,8 @@
 - My loop only changes when I've confirmed a quote and the animator has accepted it.
 - If another stage is finished before a change is settled, I have to see and confirm a new quote.
 - I order from the price list that I saw, including the choices that I didn't pick, and later changes to it never touch my commission.
+- When the animator cancels, a stage that's done but not approved is billed only if it was last marked done at least 168 hours before. Approved stages and redo charges are always billed. When the client cancels, so is every stage that's done.
+- Once a commission is canceled, its total never changes. That includes those that were canceled before there was the rule about 168 hours.
 
 **Work**
 - Stages go in order: sketch, motion, clean lines, color. Each is marked done only after the one before it is approved, and approved only after it's marked done.
@@ -50,6 +51,8 @@
 - A refusal says which limit was reached, and whether waiting will help. At both limits, it names the commission's. It saves nothing and mails nobody, and every other step still works.
 - Anyone may join, and the only cure for a nuisance is to disable them. The limits are for each account, so five new accounts can fill five slots.
 - A complete commission can't be canceled.
+- The question before canceling gives the amount that this person's cancel will bill. If the 168 hours run out while it's open, the cancel is refused, and they have to ask again.
+- A stage that's left off a bill still shows as done, with its link, and the bill says why it's off. The ledger doesn't count it as finished work.
 - A new shop is closed, with a suggested price list, until the animator opens it.
 - Money is in US dollars, and changes hands elsewhere. The animator records payments and refunds, and can't refund more than was paid.
 - Each side is mailed a link when the other acts, except for a payment or a withdrawn change. Messages that one person sends in a row, under an hour apart, share one mail. Guardians get none.

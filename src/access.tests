@@ -9,7 +9,7 @@ import ./changes
 import ./commission { Brief }
 import ./commissions
 import ./conversation
-import ./helpers { Cast, latest, ordering, taken_order }
+import ./helpers { Cast, cancel_by, latest, ordering, taken_order }
 import ./main { play }
 import ./orders
 import ./payments { Amount }
@@ -119,7 +119,7 @@ test "one client can't tell that another had a commission, once it has ended" wi
     (kit, ann, (bo, _)) = (open_shop(), joined("ann"), invited("bo"))
     placed = worlds.secretly(owner: ann, outsiders: [bo, anonymous()], () => {
       reply = cat_story.act_out(kit, ann)
-      ann.send(Server.orders.cancel(latest(ann, reply.text_at(""))))
+      cancel_by(ann, reply.text_at(""))
       reply
     })
 
@@ -176,6 +176,7 @@ fn set_up_users(name: Str) -> Customer {
     (invited("guardian-{name}", :guardian), invited("left-{name}", :guardian))
   cast = Cast { kit: admin, ann: user, id: user.send(ordering("Loop for {name}")) }
   go_through_changes(cast)
+  go_through_cancels(admin, user, "Canceled loop for {name}")
   _ = user.send(ordering("Second loop for {name}"))
   Customer {
     people: [user],
@@ -199,4 +200,14 @@ fn go_through_changes(cast: Cast) {
   ann.send(Server.changes.confirm(id, cast.quote([22])))
   cast.accept()
   cast.ask([42])
+}
+
+// Nor can it make up a bill.
+fn go_through_cancels(kit: TestClient, ann: TestClient, title: Str) {
+  for person in [copy ann, copy kit] {
+    cast = Cast { kit, ann, id: ann.send(ordering(title)) }
+    kit.send(Server.orders.take_on(latest(kit, cast.id)))
+    cast.finish()
+    cancel_by(person, cast.id)
+  }
 }

@@ -13,9 +13,10 @@ import ./commission { Brief }
 import ./commissions { Details }
 import ./conversation
 import ./helpers { Lag, details, race }
+import ./ledger
 import ./main { play }
 import ./model { Answer, Attempt, Menu, Model, Move, Person, awkward_menu, suggested_menu }
-import ./orders
+import ./orders { LastBill }
 import ./payments
 import ./people { invited }
 import ./queue
@@ -72,7 +73,12 @@ fn action_for(move: Move) -> Action {
   }
 }
 
-fn call_for(attempt: Attempt, shown: Details) -> ExportCall<()> {
+fn bill_of(model: Model) -> LastBill {
+  left_off = if model.unbilled > 0 { some(Stage.all[model.done() - 1]) } else { none }
+  LastBill { total: Usd.units(model.total()), left_off }
+}
+
+fn call_for(person: Person, attempt: Attempt, shown: Details) -> ExportCall<()> {
   (id, seen) = (shown.version.id, Seen.of(shown.version))
   wanted = loop_from(attempt.seen.menu, attempt.wanted)
   quote = Seen.of(Quote { was: shown.animation, wanted, finished: shown.summary.finished })
@@ -80,7 +86,7 @@ fn call_for(attempt: Attempt, shown: Details) -> ExportCall<()> {
   match attempt.move {
     :take_order => Server.orders.take_on(seen)
     :decline_order => Server.orders.decline(seen, "")
-    :cancel => Server.orders.cancel(seen)
+    :cancel => Server.orders.cancel(seen, bill_of(attempt.seen.canceled_by(person)))
     :finish => Server.work.finish(seen, attempt.link, "")
     :unfinish => Server.work.unfinish(seen)
     :approve => Server.work.approve(seen)
@@ -138,7 +144,8 @@ fn Trial.client(self, person: Person) -> read TestClient { @people[Int(person)] 
 fn Trial.compare(edit self) {
   shown = details(@client(:ann), @id)
   summary = shown.summary
-  expect summary.total.units == @model.total() and shown.earned.units == @model.earned()
+  expect LastBill { total: summary.total, left_off: shown.left_off } == bill_of(@model)
+  expect @client(:kit).send(Server.ledger.rows())[0].earned.units == @model.earned()
   expect summary.paid.units == @model.paid and summary.approved == @model.approved
   expect shown.deliveries.map(delivery => Text(delivery.link else "")) == @model.links
   expect (summary.phase is :declined) == (@model.standing is :declined)
@@ -151,7 +158,7 @@ fn Trial.compare(edit self) {
 }
 
 // Makes up the move's arguments, from a screen that's up to `age` steps old.
-fn Trial.prepare(edit self, move: Move, age: Int = 0) -> (Attempt, ExportCall<()>) {
+fn Trial.prepare(edit self, move: Move, age: Int = 0) -> (Attempt, Details) {
   screen = copy @screens[max(0, @screens.size - 1 - age)]
 
   // A refund is often for all that was paid, or for a cent more.
@@ -159,18 +166,18 @@ fn Trial.prepare(edit self, move: Move, age: Int = 0) -> (Attempt, ExportCall<()
   cents = if is_at_limit { max(1, @model.paid + @rng.below(2)) } else { 1 + @rng.below(5_000) }
   attempt = Attempt {
     move,
-    seen: screen.model,
+    seen: Model { ..screen.model, hour: @model.hour },
     wanted: screen.model.next_wanted(edit @rng),
     cents,
     link: "https://art.example/{@model.steps}",
   }
 
-  (attempt, call_for(attempt, screen.shown))
+  (attempt, screen.shown)
 }
 
 // If both sides may make the move, it's luck who is first.
 fn Trial.let_everyone_try(edit self, move: Move, age: Int = 0) {
-  (attempt, call) = @prepare(move, age)
+  (attempt, shown) = @prepare(move, age)
   var everyone: List<Person> = Person.all
   @rng.shuffle(edit everyone)
   for person in everyone {
@@ -178,6 +185,12 @@ fn Trial.let_everyone_try(edit self, move: Move, age: Int = 0) {
       expect details(@client(person), @id).may.has(action_for(move)) == @model.offers(person, move)
     }
 
+    if move is :cancel and @model.offers(person, move) {
+      expect @client(person).send(Server.orders.bill_if_canceled(@id))
+        == bill_of(@model.canceled_by(person))
+    }
+
+    call = call_for(person, attempt, shown)
     expect answer_in(@client(person).post_call(call)) == @model.attempt(person, attempt)
   }
 
@@ -262,8 +275,8 @@ data Entrant { person: Person, attempt: Attempt, call: ExportCall<()> }
 fn Trial.enter(edit self, person: Person) -> Entrant {
   moves = Move.all.filter(move => move is not :write and @model.offers(person, move))
   move = if moves.is_empty() { Move.write } else { moves[@rng.below(moves.size)] }
-  (attempt, call) = @prepare(move)
-  Entrant { person, attempt, call }
+  (attempt, shown) = @prepare(move)
+  Entrant { person, attempt, call: call_for(person, attempt, shown) }
 }
 
 // The model after the three have gone one at a time, in some order that gives these answers.

@@ -2,7 +2,7 @@
 import test_tabs { BrowserTab, css }
 import server/scenarios { TestClient, kill, start, wait }
 import ./account { signed_in }
-import ./helpers { Cast, latest, taken_order }
+import ./helpers { Cast, latest, shows, taken_order }
 import ./main { play }
 import ./payments
 import ./work
@@ -91,5 +91,35 @@ test "the week starts over when a stage is marked done again, and a redo is alwa
       "Paid $30",
       "Overpaid by $12",
     ]
+  })
+}
+
+test "the question is right on a screen that has been open since before the week was up" {
+  play(() => {
+    cast = motion_just_done()
+    wait(167h + 59m)
+    desk = cast.kit.open_tab("/commissions/{cast.id}")
+    wait(1m)
+    desk.click("Cancel commission")
+    expect asks_about(desk, "$18")
+  })
+}
+
+test "a cancel is stopped if the week runs out while its question is open" {
+  play(() => {
+    cast = motion_just_done()
+    wait(167h + 59m)
+    desk = at_the_question(cast.kit, cast.id)
+    expect desk.is_visible(
+      "The bill will be $6, with motion left off, since it isn't approved and was marked done less than 7 days ago."
+    )
+
+    wait(1m)
+    desk.click("Yes, cancel it")
+    expect shows(desk, "The bill has changed") and cast.phase() == :reviewing(:motion)
+    desk.click("Cancel commission")
+    expect asks_about(desk, "$18")
+    desk.click("Yes, cancel it")
+    expect cast.phase() == :canceled and cast.total() == 18
   })
 }

@@ -4,6 +4,7 @@ import ../share/prices { PriceList, Usd }
 import ../share/quotes { Quote }
 import ../share/stages { Stage, StageCount }
 import ../share/writing { Link, Message, Note, Title }
+import ./roles { Side }
 
 pub data Brief { title: Title, idea: Message, reference: Link? }
 
@@ -26,11 +27,14 @@ pub data Commission {
   request: Request? = none,
   changes: List<Quote> = [],  // Those that were accepted, oldest first.
   paid: Usd = 0,
+  // Whether the stage that's done but not approved was left off the bill. `cancel` settles this.
+  is_stage_left_off: Bool = false,
   // This goes up at each step, so that a decision from an old screen is noticed.
   revision: Int = 0,
 }
   where approved <= deliveries.size <= min(approved + 1, 4) and paid >= 0,
-    status is :taken | :canceled or deliveries.is_empty()
+    status is :taken | :canceled or deliveries.is_empty(),
+    not is_stage_left_off or (status is :canceled and approved < deliveries.size)
 
 // ## Progress
 
@@ -60,20 +64,27 @@ pub fn Commission.redo_charges(self) -> Usd {
   @changes.sum(quote => quote.redo_charge())
 }
 
-// The price of all the work that has been finished, including any that a change has since undone.
+pub fn Commission.left_off(self) -> Stage? {
+  if @is_stage_left_off { @stage() } else { none }
+}
+
+// The price of all the work that has been finished, including any that a change has since undone,
+// but not a stage that was left off the bill.
 pub fn Commission.earned(self) -> Usd {
   claim result.units - @redo_charges().units
     == @earned_by(:sketch) + @earned_by(:motion) + @earned_by(:lines) + @earned_by(:color)
 
-  @animation.price_of_first(@finished()) + @redo_charges()
+  billed = if @is_stage_left_off { @approved } else { @finished() }
+  @animation.price_of_first(billed) + @redo_charges()
 }
 
 spec fn Commission.earned_by(self, stage: Stage) -> Int {
-  if Int(stage) < @deliveries.size { @animation.stage_price(stage).units } else { 0 }
+  is_owed = Int(stage) < @approved or (Int(stage) < @deliveries.size and not @is_stage_left_off)
+  if is_owed { @animation.stage_price(stage).units } else { 0 }
 }
 
 pub fn Commission.total(self) -> Usd {
-  // Nobody is billed for stages that will never be drawn, and finished work is never free.
+  // Nobody is billed for stages that will never be drawn, and what's earned is always owed.
   claim if @status is :declined | :canceled { result == @earned() }
   claim result >= @earned()
 
@@ -81,6 +92,26 @@ pub fn Commission.total(self) -> Usd {
   claim if @status is :requested | :taken { result == @animation.price() + @redo_charges() }
 
   if @has_ended_early() { @earned() } else { @animation.price() + @redo_charges() }
+}
+
+// How long a client has to look at a stage before the animator can cancel and bill it.
+const time_to_look = 168h
+
+pub fn Commission.cancel(edit self, side: Side, now: Moment) {
+  require @status is :requested | :taken
+
+  // The animator is never out of pocket for approved or undone work, and nobody pays for more than
+  // was finished.
+  claim @animation.price_of_first(@approved) + @redo_charges() <= @total() <= (old self).earned()
+
+  is_too_soon =
+    @deliveries.get(@approved) is some(unapproved) and now - unapproved.at < time_to_look
+  self = Commission {
+    ..self,
+    status: :canceled,
+    request: none,
+    is_stage_left_off: side is :animator and is_too_soon,
+  }
 }
 
 // ## Changes

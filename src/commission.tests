@@ -54,3 +54,10 @@ test "a canceled commission costs its finished stages and its redo charges" {
   expect canceled.total() == 18
   expect Commission { ..sample(0, 0), status: :declined }.total() == 0
 }
+
+test "the animator can bill an unapproved stage from exactly 168 hours after it was done" {
+  var commission = sample(2, 1)
+  (time, total) = each((-1h, Usd(6)), (168h - 1ms, Usd(6)), (168h, Usd(18)))
+  commission.cancel(:animator, Moment.epoch() + time)
+  expect commission.total() == total and commission.finished() == 2
+}

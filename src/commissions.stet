@@ -43,7 +43,7 @@ pub data Details {
   deliveries: List<Delivery>,
   request: Request?,
   changes: List<Quote>,
-  earned: Usd,
+  left_off: Stage?,  // It's done, but isn't on the bill.
 }
 
 export query one(user: User, db: State, id: Text) -> Details {
@@ -59,7 +59,7 @@ export query one(user: User, db: State, id: Text) -> Details {
     deliveries: commission.deliveries,
     request: commission.request,
     changes: commission.changes,
-    earned: commission.earned(),
+    left_off: commission.left_off(),
   }
 }
 

@@ -3,9 +3,8 @@ import test_tabs { css }
 import server/scenarios
 import ./account
 import ./changes
-import ./helpers { Cast, latest, shows, taken_order }
+import ./helpers { Cast, cancel_by, latest, shows, taken_order }
 import ./main { play }
-import ./orders
 import ./payments
 import ./people { id_of, invited }
 import ./roles { Role }
@@ -79,7 +78,7 @@ test "each entry shows which side made it, whatever their names and roles have b
     cast.accept()
     kit.send(Server.payments.record(latest(kit, id), 5, false))
     for author in [copy ann, copy kit] { author.send(Server.conversation.write(id, "Hello")) }
-    ann.send(Server.orders.cancel(latest(ann, id)))
+    cancel_by(ann, id)
 
     _ = ann.send(Server.account.rename(Edit.of("ann", each("ann", "Animator"))))
     _ = kit.send(Server.account.rename(Edit.of("Animator", each("ann", "Animator"))))

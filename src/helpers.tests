@@ -26,6 +26,12 @@ pub fn details(person: TestClient, id: Str) -> Details { person.send(Server.comm
 // The commission as a screen that's up to date has it.
 pub fn latest(person: TestClient, id: Str) -> Seen<Version> { Seen.of(details(person, id).version) }
 
+// Cancels from a screen that's up to date, at the bill that its question gives.
+pub fn cancel_by(person: TestClient, id: Str) {
+  bill = person.send(Server.orders.bill_if_canceled(id))
+  person.send(Server.orders.cancel(latest(person, id), bill))
+}
+
 // Waits for someone else's change to reach the tab.
 pub fn shows(tab: BrowserTab, text: Str) -> Bool {
   becomes_true(15s, () => tab.has_text(css("body"), text))

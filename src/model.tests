@@ -96,7 +96,7 @@ pub data Model {
   menu: Menu,  // The one that it was ordered from.
   choices: List<Int>,
   standing: Standing = :waiting,
-  links: List<Text> = [],  // One for each stage that's done.
+  links: List<Text> = [],                // One for each stage that's done.
   hours_done: List<Int> = [0, 0, 0, 0],  // When each stage was last marked done.
   approved: Int = 0,
   unbilled: Int = 0,  // How many of the stages that are done.
@@ -201,13 +201,7 @@ pub fn Model.attempt(edit self, person: Person, attempt: Attempt) -> Answer {
   match attempt.move {
     :take_order => @standing = :going
     :decline_order => @standing = :declined
-    :cancel => {
-      @standing = :canceled
-      @wanted = none
-      for stage in @approved..@done() {
-        if person is :kit and @hour < @hours_done[stage] + 168 { @unbilled += 1 }
-      }
-    }
+    :cancel => self = @canceled_by(person)
     :finish => {
       @hours_done[@done()] = @hour
       @links.push(attempt.link)
@@ -227,6 +221,15 @@ pub fn Model.attempt(edit self, person: Person, attempt: Attempt) -> Answer {
 
   @steps += 1
   answer
+}
+
+pub fn Model.canceled_by(self, person: Person) -> Model {
+  var model = Model { ..self, standing: :canceled, wanted: none }
+  for stage in @approved..@done() {
+    if person is :kit and @hour < @hours_done[stage] + 168 { model.unbilled += 1 }
+  }
+
+  model
 }
 
 fn Model.change_to(edit self, wanted: [Int]) {

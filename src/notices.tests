@@ -2,7 +2,7 @@ import server/scenarios { Checkpoint, checkpoint, wait }
 import ./account { joined }
 import ./changes
 import ./conversation
-import ./helpers { Cast, latest, ordering, taken_order }
+import ./helpers { Cast, cancel_by, latest, ordering, taken_order }
 import ./main { play }
 import ./orders
 import ./payments
@@ -53,7 +53,7 @@ test "every step mails the other side, except a payment or a withdrawn change" {
     ann.send(Server.changes.withdraw(latest(ann, id)))
     cast.ask([23])
     kit.send(Server.changes.decline(latest(kit, id), ""))
-    kit.send(Server.orders.cancel(latest(kit, id)))
+    cancel_by(kit, id)
 
     expect mail_to("ann", since) == [
       "Your order was declined", "Your order has been taken", "Ready for your approval: Sketch",

@@ -1,8 +1,9 @@
 // How a commission begins, and how it can end early.
 import calls { Seen }
-import server/backend { Tx, User }
+import server/backend { Now, Tx, User }
 import ../share/loops { Loop }
-import ../share/prices { PriceList }
+import ../share/prices { PriceList, Usd }
+import ../share/stages { Stage }
 import ../share/writing { Note }
 import ./access
 import ./access { Folder, Version }
@@ -59,10 +60,33 @@ export mutation decline(user: User, edit db: State, edit tx: Tx, seen: Seen<Vers
   folder.save(edit db, edit tx, :declined_order, note)
 }
 
-// Finished stages still have to be paid for, so it matters that the person has seen all of them.
-export mutation cancel(user: User, edit db: State, edit tx: Tx, seen: Seen<Version>) {
+// What a canceled commission comes to, and the stage that's done but isn't in that.
+pub data LastBill { total: Usd, left_off: Stage? }
+
+fn LastBill.of(canceled: Commission) -> LastBill {
+  LastBill { total: canceled.total(), left_off: canceled.left_off() }
+}
+
+// This depends on who asks and when, so the page asks for it just before its question.
+export query bill_if_canceled(user: User, db: State, now: Now, id: Text) -> LastBill {
+  var folder = access.open_to(db, user, id, :cancel)
+  folder.commission.cancel(folder.side, now)
+  LastBill.of(folder.commission)
+}
+
+// `told` is the bill that the person agreed to. Time alone can change it, which `seen` would miss.
+export mutation cancel(
+  user: User,
+  edit db: State,
+  edit tx: Tx,
+  seen: Seen<Version>,
+  told: LastBill,
+) {
   var folder = access.open_as_seen(db, user, seen, :cancel)
-  folder.commission.status = :canceled
-  folder.commission.request = none
+  folder.commission.cancel(folder.side, tx.now)
+  if LastBill.of(folder.commission) != told {
+    fail calls.invalid("The bill has changed since you were asked. Cancel again to see it.")
+  }
+
   folder.save(edit db, edit tx, :canceled)
 }

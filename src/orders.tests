@@ -5,7 +5,7 @@ import ../share/prices { Choice, PriceList }
 import ../share/storefront { suggested_shop }
 import ./account { join_by_form, joined }
 import ./commissions
-import ./helpers { Cast, Lag, details, latest, ordering, race, shows, taken_order }
+import ./helpers { Cast, Lag, cancel_by, details, latest, ordering, race, shows, taken_order }
 import ./main { play }
 import ./shop { edit_shop, open_shop }
 
@@ -33,9 +33,7 @@ test "a client has one order waiting at a time" {
 test "a client can place five orders in a day" {
   play(() => {
     (_, ann) = (open_shop(), joined("ann"))
-    for _ in 0..5 {
-      ann.send(Server.orders.cancel(latest(ann, ann.send(ordering("Cat")))))
-    }
+    for _ in 0..5 { cancel_by(ann, ann.send(ordering("Cat"))) }
 
     scenarios.wait(23h)
     expect ann.send(ordering("Cat")) fails e and e.message.contains("Try again tomorrow.")
@@ -77,7 +75,7 @@ test "four clients race for two slots, and a canceled order frees one" (lags: Li
 
     winner = clients[replies.find_where(reply => reply.status() == 200) else never]
     id = copy winner.send(Server.commissions.mine())[0].id
-    winner.send(Server.orders.cancel(latest(winner, id)))
+    cancel_by(winner, id)
     expect anonymous().send(Server.shop.front()).free_slots == 1
   })
 }
@@ -99,7 +97,7 @@ test "the animator can't take an order that has just been canceled" {
     (kit, ann) = (open_shop(), joined("ann"))
     id = ann.send(ordering("Cat"))
     seen = latest(kit, id)
-    ann.send(Server.orders.cancel(latest(ann, id)))
+    cancel_by(ann, id)
     expect kit.send(Server.orders.take_on(seen)) fails e
       and e.message == "This commission has been canceled."
   })
@@ -263,7 +261,7 @@ test "a canceled commission doesn't say that a stage is still to approve" with t
   play(() => {
     cast = taken_order()
     cast.finish()
-    cast.ann.send(Server.orders.cancel(latest(cast.ann, cast.id)))
+    cancel_by(cast.ann, cast.id)
     expect cast.ann.open_tab("/commissions/{cast.id}").texts(css(".frame .state"))[0] == "Done"
   })
 }

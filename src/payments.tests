@@ -1,8 +1,7 @@
 import test_tabs { BrowserTab, css }
 import server/scenarios
-import ./helpers { Cast, details, latest, shows, taken_order }
+import ./helpers { Cast, cancel_by, details, latest, shows, taken_order }
 import ./main { play }
-import ./orders
 
 with scenarios, test_tabs
 
@@ -49,7 +48,7 @@ test "a canceled commission's bill has a stage that was done but never approved"
     cast = taken_order()
     cast.get_through(1)
     cast.finish()
-    cast.ann.send(Server.orders.cancel(latest(cast.ann, cast.id)))
+    cancel_by(cast.ann, cast.id)
     expect bill(cast.ann.open_tab("/commissions/{cast.id}"))[..3]
       == ["Sketch $6", "Motion $12", "Total $18"]
   })
@@ -59,7 +58,7 @@ test "a refund can be recorded after a cancellation, but not for more than was p
   play(() => {
     Cast { kit, ann, id } = taken_order()
     kit.send(Server.payments.record(latest(kit, id), 10, false))
-    ann.send(Server.orders.cancel(latest(ann, id)))
+    cancel_by(ann, id)
     desk = kit.open_tab("/commissions/{id}")
     desk.click("Record a payment")
     desk.click("This is a refund, or corrects a mistake")

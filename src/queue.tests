@@ -2,7 +2,7 @@ import test_tabs { css }
 import server/scenarios { TestClient }
 import ./account { joined, signed_in }
 import ./changes
-import ./helpers { Cast, latest, ordering, shows, taken_order }
+import ./helpers { Cast, cancel_by, latest, ordering, shows, taken_order }
 import ./main { play }
 import ./orders
 
@@ -28,7 +28,7 @@ test "the board puts each commission under its stage, and leaves out those that 
     owl.get_through(1)
     owl.ask([23])
     owl.finish()
-    kit.send(Server.orders.cancel(latest(kit, eel.id)))
+    cancel_by(kit, eel.id)
 
     desk = kit.open_tab("/")
     expect desk.texts(css(".stats dd")) == ["2", "2", "1", "$177"]

@@ -117,6 +117,21 @@ test "the animator answers an order, either side cancels, and an end is final" {
   expect who_may(sample(4, 4), Commission { ..sample(4, 4), status: :canceled }) == []
 }
 
+test "a cancel bills just what the client could see, and its total then stays" {
+  var was = sample(2, 1)
+  has_had_a_week = each(false, true)
+  was.deliveries[1].at -= if has_had_a_week { 168h } else { 168h - 1ms }
+  billed = Commission { ..was, status: :canceled }
+  left_off = Commission { ..billed, is_stage_left_off: true }
+  if has_had_a_week {
+    expect who_may(was, billed) == ["ann", "kit"] and who_may(was, left_off) == []
+  } else {
+    expect who_may(was, billed) == ["ann"] and who_may(was, left_off) == ["kit"]
+  }
+
+  expect who_may(billed, left_off) == [] and who_may(left_off, billed) == []
+}
+
 test "the animator finishes a stage, and then the client approves it" {
   expect who_may(sample(1, 1), sample(2, 1)) == ["kit"]
   expect who_may(sample(2, 1), sample(2, 2)) == ["ann"]

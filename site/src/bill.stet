@@ -18,7 +18,9 @@ pub view Bill(details: Details) {
     <h2>"The bill"</h2>
     <dl class="receipt">
       for stage in Stage.all key stage {
-        if not @has_ended or stage.is_among_first(@summary.finished) {
+        if details.left_off == stage {
+          <Line label={stage.title} amount="left off" class="muted"/>
+        } else if not @has_ended or stage.is_among_first(@summary.finished) {
           <Line label={stage.title} amount={dollars(details.animation.stage_price(stage))}/>
         }
       }
@@ -38,6 +40,11 @@ pub view Bill(details: Details) {
         amount={dollars(@left.abs())}
       />
     </dl>
+    if details.left_off is some(stage) {
+      <small class="muted">
+        "{stage.title} was left off the bill, since it wasn't approved, and the animator canceled less than 7 days after marking it done."
+      </small>
+    }
     if details.may.has(:record_payment) { <PaymentButton details={details}/> }
   </div>
 }

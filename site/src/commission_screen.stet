@@ -7,7 +7,7 @@ import ../../share/stages { Stage }
 import ../../src/access { Version }
 import ../../src/commissions { Details }
 import ../../src/conversation
-import ../../src/orders
+import ../../src/orders { LastBill }
 import ./bill { Bill }
 import ./film { Film, Frame, StageTag }
 import ./layout { OutsideLink, Shell }
@@ -94,23 +94,28 @@ view LoopCard(details: Details) {
 }
 
 view CancelButton(details: Details, seen: Seen<Version>) {
-  fn is_sure() -> Bool {
-    cost = if details.summary.finished == 0 and details.earned == 0 {
-      "No stage is finished, so it costs nothing."
-    } else {
-      "The bill will be {dollars(details.earned)}, for the work that's been finished."
-    }
-
-    await dialog.confirm(
+  fn ask_and_cancel() {
+    bill = await Server.orders.bill_if_canceled(details.summary.id)
+    is_sure = await dialog.confirm(
       "Cancel “{details.summary.title}” for good?",
-      detail: cost,
+      detail: cost_of_canceling(details, bill),
       accept: "Yes, cancel it",
       decline: "Keep it",
       is_destructive: true,
     )
+
+    if is_sure { await Server.orders.cancel(seen, bill) }
   }
 
-  <button class="ghost" on.click={if await is_sure() { await Server.orders.cancel(seen) }}>
-    "Cancel commission"
-  </button>
+  <button class="ghost" on.click={await ask_and_cancel()}>"Cancel commission"</button>
+}
+
+fn cost_of_canceling(details: Details, bill: LastBill) -> Text {
+  if bill.left_off is some(stage) {
+    "The bill will be {dollars(bill.total)}, with {stage.title.lower_ascii()} left off, since it isn't approved and was marked done less than 7 days ago."
+  } else if details.summary.finished == 0 and bill.total == 0 {
+    "No stage is finished, so it costs nothing."
+  } else {
+    "The bill will be {dollars(bill.total)}, for the work that's been finished."
+  }
 }
