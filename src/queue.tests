@@ -1,5 +1,5 @@
 import test_tabs { css }
-import server/scenarios { TestClient }
+import server/scenarios { TestClient, kill, start }
 import ./account { joined, signed_in }
 import ./changes
 import ./helpers { Cast, cancel_by, latest, ordering, shows, taken_order }
@@ -55,6 +55,43 @@ test "a client sees their own loops, and moves up the queue" {
     first.ask([42])
     first.accept()
     expect shows(tab, "number 2 in the queue")
+  })
+}
+
+fn clients_in_line(kit: TestClient) -> List<Text> {
+  kit.send(Server.queue.board()).map(summary => copy summary.client)
+}
+
+test "a change to a complete loop joins the end of the queue, and keeps that place" {
+  play(() => {
+    cast = taken_order()
+    kit = cast.kit
+    (bo, _) = (another(kit, "bo", "Fox", []), another(kit, "cy", "Owl", []))
+    cast.get_through(4)
+    cast.ask([42])
+    expect clients_in_line(kit) == ["bo", "cy", "ann"]
+    _ = joined("di").send(ordering("Eel"))
+    cast.accept()
+    kill()
+    start([])
+    expect clients_in_line(kit) == ["bo", "cy", "ann", "di"]
+    expect kit.open_tab("/").texts(css(".lane-color small")) == ["#3 · ann · $50"]
+    expect cast.ann.open_tab("/").texts(css(".facts")) == ["$50 · number 3 in the queue"]
+    expect bo.ann.open_tab("/").texts(css(".facts")) == ["$36 · number 1 in the queue"]
+  })
+}
+
+test "a loop that's completed with a change waiting has never left the queue" {
+  play(() => {
+    cast = taken_order()
+    _ = (another(cast.kit, "bo", "Fox", []), another(cast.kit, "cy", "Owl", []))
+    cast.get_through(3)
+    cast.finish()
+    cast.ask([42])
+    cast.approve()
+    expect clients_in_line(cast.kit) == ["ann", "bo", "cy"]
+    cast.accept()
+    expect clients_in_line(cast.kit) == ["ann", "bo", "cy"]
   })
 }
 
