@@ -1,10 +1,13 @@
+import random
 import test_tabs { css }
-import server/scenarios { TestClient, kill, start }
+import server/scenarios { TestClient, kill, move_clock, start }
+import ../share/storefront { Shop }
 import ./account { joined, signed_in }
 import ./changes
-import ./helpers { Cast, cancel_by, latest, ordering, shows, taken_order }
+import ./helpers { Cast, cancel_by, details, latest, ordering, shows, taken_order }
 import ./main { play }
 import ./orders
+import ./shop { edit_shop, open_shop }
 
 with scenarios, test_tabs
 
@@ -125,5 +128,70 @@ test "a new animator is shown how to open the shop" {
     expect desk.texts(css(".stats dd")) == ["0", "0", "0", "$0"]
     desk.click("Check your prices and open it")
     expect desk.address() == "/shop"
+  })
+}
+
+// Takes one of the ways on that the commission has, and returns whether it's then in the queue.
+fn move_on(cast: Cast, edit rng: random.Rng) -> Bool {
+  Cast { kit, ann, id } = cast
+  shown = details(ann, id)
+  summary = shown.summary
+  match (summary.phase, summary.change, rng.below(4)) {
+    (:canceled, _, _) => {}
+    (_, some(:needs_answer), 0) => cast.accept()
+    (_, some(_), 1) => ann.send(Server.changes.withdraw(latest(ann, id)))
+    (:complete, some(_), _) => kit.send(Server.changes.decline(latest(kit, id), ""))
+    (:complete, none, _) | (_, none, 0) =>
+      cast.ask(if shown.animation.chosen().get(4) == 42 { [41] } else { [42] })
+    (:reviewing(_), _, _) => cast.approve()
+    else => if rng.below(12) == 0 {
+      cancel_by(ann, id)
+    } else {
+      cast.get_through(3 - summary.approved)
+      cast.finish()
+    }
+  }
+
+  after = details(ann, id).summary
+  after.phase is :drawing(_) | :reviewing(_) or after.change is not none
+}
+
+test "whatever anyone does, the queue is a plain line that's joined at its end" (seed: u32) {
+  set_time_limit(3m)
+  play(() => {
+    kit = open_shop()
+    var rng = random.new(seed), casts = List<Cast>(), line = List<Text>()
+    for step in 0..50 {
+      if step % 10 == 0 {
+        edit_shop(kit, shop => { shop = Shop { ..shop, is_open: true, slots: 5 } })
+        cast = another(kit, "client{step}", "Cat", [])
+        line.push(cast.id)
+        casts.push(cast)
+
+        // A change can be asked for even if the shop is closed or full.
+        is_open = rng.below(2) == 0
+        edit_shop(kit, shop => { shop = Shop { ..shop, is_open, slots: 1 } })
+      }
+
+      // Nor does anyone gain by a restart, or by a clock that's set back.
+      if rng.below(25) == 0 {
+        move_clock(-10m)
+        kill()
+        start([])
+      }
+
+      cast = casts[rng.below(casts.size)]
+      if not move_on(cast, edit rng) {
+        line.retain(id => id != cast.id)
+      } else if not line.has(cast.id) {
+        line.push(cast.id)
+      }
+
+      expect kit.send(Server.queue.board()).map(summary => copy summary.id) == line
+      for it in casts {
+        expect it.ann.send(Server.queue.my_places()).first()?.number
+          == line.find(it.id).map(position => position + 1)
+      }
+    }
   })
 }

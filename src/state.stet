@@ -109,6 +109,11 @@ pub State is saved_state.Stored {
       tx.keeps_rule("a cancel bills what the client could see, and that's final", is_fair_bill)
     proved require kept_bills
 
+    // This one is about the order of all the rows, so it's checked on every save but isn't proved.
+    is_fair_queue =
+      commissions.all_changes(before.commissions, (_, _, _) => keeps_places(before, after))
+    tx.guard_rule("nobody gets ahead of anyone who is in the queue", is_fair_queue)
+
     is_in_order = all_steps(before, after, tx, rules.works_in_order)
     kept_stages =
       tx.keeps_rule("the animator finishes a stage, then the client approves it", is_in_order)
@@ -186,6 +191,14 @@ fn State.would_take(self, order: Commission) -> Bool {
     and order.prices == @shop.prices
     and order.animation.is_offered_by(@shop.prices)
     and rules.starts_afresh(order)
+}
+
+// Whether those who have stayed in the queue are at its front, in the same order.
+fn keeps_places(before: State, after: State) -> Bool {
+  queue = after.queue()
+  in_queue = Set.of(queue)
+  stayed = before.queue().filter(id => in_queue.has(id))
+  queue[..stayed.size] == stayed
 }
 
 // Tests each commission that was there before and has changed. It's false if one was removed, given
