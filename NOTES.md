@@ -4,8 +4,7 @@
 1. **Does a bigger option cost more, even when nothing has to be redone?** The brief says that a change is never charged for work that isn't done. But if that were the whole price, a client could order one character and get three for free, or drop to one and still pay for three. So a quote has two parts, shown apart. The *redo charge* is the brief's rule exactly. The *price difference*, up or down, makes the loop cost what it would have if they'd ordered it that way. An animator who wants only the redo charge can set every extra to $0.
 2. **When is a stage finished?** We say when the animator marks it done, approved or not. Otherwise a client could keep changes free by not approving.
 3. **What if a stage is finished after the client confirms, but before the animator answers?** We treat it like the brief's case: the client has to see and confirm a new quote. So the animator can raise a waiting change's price by marking a stage done, though the client can then withdraw it. The other way would be to make the animator answer first. If they take that "done" back before the client has confirmed again, the first quote stands, since it's for the same work at the same price.
-4. **Should a change to a complete loop jump the queue?** It does, however old the loop is, and even if the shop is closed or full. It holds a slot from the moment that it's asked for, until the animator declines it or finishes the work. The other way would be to put it at the back, or to allow changes only for some days.
-5. **Who has the last word, the animator or a guardian?** The animator can demote or disable a guardian, who isn't told. A guardian can enable a client whom the animator has disabled.
+4. **Who has the last word, the animator or a guardian?** The animator can demote or disable a guardian, who isn't told. A guardian can enable a client whom the animator has disabled.
 
 ## Rules that must always hold
 **Who sees and does what**
@@ -31,14 +30,16 @@
 - A finished stage keeps its link and its time until it's taken back or reopened, so nobody swaps the link to art that I've approved.
 - A decision that's made from an out-of-date screen is refused. A quote is only out of date if the loop or the number of finished stages has changed.
 - Nobody can order while the shop is closed or its slots are full.
+- My place in the queue never gets worse while I'm in it.
 - A declined or canceled commission stays that way.
 - Every step is in the commission's history, as it happened and marked with the side that took it, and nobody can rewrite that. Only its client and the animator can add to it.
 
 ## Other rules that a user would notice
 - A choice's extra is added to its option's stage and to each later one. So a second character at $3 a stage adds $12, and a background that's settled at clean lines adds its extra twice.
 - One change can swap several options. It affects the earliest of their stages, and no stage is charged twice.
-- A commission has one change waiting at a time. Changes can be asked for once the order is taken, and even after the loop is complete. Asking then puts it back in its old place in the queue, whatever the slots say.
-- The queue goes by when each order was placed. An order holds a slot until it's complete, declined or canceled.
+- A commission has one change waiting at a time. Changes can be asked for once the order is taken, and even after the loop is complete. That's allowed while the shop is closed or full.
+- An order joins the end of the queue, and holds a slot until it's declined, canceled, or complete with no change waiting.
+- A commission that has left the queue comes back at the end of it when a change is asked for, and keeps that place until it leaves again. One that never left keeps its place.
 - A client can have one order waiting for an answer at a time, and can place five in 24 hours. The animator and guardians can't order.
 - Names needn't be unique, and a new name also shows on old entries in a history.
 - A client who is made a guardian or an animator is still the client of what they'd ordered.

@@ -84,7 +84,7 @@ pub fn own_ids(db: State, user: User) -> List<Text> {
   db.commissions.all_with_key(it => it.client, user.id).keys()
 }
 
-// The commissions in the queue that the user may see, oldest first.
+// The commissions in the queue that the user may see, in its order.
 pub fn queued(db: State, user: User) -> List<Folder> {
   db.queue().filter_map(id => find(db, user, id))
 }

@@ -21,6 +21,7 @@ export mutation ask(
   var folder = access.open_to(db, user, id, :ask_for_change)
   allowances.check_one_is_left(db, user, folder, :changes, tx.now)
   check_quote(folder.commission, seen)
+  if not folder.commission.holds_a_slot() { folder.commission.rejoined = tx.new_id() }
   folder.commission.request = Request { quote: seen.value, reason }
   folder.save(edit db, edit tx, :asked_for_change(seen.value), reason)
 }

@@ -29,6 +29,8 @@ pub data Commission {
   paid: Usd = 0,
   // Whether the stage that's done but not approved was left off the bill. `cancel` settles this.
   is_stage_left_off: Bool = false,
+  // A new id from when it last came back to the queue, where it then sorts as a new order would.
+  rejoined: Text? = none,
   // This goes up at each step, so that a decision from an old screen is noticed.
   revision: Int = 0,
 }

@@ -1,4 +1,4 @@
-// The commissions that are under way, in the order that they were placed.
+// The commissions that are under way, in the order that they joined the queue.
 import server/backend { User }
 import ./access
 import ./commissions { Summary, summarize }

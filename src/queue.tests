@@ -4,7 +4,7 @@ import server/scenarios { TestClient, kill, move_clock, start }
 import ../share/storefront { Shop }
 import ./account { joined, signed_in }
 import ./changes
-import ./helpers { Cast, cancel_by, details, latest, ordering, shows, taken_order }
+import ./helpers { Cast, Lag, cancel_by, details, latest, ordering, race, shows, taken_order }
 import ./main { play }
 import ./orders
 import ./shop { edit_shop, open_shop }
@@ -54,10 +54,10 @@ test "a client sees their own loops, and moves up the queue" {
     expect shows(tab, "number 1 in the queue")
     expect first.ann.open_tab("/", browser: "phone").texts(css(".facts")) == ["$36"]
 
-    // A change puts a complete loop back in its old place.
+    // A change puts a complete loop back at the end.
     first.ask([42])
     first.accept()
-    expect shows(tab, "number 2 in the queue")
+    expect shows(tab, "3 of 5 slots free") and tab.has_text(css(".facts"), "number 1 in the queue")
   })
 }
 
@@ -128,6 +128,19 @@ test "a new animator is shown how to open the shop" {
     expect desk.texts(css(".stats dd")) == ["0", "0", "0", "$0"]
     desk.click("Check your prices and open it")
     expect desk.address() == "/shop"
+  })
+}
+
+test "two changes at once both go behind those who are waiting" (lags: List<Lag>) {
+  set_time_limit(2m)
+  play(() => {
+    cat = taken_order()
+    (fox, owl) = (another(cat.kit, "bo", "Fox", []), another(cat.kit, "cy", "Owl", []))
+    for cast in [copy cat, copy fox] { cast.get_through(4) }
+    entrants = [cat, fox].map(it => (copy it.ann, Server.changes.ask(it.id, it.quote([42]), "")))
+    expect race(entrants, lags).all(reply => reply.status() == 200)
+    line = clients_in_line(owl.kit)
+    expect line[0] == "cy" and line[1..].sorted() == ["ann", "bo"]
   })
 }
 

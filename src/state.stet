@@ -28,12 +28,18 @@ pub type State {
   pub history: store.Table<(Text, Text), Private<Event>> = store.Table(),  // by commission, then id
 }
 
-pub data CommissionIndexes { client: store.Index<Text>, holds_a_slot: store.Index<Bool> }
+pub data CommissionIndexes {
+  client: store.Index<Text>,
+  holds_a_slot: store.Index<Bool>,
+  place: store.Index<Text>,  // in the queue
+}
 
 pub CommissionIndexes is store.Indexes<Text, Private<Commission>> {
-  fn add_keys(edit self, _id: Text, row: Private<Commission>) {
+  fn add_keys(edit self, id: Text, row: Private<Commission>) {
     @client.add(row.owner)
     @holds_a_slot.add(row.read_for_index(@holds_a_slot).holds_a_slot())
+    commission = row.read_for_index(@place)
+    if commission.holds_a_slot() { @place.add(commission.rejoined else id) }
   }
 }
 
@@ -180,10 +186,8 @@ pub State is saved_state.Stored {
 
 pub fn State.slots_taken(self) -> Int { @commissions.count_by(it => it.holds_a_slot, true) }
 
-// The ids of the commissions that hold a slot, oldest first.
-pub fn State.queue(self) -> List<Text> {
-  @commissions.all_with_key(it => it.holds_a_slot, true).keys()
-}
+// The ids of the commissions that hold a slot, in the order that they joined the queue.
+pub fn State.queue(self) -> List<Text> { @commissions.all_by(it => it.place).keys() }
 
 fn State.would_take(self, order: Commission) -> Bool {
   @shop.is_open

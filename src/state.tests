@@ -132,6 +132,21 @@ test "a cancel bills just what the client could see, and its total then stays" {
   expect who_may(billed, left_off) == [] and who_may(left_off, billed) == []
 }
 
+test "a commission only joins the queue at its end, and doesn't move once it's there" {
+  // "1" is complete, "2" is in the queue, and any new id sorts after both.
+  var before = holding(sample(4, 4))
+  put(edit before, "ann", "2", sample(0, 0))
+  asked = asking(sample(4, 4), [42])
+  rejoined = Commission { ..asked, rejoined: "3" }
+  expect not is_allowed(before, "ann", current => put(edit current, "ann", "1", asked))
+  expect is_allowed(before, "ann", current => put(edit current, "ann", "1", rejoined))
+  expect not is_allowed(before, "ann", current => put(edit current, "ann", "0", new_order()))
+
+  put(edit before, "ann", "1", rejoined)
+  moved = Commission { ..sample(0, 0), rejoined: "4" }
+  expect allowed_people(before, (current, user) => put(edit current, user, "2", moved)) == []
+}
+
 test "the animator finishes a stage, and then the client approves it" {
   expect who_may(sample(1, 1), sample(2, 1)) == ["kit"]
   expect who_may(sample(2, 1), sample(2, 2)) == ["ann"]

@@ -7,7 +7,7 @@ import ./money { dollars }
 import ./phases { ChangeBadge }
 import ./welcome { Availability }
 
-// `queued` has the oldest first.
+// `queued` is in the queue's order.
 pub view Board(front: Front, queued: List<Summary>, may_edit_shop: Bool) {
   live to_answer = queued.count(it => it.phase is :requested or it.change is some(:needs_answer))
 
