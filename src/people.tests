@@ -1,7 +1,8 @@
 import test_tabs { open_tab }
-import server/scenarios { TestClient, anonymous, checkpoint }
+import server/scenarios { Checkpoint, TestClient, anonymous, checkpoint, wait }
 import ./account { mailed_code, signed_in }
 import ./main { play }
+import ./notices { quiet_checkpoint }
 import ./people
 import ./reset
 import ./roles { Role }
@@ -78,5 +79,32 @@ test "a client is only given a role once the animator has confirmed it" with sce
     expect ann.send(Server.people.list()) fails e and e.kind is :forbidden
     office.click("Give the role")
     expect ann.send(Server.people.list()).size == 2
+  })
+}
+
+// ## Telling a guardian
+
+const was_disabled =
+  "Your account on Retake has been disabled, so you can no longer watch over its commissions."
+
+const was_demoted =
+  "You've been made a client on Retake, so you can no longer watch over its commissions."
+
+// The whole text of each mail to them, after waiting for it to be sent.
+fn mail_texts(name: Str, since: Checkpoint) -> List<Text> {
+  wait(20s)
+  since.outgoing_calls("MAIL {name}@example.com").map(call => Text(call.body.trim()))
+}
+
+test "a guardian is mailed once if they're disabled or made a client, and a client isn't"
+    with scenarios {
+  play(() => {
+    ((_, mum), (_, dad)) = (invited("mum", :guardian), invited("dad", :guardian))
+    ((_, ann), kit, since) = (invited("ann"), signed_in("admin"), quiet_checkpoint())
+    kit.send(Server.people.set_role(dad, :client))
+    for id in [copy mum, mum, ann] { kit.send(Server.people.set_disabled(id, true)) }
+    expect mail_texts("mum", since) == [was_disabled]
+    expect mail_texts("dad", since) == [was_demoted]
+    expect mail_texts("ann", since) == []
   })
 }
