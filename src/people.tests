@@ -16,8 +16,11 @@ pub fn invited(name: Str, role: Role = :client) -> (TestClient, Text) {
 }
 
 pub fn id_of(staff: TestClient, name: Str) -> Text {
-  everyone = staff.send(Server.people.list())
-  copy (everyone.first_where(it => it.email == "{name}@example.com") else panic("not listed")).id
+  copy (listed(staff, name) else panic("not listed")).id
+}
+
+fn listed(staff: TestClient, name: Str) -> Person? {
+  copy staff.send(Server.people.list()).first_where(it => it.email == "{name}@example.com")
 }
 
 test "the animator invites a guardian, demotes them, and disables them" with scenarios, test_tabs {
@@ -106,5 +109,43 @@ test "a guardian is mailed once if they're disabled or made a client, and a clie
     expect mail_texts("mum", since) == [was_disabled]
     expect mail_texts("dad", since) == [was_demoted]
     expect mail_texts("ann", since) == []
+  })
+}
+
+// Is tried with each thing that the animator can do to an account, whether or not that's refused.
+fn change_account(kit: TestClient, person: Person) {
+  _ = kit.post_call(match each(0..4) {
+    0 => Server.people.set_role(person.id, each(Role.client, :guardian, :animator))
+    1 => Server.people.set_disabled(person.id, each(true, false))
+    2 => Server.people.invite(person.name, person.email, :client)
+    else => Server.people.withdraw(person.id)
+  })
+}
+
+test "after any two changes to an account, just a guardian who was shut out has been told"
+    with scenarios {
+  set_time_limit(3m)
+  play(() => {
+    (kit, role) = (signed_in("admin"), each(Role.client, :guardian, :animator))
+    if each(true, false) {
+      _ = invited("mum", role)
+    } else {
+      kit.send(Server.people.invite("mum", "mum@example.com", role))
+    }
+
+    for _ in 0..2 {
+      was = listed(kit, "mum") else return
+      since = quiet_checkpoint()
+      change_account(kit, was)
+      now = listed(kit, "mum")
+
+      var news = List<Text>()
+      if was.role is :guardian and not was.is_invited and not was.is_disabled {
+        if now?.is_disabled != false { news.push(was_disabled) }
+        if now?.role == some(:client) { news.push(was_demoted) }
+      }
+
+      expect mail_texts("mum", since).filter(text => not text.contains("being invited")) == news
+    }
   })
 }
