@@ -4,7 +4,7 @@
 1. **Does a bigger option cost more, even when nothing has to be redone?** The brief says that a change is never charged for work that isn't done. But if that were the whole price, a client could order one character and get three for free, or drop to one and still pay for three. So a quote has two parts, shown apart. The *redo charge* is the brief's rule exactly. The *price difference*, up or down, makes the loop cost what it would have if they'd ordered it that way. An animator who wants only the redo charge can set every extra to $0.
 2. **When is a stage finished?** We say when the animator marks it done, approved or not. Otherwise a client could keep changes free by not approving.
 3. **What if a stage is finished after the client confirms, but before the animator answers?** We treat it like the brief's case: the client has to see and confirm a new quote. So the animator can raise a waiting change's price by marking a stage done, though the client can then withdraw it. The other way would be to make the animator answer first. If they take that "done" back before the client has confirmed again, the first quote stands, since it's for the same work at the same price.
-4. **Who has the last word, the animator or a guardian?** The animator can demote or disable a guardian, who isn't told. A guardian can enable a client whom the animator has disabled.
+4. **Should someone who is removed as an animator be mailed too?** Only guardians are. So a parent who is first made an animator, and then disabled or made a client, is never told. The other way would be to mail anyone who loses sight of the commissions.
 
 ## Rules that must always hold
 **Who sees and does what**
@@ -56,5 +56,7 @@
 - A stage that's left off a bill still shows as done, with its link, and the bill says why it's off. The ledger doesn't count it as finished work.
 - A new shop is closed, with a suggested price list, until the animator opens it.
 - Money is in US dollars, and changes hands elsewhere. The animator records payments and refunds, and can't refund more than was paid.
-- Each side is mailed a link when the other acts, except for a payment or a withdrawn change. Messages that one person sends in a row, under an hour apart, share one mail. Guardians get none.
+- Each side is mailed a link when the other acts, except for a payment or a withdrawn change. Messages that one person sends in a row, under an hour apart, share one mail. Guardians get none of these.
+- The animator can disable a guardian or make them a client. A guardian can enable a client, even one whom the animator disabled.
+- A guardian who is disabled or made a client is mailed one fixed sentence that says which. Nothing is sent to one who never accepted their invitation, or who was already disabled.
 - Art is shared elsewhere too. A link to it has to start with https://. One that isn't a sound web address is kept, and shown as text.

@@ -1,10 +1,12 @@
-// Mail that tells someone when the other side has done something. It has only a fixed sentence and
-// a link, so nothing that's private leaves the app, and nobody can make it send their own words.
+// Mail that tells someone when the other side has done something, or a guardian that they've been
+// removed. It has only a fixed sentence and perhaps a link, so nothing that's private leaves the
+// app, and nobody can make it send their own words.
 import error
 import json { Json }
 import smtp
 import server/jobs
 import server/mail
+import server/members { Member }
 import server/saved_state { Tx }
 import ./history { Happening }
 import ./mail_settings { Mailer }
@@ -62,17 +64,56 @@ pub fn send_all() {
 fn send(mailer: Mailer, site_url: Href, job: jobs.Job<Notice>) {
   member = database.members().get(job.value.recipient_id) else return
   if member.disabled or member.invited { return }
+  link: Href = "{site_url}/commissions/{job.value.commission_id}"
+  subject = job.value.subject
+  deliver(mailer, member, subject, "{subject}\n\n{link}\n", job.idempotency_key)
+}
+
+fn deliver(mailer: Mailer, member: Member, subject: Str, text: Str, key: Str) {
   address = smtp.Address.parse_international(member.name)
     else fail jobs.give_up(error.other("a member's address can't be mailed"))
-  link: Href = "{site_url}/commissions/{job.value.commission_id}"
   message = smtp.Mail {
     sender: smtp.Mailbox { name: "", address: mailer.sender },
     to: [smtp.Mailbox { name: "", address }],
-    subject: job.value.subject,
-    text: "{job.value.subject}\n\n{link}\n",
+    subject,
+    text,
   }
 
-  with mail.Transport = mailer.relay {
-    jobs.require_sent(mail.try_send(job.idempotency_key, message))
-  }
+  with mail.Transport = mailer.relay { jobs.require_sent(mail.try_send(key, message)) }
+}
+
+// ## Removed guardians
+
+pub type Removal = disabled | made_a_client
+
+table Removal.sentence(self) -> Str {
+  :disabled => "Your account on Retake has been disabled, so you can no longer watch over its commissions."
+  :made_a_client => "You've been made a client on Retake, so you can no longer watch over its commissions."
+}
+
+data Farewell { recipient_id: Text, sentence: Text }
+Farewell is Json { is_saved = true }
+
+data Farewells {}
+
+Farewells is jobs.Queue {
+  name = "farewells"
+  Value = Farewell
+}
+
+// Call this just before the account is changed. If that then fails, no mail is saved either.
+pub fn tell_if_guardian(edit tx: Tx, id: Str, removal: Removal) {
+  member = tx.members.get(id) else return
+  if member.role != Role.guardian.rank() or member.invited or member.disabled { return }
+  Farewells {}.add(edit tx, id, Farewell { recipient_id: id, sentence: removal.sentence() })
+}
+
+// Sends these until the server stops. Unlike a notice, one goes to a member who is disabled.
+pub fn send_farewells() {
+  mailer = mail_settings.mailer() catch _ { return }
+  Farewells {}.run_calls(database, :one_peer, job => {
+    Farewell { recipient_id, sentence } = job.value
+    member = database.members().get(recipient_id) else return
+    deliver(mailer, member, sentence, "{sentence}\n", job.idempotency_key)
+  })
 }

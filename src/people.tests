@@ -1,5 +1,7 @@
 import test_tabs { open_tab }
-import server/scenarios { Checkpoint, TestClient, anonymous, checkpoint, wait }
+import server/scenarios {
+  Checkpoint, TestClient, anonymous, checkpoint, kill, set_peer, start, wait,
+}
 import ./account { mailed_code, signed_in }
 import ./main { play }
 import ./notices { quiet_checkpoint }
@@ -147,5 +149,25 @@ test "after any two changes to an account, just a guardian who was shut out has 
 
       expect mail_texts("mum", since).filter(text => not text.contains("being invited")) == news
     }
+  })
+}
+
+test "a guardian is told even after a crash, and not of an attempt that was refused"
+    with scenarios {
+  play(() => {
+    ((_, mum), (dad, _)) = (invited("mum", :guardian), invited("dad", :guardian))
+    (kit, since) = (signed_in("admin"), quiet_checkpoint())
+    expect dad.send(Server.people.set_disabled(mum, true)) fails e and e.kind is :forbidden
+    expect mail_texts("mum", since) == []
+
+    // A crash while the relay has the mail would send it twice, so this one comes before that.
+    set_peer("smtp", :down)
+    kit.send(Server.people.set_disabled(mum, true))
+    wait(1m)
+    kill()
+    start([])
+    set_peer("smtp", :ok)
+    wait(15m)
+    expect mail_texts("mum", since) == [was_disabled]
   })
 }
