@@ -41,6 +41,7 @@
 - An order joins the end of the queue, and holds a slot until it's declined, canceled, or complete with no change waiting.
 - A commission that has left the queue comes back at the end of it when a change is asked for, and keeps that place until it leaves again. One that never left keeps its place.
 - A client can have one order waiting for an answer at a time, and can place five in 24 hours. The animator and guardians can't order.
+- No screen scrolls sideways, whatever people type. Long words are broken, and a long name in the top bar is cut short.
 - Names needn't be unique, and a new name also shows on old entries in a history.
 - A client who is made a guardian or an animator is still the client of what they'd ordered.
 - If a commission moves on while its screen is open, the next press of a button that has been on that screen before is stopped, and a second press goes through. So nobody approves art or accepts a change that was swapped while they looked away.

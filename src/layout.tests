@@ -94,6 +94,10 @@ test "no screen scrolls sideways, with everything that people can type at its wi
     (cast, address) = (Cast { kit, ann, id }, Text("/commissions/{id}"))
 
     var survey = Survey {}
+    for filler in [" ", "\t", "\u{a0}", "\u{3000}"] {
+      ann.send(Server.conversation.write(id, "W{filler.repeat(1_998)}W"))
+    }
+
     survey.look_from_both_sides(cast, "a new order")
     kit.send(Server.orders.take_on(latest(kit, id)))
     kit.send(Server.payments.record(latest(kit, id), 99_999.99, false))
@@ -119,6 +123,10 @@ test "no screen scrolls sideways, with everything that people can type at its wi
     survey.look(kit, "/people", "giving a role", button: "Make {email} guardian")
     for screen in ["/", "/order", "/account"] { survey.look(ann, screen, "the client's {screen}") }
     for screen in ["/", "/shop", "/ledger", "/people"] { survey.look(kit, screen, screen) }
+    books = kit.open_tab("/ledger")
+    books.paste(css("input[type=search]"), "X".repeat(200))
+    scenarios.wait(2s)
+    survey.measure(books, "a search")
     survey.measure(open_tab("/", browser: "visitor"), "the welcome")
 
     cancel_by(kit, id)
@@ -127,6 +135,7 @@ test "no screen scrolls sideways, with everything that people can type at its wi
     kit.send(Server.orders.take_on(latest(kit, done.id)))
     done.get_through(4)
     survey.look_from_both_sides(done, "a complete loop")
+    survey.look(ann, "/commissions/{done.id}/change", "a change that would redo every stage")
     expect survey.too_wide == []
   })
 }

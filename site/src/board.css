@@ -3,7 +3,7 @@
 .lane h2 { display: flex; align-items: center; gap: 0.6rem; min-height: 2.25rem; margin: 0; padding-inline: 0.2rem; font-size: 0.9375rem }
 .thumbnail { display: grid; flex: none; width: 3.6rem }
 .nothing { padding: 0.5rem 0.2rem }
-.ticket { display: grid; justify-items: start; gap: 0.35rem; padding: 0.75rem; border-radius: 10px; color: inherit; text-decoration: none; overflow-wrap: anywhere }
+.ticket { display: grid; justify-items: start; gap: 0.35rem; padding: 0.75rem; border-radius: 10px; color: inherit; text-decoration: none }
 .ticket:hover { border-color: var(--primary) }
 
 @media (max-width: 56rem) {
