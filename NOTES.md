@@ -1,10 +1,7 @@
 # Notes
 
 ## Open questions
-1. **Does a bigger option cost more, even when nothing has to be redone?** The brief says that a change is never charged for work that isn't done. But if that were the whole price, a client could order one character and get three for free, or drop to one and still pay for three. So a quote has two parts, shown apart. The *redo charge* is the brief's rule exactly. The *price difference*, up or down, makes the loop cost what it would have if they'd ordered it that way. An animator who wants only the redo charge can set every extra to $0.
-2. **When is a stage finished?** We say when the animator marks it done, approved or not. Otherwise a client could keep changes free by not approving.
-3. **What if a stage is finished after the client confirms, but before the animator answers?** We treat it like the brief's case: the client has to see and confirm a new quote. So the animator can raise a waiting change's price by marking a stage done, though the client can then withdraw it. The other way would be to make the animator answer first. If they take that "done" back before the client has confirmed again, the first quote stands, since it's for the same work at the same price.
-4. **Should someone who is removed as an animator be mailed too?** Only guardians are. So a parent who is first made an animator, and then disabled or made a client, is never told. The other way would be to mail anyone who loses sight of the commissions.
+1. **Should someone who is removed as an animator be mailed too?** Only guardians are. So a parent who is first made an animator, and then disabled or made a client, is never told. The other way would be to mail anyone who loses sight of the commissions.
 
 ## Rules that must always hold
 **Who sees and does what**
@@ -16,6 +13,7 @@
 - Nothing that the other side does uses up my messages or my changes.
 
 **Prices**
+- A stage is finished when the animator marks it done, approved or not.
 - A change is charged for each finished stage from the one that it affects onward, once, at what that stage cost.
 - Nobody pays to redo work that isn't done, or work that their change doesn't touch.
 - A change reopens just the stages that it's charged for, and the animator is still paid for the work that it undoes.
@@ -35,6 +33,8 @@
 - Every step is in the commission's history, as it happened and marked with the side that took it, and nobody can rewrite that. Only its client and the animator can add to it.
 
 ## Other rules that a user would notice
+- A quote has two parts, shown apart. The *redo charge* is for the finished work that's undone. The *price difference*, up or down, makes the loop cost what it would have if it had been ordered that way, even when nothing has to be redone.
+- A stage that's finished after the client confirms, but before the animator answers, needs a new quote. If the animator takes that "done" back before the client has confirmed again, the first quote stands.
 - A choice's extra is added to its option's stage and to each later one. So a second character at $3 a stage adds $12, and a background that's settled at clean lines adds its extra twice.
 - One change can swap several options. It affects the earliest of their stages, and no stage is charged twice.
 - A commission has one change waiting at a time. Changes can be asked for once the order is taken, and even after the loop is complete. That's allowed while the shop is closed or full.

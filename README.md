@@ -2,7 +2,7 @@
 
 A young animator's commission queue, which prices a client's change of mind by how much finished work it would undo.
 
-Clients order a short loop, and approve its sketch, motion, clean lines and color as the animator marks each one done. When they want a change, they see which stages would reopen and what that adds, and the animator accepts or declines. There's also a board of the queue, a ledger, messages, and mail when the other side acts. NOTES.md has the rules, and the questions that the brief left open.
+Clients order a short loop, and approve its sketch, motion, clean lines and color as the animator marks each one done. When they want a change, they see which stages would reopen and what that adds, and the animator accepts or declines. There's also a board of the queue, a ledger, messages, and mail when the other side acts. NOTES.md has the rules, and any question that's still open.
 
 ## Trying it
 You need Node 22.15 or later.
@@ -21,7 +21,7 @@ Anyone can join as a client. Under People, the animator can add a *guardian*, su
 - A change's redo charge is the price of each finished stage from the one that it affects onward, once each. It's never more than all the finished work, and it's nothing before a stage is done.
 - A quote adds nothing for a stage that the change doesn't affect, and only the price difference for one that isn't done.
 - Accepting a change reopens just the stages that were charged for, moves the total by exactly the quoted amount, and leaves the animator with all that they'd earned.
-- A declined or canceled commission costs just the work that was finished, including any that a change had undone.
+- A declined or canceled commission costs just the work that was finished, including any that a change had undone, less a stage that its cancel left off. That's never an approved stage or a redo charge.
 
 These stop at the functions that work out the amounts. Passing them on to the page, and showing them, is only tested.
 
@@ -30,6 +30,7 @@ These stop at the functions that work out the amounts. Passing them on to the pa
 - An order is only saved for a client, while the shop is open and has a free slot, and at the shop's prices. Its own price list never changes after that. Counting the slots that are taken, and that the client saw those prices, are only tested.
 - Only the animator changes the shop, answers an order, marks a stage done, takes that back or records a payment. Only the client approves a stage, and only once it's done. A stranger or a guardian can't change a commission.
 - A stage keeps its link and its time for as long as it stays finished. Once it's approved, only an accepted change can reopen it. The app can't tell if the art behind a link is replaced.
+- When the animator cancels, a stage that's done but not approved is billed just if it was last marked done at least 168 hours before. When the client cancels, it always is. After that, no save changes the total. That the question before canceling gave the same amount is only tested.
 - A declined or canceled commission is never reopened, and no change can be asked for on one.
 - Every step adds one entry to the history, which says what happened and leaves no part of it out. No entry is edited or removed.
 - Only a commission's client and the animator can add to its history. An entry has its real time and its author's account, and is private to that commission. The name and the side that are shown for it are only tested.
@@ -38,8 +39,13 @@ These stop at the functions that work out the amounts. Passing them on to the pa
 
 These are about what may be saved. They don't say that a fair request is accepted, or that what's saved is what the person sent. Nor do they look back at rows that an earlier release saved.
 
+One more rule there is checked on every save, and isn't proved: those who stay in the queue keep their order, and nobody gets in ahead of them.
+
+**Limits** (src/allowances.stet)
+- An entry that the other side made never counts as one of my messages or changes, and nor does any step other than a message or an ask. Adding the entries up, and refusing at the right number and time, are only tested.
+
 **Privacy** (src/privacy.stet and src/access.stet)
-- Apart from the rules and the store's index, one function can look inside a saved commission or its history. It opens them only for their client, the animator and guardians.
+- Apart from the rules and the store's indexes, one function can look inside a saved commission or its history. It opens them only for their client, the animator and guardians.
 - A client who asks for someone else's commission, or for its history, gets the same reply as if that commission didn't exist. The check on who may act on a commission gives as little away. That each action starts with that check is only tested.
 
 The second doesn't cover lists, the length of a history, or how long a reply takes.
@@ -47,17 +53,19 @@ The second doesn't cover lists, the length of a history, or how long a reply tak
 ## What's only tested
 - That each person *can* do what they should, and that what they sent is what's saved. src/actions.tests has four people try every action, also from old screens, on generated price lists that change as they go. It compares each answer, the bill, the payments and the art with the plain model in src/model.tests.
 - That no other reply gives away another client's brief, choices, art, progress, messages, changes or payments, or that they had a commission which has ended. Everyone can see how many slots are free, and a client sees their place in the queue.
-- Races, in a few hundred orders each: a stage that's finished as the client confirms, four clients after two slots, and any three moves on one commission.
+- Races, in a few hundred orders each: a stage that's finished as the client confirms, four clients after two slots, three messages for the day's last one, two loops that rejoin the queue, and any three moves on one commission.
 - Lost replies and crashes.
-- Who is mailed, and that nothing written about a commission reaches the mail or the log.
-- The limits on ordering and on a history's length, and who may invite or disable whom.
-- All of the page. Its tests read back the quotes, the bill, the board and the ledger. src/commissions.tests also takes any two steps behind an open screen, and checks that it catches up, and stops a press that was meant for what it showed before.
+- Who is mailed, including a guardian who is removed, and that nothing written about a commission reaches the mail or the log.
+- The limits on messages and changes, which src/allowances.tests compares with the model over weeks of bursts.
+- That a commission joins the queue at its end. src/queue.tests compares the queue with a plain list, through restarts and a clock that's set back.
+- The limits on ordering, and who may invite or disable whom.
+- All of the page. Its tests read back the quotes, the bill, the board and the ledger. src/commissions.tests also takes any two steps behind an open screen, and checks that it catches up, and stops a press that was meant for what it showed before. src/layout.tests measures the screens at five widths, with all that people can type at its widest.
 
-Run the tests with `stet test`, and add `--scripts` to open the built app in Chromium too.
+Run the tests with `stet test`, which needs Chromium for src/layout.tests. Add `--scripts` to open the built app in it too.
 
 ## Finding your way
 - share/ has the prices and quotes, which the page and the server both use. Start at quotes.stet.
-- src/ is the server. commission.stet is the data, actions.stet says who may do what and when, access.stet hands out the rows, and commission_rules.stet and history_rules.stet have what every change must obey.
+- src/ is the server. commission.stet is the data, actions.stet says who may do what and when, allowances.stet says how often, access.stet hands out the rows, and commission_rules.stet and history_rules.stet have what every change must obey.
 - site/src/ is the page, with a file for each screen.
 
 The ledger uses Stet's extra/data_table. Bills and quotes are short lists of labels and amounts with nothing to sort, so they don't. The board doesn't use extra/sortable, since a commission only moves when its client approves a stage, and the queue is first come, first served.
