@@ -1,6 +1,6 @@
 import random
 import test_tabs { css }
-import server/scenarios { TestClient, kill, move_clock, start }
+import server/scenarios { TestClient, kill, move_clock, start, wait }
 import ../share/storefront { Shop }
 import ./account { joined, signed_in }
 import ./changes
@@ -186,7 +186,10 @@ test "whatever anyone does, the queue is a plain line that's joined at its end" 
         edit_shop(kit, shop => { shop = Shop { ..shop, is_open, slots: 1 } })
       }
 
-      // Nor does anyone gain by a restart, or by a clock that's set back.
+      // This keeps each client within ten changes a day.
+      if step % 10 == 5 { wait(48h, jumps: 1) }
+
+      // Nobody gains by a restart, or by a clock that's set back.
       if rng.below(25) == 0 {
         move_clock(-10m)
         kill()
