@@ -87,7 +87,7 @@ fn deliver(mailer: Mailer, member: Member, subject: Str, text: Str, key: Str) {
 pub type Removal = disabled | made_a_client
 
 table Removal.sentence(self) -> Str {
-  :disabled => "Your account on Retake has been disabled, so you can no longer watch over its commissions."
+  :disabled      => "Your account on Retake has been disabled, so you can no longer watch over its commissions."
   :made_a_client => "You've been made a client on Retake, so you can no longer watch over its commissions."
 }
 
