@@ -1,23 +1,26 @@
 # Notes
 
 ## Open questions
-1. **Should someone who is removed as an animator be mailed too?** Only guardians are. So a parent who is first made an animator, and then disabled or made a client, is never told. The other way would be to mail anyone who loses sight of the commissions.
+None.
 
 ## Rules that must always hold
 **Who sees and does what**
 - A visitor sees the shop: its prices, whether it's open and how many slots are free.
-- A client sees only their own commissions. Only they can order, approve a stage, or ask for, confirm or withdraw a change on one.
-- The animator sees every commission. Only the animator can change the shop, take or decline an order, mark a stage done, accept or decline a change, or record a payment.
+- A client sees only their own commissions. The words of a change are as private as the brief, and are never mailed.
+- Only a commission's client can order it, approve a stage, or ask for, confirm or withdraw a change on it.
+- The animator sees every commission. Only the animator can change the shop, take or decline an order, mark a stage done, make an offer, accept or decline a change, or record a payment.
 - A guardian, such as the animator's parent, can read every commission and its messages, and can invite and disable clients. They can't change a commission.
 - Either the client or the animator can cancel, and both can send messages.
 - Nothing that the other side does uses up my messages or my changes.
 
 **Prices**
 - A stage is finished when the animator marks it done, approved or not.
-- A change is charged for each finished stage from the one that it affects onward, once, at what that stage cost.
+- However a change was asked for, it's charged for each finished stage from the one that it affects onward, once, at what that stage cost before the change.
 - Nobody pays to redo work that isn't done, or work that their change doesn't touch.
 - A change reopens just the stages that it's charged for, and the animator is still paid for the work that it undoes.
-- My loop only changes when I've confirmed a quote and the animator has accepted it.
+- My loop only changes when I've confirmed a quote, and the animator has either accepted it or offered it.
+- A change in my own words is only made for the words that I wrote, on the animator's latest offer, and at the price that I saw when I confirmed.
+- Only an offer can put my own words in a loop, or set their stage and extra. They touch neither the shop's price list nor another commission.
 - If another stage is finished before a change is settled, I have to see and confirm a new quote.
 - I order from the price list that I saw, including the choices that I didn't pick, and later changes to it never touch my commission.
 - When the animator cancels, a stage that's done but not approved is billed only if it was last marked done at least 168 hours before. Approved stages and redo charges are always billed. When the client cancels, so is every stage that's done.
@@ -26,7 +29,7 @@
 **Work**
 - Stages go in order: sketch, motion, clean lines, color. Each is marked done only after the one before it is approved, and approved only after it's marked done.
 - A finished stage keeps its link and its time until it's taken back or reopened, so nobody swaps the link to art that I've approved.
-- A decision that's made from an out-of-date screen is refused. A quote is only out of date if the loop or the number of finished stages has changed.
+- A decision that's made from an out-of-date screen is refused. A quote is only out of date if the loop, the number of finished stages or the offer has changed.
 - Nobody can order while the shop is closed or its slots are full.
 - My place in the queue never gets worse while I'm in it.
 - A declined or canceled commission stays that way.
@@ -38,10 +41,19 @@
 - A choice's extra is added to its option's stage and to each later one. So a second character at $3 a stage adds $12, and a background that's settled at clean lines adds its extra twice.
 - One change can swap several options. It affects the earliest of their stages, and no stage is charged twice.
 - A commission has one change waiting at a time. Changes can be asked for once the order is taken, and even after the loop is complete. That's allowed while the shop is closed or full.
+- In place of listed swaps, a client can describe a change in their own words, in up to 200 characters that aren't blank. It waits, counts and joins the queue as any ask does. It has no price, and can't be confirmed, until there's an offer. The animator never accepts it, and work can go on meanwhile.
+- An offer has the earliest stage that the change affects, an extra from $0 to $1,000 that's added as a choice's is, and an optional note. The animator sees its quote before sending it.
+- Until an offer is confirmed, the animator can replace it or decline the change, the client can withdraw the change, and a cancel ends it. Offers count toward no limit.
+- Confirming an offer makes the change at once. If a stage is finished or taken back first, the offer stands and its quote follows the work. A confirmation of an earlier quote is refused, even at the same price.
+- Each offer that's sent is a new one, even if only its note differs, or nothing does.
+- A change in words is then listed in the loop with its stage and extra, and later changes keep it. The client can ask to drop it, alone or along with swaps, which is quoted and accepted as a swap is. Once dropped, it's gone.
+- A loop can have ten changes in words at a time, and two may have the same words. With ten, asking for another is refused for that reason, before the other limits are looked at.
+- The board and the client's list say whether a change is waiting for an offer or for the client. The board counts one that needs an offer as "To answer".
 - An order joins the end of the queue, and holds a slot until it's declined, canceled, or complete with no change waiting.
 - A commission that has left the queue comes back at the end of it when a change is asked for, and keeps that place until it leaves again. One that never left keeps its place.
 - A client can have one order waiting for an answer at a time, and can place five in 24 hours. The animator and guardians can't order.
 - No screen scrolls sideways, whatever people type. Long words are broken, and a long name in the top bar is cut short.
+- On a phone, a commission's waiting change and its next step come above the film strip.
 - Names needn't be unique, and a new name also shows on old entries in a history.
 - A client who is made a guardian or an animator is still the client of what they'd ordered.
 - If a commission moves on while its screen is open, the next press of a button that has been on that screen before is stopped, and a second press goes through. So nobody approves art or accepts a change that was swapped while they looked away.
@@ -49,7 +61,7 @@
 - Messages can be sent even after a commission has ended.
 - On one commission, each side can send 250 messages, and the client can ask for 100 changes. If there are several animators, they share the 250.
 - In any 24 hours, a client can send 50 messages and ask for 10 changes, over all their commissions together. One stops counting when it's exactly 24 hours old. The animator has no daily limit.
-- An ask counts whatever becomes of it, and so does all that was saved before there were these limits. Confirming a new quote, a note that goes with a step, and anything refused don't count.
+- An ask counts whatever becomes of it, and so does all that was saved before there were these limits. Confirming a new quote or an offer, a note that goes with a step, and anything refused don't count.
 - A refusal says which limit was reached, and whether waiting will help. At both limits, it names the commission's. It saves nothing and mails nobody, and every other step still works.
 - Anyone may join, and the only cure for a nuisance is to disable them. The limits are for each account, so five new accounts can fill five slots.
 - A complete commission can't be canceled.
@@ -59,5 +71,5 @@
 - Money is in US dollars, and changes hands elsewhere. The animator records payments and refunds, and can't refund more than was paid.
 - Each side is mailed a link when the other acts, except for a payment or a withdrawn change. Messages that one person sends in a row, under an hour apart, share one mail. Guardians get none of these.
 - The animator can disable a guardian or make them a client. A guardian can enable a client, even one whom the animator disabled.
-- A guardian who is disabled or made a client is mailed one fixed sentence that says which. Nothing is sent to one who never accepted their invitation, or who was already disabled.
+- A guardian or an animator who is disabled or made a client is mailed one fixed sentence that says which. Nothing is sent to one who never accepted their invitation or was already disabled, or to an animator who is made a guardian.
 - Art is shared elsewhere too. A link to it has to start with https://. One that isn't a sound web address is kept, and shown as text.
