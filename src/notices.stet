@@ -1,6 +1,6 @@
-// Mail that tells someone when the other side has done something, or a guardian that they've been
-// removed. It has only a fixed sentence and perhaps a link, so nothing that's private leaves the
-// app, and nobody can make it send their own words.
+// Mail that tells someone when the other side has done something, or a guardian or an animator that
+// they've been removed. It has only a fixed sentence and perhaps a link, so nothing that's private
+// leaves the app, and nobody can make it send their own words.
 import error
 import json { Json }
 import smtp
@@ -82,7 +82,7 @@ fn deliver(mailer: Mailer, member: Member, subject: Str, text: Str, key: Str) {
   with mail.Transport = mailer.relay { jobs.require_sent(mail.try_send(key, message)) }
 }
 
-// ## Removed guardians
+// ## Removed guardians and animators
 
 pub type Removal = disabled | made_a_client
 
@@ -102,9 +102,9 @@ Farewells is jobs.Queue {
 }
 
 // Call this just before the account is changed. If that then fails, no mail is saved either.
-pub fn tell_if_guardian(edit tx: Tx, id: Str, removal: Removal) {
+pub fn tell_if_staff(edit tx: Tx, id: Str, removal: Removal) {
   member = tx.members.get(id) else return
-  if member.role != Role.guardian.rank() or member.invited or member.disabled { return }
+  if member.role < Role.guardian.rank() or member.invited or member.disabled { return }
   Farewells {}.add(edit tx, id, Farewell { recipient_id: id, sentence: removal.sentence() })
 }
 

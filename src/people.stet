@@ -79,7 +79,7 @@ export mutation withdraw(staff: Staff, edit db: State, edit tx: Tx, id: Text) {
 
 export mutation set_role(staff: Staff, edit _db: State, edit tx: Tx, id: Text, role: Role) {
   roles.check_at_least(staff.role, :animator)
-  if role is :client { notices.tell_if_guardian(edit tx, id, :made_a_client) }
+  if role is :client { notices.tell_if_staff(edit tx, id, :made_a_client) }
   members.set_role(edit tx, id, role.rank(), members.as_staff(staff), database)
 }
 
@@ -92,7 +92,7 @@ export mutation set_disabled(
   is_disabled: Bool,
 ) {
   if is_disabled {
-    notices.tell_if_guardian(edit tx, id, :disabled)
+    notices.tell_if_staff(edit tx, id, :disabled)
     members.disable(edit tx, id, members.as_staff(staff), database)
   } else {
     members.enable(edit tx, id, members.as_staff(staff), database)

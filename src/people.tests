@@ -87,7 +87,7 @@ test "a client is only given a role once the animator has confirmed it" with sce
   })
 }
 
-// ## Telling a guardian
+// ## Telling a guardian or an animator
 
 const was_disabled =
   "Your account on Retake has been disabled, so you can no longer watch over its commissions."
@@ -114,6 +114,23 @@ test "a guardian is mailed once if they're disabled or made a client, and a clie
   })
 }
 
+test "an animator is mailed if they're disabled or made a client, but not if made a guardian"
+    with scenarios {
+  play(() => {
+    ((_, mum), (_, dad)) = (invited("mum", :guardian), invited("dad", :animator))
+    ((_, heir), kit, since) = (invited("heir", :animator), signed_in("admin"), quiet_checkpoint())
+    kit.send(Server.people.set_role(mum, :animator))
+    kit.send(Server.people.set_disabled(mum, true))
+    kit.send(Server.people.set_role(dad, :guardian))
+    kit.send(Server.people.set_role(heir, :client))
+    expect kit.send(Server.people.set_disabled(id_of(kit, "admin"), true)) fails e
+      and e.kind is :forbidden
+    expect mail_texts("mum", since) == [was_disabled]
+    expect mail_texts("heir", since) == [was_demoted]
+    expect mail_texts("dad", since) == [] and mail_texts("admin", since) == []
+  })
+}
+
 // Is tried with each thing that the animator can do to an account, whether or not that's refused.
 fn change_account(kit: TestClient, person: Person) {
   _ = kit.post_call(match each(0..4) {
@@ -124,7 +141,7 @@ fn change_account(kit: TestClient, person: Person) {
   })
 }
 
-test "after any two changes to an account, just a guardian who was shut out has been told"
+test "after any two changes to an account, just staff who were shut out have been told"
     with scenarios {
   set_time_limit(3m)
   play(() => {
@@ -142,7 +159,7 @@ test "after any two changes to an account, just a guardian who was shut out has 
       now = listed(kit, "mum")
 
       var news = List<Text>()
-      if was.role is :guardian and not was.is_invited and not was.is_disabled {
+      if was.role is :guardian | :animator and not was.is_invited and not was.is_disabled {
         if now?.is_disabled != false { news.push(was_disabled) }
         if now?.role == some(:client) { news.push(was_demoted) }
       }
