@@ -10,7 +10,7 @@ import ./account { joined }
 import ./changes
 import ./commission { Brief }
 import ./conversation
-import ./helpers { Cast, cancel_by, latest, ordering }
+import ./helpers { Cast, cancel_by, latest, ordering, taken_order }
 import ./main { play }
 import ./orders
 import ./payments
@@ -40,6 +40,35 @@ test "the longest name, title and message don't make a commission scroll sideway
       expect tab.is_visible(widest(60)) and not scrolls_sideways(tab)
     }
   })
+}
+
+test "a waiting decision is above the film on a phone, and under it on a wide screen" {
+  set_time_limit(3m)
+  play(() => {
+    cast = taken_order()
+    cast.finish()
+    cast.ask([12])
+    for person in [copy cast.ann, copy cast.kit] {
+      tab = person.open_tab("/commissions/{cast.id}")
+      tab.resize(390, 800)
+      for card in [css(".waiting-change"), css(".next-step")] {
+        expect is_above(tab, card, css(".film"))
+      }
+
+      expect tab.bounding_box(css(".waiting-change")).y < 250.0
+      tab.resize(1280, 800)
+      for part in [css(".waiting-change"), css(".bill")] {
+        expect is_above(tab, css(".film"), part)
+      }
+
+      tab.close()
+    }
+  })
+}
+
+fn is_above(tab: BrowserTab, upper: Str, lower: Str) -> Bool {
+  box = tab.bounding_box(upper)
+  box.y + box.height <= tab.bounding_box(lower).y
 }
 
 fn widest_shop() -> Shop {

@@ -34,9 +34,9 @@ view CommissionScreen(id: Text) at "/commissions/{id}" in Shell {
     </hgroup>
     <PhaseBadge phase={@summary.phase}/>
   </header>
-  <Progress details={@details}/>
   <div class="with-aside commission">
-    <div class="stack">
+    <Progress details={@details}/>
+    <div class="stack decisions">
       if @details.request is some(request) {
         <WaitingChange details={@details} request={request} seen={@decision.seen}/>
       }
@@ -52,7 +52,7 @@ view CommissionScreen(id: Text) at "/commissions/{id}" in Shell {
 }
 
 view Progress(details: Details) {
-  <Film class="compact">
+  <Film class="compact progress">
     for stage in Stage.all key stage {
       state = stage_state(details.summary, stage)
       <Frame stage={stage} class="is-{state.name}">
