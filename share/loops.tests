@@ -39,3 +39,31 @@ test "a loop is only on offer with every option, and at the listed prices" {
 
   expect not forged.is_offered_by(suggested_shop.prices)
 }
+
+pub fn wishing(animation: Loop, wishes: [Wish]) -> Loop { Loop { ..animation, wishes } }
+
+pub const hat = Wish { id: 1, words: "Give her a hat", stage: :sketch, extra: 1.50 }
+pub const sparkles = Wish { id: 2, words: "Add sparkles", stage: :lines, extra: 2 }
+
+test "a wish's extra is added to its stage and each later one" {
+  animation = wishing(loop_with([42]), [hat, sparkles])
+  expect Stage.all.map(stage => animation.stage_price(stage)) == [7.50, 13.50, 13.50, 17.50]
+  expect animation.price() == 52
+}
+
+test "a loop is only on offer with wishes that were agreed, as they were agreed" {
+  (plain, prices, agreed) = (loop_with([]), suggested_shop.prices, [hat, sparkles])
+  expect not wishing(plain, [hat]).is_offered_by(prices)
+
+  kept: List<List<Wish>> = [[], [hat], [sparkles], [hat, sparkles]]
+  expect kept.all(wishes => wishing(plain, wishes).is_offered_by(prices, agreed: agreed))
+  forged: List<List<Wish>> = [
+    [sparkles, hat],
+    [hat, hat],
+    [Wish { ..hat, extra: 0 }],
+    [Wish { ..hat, stage: :color }],
+    [Wish { ..hat, words: "Give her a castle" }],
+  ]
+
+  expect not forged.any(wishes => wishing(plain, wishes).is_offered_by(prices, agreed: agreed))
+}

@@ -1,5 +1,5 @@
 // What a change of mind undoes, and what it costs.
-import ./loops { Loop, Pick }
+import ./loops { Loop, Pick, Wish }
 import ./prices { Usd }
 import ./stages { Stage, StageCount }
 
@@ -8,19 +8,29 @@ import ./stages { Stage, StageCount }
 pub data Quote { was: Loop, wanted: Loop, finished: StageCount }
   where was.base == wanted.base and was.picks.size == wanted.picks.size
 
-// Whether an option that differs is settled at this stage or an earlier one.
+// The quote for adding one wish to a loop that has room for it.
+pub fn Quote.for_wish(was: Loop, wish: Wish, finished: StageCount) -> Quote {
+  Quote { was, wanted: Loop { ..was, wishes: was.wishes + [wish] }, finished }
+}
+
+// Whether an option or a wish that differs is settled at this stage or an earlier one.
 pub spec fn Quote.affects(self, stage: Stage) -> Bool {
-  any i in 0..@was.picks.size {
+  swaps_a_choice = any i in 0..@was.picks.size {
     @was.picks[i] != @wanted.picks[i]
       and (Int(@was.picks[i].stage) <= Int(stage) or Int(@wanted.picks[i].stage) <= Int(stage))
   }
+
+  swaps_a_choice
+    or @was.wishes.filter(wish => Int(wish.stage) <= Int(stage))
+      != @wanted.wishes.filter(wish => Int(wish.stage) <= Int(stage))
 }
 
 // How many stages come before the earliest one that the change affects.
 fn Quote.untouched(self) -> StageCount {
   claim every stage: Stage { (Int(stage) >= result) == @affects(stage) }
 
-  var count: StageCount = 4
+  var count: StageCount =
+    Stage.all.find_where(stage => @was.wishes_in(stage) != @wanted.wishes_in(stage)) else 4
   for i in 0..@was.picks.size {
     if @was.picks[i] != @wanted.picks[i] {
       count = min(count, min(Int(@was.picks[i].stage), Int(@wanted.picks[i].stage)))

@@ -1,4 +1,4 @@
-import ./loops { loop_with }
+import ./loops { hat, loop_with, sparkles, wishing }
 
 // The plainest loop's stages cost $6, $12, $10 and $8.
 fn from_plain(choice_ids: [Int], finished: StageCount) -> Quote {
@@ -33,4 +33,31 @@ test "changing nothing reopens nothing" {
 test "a quote goes out of date when a stage is finished, even at the same price" {
   expect from_plain([42], 1).added_price() == from_plain([42], 2).added_price()
   expect from_plain([42], 1) != from_plain([42], 2)
+}
+
+test "a wish is charged for the finished stages from its own onward, at what they cost before it" {
+  quotes =
+    [0, 1, 2, 3, 4].map(done => Quote.for_wish(wishing(loop_with([]), [hat]), sparkles, done))
+  expect quotes.map(quote => quote.redo_charge()) == [0, 0, 0, 11.50, 21]
+  expect quotes.all(quote => quote.difference() == 4 and quote.affected() == some(:lines))
+}
+
+test "a wish with no extra still reopens its stages, whether it's added or dropped" {
+  adding = Quote.for_wish(loop_with([]), Wish { ..hat, stage: :motion, extra: 0 }, 3)
+  quote = each(copy adding, Quote { was: adding.wanted, wanted: adding.was, finished: 3 })
+  expect quote.reopened() == [:motion, :lines] and quote.added_price() == 22
+}
+
+test "a wish that's kept reopens nothing, and one that's dropped with a swap isn't charged twice" {
+  was = wishing(loop_with([]), [hat])
+  keeping = Quote { was, wanted: wishing(loop_with([22]), [hat]), finished: 2 }
+  expect keeping.redo_charge() == 13.50 and keeping.difference() == 15
+  dropping = Quote { was, wanted: loop_with([22]), finished: 2 }
+  expect dropping.redo_charge() == 21 and dropping.difference() == 9
+}
+
+test "dropping one of two wishes that read the same takes off one extra" {
+  was = wishing(loop_with([]), [hat, Wish { ..hat, id: 2 }])
+  quote = Quote { was, wanted: wishing(was, [hat]), finished: 1 }
+  expect quote.redo_charge() == 9 and quote.difference() == -6
 }

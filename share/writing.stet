@@ -8,6 +8,10 @@ pub type Message = Text
 
 pub type Note = Text where it.char_count() <= 2_000, "Keep this to 2,000 characters."
 
+// A change that isn't on the price list, as the client describes it.
+pub type Words = Text
+  where not it.is_blank() and it.char_count() <= 200, "Describe it in up to 200 characters."
+
 // The art itself is kept elsewhere.
 pub type Link = Text
   where is_link(it),

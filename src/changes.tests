@@ -1,6 +1,6 @@
 import test_tabs { BrowserTab, css }
 import server/scenarios { kill, start }
-import ../share/loops { Loop, loop_with }
+import ../share/loops { Loop, hat, loop_with }
 import ../share/prices { BasePrices, Choice, Option, PriceList }
 import ./account { joined }
 import ./commission { Brief }
@@ -92,17 +92,18 @@ test "a made-up quote is refused" {
     cast = taken_order()
     cast.get_through(2)
     var forged = copy cast.quote([22]).value
-    trick = each(0..4)
+    trick = each(0..5)
     match trick {
       0 => forged.finished = 0
       1 => forged.wanted.picks[1].choice.extra = 0
       2 => forged.was = loop_with([23])
+      3 => forged.wanted.wishes = [hat]
       else => forged.wanted = loop_with([])
     }
 
     expect cast.ann.send(Server.changes.ask(cast.id, Seen.of(forged), "")) fails e
       and e.message.contains(
-        ["moved on", "price list", "has changed", "something different"][trick]
+        ["moved on", "price list", "has changed", "price list", "something different"][trick]
       )
   })
 }

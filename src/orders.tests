@@ -1,6 +1,6 @@
 import test_tabs { BrowserTab, css, open_tab }
 import server/scenarios { TestClient, anonymous, becomes_true, kill, start }
-import ../share/loops { loop_with }
+import ../share/loops { hat, loop_with }
 import ../share/prices { Choice, PriceList }
 import ../share/storefront { suggested_shop }
 import ./account { join_by_form, joined }
@@ -55,7 +55,7 @@ test "a loop at made-up prices is refused" {
   play(() => {
     (_, ann) = (open_shop(), joined("ann"))
     var forged = loop_with([12])
-    forged.picks[0].choice.extra = 0
+    if each(true, false) { forged.picks[0].choice.extra = 0 } else { forged.wishes = [hat] }
     brief = Brief { title: "Cat", idea: "A cat that hops.", reference: none }
     expect ann.send(Server.orders.place(Seen.of(suggested_shop.prices), forged, brief)) fails e
       and e.message == "That isn't on the price list."
