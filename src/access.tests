@@ -199,6 +199,8 @@ fn go_through_changes(cast: Cast) {
   cast.finish()
   ann.send(Server.changes.confirm(id, cast.quote([22])))
   cast.accept()
+  cast.ask_in_words("Give her a hat")
+  ann.send(Server.changes.withdraw(latest(ann, id)))
   cast.ask([42])
 }
 

@@ -12,7 +12,7 @@ import ./changes
 import ./commission { Brief }
 import ./commissions { Details }
 import ./conversation
-import ./helpers { Lag, details, race }
+import ./helpers { Lag, confirmed_quote, details, race }
 import ./ledger
 import ./main { play }
 import ./model { Answer, Attempt, Menu, Model, Move, Person, awkward_menu, suggested_menu }
@@ -151,7 +151,8 @@ fn Trial.compare(edit self) {
   expect (summary.phase is :declined) == (@model.standing is :declined)
   expect shown.prices == price_list(@model.menu)
   expect shown.animation == loop_from(@model.menu, @model.choices)
-  expect shown.request?.quote.wanted == @model.wanted.map(wanted => loop_from(@model.menu, wanted))
+  expect confirmed_quote(shown)?.wanted
+    == @model.wanted.map(wanted => loop_from(@model.menu, wanted))
   expect @client(:kit).send(Server.queue.board()).size == Int(@model.holds_a_slot())
 
   if @screens.size == @model.steps { @screens.push(Screen { shown, model: @model }) }

@@ -19,11 +19,11 @@ fn Allowance.is_used_by(self, event: Event, folder: Folder) -> Bool {
   // Nothing that the other side does uses up mine, and nor does any other step of my own.
   claim if folder.side is :client and event.author_id != folder.client_id { not result }
   claim if folder.side is :animator and event.author_id == folder.client_id { not result }
-  claim if event.what is not :wrote | :asked_for_change(_) { not result }
+  claim if event.what is not :wrote | :asked_for_change(_) | :asked_in_words(_) { not result }
 
   is_same_kind = match self {
     :messages => event.what is :wrote
-    :changes => event.what is :asked_for_change(_)
+    :changes => event.what is :asked_for_change(_) | :asked_in_words(_)
   }
 
   is_same_kind and event.side(folder.client_id) == folder.side

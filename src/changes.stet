@@ -1,5 +1,6 @@
 // A change of mind. The client confirms a quote, and the animator accepts or declines it. If a
-// stage is finished anywhere along the way, the client has to confirm a new one.
+// stage is finished anywhere along the way, the client has to confirm a new one. wishes.stet has
+// the changes that aren't on the list, which are withdrawn and declined here too.
 import calls { Seen }
 import server/backend { Tx, User }
 import ../share/quotes { Quote }
@@ -21,21 +22,26 @@ export mutation ask(
   var folder = access.open_to(db, user, id, :ask_for_change)
   allowances.check_one_is_left(db, user, folder, :changes, tx.now)
   check_quote(folder.commission, seen)
-  if not folder.commission.holds_a_slot() { folder.commission.rejoined = tx.new_id() }
-  folder.commission.request = Request { quote: seen.value, reason }
+  start_waiting(edit folder.commission, edit tx, Request { change: :listed(seen.value), reason })
   folder.save(edit db, edit tx, :asked_for_change(seen.value), reason)
+}
+
+// A commission that has left the queue comes back at its end.
+pub fn start_waiting(edit commission: Commission, edit tx: Tx, request: Request) {
+  if not commission.holds_a_slot() { commission.rejoined = tx.new_id() }
+  commission.request = request
 }
 
 // Replaces a quote that has gone out of date with a new one for the same change.
 export mutation confirm(user: User, edit db: State, edit tx: Tx, id: Text, seen: Seen<Quote>) {
   var folder = access.open_to(db, user, id, :confirm_quote)
-  request = waiting(folder.commission)
-  if seen.value.wanted != request.quote.wanted {
+  (quote, reason) = waiting(folder.commission)
+  if seen.value.wanted != quote.wanted {
     fail calls.invalid("That quote is for a different change than the one that's waiting.")
   }
 
   check_quote(folder.commission, seen)
-  folder.commission.request = Request { quote: seen.value, reason: request.reason }
+  folder.commission.request = Request { change: :listed(seen.value), reason }
   folder.save(edit db, edit tx, :confirmed_new_quote(seen.value))
 }
 
@@ -47,7 +53,7 @@ export mutation withdraw(user: User, edit db: State, edit tx: Tx, seen: Seen<Ver
 
 export mutation accept(user: User, edit db: State, edit tx: Tx, seen: Seen<Version>) {
   var folder = access.open_as_seen(db, user, seen, :accept_change)
-  quote = waiting(folder.commission).quote
+  (quote, _) = waiting(folder.commission)
   folder.commission.make_change(quote)
   folder.save(edit db, edit tx, :accepted_change(quote))
 }
@@ -81,6 +87,8 @@ fn check_quote(commission: Commission, seen: Seen<Quote>) {
   }
 }
 
-fn waiting(commission: Commission) -> Request {
-  commission.request else panic("these actions are refused unless a change is waiting")
+fn waiting(commission: Commission) -> (Quote, Note) {
+  some(Request { change: :listed(quote), reason }) =
+    commission.request else panic("these actions are refused unless a listed change is waiting")
+  (quote, reason)
 }

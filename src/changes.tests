@@ -4,7 +4,7 @@ import ../share/loops { Loop, hat, loop_with }
 import ../share/prices { BasePrices, Choice, Option, PriceList }
 import ./account { joined }
 import ./commission { Brief }
-import ./helpers { Cast, Lag, details, latest, race, shows, taken_order }
+import ./helpers { Cast, Lag, confirmed_quote, details, latest, race, shows, taken_order }
 import ./main { play }
 import ./orders
 import ./shop { edit_shop, open_shop }
@@ -289,7 +289,7 @@ test "a stage that's finished while a quote is on screen stops the first press" 
     expect details(cast.ann, cast.id).request is none
     scenarios.wait(5s)
     tab.click("Confirm quote")
-    expect details(cast.ann, cast.id).request?.quote.added_price() == 27
+    expect confirmed_quote(details(cast.ann, cast.id))?.added_price() == 27
   })
 }
 

@@ -1,9 +1,10 @@
 // One client's commission: how far along it is, what it costs, and what can happen to it next.
+import server/store
 import ../share/loops { Loop }
 import ../share/prices { PriceList, Usd }
 import ../share/quotes { Quote }
 import ../share/stages { Stage, StageCount }
-import ../share/writing { Link, Message, Note, Title }
+import ../share/writing { Link, Message, Note, Title, Words }
 import ./roles { Side }
 
 pub data Brief { title: Title, idea: Message, reference: Link? }
@@ -13,8 +14,22 @@ pub type Status = requested | taken | declined | canceled
 // A stage that the animator has marked done.
 pub data Delivery { link: Link?, at: Moment }
 
-// A change that's waiting for an answer, with the quote that the client last confirmed.
-pub data Request { quote: Quote, reason: Note }
+// A listed change has the quote that the client last confirmed.
+pub type Change = listed(quote: Quote) | in_words(words: Words)
+
+// A change that's waiting for an answer.
+pub data Request { change: Change, reason: Note }
+
+pub Request is store.Row {
+  version = 2
+  fn upgrade(take old: RequestV1) -> Request {
+    Request { change: :listed(old.quote), reason: old.reason }
+  }
+}
+
+// This is Request as it was saved when every change was a listed one.
+data RequestV1 { quote: Quote, reason: Note }
+pub RequestV1 is store.Row
 
 pub data Commission {
   brief: Brief,
@@ -125,8 +140,10 @@ pub fn Commission.is_current(self, quote: Quote) -> Bool {
 
 // Whether the client has confirmed a quote that has since gone out of date.
 pub fn Commission.needs_new_quote(self) -> Bool {
-  @request is some(request) and not @is_current(request.quote)
+  @request?.change is some(:listed(quote)) and not @is_current(quote)
 }
+
+pub fn Commission.is_asked_in_words(self) -> Bool { @request?.change is some(:in_words(_)) }
 
 pub fn Commission.make_change(edit self, quote: Quote) {
   require @is_current(quote) and @status is :taken

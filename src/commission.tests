@@ -23,7 +23,11 @@ pub fn quote_on(commission: Commission, choice_ids: [Int]) -> Quote {
 }
 
 pub fn asking(was: Commission, choice_ids: [Int]) -> Commission {
-  Commission { ..was, request: Request { quote: quote_on(was, choice_ids), reason: "" } }
+  Commission { ..was, request: Request { change: :listed(quote_on(was, choice_ids)), reason: "" } }
+}
+
+pub fn asking_in_words(was: Commission, words: Words) -> Commission {
+  Commission { ..was, request: Request { change: :in_words(words), reason: "" } }
 }
 
 pub fn new_order() -> Commission { Commission { ..sample(0, 0), status: :requested } }

@@ -38,8 +38,7 @@ pub fn keeps_its_last_bill(was: Commission, now: Commission) -> Bool {
 
 pub fn changes_by_agreement(was: Commission, now: Commission, side: Side) -> Bool {
   if is_same_loop(was, now) { return true }
-  request = was.request else return false
-  quote = request.quote
+  some(:listed(quote)) = was.request?.change else return false
   side is :animator
     and was.status is :taken
     and quote.was == was.animation
@@ -56,12 +55,15 @@ pub fn confirms_current_quote(was: Commission, now: Commission, side: Side) -> B
 
   // A change that was waiting may stay, but not once the commission stops being taken.
   if now.request == was.request { return now.status is :taken or was.status is not :taken }
-  side is :client
-    and now.status is :taken
-    and request.quote.was == now.animation
-    and request.quote.finished == now.deliveries.size
-    and request.quote.wanted != now.animation
-    and request.quote.wanted.is_offered_by(now.prices)
+  if now.status is not :taken { return false }
+  match request.change {
+    :listed(quote) => side is :client
+      and quote.was == now.animation
+      and quote.finished == now.deliveries.size
+      and quote.wanted != now.animation
+      and quote.wanted.is_offered_by(now.prices)
+    :in_words(_) => side is :client and was.request is none
+  }
 }
 
 pub fn works_in_order(was: Commission, now: Commission, side: Side) -> Bool {

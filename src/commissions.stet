@@ -15,7 +15,7 @@ import ./state { State }
 
 pub type Phase = requested | drawing(Stage) | reviewing(Stage) | complete | declined | canceled
 
-pub type ChangeState = needs_answer | needs_new_quote
+pub type ChangeState = needs_answer | needs_new_quote | needs_offer
 
 // A commission in a list.
 pub data Summary {
@@ -97,6 +97,8 @@ fn phase_of(commission: Commission) -> Phase {
 }
 
 fn change_state(commission: Commission) -> ChangeState? {
-  if commission.request is none { return none }
-  if commission.needs_new_quote() { :needs_new_quote } else { :needs_answer }
+  match try commission.request?.change {
+    :listed(_) => if commission.needs_new_quote() { :needs_new_quote } else { :needs_answer }
+    :in_words(_) => :needs_offer
+  }
 }

@@ -7,7 +7,7 @@ import ../share/storefront { suggested_shop }
 import ../share/writing { Link }
 import ./account { joined }
 import ./changes
-import ./helpers { Cast, details, latest, taken_order }
+import ./helpers { Cast, confirmed_quote, details, latest, taken_order }
 import ./main { play }
 import ./orders
 import ./shop { edit_shop, open_shop }
@@ -27,9 +27,10 @@ fn take_any_step(cast: Cast) {
     :unfinish => kit.send(Server.work.unfinish(latest(kit, id)))
     :approve => cast.approve()
     :ask_for_change => cast.ask([13])
+    :ask_in_words => cast.ask_in_words("Give her a hat")
     :confirm_quote => {
-      request = shown.request else panic("a change is waiting")
-      cast.ann.send(Server.changes.confirm(id, cast.quote(request.quote.wanted.chosen().values())))
+      quote = confirmed_quote(shown) else panic("a listed change is waiting")
+      cast.ann.send(Server.changes.confirm(id, cast.quote(quote.wanted.chosen().values())))
     }
     :withdraw_change => ann.send(Server.changes.withdraw(latest(ann, id)))
     :accept_change => cast.accept()

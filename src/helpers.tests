@@ -7,6 +7,7 @@ import ../share/loops { loop_with }
 import ../share/prices { Usd }
 import ../share/quotes { Quote }
 import ../share/storefront { suggested_shop }
+import ../share/writing { Words }
 import ./access { Version }
 import ./account { joined }
 import ./changes
@@ -14,6 +15,7 @@ import ./commission { Brief }
 import ./commissions { Details, Phase }
 import ./orders
 import ./shop { open_shop }
+import ./wishes
 import ./work
 
 pub fn ordering(title: Str, choice_ids: [Int] = []) -> ExportCall<Text> {
@@ -82,6 +84,13 @@ pub fn Cast.quote(self, choice_ids: [Int]) -> Seen<Quote> {
 
 pub fn Cast.ask(self, choice_ids: [Int]) {
   @ann.send(Server.changes.ask(@id, @quote(choice_ids), ""))
+}
+
+pub fn Cast.ask_in_words(self, words: Words) { @ann.send(Server.wishes.ask(@id, words, "")) }
+
+// The quote that the client confirmed for the listed change that's waiting.
+pub fn confirmed_quote(shown: Details) -> Quote? {
+  if shown.request?.change is some(:listed(quote)) { quote } else { none }
 }
 
 pub fn Cast.accept(self) { @kit.send(Server.changes.accept(latest(@kit, @id))) }

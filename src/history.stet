@@ -2,7 +2,7 @@
 import ../share/prices { Usd }
 import ../share/quotes { Quote }
 import ../share/stages { Stage }
-import ../share/writing { Link, Note }
+import ../share/writing { Link, Note, Words }
 import ./roles { Side }
 
 pub type Happening =
@@ -20,6 +20,7 @@ pub type Happening =
   | declined_change
   | recorded_payment(amount: Usd)
   | wrote
+  | asked_in_words(words: Words)
 
 pub data Event { at: Moment, author_id: Text, what: Happening, note: Note }
 

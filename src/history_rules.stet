@@ -44,14 +44,18 @@ pub fn tells_the_step(entry: Event, earlier: Commission?, later: Commission, sid
     :approved(stage) => Int(stage) == was.approved
       and now == Progress { ..was, approved: was.approved + 1 }
     :asked_for_change(quote) => was.request is none
-      and now == Progress { ..was, request: Request { quote, reason: entry.note } }
-    :confirmed_new_quote(quote) => was.request is some(request)
-      and quote != request.quote
-      and quote.wanted == request.quote.wanted
-      and now == Progress { ..was, request: Request { ..request, quote } }
+      and now == Progress { ..was, request: Request { change: :listed(quote), reason: entry.note } }
+    :confirmed_new_quote(quote) => was.request
+        is some(Request { change: :listed(confirmed), reason })
+      and quote != confirmed
+      and quote.wanted == confirmed.wanted
+      and now == Progress { ..was, request: Request { change: :listed(quote), reason } }
+    :asked_in_words(words) => was.request is none
+      and now
+        == Progress { ..was, request: Request { change: :in_words(words), reason: entry.note } }
     :withdrew_change => side is :client and drops_the_request(was, now)
     :declined_change => side is :animator and drops_the_request(was, now)
-    :accepted_change(quote) => was.request?.quote == quote
+    :accepted_change(quote) => was.request?.change == some(:listed(quote))
       and now.changes == was.changes + 1
       and now.status == was.status
       and now.paid == was.paid

@@ -1,4 +1,4 @@
-import ./commission { asking, new_order, quote_on, sample, with_change }
+import ./commission { asking, asking_in_words, new_order, quote_on, sample, with_change }
 import ./history { Happening }
 
 data Step { what: Happening, side: Side, was: Commission?, now: Commission }
@@ -22,6 +22,12 @@ fn fair_steps() -> List<Step> {
     step(:approved(:motion), :client, later, sample(2, 2)),
     step(:asked_for_change(quote), :client, going, asked),
     step(:confirmed_new_quote(quote_on(later, [22])), :client, overtaken, asking(later, [22])),
+    step(
+      :asked_in_words("Give her a hat"),
+      :client,
+      going,
+      asking_in_words(going, "Give her a hat"),
+    ),
     step(:withdrew_change, :client, asked, going),
     step(:declined_change, :animator, asked, going),
     step(:accepted_change(quote), :animator, asked, with_change(asked, quote)),
@@ -50,6 +56,7 @@ test "an entry can't name another stage, link, quote or amount" {
     :asked_for_change(quote_on(sample(1, 1), [23])),
     :confirmed_new_quote(quote_on(sample(2, 1), [23])),
     :accepted_change(quote_on(sample(1, 1), [23])),
+    :asked_in_words("Give her a cap"),
     :recorded_payment(-5),
   ]
 

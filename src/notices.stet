@@ -47,6 +47,7 @@ fn subject_of(what: Happening) -> Text? {
     :unfinished(stage) => "Back in progress: {stage.title}"
     :approved(stage) => "Approved: {stage.title}"
     :asked_for_change(_) | :confirmed_new_quote(_) => "A change is waiting for your answer"
+    :asked_in_words(_) => "A change is waiting for your offer"
     :accepted_change(_) => "Your change was accepted"
     :declined_change => "Your change was declined"
     :wrote => "You have a new message"

@@ -15,6 +15,7 @@ import ./queue
 import ./reset
 import ./shop
 import ./state { database }
+import ./wishes
 import ./work
 
 pub fn config() -> http.Config {
@@ -36,6 +37,7 @@ pub fn add(edit router: backend.Router) {
   queue.add_routes(edit router)
   reset.add_routes(edit router)
   shop.add_routes(edit router)
+  wishes.add_routes(edit router)
   work.add_routes(edit router)
   backend.add_sign_out(edit router, database)
   router.background(() => account_mail.send_codes(database))

@@ -1,7 +1,7 @@
 // These tests break each rule in `State.rules` on purpose. The mutations never do, so nothing else
 // would notice if a rule were weakened or removed.
 
-import ./commission { Request, asking, new_order, quote_on, sample, with_change }
+import ./commission { Request, asking, asking_in_words, new_order, quote_on, sample, with_change }
 import ./history { Happening }
 
 // Ann and Bo are clients, Kit is the animator, and Mum is a guardian.
@@ -198,12 +198,19 @@ test "only the client confirms a quote, and only a current one at the order's pr
 
   var cheap = quote_on(was, [22])
   cheap.wanted.picks[1].choice.extra = 0
-  expect who_may(was, Commission { ..was, request: Request { quote: cheap, reason: "" } }) == []
+  expect who_may(was, Commission { ..was, request: Request { change: :listed(cheap), reason: "" } })
+    == []
+}
+
+test "only the client asks in words, and nobody can reword that" {
+  (was, asked) = (sample(2, 1), asking_in_words(sample(2, 1), "Give her a hat"))
+  expect who_may(was, asked) == ["ann"]
+  expect who_may(each(copy asked, asking(was, [22])), asking_in_words(was, "Give her a cap")) == []
 }
 
 test "a change only waits on a commission that's been taken and hasn't ended" {
   idle = Commission { ..sample(0, 0), status: each(:requested, :declined, :canceled) }
-  expect who_may(idle, asking(idle, [22])) == []
+  expect who_may(idle, each(asking(idle, [22]), asking_in_words(idle, "Give her a hat"))) == []
 
   asked = asking(sample(0, 0), [22])
   expect who_may(asked, Commission { ..asked, status: :canceled }) == []

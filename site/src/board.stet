@@ -9,7 +9,8 @@ import ./welcome { Availability }
 
 // `queued` is in the queue's order.
 pub view Board(front: Front, queued: List<Summary>, may_edit_shop: Bool) {
-  live to_answer = queued.count(it => it.phase is :requested or it.change is some(:needs_answer))
+  live to_answer =
+    queued.count(it => it.phase is :requested or it.change is some(:needs_answer | :needs_offer))
 
   <title>"The queue"</title>
   <header>

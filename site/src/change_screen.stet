@@ -1,36 +1,84 @@
 // Where a client tries out a change of mind, and sees what it would undo before they ask for it.
 import calls
 import router
+import widgets/tabs
 import ../../share/loops { Loop }
 import ../../share/prices { Option }
 import ../../share/quotes { Quote }
 import ../../src/changes
 import ../../src/commissions { Details }
-import ./layout { Notice, Shell }
+import ../../src/wishes
+import ./layout { Field, Notice, Shell }
 import ./money { dollars }
 import ./picker { Picker }
 import ./quote_view { QuoteView, reopened_text }
 
+table Way  | title: Str {
+  listed   | "From the list"
+  in_words | "In your own words"
+}
+
 view ChangeScreen(id: Text) at "/commissions/{id}/change" in Shell {
   live details = await Server.commissions.one(id)
+  var way = Way.listed
 
   <title>"Ask for a change"</title>
   <header>
     <hgroup>
       <h1>"Ask for a change"</h1>
-      <p>"Try out any choice. Nothing changes until you confirm it and the animator accepts."</p>
+      <p>"Nothing changes until you and the animator have both agreed to a quote."</p>
     </hgroup>
     <a class="button" href="/commissions/{id}">"Back to the commission"</a>
   </header>
   if @details.may.has(:ask_for_change) {
-    // The form starts from the loop's choices, so it has to start over when they change.
-    <ChangeForm details={@details} key={@details.changes.size}/>
+    <tabs.Tabs
+      id="ways"
+      aria-label="Ways to ask"
+      items={Way.all}
+      selected={@way}
+      on.select={@way = value}
+    >
+      view label(tab) { {tab.title} }
+    </tabs.Tabs>
+    <tabs.Panel id="ways">
+      match @way {
+        // The form starts from the loop's choices, so it has to start over when they change.
+        :listed => <ChangeForm details={@details} key={@details.changes.size}/>
+        :in_words => <WordsForm id={id}/>
+      }
+    </tabs.Panel>
   } else {
     <Notice
       title="You can't ask for a change right now"
       text="A client can ask for one change at a time, once the animator has taken their order."
     />
   }
+}
+
+view WordsForm(id: Text) {
+  <form
+    on.submit={
+      await Server.wishes.ask(id, form)
+      router.push("/commissions/{id}")
+    }
+  >
+    <Field
+      label="What would you like changed?"
+      name="words"
+      placeholder="Give her a hat"
+      autocomplete="off"
+      required
+    />
+    <ReasonField/>
+    <p class="muted">
+      "The animator will say which stage it affects and what it adds. You'll see that quote before you decide."
+    </p>
+    <button class="primary">"Ask for an offer"</button>
+  </form>
+}
+
+view ReasonField() {
+  <div><label>"Tell the animator more (optional)" <textarea name="reason" rows="2"/></label></div>
 }
 
 fn quote_for(details: Details, chosen: Map<Int, Int>) -> Quote {
@@ -57,9 +105,7 @@ view ChangeForm(details: Details) {
       <Picker prices={details.prices} chosen={edit @chosen} current={details.animation}>
         view hint(option) { <RedoHint details={details} option={option}/> }
       </Picker>
-      <div>
-        <label>"Tell the animator more (optional)" <textarea name="reason" rows="2"/></label>
-      </div>
+      <ReasonField/>
     </div>
     <aside class="card stack sticky">
       <h2>"Your quote"</h2>

@@ -28,6 +28,7 @@ pub view ChangeBadge(change: ChangeState?) {
   match change {
     some(:needs_answer) => <span class="badge danger">"Change requested"</span>
     some(:needs_new_quote) => <span class="badge warning">"New quote to confirm"</span>
+    some(:needs_offer) => <span class="badge danger">"Waiting for an offer"</span>
     none => {}
   }
 }

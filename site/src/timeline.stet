@@ -61,9 +61,10 @@ view HappeningIcon(what: Happening) {
     :ordered => <Icon name={icons.sparkles}/>
     :took_order | :approved(_) => <Icon name={icons.check}/>
     :finished(_, _) | :unfinished(_) => <Icon name={icons.pencil}/>
-    :asked_for_change(_) | :confirmed_new_quote(_) | :accepted_change(_) => <Icon
-      name={icons.rotate_ccw}
-    />
+    :asked_for_change(_)
+      | :asked_in_words(_)
+      | :confirmed_new_quote(_)
+      | :accepted_change(_) => <Icon name={icons.rotate_ccw}/>
     :declined_order | :canceled | :withdrew_change | :declined_change => <Icon name={icons.x}/>
     :recorded_payment(_) => <Icon name={icons.coins}/>
     :wrote => <Icon name={icons.message_circle}/>
@@ -82,6 +83,7 @@ fn describe(what: Happening) -> Text {
     :asked_for_change(quote) =>
       "asked to change {swaps_text(quote)} ({signed_dollars(quote.added_price())})"
     :confirmed_new_quote(quote) => "confirmed a new quote ({signed_dollars(quote.added_price())})"
+    :asked_in_words(words) => "asked for a change in their own words: “{words}”"
     :withdrew_change => "withdrew the change"
     :accepted_change(quote) =>
       "accepted the change ({signed_dollars(quote.added_price())}), {effect(quote)}"

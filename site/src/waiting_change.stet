@@ -8,24 +8,37 @@ import ../../src/commissions { Details }
 import ./layout { NoteDialog, Notice }
 import ./money { signed_dollars }
 import ./quote_view { QuoteView }
+import ./waiting_wish { WaitingWish }
 
 pub view WaitingChange(details: Details, request: Request, seen: Seen<Version>) {
-  // This is the quote that the client confirmed, unless the work has moved on since.
-  live quote = Quote { ..request.quote, finished: details.summary.finished }
-
   <div class="card stack waiting-change">
-    <Heading details={details} confirmed={request.quote}/>
-    if not request.reason.is_blank() { <p class="written">"“{request.reason}”"</p> }
-    <QuoteView quote={@quote} total={details.summary.total}/>
-    <div class="row">
-      if details.may.has(:confirm_quote) { <ConfirmButton id={details.summary.id} quote={@quote}/> }
-      if details.may.has(:accept_change) {
-        <button class="primary" on.click={await Server.changes.accept(seen)}>
-          "Accept change"
-        </button>
-      }
-      <DropButtons details={details} seen={seen}/>
-    </div>
+    match request.change {
+      :listed(quote) => <ListedChange
+        details={details}
+        confirmed={quote}
+        reason={request.reason}
+        seen={seen}
+      />
+      :in_words(words) => <WaitingWish details={details} words={words} reason={request.reason}>
+        <DropButtons details={details} seen={seen}/>
+      </WaitingWish>
+    }
+  </div>
+}
+
+view ListedChange(details: Details, confirmed: Quote, reason: Str, seen: Seen<Version>) {
+  // This is the quote that the client confirmed, unless the work has moved on since.
+  live quote = Quote { ..confirmed, finished: details.summary.finished }
+
+  <Heading details={details} confirmed={confirmed}/>
+  if not reason.is_blank() { <p class="written">"“{reason}”"</p> }
+  <QuoteView quote={@quote} total={details.summary.total}/>
+  <div class="row">
+    if details.may.has(:confirm_quote) { <ConfirmButton id={details.summary.id} quote={@quote}/> }
+    if details.may.has(:accept_change) {
+      <button class="primary" on.click={await Server.changes.accept(seen)}>"Accept change"</button>
+    }
+    <DropButtons details={details} seen={seen}/>
   </div>
 }
 
