@@ -100,6 +100,10 @@ spec fn Quote.added_by(self, stage: Stage) -> Int {
   @wanted.listed_cents(stage) - @was.listed_cents(stage)
 }
 
+pub fn Quote.added_wishes(self) -> List<Wish> {
+  @wanted.wishes.filter(wish => not @was.wishes.has(wish))
+}
+
 // One option's choice, before and after a change.
 pub data Swap { was: Pick, wanted: Pick }
 

@@ -185,6 +185,7 @@ fn set_up_users(name: Str) -> Customer {
       "/_calls/people/*", "/_calls/shop/save", "/_calls/shop/settings", "/_calls/orders/take_on",
       "/_calls/orders/decline", "/_calls/work/finish", "/_calls/work/unfinish",
       "/_calls/changes/accept", "/_calls/changes/decline", "/_calls/payments/*", "/_calls/ledger/*",
+      "/_calls/wishes/offer",
     ],
     refused: [(signed_out, "/_calls/account/me"), (guardian, not_for_guardians)],
     leavers: [(leaver, admin.new_call(Server.people.set_disabled(leaver_id, true)))],
@@ -200,6 +201,7 @@ fn go_through_changes(cast: Cast) {
   ann.send(Server.changes.confirm(id, cast.quote([22])))
   cast.accept()
   cast.ask_in_words("Give her a hat")
+  cast.offer(:sketch, 1.50)
   ann.send(Server.changes.withdraw(latest(ann, id)))
   cast.ask([42])
 }

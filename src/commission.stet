@@ -1,7 +1,7 @@
 // One client's commission: how far along it is, what it costs, and what can happen to it next.
 import server/store
-import ../share/loops { Loop }
-import ../share/prices { PriceList, Usd }
+import ../share/loops { Loop, Wish }
+import ../share/prices { Price, PriceList, Usd }
 import ../share/quotes { Quote }
 import ../share/stages { Stage, StageCount }
 import ../share/writing { Link, Message, Note, Title, Words }
@@ -14,8 +14,13 @@ pub type Status = requested | taken | declined | canceled
 // A stage that the animator has marked done.
 pub data Delivery { link: Link?, at: Moment }
 
-// A listed change has the quote that the client last confirmed.
-pub type Change = listed(quote: Quote) | in_words(words: Words)
+// The animator's answer to a change in words. `id` is the revision that it was made at, so no two
+// on a commission are the same, even if they read the same.
+pub data Offer { id: Int, stage: Stage, extra: Price, note: Note }
+
+// A listed change has the quote that the client last confirmed, and one in words has the latest
+// offer.
+pub type Change = listed(quote: Quote) | in_words(words: Words, offer: Offer?)
 
 // A change that's waiting for an answer.
 pub data Request { change: Change, reason: Note }
@@ -143,7 +148,14 @@ pub fn Commission.needs_new_quote(self) -> Bool {
   @request?.change is some(:listed(quote)) and not @is_current(quote)
 }
 
-pub fn Commission.is_asked_in_words(self) -> Bool { @request?.change is some(:in_words(_)) }
+pub fn Commission.is_asked_in_words(self) -> Bool { @request?.change is some(:in_words(_, _)) }
+
+// The quote that the waiting offer makes, with the stages that are finished now.
+pub fn Commission.offered_quote(self) -> Quote? {
+  some(:in_words(words, some(offer))) = @request?.change else return none
+  wish = Wish { id: offer.id, words, stage: offer.stage, extra: offer.extra }
+  Quote.for_wish(@animation, wish, @finished())
+}
 
 pub fn Commission.make_change(edit self, quote: Quote) {
   require @is_current(quote) and @status is :taken

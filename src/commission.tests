@@ -27,7 +27,13 @@ pub fn asking(was: Commission, choice_ids: [Int]) -> Commission {
 }
 
 pub fn asking_in_words(was: Commission, words: Words) -> Commission {
-  Commission { ..was, request: Request { change: :in_words(words), reason: "" } }
+  Commission { ..was, request: Request { change: :in_words(words, none), reason: "" } }
+}
+
+// The words and the terms are the wish's.
+pub fn offering(was: Commission, wish: Wish) -> Commission {
+  offer = Offer { id: wish.id, stage: wish.stage, extra: wish.extra, note: "" }
+  Commission { ..was, request: Request { change: :in_words(wish.words, offer), reason: "" } }
 }
 
 pub fn new_order() -> Commission { Commission { ..sample(0, 0), status: :requested } }

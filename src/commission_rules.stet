@@ -1,6 +1,8 @@
 // How a commission may go from what it `was` to what it is `now`. `State.rules` holds every change
 // to these. The mutations don't call them, so a slip in one can't also be a slip in its rule.
-import ./commission { Commission }
+import ../share/loops { Wish }
+import ../share/quotes { Quote }
+import ./commission { Commission, Request }
 import ./roles { Side }
 
 pub fn starts_afresh(now: Commission) -> Bool {
@@ -62,8 +64,24 @@ pub fn confirms_current_quote(was: Commission, now: Commission, side: Side) -> B
       and quote.finished == now.deliveries.size
       and quote.wanted != now.animation
       and quote.wanted.is_offered_by(now.prices)
-    :in_words(_) => side is :client and was.request is none
+    :in_words(_, none) => side is :client and was.request is none
+    :in_words(words, some(offer)) => side is :animator
+      and offer.id == was.revision
+      and was.request is some(Request { change: :in_words(written, _), reason })
+      and words == written
+      and request.reason == reason
   }
+}
+
+// Whether the quote adds the words that are waiting, on the latest offer's terms, to the work as it
+// stands, and changes nothing else.
+pub fn is_for_latest_offer(commission: Commission, quote: Quote) -> Bool {
+  some(:in_words(words, some(offer))) = commission.request?.change else return false
+  wish = Wish { id: offer.id, words, stage: offer.stage, extra: offer.extra }
+  quote.was == commission.animation
+    and quote.finished == commission.deliveries.size
+    and quote.wanted.picks == quote.was.picks
+    and quote.wanted.wishes == quote.was.wishes + [wish]
 }
 
 pub fn works_in_order(was: Commission, now: Commission, side: Side) -> Bool {

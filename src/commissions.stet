@@ -15,7 +15,7 @@ import ./state { State }
 
 pub type Phase = requested | drawing(Stage) | reviewing(Stage) | complete | declined | canceled
 
-pub type ChangeState = needs_answer | needs_new_quote | needs_offer
+pub type ChangeState = needs_answer | needs_new_quote | needs_offer | has_offer
 
 // A commission in a list.
 pub data Summary {
@@ -42,6 +42,7 @@ pub data Details {
   animation: Loop,
   deliveries: List<Delivery>,
   request: Request?,
+  offered: Quote?,  // What the waiting offer comes to now.
   changes: List<Quote>,
   left_off: Stage?,  // It's done, but isn't on the bill.
 }
@@ -58,6 +59,7 @@ export query one(user: User, db: State, id: Text) -> Details {
     animation: commission.animation,
     deliveries: commission.deliveries,
     request: commission.request,
+    offered: commission.offered_quote(),
     changes: commission.changes,
     left_off: commission.left_off(),
   }
@@ -99,6 +101,7 @@ fn phase_of(commission: Commission) -> Phase {
 fn change_state(commission: Commission) -> ChangeState? {
   match try commission.request?.change {
     :listed(_) => if commission.needs_new_quote() { :needs_new_quote } else { :needs_answer }
-    :in_words(_) => :needs_offer
+    :in_words(_, none) => :needs_offer
+    :in_words(_, some(_)) => :has_offer
   }
 }

@@ -4,10 +4,11 @@ import tasks
 import test_tabs { BrowserTab, css }
 import server/scenarios { Reply, TestClient, becomes_true, wait }
 import ../share/loops { loop_with }
-import ../share/prices { Usd }
+import ../share/prices { Price, Usd }
 import ../share/quotes { Quote }
+import ../share/stages { Stage }
 import ../share/storefront { suggested_shop }
-import ../share/writing { Words }
+import ../share/writing { Note, Words }
 import ./access { Version }
 import ./account { joined }
 import ./changes
@@ -87,6 +88,13 @@ pub fn Cast.ask(self, choice_ids: [Int]) {
 }
 
 pub fn Cast.ask_in_words(self, words: Words) { @ann.send(Server.wishes.ask(@id, words, "")) }
+
+pub fn Cast.offer(self, stage: Stage, extra: Price, note: Note = "") {
+  @kit.send(Server.wishes.offer(latest(@kit, @id), stage, extra, note))
+}
+
+// The quote that Ann's screen would show for the offer now.
+pub fn Cast.offered(self) -> Quote { details(@ann, @id).offered else panic("there's no offer") }
 
 // The quote that the client confirmed for the listed change that's waiting.
 pub fn confirmed_quote(shown: Details) -> Quote? {

@@ -21,6 +21,7 @@ pub type Happening =
   | recorded_payment(amount: Usd)
   | wrote
   | asked_in_words(words: Words)
+  | offered(quote: Quote)
 
 pub data Event { at: Moment, author_id: Text, what: Happening, note: Note }
 

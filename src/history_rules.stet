@@ -2,6 +2,7 @@
 // history can't say what didn't happen, or leave out part of a step. The mutations don't call it.
 import ../share/prices { Usd }
 import ./commission { Commission, Delivery, Request, Status }
+import ./commission_rules { is_for_latest_offer }
 import ./history { Event }
 import ./roles { Side }
 
@@ -51,8 +52,15 @@ pub fn tells_the_step(entry: Event, earlier: Commission?, later: Commission, sid
       and quote.wanted == confirmed.wanted
       and now == Progress { ..was, request: Request { change: :listed(quote), reason } }
     :asked_in_words(words) => was.request is none
-      and now
-        == Progress { ..was, request: Request { change: :in_words(words), reason: entry.note } }
+      and now == Progress {
+        ..was,
+        request: Request { change: :in_words(words, none), reason: entry.note },
+      }
+    :offered(quote) => now.request?.change is some(:in_words(_, some(offer)))
+      and offer.note == entry.note
+      and is_for_latest_offer(later, quote)
+      and now.request != was.request
+      and now == Progress { ..was, request: now.request }
     :withdrew_change => side is :client and drops_the_request(was, now)
     :declined_change => side is :animator and drops_the_request(was, now)
     :accepted_change(quote) => was.request?.change == some(:listed(quote))

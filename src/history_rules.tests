@@ -1,10 +1,17 @@
-import ./commission { asking, asking_in_words, new_order, quote_on, sample, with_change }
+import ../share/loops { Wish, hat }
+import ../share/quotes { Quote }
+import ../share/stages { StageCount }
+import ./commission { asking, asking_in_words, new_order, offering, quote_on, sample, with_change }
 import ./history { Happening }
 
 data Step { what: Happening, side: Side, was: Commission?, now: Commission }
 
 fn step(what: Happening, side: Side, was: Commission?, now: Commission) -> Step {
   Step { what, side, was, now }
+}
+
+fn quote_for(wish: Wish, finished: StageCount) -> Quote {
+  Quote.for_wish(sample(0, 0).animation, wish, finished)
 }
 
 // One fair step for each kind of entry.
@@ -27,6 +34,12 @@ fn fair_steps() -> List<Step> {
       :client,
       going,
       asking_in_words(going, "Give her a hat"),
+    ),
+    step(
+      :offered(quote_for(hat, 1)),
+      :animator,
+      asking_in_words(going, hat.words),
+      offering(going, hat),
     ),
     step(:withdrew_change, :client, asked, going),
     step(:declined_change, :animator, asked, going),
@@ -57,6 +70,8 @@ test "an entry can't name another stage, link, quote or amount" {
     :confirmed_new_quote(quote_on(sample(2, 1), [23])),
     :accepted_change(quote_on(sample(1, 1), [23])),
     :asked_in_words("Give her a cap"),
+    :offered(quote_for(hat, 0)),
+    :offered(quote_for(Wish { ..hat, extra: 1 }, 1)),
     :recorded_payment(-5),
   ]
 

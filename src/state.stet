@@ -130,8 +130,10 @@ pub State is saved_state.Stored {
     proved require kept_art
 
     is_confirmed = all_steps(before, after, tx, rules.confirms_current_quote)
-    kept_quotes =
-      tx.keeps_rule("only the client confirms a quote, and only a current one", is_confirmed)
+    kept_quotes = tx.keeps_rule(
+      "the client asks at a current quote or in words, and the animator offers",
+      is_confirmed,
+    )
     proved require kept_quotes
 
     is_agreed = all_steps(before, after, tx, rules.changes_by_agreement)

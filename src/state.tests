@@ -1,7 +1,10 @@
 // These tests break each rule in `State.rules` on purpose. The mutations never do, so nothing else
 // would notice if a rule were weakened or removed.
 
-import ./commission { Request, asking, asking_in_words, new_order, quote_on, sample, with_change }
+import ../share/loops { Wish, hat }
+import ./commission {
+  Request, asking, asking_in_words, new_order, offering, quote_on, sample, with_change,
+}
 import ./history { Happening }
 
 // Ann and Bo are clients, Kit is the animator, and Mum is a guardian.
@@ -206,6 +209,22 @@ test "only the client asks in words, and nobody can reword that" {
   (was, asked) = (sample(2, 1), asking_in_words(sample(2, 1), "Give her a hat"))
   expect who_may(was, asked) == ["ann"]
   expect who_may(each(copy asked, asking(was, [22])), asking_in_words(was, "Give her a cap")) == []
+}
+
+// `holding` saves a commission at revision 0, which is then the id of an offer on it.
+const offered_hat = Wish { ..hat, id: 0 }
+
+test "only the animator offers, under a new id, and only for the words that are waiting" {
+  was = sample(2, 1)
+  (asked, offered) = (asking_in_words(was, hat.words), offering(was, offered_hat))
+  expect who_may(each(copy asked, offering(was, Wish { ..hat, id: -1 })), offered) == ["kit"]
+  expect who_may(each(copy was, asking(was, [22]), asking_in_words(was, "A cap")), offered) == []
+  expect who_may(asked, offering(was, Wish { ..hat, id: -1 })) == []
+  expect who_may(offered, asked) == []
+
+  var excused = copy offered
+  if edit excused.request is some(request) { request.reason = "I'll pay anything." }
+  expect who_may(asked, excused) == []
 }
 
 test "a change only waits on a commission that's been taken and hasn't ended" {

@@ -1,15 +1,39 @@
-// A change that isn't on the list. The client describes it in their own words.
+// A change that isn't on the list. The client describes it in their own words, and the animator
+// answers with an offer.
+import calls { Seen }
 import server/backend { Tx, User }
+import ../share/prices { Price }
+import ../share/stages { Stage }
 import ../share/writing { Note, Words }
 import ./access
+import ./access { Version }
 import ./allowances
 import ./changes { start_waiting }
-import ./commission { Request }
+import ./commission { Offer, Request }
 import ./state { State }
 
 export mutation ask(user: User, edit db: State, edit tx: Tx, id: Text, words: Words, reason: Note) {
   var folder = access.open_to(db, user, id, :ask_in_words)
   allowances.check_one_is_left(db, user, folder, :changes, tx.now)
-  start_waiting(edit folder.commission, edit tx, Request { change: :in_words(words), reason })
+  start_waiting(edit folder.commission, edit tx, Request { change: :in_words(words, none), reason })
   folder.save(edit db, edit tx, :asked_in_words(words), reason)
+}
+
+// Replaces any earlier offer.
+export mutation offer(
+  user: User,
+  edit db: State,
+  edit tx: Tx,
+  seen: Seen<Version>,
+  stage: Stage,
+  extra: Price,
+  note: Note,
+) {
+  var folder = access.open_as_seen(db, user, seen, :make_offer)
+  some(Request { change: :in_words(words, _), reason }) =
+    folder.commission.request else panic("an offer is refused unless a change in words is waiting")
+  latest = Offer { id: folder.commission.revision, stage, extra, note }
+  folder.commission.request = Request { change: :in_words(words, latest), reason }
+  quote = folder.commission.offered_quote() else panic("there's an offer now")
+  folder.save(edit db, edit tx, :offered(quote), note)
 }

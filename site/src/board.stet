@@ -73,6 +73,6 @@ view Ticket(summary: Summary, number: Int) {
       :complete => <span class="badge success">"Complete"</span>
       else => <span class="badge primary">"To draw"</span>
     }
-    <ChangeBadge change={summary.change}/>
+    <ChangeBadge summary={summary}/>
   </a>
 }

@@ -55,7 +55,7 @@ view LoopTile(summary: Summary, place: Int?) {
     </p>
     <div class="row">
       <PhaseBadge phase={summary.phase}/>
-      <ChangeBadge change={summary.change}/>
+      <ChangeBadge summary={summary}/>
     </div>
   </a>
 }

@@ -1,6 +1,6 @@
 // How a commission's progress is put into words.
 import ../../share/stages { Stage }
-import ../../src/commissions { ChangeState, Phase, Summary }
+import ../../src/commissions { Phase, Summary }
 
 pub fn phase_title(phase: Phase) -> Text {
   match phase {
@@ -24,11 +24,14 @@ pub view PhaseBadge(phase: Phase) {
   </span>
 }
 
-pub view ChangeBadge(change: ChangeState?) {
-  match change {
+pub view ChangeBadge(summary: Summary) {
+  match summary.change {
     some(:needs_answer) => <span class="badge danger">"Change requested"</span>
     some(:needs_new_quote) => <span class="badge warning">"New quote to confirm"</span>
     some(:needs_offer) => <span class="badge danger">"Waiting for an offer"</span>
+    some(:has_offer) => <span class="badge warning">
+      if summary.side is :client { "Waiting for you" } else { "Waiting for the client" }
+    </span>
     none => {}
   }
 }

@@ -1,5 +1,6 @@
 // A quote: what changes, which stages reopen, and what that adds to the price.
 import icons { Icon }
+import ../../share/loops { Wish }
 import ../../share/prices { Usd }
 import ../../share/quotes { Quote }
 import ../../share/stages { Stage }
@@ -28,6 +29,11 @@ pub view QuoteView(quote: Quote, total: Usd) {
           <strong>{swap.wanted.choice.label}</strong>
         </li>
       }
+      for wish in quote.added_wishes() {
+        <li>
+          <strong>"“{wish.words}”"</strong> <div class="muted">"From {terms_text(wish)}"</div>
+        </li>
+      }
     </ul>
     <ol class="fates">
       for stage in Stage.all key stage {
@@ -53,7 +59,13 @@ pub view QuoteView(quote: Quote, total: Usd) {
       if quote.reopened().is_empty() { <Line label="No finished work to redo" amount="$0"/> }
       if quote.difference() != 0 {
         <Line
-          label="Price difference of the new choice"
+          label={
+            if quote.wanted.wishes == quote.was.wishes {
+              "Price difference of the new choice"
+            } else {
+              "Price difference"
+            }
+          }
           amount={signed_dollars(quote.difference())}
         />
       }
@@ -70,6 +82,16 @@ pub view QuoteView(quote: Quote, total: Usd) {
 // Gives "Length to 4 seconds, Shading to Flat".
 pub fn swaps_text(quote: Quote) -> Text {
   quote.swaps().map(swap => "{swap.was.option} to {swap.wanted.choice.label}").join(", ")
+}
+
+// Gives "“Give her a hat” from sketch on, with an extra of $1.50 a stage".
+pub fn wishes_text(quote: Quote) -> Text {
+  quote.added_wishes().map(wish => "“{wish.words}” from {terms_text(wish)}").join(", ")
+}
+
+fn terms_text(wish: Wish) -> Text {
+  extra = if wish.extra == 0 { "no extra" } else { "an extra of {dollars(wish.extra)} a stage" }
+  "{wish.stage.title.lower_ascii()} on, with {extra}"
 }
 
 // Gives "motion, clean lines".

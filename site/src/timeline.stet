@@ -6,7 +6,7 @@ import ../../src/conversation { Entry }
 import ../../src/history { Happening }
 import ./layout { OutsideLink }
 import ./money { dollars, signed_dollars }
-import ./quote_view { reopened_text, swaps_text }
+import ./quote_view { reopened_text, swaps_text, wishes_text }
 
 pub view Timeline(id: Text, entries: List<Entry>, may_write: Bool) {
   <div class="card stack">
@@ -66,7 +66,7 @@ view HappeningIcon(what: Happening) {
       | :confirmed_new_quote(_)
       | :accepted_change(_) => <Icon name={icons.rotate_ccw}/>
     :declined_order | :canceled | :withdrew_change | :declined_change => <Icon name={icons.x}/>
-    :recorded_payment(_) => <Icon name={icons.coins}/>
+    :recorded_payment(_) | :offered(_) => <Icon name={icons.coins}/>
     :wrote => <Icon name={icons.message_circle}/>
   }
 }
@@ -84,6 +84,7 @@ fn describe(what: Happening) -> Text {
       "asked to change {swaps_text(quote)} ({signed_dollars(quote.added_price())})"
     :confirmed_new_quote(quote) => "confirmed a new quote ({signed_dollars(quote.added_price())})"
     :asked_in_words(words) => "asked for a change in their own words: “{words}”"
+    :offered(quote) => "offered {wishes_text(quote)} ({signed_dollars(quote.added_price())})"
     :withdrew_change => "withdrew the change"
     :accepted_change(quote) =>
       "accepted the change ({signed_dollars(quote.added_price())}), {effect(quote)}"

@@ -19,7 +19,12 @@ pub view WaitingChange(details: Details, request: Request, seen: Seen<Version>) 
         reason={request.reason}
         seen={seen}
       />
-      :in_words(words) => <WaitingWish details={details} words={words} reason={request.reason}>
+      :in_words(words, offer) => <WaitingWish
+        details={details}
+        words={words}
+        reason={request.reason}
+        offer={offer}
+      >
         <DropButtons details={details} seen={seen}/>
       </WaitingWish>
     }

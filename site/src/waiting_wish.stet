@@ -1,21 +1,54 @@
 // A change in the client's own words, which isn't settled yet.
+import calls
+import widgets/dialog
+import ../../share/loops { Wish }
+import ../../share/prices { Price }
+import ../../share/quotes { Quote }
+import ../../share/stages { Stage }
 import ../../share/writing { Words }
+import ../../src/commission { Offer }
 import ../../src/commissions { Details }
-import ./layout { Notice }
+import ../../src/wishes
+import ./layout { Field, Notice }
+import ./quote_view { QuoteView }
 
 // `children` are the buttons that end the change without making it.
-pub view WaitingWish(details: Details, words: Words, reason: Str, children: view()) {
+pub view WaitingWish(details: Details, words: Words, reason: Str, offer: Offer?, children: view()) {
+  var is_offering = false
+
   <Heading details={details}/>
-  <p class="written words"><strong>"“{words}”"</strong></p>
+  if offer is none { <p class="written"><strong>"“{words}”"</strong></p> }
   if not reason.is_blank() { <p class="written">"“{reason}”"</p> }
-  <div class="row">children()</div>
+  if details.offered is some(quote) { <QuoteView quote={quote} total={details.summary.total}/> }
+  if offer?.note is some(note) and not note.is_blank() {
+    <p class="written"><span class="muted">"The animator's note: "</span>{note}</p>
+  }
+  <div class="row">
+    if details.may.has(:make_offer) {
+      <button class.primary={offer is none} on.click={@is_offering = true}>
+        if offer is none { "Make an offer" } else { "Replace offer" }
+      </button>
+    }
+    children()
+  </div>
+  if @is_offering {
+    <OfferDialog details={details} words={words} earlier={offer} on.close={@is_offering = false}/>
+  }
 }
 
 view Heading(details: Details) {
   live client = details.summary.client
 
-  match details.summary.side {
-    :client => <Notice
+  match (details.summary.change, details.summary.side) {
+    (some(:has_offer), :client) => <Notice
+      title="You have an offer"
+      text="Confirming it makes the change at once. Until then, its quote follows the work."
+    />
+    (some(:has_offer), _) => <Notice
+      title="{@client} has an offer to confirm"
+      text="If they do, the change is made at once. Until then, its quote follows the work."
+    />
+    (_, :client) => <Notice
       title="You've asked for a change"
       text="It has no price yet. The animator will make you an offer, or decline it."
     />
@@ -24,4 +57,59 @@ view Heading(details: Details) {
       text="It isn't on the price list, so it needs an offer."
     />
   }
+}
+
+view OfferDialog(details: Details, words: Words, earlier: Offer?, on.close) {
+  var stage: Stage? = earlier?.stage
+  var extra: Price? = earlier?.extra else 0
+
+  // The words and the quote are both in the dialog, so only a step since it opened stops a press.
+  live decision = calls.deciding_on(details.version)
+
+  // This is none until the fields make an offer.
+  live wish = wish_from(details, words, @stage, @extra)
+
+  <dialog.Dialog aria-label="Your offer" on.close={on.close()}>
+    <h2>"Your offer"</h2>
+    <form
+      on.submit={
+        terms = @wish else return
+        await Server.wishes.offer(@decision.seen, terms.stage, terms.extra, form)
+        on.close()
+      }
+    >
+      <label>
+        "Earliest stage that it affects"
+        <select value={edit @stage} required autofocus>
+          <option value="">"Choose a stage"</option>
+          for choice in Stage.all key choice { <option value={choice.name}>{choice.title}</option> }
+        </select>
+      </label>
+      <Field label="Extra per stage, in dollars" inputmode="decimal" value={edit @extra} required/>
+      <Field
+        label="Note with the offer (optional)"
+        name="note"
+        value={earlier?.note else ""}
+        autocomplete="off"
+      />
+      if @wish is some(wish) {
+        <QuoteView
+          quote={Quote.for_wish(details.animation, wish, details.summary.finished)}
+          total={details.summary.total}
+        />
+      } else {
+        <p class="muted written">
+          "Give a stage, and an extra from $0 to $1,000, to see the quote for “{words}”."
+        </p>
+      }
+      <footer>
+        <button class="primary">"Send offer"</button>
+        <button type="button" on.click={on.close()}>"Go back"</button>
+      </footer>
+    </form>
+  </dialog.Dialog>
+}
+
+fn wish_from(details: Details, words: Words, stage: Stage?, extra: Price?) -> Wish? {
+  Wish { id: details.version.revision, words, stage: try stage, extra: try extra }
 }
