@@ -12,6 +12,9 @@ pub data Wish { key id: Int, words: Words, stage: Stage, extra: Price }
 
 pub const max_wishes = 10
 
+pub const no_room_for_a_wish =
+  "A loop can have {max_wishes} changes in your own words at a time. Ask to drop one first."
+
 pub type Wishes = List<Wish> where it.size <= max_wishes
 
 // `picks` has one item for each option, in the price list's order. The oldest wish is first.

@@ -200,9 +200,7 @@ fn go_through_changes(cast: Cast) {
   cast.finish()
   ann.send(Server.changes.confirm(id, cast.quote([22])))
   cast.accept()
-  cast.ask_in_words("Give her a hat")
-  cast.offer(:sketch, 1.50)
-  ann.send(Server.changes.withdraw(latest(ann, id)))
+  cast.add_wish("Give her a hat", :sketch, 1.50)
   cast.ask([42])
 }
 

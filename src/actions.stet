@@ -1,5 +1,6 @@
 // What can be done to a commission, by whom and when. Mutations refuse by these, and the page's
 // buttons come from them, so it offers just what the server allows.
+import ../share/loops { max_wishes, no_room_for_a_wish }
 import ./commission { Commission }
 import ./roles { Side }
 
@@ -13,6 +14,7 @@ pub table Action  | is_for_client: Bool | is_for_animator: Bool {
   ask_for_change  | true                | false
   ask_in_words    | true                | false
   make_offer      | false               | true
+  confirm_offer   | true                | false
   confirm_quote   | true                | false
   withdraw_change | true                | false
   accept_change   | false               | true
@@ -53,12 +55,14 @@ fn refusal_once_taken(commission: Commission, action: Action) -> Str? {
       "There's no stage waiting for approval."
     :ask_for_change | :ask_in_words if commission.request is not none =>
       "A change is already waiting."
-    :make_offer | :confirm_quote | :withdraw_change | :accept_change | :decline_change
+    :ask_in_words if commission.animation.wishes.size >= max_wishes => no_room_for_a_wish
+    :make_offer | :confirm_offer | :confirm_quote | :withdraw_change | :accept_change | :decline_change
       if commission.request is none => "That change is no longer waiting."
     :confirm_quote | :accept_change if commission.is_asked_in_words() =>
       "A change in the client's own words is only made by confirming an offer."
     :make_offer if not commission.is_asked_in_words() =>
       "That change is on the price list, so it needs no offer."
+    :confirm_offer if commission.offered_quote() is none => "There's no offer to confirm."
     :confirm_quote if not commission.needs_new_quote() =>
       "You've already confirmed the current quote."
     :accept_change if commission.needs_new_quote() => "The client has to confirm a new quote first."

@@ -40,8 +40,16 @@ pub fn keeps_its_last_bill(was: Commission, now: Commission) -> Bool {
 
 pub fn changes_by_agreement(was: Commission, now: Commission, side: Side) -> Bool {
   if is_same_loop(was, now) { return true }
-  some(:listed(quote)) = was.request?.change else return false
-  side is :animator
+  quote = now.changes.last() else return false
+
+  // Each side has said yes to this very quote, one of them earlier and the other in this step.
+  is_agreed = match side {
+    :animator => was.request?.change == some(:listed(quote))
+    :client => is_for_latest_offer(was, quote)
+    :guardian => false
+  }
+
+  is_agreed
     and was.status is :taken
     and quote.was == was.animation
     and quote.finished == was.deliveries.size
@@ -63,8 +71,8 @@ pub fn confirms_current_quote(was: Commission, now: Commission, side: Side) -> B
       and quote.was == now.animation
       and quote.finished == now.deliveries.size
       and quote.wanted != now.animation
-      and quote.wanted.is_offered_by(now.prices)
-    :in_words(_, none) => side is :client and was.request is none
+      and quote.wanted.is_offered_by(now.prices, agreed: now.animation.wishes)
+    :in_words(_, none) => side is :client and was.request is none and now.animation.wishes.size < 10
     :in_words(words, some(offer)) => side is :animator
       and offer.id == was.revision
       and was.request is some(Request { change: :in_words(written, _), reason })

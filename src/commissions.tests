@@ -29,6 +29,7 @@ fn take_any_step(cast: Cast) {
     :ask_for_change => cast.ask([13])
     :ask_in_words => cast.ask_in_words("Give her a hat")
     :make_offer => cast.offer(:sketch, 1)
+    :confirm_offer => cast.confirm_offer()
     :confirm_quote => {
       quote = confirmed_quote(shown) else panic("a listed change is waiting")
       cast.ann.send(Server.changes.confirm(id, cast.quote(quote.wanted.chosen().values())))

@@ -3,7 +3,7 @@ import calls { ExportCall, Seen }
 import tasks
 import test_tabs { BrowserTab, css }
 import server/scenarios { Reply, TestClient, becomes_true, wait }
-import ../share/loops { loop_with }
+import ../share/loops { loop_with, wishing }
 import ../share/prices { Price, Usd }
 import ../share/quotes { Quote }
 import ../share/stages { Stage }
@@ -78,7 +78,7 @@ pub fn Cast.quote(self, choice_ids: [Int]) -> Seen<Quote> {
   shown = details(@ann, @id)
   Seen.of(Quote {
     was: shown.animation,
-    wanted: loop_with(choice_ids),
+    wanted: wishing(loop_with(choice_ids), shown.animation.wishes),
     finished: shown.summary.finished,
   })
 }
@@ -95,6 +95,16 @@ pub fn Cast.offer(self, stage: Stage, extra: Price, note: Note = "") {
 
 // The quote that Ann's screen would show for the offer now.
 pub fn Cast.offered(self) -> Quote { details(@ann, @id).offered else panic("there's no offer") }
+
+pub fn Cast.confirming(self, quote: Quote) -> ExportCall<()> { Server.wishes.confirm(@id, Seen.of(some(quote))) }
+
+pub fn Cast.confirm_offer(self) { @ann.send(@confirming(@offered())) }
+
+pub fn Cast.add_wish(self, words: Words, stage: Stage, extra: Price) {
+  @ask_in_words(words)
+  @offer(stage, extra)
+  @confirm_offer()
+}
 
 // The quote that the client confirmed for the listed change that's waiting.
 pub fn confirmed_quote(shown: Details) -> Quote? {

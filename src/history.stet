@@ -22,6 +22,7 @@ pub type Happening =
   | wrote
   | asked_in_words(words: Words)
   | offered(quote: Quote)
+  | confirmed_offer(quote: Quote)
 
 pub data Event { at: Moment, author_id: Text, what: Happening, note: Note }
 

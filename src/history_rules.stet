@@ -63,10 +63,10 @@ pub fn tells_the_step(entry: Event, earlier: Commission?, later: Commission, sid
       and now == Progress { ..was, request: now.request }
     :withdrew_change => side is :client and drops_the_request(was, now)
     :declined_change => side is :animator and drops_the_request(was, now)
-    :accepted_change(quote) => was.request?.change == some(:listed(quote))
-      and now.changes == was.changes + 1
-      and now.status == was.status
-      and now.paid == was.paid
+    :accepted_change(quote) =>
+      was.request?.change == some(:listed(quote)) and makes_a_change(was, now)
+    :confirmed_offer(quote) =>
+      earlier is some(waiting) and is_for_latest_offer(waiting, quote) and makes_a_change(was, now)
     :recorded_payment(amount) => now.paid - was.paid == amount
       and amount != 0
       and now == Progress { ..was, paid: now.paid }
@@ -76,4 +76,8 @@ pub fn tells_the_step(entry: Event, earlier: Commission?, later: Commission, sid
 
 fn drops_the_request(was: Progress, now: Progress) -> Bool {
   was.request is not none and now == Progress { ..was, request: none }
+}
+
+fn makes_a_change(was: Progress, now: Progress) -> Bool {
+  now.changes == was.changes + 1 and now.status == was.status and now.paid == was.paid
 }

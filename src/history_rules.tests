@@ -41,6 +41,12 @@ fn fair_steps() -> List<Step> {
       asking_in_words(going, hat.words),
       offering(going, hat),
     ),
+    step(
+      :confirmed_offer(quote_for(hat, 1)),
+      :client,
+      offering(going, hat),
+      with_change(going, quote_for(hat, 1)),
+    ),
     step(:withdrew_change, :client, asked, going),
     step(:declined_change, :animator, asked, going),
     step(:accepted_change(quote), :animator, asked, with_change(asked, quote)),
@@ -72,6 +78,8 @@ test "an entry can't name another stage, link, quote or amount" {
     :asked_in_words("Give her a cap"),
     :offered(quote_for(hat, 0)),
     :offered(quote_for(Wish { ..hat, extra: 1 }, 1)),
+    :confirmed_offer(quote_for(hat, 0)),
+    :confirmed_offer(quote_for(Wish { ..hat, extra: 1 }, 1)),
     :recorded_payment(-5),
   ]
 

@@ -49,6 +49,7 @@ fn subject_of(what: Happening) -> Text? {
     :asked_for_change(_) | :confirmed_new_quote(_) => "A change is waiting for your answer"
     :asked_in_words(_) => "A change is waiting for your offer"
     :offered(_) => "You have an offer for your change"
+    :confirmed_offer(_) => "Your offer was confirmed"
     :accepted_change(_) => "Your change was accepted"
     :declined_change => "Your change was declined"
     :wrote => "You have a new message"

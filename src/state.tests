@@ -2,6 +2,7 @@
 // would notice if a rule were weakened or removed.
 
 import ../share/loops { Wish, hat }
+import ../share/quotes { Quote }
 import ./commission {
   Request, asking, asking_in_words, new_order, offering, quote_on, sample, with_change,
 }
@@ -248,6 +249,37 @@ test "a loop only changes when the animator accepts the client's current quote" 
   overtaken = Commission { ..sample(3, 2), request: was.request }
   expect who_may(overtaken, changed) == []
   expect who_may(overtaken, with_change(overtaken, quote_on(overtaken, [22]))) == []
+}
+
+test "a wish is only made by its client, for their words, on the latest offer and the work so far" {
+  plain = sample(2, 1)
+  was = offering(plain, hat)
+  quote = Quote.for_wish(was.animation, hat, 2)
+  changed = with_change(was, quote)
+  expect who_may(was, changed) == ["ann"]
+  expect who_may(each(copy plain, asking_in_words(plain, hat.words), asking(plain, [22])), changed)
+    == []
+  expect who_may(offering(sample(3, 2), hat), changed) == []
+  expect who_may(was, Commission { ..changed, deliveries: was.deliveries, approved: 1 }) == []
+  expect who_may(was, Commission { ..changed, request: was.request }) == []
+
+  var other = copy quote
+  match each(0..5) {
+    0 => other.wanted.wishes[0].id += 1
+    1 => other.wanted.wishes[0].words = "Give her a castle"
+    2 => other.wanted.wishes[0].stage = :color
+    3 => other.wanted.wishes[0].extra = 0
+    else => other.wanted.picks = quote_on(was, [22]).wanted.picks
+  }
+
+  expect who_may(was, with_change(was, other)) == []
+}
+
+test "nobody asks for an eleventh wish" {
+  var was = sample(0, 0)
+  count = each(9, 10)
+  was.animation.wishes = List.filled_by(count, id => Wish { ..hat, id })
+  expect who_may(was, asking_in_words(was, "One more")).size == 10 - count
 }
 
 test "only the animator records a payment" {

@@ -1,8 +1,9 @@
 // A change that isn't on the list. The client describes it in their own words, and the animator
-// answers with an offer.
+// answers with an offer. That's their yes, so the change is made as soon as the client confirms it.
 import calls { Seen }
 import server/backend { Tx, User }
 import ../share/prices { Price }
+import ../share/quotes { Quote }
 import ../share/stages { Stage }
 import ../share/writing { Note, Words }
 import ./access
@@ -36,4 +37,16 @@ export mutation offer(
   folder.commission.request = Request { change: :in_words(words, latest), reason }
   quote = folder.commission.offered_quote() else panic("there's an offer now")
   folder.save(edit db, edit tx, :offered(quote), note)
+}
+
+// `seen` is optional since it's the screen's `offered`, which is watched even while there's none.
+export mutation confirm(user: User, edit db: State, edit tx: Tx, id: Text, seen: Seen<Quote?>) {
+  var folder = access.open_to(db, user, id, :confirm_offer)
+  quote = folder.commission.offered_quote() else panic("this is refused unless there's an offer")
+  seen.check_unchanged(
+    some(quote),
+    message: "The offer or the work has changed since that quote. Check the new one, and confirm it.",
+  )
+  folder.commission.make_change(quote)
+  folder.save(edit db, edit tx, :confirmed_offer(quote))
 }

@@ -1,9 +1,13 @@
 // Changes in the client's own words. The plainest loop's stages cost $6, $12, $10 and $8.
 import test_tabs { BrowserTab, css }
-import server/scenarios
+import server/scenarios { kill, start, wait }
+import ./account { joined }
 import ./changes
-import ./helpers { Cast, cancel_by, details, latest, shows, taken_order }
+import ./helpers { Cast, cancel_by, details, latest, ordering, shows, taken_order }
+import ./ledger
 import ./main { play }
+import ./orders
+import ./queue
 import ./work
 
 with scenarios
@@ -71,6 +75,103 @@ test "an offer is only for the words that the animator saw, and never for a list
     ann.send(Server.changes.withdraw(latest(ann, id)))
     cast.ask([22])
     expect cast.offer(:sketch, 9) fails e and e.message.contains("needs no offer")
+  })
+}
+
+test "confirming an offer makes the change at once" {
+  play(() => {
+    cast = taken_order()
+    cast.get_through(3)
+    cast.ask_in_words("Make her wave instead")
+    expect cast.ann.send(Server.wishes.confirm(cast.id, Seen.of(none))) fails e
+      and e.message == "There's no offer to confirm."
+    cast.offer(:motion, 0)
+    quote = cast.offered()
+    expect quote.kept() == 1 and quote.reopened() == [:motion, :lines] and quote.added_price() == 22
+    expect cast.ann.send(Server.wishes.confirm(cast.id, Seen.of(none))) fails e
+      and e.code == "changed_elsewhere"
+    cast.confirm_offer()
+    expect cast.total() == 58 and cast.phase() == :drawing(:motion)
+    expect words_in(cast) == ["Make her wave instead"]
+    expect cast.ann.send(cast.confirming(quote)) fails e and e.message.contains("no longer waiting")
+  })
+}
+
+fn words_in(cast: Cast) -> List<Text> {
+  details(cast.ann, cast.id).animation.wishes.map(wish => Text(wish.words))
+}
+
+test "an offer that has been replaced can't be confirmed, even at the same price" {
+  play(() => {
+    cast = taken_order()
+    cast.ask_in_words("Add sparkles")
+    cast.offer(:color, 4)
+    first = cast.offered()
+    cast.offer(:lines, 2)
+    second = cast.offered()
+    expect first.added_price() == 4 and second.added_price() == 4
+    expect cast.ann.send(cast.confirming(first)) fails e and e.code == "changed_elsewhere"
+
+    kill()
+    start([])
+    cast.ann.send(cast.confirming(second))
+    expect cast.total() == 40
+    cast.finish()
+    cancel_by(cast.ann, cast.id)
+    expect cast.total() == 6
+  })
+}
+
+test "a quote is out of date after a new note or a finished stage, but not after an approval" {
+  play(() => {
+    cast = taken_order()
+    cast.ask_in_words("Add sparkles")
+    cast.offer(:color, 4, note: "Lots of them.")
+    first = cast.offered()
+    if each(true, false) { cast.offer(:color, 4, note: "Just one.") } else { cast.finish() }
+    second = cast.offered()
+    expect first.added_price() == second.added_price()
+    expect cast.ann.send(cast.confirming(first)) fails e and e.code == "changed_elsewhere"
+    if second.finished == 1 { cast.approve() }
+    cast.ann.send(cast.confirming(second))
+  })
+}
+
+test "words bring a complete loop back to the queue, and a quote for other words is refused" {
+  play(() => {
+    cast = taken_order()
+    Cast { kit, ann, id } = cast
+    cast.get_through(4)
+    kit.send(Server.orders.take_on(latest(kit, joined("bo").send(ordering("Fox")))))
+    cast.ask_in_words("Make the scarf red")
+    expect ann.send(Server.queue.my_places()).map(place => place.number) == [2]
+    expect cast.ask([42]) fails e and e.message == "A change is already waiting."
+    cast.offer(:color, 0)
+    red = cast.offered()
+    expect red.added_price() == 8
+
+    ann.send(Server.changes.withdraw(latest(ann, id)))
+    expect cast.phase() == :complete and cast.total() == 36
+    expect ann.send(Server.queue.my_places()).is_empty()
+    cast.ask_in_words("Make the scarf blue")
+    cast.offer(:color, 0)
+    expect ann.send(cast.confirming(red)) fails e and e.code == "changed_elsewhere"
+  })
+}
+
+test "the animator's cancel ends an offer, and bills its redo only if it was confirmed" {
+  play(() => {
+    cast = taken_order()
+    cast.get_through(1)
+    cast.finish()
+    cast.ask_in_words("Give her a hat")
+    cast.offer(:sketch, 2)
+    wait(1m)
+    (quote, is_confirmed) = (cast.offered(), each(false, true))
+    if is_confirmed { cast.confirm_offer() }
+    cancel_by(cast.kit, cast.id)
+    expect cast.ann.send(cast.confirming(quote)) fails e and e.message.contains("canceled")
+    expect cast.total() == if is_confirmed { 18 } else { 6 }
   })
 }
 
@@ -172,5 +273,91 @@ test "an offer's first press is stopped if the words are swapped while it's bein
     expect details(cast.ann, cast.id).offered is none and desk.has_text(css("dialog"), "a castle")
     desk.click("Send offer")
     expect cast.offered().added_wishes()[0].words == "Give her a castle"
+  })
+}
+
+test "a client is shown the new quote if a stage is finished first, and is billed by that one"
+    with test_tabs {
+  play(() => {
+    cast = taken_order()
+    cast.get_through(1)
+    cast.ask_in_words("Give her a hat")
+    tab = cast.ann.open_tab("/commissions/{cast.id}")
+    cast.offer(:sketch, 1.50)
+    expect shows(tab, "You have an offer")
+    expect lines_in(tab, "main")
+      == ["Redo sketch +$6", "Price difference +$6", "Added price $12", "New total $48"]
+
+    // Either the new quote reaches the page first, or the press does and is overtaken on its way.
+    if each(true, false) {
+      cast.finish()
+      expect shows(tab, "Redo motion")
+      tab.click("Confirm offer")
+    } else {
+      tab.set_network(:late_request(2s))
+      tab.click("Confirm offer")
+      cast.finish()
+      expect shows(tab, "The offer or the work has changed since that quote.")
+      tab.set_network(:ok)
+    }
+
+    expect shows(tab, "Redo motion") and cast.total() == 36
+    expect lines_in(tab, "main") == [
+      "Redo sketch +$6",
+      "Redo motion +$12",
+      "Price difference +$6",
+      "Added price $24",
+      "New total $60",
+    ]
+    wait(5s)
+    tab.click("Confirm offer")
+    expect tab.texts(css(".bill .receipt > div"))[..6] == [
+      "Sketch $7.50",
+      "Motion $13.50",
+      "Clean lines $11.50",
+      "Color $9.50",
+      "Redo of sketch, motion $18",
+      "Total $60",
+    ]
+
+    expect tab.texts(css("aside .wish"))
+      == ["“Give her a hat” From sketch on, with an extra of $1.50 a stage"]
+    expect tab.texts(css(".what"))[..4].reversed() == [
+      "ann asked for a change in their own words: “Give her a hat”",
+      "Animator offered “Give her a hat” from sketch on, with an extra of $1.50 a stage (+$12)",
+      "Animator marked motion done",
+      "ann confirmed the offer (+$24), reopening sketch, motion",
+    ]
+
+    cast.get_through(1)
+    expect cast.kit.open_tab("/ledger").texts(css("tbody td"))[4..] == ["$18", "$60", "$0", "$60"]
+    expect cast.kit.send(Server.ledger.rows())[0].earned == 25.50
+  })
+}
+
+test "a first offer is confirmed by one press, but one that has taken another's place stops it"
+    with test_tabs {
+  play(() => {
+    cast = taken_order()
+    cast.ask_in_words("Make the scarf red")
+    tab = cast.ann.open_tab("/commissions/{cast.id}")
+    cast.offer(:color, 4)
+    expect shows(tab, "From color on")
+    twist = each(0..3)
+    if twist == 2 {
+      cast.ann.send(Server.changes.withdraw(latest(cast.ann, cast.id)))
+      expect shows(tab, "withdrew the change")
+      cast.ask_in_words("Make the scarf blue")
+    }
+
+    if twist > 0 {
+      cast.offer(:lines, 2)
+      expect shows(tab, "From clean lines on")
+      tab.click("Confirm offer")
+      expect cast.total() == 36
+    }
+
+    tab.click("Confirm offer")
+    expect cast.total() == 40
   })
 }

@@ -2,7 +2,7 @@
 import calls
 import router
 import widgets/tabs
-import ../../share/loops { Loop }
+import ../../share/loops { Loop, no_room_for_a_wish }
 import ../../share/prices { Option }
 import ../../share/quotes { Quote }
 import ../../src/changes
@@ -44,7 +44,8 @@ view ChangeScreen(id: Text) at "/commissions/{id}/change" in Shell {
       match @way {
         // The form starts from the loop's choices, so it has to start over when they change.
         :listed => <ChangeForm details={@details} key={@details.changes.size}/>
-        :in_words => <WordsForm id={id}/>
+        :in_words if @details.may.has(:ask_in_words) => <WordsForm id={id}/>
+        :in_words => <p class="alert">{no_room_for_a_wish}</p>
       }
     </tabs.Panel>
   } else {
@@ -82,7 +83,7 @@ view ReasonField() {
 }
 
 fn quote_for(details: Details, chosen: Map<Int, Int>) -> Quote {
-  wanted = Loop.choose(details.prices, chosen)
+  wanted = Loop { ..Loop.choose(details.prices, chosen), wishes: details.animation.wishes }
   Quote { was: details.animation, wanted, finished: details.summary.finished }
 }
 

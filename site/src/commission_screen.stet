@@ -14,6 +14,7 @@ import ./layout { OutsideLink, Shell }
 import ./money { dollars }
 import ./next_step { NextStep }
 import ./phases { PhaseBadge, stage_state }
+import ./quote_view { WishView }
 import ./timeline { Timeline }
 import ./waiting_change { WaitingChange }
 
@@ -25,6 +26,7 @@ view CommissionScreen(id: Text) at "/commissions/{id}" in Shell {
   // This belongs to the screen, since one in a card would forget what the person had seen whenever
   // that card went away, as it does while art or a change is being swapped.
   live decision = calls.deciding_on(@details.version)
+  live offer_decision = calls.deciding_on(@details.offered)
 
   <title>{@summary.title}</title>
   <header>
@@ -38,7 +40,7 @@ view CommissionScreen(id: Text) at "/commissions/{id}" in Shell {
     <Progress details={@details}/>
     <div class="stack decisions">
       if @details.request is some(request) {
-        <WaitingChange details={@details} request={request} seen={@decision.seen}/>
+        <WaitingChange details={@details} request={request} seen={@decision.seen} seen_offer={@offer_decision.seen}/>
       }
       <NextStep details={@details} seen={@decision.seen}/>
     </div>
@@ -84,6 +86,7 @@ view LoopCard(details: Details) {
         </div>
       }
     </dl>
+    for wish in details.animation.wishes { <WishView wish={wish}/> }
     if details.may.has(:ask_for_change) {
       <a class="button" href="/commissions/{details.summary.id}/change">
         <Icon name={icons.rotate_ccw}/>

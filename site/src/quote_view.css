@@ -1,5 +1,6 @@
 .swaps, .fates { display: grid; gap: 0.35rem; margin: 0; padding: 0; list-style: none }
 .swaps li { margin: 0 }
+.wish { display: grid }
 .fates { grid-template-columns: repeat(4, minmax(0, 1fr)) }
 .fates li { display: grid; justify-items: center; align-content: start; gap: 0.1rem; margin: 0; padding: 0.55rem 0.1rem; border: 1px solid transparent; border-radius: 8px; font-size: 0.8125rem; text-align: center }
 .fates small { color: inherit; font-size: 0.75rem }

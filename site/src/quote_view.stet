@@ -29,11 +29,7 @@ pub view QuoteView(quote: Quote, total: Usd) {
           <strong>{swap.wanted.choice.label}</strong>
         </li>
       }
-      for wish in quote.added_wishes() {
-        <li>
-          <strong>"“{wish.words}”"</strong> <div class="muted">"From {terms_text(wish)}"</div>
-        </li>
-      }
+      for wish in quote.added_wishes() { <li><WishView wish={wish}/></li> }
     </ul>
     <ol class="fates">
       for stage in Stage.all key stage {
@@ -77,6 +73,10 @@ pub view QuoteView(quote: Quote, total: Usd) {
       <Line label="New total" amount={dollars(total + quote.added_price())} class="muted"/>
     </dl>
   </div>
+}
+
+pub view WishView(wish: Wish) {
+  <div class="wish"><strong>"“{wish.words}” "</strong><span class="muted">"From {terms_text(wish)}"</span></div>
 }
 
 // Gives "Length to 4 seconds, Shading to Flat".

@@ -64,7 +64,7 @@ view HappeningIcon(what: Happening) {
     :asked_for_change(_)
       | :asked_in_words(_)
       | :confirmed_new_quote(_)
-      | :accepted_change(_) => <Icon name={icons.rotate_ccw}/>
+      | :accepted_change(_) | :confirmed_offer(_) => <Icon name={icons.rotate_ccw}/>
     :declined_order | :canceled | :withdrew_change | :declined_change => <Icon name={icons.x}/>
     :recorded_payment(_) | :offered(_) => <Icon name={icons.coins}/>
     :wrote => <Icon name={icons.message_circle}/>
@@ -85,6 +85,8 @@ fn describe(what: Happening) -> Text {
     :confirmed_new_quote(quote) => "confirmed a new quote ({signed_dollars(quote.added_price())})"
     :asked_in_words(words) => "asked for a change in their own words: “{words}”"
     :offered(quote) => "offered {wishes_text(quote)} ({signed_dollars(quote.added_price())})"
+    :confirmed_offer(quote) =>
+      "confirmed the offer ({signed_dollars(quote.added_price())}), {effect(quote)}"
     :withdrew_change => "withdrew the change"
     :accepted_change(quote) =>
       "accepted the change ({signed_dollars(quote.added_price())}), {effect(quote)}"

@@ -10,7 +10,7 @@ import ./money { signed_dollars }
 import ./quote_view { QuoteView }
 import ./waiting_wish { WaitingWish }
 
-pub view WaitingChange(details: Details, request: Request, seen: Seen<Version>) {
+pub view WaitingChange(details: Details, request: Request, seen: Seen<Version>, seen_offer: Seen<Quote?>) {
   <div class="card stack waiting-change">
     match request.change {
       :listed(quote) => <ListedChange
@@ -23,7 +23,7 @@ pub view WaitingChange(details: Details, request: Request, seen: Seen<Version>) 
         details={details}
         words={words}
         reason={request.reason}
-        offer={offer}
+        offer={offer} seen={seen_offer}
       >
         <DropButtons details={details} seen={seen}/>
       </WaitingWish>

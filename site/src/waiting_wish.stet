@@ -1,5 +1,5 @@
 // A change in the client's own words, which isn't settled yet.
-import calls
+import calls { Seen }
 import widgets/dialog
 import ../../share/loops { Wish }
 import ../../share/prices { Price }
@@ -13,7 +13,7 @@ import ./layout { Field, Notice }
 import ./quote_view { QuoteView }
 
 // `children` are the buttons that end the change without making it.
-pub view WaitingWish(details: Details, words: Words, reason: Str, offer: Offer?, children: view()) {
+pub view WaitingWish(details: Details, words: Words, reason: Str, offer: Offer?, seen: Seen<Quote?>, children: view()) {
   var is_offering = false
 
   <Heading details={details}/>
@@ -28,6 +28,9 @@ pub view WaitingWish(details: Details, words: Words, reason: Str, offer: Offer?,
       <button class.primary={offer is none} on.click={@is_offering = true}>
         if offer is none { "Make an offer" } else { "Replace offer" }
       </button>
+    }
+    if details.may.has(:confirm_offer) {
+      <button class="primary" on.click={await Server.wishes.confirm(details.summary.id, seen)}>"Confirm offer"</button>
     }
     children()
   </div>
