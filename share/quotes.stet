@@ -104,6 +104,8 @@ pub fn Quote.added_wishes(self) -> List<Wish> {
   @wanted.wishes.filter(wish => not @was.wishes.has(wish))
 }
 
+pub fn Quote.dropped_wishes(self) -> List<Wish> { @was.wishes.filter(wish => not @wanted.wishes.has(wish)) }
+
 // One option's choice, before and after a change.
 pub data Swap { was: Pick, wanted: Pick }
 

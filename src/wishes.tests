@@ -1,6 +1,8 @@
 // Changes in the client's own words. The plainest loop's stages cost $6, $12, $10 and $8.
 import test_tabs { BrowserTab, css }
 import server/scenarios { kill, start, wait }
+import ../share/prices { Usd }
+import ../share/storefront { suggested_shop }
 import ./account { joined }
 import ./changes
 import ./helpers { Cast, cancel_by, details, latest, ordering, shows, taken_order }
@@ -8,6 +10,7 @@ import ./ledger
 import ./main { play }
 import ./orders
 import ./queue
+import ./shop
 import ./work
 
 with scenarios
@@ -174,6 +177,83 @@ test "the animator's cancel ends an offer, and bills its redo only if it was con
     expect cast.total() == if is_confirmed { 18 } else { 6 }
   })
 }
+
+// ## Afterward
+
+// The stages then cost $7.50, $13.50, $11.50 and $9.50, and the total is $60.
+fn with_hat_and_two_stages() -> Cast {
+  cast = taken_order()
+  cast.get_through(1)
+  cast.finish()
+  cast.add_wish("Give her a hat", :sketch, 1.50)
+  cast.get_through(2)
+  cast
+}
+
+fn Cast.ask_for(self, quote: Quote) { @ann.send(Server.changes.ask(@id, Seen.of(quote), "")) }
+
+fn Cast.quote_to_drop(self, position: Int) -> Quote {
+  var quote = copy @quote([]).value
+  _ = quote.wanted.wishes.remove(position)
+  quote
+}
+
+test "a listed change can't alter a wish, or bring back one that was dropped" {
+  play(() => {
+    cast = with_hat_and_two_stages()
+    var forged = copy cast.quote([22]).value
+    match each(0..5) {
+      0 => forged.wanted.wishes[0].extra = 0
+      1 => forged.wanted.wishes[0].stage = :color
+      2 => forged.wanted.wishes[0].words = "Give her a castle"
+      3 => forged.wanted.wishes += forged.was.wishes
+      else => {
+        cast.ask_for(cast.quote_to_drop(0))
+        cast.accept()
+        forged = Quote { ..cast.quote([]).value, wanted: forged.was }
+      }
+    }
+
+    expect cast.ask_for(forged) fails e and e.message.contains("price list")
+  })
+}
+
+test "a drop needs a new quote if a stage is finished before it's accepted" {
+  play(() => {
+    cast = with_hat_and_two_stages()
+    cast.ask_for(cast.quote_to_drop(0))
+    cast.finish()
+    expect cast.accept() fails e and e.message.contains("new quote")
+    cast.ann.send(Server.changes.confirm(cast.id, Seen.of(cast.quote_to_drop(0))))
+    cast.accept()
+    expect cast.total() == 86.50 and words_in(cast) == []
+  })
+}
+
+test "a loop has ten wishes at a time, and they touch no other price" with test_tabs {
+  play(() => {
+    cast = taken_order()
+    for _ in 0..10 { cast.add_wish("Add a bird", :color, 1) }
+    expect cast.ask_in_words("Add a bird") fails e and e.message == no_room
+    wait(24h)
+    tab = cast.ann.open_tab("/commissions/{cast.id}/change")
+    tab.click("In your own words")
+    expect tab.is_visible(no_room) and not tab.is_visible("Ask for an offer")
+
+    cast.ask_for(cast.quote_to_drop(4))
+    cast.accept()
+    expect cast.total() == 45 and words_in(cast).size == 9
+    cast.add_wish("Add a worm", :color, 2)
+    expect cast.total() == 47
+
+    other = details(cast.ann, cast.ann.send(ordering("Dog")))
+    expect other.summary.total == 36 and other.animation.wishes.is_empty()
+    expect details(cast.ann, cast.id).prices == suggested_shop.prices
+    expect cast.ann.send(Server.shop.front()).shop.prices == suggested_shop.prices
+  })
+}
+
+const no_room = "A loop can have 10 changes in your own words at a time. Ask to drop one first."
 
 // ## Through the page
 
@@ -359,5 +439,52 @@ test "a first offer is confirmed by one press, but one that has taken another's 
 
     tab.click("Confirm offer")
     expect cast.total() == 40
+  })
+}
+
+data Sequel { is_longer: Bool, drops_hat: Bool, lines: List<Text>, told: Text, total: Usd }
+
+const sequels: List<Sequel> = [
+  Sequel {
+    is_longer: true,
+    drops_hat: false,
+    lines: ["Redo motion +$13.50", "Price difference of the new choice +$15"],
+    told: "ann asked to change Length to 4 seconds (+$28.50)",
+    total: 88.50,
+  },
+  Sequel {
+    is_longer: false,
+    drops_hat: true,
+    lines: ["Redo sketch +$7.50", "Redo motion +$13.50", "Price difference −$6"],
+    told: "ann asked to drop “Give her a hat” (+$15)",
+    total: 75,
+  },
+  Sequel {
+    is_longer: true,
+    drops_hat: true,
+    lines: ["Redo sketch +$7.50", "Redo motion +$13.50", "Price difference +$9"],
+    told: "ann asked to change Length to 4 seconds and drop “Give her a hat” (+$30)",
+    total: 90,
+  },
+]
+
+test "a later change keeps a wish or drops it, and waits for the animator" with test_tabs {
+  play(() => {
+    (cast, sequel) = (with_hat_and_two_stages(), sequels[each(0..3)])
+    tab = cast.ann.open_tab("/commissions/{cast.id}/change")
+    expect tab.is_disabled("Confirm quote")
+    expect tab.texts(css(".hint"))[1..3] == ["Plus $13.50 to redo motion", "Nothing to redo"]
+    tab.click("Drop “Give her a hat”")
+    if not sequel.drops_hat { tab.click("Drop “Give her a hat”") }
+    if sequel.is_longer { tab.click("Length: 4 seconds") }
+    expect lines_in(tab, "main")[..sequel.lines.size] == sequel.lines
+    tab.click("Confirm quote")
+    expect tab.texts(css(".what"))[0] == sequel.told and cast.total() == 60
+
+    desk = cast.kit.open_tab(tab.address())
+    expect desk.texts(css(".swaps li")).has("Drop: “Give her a hat”") == sequel.drops_hat
+    desk.click("Accept change")
+    expect cast.total() == sequel.total
+    expect desk.count(css("aside .wish")) == Int(not sequel.drops_hat)
   })
 }

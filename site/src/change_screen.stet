@@ -10,7 +10,7 @@ import ../../src/commissions { Details }
 import ../../src/wishes
 import ./layout { Field, Notice, Shell }
 import ./money { dollars }
-import ./picker { Picker }
+import ./picker { Picker, WishDropper }
 import ./quote_view { QuoteView, reopened_text }
 
 table Way  | title: Str {
@@ -82,15 +82,18 @@ view ReasonField() {
   <div><label>"Tell the animator more (optional)" <textarea name="reason" rows="2"/></label></div>
 }
 
-fn quote_for(details: Details, chosen: Map<Int, Int>) -> Quote {
-  wanted = Loop { ..Loop.choose(details.prices, chosen), wishes: details.animation.wishes }
+// `dropped` has the ids of the wishes to leave out.
+fn quote_for(details: Details, chosen: Map<Int, Int>, dropped: [Int] = []) -> Quote {
+  kept = details.animation.wishes.filter(wish => not dropped.has(wish.id))
+  wanted = Loop { ..Loop.choose(details.prices, chosen), wishes: kept }
   Quote { was: details.animation, wanted, finished: details.summary.finished }
 }
 
 view ChangeForm(details: Details) {
   var chosen = details.animation.chosen()
+  var dropped = List<Int>()
   var finished_at_first = details.summary.finished
-  live quote = quote_for(details, @chosen)
+  live quote = quote_for(details, @chosen, dropped: @dropped)
 
   live decision = calls.deciding_on(@quote)
 
@@ -106,6 +109,9 @@ view ChangeForm(details: Details) {
       <Picker prices={details.prices} chosen={edit @chosen} current={details.animation}>
         view hint(option) { <RedoHint details={details} option={option}/> }
       </Picker>
+      if not details.animation.wishes.is_empty() {
+        <WishDropper wishes={details.animation.wishes} dropped={edit @dropped}/>
+      }
       <ReasonField/>
     </div>
     <aside class="card stack sticky">

@@ -1,5 +1,5 @@
 // A row of choices for each option. Ordering and asking for a change both use it.
-import ../../share/loops { Loop }
+import ../../share/loops { Loop, Wish }
 import ../../share/prices { Choice, Option, PriceList, full_extra }
 import ./film { StageTag }
 import ./money { signed_dollars }
@@ -33,6 +33,30 @@ pub view Picker(
       </div>
     </fieldset>
   }
+}
+
+// `dropped` has the ids of the wishes that are ticked.
+pub view WishDropper(wishes: [Wish], edit dropped: List<Int>) {
+  <fieldset class="picker">
+    <legend>"Drop a change in your own words"</legend>
+    <div class="tiles">
+      for wish in wishes {
+        <label class="tile">
+          <input
+            type="checkbox"
+            aria-label="Drop “{wish.words}”"
+            checked={@dropped.has(wish.id)}
+            on.change={if checked { @dropped.push(wish.id) } else { @dropped.retain(id => id != wish.id) }}
+          />
+          <span>
+            "“{wish.words}” "
+            <StageTag stage={wish.stage}/>
+            <small>{signed_dollars(-full_extra(wish.extra, wish.stage))}</small>
+          </span>
+        </label>
+      }
+    </div>
+  </fieldset>
 }
 
 // While a loop is being changed, each choice's price is compared with the one that it would

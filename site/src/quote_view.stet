@@ -29,6 +29,9 @@ pub view QuoteView(quote: Quote, total: Usd) {
           <strong>{swap.wanted.choice.label}</strong>
         </li>
       }
+      for wish in quote.dropped_wishes() {
+        <li><span class="muted">"Drop: "</span><strong>"“{wish.words}”"</strong></li>
+      }
       for wish in quote.added_wishes() { <li><WishView wish={wish}/></li> }
     </ul>
     <ol class="fates">
@@ -79,9 +82,12 @@ pub view WishView(wish: Wish) {
   <div class="wish"><strong>"“{wish.words}” "</strong><span class="muted">"From {terms_text(wish)}"</span></div>
 }
 
-// Gives "Length to 4 seconds, Shading to Flat".
+// Gives "change Length to 4 seconds, Shading to Flat and drop “Give her a hat”".
 pub fn swaps_text(quote: Quote) -> Text {
-  quote.swaps().map(swap => "{swap.was.option} to {swap.wanted.choice.label}").join(", ")
+  swaps = quote.swaps().map(swap => "{swap.was.option} to {swap.wanted.choice.label}").join(", ")
+  drops = quote.dropped_wishes().map(wish => "“{wish.words}”").join(", ")
+  if drops.is_empty() { return "change {swaps}" }
+  if swaps.is_empty() { "drop {drops}" } else { "change {swaps} and drop {drops}" }
 }
 
 // Gives "“Give her a hat” from sketch on, with an extra of $1.50 a stage".

@@ -81,7 +81,7 @@ fn describe(what: Happening) -> Text {
     :unfinished(stage) => "went back to working on {stage.title.lower_ascii()}"
     :approved(stage) => "approved {stage.title.lower_ascii()}"
     :asked_for_change(quote) =>
-      "asked to change {swaps_text(quote)} ({signed_dollars(quote.added_price())})"
+      "asked to {swaps_text(quote)} ({signed_dollars(quote.added_price())})"
     :confirmed_new_quote(quote) => "confirmed a new quote ({signed_dollars(quote.added_price())})"
     :asked_in_words(words) => "asked for a change in their own words: “{words}”"
     :offered(quote) => "offered {wishes_text(quote)} ({signed_dollars(quote.added_price())})"
