@@ -15,6 +15,7 @@ import ./orders
 import ./payments { Amount }
 import ./people { invited }
 import ./shop { edit_shop, open_shop }
+import ./wishes
 import ./work
 
 // This fails if a user can see or change what's another's, or use what's only for staff. It finds
@@ -55,6 +56,19 @@ test "one client can't tell what another has said or asked to change" with scena
     _ = worlds.secretly(owner: cast.ann, outsiders: [bo, anonymous()], () => {
       cast.ann.send(Server.conversation.write(cast.id, "It's a birthday surprise."))
       cast.ann.post_call(Server.changes.ask(cast.id, cast.quote([13]), "Add her sisters."))
+    })
+
+    try_calls_with_arguments(bo, cast)
+  })
+}
+
+test "one client can't tell another's own words, or what was offered for them" with scenarios {
+  set_time_limit(15m)
+  two_worlds.run(play, worlds => {
+    (cast, (bo, _)) = (taken_order(), invited("bo"))
+    _ = worlds.secretly(owner: cast.ann, outsiders: [bo, anonymous()], () => {
+      cast.add_wish("Give her a hat", :sketch, 1.50)
+      cast.ann.post_call(Server.wishes.ask(cast.id, "Give her a scarf", "It's cold out."))
     })
 
     try_calls_with_arguments(bo, cast)
@@ -134,11 +148,17 @@ test "what's written about a commission is never mailed or logged" with scenario
     id = cat_story.act_out(kit, ann).text_at("")
     cast = Cast { kit, ann, id }
     ann.send(Server.conversation.write(id, "It's a birthday surprise."))
+    ann.send(Server.wishes.ask(id, "Give her a sombrero", "It's sunny out."))
+    cast.offer(:sketch, 1, note: "Brims are fiddly.")
+    cast.confirm_offer()
     ann.send(Server.changes.ask(id, cast.quote([13]), "Add her sisters."))
     wait(1m)
 
     expect since.places_reached("Ready for your approval") == [:mail("ann@example.com")]
-    for secret in ["that hops", "refs.example", "art.example", "The tail", "birthday", "sisters"] {
+    for secret in [
+      "that hops", "refs.example", "art.example", "The tail", "birthday", "sisters", "sombrero",
+      "sunny", "fiddly",
+    ] {
       expect since.places_reached(secret) == []
     }
   })
@@ -200,7 +220,7 @@ fn go_through_changes(cast: Cast) {
   cast.finish()
   ann.send(Server.changes.confirm(id, cast.quote([22])))
   cast.accept()
-  cast.add_wish("Give her a hat", :sketch, 1.50)
+  cast.add_wish("Add sparkles", :color, 4)
   cast.ask([42])
 }
 

@@ -12,6 +12,7 @@ import ./model { Answer, Person, Sending, answer_by_limits }
 import ./notices { mail_to, quiet_checkpoint }
 import ./orders
 import ./people { id_of, invited }
+import ./wishes
 
 with scenarios
 
@@ -76,6 +77,27 @@ test "a client can ask for ten changes in 24 hours, and a new quote isn't one" {
     expect cast.ask([22]) fails e and e.message == asks_today
     expect history_size(cast) == size and details(cast.ann, cast.id) == shown
     expect mail_to("admin", since) == []
+  })
+}
+
+test "an ask in words counts as a change, but not one that's refused, and an offer never does" {
+  play(() => {
+    cast = taken_order()
+    Cast { ann, id, .. } = cast
+    ask_and_withdraw(cast, 9)
+    for words in ["", " \u{3000}", "🎩".repeat(201)] {
+      body = `{"id":"` + id + `","words":"` + words + `","reason":""}`
+      reply = ann.post("/_calls/wishes/ask", body)
+      expect reply.status() == 400 and reply.contains("Describe it in up to 200 characters.")
+    }
+
+    cast.ask_in_words("🎩".repeat(200))
+    for _ in 0..each(3, 300) { cast.offer(:sketch, 1, note: "How's this?") }
+    cast.confirm_offer()
+    expect cast.total() == 40
+    expect cast.ask([22]) fails e and e.message == asks_today
+    expect cast.ask_in_words("And a scarf") fails e and e.message == asks_today
+    write(cast.kit, id)
   })
 }
 
@@ -169,7 +191,13 @@ fn send(cast: Cast, sending: Sending, edit rng: random.Rng) -> Answer {
     return answer_in(author.post_call(Server.conversation.write(id, "Hello")))
   }
 
-  answer = answer_in(ann.post_call(Server.changes.ask(id, cast.quote([22]), "A reason")))
+  asking = if rng.below(2) == 0 {
+    Server.changes.ask(id, cast.quote([22]), "A reason")
+  } else {
+    Server.wishes.ask(id, "Give her a hat", "A reason")
+  }
+
+  answer = answer_in(ann.post_call(asking))
   if answer is not :done { return answer }
   if rng.below(2) == 0 {
     ann.send(Server.changes.withdraw(latest(ann, id)))

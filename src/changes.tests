@@ -190,6 +190,17 @@ test "the largest price list can be saved, ordered from and changed, with the lo
     ann.send(Server.changes.ask(cast.id, Seen.of(Quote { was, wanted, finished: 4 }), note))
     cast.accept()
     expect cast.total() == 72_000 and cast.phase() == :drawing(:sketch)
+
+    // These characters take the most room in a request.
+    (words, reason) = ("\u{1}".repeat(200), "\u{1}".repeat(2_000))
+    scenarios.wait(24h)
+    for _ in 0..10 { cast.add_wish(words, :sketch, 1_000) }
+    scenarios.wait(24h)
+    full = details(ann, cast.id).animation
+    back = Quote { was: full, wanted: Loop { ..full, picks: was.picks }, finished: 0 }
+    ann.send(Server.changes.ask(cast.id, Seen.of(back), reason))
+    cast.accept()
+    expect cast.total() == 112_000
   })
 }
 

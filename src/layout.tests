@@ -16,6 +16,7 @@ import ./orders
 import ./payments
 import ./people
 import ./shop { edit_shop, open_shop }
+import ./wishes
 import ./work
 
 with scenarios, test_tabs
@@ -158,6 +159,20 @@ test "no screen scrolls sideways, with everything that people can type at its wi
     survey.measure(books, "a search")
     survey.measure(open_tab("/", browser: "visitor"), "the welcome")
 
+    ann.send(Server.changes.withdraw(latest(ann, id)))
+    ann.send(Server.wishes.ask(id, widest(200), note))
+    survey.look_from_both_sides(cast, "a change in words")
+    survey.look(kit, address, "a first offer", button: "Make an offer")
+    survey.look(kit, "/", "the board, before an offer")
+    cast.offer(:sketch, 999.99, note: note)
+    survey.look_from_both_sides(cast, "an offer")
+    survey.look(kit, address, "another offer", button: "Replace offer")
+    survey.look(kit, "/", "the board, after an offer")
+    cast.confirm_offer()
+    survey.look(ann, "{address}/change", "a drop", button: css("input[type=checkbox]"))
+    survey.look(ann, "{address}/change", "asking in words", button: "In your own words")
+
+    cast.finish()
     cancel_by(kit, id)
     survey.look_from_both_sides(cast, "a cancel")
     done = Cast { ..cast, id: ann.send(Server.orders.place(Seen.of(shop.prices), was, brief)) }

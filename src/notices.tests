@@ -66,6 +66,19 @@ test "every step mails the other side, except a payment or a withdrawn change" {
   })
 }
 
+test "an ask in words, each offer and the confirmation mail the other side" {
+  play(() => {
+    (cast, since) = (taken_order(), quiet_checkpoint())
+    cast.ask_in_words("Give her a hat")
+    cast.offer(:sketch, 2)
+    cast.offer(:sketch, 1)
+    cast.confirm_offer()
+    expect mail_to("ann", since) == List.filled(2, Text("You have an offer for your change"))
+    expect mail_to("admin", since)
+      == ["A change is waiting for your offer", "Your offer was confirmed"]
+  })
+}
+
 test "a client is mailed when a stage is taken back, since their change needs a new quote" {
   play(() => {
     cast = taken_order()

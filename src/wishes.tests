@@ -5,10 +5,11 @@ import ../share/prices { Usd }
 import ../share/storefront { suggested_shop }
 import ./account { joined }
 import ./changes
-import ./helpers { Cast, cancel_by, details, latest, ordering, shows, taken_order }
+import ./helpers { Cast, Lag, cancel_by, details, latest, ordering, race, shows, taken_order }
 import ./ledger
 import ./main { play }
 import ./orders
+import ./people { invited }
 import ./queue
 import ./shop
 import ./work
@@ -175,6 +176,72 @@ test "the animator's cancel ends an offer, and bills its redo only if it was con
     cancel_by(cast.kit, cast.id)
     expect cast.ann.send(cast.confirming(quote)) fails e and e.message.contains("canceled")
     expect cast.total() == if is_confirmed { 18 } else { 6 }
+  })
+}
+
+test "an extra has to be whole cents, from $0 to $1,000" {
+  play(() => {
+    cast = taken_order()
+    cast.ask_in_words("Give her a hat")
+    body = cast.kit.new_call(Server.wishes.offer(latest(cast.kit, cast.id), :sketch, 7.77, "")).body
+    replies = ["-1", "0.005", "1000.01", "1000"].map(extra => {
+      cast.kit.post("/_calls/wishes/offer", body.replace("7.77", extra))
+    })
+
+    expect replies.map(reply => reply.status()) == [400, 400, 400, 200]
+    expect cast.offered().difference() == 4_000
+  })
+}
+
+test "only the animator offers, only the client confirms, and a stranger can't read the words" {
+  play(() => {
+    (cast, (mum, _), bo) = (taken_order(), invited("mum", :guardian), joined("bo"))
+    Cast { kit, ann, id } = cast
+    cast.ask_in_words("Give her a hat")
+    cast.offer(:sketch, 1)
+    (offering, confirming) =
+      (Server.wishes.offer(latest(kit, id), :color, 0, ""), cast.confirming(cast.offered()))
+    expect [ann, mum, bo].map(it => it.post_call(offering).status()) == [403, 403, 404]
+    expect [kit, mum, bo].map(it => it.post_call(confirming).status()) == [403, 403, 404]
+    expect details(bo, id) fails e and e.kind is :not_found
+    expect details(mum, id).offered == cast.offered()
+  })
+}
+
+test "if a client confirms just as the offer or the work changes, only one of them gets through" (
+  lags: List<Lag>,
+  is_new_offer: Bool,
+) {
+  set_time_limit(2m)
+  play(() => {
+    cast = taken_order()
+    Cast { kit, ann, id } = cast
+    cast.get_through(1)
+    cast.ask_in_words("Give her a hat")
+    cast.offer(:sketch, 1.50)
+    changing = if is_new_offer {
+      Server.wishes.offer(latest(kit, id), :sketch, 100, "")
+    } else {
+      Server.work.finish(latest(kit, id), none, "")
+    }
+
+    replies = race([(copy ann, cast.confirming(cast.offered())), (copy kit, changing)], lags)
+    expect replies.map(reply => reply.status()).sorted() == [200, 400]
+    expect cast.total() == if replies[0].status() == 200 { 48 } else { 36 }
+  })
+}
+
+test "an offer is confirmed once, even if the server crashes or its disk fails" {
+  play(() => {
+    cast = taken_order()
+    cast.get_through(1)
+    cast.ask_in_words("Give her a hat")
+    cast.offer(:sketch, 1.50)
+    confirming = cast.confirming(cast.offered())
+    same_call = cast.ann.with_header("idempotency-key", "confirming")
+    _ = simulate(() => same_call.post_call(confirming))
+    same_call.send(confirming)
+    expect cast.total() == 48 and words_in(cast) == ["Give her a hat"]
   })
 }
 
