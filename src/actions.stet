@@ -56,8 +56,8 @@ fn refusal_once_taken(commission: Commission, action: Action) -> Str? {
     :ask_for_change | :ask_in_words if commission.request is not none =>
       "A change is already waiting."
     :ask_in_words if commission.animation.wishes.size >= max_wishes => no_room_for_a_wish
-    :make_offer | :confirm_offer | :confirm_quote | :withdraw_change | :accept_change | :decline_change
-      if commission.request is none => "That change is no longer waiting."
+    :make_offer | :confirm_offer | :confirm_quote | :withdraw_change | :accept_change
+        | :decline_change if commission.request is none => "That change is no longer waiting."
     :confirm_quote | :accept_change if commission.is_asked_in_words() =>
       "A change in the client's own words is only made by confirming an offer."
     :make_offer if not commission.is_asked_in_words() =>

@@ -3,7 +3,7 @@
 import calls { ExportCall, Seen }
 import random
 import server/scenarios { Reply, TestClient, wait }
-import ../share/loops { Loop }
+import ../share/loops { Loop, Wish }
 import ../share/prices { BasePrices, Choice, Option, Price, PriceList, Usd }
 import ../share/quotes { Quote }
 import ../share/stages { Stage }
@@ -15,12 +15,15 @@ import ./conversation
 import ./helpers { Lag, confirmed_quote, details, race }
 import ./ledger
 import ./main { play }
-import ./model { Answer, Attempt, Menu, Model, Move, Person, awkward_menu, suggested_menu }
+import ./model {
+  Answer, Attempt, Custom, Design, Menu, Model, Move, Person, awkward_menu, suggested_menu,
+}
 import ./orders { LastBill }
 import ./payments
 import ./people { invited }
 import ./queue
 import ./shop { edit_shop, open_shop }
+import ./wishes
 import ./work
 
 with scenarios
@@ -50,10 +53,19 @@ fn price_list(menu: Menu) -> PriceList {
   }
 }
 
-fn loop_from(menu: Menu, choices: [Int]) -> Loop {
+fn wish_from(custom: Custom) -> Wish {
+  Wish {
+    id: custom.step,
+    words: custom.words,
+    stage: Stage.all[custom.stage],
+    extra: price(custom.extra),
+  }
+}
+
+fn loop_from(menu: Menu, design: Design) -> Loop {
   var chosen = Map<Int, Int>()
-  for i, choice in choices { chosen[id_at(i)] = id_at(choice) }
-  Loop.choose(price_list(menu), chosen)
+  for i, choice in design.choices { chosen[id_at(i)] = id_at(choice) }
+  Loop { ..Loop.choose(price_list(menu), chosen), wishes: design.customs.map(wish_from) }
 }
 
 fn action_for(move: Move) -> Action {
@@ -65,6 +77,9 @@ fn action_for(move: Move) -> Action {
     :approve => :approve
     :ask => :ask_for_change
     :confirm => :confirm_quote
+    :describe => :ask_in_words
+    :make_offer => :make_offer
+    :take_offer => :confirm_offer
     :withdraw => :withdraw_change
     :accept => :accept_change
     :decline_change => :decline_change
@@ -83,6 +98,7 @@ fn call_for(person: Person, attempt: Attempt, shown: Details) -> ExportCall<()> 
   wanted = loop_from(attempt.seen.menu, attempt.wanted)
   quote = Seen.of(Quote { was: shown.animation, wanted, finished: shown.summary.finished })
   amount = payments.Amount(Usd.units(attempt.cents))
+  wish = wish_from(attempt.custom)
   match attempt.move {
     :take_order => Server.orders.take_on(seen)
     :decline_order => Server.orders.decline(seen, "")
@@ -92,6 +108,9 @@ fn call_for(person: Person, attempt: Attempt, shown: Details) -> ExportCall<()> 
     :approve => Server.work.approve(seen)
     :ask => Server.changes.ask(id, quote, "")
     :confirm => Server.changes.confirm(id, quote)
+    :describe => Server.wishes.ask(id, wish.words, "")
+    :make_offer => Server.wishes.offer(seen, wish.stage, wish.extra, "")
+    :take_offer => Server.wishes.confirm(id, Seen.of(shown.offered))
     :withdraw => Server.changes.withdraw(seen)
     :accept => Server.changes.accept(seen)
     :decline_change => Server.changes.decline(seen, "")
@@ -129,11 +148,11 @@ fn Trial.new(menu: Menu, take rng: random.Rng) -> Trial {
   (bo, (mum, _), kit, ann) = (joined("bo"), invited("mum", :guardian), open_shop(), joined("ann"))
   edit_shop(kit, shop => { shop.prices = price_list(menu) })
 
-  var choices = List<Int>()
-  for offer in menu.offers { choices.push(rng.below(offer.extras.size)) }
+  var design = Design { choices: [] }
+  for offer in menu.offers { design.choices.push(rng.below(offer.extras.size)) }
   brief = Brief { title: "Cat", idea: "A cat that hops.", reference: none }
-  id = ann.send(Server.orders.place(Seen.of(price_list(menu)), loop_from(menu, choices), brief))
-  var trial = Trial { people: [bo, mum, kit, ann], id, model: Model { menu, choices }, rng }
+  id = ann.send(Server.orders.place(Seen.of(price_list(menu)), loop_from(menu, design), brief))
+  var trial = Trial { people: [bo, mum, kit, ann], id, model: Model { menu, design }, rng }
   trial.compare()
   trial
 }
@@ -150,9 +169,11 @@ fn Trial.compare(edit self) {
   expect shown.deliveries.map(delivery => Text(delivery.link else "")) == @model.links
   expect (summary.phase is :declined) == (@model.standing is :declined)
   expect shown.prices == price_list(@model.menu)
-  expect shown.animation == loop_from(@model.menu, @model.choices)
+  expect shown.animation == loop_from(@model.menu, @model.design)
   expect confirmed_quote(shown)?.wanted
     == @model.wanted.map(wanted => loop_from(@model.menu, wanted))
+  expect shown.offered?.added_wishes()[0] == @model.offered.map(wish_from)
+  expect (summary.change is some(:needs_offer | :has_offer)) == (@model.described is not none)
   expect @client(:kit).send(Server.queue.board()).size == Int(@model.holds_a_slot())
 
   if @screens.size == @model.steps { @screens.push(Screen { shown, model: @model }) }
@@ -169,6 +190,7 @@ fn Trial.prepare(edit self, move: Move, age: Int = 0) -> (Attempt, Details) {
     move,
     seen: Model { ..screen.model, hour: @model.hour },
     wanted: screen.model.next_wanted(edit @rng),
+    custom: Custom.random(edit @rng),
     cents,
     link: "https://art.example/{@model.steps}",
   }
@@ -208,7 +230,9 @@ fn Trial.wait_one_of(edit self, choices: [Int]) {
 // Steps forward are tried more often, so that most runs redo some work. Now and then the shop's
 // prices change, and time passes. Ending the commission is only tried from an old screen.
 fn Trial.wander(edit self, step_count: Int) {
-  forward: List<Move> = [:finish, :approve, :ask, :confirm, :accept]
+  forward: List<Move> = [
+    :finish, :approve, :ask, :confirm, :accept, :describe, :make_offer, :take_offer,
+  ]
   usual = Move.all.filter(move => move is not :cancel | :decline_order) + forward + forward
   for step in 0..step_count {
     if step % 20 == 0 {
@@ -253,6 +277,29 @@ test "the server agrees with the model on any price list" (seed: u32) {
     trial.let_everyone_try(:cancel)
     trial.wait_one_of([168])
     trial.wander(5)
+  })
+}
+
+test "the server agrees with the model as wishes pile up, are redone and are dropped" (seed: u32) {
+  set_time_limit(3m)
+  play(() => {
+    var trial = Trial(awkward_menu, random.new(seed))
+    trial.let_everyone_try(:take_order)
+    runs: List<List<Move>> = [
+      [:finish, :approve, :finish],
+      [:describe, :make_offer, :take_offer],
+      [:describe, :make_offer, :approve, :finish, :make_offer, :unfinish, :take_offer],
+      [:ask, :accept],
+    ]
+
+    for _ in 0..10 {
+      for move in runs[trial.rng.below(runs.size)] {
+        if move is :take_offer { trial.let_everyone_try(move, age: trial.rng.below(4)) }
+        trial.let_everyone_try(move)
+      }
+    }
+
+    trial.let_everyone_try(:cancel)
   })
 }
 

@@ -54,6 +54,9 @@ fn random_prices(edit rng: random.Rng, count: Int) -> List<Int> {
   prices
 }
 
+// A change in the client's own words, on the terms that were offered after `step` steps.
+pub data Custom { step: Int, words: Text, stage: Int, extra: Int }
+
 // Kit is the animator, Ann is the client, Mum is a guardian, and Bo is a stranger.
 pub type Person = bo | mum | kit | ann
 
@@ -66,6 +69,9 @@ pub table Move   | is_anns: Bool | is_kits: Bool {
   approve        | true          | false
   ask            | true          | false
   confirm        | true          | false
+  describe       | true          | false
+  make_offer     | false         | true
+  take_offer     | true          | false
   withdraw       | true          | false
   accept         | false         | true
   decline_change | false         | true
@@ -75,8 +81,11 @@ pub table Move   | is_anns: Bool | is_kits: Bool {
 }
 
 // A move that's made from a screen which showed `seen`. Each move uses only the fields that it
-// needs.
-pub data Attempt { move: Move, seen: Model, wanted: List<Int>, cents: Int, link: Text }
+// needs. `custom` has the words to ask in, and the stage and the extra to offer.
+pub data Attempt { move: Move, seen: Model, wanted: Design, custom: Custom, cents: Int, link: Text }
+
+// All that a change can alter.
+pub data Design { choices: List<Int>, customs: List<Custom> = [] }
 
 // A message or an ask. Commissions are told apart by any number.
 pub data Sending { sender: Person, commission: Int, is_ask: Bool, hour: Int }
@@ -94,14 +103,16 @@ pub type Standing = waiting | going | declined | canceled
 
 pub data Model {
   menu: Menu,  // The one that it was ordered from.
-  choices: List<Int>,
+  design: Design,
   standing: Standing = :waiting,
   links: List<Text> = [],                // One for each stage that's done.
   hours_done: List<Int> = [0, 0, 0, 0],  // When each stage was last marked done.
   approved: Int = 0,
   unbilled: Int = 0,  // How many of the stages that are done.
-  wanted: List<Int>? = none,
+  wanted: Design? = none,
   done_when_confirmed: Int = 0,
+  described: Text? = none,
+  offered: Custom? = none,
   thrown_away: Int = 0,
   paid: Int = 0,
   steps: Int = 0,  // A message isn't one.
@@ -114,7 +125,11 @@ pub fn Model.done(self) -> Int { @links.size }
 fn Model.cost(self, stage: Int) -> Int {
   var cost = @menu.base[stage]
   for i, offer in @menu.offers {
-    if offer.stage <= stage { cost += offer.extras[@choices[i]] }
+    if offer.stage <= stage { cost += offer.extras[@design.choices[i]] }
+  }
+
+  for custom in @design.customs {
+    if custom.stage <= stage { cost += custom.extra }
   }
 
   cost
@@ -132,7 +147,9 @@ pub fn Model.total(self) -> Int {
   if @is_alive() { @bill_for(4) } else { @earned() }
 }
 
-pub fn Model.holds_a_slot(self) -> Bool { @is_alive() and (@approved < 4 or @wanted is not none) }
+pub fn Model.holds_a_slot(self) -> Bool { @is_alive() and (@approved < 4 or @has_a_change()) }
+
+fn Model.has_a_change(self) -> Bool { @wanted is not none or @described is not none }
 
 fn Model.is_alive(self) -> Bool { @standing is :waiting | :going }
 
@@ -148,10 +165,13 @@ fn Model.is_time_for(self, move: Move) -> Bool {
     :cancel => @is_alive() and @approved < 4
     :finish => is_going and @done() == @approved and @done() < 4
     :unfinish | :approve => is_going and @done() > @approved
-    :ask => is_going and not is_waiting
+    :ask => is_going and not @has_a_change()
+    :describe => is_going and not @has_a_change() and @design.customs.size < 10
+    :make_offer => @described is not none
+    :take_offer => @offered is not none
     :confirm => is_waiting and @done() != @done_when_confirmed
     :accept => is_waiting and @done() == @done_when_confirmed
-    :withdraw | :decline_change => is_waiting
+    :withdraw | :decline_change => @has_a_change()
     :pay | :refund | :write => true
   }
 }
@@ -164,8 +184,8 @@ pub fn Model.offers(self, person: Person, move: Move) -> Bool {
 pub type Answer = done | not_found | forbidden | invalid | out_of_date | not_today | never_again
 
 fn Model.sending(self, person: Person, move: Move) -> Sending? {
-  if move is not :write | :ask { return none }
-  Sending { sender: person, commission: 0, is_ask: move is :ask, hour: @hour }
+  if move is not :write | :ask | :describe { return none }
+  Sending { sender: person, commission: 0, is_ask: move is not :write, hour: @hour }
 }
 
 fn Model.answer_to(self, person: Person, attempt: Attempt) -> Answer {
@@ -179,13 +199,16 @@ fn Model.answer_to(self, person: Person, attempt: Attempt) -> Answer {
   }
 
   match move {
-    :write => :done
+    :write | :describe => :done
 
     // A quote only goes by the loop and the stages that are done.
     :confirm if @wanted != wanted => :invalid
-    :ask | :confirm if seen.choices != @choices => :invalid
+    :ask | :confirm if seen.design != @design => :invalid
     :ask | :confirm if seen.done() != @done() => :out_of_date
-    :ask | :confirm => if wanted == @choices { :invalid } else { :done }
+    :ask | :confirm => if wanted == @design { :invalid } else { :done }
+
+    :take_offer if seen.offered != @offered or seen.done() != @done() => :out_of_date
+    :take_offer => :done
 
     _ if seen.steps != @steps => :out_of_date
     :refund if cents > @paid => :invalid
@@ -212,7 +235,13 @@ pub fn Model.attempt(edit self, person: Person, attempt: Attempt) -> Answer {
       @wanted = attempt.wanted
       @done_when_confirmed = @done()
     }
-    :withdraw | :decline_change => @wanted = none
+    :describe => @described = attempt.custom.words
+    :make_offer => @offered = Custom { ..attempt.custom, step: @steps, words: @described else never }
+    :take_offer => {
+      @change_to(Design { ..@design, customs: @design.customs + [@offered else never] })
+      @end_change()
+    }
+    :withdraw | :decline_change => @end_change()
     :accept => @change_to(@wanted.take() else never)
     :pay => @paid += attempt.cents
     :refund => @paid -= attempt.cents
@@ -223,8 +252,13 @@ pub fn Model.attempt(edit self, person: Person, attempt: Attempt) -> Answer {
   answer
 }
 
+fn Model.end_change(edit self) {
+  self = Model { ..self, wanted: none, described: none, offered: none }
+}
+
 pub fn Model.canceled_by(self, person: Person) -> Model {
-  var model = Model { ..self, standing: :canceled, wanted: none }
+  var model = Model { ..self, standing: :canceled }
+  model.end_change()
   for stage in @approved..@done() {
     if person is :kit and @hour < @hours_done[stage] + 168 { model.unbilled += 1 }
   }
@@ -232,35 +266,51 @@ pub fn Model.canceled_by(self, person: Person) -> Model {
   model
 }
 
-fn Model.change_to(edit self, wanted: [Int]) {
+fn Model.change_to(edit self, wanted: Design) {
   while @has_drawn_other_than(wanted) {
     @links.truncate(@done() - 1)
     @thrown_away += @cost(@done())
   }
 
   @approved = min(@approved, @done())
-  @choices = wanted
+  @design = wanted
 }
 
-// Whether a finished stage has settled an option in some other way than `wanted`.
-fn Model.has_drawn_other_than(self, wanted: [Int]) -> Bool {
+// Whether a finished stage has settled anything in some other way than `wanted`.
+fn Model.has_drawn_other_than(self, wanted: Design) -> Bool {
   for i, offer in @menu.offers {
-    if offer.stage < @done() and @choices[i] != wanted[i] { return true }
+    if offer.stage < @done() and @design.choices[i] != wanted.choices[i] { return true }
+  }
+
+  for custom in @design.customs + wanted.customs {
+    is_in_both = @design.customs.has(custom) and wanted.customs.has(custom)
+    if custom.stage < @done() and not is_in_both { return true }
   }
 
   false
 }
 
-// Returns the waiting change, or else a new one in one or two options. That's no change at all if
-// they have only one choice.
-pub fn Model.next_wanted(self, edit rng: random.Rng) -> List<Int> {
+// Returns the waiting change, or else a new one in one or two options, which may drop customs
+// too, or only do that. It's no change at all if the options have only one choice.
+pub fn Model.next_wanted(self, edit rng: random.Rng) -> Design {
   if @wanted is some(waiting) { return waiting }
-  var wanted = copy @choices
-  if wanted.is_empty() { return wanted }
+  var wanted = Design { choices: @design.choices }
+  for custom in @design.customs {
+    if rng.below(3) > 0 { wanted.customs.push(custom) }
+  }
+
+  if wanted.choices.is_empty() or (wanted != @design and rng.below(2) == 0) { return wanted }
   for _ in 0..=rng.below(2) {
-    option = rng.below(wanted.size)
-    wanted[option] = (@choices[option] + 1) % @menu.offers[option].extras.size
+    option = rng.below(wanted.choices.size)
+    wanted.choices[option] = (@design.choices[option] + 1) % @menu.offers[option].extras.size
   }
 
   wanted
+}
+
+// There are few words and extras to pick from, so that offers often look or cost the same.
+pub fn Custom.random(edit rng: random.Rng) -> Custom {
+  words = ["A hat", "A scarf"][rng.below(2)]
+  stage = rng.below(4)
+  Custom { step: 0, words, stage, extra: [0, 150, 300, 100_000][rng.below(4)] }
 }
