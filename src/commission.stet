@@ -2,7 +2,7 @@
 import server/store
 import ../share/loops { Loop, Wish }
 import ../share/prices { Price, PriceList, Usd }
-import ../share/quotes { Quote }
+import ../share/quotes { Quote, keeps_earned_prices }
 import ../share/stages { Stage, StageCount }
 import ../share/writing { Link, Message, Note, Title, Words }
 import ./roles { Side }
@@ -173,6 +173,7 @@ pub fn Commission.make_change(edit self, quote: Quote) {
       and (Int(stage) < @approved) == (Int(stage) < old @approved and not quote.reopens(stage))
   }
 
+  proof keeps_earned_prices(quote)
   kept = quote.kept()
   self = Commission {
     ..self,

@@ -96,7 +96,9 @@ pub fn Cast.offer(self, stage: Stage, extra: Price, note: Note = "") {
 // The quote that Ann's screen would show for the offer now.
 pub fn Cast.offered(self) -> Quote { details(@ann, @id).offered else panic("there's no offer") }
 
-pub fn Cast.confirming(self, quote: Quote) -> ExportCall<()> { Server.wishes.confirm(@id, Seen.of(some(quote))) }
+pub fn Cast.confirming(self, quote: Quote) -> ExportCall<()> {
+  Server.wishes.confirm(@id, Seen.of(some(quote)))
+}
 
 pub fn Cast.confirm_offer(self) { @ann.send(@confirming(@offered())) }
 

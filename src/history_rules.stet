@@ -59,7 +59,7 @@ pub fn tells_the_step(entry: Event, earlier: Commission?, later: Commission, sid
     :offered(quote) => now.request?.change is some(:in_words(_, some(offer)))
       and offer.note == entry.note
       and is_for_latest_offer(later, quote)
-      and now.request != was.request
+      and earlier?.revision == offer.id
       and now == Progress { ..was, request: now.request }
     :withdrew_change => side is :client and drops_the_request(was, now)
     :declined_change => side is :animator and drops_the_request(was, now)

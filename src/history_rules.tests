@@ -1,4 +1,4 @@
-import ../share/loops { Wish, hat }
+import ../share/loops { Wish }
 import ../share/quotes { Quote }
 import ../share/stages { StageCount }
 import ./commission { asking, asking_in_words, new_order, offering, quote_on, sample, with_change }
@@ -9,6 +9,9 @@ data Step { what: Happening, side: Side, was: Commission?, now: Commission }
 fn step(what: Happening, side: Side, was: Commission?, now: Commission) -> Step {
   Step { what, side, was, now }
 }
+
+// An offer's id is the revision that it was made at, and a sample's is 0.
+const hat = Wish { id: 0, words: "Give her a hat", stage: :sketch, extra: 1.50 }
 
 fn quote_for(wish: Wish, finished: StageCount) -> Quote {
   Quote.for_wish(sample(0, 0).animation, wish, finished)

@@ -236,7 +236,11 @@ pub fn Model.attempt(edit self, person: Person, attempt: Attempt) -> Answer {
       @done_when_confirmed = @done()
     }
     :describe => @described = attempt.custom.words
-    :make_offer => @offered = Custom { ..attempt.custom, step: @steps, words: @described else never }
+    :make_offer => @offered = Custom {
+      ..attempt.custom,
+      step: @steps,
+      words: @described else never,
+    }
     :take_offer => {
       @change_to(Design { ..@design, customs: @design.customs + [@offered else never] })
       @end_change()

@@ -10,7 +10,7 @@ import ./access
 import ./access { Version }
 import ./allowances
 import ./changes { start_waiting }
-import ./commission { Offer, Request }
+import ./commission { Commission, Offer, Request }
 import ./state { State }
 
 export mutation ask(user: User, edit db: State, edit tx: Tx, id: Text, words: Words, reason: Note) {
@@ -42,11 +42,26 @@ export mutation offer(
 // `seen` is optional since it's the screen's `offered`, which is watched even while there's none.
 export mutation confirm(user: User, edit db: State, edit tx: Tx, id: Text, seen: Seen<Quote?>) {
   var folder = access.open_to(db, user, id, :confirm_offer)
-  quote = folder.commission.offered_quote() else panic("this is refused unless there's an offer")
+  quote = make_as_seen(edit folder.commission, seen)
+  folder.save(edit db, edit tx, :confirmed_offer(quote))
+}
+
+fn make_as_seen(edit commission: Commission, seen: Seen<Quote?>) -> Quote {
+  // The client gets the loop that they saw, at the price that they saw, or else nothing changes.
+  claim succeeds == (seen.value == (old commission).offered_quote())
+  claim if fails {
+    identical(commission, old commission)
+  } else {
+    seen.value is some(shown)
+      and commission.animation == shown.wanted
+      and commission.total() == (old commission).total() + shown.added_price()
+  }
+
+  quote = commission.offered_quote() else panic("this is refused unless there's an offer")
   seen.check_unchanged(
     some(quote),
     message: "The offer or the work has changed since that quote. Check the new one, and confirm it.",
   )
-  folder.commission.make_change(quote)
-  folder.save(edit db, edit tx, :confirmed_offer(quote))
+  commission.make_change(quote)
+  quote
 }

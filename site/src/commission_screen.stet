@@ -40,7 +40,12 @@ view CommissionScreen(id: Text) at "/commissions/{id}" in Shell {
     <Progress details={@details}/>
     <div class="stack decisions">
       if @details.request is some(request) {
-        <WaitingChange details={@details} request={request} seen={@decision.seen} seen_offer={@offer_decision.seen}/>
+        <WaitingChange
+          details={@details}
+          request={request}
+          seen={@decision.seen}
+          seen_offer={@offer_decision.seen}
+        />
       }
       <NextStep details={@details} seen={@decision.seen}/>
     </div>

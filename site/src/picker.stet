@@ -46,7 +46,9 @@ pub view WishDropper(wishes: [Wish], edit dropped: List<Int>) {
             type="checkbox"
             aria-label="Drop “{wish.words}”"
             checked={@dropped.has(wish.id)}
-            on.change={if checked { @dropped.push(wish.id) } else { @dropped.retain(id => id != wish.id) }}
+            on.change={
+              if checked { @dropped.push(wish.id) } else { @dropped.retain(id => id != wish.id) }
+            }
           />
           <span>
             "“{wish.words}” "

@@ -79,7 +79,9 @@ pub view QuoteView(quote: Quote, total: Usd) {
 }
 
 pub view WishView(wish: Wish) {
-  <div class="wish"><strong>"“{wish.words}” "</strong><span class="muted">"From {terms_text(wish)}"</span></div>
+  <div class="wish">
+    <strong>"“{wish.words}” "</strong><span class="muted">"From {terms_text(wish)}"</span>
+  </div>
 }
 
 // Gives "change Length to 4 seconds, Shading to Flat and drop “Give her a hat”".

@@ -64,7 +64,8 @@ view HappeningIcon(what: Happening) {
     :asked_for_change(_)
       | :asked_in_words(_)
       | :confirmed_new_quote(_)
-      | :accepted_change(_) | :confirmed_offer(_) => <Icon name={icons.rotate_ccw}/>
+      | :accepted_change(_)
+      | :confirmed_offer(_) => <Icon name={icons.rotate_ccw}/>
     :declined_order | :canceled | :withdrew_change | :declined_change => <Icon name={icons.x}/>
     :recorded_payment(_) | :offered(_) => <Icon name={icons.coins}/>
     :wrote => <Icon name={icons.message_circle}/>

@@ -10,7 +10,12 @@ import ./money { signed_dollars }
 import ./quote_view { QuoteView }
 import ./waiting_wish { WaitingWish }
 
-pub view WaitingChange(details: Details, request: Request, seen: Seen<Version>, seen_offer: Seen<Quote?>) {
+pub view WaitingChange(
+  details: Details,
+  request: Request,
+  seen: Seen<Version>,
+  seen_offer: Seen<Quote?>,
+) {
   <div class="card stack waiting-change">
     match request.change {
       :listed(quote) => <ListedChange
@@ -23,7 +28,8 @@ pub view WaitingChange(details: Details, request: Request, seen: Seen<Version>, 
         details={details}
         words={words}
         reason={request.reason}
-        offer={offer} seen={seen_offer}
+        offer={offer}
+        seen={seen_offer}
       >
         <DropButtons details={details} seen={seen}/>
       </WaitingWish>

@@ -13,7 +13,14 @@ import ./layout { Field, Notice }
 import ./quote_view { QuoteView }
 
 // `children` are the buttons that end the change without making it.
-pub view WaitingWish(details: Details, words: Words, reason: Str, offer: Offer?, seen: Seen<Quote?>, children: view()) {
+pub view WaitingWish(
+  details: Details,
+  words: Words,
+  reason: Str,
+  offer: Offer?,
+  seen: Seen<Quote?>,
+  children: view(),
+) {
   var is_offering = false
 
   <Heading details={details}/>
@@ -30,7 +37,9 @@ pub view WaitingWish(details: Details, words: Words, reason: Str, offer: Offer?,
       </button>
     }
     if details.may.has(:confirm_offer) {
-      <button class="primary" on.click={await Server.wishes.confirm(details.summary.id, seen)}>"Confirm offer"</button>
+      <button class="primary" on.click={await Server.wishes.confirm(details.summary.id, seen)}>
+        "Confirm offer"
+      </button>
     }
     children()
   </div>
