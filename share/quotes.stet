@@ -43,6 +43,7 @@ spec fn Quote.alters_wishes(self, stage: Stage) -> Bool {
 fn Quote.untouched_by_wishes(self) -> StageCount {
   claim every stage: Stage { (Int(stage) >= result) == @alters_wishes(stage) }
 
+  // Once one stage is altered, so is each after it.
   proof stays_altered(self, :sketch, :motion)
   proof stays_altered(self, :motion, :lines)
   proof stays_altered(self, :lines, :color)
@@ -58,6 +59,7 @@ proof fn stays_altered(quote: Quote, early: Stage, late: Stage) {
   earlier_wishes(quote.wanted.wishes, early, late)
 }
 
+// An early stage's wishes can be picked out from a later one's.
 proof fn earlier_wishes(wishes: [Wish], early: Stage, late: Stage) {
   require Int(early) <= Int(late)
   claim wishes
@@ -118,6 +120,7 @@ pub fn Quote.reopened(self) -> List<Stage> {
 pub proof fn keeps_earned_prices(quote: Quote) {
   claim quote.wanted.price_of_first(quote.kept()) == quote.was.price_of_first(quote.kept())
 
+  // No stage that's kept is affected.
   keeps_its_price(quote, :sketch)
   keeps_its_price(quote, :motion)
   keeps_its_price(quote, :lines)
@@ -147,6 +150,7 @@ pub fn Quote.added_price(self) -> Usd {
   claim result.units
     == @added_by(:sketch) + @added_by(:motion) + @added_by(:lines) + @added_by(:color)
 
+  // A stage that isn't affected adds nothing to the difference.
   proof keeps_its_price(self, :sketch)
   proof keeps_its_price(self, :motion)
   proof keeps_its_price(self, :lines)
@@ -186,6 +190,7 @@ pub proof fn dropping_reopens_its_stages(quote: Quote, prices: PriceList, stage:
   )
 }
 
+// A stage has the same wishes after a drop just if all of its own were kept.
 proof fn keeping(wishes: [Wish], is_kept: fn(Wish) -> Bool, is_drawn: fn(Wish) -> Bool) {
   claim (wishes.filter(is_kept).filter(is_drawn) == wishes.filter(is_drawn))
     == every wish in wishes { is_kept(wish) or not is_drawn(wish) }
