@@ -71,3 +71,9 @@ test "the animator can bill an unapproved stage from exactly 168 hours after it 
   commission.cancel(:animator, Moment.epoch() + time)
   expect commission.total() == total and commission.finished() == 2
 }
+
+test "a change that was waiting in an earlier release is a listed one, with its quote and reason" {
+  quote = quote_on(sample(2, 1), [22])
+  expect Request.upgrade(RequestV1 { quote, reason: "It's over too soon." })
+    == Request { change: :listed(quote), reason: "It's over too soon." }
+}
