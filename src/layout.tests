@@ -67,6 +67,19 @@ test "a waiting decision is above the film on a phone, and under it on a wide sc
   })
 }
 
+test "a change's badge fits in the board's narrowest lane" {
+  set_time_limit(3m)
+  play(() => {
+    cast = taken_order()
+    cast.ask_in_words("Give her a hat")
+    cast.offer(:sketch, 1)
+    desk = cast.kit.open_tab("/")
+    desk.resize(900, 800)
+    expect desk.is_visible("Waiting for the client")
+    expect not desk.overflows_horizontally(css(".lane-sketch"))
+  })
+}
+
 fn is_above(tab: BrowserTab, upper: Str, lower: Str) -> Bool {
   box = tab.bounding_box(upper)
   box.y + box.height <= tab.bounding_box(lower).y

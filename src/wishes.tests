@@ -340,7 +340,8 @@ test "a client asks in their own words, and both lists say that it needs an offe
     tab.type("What would you like changed?", "Give her a hat")
     tab.type("Tell the animator more (optional)", "It's cold out.")
     tab.click("Ask for an offer")
-    expect tab.texts(css(".waiting-change .written")) == ["“Give her a hat”", "“It's cold out.”"]
+    expect tab.texts(css(".waiting-change .written"))
+      == ["“Give her a hat”", "The reason: It's cold out."]
     expect tab.texts(css(".waiting-change button")) == ["Withdraw change"]
     expect tab.count(css(".quote")) == 0
     tab.visit("/")

@@ -4,6 +4,7 @@
 .thumbnail { display: grid; flex: none; width: 3.6rem }
 .nothing { padding: 0.5rem 0.2rem }
 .ticket { display: grid; justify-items: start; gap: 0.35rem; padding: 0.75rem; border-radius: 10px; color: inherit; text-decoration: none }
+.ticket :global(.badge) { white-space: normal }
 .ticket:hover { border-color: var(--primary) }
 
 @media (max-width: 56rem) {

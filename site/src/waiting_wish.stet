@@ -25,8 +25,10 @@ pub view WaitingWish(
 
   <Heading details={details}/>
   if offer is none { <p class="written"><strong>"“{words}”"</strong></p> }
-  if not reason.is_blank() { <p class="written">"“{reason}”"</p> }
   if details.offered is some(quote) { <QuoteView quote={quote} total={details.summary.total}/> }
+  if not reason.is_blank() {
+    <p class="written"><span class="muted">"The reason: "</span>{reason}</p>
+  }
   if offer?.note is some(note) and not note.is_blank() {
     <p class="written"><span class="muted">"The animator's note: "</span>{note}</p>
   }
