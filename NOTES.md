@@ -45,6 +45,7 @@ None.
 - An offer has the earliest stage that the change affects, an extra from $0 to $1,000 that's added as a choice's is, and an optional note. The animator sees its quote before sending it.
 - Until an offer is confirmed, the animator can replace it or decline the change, the client can withdraw the change, and a cancel ends it. Offers count toward no limit.
 - Confirming an offer makes the change at once. If a stage is finished or taken back first, the offer stands and its quote follows the work. A confirmation of an earlier quote is refused, even at the same price.
+- If a commission moves on while the animator is writing an offer, the first press to send it is stopped.
 - Each offer that's sent is a new one, even if only its note differs, or nothing does.
 - A change in words is then listed in the loop with its stage and extra, and later changes keep it. The client can ask to drop it, alone or along with swaps, which is quoted and accepted as a swap is. Once dropped, it's gone.
 - A loop can have ten changes in words at a time, and two may have the same words. With ten, asking for another is refused for that reason, before the other limits are looked at.

@@ -2,7 +2,7 @@
 
 A young animator's commission queue, which prices a client's change of mind by how much finished work it would undo.
 
-Clients order a short loop, and approve its sketch, motion, clean lines and color as the animator marks each one done. When they want a change, they see which stages would reopen and what that adds, and the animator accepts or declines. There's also a board of the queue, a ledger, messages, and mail when the other side acts. NOTES.md has the rules, and any question that's still open.
+Clients order a short loop, and approve its sketch, motion, clean lines and color as the animator marks each one done. When they want a change, they see which stages would reopen and what that adds, and the animator accepts or declines. For a change that isn't on the price list, they ask in their own words, and confirm the animator's offer. There's also a board of the queue, a ledger, messages, and mail when the other side acts. NOTES.md has the rules, and any question that's still open.
 
 ## Trying it
 You need Node 22.15 or later.
@@ -16,20 +16,24 @@ Anyone can join as a client. Under People, the animator can add a *guardian*, su
 ## What's proved
 `stet prove` shows these for every input, of calls that return. It trusts Stet's store and accounts.
 
-**Prices** (share/loops.stet, share/quotes.stet and src/commission.stet)
-- A stage costs its base price, plus each extra that's settled at that stage or an earlier one. So a loop costs its base prices and what the shop says that each choice adds.
-- A change's redo charge is the price of each finished stage from the one that it affects onward, once each. It's never more than all the finished work, and it's nothing before a stage is done.
+**Prices** (share/loops.stet, share/quotes.stet, src/commission.stet and src/wishes.stet)
+- A stage costs its base price, plus each extra that's settled at that stage or an earlier one. So a loop costs its base prices, what the shop says that each choice adds, and the extras of its changes in words.
+- However a change was asked for, its redo charge is what each finished stage cost before it, from the one that it affects onward, once each. It's never more than all the finished work, and it's nothing before a stage is done.
 - A quote adds nothing for a stage that the change doesn't affect, and only the price difference for one that isn't done.
-- Accepting a change reopens just the stages that were charged for, moves the total by exactly the quoted amount, and leaves the animator with all that they'd earned.
+- An offer reopens just the finished stages from its own onward, and its price difference is its extra once for each stage from there. Dropping changes in words, with no swap, reopens just the finished stages from the earliest of theirs.
+- Confirming an offer gives the loop in the quote that the client sent back, and adds just that quote's price. If it isn't the current quote, nothing changes.
+- Making a change reopens just the stages that were charged for, moves the total by exactly the quoted amount, and leaves the animator with all that they'd earned.
 - A declined or canceled commission costs just the work that was finished, including any that a change had undone, less a stage that its cancel left off. That's never an approved stage or a redo charge.
 
 These stop at the functions that work out the amounts. Passing them on to the page, and showing them, is only tested.
 
 **Every mutation** (`State.rules` in src/state.stet, which also checks them on every save)
-- A loop only changes when the animator accepts a quote that the client confirmed, and only if the same number of stages is finished as when they confirmed it. Only the client withdraws a change, and only the animator declines one. That the saved quote is the one that the client saw is only tested.
+- A loop only changes in two ways. One is that the animator accepts a quote that the client confirmed, while the same number of stages is finished as when they confirmed it. The other is that the client confirms the latest offer, which adds just the words that are waiting, at that offer's stage and extra, and is charged for the work as it then stands.
+- Only the client asks in words, and only while the loop has fewer than ten such changes. Only the animator makes an offer, and it can't alter the words or the reason. A listed change may keep or drop a change in words, but can't add or alter one, and a new order has none.
+- Only the client withdraws a change, and only the animator declines one. That a listed change's saved quote is the one that the client saw is only tested.
 - An order is only saved for a client, while the shop is open and has a free slot, and at the shop's prices. Its own price list never changes after that. Counting the slots that are taken, and that the client saw those prices, are only tested.
 - Only the animator changes the shop, answers an order, marks a stage done, takes that back or records a payment. Only the client approves a stage, and only once it's done. A stranger or a guardian can't change a commission.
-- A stage keeps its link and its time for as long as it stays finished. Once it's approved, only an accepted change can reopen it. The app can't tell if the art behind a link is replaced.
+- A stage keeps its link and its time for as long as it stays finished. Once it's approved, only a change that both sides agreed can reopen it. The app can't tell if the art behind a link is replaced.
 - When the animator cancels, a stage that's done but not approved is billed just if it was last marked done at least 168 hours before. When the client cancels, it always is. After that, no save changes the total. That the question before canceling gave the same amount is only tested.
 - A declined or canceled commission is never reopened, and no change can be asked for on one.
 - Every step adds one entry to the history, which says what happened and leaves no part of it out. No entry is edited or removed.
@@ -52,23 +56,25 @@ The second doesn't cover lists, the length of a history, or how long a reply tak
 
 ## What's only tested
 - That each person *can* do what they should, and that what they sent is what's saved. src/actions.tests has four people try every action, also from old screens, on generated price lists that change as they go. It compares each answer, the bill, the payments and the art with the plain model in src/model.tests.
-- That no other reply gives away another client's brief, choices, art, progress, messages, changes or payments, or that they had a commission which has ended. Everyone can see how many slots are free, and a client sees their place in the queue.
-- Races, in a few hundred orders each: a stage that's finished as the client confirms, four clients after two slots, three messages for the day's last one, two loops that rejoin the queue, and any three moves on one commission.
+- That no other reply gives away another client's brief, choices, art, progress, messages, changes, offers or payments, or that they had a commission which has ended. Everyone can see how many slots are free, and a client sees their place in the queue.
+- Races, in a few hundred orders each: a stage that's finished or an offer that's replaced as the client confirms, four clients after two slots, three messages for the day's last one, two loops that rejoin the queue, and any three moves on one commission.
+- That an offer which reads the same as an earlier one still counts as new.
+- That a change which an earlier release saved is still waiting.
 - Lost replies and crashes.
-- Who is mailed, including a guardian who is removed, and that nothing written about a commission reaches the mail or the log.
+- Who is mailed, including a guardian or an animator who is removed, and that nothing written about a commission reaches the mail or the log.
 - The limits on messages and changes, which src/allowances.tests compares with the model over weeks of bursts.
 - That a commission joins the queue at its end. src/queue.tests compares the queue with a plain list, through restarts and a clock that's set back.
 - The limits on ordering, and who may invite or disable whom.
-- All of the page. Its tests read back the quotes, the bill, the board and the ledger. src/commissions.tests also takes any two steps behind an open screen, and checks that it catches up, and stops a press that was meant for what it showed before. src/layout.tests measures the screens at five widths, with all that people can type at its widest.
+- All of the page. Its tests read back the quotes, the bill, the board and the ledger. src/commissions.tests also takes any two steps behind an open screen, and checks that it catches up, and stops a press that was meant for what it showed before. src/layout.tests measures the screens at five widths, with all that people can type at its widest, and checks that decisions come first on a phone.
 
 Run the tests with `stet test`, which needs Chromium for src/layout.tests. Add `--scripts` to open the built app in it too.
 
 ## Finding your way
-- share/ has the prices and quotes, which the page and the server both use. Start at quotes.stet.
+- share/ has the prices and quotes, which the page and the server both use. Start at quotes.stet. The code calls a change in the client's own words a *wish*.
 - src/ is the server. commission.stet is the data, actions.stet says who may do what and when, allowances.stet says how often, access.stet hands out the rows, and commission_rules.stet and history_rules.stet have what every change must obey.
 - site/src/ is the page, with a file for each screen.
 
-The ledger uses Stet's extra/data_table. Bills and quotes are short lists of labels and amounts with nothing to sort, so they don't. The board doesn't use extra/sortable, since a commission only moves when its client approves a stage, and the queue is first come, first served.
+The ledger uses Stet's extra/data_table, and the change screen uses its tabs. Bills and quotes are short lists of labels and amounts with nothing to sort, so they don't. The board doesn't use extra/sortable, since a commission only moves when its client approves a stage, and the queue is first come, first served.
 
 ## Putting it online
 Stet's pages are experimental.
