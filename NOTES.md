@@ -1,13 +1,13 @@
 # Notes
 
 ## Open questions
-None.
+- Should an offer outlast a rewording of just the reason? The ticket on rewording doesn't mention offers. New words have to end one, or a client could confirm a castle at the price of a hat. For now a new reason ends it too, since that's where a client adds the details that the animator prices.
 
 ## Rules that must always hold
 **Who sees and does what**
 - A visitor sees the shop: its prices, whether it's open and how many slots are free.
 - A client sees only their own commissions. The words of a change are as private as the brief, and are never mailed.
-- Only a commission's client can order it, approve a stage, or ask for, confirm or withdraw a change on it.
+- Only a commission's client can order it, approve a stage, or ask for, reword, confirm or withdraw a change on it.
 - The animator sees every commission. Only the animator can change the shop, take or decline an order, mark a stage done, make an offer, accept or decline a change, or record a payment.
 - A guardian, such as the animator's parent, can read every commission and its messages, and can invite and disable clients. They can't change a commission.
 - Either the client or the animator can cancel, and both can send messages.
@@ -20,6 +20,8 @@ None.
 - A change reopens just the stages that it's charged for, and the animator is still paid for the work that it undoes.
 - My loop only changes when I've confirmed a quote, and the animator has either accepted it or offered it.
 - A change in my own words is only made for the words that I wrote, on the animator's latest offer, and at the price that I saw when I confirmed.
+- As the animator, I'm never held to an offer for words or a reason that I didn't see when I made it.
+- Rewording alone never changes my loop, my stages or my total.
 - Only an offer can put my own words in a loop, or set their stage and extra. They touch neither the shop's price list nor another commission.
 - If another stage is finished before a change is settled, I have to see and confirm a new quote.
 - I order from the price list that I saw, including the choices that I didn't pick, and later changes to it never touch my commission.
@@ -32,6 +34,7 @@ None.
 - A decision that's made from an out-of-date screen is refused. A quote is only out of date if the loop, the number of finished stages or the offer has changed.
 - Nobody can order while the shop is closed or its slots are full.
 - My place in the queue never gets worse while I'm in it.
+- Rewording never costs me my place in the queue, or one of my changes.
 - A declined or canceled commission stays that way.
 - Every step is in the commission's history, as it happened and marked with the side that took it, and nobody can rewrite that. Only its client and the animator can add to it.
 
@@ -43,11 +46,15 @@ None.
 - A commission has one change waiting at a time. Changes can be asked for once the order is taken, and even after the loop is complete. That's allowed while the shop is closed or full.
 - In place of listed swaps, a client can describe a change in their own words, in up to 200 characters that aren't blank. It waits, counts and joins the queue as any ask does. It has no price, and can't be confirmed, until there's an offer. The animator never accepts it, and work can go on meanwhile.
 - An offer has the earliest stage that the change affects, an extra from $0 to $1,000 that's added as a choice's is, and an optional note. The animator sees its quote before sending it.
-- Until an offer is confirmed, the animator can replace it or decline the change, the client can withdraw the change, and a cancel ends it. Offers count toward no limit.
+- Until an offer is confirmed, the animator can replace it or decline the change, the client can reword or withdraw the change, and a cancel ends it. Offers count toward no limit.
 - Confirming an offer makes the change at once. If a stage is finished or taken back first, the offer stands and its quote follows the work. A confirmation of an earlier quote is refused, even at the same price.
 - If a commission moves on while the animator is writing an offer, the first press to send it is stopped.
 - Each offer that's sent is a new one, even if only its note differs, or nothing does.
-- A change in words is then listed in the loop with its stage and extra, and later changes keep it. The client can ask to drop it, alone or along with swaps, which is quoted and accepted as a swap is. Once dropped, it's gone.
+- While a change in words is waiting, its client can replace its words, its reason or both, within the limits for asking. If neither differs, that's refused. Any difference counts, even a space. A listed change can't be reworded.
+- A rewording ends any offer, so the change waits for a new one. The form warns of that, and the history says so.
+- If a commission moves on while the client is rewording, the first press to save is stopped. So nobody ends an offer that they haven't seen.
+- Each rewording is in the history with its words and reason, and the earlier ones stay there.
+- Once it's made, a change in words is listed in the loop with its stage and extra, and later changes keep it. The client can ask to drop it, alone or along with swaps, which is quoted and accepted as a swap is. Once dropped, it's gone.
 - A loop can have ten changes in words at a time, and two may have the same words. With ten, asking for another is refused for that reason, before the other limits are looked at.
 - The board and the client's list say whether a change is waiting for an offer or for the client. The board counts one that needs an offer as "To answer".
 - An order joins the end of the queue, and holds a slot until it's declined, canceled, or complete with no change waiting.
@@ -62,6 +69,7 @@ None.
 - Messages can be sent even after a commission has ended.
 - On one commission, each side can send 250 messages, and the client can ask for 100 changes. If there are several animators, they share the 250.
 - In any 24 hours, a client can send 50 messages and ask for 10 changes, over all their commissions together. One stops counting when it's exactly 24 hours old. The animator has no daily limit.
+- A rewording counts as one of the client's messages, toward both of those limits, and not as a change.
 - An ask counts whatever becomes of it, and so does all that was saved before there were these limits. Confirming a new quote or an offer, a note that goes with a step, and anything refused don't count.
 - A refusal says which limit was reached, and whether waiting will help. At both limits, it names the commission's. It saves nothing and mails nobody, and every other step still works.
 - Anyone may join, and the only cure for a nuisance is to disable them. The limits are for each account, so five new accounts can fill five slots.
@@ -70,7 +78,7 @@ None.
 - A stage that's left off a bill still shows as done, with its link, and the bill says why it's off. The ledger doesn't count it as finished work.
 - A new shop is closed, with a suggested price list, until the animator opens it.
 - Money is in US dollars, and changes hands elsewhere. The animator records payments and refunds, and can't refund more than was paid.
-- Each side is mailed a link when the other acts, except for a payment or a withdrawn change. Messages that one person sends in a row, under an hour apart, share one mail. Guardians get none of these.
+- Each side is mailed a link when the other acts, except for a payment or a withdrawn change. Messages that one person sends in a row, under an hour apart, share one mail, but each rewording has its own. Guardians get none of these.
 - The animator can disable a guardian or make them a client. A guardian can enable a client, even one whom the animator disabled.
 - A guardian or an animator who is disabled or made a client is mailed one fixed sentence that says which. Nothing is sent to one who never accepted their invitation or was already disabled, or to an animator who is made a guardian.
 - Art is shared elsewhere too. A link to it has to start with https://. One that isn't a sound web address is kept, and shown as text.
