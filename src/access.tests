@@ -9,7 +9,7 @@ import ./changes
 import ./commission { Brief }
 import ./commissions
 import ./conversation
-import ./helpers { Cast, cancel_by, latest, ordering, taken_order }
+import ./helpers { Cast, cancel_by, details, latest, ordering, taken_order }
 import ./main { play }
 import ./orders
 import ./payments { Amount }
@@ -67,8 +67,27 @@ test "one client can't tell another's own words, or what was offered for them" w
   two_worlds.run(play, worlds => {
     (cast, (bo, _)) = (taken_order(), invited("bo"))
     _ = worlds.secretly(owner: cast.ann, outsiders: [bo, anonymous()], () => {
-      cast.add_wish("Give her a hat", :sketch, 1.50)
+      cast.ask_in_words("Give her a hat")
+      cast.offer(:sketch, 1.50)
+
+      // Each word in a reply is tried as an input, and with the names of Ann's actions too, that
+      // comes to more than a test may record. So the quote is read from Kit's screen.
+      quote = details(cast.kit, cast.id).offered else panic("there's an offer")
+      cast.ann.send(cast.confirming(quote))
       cast.ann.post_call(Server.wishes.ask(cast.id, "Give her a scarf", "It's cold out."))
+    })
+
+    try_calls_with_arguments(bo, cast)
+  })
+}
+
+test "one client can't tell another's waiting words, or that they were reworded" with scenarios {
+  set_time_limit(15m)
+  two_worlds.run(play, worlds => {
+    (cast, (bo, _)) = (taken_order(), invited("bo"))
+    _ = worlds.secretly(owner: cast.ann, outsiders: [bo, anonymous()], () => {
+      cast.ann.send(Server.wishes.ask(cast.id, "Give her a scarf", "It's cold out."))
+      cast.ann.post_call(cast.rewording("Give her a shawl"))
     })
 
     try_calls_with_arguments(bo, cast)
@@ -149,6 +168,7 @@ test "what's written about a commission is never mailed or logged" with scenario
     cast = Cast { kit, ann, id }
     ann.send(Server.conversation.write(id, "It's a birthday surprise."))
     ann.send(Server.wishes.ask(id, "Give her a sombrero", "It's sunny out."))
+    cast.reword("Give her a fedora", reason: "It's drizzling now.")
     cast.offer(:sketch, 1, note: "Brims are fiddly.")
     cast.confirm_offer()
     ann.send(Server.changes.ask(id, cast.quote([13]), "Add her sisters."))
@@ -157,7 +177,7 @@ test "what's written about a commission is never mailed or logged" with scenario
     expect since.places_reached("Ready for your approval") == [:mail("ann@example.com")]
     for secret in [
       "that hops", "refs.example", "art.example", "The tail", "birthday", "sisters", "sombrero",
-      "sunny", "fiddly",
+      "sunny", "fedora", "drizzling", "fiddly",
     ] {
       expect since.places_reached(secret) == []
     }
@@ -220,7 +240,10 @@ fn go_through_changes(cast: Cast) {
   cast.finish()
   ann.send(Server.changes.confirm(id, cast.quote([22])))
   cast.accept()
-  cast.add_wish("Add sparkles", :color, 4)
+  cast.ask_in_words("Add sparkels")
+  cast.reword("Add sparkles")
+  cast.offer(:color, 4)
+  cast.confirm_offer()
   cast.ask([42])
 }
 

@@ -13,6 +13,7 @@ pub table Action  | is_for_client: Bool | is_for_animator: Bool {
   approve         | true                | false
   ask_for_change  | true                | false
   ask_in_words    | true                | false
+  reword          | true                | false
   make_offer      | false               | true
   confirm_offer   | true                | false
   confirm_quote   | true                | false
@@ -56,10 +57,12 @@ fn refusal_once_taken(commission: Commission, action: Action) -> Str? {
     :ask_for_change | :ask_in_words if commission.request is not none =>
       "A change is already waiting."
     :ask_in_words if commission.animation.wishes.size >= max_wishes => no_room_for_a_wish
-    :make_offer | :confirm_offer | :confirm_quote | :withdraw_change | :accept_change
+    :reword | :make_offer | :confirm_offer | :confirm_quote | :withdraw_change | :accept_change
         | :decline_change if commission.request is none => "That change is no longer waiting."
     :confirm_quote | :accept_change if commission.is_asked_in_words() =>
       "A change in the client's own words is only made by confirming an offer."
+    :reword if not commission.is_asked_in_words() =>
+      "That change is on the price list, so it can't be reworded."
     :make_offer if not commission.is_asked_in_words() =>
       "That change is on the price list, so it needs no offer."
     :confirm_offer if commission.offered_quote() is none => "There's no offer to confirm."

@@ -19,10 +19,13 @@ fn Allowance.is_used_by(self, event: Event, folder: Folder) -> Bool {
   // Nothing that the other side does uses up mine, and nor does any other step of my own.
   claim if folder.side is :client and event.author_id != folder.client_id { not result }
   claim if folder.side is :animator and event.author_id == folder.client_id { not result }
-  claim if event.what is not :wrote | :asked_for_change(_) | :asked_in_words(_) { not result }
+  claim if self is :messages and event.what is not :wrote | :reworded(_, _) { not result }
+  claim if self is :changes and event.what is not :asked_for_change(_) | :asked_in_words(_) {
+    not result
+  }
 
   is_same_kind = match self {
-    :messages => event.what is :wrote
+    :messages => event.what is :wrote | :reworded(_, _)
     :changes => event.what is :asked_for_change(_) | :asked_in_words(_)
   }
 

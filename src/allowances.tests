@@ -101,6 +101,56 @@ test "an ask in words counts as a change, but not one that's refused, and an off
   })
 }
 
+test "a rewording counts as one of the day's messages, but not one that's refused" {
+  play(() => {
+    cast = taken_order()
+    Cast { kit, ann, id } = cast
+    write(ann, id, count: 49)
+    ask_and_withdraw(cast, 9)
+    cast.ask_in_words("Give her a hta")
+    expect cast.reword("Give her a hta") fails e and e.message.contains("the same as before")
+    cast.reword("Give her a hat")
+
+    (size, shown, since) = (history_size(cast), details(ann, id), quiet_checkpoint())
+    expect cast.reword("Give her a cap") fails e and e.message == messages_today
+    expect write(ann, id) fails e and e.message == messages_today
+    expect history_size(cast) == size and details(ann, id) == shown
+    expect mail_to("admin", since) == []
+    write(kit, id)
+    ann.send(Server.changes.withdraw(latest(ann, id)))
+  })
+}
+
+test "a rewording doesn't count as a change" {
+  play(() => {
+    cast = taken_order()
+    ask_and_withdraw(cast, 8)
+    cast.ask_in_words("Give her a hat")
+    for count in 2..=4 { cast.reword("Give her {count} hats") }
+    cast.ann.send(Server.changes.withdraw(latest(cast.ann, cast.id)))
+    ask_and_withdraw(cast, 1)
+    expect cast.ask([22]) fails e and e.message == asks_today
+  })
+}
+
+test "rewordings count toward a commission's 250 messages, but not the animator's" {
+  set_time_limit(2m)
+  play(() => {
+    cast = taken_order()
+    cast.ask_in_words("Give her a hat")
+    for count in 0..250 {
+      cast.reword("Give her {count} hats")
+      if count % 50 == 49 { wait(24h) }
+    }
+
+    expect cast.reword("Give her a hat") fails e and e.message == messages_for_good
+    expect write(cast.ann, cast.id) fails e and e.message == messages_for_good
+    write(cast.kit, cast.id)
+    cast.offer(:color, 1)
+    cast.confirm_offer()
+  })
+}
+
 test "each side has 250 messages of its own, and can still change the loop after those" {
   set_time_limit(2m)
   play(() => {

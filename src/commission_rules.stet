@@ -72,13 +72,21 @@ pub fn confirms_current_quote(was: Commission, now: Commission, side: Side) -> B
       and quote.finished == now.deliveries.size
       and quote.wanted != now.animation
       and quote.wanted.is_offered_by(now.prices, agreed: now.animation.wishes)
-    :in_words(_, none) => side is :client and was.request is none and now.animation.wishes.size < 10
+    :in_words(_, none) if was.request is none => side is :client and now.animation.wishes.size < 10
+    :in_words(_, none) => side is :client and is_reworded(was, now)
     :in_words(words, some(offer)) => side is :animator
       and offer.id == was.revision
       and was.request is some(Request { change: :in_words(written, _), reason })
       and words == written
       and request.reason == reason
   }
+}
+
+// Whether a change in words is waiting both before and after, and its words or its reason differ.
+pub fn is_reworded(was: Commission, now: Commission) -> Bool {
+  some(:in_words(old_words, _)) = was.request?.change else return false
+  some(:in_words(new_words, _)) = now.request?.change else return false
+  new_words != old_words or now.request?.reason != was.request?.reason
 }
 
 // Whether the quote adds the words that are waiting, on the latest offer's terms, to the work as it

@@ -28,6 +28,7 @@ fn take_any_step(cast: Cast) {
     :approve => cast.approve()
     :ask_for_change => cast.ask([13])
     :ask_in_words => cast.ask_in_words("Give her a hat")
+    :reword => cast.reword("Give her {shown.version.revision} hats")
     :make_offer => cast.offer(:sketch, 1)
     :confirm_offer => cast.confirm_offer()
     :confirm_quote => {

@@ -89,6 +89,14 @@ pub fn Cast.ask(self, choice_ids: [Int]) {
 
 pub fn Cast.ask_in_words(self, words: Words) { @ann.send(Server.wishes.ask(@id, words, "")) }
 
+pub fn Cast.rewording(self, words: Words, reason: Note = "") -> ExportCall<()> {
+  Server.wishes.reword(latest(@ann, @id), words, reason)
+}
+
+pub fn Cast.reword(self, words: Words, reason: Note = "") {
+  @ann.send(@rewording(words, reason: reason))
+}
+
 pub fn Cast.offer(self, stage: Stage, extra: Price, note: Note = "") {
   @kit.send(Server.wishes.offer(latest(@kit, @id), stage, extra, note))
 }

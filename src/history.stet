@@ -23,6 +23,7 @@ pub type Happening =
   | asked_in_words(words: Words)
   | offered(quote: Quote)
   | confirmed_offer(quote: Quote)
+  | reworded(words: Words, ended_offer: Bool)
 
 pub data Event { at: Moment, author_id: Text, what: Happening, note: Note }
 

@@ -2,7 +2,7 @@
 // history can't say what didn't happen, or leave out part of a step. The mutations don't call it.
 import ../share/prices { Usd }
 import ./commission { Commission, Delivery, Request, Status }
-import ./commission_rules { is_for_latest_offer }
+import ./commission_rules { is_for_latest_offer, is_reworded }
 import ./history { Event }
 import ./roles { Side }
 
@@ -52,6 +52,13 @@ pub fn tells_the_step(entry: Event, earlier: Commission?, later: Commission, sid
       and quote.wanted == confirmed.wanted
       and now == Progress { ..was, request: Request { change: :listed(quote), reason } }
     :asked_in_words(words) => was.request is none
+      and now == Progress {
+        ..was,
+        request: Request { change: :in_words(words, none), reason: entry.note },
+      }
+    :reworded(words, ended_offer) => earlier is some(waiting)
+      and is_reworded(waiting, later)
+      and ended_offer == (was.request?.change is some(:in_words(_, some(_))))
       and now == Progress {
         ..was,
         request: Request { change: :in_words(words, none), reason: entry.note },

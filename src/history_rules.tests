@@ -22,6 +22,7 @@ fn fair_steps() -> List<Step> {
   (going, asked) = (sample(1, 1), asking(sample(1, 1), [22]))
   (quote, later) = (quote_on(going, [22]), sample(2, 1))
   overtaken = Commission { ..later, request: asked.request }
+  reworded = asking_in_words(going, "A cap")
   [
     step(:ordered, :client, none, new_order()),
     step(:took_order, :animator, new_order(), sample(0, 0)),
@@ -38,6 +39,8 @@ fn fair_steps() -> List<Step> {
       going,
       asking_in_words(going, "Give her a hat"),
     ),
+    step(:reworded("A cap", false), :client, asking_in_words(going, hat.words), reworded),
+    step(:reworded("A cap", true), :client, offering(going, hat), reworded),
     step(
       :offered(quote_for(hat, 1)),
       :animator,
@@ -79,6 +82,8 @@ test "an entry can't name another stage, link, quote or amount" {
     :confirmed_new_quote(quote_on(sample(2, 1), [23])),
     :accepted_change(quote_on(sample(1, 1), [23])),
     :asked_in_words("Give her a cap"),
+    :reworded("Give her a hat", false),
+    :reworded("Give her a hat", true),
     :offered(quote_for(hat, 0)),
     :offered(quote_for(Wish { ..hat, extra: 1 }, 1)),
     :confirmed_offer(quote_for(hat, 0)),

@@ -48,6 +48,7 @@ fn subject_of(what: Happening) -> Text? {
     :approved(stage) => "Approved: {stage.title}"
     :asked_for_change(_) | :confirmed_new_quote(_) => "A change is waiting for your answer"
     :asked_in_words(_) => "A change is waiting for your offer"
+    :reworded(_, _) => "A change was reworded"
     :offered(_) => "You have an offer for your change"
     :confirmed_offer(_) => "Your offer was confirmed"
     :accepted_change(_) => "Your change was accepted"

@@ -131,7 +131,7 @@ pub State is saved_state.Stored {
 
     is_confirmed = all_steps(before, after, tx, rules.confirms_current_quote)
     kept_quotes = tx.keeps_rule(
-      "the client asks at a current quote or in words, and the animator offers",
+      "the client asks at a current quote, or asks or rewords in words, and the animator offers",
       is_confirmed,
     )
     proved require kept_quotes

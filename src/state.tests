@@ -206,10 +206,10 @@ test "only the client confirms a quote, and only a current one at the order's pr
     == []
 }
 
-test "only the client asks in words, and nobody can reword that" {
+test "only the client asks in words, and not in place of a listed change" {
   (was, asked) = (sample(2, 1), asking_in_words(sample(2, 1), "Give her a hat"))
   expect who_may(was, asked) == ["ann"]
-  expect who_may(each(copy asked, asking(was, [22])), asking_in_words(was, "Give her a cap")) == []
+  expect who_may(asking(was, [22]), asked) == []
 }
 
 // `holding` saves a commission at revision 0, which is then the id of an offer on it.
@@ -226,6 +226,18 @@ test "only the animator offers, under a new id, and only for the words that are 
   var excused = copy offered
   if edit excused.request is some(request) { request.reason = "I'll pay anything." }
   expect who_may(asked, excused) == []
+}
+
+test "only the client rewords a change, and no offer outlasts that" {
+  was = sample(2, 1)
+  (asked, offered) = (asking_in_words(was, hat.words), offering(was, offered_hat))
+  (words, reason) = each(("Give her a cap", ""), ("Give her a hat", "It's winter"))
+  reworded = Commission { ..was, request: Request { change: :in_words(words, none), reason } }
+  expect who_may(each(copy asked, copy offered), reworded) == ["ann"]
+
+  var still_offered = offering(was, Wish { ..offered_hat, words })
+  if edit still_offered.request is some(request) { request.reason = reason }
+  expect who_may(offered, still_offered) == []
 }
 
 test "a change only waits on a commission that's been taken and hasn't ended" {

@@ -20,6 +20,28 @@ export mutation ask(user: User, edit db: State, edit tx: Tx, id: Text, words: Wo
   folder.save(edit db, edit tx, :asked_in_words(words), reason)
 }
 
+// This ends any offer, since the animator made that for what the change said before.
+export mutation reword(
+  user: User,
+  edit db: State,
+  edit tx: Tx,
+  seen: Seen<Version>,
+  words: Words,
+  reason: Note,
+) {
+  var folder = access.open_as_seen(db, user, seen, :reword)
+  allowances.check_one_is_left(db, user, folder, :messages, tx.now)
+  some(Request { change: :in_words(old_words, old_offer), reason: old_reason }) =
+    folder.commission.request else panic("this is refused unless a change in words is waiting")
+  if words == old_words and reason == old_reason {
+    fail calls.invalid("The words and the reason are the same as before. Edit one of them first.")
+  }
+
+  ended_offer = old_offer is not none
+  folder.commission.request = Request { change: :in_words(words, none), reason }
+  folder.save(edit db, edit tx, :reworded(words, ended_offer), reason)
+}
+
 // Replaces any earlier offer.
 export mutation offer(
   user: User,

@@ -63,6 +63,7 @@ view HappeningIcon(what: Happening) {
     :finished(_, _) | :unfinished(_) => <Icon name={icons.pencil}/>
     :asked_for_change(_)
       | :asked_in_words(_)
+      | :reworded(_, _)
       | :confirmed_new_quote(_)
       | :accepted_change(_)
       | :confirmed_offer(_) => <Icon name={icons.rotate_ccw}/>
@@ -85,6 +86,8 @@ fn describe(what: Happening) -> Text {
       "asked to {swaps_text(quote)} ({signed_dollars(quote.added_price())})"
     :confirmed_new_quote(quote) => "confirmed a new quote ({signed_dollars(quote.added_price())})"
     :asked_in_words(words) => "asked for a change in their own words: “{words}”"
+    :reworded(words, false) => "reworded the change: “{words}”"
+    :reworded(words, true) => "reworded the change, which ended the offer: “{words}”"
     :offered(quote) => "offered {wishes_text(quote)} ({signed_dollars(quote.added_price())})"
     :confirmed_offer(quote) =>
       "confirmed the offer ({signed_dollars(quote.added_price())}), {effect(quote)}"

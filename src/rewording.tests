@@ -1,0 +1,128 @@
+// Rewording a change that's waiting. The plainest loop's stages cost $6, $12, $10 and $8.
+import server/scenarios { kill, start }
+import ./account { joined }
+import ./changes
+import ./conversation
+import ./helpers { Cast, cancel_by, details, latest, ordering, taken_order }
+import ./main { play }
+import ./notices { mail_to, quiet_checkpoint }
+import ./people { invited }
+import ./queue
+import ./wishes
+
+with scenarios
+
+// Whether the animator sees these words and this reason waiting for an offer.
+fn is_waiting(cast: Cast, words: Str, reason: Str = "") -> Bool {
+  request = details(cast.kit, cast.id).request else return false
+  request.change is :in_words(waiting, none) and waiting == words and request.reason == reason
+}
+
+test "a rewording keeps a complete loop's place in the queue, even through a restart" {
+  play(() => {
+    cast = taken_order()
+    cast.get_through(4)
+    cast.ask_in_words("Make the scarf rde")
+    for name in ["bo", "cy"] { _ = joined(name).send(ordering("Fox")) }
+    cast.reword("Make the scarf red")
+    for _ in 0..2 {
+      expect cast.kit.send(Server.queue.board()).map(it => copy it.client) == ["ann", "bo", "cy"]
+      expect is_waiting(cast, "Make the scarf red")
+      kill()
+      start([])
+    }
+  })
+}
+
+test "each rewording has an entry and a mail, and one that's refused has neither" {
+  play(() => {
+    (cast, since) = (taken_order(), quiet_checkpoint())
+    Cast { kit, ann, id } = cast
+    cast.ask_in_words("Give her a hat")
+    body = ann.new_call(cast.rewording("WORDS", reason: "REASON")).body
+    refused: List<(Text, Text, Text)> = [
+      ("", "", "Describe it in up to 200 characters."),
+      (" \u{3000}", "", "Describe it in up to 200 characters."),
+      ("🎩".repeat(201), "", "Describe it in up to 200 characters."),
+      ("A cap", "🎩".repeat(2_001), "Keep this to 2,000 characters."),
+      ("Give her a hat", "", "The words and the reason are the same as before."),
+    ]
+
+    for (words, reason, why) in refused {
+      reply =
+        ann.post("/_calls/wishes/reword", body.replace("WORDS", words).replace("REASON", reason))
+      expect reply.status() == 400 and reply.contains(why) and is_waiting(cast, "Give her a hat")
+    }
+
+    cast.reword("Give her a hat", reason: "It's winter")
+    expect is_waiting(cast, "Give her a hat", reason: "It's winter")
+    cast.reword("Give her a woolly hat", reason: "It's winter")
+    expect kit.send(Server.conversation.entries(id))
+        .reversed()[2..]
+        .map(it => (copy it.what, copy it.note))
+      == [
+        (:asked_in_words("Give her a hat"), ""),
+        (:reworded("Give her a hat", false), "It's winter"),
+        (:reworded("Give her a woolly hat", false), "It's winter"),
+      ]
+
+    expect mail_to("admin", since)
+      == ["A change is waiting for your offer", "A change was reworded", "A change was reworded"]
+    expect mail_to("ann", since) == []
+  })
+}
+
+test "only the client rewords, and only a change in words that's still waiting" {
+  play(() => {
+    (cast, (mum, _), bo) = (taken_order(), invited("mum", :guardian), joined("bo"))
+    Cast { kit, ann, id } = cast
+    cast.ask_in_words("Give her a hat")
+    rewording = cast.rewording("Give her a cap")
+    expect [kit, mum, bo].map(it => it.post_call(rewording).status()) == [403, 403, 404]
+
+    ending = each(0..4)
+    match ending {
+      0 => kit.send(Server.changes.decline(latest(kit, id), ""))
+      1 => ann.send(Server.changes.withdraw(latest(ann, id)))
+      2 => {
+        cast.offer(:sketch, 1)
+        cast.confirm_offer()
+      }
+      else => cancel_by(kit, id)
+    }
+
+    why = if ending == 3 { "has been canceled" } else { "no longer waiting" }
+    expect cast.reword("Give her a cap") fails e and e.message.contains(why)
+    if ending == 3 { return }
+    cast.ask([22])
+    expect cast.reword("Give her a cap") fails e and e.message.contains("can't be reworded")
+  })
+}
+
+test "a rewording ends an offer, so it can't be confirmed for what the animator hasn't seen" {
+  play(() => {
+    cast = taken_order()
+    cast.ask_in_words("Give her a hat")
+    cast.offer(:color, 1)
+    (cheap, shown) = (cast.offered(), latest(cast.kit, cast.id))
+    expect cast.reword("Give her a hat") fails e and e.message.contains("the same as before")
+    expect cast.offered() == cheap
+
+    (words, reason) = each(("Give her a castle", ""), ("Give her a hat", "With a castle on it"))
+    cast.reword(words, reason: reason)
+    expect is_waiting(cast, words, reason: reason)
+    var forged = copy cheap
+    forged.wanted.wishes[0].words = words
+    for quote in [cheap, forged] {
+      expect cast.ann.send(cast.confirming(quote)) fails e
+        and e.message == "There's no offer to confirm."
+    }
+
+    expect cast.kit.send(Server.wishes.offer(shown, :color, 1, "")) fails e
+      and e.code == "changed_elsewhere"
+
+    // Going back to the first wording doesn't bring its offer back.
+    cast.reword("Give her a hat")
+    expect is_waiting(cast, "Give her a hat") and cast.total() == 36
+  })
+}
