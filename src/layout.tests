@@ -179,8 +179,12 @@ test "no screen scrolls sideways, with everything that people can type at its wi
     survey.look(kit, "/", "the board, before an offer")
     cast.offer(:sketch, 999.99, note: note)
     survey.look_from_both_sides(cast, "an offer")
+    survey.look(ann, address, "a rewording", button: "Reword")
     survey.look(kit, address, "another offer", button: "Replace offer")
     survey.look(kit, "/", "the board, after an offer")
+    cast.reword("M".repeat(200), reason: note)
+    survey.look_from_both_sides(cast, "a reworded change")
+    cast.offer(:sketch, 999.99)
     cast.confirm_offer()
     survey.look(ann, "{address}/change", "a drop", button: css("input[type=checkbox]"))
     survey.look(ann, "{address}/change", "asking in words", button: "In your own words")

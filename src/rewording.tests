@@ -1,9 +1,10 @@
 // Rewording a change that's waiting. The plainest loop's stages cost $6, $12, $10 and $8.
+import test_tabs { css }
 import server/scenarios { kill, start }
 import ./account { joined }
 import ./changes
 import ./conversation
-import ./helpers { Cast, cancel_by, details, latest, ordering, taken_order }
+import ./helpers { Cast, cancel_by, details, latest, ordering, shows, taken_order }
 import ./main { play }
 import ./notices { mail_to, quiet_checkpoint }
 import ./people { invited }
@@ -124,5 +125,145 @@ test "a rewording ends an offer, so it can't be confirmed for what the animator 
     // Going back to the first wording doesn't bring its offer back.
     cast.reword("Give her a hat")
     expect is_waiting(cast, "Give her a hat") and cast.total() == 36
+  })
+}
+
+// ## Through the page
+
+const words_field = "What would you like changed?"
+const reason_field = "Tell the animator more (optional)"
+
+test "a client fixes a typo, which changes nothing else, and the loop gets just the new words"
+    with test_tabs {
+  play(() => {
+    cast = taken_order()
+    cast.get_through(3)
+    cast.ask_in_words("Make her wvae")
+    tab = cast.ann.open_tab("/commissions/{cast.id}")
+    tab.click("Reword")
+    expect tab.value(words_field) == "Make her wvae" and tab.value(reason_field) == ""
+    expect not tab.has_text(css("dialog"), "ends that offer")
+    tab.type(words_field, "Make her wave")
+    tab.click("Save")
+    expect not tab.is_visible(css("dialog"))
+    expect tab.texts(css(".waiting-change .written")) == ["“Make her wave”"]
+    expect tab.texts(css(".what"))[0] == "ann reworded the change: “Make her wave”"
+    expect tab.texts(css(".frame .state"))[..3] == List.filled(3, Text("Approved"))
+    expect cast.total() == 36
+
+    cast.offer(:motion, 0)
+    expect shows(tab, "You have an offer")
+    tab.click("Confirm offer")
+    expect cast.total() == 58
+    expect tab.texts(css("aside .wish")) == ["“Make her wave” From motion on, with no extra"]
+  })
+}
+
+test "the form says why it's refused, and starts from what's waiting each time" with test_tabs {
+  play(() => {
+    cast = taken_order()
+    cast.ann.send(Server.wishes.ask(cast.id, "Give her a hat", "It's cold\nout."))
+    (tab, desk) =
+      (cast.ann.open_tab("/commissions/{cast.id}"), cast.kit.open_tab("/commissions/{cast.id}"))
+    tab.click("Reword")
+    tab.click("Save")
+    expect tab.has_text(css("dialog"), "The words and the reason are the same as before.")
+    for words in [" ", "🎩".repeat(201)] {
+      tab.type(words_field, words)
+      tab.click("Save")
+      expect tab.is_visible("Describe it in up to 200 characters.")
+    }
+
+    tab.click("Go back")
+    for (was, reason) in [("It's cold\nout.", "It's winter"), ("It's winter", "")] {
+      tab.click("Reword")
+      expect tab.value(words_field) == "Give her a hat" and tab.value(reason_field) == was
+      tab.type(reason_field, reason)
+      tab.click("Save")
+      expect is_waiting(cast, "Give her a hat", reason: reason)
+      if reason != "" { expect shows(desk, "The reason: {reason}") }
+    }
+
+    expect tab.texts(css(".timeline .note"))[0] == "It's winter"
+
+    // Her own rewordings don't make her screen out of date.
+    tab.click("Withdraw change")
+    expect details(cast.ann, cast.id).request is none
+  })
+}
+
+test "only the client has the button, and not for a listed change" with test_tabs {
+  play(() => {
+    (cast, (mum, _), bo) = (taken_order(), invited("mum", :guardian), joined("bo"))
+    Cast { kit, ann, id } = cast
+    cast.ask_in_words("Give her a hat")
+    tabs = [copy ann, copy kit, mum, bo].map(person => person.open_tab("/commissions/{id}"))
+    expect tabs.map(tab => tab.is_visible("Reword")) == [true, false, false, false]
+    kit.send(Server.changes.decline(latest(kit, id), ""))
+    cast.ask([22])
+    expect shows(tabs[0], "You've confirmed this quote")
+    expect tabs[0].texts(css(".waiting-change button")) == ["Withdraw change"]
+  })
+}
+
+test "a client is warned that saving ends an offer, and stopped once if it came as they typed"
+    with test_tabs {
+  play(() => {
+    cast = taken_order()
+    cast.ask_in_words("Give her a hat")
+    is_seen = each(true, false)
+    if is_seen { cast.offer(:color, 1) }
+    tab = cast.ann.open_tab("/commissions/{cast.id}")
+    tab.click("Reword")
+    tab.type(words_field, "Give her a castle")
+    if not is_seen {
+      cast.offer(:color, 1)
+      expect shows(tab, "You have an offer")
+      tab.click("Save")
+      expect details(cast.ann, cast.id).offered is not none
+    }
+
+    expect tab.has_text(css("dialog"), "Saving ends that offer")
+    tab.click("Save")
+    expect tab.texts(css(".waiting-change button")) == ["Reword", "Withdraw change"]
+    expect tab.texts(css(".what"))[0]
+      == "ann reworded the change, which ended the offer: “Give her a castle”"
+
+    desk = cast.kit.open_tab("/")
+    expect desk.texts(css(".ticket .badge")) == ["To draw", "Waiting for an offer"]
+    expect desk.texts(css(".stats dd"))[0] == "1"
+  })
+}
+
+test "an open form doesn't undo a rewording from the client's other device" with test_tabs {
+  play(() => {
+    cast = taken_order()
+    cast.ask_in_words("Give her a hta")
+    tab = cast.ann.open_tab("/commissions/{cast.id}")
+    tab.click("Reword")
+    tab.type(words_field, "Give her a hat")
+    cast.reword("Give her a hta", reason: "It's winter")
+    expect shows(tab, "reworded the change")
+    tab.click("Save")
+    expect is_waiting(cast, "Give her a hta", reason: "It's winter")
+    tab.click("Save")
+    expect is_waiting(cast, "Give her a hat", reason: "It's winter")
+  })
+}
+
+test "an animator who is writing an offer is shown a rewording, and stopped once" with test_tabs {
+  play(() => {
+    cast = taken_order()
+    cast.ask_in_words("Give her a hat")
+    desk = cast.kit.open_tab("/commissions/{cast.id}")
+    desk.click("Make an offer")
+    desk.type("Earliest stage that it affects", "Color")
+    cast.reword("Give her a tall hat", reason: "With a castle on it")
+    expect shows(desk, "reworded the change")
+    desk.click("Send offer")
+    expect details(cast.ann, cast.id).offered is none
+    for text in ["a tall hat", "a castle on it"] { expect desk.has_text(css("dialog"), text) }
+    desk.click("Send offer")
+    expect cast.offered().added_wishes()[0].words == "Give her a tall hat"
   })
 }

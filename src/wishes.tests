@@ -342,7 +342,7 @@ test "a client asks in their own words, and both lists say that it needs an offe
     tab.click("Ask for an offer")
     expect tab.texts(css(".waiting-change .written"))
       == ["“Give her a hat”", "The reason: It's cold out."]
-    expect tab.texts(css(".waiting-change button")) == ["Withdraw change"]
+    expect tab.texts(css(".waiting-change button")) == ["Reword", "Withdraw change"]
     expect tab.count(css(".quote")) == 0
     tab.visit("/")
     expect tab.texts(css(".loop .badge")) == ["Sketch in progress", "Waiting for an offer"]

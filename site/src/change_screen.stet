@@ -63,13 +63,7 @@ view WordsForm(id: Text) {
       router.push("/commissions/{id}")
     }
   >
-    <Field
-      label="What would you like changed?"
-      name="words"
-      placeholder="Give her a hat"
-      autocomplete="off"
-      required
-    />
+    <WordsField placeholder="Give her a hat"/>
     <ReasonField/>
     <p class="muted">
       "The animator will say which stage it affects and what it adds. You'll see that quote before you decide."
@@ -78,8 +72,14 @@ view WordsForm(id: Text) {
   </form>
 }
 
-view ReasonField() {
-  <div><label>"Tell the animator more (optional)" <textarea name="reason" rows="2"/></label></div>
+pub view WordsField(...input) {
+  <Field label="What would you like changed?" name="words" autocomplete="off" required .../>
+}
+
+pub view ReasonField(...textarea) {
+  <div>
+    <label>"Tell the animator more (optional)" <textarea name="reason" rows="2" .../></label>
+  </div>
 }
 
 // `dropped` has the ids of the wishes to leave out.

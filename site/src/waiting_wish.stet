@@ -9,6 +9,7 @@ import ../../share/writing { Words }
 import ../../src/commission { Offer }
 import ../../src/commissions { Details }
 import ../../src/wishes
+import ./change_screen { ReasonField, WordsField }
 import ./layout { Field, Notice }
 import ./quote_view { QuoteView }
 
@@ -22,13 +23,12 @@ pub view WaitingWish(
   children: view(),
 ) {
   var is_offering = false
+  var is_rewording = false
 
   <Heading details={details}/>
   if offer is none { <p class="written"><strong>"“{words}”"</strong></p> }
   if details.offered is some(quote) { <QuoteView quote={quote} total={details.summary.total}/> }
-  if not reason.is_blank() {
-    <p class="written"><span class="muted">"The reason: "</span>{reason}</p>
-  }
+  <Reason reason={reason}/>
   if offer?.note is some(note) and not note.is_blank() {
     <p class="written"><span class="muted">"The animator's note: "</span>{note}</p>
   }
@@ -43,10 +43,26 @@ pub view WaitingWish(
         "Confirm offer"
       </button>
     }
+    if details.may.has(:reword) { <button on.click={@is_rewording = true}>"Reword"</button> }
     children()
   </div>
   if @is_offering {
-    <OfferDialog details={details} words={words} earlier={offer} on.close={@is_offering = false}/>
+    <OfferDialog
+      details={details}
+      words={words}
+      reason={reason}
+      earlier={offer}
+      on.close={@is_offering = false}
+    />
+  }
+  if @is_rewording {
+    <RewordDialog details={details} words={words} reason={reason} on.close={@is_rewording = false}/>
+  }
+}
+
+view Reason(reason: Str) {
+  if not reason.is_blank() {
+    <p class="written"><span class="muted">"The reason: "</span>{reason}</p>
   }
 }
 
@@ -73,11 +89,40 @@ view Heading(details: Details) {
   }
 }
 
-view OfferDialog(details: Details, words: Words, earlier: Offer?, on.close) {
+view RewordDialog(details: Details, words: Words, reason: Str, on.close) {
+  // All that saving would replace is in the dialog, so only a step since it opened stops a press.
+  live decision = calls.deciding_on(details.version)
+
+  <dialog.Dialog aria-label="Reword your change" on.close={on.close()}>
+    <h2>"Reword your change"</h2>
+    <form
+      on.submit={
+        await Server.wishes.reword(@decision.seen, form)
+        on.close()
+      }
+    >
+      <WordsField value={words} autofocus/>
+      <ReasonField value={reason}/>
+      if details.offered is not none {
+        <p class="alert warning" role="status">
+          "You have an offer for this as it stands. Saving ends that offer, and you'll wait for a new one."
+        </p>
+      }
+      <p class="muted">"You keep your place in the queue. This counts as one of your messages."</p>
+      <footer>
+        <button class="primary">"Save"</button>
+        <button type="button" on.click={on.close()}>"Go back"</button>
+      </footer>
+    </form>
+  </dialog.Dialog>
+}
+
+view OfferDialog(details: Details, words: Words, reason: Str, earlier: Offer?, on.close) {
   var stage: Stage? = earlier?.stage
   var extra: Price? = earlier?.extra else 0
 
-  // The words and the quote are both in the dialog, so only a step since it opened stops a press.
+  // The words, the reason and the quote are all in the dialog, so only a step since it opened stops
+  // a press.
   live decision = calls.deciding_on(details.version)
 
   // This is none until the fields make an offer.
@@ -116,6 +161,7 @@ view OfferDialog(details: Details, words: Words, earlier: Offer?, on.close) {
           "Give a stage, and an extra from $0 to $1,000, to see the quote for “{words}”."
         </p>
       }
+      <Reason reason={reason}/>
       <footer>
         <button class="primary">"Send offer"</button>
         <button type="button" on.click={on.close()}>"Go back"</button>
