@@ -78,6 +78,7 @@ fn action_for(move: Move) -> Action {
     :ask => :ask_for_change
     :confirm => :confirm_quote
     :describe => :ask_in_words
+    :reword => :reword
     :make_offer => :make_offer
     :take_offer => :confirm_offer
     :withdraw => :withdraw_change
@@ -108,7 +109,8 @@ fn call_for(person: Person, attempt: Attempt, shown: Details) -> ExportCall<()> 
     :approve => Server.work.approve(seen)
     :ask => Server.changes.ask(id, quote, "")
     :confirm => Server.changes.confirm(id, quote)
-    :describe => Server.wishes.ask(id, wish.words, "")
+    :describe => Server.wishes.ask(id, wish.words, attempt.reason)
+    :reword => Server.wishes.reword(seen, wish.words, attempt.reason)
     :make_offer => Server.wishes.offer(seen, wish.stage, wish.extra, "")
     :take_offer => Server.wishes.confirm(id, Seen.of(shown.offered))
     :withdraw => Server.changes.withdraw(seen)
@@ -174,6 +176,10 @@ fn Trial.compare(edit self) {
     == @model.wanted.map(wanted => loop_from(@model.menu, wanted))
   expect shown.offered?.added_wishes()[0] == @model.offered.map(wish_from)
   expect (summary.change is some(:needs_offer | :has_offer)) == (@model.described is not none)
+  if shown.request is some(request) and request.change is :in_words(words, _) {
+    expect @model.described == words and @model.reason == request.reason
+  }
+
   expect @client(:kit).send(Server.queue.board()).size == Int(@model.holds_a_slot())
 
   if @screens.size == @model.steps { @screens.push(Screen { shown, model: @model }) }
@@ -191,6 +197,7 @@ fn Trial.prepare(edit self, move: Move, age: Int = 0) -> (Attempt, Details) {
     seen: Model { ..screen.model, hour: @model.hour },
     wanted: screen.model.next_wanted(edit @rng),
     custom: Custom.random(edit @rng),
+    reason: ["", "It's cold"][@rng.below(2)],
     cents,
     link: "https://art.example/{@model.steps}",
   }
@@ -289,6 +296,7 @@ test "the server agrees with the model as wishes pile up, are redone and are dro
       [:finish, :approve, :finish],
       [:describe, :make_offer, :take_offer],
       [:describe, :make_offer, :approve, :finish, :make_offer, :unfinish, :take_offer],
+      [:describe, :reword, :make_offer, :reword, :take_offer, :make_offer, :take_offer],
       [:ask, :accept],
     ]
 

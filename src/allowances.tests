@@ -233,12 +233,26 @@ test "the page says which limit was reached, and keeps what was typed" with test
 
 // ## Against the model
 
-// Sends it, and ends a change that's been asked for in one way or the other, to make room for more.
+// A client's message may be a rewording. An ask first ends any change that's waiting, in one way or
+// the other, to make room.
 fn send(cast: Cast, sending: Sending, edit rng: random.Rng) -> Answer {
   Cast { kit, ann, id } = cast
+  shown = details(ann, id)
   if not sending.is_ask {
+    if sending.sender is not :kit and shown.may.has(:reword) and rng.below(2) == 0 {
+      return answer_in(ann.post_call(cast.rewording("Give her {shown.version.revision} hats")))
+    }
+
     author = if sending.sender is :kit { copy kit } else { copy ann }
     return answer_in(author.post_call(Server.conversation.write(id, "Hello")))
+  }
+
+  if shown.request is not none {
+    if rng.below(2) == 0 {
+      ann.send(Server.changes.withdraw(latest(ann, id)))
+    } else {
+      kit.send(Server.changes.decline(latest(kit, id), "A note"))
+    }
   }
 
   asking = if rng.below(2) == 0 {
@@ -247,15 +261,7 @@ fn send(cast: Cast, sending: Sending, edit rng: random.Rng) -> Answer {
     Server.wishes.ask(id, "Give her a hat", "A reason")
   }
 
-  answer = answer_in(ann.post_call(asking))
-  if answer is not :done { return answer }
-  if rng.below(2) == 0 {
-    ann.send(Server.changes.withdraw(latest(ann, id)))
-  } else {
-    kit.send(Server.changes.decline(latest(kit, id), "A note"))
-  }
-
-  answer
+  answer_in(ann.post_call(asking))
 }
 
 test "whoever sends what, and when, each is stopped by just their own limits" (seed: u32) {

@@ -70,6 +70,7 @@ pub table Move   | is_anns: Bool | is_kits: Bool {
   ask            | true          | false
   confirm        | true          | false
   describe       | true          | false
+  reword         | true          | false
   make_offer     | false         | true
   take_offer     | true          | false
   withdraw       | true          | false
@@ -82,12 +83,20 @@ pub table Move   | is_anns: Bool | is_kits: Bool {
 
 // A move that's made from a screen which showed `seen`. Each move uses only the fields that it
 // needs. `custom` has the words to ask in, and the stage and the extra to offer.
-pub data Attempt { move: Move, seen: Model, wanted: Design, custom: Custom, cents: Int, link: Text }
+pub data Attempt {
+  move: Move,
+  seen: Model,
+  wanted: Design,
+  custom: Custom,
+  reason: Text,
+  cents: Int,
+  link: Text,
+}
 
 // All that a change can alter.
 pub data Design { choices: List<Int>, customs: List<Custom> = [] }
 
-// A message or an ask. Commissions are told apart by any number.
+// A message or an ask. A rewording is a message. Commissions are told apart by any number.
 pub data Sending { sender: Person, commission: Int, is_ask: Bool, hour: Int }
 
 // What the limits say to `next`, after all that was sent `earlier`. Only the sender's own count.
@@ -112,6 +121,7 @@ pub data Model {
   wanted: Design? = none,
   done_when_confirmed: Int = 0,
   described: Text? = none,
+  reason: Text = "",  // The one that goes with `described`.
   offered: Custom? = none,
   thrown_away: Int = 0,
   paid: Int = 0,
@@ -167,7 +177,7 @@ fn Model.is_time_for(self, move: Move) -> Bool {
     :unfinish | :approve => is_going and @done() > @approved
     :ask => is_going and not @has_a_change()
     :describe => is_going and not @has_a_change() and @design.customs.size < 10
-    :make_offer => @described is not none
+    :reword | :make_offer => @described is not none
     :take_offer => @offered is not none
     :confirm => is_waiting and @done() != @done_when_confirmed
     :accept => is_waiting and @done() == @done_when_confirmed
@@ -184,8 +194,8 @@ pub fn Model.offers(self, person: Person, move: Move) -> Bool {
 pub type Answer = done | not_found | forbidden | invalid | out_of_date | not_today | never_again
 
 fn Model.sending(self, person: Person, move: Move) -> Sending? {
-  if move is not :write | :ask | :describe { return none }
-  Sending { sender: person, commission: 0, is_ask: move is not :write, hour: @hour }
+  if move is not :write | :reword | :ask | :describe { return none }
+  Sending { sender: person, commission: 0, is_ask: move is :ask | :describe, hour: @hour }
 }
 
 fn Model.answer_to(self, person: Person, attempt: Attempt) -> Answer {
@@ -193,6 +203,7 @@ fn Model.answer_to(self, person: Person, attempt: Attempt) -> Answer {
   if person is :bo { return :not_found }
   if not move.belongs_to(person) { return :forbidden }
   if not @is_time_for(move) { return :invalid }
+  if move is :reword and seen.steps != @steps { return :out_of_date }
   if @sending(person, move) is some(next) {
     answer = answer_by_limits(@sent, next)
     if answer != :done { return answer }
@@ -200,6 +211,7 @@ fn Model.answer_to(self, person: Person, attempt: Attempt) -> Answer {
 
   match move {
     :write | :describe => :done
+    :reword if @described == attempt.custom.words and @reason == attempt.reason => :invalid
 
     // A quote only goes by the loop and the stages that are done.
     :confirm if @wanted != wanted => :invalid
@@ -235,7 +247,11 @@ pub fn Model.attempt(edit self, person: Person, attempt: Attempt) -> Answer {
       @wanted = attempt.wanted
       @done_when_confirmed = @done()
     }
-    :describe => @described = attempt.custom.words
+    :describe | :reword => {
+      @described = attempt.custom.words
+      @reason = attempt.reason
+      @offered = none
+    }
     :make_offer => @offered = Custom {
       ..attempt.custom,
       step: @steps,

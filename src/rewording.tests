@@ -4,7 +4,7 @@ import server/scenarios { kill, start }
 import ./account { joined }
 import ./changes
 import ./conversation
-import ./helpers { Cast, cancel_by, details, latest, ordering, shows, taken_order }
+import ./helpers { Cast, Lag, cancel_by, details, latest, ordering, race, shows, taken_order }
 import ./main { play }
 import ./notices { mail_to, quiet_checkpoint }
 import ./people { invited }
@@ -125,6 +125,47 @@ test "a rewording ends an offer, so it can't be confirmed for what the animator 
     // Going back to the first wording doesn't bring its offer back.
     cast.reword("Give her a hat")
     expect is_waiting(cast, "Give her a hat") and cast.total() == 36
+  })
+}
+
+test "if a rewording races an offer or its confirmation, only one of them gets through" (
+  lags: List<Lag>,
+  is_offered: Bool,
+) {
+  set_time_limit(2m)
+  play(() => {
+    cast = taken_order()
+    Cast { kit, ann, id } = cast
+    cast.ask_in_words("Give her a hat")
+    if is_offered { cast.offer(:color, 1) }
+    rival = if is_offered {
+      (copy ann, cast.confirming(cast.offered()))
+    } else {
+      (copy kit, Server.wishes.offer(latest(kit, id), :color, 1, ""))
+    }
+
+    replies = race([(copy ann, cast.rewording("Give her a castle")), rival], lags)
+    expect replies.map(reply => reply.status()).sorted() == [200, 400]
+    if replies[0].status() == 200 {
+      expect is_waiting(cast, "Give her a castle") and cast.total() == 36
+    } else {
+      priced = if is_offered { details(ann, id).animation } else { cast.offered().wanted }
+      expect priced.wishes.map(wish => Text(wish.words)) == ["Give her a hat"]
+    }
+  })
+}
+
+test "a rewording is saved once, even if the server crashes or its disk fails" {
+  play(() => {
+    cast = taken_order()
+    cast.ask_in_words("Give her a hta")
+    rewording = cast.rewording("Give her a hat")
+    same_call = cast.ann.with_header("idempotency-key", "rewording")
+    _ = simulate(() => same_call.post_call(rewording))
+    same_call.send(rewording)
+    entries = cast.kit.send(Server.conversation.entries(cast.id))
+    expect is_waiting(cast, "Give her a hat")
+    expect entries.count(entry => entry.what is :reworded(_, _)) == 1
   })
 }
 
