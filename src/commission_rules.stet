@@ -89,6 +89,18 @@ pub fn is_reworded(was: Commission, now: Commission) -> Bool {
   new_words != old_words or now.request?.reason != was.request?.reason
 }
 
+// A rewording costs the client nothing, and leaves the animator with no offer to be held to.
+pub fn rewords_harmlessly(was: Commission, now: Commission) -> Bool {
+  if not is_reworded(was, now) { return true }
+  is_same_loop(was, now)
+    and now.deliveries == was.deliveries
+    and now.approved == was.approved
+    and now.total() == was.total()
+    and now.holds_a_slot() == was.holds_a_slot()
+    and now.rejoined == was.rejoined
+    and now.request?.change is some(:in_words(_, none))
+}
+
 // Whether the quote adds the words that are waiting, on the latest offer's terms, to the work as it
 // stands, and changes nothing else.
 pub fn is_for_latest_offer(commission: Commission, quote: Quote) -> Bool {

@@ -136,6 +136,13 @@ pub State is saved_state.Stored {
     )
     proved require kept_quotes
 
+    is_harmless = all_steps(before, after, tx, (was, now, _) => rules.rewords_harmlessly(was, now))
+    kept_rewordings = tx.keeps_rule(
+      "a rewording keeps the loop, stages, total and place, but no offer",
+      is_harmless,
+    )
+    proved require kept_rewordings
+
     is_agreed = all_steps(before, after, tx, rules.changes_by_agreement)
     kept_agreement =
       tx.keeps_rule("a loop only changes by a current quote that both agreed", is_agreed)

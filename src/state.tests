@@ -238,6 +238,22 @@ test "only the client rewords a change, and no offer outlasts that" {
   var still_offered = offering(was, Wish { ..offered_hat, words })
   if edit still_offered.request is some(request) { request.reason = reason }
   expect who_may(offered, still_offered) == []
+    and not rules.rewords_harmlessly(offered, still_offered)
+}
+
+test "a rewording can't also move the loop, the stages, the total or the place in the queue" {
+  was = asking_in_words(sample(2, 1), "Give her a hta")
+  var now = asking_in_words(was, "Give her a hat")
+  expect who_may(was, now) == ["ann"]
+  match each(0..5) {
+    0 => now.animation.wishes = [Wish { ..hat, extra: 0 }]
+    1 => now.deliveries.truncate(1)
+    2 => now.approved = 2
+    3 => now.changes.push(quote_on(was, [22]))
+    else => now.rejoined = "3"
+  }
+
+  expect who_may(was, now) == [] and not rules.rewords_harmlessly(was, now)
 }
 
 test "a change only waits on a commission that's been taken and hasn't ended" {
