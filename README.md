@@ -2,7 +2,7 @@
 
 A young animator's commission queue, which prices a client's change of mind by how much finished work it would undo.
 
-Clients order a short loop, and approve its sketch, motion, clean lines and color as the animator marks each one done. When they want a change, they see which stages would reopen and what that adds, and the animator accepts or declines. For a change that isn't on the price list, they ask in their own words, and confirm the animator's offer. There's also a board of the queue, a ledger, messages, and mail when the other side acts. NOTES.md has the rules, and any question that's still open.
+Clients order a short loop, and approve its sketch, motion, clean lines and color as the animator marks each one done. When they want a change, they see which stages would reopen and what that adds, and the animator accepts or declines. For a change that isn't on the price list, they ask in their own words, which they can reword while it waits, and confirm the animator's offer. There's also a board of the queue, a ledger, messages, and mail when the other side acts. NOTES.md has the rules, and any question that's still open.
 
 ## Trying it
 You need Node 22.15 or later.
@@ -30,6 +30,7 @@ These stop at the functions that work out the amounts. Passing them on to the pa
 **Every mutation** (`State.rules` in src/state.stet, which also checks them on every save)
 - A loop only changes in two ways. One is that the animator accepts a quote that the client confirmed, while the same number of stages is finished as when they confirmed it. The other is that the client confirms the latest offer, which adds just the words that are waiting, at that offer's stage and extra, and is charged for the work as it then stands.
 - Only the client asks in words, and only while the loop has fewer than ten such changes. Only the animator makes an offer, and it can't alter the words or the reason. A listed change may keep or drop a change in words, but can't add or alter one, and a new order has none.
+- Only the client rewords a change, only a waiting one in words, and only if its words or its reason then differ. That leaves the loop, the stages, the total and the commission's place in the queue as they were, and no offer outlasts it.
 - Only the client withdraws a change, and only the animator declines one. That a listed change's saved quote is the one that the client saw is only tested.
 - An order is only saved for a client, while the shop is open and has a free slot, and at the shop's prices. Its own price list never changes after that. Counting the slots that are taken, and that the client saw those prices, are only tested.
 - Only the animator changes the shop, answers an order, marks a stage done, takes that back or records a payment. Only the client approves a stage, and only once it's done. A stranger or a guardian can't change a commission.
@@ -46,7 +47,7 @@ These are about what may be saved. They don't say that a fair request is accepte
 One more rule there is checked on every save, and isn't proved: those who stay in the queue keep their order, and nobody gets in ahead of them.
 
 **Limits** (src/allowances.stet)
-- An entry that the other side made never counts as one of my messages or changes, and nor does any step other than a message or an ask. Adding the entries up, and refusing at the right number and time, are only tested.
+- An entry that the other side made never counts as one of my messages or changes, and of my own steps, only a message or a rewording can count as a message, and only an ask as a change. So a rewording never costs me a change. Adding the entries up, and refusing at the right number and time, are only tested.
 
 **Privacy** (src/privacy.stet and src/access.stet)
 - Apart from the rules and the store's indexes, one function can look inside a saved commission or its history. It opens them only for their client, the animator and guardians.
@@ -57,7 +58,8 @@ The second doesn't cover lists, the length of a history, or how long a reply tak
 ## What's only tested
 - That each person *can* do what they should, and that what they sent is what's saved. src/actions.tests has four people try every action, also from old screens, on generated price lists that change as they go. It compares each answer, the bill, the payments and the art with the plain model in src/model.tests.
 - That no other reply gives away another client's brief, choices, art, progress, messages, changes, offers or payments, or that they had a commission which has ended. Everyone can see how many slots are free, and a client sees their place in the queue.
-- Races, in a few hundred orders each: a stage that's finished or an offer that's replaced as the client confirms, four clients after two slots, three messages for the day's last one, two loops that rejoin the queue, and any three moves on one commission.
+- Races, in a few hundred orders each: a stage that's finished or an offer that's replaced as the client confirms, an offer that's made or confirmed as they reword, four clients after two slots, three messages for the day's last one, two loops that rejoin the queue, and any three moves on one commission.
+- That the form for rewording starts from what's waiting, and warns before it ends an offer.
 - That an offer which reads the same as an earlier one still counts as new.
 - That a change which an earlier release saved is still waiting.
 - Lost replies and crashes.
