@@ -30,7 +30,7 @@ These stop at the functions that work out the amounts. Passing them on to the pa
 **Every mutation** (`State.rules` in src/state.stet, which also checks them on every save)
 - A loop only changes in two ways. One is that the animator accepts a quote that the client confirmed, while the same number of stages is finished as when they confirmed it. The other is that the client confirms the latest offer, which adds just the words that are waiting, at that offer's stage and extra, and is charged for the work as it then stands.
 - Only the client asks in words, and only while the loop has fewer than ten such changes. Only the animator makes an offer, and it can't alter the words or the reason. A listed change may keep or drop a change in words, but can't add or alter one, and a new order has none.
-- Only the client rewords a change, only a waiting one in words, and only if its words or its reason then differ. That leaves the loop, the stages, the total and the commission's place in the queue as they were, and no offer outlasts it.
+- Only the client rewords a change, only a waiting one in words, and only if its words or its reason then differ. That leaves the loop, the stages and the total as they were, and no offer outlasts it. The commission stays in the queue, and what the queue sorts it by doesn't change. The sorting itself is only tested.
 - Only the client withdraws a change, and only the animator declines one. That a listed change's saved quote is the one that the client saw is only tested.
 - An order is only saved for a client, while the shop is open and has a free slot, and at the shop's prices. Its own price list never changes after that. Counting the slots that are taken, and that the client saw those prices, are only tested.
 - Only the animator changes the shop, answers an order, marks a stage done, takes that back or records a payment. Only the client approves a stage, and only once it's done. A stranger or a guardian can't change a commission.
