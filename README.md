@@ -14,23 +14,25 @@ Open http://127.0.0.1:8081, sign in as the animator, and open your shop under Sh
 Anyone can join as a client. Under People, the animator can add a *guardian*, such as a parent, who can read everything and disable clients. A second animator can demote or disable the first.
 
 ## What's proved
-`stet prove` shows these for every input, of calls that return. It trusts Stet's store and accounts.
+`stet prove` shows these for every input, of calls that return. It trusts Stet's store and accounts. Two gaps apply throughout:
+- The rules on who may do what go by each account's role. Who can give or take away a role is only tested.
+- The server judges what the page sends, and an open screen updates itself. So it isn't proved that a person noticed a new price, change or link before they agreed to it. The page should stop their next press, but that's only tested, and REVIEWS.md has two cases where it doesn't.
 
 **Prices** (share/loops.stet, share/quotes.stet, src/commission.stet and src/wishes.stet)
-- A stage costs its base price, plus each extra that's settled at that stage or an earlier one. So a loop costs its base prices, what the shop says that each choice adds, and the extras of its changes in words.
+- A stage costs its base price, plus each extra that applies to it. An extra applies from the stage that it affects onward. So a loop costs its base prices, what the shop says that each choice adds, and the extras of its changes in words.
 - However a change was asked for, its redo charge is what each finished stage cost before it, from the one that it affects onward, once each. It's never more than all the finished work, and it's nothing before a stage is done.
 - A quote adds nothing for a stage that the change doesn't affect, and only the price difference for one that isn't done.
 - An offer reopens just the finished stages from its own onward, and its price difference is its extra once for each stage from there. Dropping changes in words, with no swap, reopens just the finished stages from the earliest of theirs.
-- Confirming an offer gives the loop in the quote that the client sent back, and adds just that quote's price. If it isn't the current quote, nothing changes.
+- Confirming an offer makes the change in the quote that the client's page sent, and adds just that quote's price. If it isn't the current quote, nothing changes.
 - Making a change reopens just the stages that were charged for, moves the total by exactly the quoted amount, and leaves the animator with all that they'd earned.
-- A declined or canceled commission costs just the work that was finished, including any that a change had undone, less a stage that its cancel left off. That's never an approved stage or a redo charge.
+- A declined or canceled commission costs just the work that was finished, including any that a change had undone. A cancel can leave an unapproved stage off that bill, but never an approved stage or a redo charge.
 
 These stop at the functions that work out the amounts. Passing them on to the page, and showing them, is only tested.
 
-**Every mutation** (`State.rules` in src/state.stet, which also checks them on every save)
+**Every change to what's saved** (`State.rules` in src/state.stet, which also checks them on every save)
 - A loop only changes in two ways. One is that the animator accepts a quote that the client confirmed, while the same number of stages is finished as when they confirmed it. The other is that the client confirms the latest offer, which adds just the words that are waiting, at that offer's stage and extra, and is charged for the work as it then stands.
 - Only the client asks in words, and only while the loop has fewer than ten such changes. Only the animator makes an offer, and it can't alter the words or the reason. A listed change may keep or drop a change in words, but can't add or alter one, and a new order has none.
-- Only the client rewords a change, only a waiting one in words, and only if its words or its reason then differ. That leaves the loop, the stages and the total as they were, and no offer outlasts it. The commission stays in the queue, and what the queue sorts it by doesn't change. The sorting itself is only tested.
+- Only the client rewords a change, only a waiting one in words, and only if its words or its reason then differ. That leaves the loop, the stages and the total as they were, and no offer outlasts it. The commission stays in the queue, and keeps the time that it joined. That it keeps its place is checked on every save, and isn't proved.
 - Only the client withdraws a change, and only the animator declines one. That a listed change's saved quote is the one that the client saw is only tested.
 - An order is only saved for a client, while the shop is open and has a free slot, and at the shop's prices. Its own price list never changes after that. Counting the slots that are taken, and that the client saw those prices, are only tested.
 - Only the animator changes the shop, answers an order, marks a stage done, takes that back or records a payment. Only the client approves a stage, and only once it's done. A stranger or a guardian can't change a commission.
@@ -39,7 +41,7 @@ These stop at the functions that work out the amounts. Passing them on to the pa
 - A declined or canceled commission is never reopened, and no change can be asked for on one.
 - Every step adds one entry to the history, which says what happened and leaves no part of it out. No entry is edited or removed.
 - Only a commission's client and the animator can add to its history. An entry has its real time and its author's account, and is private to that commission. The name and the side that are shown for it are only tested.
-- The check for an out-of-date screen notices every step that has been taken since. That each decision makes that check is only tested.
+- The server's check for an out-of-date screen refuses a decision if the screen had missed any step. A message isn't a step. That each decision makes this check, or checks its quote instead, is only tested.
 - Only the animator and guardians can set someone else's name.
 
 These are about what may be saved. They don't say that a fair request is accepted, or that what's saved is what the person sent. Nor do they look back at rows that an earlier release saved.
@@ -50,10 +52,9 @@ One more rule there is checked on every save, and isn't proved: those who stay i
 - An entry that the other side made never counts as one of my messages or changes, and of my own steps, only a message or a rewording can count as a message, and only an ask as a change. So a rewording never costs me a change. Adding the entries up, and refusing at the right number and time, are only tested.
 
 **Privacy** (src/privacy.stet and src/access.stet)
-- Apart from the rules and the store's indexes, one function can look inside a saved commission or its history. It opens them only for their client, the animator and guardians.
-- A client who asks for someone else's commission, or for its history, gets the same reply as if that commission didn't exist. The check on who may act on a commission gives as little away. That each action starts with that check is only tested.
-
-The second doesn't cover lists, the length of a history, or how long a reply takes.
+- A saved commission and its history are only opened for their client, the animator and guardians, or for the server's own checks and indexes. What then goes into a reply, a mail or the log is only tested.
+- A client who asks for someone else's commission, or for its history, gets the same reply as if that commission didn't exist. This doesn't cover lists, the length of a history, or how long a reply takes.
+- The permission check also answers a client who tries to act on someone else's commission as if it didn't exist. That each action starts with that check is only tested.
 
 ## What's only tested
 - That each person *can* do what they should, and that what they sent is what's saved. src/actions.tests has four people try every action, also from old screens, on generated price lists that change as they go. It compares each answer, the bill, the payments and the art with the plain model in src/model.tests.
