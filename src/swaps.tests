@@ -4,8 +4,11 @@ import test_tabs { BrowserTab, css }
 import server/scenarios { wait }
 import ./account { sign_in_by_form, signed_in }
 import ./changes
-import ./helpers { Cast, confirmed_quote, details, latest, shows, taken_order }
+import ./commissions
+import ./helpers { Cast, confirmed_quote, details, latest, ordering, shows, taken_order }
 import ./main { play }
+import ./payments
+import ./shop { edit_shop }
 import ./work
 
 with scenarios, test_tabs
@@ -39,6 +42,7 @@ fn with_cheap_hat(approved: Int) -> Cast {
 }
 
 test "approving a stage much later goes through, and doesn't excuse a swapped offer" {
+  set_time_limit(3m)
   play(() => {
     cast = with_cheap_hat(1)
     tab = cast.ann.open_tab("/commissions/{cast.id}")
@@ -134,5 +138,226 @@ test "a new quote that goes away and comes back higher is stopped" {
       tab.click("Confirm new quote")
       expect confirmed_quote(details(cast.ann, cast.id))?.added_price().units == confirmed * 100
     }
+  })
+}
+
+// ## Every decision, whatever comes between the swap and the press
+
+// Each button that commits someone to what their screen shows. `other` is another step that they
+// could take on that screen, which leaves the button there.
+table Decision  | label: Str          | by: Str | other: OtherStep? {
+  confirm_offer | "Confirm offer"     | "ann"   | :approve
+  confirm_again | "Confirm new quote" | "ann"   | :approve
+  approve       | "Approve sketch"    | "ann"   | :withdraw
+  withdraw      | "Withdraw change"   | "ann"   | :approve
+  accept        | "Accept change"     | "admin" | :record_payment
+  take_on       | "Take it on"        | "admin" | :record_payment
+  make_offer    | "Send offer"        | "admin" | none
+  reword        | "Save"              | "ann"   | none
+  record        | "Record"            | "admin" | none
+  confirm_quote | "Confirm quote"     | "ann"   | none
+  order         | "Place order"       | "ann"   | none
+}
+
+type OtherStep = approve | withdraw | record_payment
+
+fn press_other(tab: BrowserTab, step: OtherStep) {
+  match step {
+    :approve => tab.click(css(".next-step button"))
+    :withdraw => tab.click("Withdraw change")
+    :record_payment => record_payment(tab)
+  }
+}
+
+// Returns a tab that's ready for the press.
+fn Cast.lead_up_to(edit self, decision: Decision) -> BrowserTab {
+  if decision is :confirm_again { @ask([12]) }
+  @finish()
+  match decision {
+    :approve | :withdraw | :accept => @ask([42])
+    :confirm_offer | :make_offer | :reword => @ask_in_words("Give her a hat")
+    :take_on => @id = @ann.send(ordering("Fox"))
+    else => {}
+  }
+
+  if decision is :confirm_offer { @offer(:color, 1) }
+  address: Text = match decision {
+    :order => "/order"
+    :confirm_quote => "/commissions/{@id}/change"
+    else => "/commissions/{@id}"
+  }
+
+  tab = if decision.by == "ann" { @ann.open_tab(address) } else { @kit.open_tab(address) }
+  match decision {
+    :make_offer => {
+      tab.click("Make an offer")
+      tab.type("Earliest stage that it affects", "Color")
+    }
+    :reword => {
+      tab.click("Reword")
+      tab.type("What would you like changed?", "Give her a scarf")
+    }
+    :record => {
+      tab.click("Record a payment")
+      tab.type("Amount in dollars", "5")
+    }
+    :confirm_quote => tab.click("Characters: Two")
+    :order => {
+      tab.type("Name your loop", "Fox")
+      tab.type("What should happen in it?", "A fox that naps.")
+    }
+    else => {}
+  }
+
+  tab
+}
+
+// Changes what the button would do, from somewhere else. The screen can draw each step.
+fn Cast.swap(self, decision: Decision) {
+  match decision {
+    :confirm_offer | :reword => @offer(:sketch, 100)
+    :confirm_again => {
+      @approve()
+      wait(1s)
+      @finish()
+    }
+    :approve => {
+      @kit.send(Server.work.unfinish(latest(@kit, @id)))
+      wait(1s)
+      @finish()
+    }
+    :withdraw | :accept => {
+      @ann.send(Server.changes.withdraw(latest(@ann, @id)))
+      wait(1s)
+      @ask([13])
+    }
+    :make_offer => @reword("Give her a castle")
+    :take_on | :record => @kit.send(Server.payments.record(latest(@kit, @id), 5, false))
+    :confirm_quote => @kit.send(Server.work.unfinish(latest(@kit, @id)))
+    :order => edit_shop(@kit, shop => { shop.prices.base.color = 18 })
+  }
+
+  wait(1s)
+}
+
+// This goes up by one for each press that goes through.
+fn Cast.steps_taken(self) -> Int {
+  details(@ann, @id).version.revision + @ann.send(Server.commissions.mine()).size
+}
+
+type Meanwhile = nothing | hidden | outage | signed_out | other_press | other_step
+
+fn Cast.look_away(
+  edit self,
+  tab: BrowserTab,
+  decision: Decision,
+  meanwhile: Meanwhile,
+  is_swapped: Bool,
+) {
+  match meanwhile {
+    :hidden => tab.hide()
+    :outage => tab.set_network(:offline)
+    :signed_out => @end_session(decision.by, tab)
+    else => {}
+  }
+
+  if is_swapped { @swap(decision) }
+  match meanwhile {
+    :nothing => {}
+    :hidden => tab.show()
+    :outage => {
+      if decision.other is not none {
+        tab.type("Message", "Deal")
+        tab.click("Send")
+      }
+
+      wait(3s)
+      tab.set_network(:ok)
+      wait(20s)
+    }
+    :signed_out => sign_in_again(tab, decision.by)
+    :other_press | :other_step => {
+      wait(11m)
+      other = decision.other else return
+      before = @steps_taken()
+      press_other(tab, other)
+
+      // That press may have been stopped too.
+      if meanwhile is :other_step and @steps_taken() == before { press_other(tab, other) }
+    }
+  }
+}
+
+test "whatever came between, a first press is stopped just if something was swapped" {
+  set_time_limit(5m)
+  play(() => {
+    var cast = taken_order()
+    decision = Decision.all[each(0..Decision.all.size)]
+    tab = cast.lead_up_to(decision)
+    is_swapped = each(true, false)
+    cast.look_away(tab, decision, Meanwhile.all[each(0..Meanwhile.all.size)], is_swapped)
+
+    before = cast.steps_taken()
+    if is_swapped {
+      tab.click(decision.label)
+      expect cast.steps_taken() == before and tab.has_text(css("body"), why)
+    }
+
+    tab.click(decision.label)
+    expect cast.steps_taken() == before + 1
+  })
+}
+
+test "a button that appears on an open screen is stopped just if it's swapped after that" {
+  play(() => {
+    var cast = taken_order()
+    decision = each(Decision.confirm_offer, :confirm_again, :approve, :withdraw, :accept)
+    person = if decision.by == "ann" { copy cast.ann } else { copy cast.kit }
+    tab = person.open_tab("/commissions/{cast.id}")
+    cast.lead_up_to(decision).close()
+    wait(1s)
+    is_swapped = each(true, false)
+    if is_swapped { cast.swap(decision) }
+    before = cast.steps_taken()
+    tab.click(decision.label)
+    expect cast.steps_taken() == if is_swapped { before } else { before + 1 }
+  })
+}
+
+test "a double click or a double Enter is one press, so it's stopped too" {
+  set_time_limit(3m)
+  play(() => {
+    var cast = taken_order()
+    decision = Decision.all[each(0..Decision.all.size)]
+    tab = cast.lead_up_to(decision)
+    cast.swap(decision)
+    before = cast.steps_taken()
+    if each(true, false) {
+      tab.double_click(decision.label)
+    } else {
+      tab.press_in(decision.label, "enter")
+      tab.press("enter")
+    }
+
+    expect cast.steps_taken() == before
+  })
+}
+
+test "a press that the server stops is the first press, and excuses no other button" {
+  set_time_limit(3m)
+  play(() => {
+    var cast = taken_order()
+    decision = Decision.all[each(0..Decision.all.size)]
+    tab = cast.lead_up_to(decision)
+    tab.set_network(:offline)
+    cast.swap(decision)
+    before = cast.steps_taken()
+    tab.click(decision.label)
+    tab.set_network(:ok)
+    wait(20s)
+    if decision is :confirm_offer { tab.click("Approve sketch") }
+    expect cast.steps_taken() == before
+    tab.click(decision.label)
+    expect cast.steps_taken() == before + 1
   })
 }
