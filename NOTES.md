@@ -31,6 +31,7 @@
 **Work**
 - Stages go in order: sketch, motion, clean lines, color. Each is marked done only after the one before it is approved, and approved only after it's marked done.
 - A finished stage keeps its link and its time until it's taken back or reopened, so nobody swaps the link to art that I've approved.
+- One press never commits me to a price, words or art that was swapped while my screen was open.
 - A decision that's made from an out-of-date screen is refused. A quote is only out of date if the loop, the number of finished stages or the offer has changed.
 - Nobody can order while the shop is closed or its slots are full.
 - My place in the queue never gets worse while I'm in it.
@@ -64,7 +65,8 @@
 - On a phone, a commission's waiting change and its next step come above the film strip.
 - Names needn't be unique, and a new name also shows on old entries in a history.
 - A client who is made a guardian or an animator is still the client of what they'd ordered.
-- If a commission moves on while its screen is open, the next press of a button that has been on that screen before is stopped, and a second press goes through. So nobody approves art or accepts a change that was swapped while they looked away.
+- If a commission moves on while its screen is open, the next press of each button that has been on that screen before is stopped, with the reason, and a second press goes through. The same goes for an order if the prices change. Time, an outage, signing in again and pressing another button don't excuse that, and a double click is one press.
+- Messages and the person's own steps on that screen stop nothing. A button that confirms a quote is only stopped if that quote has changed, or has gone and come back. An Approve button that appears on an open screen is only stopped if its art is taken back. The dialogs for an offer, a rewording and a payment only count steps since they opened.
 - The animator can take back "done" until the client approves that stage.
 - Messages can be sent even after a commission has ended.
 - On one commission, each side can send 250 messages, and the client can ask for 100 changes. If there are several animators, they share the 250.

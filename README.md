@@ -16,7 +16,7 @@ Anyone can join as a client. Under People, the animator can add a *guardian*, su
 ## What's proved
 `stet prove` shows these for every input, of calls that return. It trusts Stet's store and accounts. Two gaps apply throughout:
 - The rules on who may do what go by each account's role. Who can give or take away a role is only tested.
-- The server judges what the page sends, and an open screen updates itself. So it isn't proved that a person noticed a new price, change or link before they agreed to it. The page should stop their next press, but that's only tested, and REVIEWS.md has two cases where it doesn't.
+- The server judges what the page sends, and an open screen updates itself. So it isn't proved that a person noticed a new price, change or link before they agreed to it. The page stops their next press, but that's only tested.
 
 **Prices** (share/loops.stet, share/quotes.stet, src/commission.stet and src/wishes.stet)
 - A stage costs its base price, plus each extra that applies to it. An extra applies from the stage that it affects onward. So a loop costs its base prices, what the shop says that each choice adds, and the extras of its changes in words.
@@ -60,6 +60,7 @@ One more rule there is checked on every save, and isn't proved: those who stay i
 - That each person *can* do what they should, and that what they sent is what's saved. src/actions.tests has four people try every action, also from old screens, on generated price lists that change as they go. It compares each answer, the bill, the payments and the art with the plain model in src/model.tests.
 - That no other reply gives away another client's brief, choices, art, progress, messages, changes, offers or payments, or that they had a commission which has ended. Everyone can see how many slots are free, and a client sees their place in the queue.
 - Races, in a few hundred orders each: a stage that's finished or an offer that's replaced as the client confirms, an offer that's made or confirmed as they reword, four clients after two slots, three messages for the day's last one, two loops that rejoin the queue, and any three moves on one commission.
+- That a first press is stopped just if something was swapped. src/swaps.tests tries eleven buttons, each after a hidden tab, an outage, signing in again, and a press of another button eleven minutes later.
 - That the form for rewording starts from what's waiting, and warns before it ends an offer.
 - That an offer which reads the same as an earlier one still counts as new.
 - That a change which an earlier release saved is still waiting.
@@ -77,7 +78,7 @@ Run the tests with `stet test`, which needs Chromium for src/layout.tests. Add `
 - src/ is the server. commission.stet is the data, actions.stet says who may do what and when, allowances.stet says how often, access.stet hands out the rows, and commission_rules.stet and history_rules.stet have what every change must obey.
 - site/src/ is the page, with a file for each screen.
 
-The ledger uses Stet's extra/data_table, and the change screen uses its tabs. Bills and quotes are short lists of labels and amounts with nothing to sort, so they don't. The board doesn't use extra/sortable, since a commission only moves when its client approves a stage, and the queue is first come, first served.
+The page doesn't use Stet's `calls.deciding_on`, which forgets a swap after ten minutes, a save or a sign-in. site/src/watches.stet takes its place. The ledger uses Stet's extra/data_table, and the change screen uses its tabs. Bills and quotes are short lists of labels and amounts with nothing to sort, so they don't. The board doesn't use extra/sortable, since a commission only moves when its client approves a stage, and the queue is first come, first served.
 
 ## Putting it online
 Stet's pages are experimental.

@@ -1,15 +1,15 @@
 // What a commission costs, line by line, and how much of that has been paid.
-import calls
 import widgets/dialog
 import ../../share/stages { Stage }
 import ../../src/commissions { Details }
-import ../../src/payments
+import ../../src/payments { Amount }
 import ./layout { Field }
 import ./money { dollars }
 import ./quote_view { reopened_text }
 import ./receipt { Line }
+import ./watches { commission_watch }
 
-pub view Bill(details: Details) {
+pub view Bill(details: Details, watch: commission_watch) {
   live summary = details.summary
   live left = @summary.total - @summary.paid
   live has_ended = @summary.phase is :declined | :canceled
@@ -45,34 +45,43 @@ pub view Bill(details: Details) {
         "{stage.title} was left off the bill, since it wasn't approved, and the animator canceled less than 7 days after marking it done."
       </small>
     }
-    if details.may.has(:record_payment) { <PaymentButton details={details}/> }
+    if details.may.has(:record_payment) { <PaymentButton details={details} watch={watch}/> }
   </div>
 }
 
-view PaymentButton(details: Details) {
+view PaymentButton(details: Details, watch: commission_watch) {
   var is_open = false
 
-  <button on.click={@is_open = true}>"Record a payment"</button>
+  <button
+    on.click={
+      watch.catch_up(:record_payment)
+      @is_open = true
+    }
+  >
+    "Record a payment"
+  </button>
   if @is_open {
-    <PaymentDialog details={details} on.close={@is_open = false}/>
+    <PaymentDialog details={details} watch={watch} on.close={@is_open = false}/>
   }
 }
 
-view PaymentDialog(details: Details, on.close) {
-  live decision = calls.deciding_on(details.version)
+view PaymentDialog(details: Details, watch: commission_watch, on.close) {
   live summary = details.summary
+
+  fn record(amount: Amount, is_refund: Bool) {
+    await watch.press(
+      :record_payment,
+      seen => await Server.payments.record(seen, amount, is_refund),
+    )
+    on.close()
+  }
 
   <dialog.Dialog aria-label="Record a payment" on.close={on.close()}>
     <h2>"Record a payment"</h2>
     <p class="muted">
       "So far, {@summary.client} has paid {dollars(@summary.paid)} of {dollars(@summary.total)}."
     </p>
-    <form
-      on.submit={
-        await Server.payments.record(@decision.seen, form)
-        on.close()
-      }
-    >
+    <form on.submit={await record(form)}>
       <Field label="Amount in dollars" name="amount" inputmode="decimal" required autofocus/>
       <label>
         <input type="checkbox" name="is_refund"/> "This is a refund, or corrects a mistake"

@@ -1,10 +1,10 @@
 // Where a client tries out a change of mind, and sees what it would undo before they ask for it.
-import calls
 import router
 import widgets/tabs
 import ../../share/loops { Loop, no_room_for_a_wish }
 import ../../share/prices { Option }
 import ../../share/quotes { Quote }
+import ../../share/writing { Note }
 import ../../src/changes
 import ../../src/commissions { Details }
 import ../../src/wishes
@@ -12,6 +12,7 @@ import ./layout { Field, Notice, Shell }
 import ./money { dollars }
 import ./picker { Picker, WishDropper }
 import ./quote_view { QuoteView, reopened_text }
+import ./watches { form_watch }
 
 table Way  | title: Str {
   listed   | "From the list"
@@ -94,17 +95,16 @@ view ChangeForm(details: Details) {
   var dropped = List<Int>()
   var finished_at_first = details.summary.finished
   live quote = quote_for(details, @chosen, dropped: @dropped)
+  live watch = form_watch(details.summary.finished)
 
-  live decision = calls.deciding_on(@quote)
+  fn ask(reason: Note) {
+    id = copy details.summary.id
+    await @watch.press_on(@quote, seen => await Server.changes.ask(id, seen, reason))
+    router.push("/commissions/{id}")
+  }
 
-  <form
-    class="with-aside"
-    on.submit={
-      id = copy details.summary.id
-      await Server.changes.ask(id, @decision.seen, form)
-      router.push("/commissions/{id}")
-    }
-  >
+  // allow(unchecked-edit): the fields that are sent start blank.
+  <form class="with-aside" on.submit={await ask(form)}>
     <div class="stack roomy">
       <Picker prices={details.prices} chosen={edit @chosen} current={details.animation}>
         view hint(option) { <RedoHint details={details} option={option}/> }

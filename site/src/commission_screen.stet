@@ -1,10 +1,8 @@
 // One commission, as its client, the animator or a guardian sees it.
-import calls { Seen }
 import icons { Icon }
 import locale
 import widgets/dialog
 import ../../share/stages { Stage }
-import ../../src/access { Version }
 import ../../src/commissions { Details }
 import ../../src/conversation
 import ../../src/orders { LastBill }
@@ -17,16 +15,13 @@ import ./phases { PhaseBadge, stage_state }
 import ./quote_view { WishView }
 import ./timeline { Timeline }
 import ./waiting_change { WaitingChange }
+import ./watches { commission_watch }
 
 view CommissionScreen(id: Text) at "/commissions/{id}" in Shell {
   live details = await Server.commissions.one(id)
   live entries = await Server.conversation.entries(id)
   live summary = @details.summary
-
-  // This belongs to the screen, since one in a card would forget what the person had seen whenever
-  // that card went away, as it does while art or a change is being swapped.
-  live decision = calls.deciding_on(@details.version)
-  live offer_decision = calls.deciding_on(@details.offered)
+  live watch = commission_watch(@details)
 
   <title>{@summary.title}</title>
   <header>
@@ -40,19 +35,14 @@ view CommissionScreen(id: Text) at "/commissions/{id}" in Shell {
     <Progress details={@details}/>
     <div class="stack decisions">
       if @details.request is some(request) {
-        <WaitingChange
-          details={@details}
-          request={request}
-          seen={@decision.seen}
-          seen_offer={@offer_decision.seen}
-        />
+        <WaitingChange details={@details} request={request} watch={@watch}/>
       }
-      <NextStep details={@details} seen={@decision.seen}/>
+      <NextStep details={@details} watch={@watch}/>
     </div>
     <aside class="stack">
       <LoopCard details={@details}/>
-      <Bill details={@details}/>
-      if @details.may.has(:cancel) { <CancelButton details={@details} seen={@decision.seen}/> }
+      <Bill details={@details} watch={@watch}/>
+      if @details.may.has(:cancel) { <CancelButton details={@details} watch={@watch}/> }
     </aside>
     <Timeline id={id} entries={@entries} may_write={@details.may.has(:write)}/>
   </div>
@@ -101,7 +91,7 @@ view LoopCard(details: Details) {
   </div>
 }
 
-view CancelButton(details: Details, seen: Seen<Version>) {
+view CancelButton(details: Details, watch: commission_watch) {
   fn ask_and_cancel() {
     bill = await Server.orders.bill_if_canceled(details.summary.id)
     is_sure = await dialog.confirm(
@@ -112,7 +102,9 @@ view CancelButton(details: Details, seen: Seen<Version>) {
       is_destructive: true,
     )
 
-    if is_sure { await Server.orders.cancel(seen, bill) }
+    if is_sure {
+      await watch.press(:cancel, seen => await Server.orders.cancel(seen, bill))
+    }
   }
 
   <button class="ghost" on.click={await ask_and_cancel()}>"Cancel commission"</button>

@@ -1,19 +1,19 @@
 // Says whose turn it is on a commission, and lets them take it.
-import calls { Seen }
 import ../../share/stages { Stage }
-import ../../src/access { Version }
+import ../../share/writing { Link, Note }
 import ../../src/commissions { Details }
 import ../../src/orders
 import ../../src/work
 import ./layout { Field, NoteDialog, Notice, OutsideLink }
 import ./money { dollars }
+import ./watches { commission_watch }
 
-pub view NextStep(details: Details, seen: Seen<Version>) {
+pub view NextStep(details: Details, watch: commission_watch) {
   live client = details.summary.client
 
   <div class="card stack next-step">
     match details.summary.phase {
-      :requested if details.may.has(:answer_order) => <AnswerOrder details={details} seen={seen}/>
+      :requested if details.may.has(:answer_order) => <AnswerOrder details={details} watch={watch}/>
       :requested => <Notice
         title="Waiting for an answer"
         text="The animator will take this order or decline it."
@@ -21,14 +21,14 @@ pub view NextStep(details: Details, seen: Seen<Version>) {
       :drawing(stage) if details.may.has(:finish) => <FinishStage
         details={details}
         stage={stage}
-        seen={seen}
+        watch={watch}
         key={stage}
       />
       :drawing(stage) => <Notice
         title="Next up: {stage.title}"
         text="{stage.about}. It will be here to approve once it's done."
       />
-      :reviewing(stage) => <ReviewStage details={details} stage={stage} seen={seen}/>
+      :reviewing(stage) => <ReviewStage details={details} stage={stage} watch={watch}/>
       :complete => <Notice title="That's a wrap!" text="{@client} has approved all four stages."/>
       :declined => <Notice title="This order was declined" text="It costs nothing."/>
       :canceled => <Notice
@@ -39,7 +39,7 @@ pub view NextStep(details: Details, seen: Seen<Version>) {
   </div>
 }
 
-view AnswerOrder(details: Details, seen: Seen<Version>) {
+view AnswerOrder(details: Details, watch: commission_watch) {
   var is_declining = false
 
   <Notice
@@ -47,20 +47,29 @@ view AnswerOrder(details: Details, seen: Seen<Version>) {
     text="{details.summary.client} would pay {dollars(details.summary.total)} for it."
   />
   <div class="row">
-    <button class="primary" on.click={await Server.orders.take_on(seen)}>"Take it on"</button>
+    <button
+      class="primary"
+      on.click={await watch.press(:answer_order, seen => await Server.orders.take_on(seen))}
+    >
+      "Take it on"
+    </button>
     <button on.click={@is_declining = true}>"Decline"</button>
   </div>
   if @is_declining {
     <NoteDialog
       title="Decline this order?"
       accept="Decline order"
-      on.send={await Server.orders.decline(seen, value)}
+      on.send={await watch.press(:answer_order, seen => await Server.orders.decline(seen, value))}
       on.close={@is_declining = false}
     />
   }
 }
 
-view FinishStage(details: Details, stage: Stage, seen: Seen<Version>) {
+view FinishStage(details: Details, stage: Stage, watch: commission_watch) {
+  fn finish(link: Link?, note: Note) {
+    await watch.press(:finish, seen => await Server.work.finish(seen, link, note))
+  }
+
   <Notice
     title="Next up: {stage.title}"
     text="Once it's marked done, {details.summary.client} can approve it, and a change that undoes it is charged."
@@ -70,7 +79,7 @@ view FinishStage(details: Details, stage: Stage, seen: Seen<Version>) {
       "If you mark this done before you answer the change, {details.summary.client} has to confirm a new quote."
     </p>
   }
-  <form key={stage} on.submit={await Server.work.finish(seen, form)}>
+  <form key={stage} on.submit={await finish(form)}>
     <Field
       label="Link to the art (optional)"
       name="link"
@@ -82,7 +91,7 @@ view FinishStage(details: Details, stage: Stage, seen: Seen<Version>) {
   </form>
 }
 
-view ReviewStage(details: Details, stage: Stage, seen: Seen<Version>) {
+view ReviewStage(details: Details, stage: Stage, watch: commission_watch) {
   live name = stage.title.lower_ascii()
 
   if details.may.has(:approve) {
@@ -98,10 +107,17 @@ view ReviewStage(details: Details, stage: Stage, seen: Seen<Version>) {
   }
   <div class="row">
     if details.may.has(:approve) {
-      <button class="primary" on.click={await Server.work.approve(seen)}>"Approve {@name}"</button>
+      <button
+        class="primary"
+        on.click={await watch.press(:approve, seen => await Server.work.approve(seen))}
+      >
+        "Approve {@name}"
+      </button>
     }
     if details.may.has(:unfinish) {
-      <button on.click={await Server.work.unfinish(seen)}>"Not done after all"</button>
+      <button on.click={await watch.press(:unfinish, seen => await Server.work.unfinish(seen))}>
+        "Not done after all"
+      </button>
     }
     if details.deliveries.get(Int(stage))?.link is some(link) {
       <OutsideLink link={link} label="See it"/>

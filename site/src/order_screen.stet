@@ -1,21 +1,29 @@
 // Where a client picks their loop, sees its price and orders it.
-import calls
 import router
 import ../../share/loops { Loop }
 import ../../share/stages { Stage }
+import ../../src/commission { Brief }
 import ../../src/orders
 import ../../src/shop
 import ./layout { Field, Shell }
 import ./money { dollars }
 import ./picker { Picker }
 import ./receipt { Line }
+import ./watches { form_watch }
 import ./welcome { Availability }
 
 view OrderScreen() at "/order" in Shell {
   live front = await Server.shop.front()
   var chosen = Map<Int, Int>()
   live animation = Loop.choose(@front.shop.prices, @chosen)
-  live decision = calls.deciding_on(@front.shop.prices)
+  live watch = form_watch(@front.shop.prices)
+
+  fn place(brief: Brief) {
+    await @watch.press_on(@front.shop.prices, seen => {
+      id = await Server.orders.place(seen, @animation, brief)
+      router.push("/commissions/{id}")
+    })
+  }
 
   <title>"Order a loop"</title>
   <header>
@@ -25,13 +33,9 @@ view OrderScreen() at "/order" in Shell {
     </hgroup>
     <Availability front={@front}/>
   </header>
-  <form
-    class="with-aside"
-    on.submit={
-      id = await Server.orders.place(@decision.seen, @animation, form)
-      router.push("/commissions/{id}")
-    }
-  >
+
+  // allow(unchecked-edit): the fields that are sent start blank.
+  <form class="with-aside" on.submit={await place(form)}>
     <div class="stack roomy">
       <Picker prices={@front.shop.prices} chosen={edit @chosen}/>
       <Field label="Name your loop" name="title" required autocomplete="off"/>

@@ -1,7 +1,5 @@
 // A change that has been asked for, and isn't settled yet.
-import calls { Seen }
 import ../../share/quotes { Quote }
-import ../../src/access { Version }
 import ../../src/changes
 import ../../src/commission { Request }
 import ../../src/commissions { Details }
@@ -9,35 +7,31 @@ import ./layout { NoteDialog, Notice }
 import ./money { signed_dollars }
 import ./quote_view { QuoteView }
 import ./waiting_wish { WaitingWish }
+import ./watches { commission_watch }
 
-pub view WaitingChange(
-  details: Details,
-  request: Request,
-  seen: Seen<Version>,
-  seen_offer: Seen<Quote?>,
-) {
+pub view WaitingChange(details: Details, request: Request, watch: commission_watch) {
   <div class="card stack waiting-change">
     match request.change {
       :listed(quote) => <ListedChange
         details={details}
         confirmed={quote}
         reason={request.reason}
-        seen={seen}
+        watch={watch}
       />
       :in_words(words, offer) => <WaitingWish
         details={details}
         words={words}
         reason={request.reason}
         offer={offer}
-        seen={seen_offer}
+        watch={watch}
       >
-        <DropButtons details={details} seen={seen}/>
+        <DropButtons details={details} watch={watch}/>
       </WaitingWish>
     }
   </div>
 }
 
-view ListedChange(details: Details, confirmed: Quote, reason: Str, seen: Seen<Version>) {
+view ListedChange(details: Details, confirmed: Quote, reason: Str, watch: commission_watch) {
   // This is the quote that the client confirmed, unless the work has moved on since.
   live quote = Quote { ..confirmed, finished: details.summary.finished }
 
@@ -45,11 +39,18 @@ view ListedChange(details: Details, confirmed: Quote, reason: Str, seen: Seen<Ve
   if not reason.is_blank() { <p class="written">"“{reason}”"</p> }
   <QuoteView quote={@quote} total={details.summary.total}/>
   <div class="row">
-    if details.may.has(:confirm_quote) { <ConfirmButton id={details.summary.id} quote={@quote}/> }
-    if details.may.has(:accept_change) {
-      <button class="primary" on.click={await Server.changes.accept(seen)}>"Accept change"</button>
+    if details.may.has(:confirm_quote) {
+      <ConfirmButton id={details.summary.id} quote={@quote} watch={watch}/>
     }
-    <DropButtons details={details} seen={seen}/>
+    if details.may.has(:accept_change) {
+      <button
+        class="primary"
+        on.click={await watch.press(:accept_change, seen => await Server.changes.accept(seen))}
+      >
+        "Accept change"
+      </button>
+    }
+    <DropButtons details={details} watch={watch}/>
   </div>
 }
 
@@ -74,28 +75,37 @@ view Heading(details: Details, confirmed: Quote) {
   }
 }
 
-view ConfirmButton(id: Text, quote: Quote) {
-  live decision = calls.deciding_on(quote)
-
-  <button class="primary" on.click={await Server.changes.confirm(id, @decision.seen)}>
+view ConfirmButton(id: Text, quote: Quote, watch: commission_watch) {
+  <button
+    class="primary"
+    on.click={
+      await watch.press_on(:confirm_quote, quote, seen => await Server.changes.confirm(id, seen))
+    }
+  >
     "Confirm new quote"
   </button>
 }
 
-view DropButtons(details: Details, seen: Seen<Version>) {
+view DropButtons(details: Details, watch: commission_watch) {
   var is_declining = false
 
   if details.may.has(:decline_change) {
     <button on.click={@is_declining = true}>"Decline"</button>
   }
   if details.may.has(:withdraw_change) {
-    <button on.click={await Server.changes.withdraw(seen)}>"Withdraw change"</button>
+    <button
+      on.click={await watch.press(:withdraw_change, seen => await Server.changes.withdraw(seen))}
+    >
+      "Withdraw change"
+    </button>
   }
   if @is_declining {
     <NoteDialog
       title="Decline this change?"
       accept="Decline change"
-      on.send={await Server.changes.decline(seen, value)}
+      on.send={
+        await watch.press(:decline_change, seen => await Server.changes.decline(seen, value))
+      }
       on.close={@is_declining = false}
     />
   }

@@ -1,17 +1,17 @@
 // A change in the client's own words, which isn't settled yet.
-import calls { Seen }
 import widgets/dialog
 import ../../share/loops { Wish }
 import ../../share/prices { Price }
 import ../../share/quotes { Quote }
 import ../../share/stages { Stage }
-import ../../share/writing { Words }
+import ../../share/writing { Note, Words }
 import ../../src/commission { Offer }
 import ../../src/commissions { Details }
 import ../../src/wishes
 import ./change_screen { ReasonField, WordsField }
 import ./layout { Field, Notice }
 import ./quote_view { QuoteView }
+import ./watches { commission_watch }
 
 // `children` are the buttons that end the change without making it.
 pub view WaitingWish(
@@ -19,11 +19,19 @@ pub view WaitingWish(
   words: Words,
   reason: Str,
   offer: Offer?,
-  seen: Seen<Quote?>,
+  watch: commission_watch,
   children: view(),
 ) {
   var is_offering = false
   var is_rewording = false
+
+  fn confirm() {
+    await watch.press_on(
+      :confirm_offer,
+      details.offered,
+      seen => await Server.wishes.confirm(details.summary.id, seen),
+    )
+  }
 
   <Heading details={details}/>
   if offer is none { <p class="written"><strong>"“{words}”"</strong></p> }
@@ -34,16 +42,29 @@ pub view WaitingWish(
   }
   <div class="row">
     if details.may.has(:make_offer) {
-      <button class.primary={offer is none} on.click={@is_offering = true}>
+      <button
+        class.primary={offer is none}
+        on.click={
+          watch.catch_up(:make_offer)
+          @is_offering = true
+        }
+      >
         if offer is none { "Make an offer" } else { "Replace offer" }
       </button>
     }
     if details.may.has(:confirm_offer) {
-      <button class="primary" on.click={await Server.wishes.confirm(details.summary.id, seen)}>
-        "Confirm offer"
+      <button class="primary" on.click={await confirm()}>"Confirm offer"</button>
+    }
+    if details.may.has(:reword) {
+      <button
+        on.click={
+          watch.catch_up(:reword)
+          @is_rewording = true
+        }
+      >
+        "Reword"
       </button>
     }
-    if details.may.has(:reword) { <button on.click={@is_rewording = true}>"Reword"</button> }
     children()
   </div>
   if @is_offering {
@@ -52,11 +73,18 @@ pub view WaitingWish(
       words={words}
       reason={reason}
       earlier={offer}
+      watch={watch}
       on.close={@is_offering = false}
     />
   }
   if @is_rewording {
-    <RewordDialog details={details} words={words} reason={reason} on.close={@is_rewording = false}/>
+    <RewordDialog
+      details={details}
+      old_words={words}
+      old_reason={reason}
+      watch={watch}
+      on.close={@is_rewording = false}
+    />
   }
 }
 
@@ -89,20 +117,24 @@ view Heading(details: Details) {
   }
 }
 
-view RewordDialog(details: Details, words: Words, reason: Str, on.close) {
-  // All that saving would replace is in the dialog, so only a step since it opened stops a press.
-  live decision = calls.deciding_on(details.version)
+// All that saving would replace is in the dialog, so only a step since it opened stops a press.
+view RewordDialog(
+  details: Details,
+  old_words: Words,
+  old_reason: Str,
+  watch: commission_watch,
+  on.close,
+) {
+  fn save(words: Words, reason: Note) {
+    await watch.press(:reword, seen => await Server.wishes.reword(seen, words, reason))
+    on.close()
+  }
 
   <dialog.Dialog aria-label="Reword your change" on.close={on.close()}>
     <h2>"Reword your change"</h2>
-    <form
-      on.submit={
-        await Server.wishes.reword(@decision.seen, form)
-        on.close()
-      }
-    >
-      <WordsField value={words} autofocus/>
-      <ReasonField value={reason}/>
+    <form on.submit={await save(form)}>
+      <WordsField value={old_words} autofocus/>
+      <ReasonField value={old_reason}/>
       if details.offered is not none {
         <p class="alert warning" role="status">
           "You have an offer for this as it stands. Saving ends that offer, and you'll wait for a new one."
@@ -117,26 +149,35 @@ view RewordDialog(details: Details, words: Words, reason: Str, on.close) {
   </dialog.Dialog>
 }
 
-view OfferDialog(details: Details, words: Words, reason: Str, earlier: Offer?, on.close) {
+// The words, the reason and the quote are all in the dialog, so only a step since it opened stops a
+// press.
+view OfferDialog(
+  details: Details,
+  words: Words,
+  reason: Str,
+  earlier: Offer?,
+  watch: commission_watch,
+  on.close,
+) {
   var stage: Stage? = earlier?.stage
   var extra: Price? = earlier?.extra else 0
-
-  // The words, the reason and the quote are all in the dialog, so only a step since it opened stops
-  // a press.
-  live decision = calls.deciding_on(details.version)
 
   // This is none until the fields make an offer.
   live wish = wish_from(details, words, @stage, @extra)
 
+  fn send(note: Note) {
+    terms = @wish else return
+    await watch.press(
+      :make_offer,
+      seen => await Server.wishes.offer(seen, terms.stage, terms.extra, note),
+    )
+    on.close()
+  }
+
   <dialog.Dialog aria-label="Your offer" on.close={on.close()}>
     <h2>"Your offer"</h2>
-    <form
-      on.submit={
-        terms = @wish else return
-        await Server.wishes.offer(@decision.seen, terms.stage, terms.extra, form)
-        on.close()
-      }
-    >
+    // allow(unchecked-edit): `send` goes through the watch, which stops it if the offer has changed.
+    <form on.submit={await send(form)}>
       <label>
         "Earliest stage that it affects"
         <select value={edit @stage} required autofocus>
