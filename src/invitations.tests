@@ -2,8 +2,9 @@
 import test_tabs { css }
 import server/scenarios { TestClient, anonymous, checkpoint, kill, start, wait }
 import ./account { mailed_code, signed_in }
+import ./helpers { Lag, race }
 import ./main { play }
-import ./people { invited }
+import ./people { change_account, id_of, invited, listed }
 import ./reset
 import ./roles { Role }
 
@@ -65,5 +66,59 @@ test "disabling a guardian ends no invitation" {
     codes = [invite(bo, "cy", :animator), invite(bo, "di", :client), invite(kit, "mum", :guardian)]
     kit.send(Server.people.set_disabled(dad, true))
     for code in codes { expect link_works(code) }
+  })
+}
+
+fn can_act_as_animator(kit: TestClient, name: Str) -> Bool {
+  listed(kit, name) is some(person)
+    and person.role is :animator
+    and not person.is_invited
+    and not person.is_disabled
+}
+
+test "whatever is done to an account, invitations for staff end just if an animator is lost" {
+  set_time_limit(3m)
+  play(() => {
+    (kit, role) = (signed_in("admin"), each(Role.client, :guardian, :animator))
+    if each(true, false) { _ = invited("bo", role) } else { _ = invite(kit, "bo", role) }
+    if each(true, false) { kit.send(Server.people.set_disabled(id_of(kit, "bo"), true)) }
+
+    // Eve's role is raised while she's waiting. Fay is disabled, but could be enabled again.
+    for_staff = [
+      invite(kit, "cy", :animator),
+      invite(kit, "mum", :guardian),
+      invite(kit, "eve", :client),
+    ]
+    kit.send(Server.people.set_role(id_of(kit, "eve"), :animator))
+    _ = invite(kit, "fay", :animator)
+    kit.send(Server.people.set_disabled(id_of(kit, "fay"), true))
+    for_client = invite(kit, "di", :client)
+    (dad, _) = invited("dad", :guardian)
+
+    was_animator = can_act_as_animator(kit, "bo")
+    change_account(kit, listed(kit, "bo") else panic("not listed"))
+    is_lost = was_animator and not can_act_as_animator(kit, "bo")
+
+    for name in ["cy", "mum", "eve", "fay"] { expect (listed(kit, name) is none) == is_lost }
+    for code in for_staff { expect link_works(code) == not is_lost }
+    expect link_works(for_client) and dad.send(Server.account.me()).role == :guardian
+  })
+}
+
+test "an invitation that's sent as its sender is removed doesn't survive" (lags: [Lag; 3]) {
+  set_time_limit(3m)
+  play(() => {
+    ((bo, bo_id), kit) = (invited("bo", :animator), signed_in("admin"))
+    _ = invite(bo, "di", :client)
+    removal =
+      each(Server.people.set_disabled(bo_id, true), Server.people.set_role(bo_id, :guardian))
+    entrants = [
+      (copy kit, removal),
+      (copy bo, Server.people.invite("cy", "cy@example.com", :animator)),
+      (copy bo, Server.people.set_role(id_of(kit, "di"), :animator)),
+    ]
+
+    expect race(entrants, lags)[0].status() == 200
+    expect kit.send(Server.people.list()).all(it => not it.is_invited or it.role is :client)
   })
 }

@@ -21,7 +21,7 @@ pub fn id_of(staff: TestClient, name: Str) -> Text {
   copy (listed(staff, name) else panic("not listed")).id
 }
 
-fn listed(staff: TestClient, name: Str) -> Person? {
+pub fn listed(staff: TestClient, name: Str) -> Person? {
   copy staff.send(Server.people.list()).first_where(it => it.email == "{name}@example.com")
 }
 
@@ -132,7 +132,7 @@ test "an animator is mailed if they're disabled or made a client, but not if mad
 }
 
 // Is tried with each thing that the animator can do to an account, whether or not that's refused.
-fn change_account(kit: TestClient, person: Person) {
+pub fn change_account(kit: TestClient, person: Person) {
   _ = kit.post_call(match each(0..4) {
     0 => Server.people.set_role(person.id, each(Role.client, :guardian, :animator))
     1 => Server.people.set_disabled(person.id, each(true, false))
