@@ -10,6 +10,7 @@
 - Only a commission's client can order it, approve a stage, or ask for, reword, confirm or withdraw a change on it.
 - The animator sees every commission. Only the animator can change the shop, take or decline an order, mark a stage done, make an offer, accept or decline a change, or record a payment.
 - A guardian, such as the animator's parent, can read every commission and its messages, and can invite and disable clients. They can't change a commission.
+- A disabled or demoted animator can't regain a role through an invitation that was waiting.
 - Either the client or the animator can cancel, and both can send messages.
 - Nothing that the other side does uses up my messages or my changes.
 
@@ -82,5 +83,6 @@
 - Money is in US dollars, and changes hands elsewhere. The animator records payments and refunds, and can't refund more than was paid.
 - Each side is mailed a link when the other acts, except for a payment or a withdrawn change. Messages that one person sends in a row, under an hour apart, share one mail, but each rewording has its own. Guardians get none of these.
 - The animator can disable a guardian or make them a client. A guardian can enable a client, even one whom the animator disabled.
+- When an animator who can sign in is disabled or given a lower role, every waiting invitation for a guardian or an animator ends, whoever sent it. Its link stops working, People no longer lists it, and it can be sent again. Nobody is mailed about that.
 - A guardian or an animator who is disabled or made a client is mailed one fixed sentence that says which. Nothing is sent to one who never accepted their invitation or was already disabled, or to an animator who is made a guardian.
 - Art is shared elsewhere too. A link to it has to start with https://. One that isn't a sound web address is kept, and shown as text.

@@ -13,6 +13,8 @@ Open http://127.0.0.1:8081, sign in as the animator, and open your shop under Sh
 
 Anyone can join as a client. Under People, the animator can add a *guardian*, such as a parent, who can read everything and disable clients. A second animator can demote or disable the first.
 
+Disabling or demoting an animator ends every waiting invitation for a guardian or an animator. It doesn't end invitations for clients, or touch an account that has already accepted one, even if that animator invited it. So after removing an animator, look through People for accounts that you don't know. Do the same for invitations if you removed one under an earlier release, which left them waiting.
+
 ## What's proved
 `stet prove` shows these for every input, of calls that return. It trusts Stet's store and accounts. Two gaps apply throughout:
 - The rules on who may do what go by each account's role. Who can give or take away a role is only tested.
@@ -68,7 +70,7 @@ One more rule there is checked on every save, and isn't proved: those who stay i
 - Who is mailed, including a guardian or an animator who is removed, and that nothing written about a commission reaches the mail or the log.
 - The limits on messages and changes, which src/allowances.tests compares with the model over weeks of bursts.
 - That a commission joins the queue at its end. src/queue.tests compares the queue with a plain list, through restarts and a clock that's set back.
-- The limits on ordering, and who may invite or disable whom.
+- The limits on ordering, who may invite or disable whom, and which invitations end when an animator is removed.
 - All of the page. Its tests read back the quotes, the bill, the board and the ledger. src/commissions.tests also takes any two steps behind an open screen, and checks that it catches up, and stops a press that was meant for what it showed before. src/layout.tests measures the screens at five widths, with all that people can type at its widest, and checks that decisions come first on a phone.
 
 Run the tests with `stet test`, which needs Chromium for src/layout.tests. Add `--scripts` to open the built app in it too.

@@ -73,27 +73,47 @@ Invitation is backend.Change {
 
 // Removes someone who hasn't accepted, which ends their link and frees their address.
 export mutation withdraw(staff: Staff, edit db: State, edit tx: Tx, id: Text) {
+  end_invitation(staff, edit db, edit tx, id)
+}
+
+fn end_invitation(staff: Staff, edit db: State, edit tx: Tx, id: Str) {
   members.withdraw_invitation(edit tx, id, members.as_staff(staff), database)
   db.names.remove(id)
 }
 
-export mutation set_role(staff: Staff, edit _db: State, edit tx: Tx, id: Text, role: Role) {
+fn is_active_animator(tx: Tx, id: Str) -> Bool {
+  member = tx.members.get(id) else return false
+  member.role >= Role.animator.rank() and not member.invited and not member.disabled
+}
+
+// An animator who is removed could come back by any of these. They may have sent one again or
+// raised its role, so it doesn't matter who sent it first.
+fn end_staff_invitations(staff: Staff, edit db: State, edit tx: Tx) {
+  waiting = tx.members.list().items.filter(it => it.invited and it.role >= Role.guardian.rank())
+  for member in waiting { end_invitation(staff, edit db, edit tx, member.id) }
+}
+
+export mutation set_role(staff: Staff, edit db: State, edit tx: Tx, id: Text, role: Role) {
   roles.check_at_least(staff.role, :animator)
   if role is :client { notices.tell_if_staff(edit tx, id, :made_a_client) }
+  removes_an_animator = is_active_animator(tx, id) and role is not :animator
   members.set_role(edit tx, id, role.rank(), members.as_staff(staff), database)
+  if removes_an_animator { end_staff_invitations(staff, edit db, edit tx) }
 }
 
 // For someone who has left. They're signed out and can't sign in, and their rows stay.
 export mutation set_disabled(
   staff: Staff,
-  edit _db: State,
+  edit db: State,
   edit tx: Tx,
   id: Text,
   is_disabled: Bool,
 ) {
   if is_disabled {
     notices.tell_if_staff(edit tx, id, :disabled)
+    removes_an_animator = is_active_animator(tx, id)
     members.disable(edit tx, id, members.as_staff(staff), database)
+    if removes_an_animator { end_staff_invitations(staff, edit db, edit tx) }
   } else {
     members.enable(edit tx, id, members.as_staff(staff), database)
   }
