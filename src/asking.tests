@@ -1,6 +1,7 @@
 // The two tabs under "Ask for a change". The plainest loop's stages cost $6, $12, $10 and $8.
 import test_tabs { BrowserTab, css }
 import server/scenarios { wait }
+import ../share/loops { loop_with }
 import ./helpers { confirmed_quote, details, taken_order }
 import ./main { play }
 
@@ -36,5 +37,65 @@ test "each tab keeps its entries, and a quote that changes behind the other is s
     tab.click("Confirm quote")
     asked = details(cast.ann, cast.id)
     expect confirmed_quote(asked)?.added_price() == 30 and asked.request?.reason == "A friend"
+  })
+}
+
+type Entry = switch | type_reason | fill_in
+
+test "after any entries and switches, each tab is as it was left, and only its own are sent" {
+  set_time_limit(3m)
+  play(() => {
+    cast = taken_order()
+    cast.add_wish("Give her a hat", :color, 1)
+    tab = cast.ann.open_tab("/commissions/{cast.id}/change")
+    var is_in_words = false, is_picked = false, is_dropped = false
+    var words = "", listed_reason = "", worded_reason = ""
+
+    // The last entry gives it something to send.
+    for i in 0..5 {
+      match if i < 4 { each(Entry.switch, :type_reason, :fill_in) } else { Entry.fill_in } {
+        :switch => {
+          is_in_words = not is_in_words
+          tab.click(if is_in_words { "In your own words" } else { "From the list" })
+        }
+        :type_reason => {
+          tab.type(reason_field, "Reason {i}")
+          if is_in_words { worded_reason = "Reason {i}" } else { listed_reason = "Reason {i}" }
+        }
+        :fill_in if is_in_words => {
+          words = "Give her {i} scarves"
+          tab.type(words_field, words)
+        }
+        :fill_in => {
+          is_picked = true
+          is_dropped = not is_dropped
+          tab.click("Characters: Two")
+          tab.click("Drop “Give her a hat”")
+        }
+      }
+
+      expect tab.is_visible("Confirm quote") != is_in_words
+      expect tab.is_visible("Ask for an offer") == is_in_words
+      if is_in_words {
+        expect tab.value(words_field) == words and tab.value(reason_field) == worded_reason
+      } else {
+        expect tab.is_checked("Characters: Two") == is_picked
+        expect tab.is_checked("Drop “Give her a hat”") == is_dropped
+        expect tab.value(reason_field) == listed_reason
+      }
+    }
+
+    tab.click(if is_in_words { "Ask for an offer" } else { "Confirm quote" })
+    request = details(cast.ann, cast.id).request else panic("nothing was sent")
+    expect request.reason == if is_in_words { worded_reason } else { listed_reason }
+    match request.change {
+      :in_words(sent, _) => expect is_in_words and sent == words
+      :listed(quote) => {
+        expect not is_in_words and quote.wanted.picks == loop_with([12]).picks
+        expect quote.wanted.wishes.is_empty() == is_dropped
+      }
+    }
+
+    expect tab.address() == "/commissions/{cast.id}" and tab.texts(css("#notices")) == []
   })
 }
