@@ -47,6 +47,7 @@
 - One change can swap several options. It affects the earliest of their stages, and no stage is charged twice.
 - A commission has one change waiting at a time. Changes can be asked for once the order is taken, and even after the loop is complete. That's allowed while the shop is closed or full.
 - In place of listed swaps, a client can describe a change in their own words, in up to 200 characters that aren't blank. It waits, counts and joins the queue as any ask does. It has no price, and can't be confirmed, until there's an offer. The animator never accepts it, and work can go on meanwhile.
+- Each tab under "Ask for a change" keeps what was typed and picked in it, and only the one that's showing is sent. Both start over once a change is made.
 - An offer has the earliest stage that the change affects, an extra from $0 to $1,000 that's added as a choice's is, and an optional note. The animator sees its quote before sending it.
 - Until an offer is confirmed, the animator can replace it or decline the change, the client can reword or withdraw the change, and a cancel ends it. Offers count toward no limit.
 - Confirming an offer makes the change at once. If a stage is finished or taken back first, the offer stands and its quote follows the work. A confirmation of an earlier quote is refused, even at the same price.

@@ -63,6 +63,7 @@ One more rule there is checked on every save, and isn't proved: those who stay i
 - That no other reply gives away another client's brief, choices, art, progress, messages, changes, offers or payments, or that they had a commission which has ended. Everyone can see how many slots are free, and a client sees their place in the queue.
 - Races, in a few hundred orders each: a stage that's finished or an offer that's replaced as the client confirms, an offer that's made or confirmed as they reword, four clients after two slots, three messages for the day's last one, two loops that rejoin the queue, and any three moves on one commission.
 - That a first press is stopped just if something was swapped. src/swaps.tests tries eleven buttons, each after a hidden tab, an outage, signing in again, and a press of another button eleven minutes later.
+- That each tab under "Ask for a change" keeps its entries.
 - That the form for rewording starts from what's waiting, and warns before it ends an offer.
 - That an offer which reads the same as an earlier one still counts as new.
 - That a change which an earlier release saved is still waiting.

@@ -4,6 +4,7 @@ import widgets/tabs
 import ../../share/loops { Loop, no_room_for_a_wish }
 import ../../share/prices { Option }
 import ../../share/quotes { Quote }
+import ../../share/stages { StageCount }
 import ../../share/writing { Note }
 import ../../src/changes
 import ../../src/commissions { Details }
@@ -31,7 +32,23 @@ view ChangeScreen(id: Text) at "/commissions/{id}/change" in Shell {
     </hgroup>
     <a class="button" href="/commissions/{id}">"Back to the commission"</a>
   </header>
-  if @details.may.has(:ask_for_change) {
+
+  // The picks start from the loop's choices, so they have to start over when those change.
+  <Ways details={@details} way={edit @way} key={@details.changes.size}/>
+}
+
+// What has been entered under each tab.
+data Picks { chosen: Map<Int, Int>, dropped: List<Int> = [], reason: Text = "" }
+data Wording { words: Text = "", reason: Text = "" }
+
+// The entries and the watch are kept here, since a tab's form goes away while the other is showing.
+view Ways(details: Details, edit way: Way) {
+  var picks = Picks { chosen: details.animation.chosen() }
+  var wording = Wording {}
+  var finished_at_first = details.summary.finished
+  live watch = form_watch(details.summary.finished)
+
+  if details.may.has(:ask_for_change) {
     <tabs.Tabs
       id="ways"
       aria-label="Ways to ask"
@@ -43,9 +60,16 @@ view ChangeScreen(id: Text) at "/commissions/{id}/change" in Shell {
     </tabs.Tabs>
     <tabs.Panel id="ways">
       match @way {
-        // The form starts from the loop's choices, so it has to start over when they change.
-        :listed => <ChangeForm details={@details} key={@details.changes.size}/>
-        :in_words if @details.may.has(:ask_in_words) => <WordsForm id={id}/>
+        :listed => <ChangeForm
+          details={details}
+          picks={edit @picks}
+          finished_at_first={@finished_at_first}
+          watch={@watch}
+        />
+        :in_words if details.may.has(:ask_in_words) => <WordsForm
+          id={details.summary.id}
+          wording={edit @wording}
+        />
         :in_words => <p class="alert">{no_room_for_a_wish}</p>
       }
     </tabs.Panel>
@@ -57,15 +81,15 @@ view ChangeScreen(id: Text) at "/commissions/{id}/change" in Shell {
   }
 }
 
-view WordsForm(id: Text) {
+view WordsForm(id: Text, edit wording: Wording) {
   <form
     on.submit={
       await Server.wishes.ask(id, form)
       router.push("/commissions/{id}")
     }
   >
-    <WordsField placeholder="Give her a hat"/>
-    <ReasonField/>
+    <WordsField placeholder="Give her a hat" value={edit @wording.words}/>
+    <ReasonField value={edit @wording.reason}/>
     <p class="muted">
       "The animator will say which stage it affects and what it adds. You'll see that quote before you decide."
     </p>
@@ -90,33 +114,34 @@ fn quote_for(details: Details, chosen: Map<Int, Int>, dropped: [Int] = []) -> Qu
   Quote { was: details.animation, wanted, finished: details.summary.finished }
 }
 
-view ChangeForm(details: Details) {
-  var chosen = details.animation.chosen()
-  var dropped = List<Int>()
-  var finished_at_first = details.summary.finished
-  live quote = quote_for(details, @chosen, dropped: @dropped)
-  live watch = form_watch(details.summary.finished)
+view ChangeForm(
+  details: Details,
+  edit picks: Picks,
+  finished_at_first: Int,
+  watch: form_watch<StageCount>,
+) {
+  live quote = quote_for(details, @picks.chosen, dropped: @picks.dropped)
 
   fn ask(reason: Note) {
     id = copy details.summary.id
-    await @watch.press_on(@quote, seen => await Server.changes.ask(id, seen, reason))
+    await watch.press_on(@quote, seen => await Server.changes.ask(id, seen, reason))
     router.push("/commissions/{id}")
   }
 
   // allow(unchecked-edit): the fields that are sent start blank.
   <form class="with-aside" on.submit={await ask(form)}>
     <div class="stack roomy">
-      <Picker prices={details.prices} chosen={edit @chosen} current={details.animation}>
+      <Picker prices={details.prices} chosen={edit @picks.chosen} current={details.animation}>
         view hint(option) { <RedoHint details={details} option={option}/> }
       </Picker>
       if not details.animation.wishes.is_empty() {
-        <WishDropper wishes={details.animation.wishes} dropped={edit @dropped}/>
+        <WishDropper wishes={details.animation.wishes} dropped={edit @picks.dropped}/>
       }
-      <ReasonField/>
+      <ReasonField value={edit @picks.reason}/>
     </div>
     <aside class="card stack sticky">
       <h2>"Your quote"</h2>
-      if details.summary.finished > @finished_at_first {
+      if details.summary.finished > finished_at_first {
         <p class="alert warning" role="status">
           "Another stage has just been finished, so this is a new quote."
         </p>
