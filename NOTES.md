@@ -25,6 +25,7 @@
 - Rewording alone never changes my loop, my stages or my total.
 - Only an offer can put my own words in a loop, or set their stage and extra. They touch neither the shop's price list nor another commission.
 - If another stage is finished before a change is settled, I have to see and confirm a new quote.
+- Nothing that anyone types changes how the app's own amounts read.
 - I order from the price list that I saw, including the choices that I didn't pick, and later changes to it never touch my commission.
 - When the animator cancels, a stage that's done but not approved is billed only if it was last marked done at least 168 hours before. Approved stages and redo charges are always billed. When the client cancels, so is every stage that's done.
 - Once a commission is canceled, its total never changes. That includes those that were canceled before there was the rule about 168 hours.
@@ -64,6 +65,7 @@
 - A commission that has left the queue comes back at the end of it when a change is asked for, and keeps that place until it leaves again. One that never left keeps its place.
 - A client can have one order waiting for an answer at a time, and can place five in 24 hours. The animator and guardians can't order.
 - No screen scrolls sideways, whatever people type. Long words are broken, and a long name in the top bar is cut short.
+- In a line with the app's own words, typed text keeps its own direction, as Hebrew and Arabic need, and can't reorder the rest. Invisible characters that force a direction, such as U+202E, are left out there, but stay in what's saved.
 - On a phone, a commission's waiting change and its next step come above the film strip.
 - Names needn't be unique, and a new name also shows on old entries in a history.
 - A client who is made a guardian or an animator is still the client of what they'd ordered.

@@ -66,6 +66,7 @@ One more rule there is checked on every save, and isn't proved: those who stay i
 - That each tab under "Ask for a change" keeps its entries.
 - That the form for rewording starts from what's waiting, and warns before it ends an offer.
 - That an offer which reads the same as an earlier one still counts as new.
+- That typed text can't reorder the app's own. src/direction.tests reads each screen's text by Unicode's rules, and doesn't measure where a browser draws it.
 - That a change which an earlier release saved is still waiting.
 - Lost replies and crashes.
 - Who is mailed, including a guardian or an animator who is removed, and that nothing written about a commission reaches the mail or the log.

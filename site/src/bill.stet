@@ -7,6 +7,7 @@ import ./layout { Field }
 import ./money { dollars }
 import ./quote_view { reopened_text }
 import ./receipt { Line }
+import ./typed { isolated }
 import ./watches { commission_watch }
 
 pub view Bill(details: Details, watch: commission_watch) {
@@ -79,7 +80,7 @@ view PaymentDialog(details: Details, watch: commission_watch, on.close) {
   <dialog.Dialog aria-label="Record a payment" on.close={on.close()}>
     <h2>"Record a payment"</h2>
     <p class="muted">
-      "So far, {@summary.client} has paid {dollars(@summary.paid)} of {dollars(@summary.total)}."
+      "So far, {isolated(@summary.client)} has paid {dollars(@summary.paid)} of {dollars(@summary.total)}."
     </p>
     <form on.submit={await record(form)}>
       <Field label="Amount in dollars" name="amount" inputmode="decimal" required autofocus/>

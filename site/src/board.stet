@@ -5,6 +5,7 @@ import ../../src/shop { Front }
 import ./film { StageArt }
 import ./money { dollars }
 import ./phases { ChangeBadge }
+import ./typed { isolated }
 import ./welcome { Availability }
 
 // `queued` is in the queue's order.
@@ -66,7 +67,7 @@ view Lane(queued: List<Summary>, stage: Stage?) {
 view Ticket(summary: Summary, number: Int) {
   <a class="card ticket" href="/commissions/{summary.id}" aria-label={summary.title}>
     <strong>{summary.title}</strong>
-    <small class="muted">"#{number} · {summary.client} · {dollars(summary.total)}"</small>
+    <small class="muted">"#{number} · {isolated(summary.client)} · {dollars(summary.total)}"</small>
     match summary.phase {
       :requested => <span class="badge warning">"Needs an answer"</span>
       :reviewing(_) => <span class="badge">"Awaiting approval"</span>

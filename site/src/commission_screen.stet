@@ -14,6 +14,7 @@ import ./next_step { NextStep }
 import ./phases { PhaseBadge, stage_state }
 import ./quote_view { WishView }
 import ./timeline { Timeline }
+import ./typed { isolated, quoted }
 import ./waiting_change { WaitingChange }
 import ./watches { commission_watch }
 
@@ -27,7 +28,7 @@ view CommissionScreen(id: Text) at "/commissions/{id}" in Shell {
   <header>
     <hgroup>
       <h1>{@summary.title}</h1>
-      <p>"Ordered by {@summary.client} on {locale.date_time(@summary.placed)}"</p>
+      <p>"Ordered by {isolated(@summary.client)} on {locale.date_time(@summary.placed)}"</p>
     </hgroup>
     <PhaseBadge phase={@summary.phase}/>
   </header>
@@ -76,7 +77,7 @@ view LoopCard(details: Details) {
     <dl class="receipt picks">
       for pick in details.animation.picks key pick.option_id {
         <div>
-          <dt>"{pick.option} " <StageTag stage={pick.stage}/></dt>
+          <dt>"{isolated(pick.option)} " <StageTag stage={pick.stage}/></dt>
           <dd>{pick.choice.label}</dd>
         </div>
       }
@@ -95,7 +96,7 @@ view CancelButton(details: Details, watch: commission_watch) {
   fn ask_and_cancel() {
     bill = await Server.orders.bill_if_canceled(details.summary.id)
     is_sure = await dialog.confirm(
-      "Cancel “{details.summary.title}” for good?",
+      "Cancel {quoted(details.summary.title)} for good?",
       detail: cost_of_canceling(details, bill),
       accept: "Yes, cancel it",
       decline: "Keep it",

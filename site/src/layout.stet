@@ -7,6 +7,7 @@ import widgets/toasts
 import ../../share/writing { Note }
 import ../../src/account
 import ./sign_in { SignInAgain }
+import ./typed { isolated }
 
 // Goes around every screen.
 pub view Layout(children: view()) {
@@ -80,10 +81,12 @@ pub view OutsideLink(link: Str, label: Str, ...a) {
   if safe_href(link) is some(address) {
     <a class="outside" href={address} target="_blank" rel="noopener noreferrer" ...>
       <Icon name={icons.external_link}/>
-      "{label} on {address.host_and_port()}"
+      "{label} on {isolated(address.host_and_port())}"
     </a>
   } else {
-    <p class="written">"This link may have a slip in it, and can't be opened from here: {link}"</p>
+    <p class="written">
+      "This link may have a slip in it, and can't be opened from here: {isolated(link)}"
+    </p>
   }
 }
 

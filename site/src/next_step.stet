@@ -6,10 +6,11 @@ import ../../src/orders
 import ../../src/work
 import ./layout { Field, NoteDialog, Notice, OutsideLink }
 import ./money { dollars }
+import ./typed { isolated }
 import ./watches { commission_watch }
 
 pub view NextStep(details: Details, watch: commission_watch) {
-  live client = details.summary.client
+  live client = isolated(details.summary.client)
 
   <div class="card stack next-step">
     match details.summary.phase {
@@ -44,7 +45,7 @@ view AnswerOrder(details: Details, watch: commission_watch) {
 
   <Notice
     title="Will you take this order?"
-    text="{details.summary.client} would pay {dollars(details.summary.total)} for it."
+    text="{isolated(details.summary.client)} would pay {dollars(details.summary.total)} for it."
   />
   <div class="row">
     <button
@@ -72,11 +73,11 @@ view FinishStage(details: Details, stage: Stage, watch: commission_watch) {
 
   <Notice
     title="Next up: {stage.title}"
-    text="Once it's marked done, {details.summary.client} can approve it, and a change that undoes it is charged."
+    text="Once it's marked done, {isolated(details.summary.client)} can approve it, and a change that undoes it is charged."
   />
   if details.summary.change is some(:needs_answer) {
     <p class="alert warning">
-      "If you mark this done before you answer the change, {details.summary.client} has to confirm a new quote."
+      "If you mark this done before you answer the change, {isolated(details.summary.client)} has to confirm a new quote."
     </p>
   }
   <form key={stage} on.submit={await finish(form)}>
@@ -101,7 +102,7 @@ view ReviewStage(details: Details, stage: Stage, watch: commission_watch) {
     />
   } else {
     <Notice
-      title="Waiting for {details.summary.client}"
+      title="Waiting for {isolated(details.summary.client)}"
       text="The {@name} stage is done, and needs their approval."
     />
   }

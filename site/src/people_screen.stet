@@ -5,6 +5,7 @@ import ../../src/account
 import ../../src/people { Person }
 import ../../src/roles { Role }
 import ./layout { Field, Shell }
+import ./typed { isolated }
 
 view PeopleScreen() at "/people" in Shell {
   live everyone = await Server.people.list()
@@ -52,7 +53,7 @@ fn is_sure(name: Str, role: Role) -> Bool {
   }
 
   await dialog.confirm(
-    "Give {name} the {role.name}'s role?",
+    "Give {isolated(name)} the {role.name}'s role?",
     detail: detail,
     accept: "Give the role",
   )
@@ -61,7 +62,7 @@ fn is_sure(name: Str, role: Role) -> Bool {
 view PersonRow(person: Person, is_animator: Bool) {
   <li tabindex="-1">
     <div>
-      "{person.name} ({person.email})"
+      "{isolated(person.name)} ({isolated(person.email)})"
       <small>
         {person.role.name}
         if person.is_invited { ", invited" }

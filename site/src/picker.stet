@@ -3,6 +3,7 @@ import ../../share/loops { Loop, Wish }
 import ../../share/prices { Choice, Option, PriceList, full_extra }
 import ./film { StageTag }
 import ./money { signed_dollars }
+import ./typed { isolated, quoted }
 
 // `chosen` has a choice's id under its option's id. `current` is the loop that's being changed.
 // `hint` is drawn beside an option's name.
@@ -16,7 +17,7 @@ pub view Picker(
 
   for option in prices.options {
     <fieldset class="picker">
-      <legend>{option.name} <StageTag stage={option.stage}/> hint(option)</legend>
+      <legend>{isolated(option.name)} <StageTag stage={option.stage}/> hint(option)</legend>
       <div class="tiles">
         for choice in option.choices {
           <label class="tile">
@@ -27,7 +28,9 @@ pub view Picker(
               checked={@picked.get(option.id) == choice.id}
               on.change={@chosen[option.id] = choice.id}
             />
-            <span>{choice.label} <small>{price_note(option, choice, current)}</small></span>
+            <span>
+              {isolated(choice.label)} <small>{price_note(option, choice, current)}</small>
+            </span>
           </label>
         }
       </div>
@@ -51,7 +54,7 @@ pub view WishDropper(wishes: [Wish], edit dropped: List<Int>) {
             }
           />
           <span>
-            "“{wish.words}” "
+            "{quoted(wish.words)} "
             <StageTag stage={wish.stage}/>
             <small>{signed_dollars(-full_extra(wish.extra, wish.stage))}</small>
           </span>

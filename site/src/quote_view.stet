@@ -6,6 +6,7 @@ import ../../share/quotes { Quote }
 import ../../share/stages { Stage }
 import ./money { dollars, signed_dollars }
 import ./receipt { Line }
+import ./typed { isolated, quoted }
 
 table Fate | title: Str {
   kept     | "Kept"
@@ -24,13 +25,13 @@ pub view QuoteView(quote: Quote, total: Usd) {
     <ul class="swaps">
       for swap in quote.swaps() key swap.was.option_id {
         <li>
-          <span class="muted">"{swap.was.option}: "</span>
-          "{swap.was.choice.label} → "
-          <strong>{swap.wanted.choice.label}</strong>
+          <span class="muted">"{isolated(swap.was.option)}: "</span>
+          "{isolated(swap.was.choice.label)} → "
+          <strong>{isolated(swap.wanted.choice.label)}</strong>
         </li>
       }
       for wish in quote.dropped_wishes() {
-        <li><span class="muted">"Drop: "</span><strong>"“{wish.words}”"</strong></li>
+        <li><span class="muted">"Drop: "</span><strong>{quoted(wish.words)}</strong></li>
       }
       for wish in quote.added_wishes() { <li><WishView wish={wish}/></li> }
     </ul>
@@ -80,21 +81,23 @@ pub view QuoteView(quote: Quote, total: Usd) {
 
 pub view WishView(wish: Wish) {
   <div class="wish">
-    <strong>"“{wish.words}” "</strong><span class="muted">"From {terms_text(wish)}"</span>
+    <strong>"{quoted(wish.words)} "</strong><span class="muted">"From {terms_text(wish)}"</span>
   </div>
 }
 
 // Gives "change Length to 4 seconds, Shading to Flat and drop “Give her a hat”".
 pub fn swaps_text(quote: Quote) -> Text {
-  swaps = quote.swaps().map(swap => "{swap.was.option} to {swap.wanted.choice.label}").join(", ")
-  drops = quote.dropped_wishes().map(wish => "“{wish.words}”").join(", ")
+  swaps = quote.swaps()
+    .map(swap => "{isolated(swap.was.option)} to {isolated(swap.wanted.choice.label)}")
+    .join(", ")
+  drops = quote.dropped_wishes().map(wish => quoted(wish.words)).join(", ")
   if drops.is_empty() { return "change {swaps}" }
   if swaps.is_empty() { "drop {drops}" } else { "change {swaps} and drop {drops}" }
 }
 
 // Gives "“Give her a hat” from sketch on, with an extra of $1.50 a stage".
 pub fn wishes_text(quote: Quote) -> Text {
-  quote.added_wishes().map(wish => "“{wish.words}” from {terms_text(wish)}").join(", ")
+  quote.added_wishes().map(wish => "{quoted(wish.words)} from {terms_text(wish)}").join(", ")
 }
 
 fn terms_text(wish: Wish) -> Text {

@@ -7,6 +7,7 @@ import ../../src/history { Happening }
 import ./layout { OutsideLink }
 import ./money { dollars, signed_dollars }
 import ./quote_view { reopened_text, swaps_text, wishes_text }
+import ./typed { isolated, quoted }
 
 pub view Timeline(id: Text, entries: List<Entry>, may_write: Bool) {
   <div class="card stack">
@@ -42,7 +43,7 @@ view EntryRow(entry: Entry) {
   <li>
     <span class="dot"><HappeningIcon what={entry.what}/></span>
     <div>
-      <p class="what"><strong>{entry.author}</strong>" {describe(entry.what)}"</p>
+      <p class="what"><strong>{isolated(entry.author)}</strong>" {describe(entry.what)}"</p>
       if not entry.note.is_blank() { <p class="note written">{entry.note}</p> }
       if entry.what is :finished(_, some(link)) { <OutsideLink link={link} label="Art"/> }
     </div>
@@ -85,9 +86,9 @@ fn describe(what: Happening) -> Text {
     :asked_for_change(quote) =>
       "asked to {swaps_text(quote)} ({signed_dollars(quote.added_price())})"
     :confirmed_new_quote(quote) => "confirmed a new quote ({signed_dollars(quote.added_price())})"
-    :asked_in_words(words) => "asked for a change in their own words: “{words}”"
-    :reworded(words, false) => "reworded the change: “{words}”"
-    :reworded(words, true) => "reworded the change, which ended the offer: “{words}”"
+    :asked_in_words(words) => "asked for a change in their own words: {quoted(words)}"
+    :reworded(words, false) => "reworded the change: {quoted(words)}"
+    :reworded(words, true) => "reworded the change, which ended the offer: {quoted(words)}"
     :offered(quote) => "offered {wishes_text(quote)} ({signed_dollars(quote.added_price())})"
     :confirmed_offer(quote) =>
       "confirmed the offer ({signed_dollars(quote.added_price())}), {effect(quote)}"

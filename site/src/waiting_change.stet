@@ -6,6 +6,7 @@ import ../../src/commissions { Details }
 import ./layout { NoteDialog, Notice }
 import ./money { signed_dollars }
 import ./quote_view { QuoteView }
+import ./typed { isolated, quoted }
 import ./waiting_wish { WaitingWish }
 import ./watches { commission_watch }
 
@@ -36,7 +37,7 @@ view ListedChange(details: Details, confirmed: Quote, reason: Str, watch: commis
   live quote = Quote { ..confirmed, finished: details.summary.finished }
 
   <Heading details={details} confirmed={confirmed}/>
-  if not reason.is_blank() { <p class="written">"“{reason}”"</p> }
+  if not reason.is_blank() { <p class="written">{quoted(reason)}</p> }
   <QuoteView quote={@quote} total={details.summary.total}/>
   <div class="row">
     if details.may.has(:confirm_quote) {
@@ -55,7 +56,7 @@ view ListedChange(details: Details, confirmed: Quote, reason: Str, watch: commis
 }
 
 view Heading(details: Details, confirmed: Quote) {
-  live client = details.summary.client
+  live client = isolated(details.summary.client)
   live old_price = signed_dollars(confirmed.added_price())
 
   match (details.summary.change, details.summary.side) {

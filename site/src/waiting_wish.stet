@@ -11,6 +11,7 @@ import ../../src/wishes
 import ./change_screen { ReasonField, WordsField }
 import ./layout { Field, Notice }
 import ./quote_view { QuoteView }
+import ./typed { isolated, quoted }
 import ./watches { commission_watch }
 
 // `children` are the buttons that end the change without making it.
@@ -34,11 +35,11 @@ pub view WaitingWish(
   }
 
   <Heading details={details}/>
-  if offer is none { <p class="written"><strong>"“{words}”"</strong></p> }
+  if offer is none { <p class="written"><strong>{quoted(words)}</strong></p> }
   if details.offered is some(quote) { <QuoteView quote={quote} total={details.summary.total}/> }
   <Reason reason={reason}/>
   if offer?.note is some(note) and not note.is_blank() {
-    <p class="written"><span class="muted">"The animator's note: "</span>{note}</p>
+    <p class="written"><span class="muted">"The animator's note: "</span>{isolated(note)}</p>
   }
   <div class="row">
     if details.may.has(:make_offer) {
@@ -90,12 +91,12 @@ pub view WaitingWish(
 
 view Reason(reason: Str) {
   if not reason.is_blank() {
-    <p class="written"><span class="muted">"The reason: "</span>{reason}</p>
+    <p class="written"><span class="muted">"The reason: "</span>{isolated(reason)}</p>
   }
 }
 
 view Heading(details: Details) {
-  live client = details.summary.client
+  live client = isolated(details.summary.client)
 
   match (details.summary.change, details.summary.side) {
     (some(:has_offer), :client) => <Notice
@@ -199,7 +200,7 @@ view OfferDialog(
         />
       } else {
         <p class="muted written">
-          "Give a stage, and an extra from $0 to $1,000, to see the quote for “{words}”."
+          "Give a stage, and an extra from $0 to $1,000, to see the quote for {quoted(words)}."
         </p>
       }
       <Reason reason={reason}/>
