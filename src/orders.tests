@@ -265,3 +265,14 @@ test "a canceled commission doesn't say that a stage is still to approve" with t
     expect cast.ann.open_tab("/commissions/{cast.id}").texts(css(".frame .state"))[0] == "Done"
   })
 }
+
+test "a link to references may start with capitals, and be in any alphabet" with test_tabs {
+  play(() => {
+    (kit, tab) = (open_shop(), joined("ann").open_tab("/order"))
+    rest: Text = "a.example/{"猫".repeat(490)}"
+    fill_in_order(tab, "Cat")
+    tab.paste("Link to references (optional)", "Https://{rest}")
+    tab.click("Place order")
+    expect kit.open_tab(tab.address()).attribute(css("aside a.outside"), "href") == "https://{rest}"
+  })
+}

@@ -125,3 +125,30 @@ test "a link that's refused for a space or for its length is told so" with test_
     expect cast.phase() == :drawing(:sketch) and desk.has_text(css(".next-step"), reason)
   })
 }
+
+test "a link may start with capitals, and have 500 characters of any alphabet" with test_tabs {
+  play(() => {
+    cast = taken_order()
+    longest: Text = "https://a.example/{"猫".repeat(490)}"
+    (typed, opened) = each(
+      (Text("HTTPS://a.example/Cat"), Text("https://a.example/Cat")),
+      (copy longest, copy longest),
+    )
+    desk = cast.kit.open_tab("/commissions/{cast.id}")
+    for refused in ["{longest}猫", "HTTP://a.example", "JavaScript:1", "HTTPS://"] {
+      desk.paste("Link to the art (optional)", refused)
+      desk.click("Mark sketch done")
+      expect cast.phase() == :drawing(:sketch)
+        and desk.has_text(css(".next-step"), "500 characters")
+      desk.type("Link to the art (optional)", "")
+    }
+
+    desk.paste("Link to the art (optional)", typed)
+    desk.click("Mark sketch done")
+    expect cast.phase() == :reviewing(:sketch)
+    tab = cast.ann.open_tab("/commissions/{cast.id}")
+    for place in [".next-step", ".film", ".timeline"] {
+      expect tab.attribute(css("{place} a"), "href") == opened
+    }
+  })
+}
