@@ -88,4 +88,4 @@
 - The animator can disable a guardian or make them a client. A guardian can enable a client, even one whom the animator disabled.
 - When an animator who can sign in is disabled or given a lower role, every waiting invitation for a guardian or an animator ends, whoever sent it. Its link stops working, People no longer lists it, and it can be sent again. Nobody is mailed about that.
 - A guardian or an animator who is disabled or made a client is mailed one fixed sentence that says which. Nothing is sent to one who never accepted their invitation or was already disabled, or to an animator who is made a guardian.
-- Art is shared elsewhere too. A link to it has to start with https://. One that isn't a sound web address is kept, and shown as text.
+- Art is shared elsewhere too. A link to it, or to references, is https:// in any mix of capitals, followed by 1 to 500 characters in any alphabet, with no spaces or control characters. One that isn't a sound web address is kept, and shown as text.

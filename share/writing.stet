@@ -15,11 +15,17 @@ pub type Words = Text
 // The art itself is kept elsewhere.
 pub type Link = Text
   where is_link(it),
-    "Enter a link that starts with https://, with no spaces and up to 500 characters."
+    "Enter a link that starts with https://, followed by up to 500 characters and no spaces."
+
+// What follows https://, in any mix of capitals.
+pub fn after_https(text: Str) -> Str? {
+  (scheme, rest) = text.cut_text("://")
+  if scheme.bytes.equals_no_case_ascii("https") { rest } else { none }
+}
 
 fn is_link(text: Str) -> Bool {
-  rest = text.strip_prefix("https://") else return false
-  1 <= rest.size <= 500 and not rest.has(' ') and not rest.has_controls()
+  rest = after_https(text) else return false
+  1 <= rest.char_count() <= 500 and not rest.has(' ') and not rest.has_controls()
 }
 
 expect is_link("https://art.example/cat?take=2")

@@ -123,7 +123,7 @@ test "a client sees the price follow their choices, and the animator takes the o
     tab.type("Link to references (optional)", "javascript:alert(1)")
     tab.click("Place order")
     expect tab.is_visible(
-      "Enter a link that starts with https://, with no spaces and up to 500 characters."
+      "Enter a link that starts with https://, followed by up to 500 characters and no spaces."
     )
     tab.type("Link to references (optional)", "https://refs.example/cats")
     tab.click("Place order")

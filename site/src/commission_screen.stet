@@ -8,7 +8,7 @@ import ../../src/conversation
 import ../../src/orders { LastBill }
 import ./bill { Bill }
 import ./film { Film, Frame, StageTag }
-import ./layout { OutsideLink, Shell }
+import ./layout { OutsideLink, Shell, address_of }
 import ./money { dollars }
 import ./next_step { NextStep }
 import ./phases { PhaseBadge, stage_state }
@@ -59,7 +59,7 @@ view Progress(details: Details) {
           {state.title}
         </span>
         if details.deliveries.get(Int(stage))?.link is some(link)
-            and safe_href(link) is some(address) {
+            and address_of(link) is some(address) {
           <a class="caption" href={address} target="_blank" rel="noopener noreferrer">
             "See {stage.title.lower_ascii()}"
           </a>

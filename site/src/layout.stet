@@ -4,7 +4,7 @@ import icons { Icon }
 import router
 import widgets/dialog
 import widgets/toasts
-import ../../share/writing { Note }
+import ../../share/writing { Note, after_https }
 import ../../src/account
 import ./sign_in { SignInAgain }
 import ./typed { isolated }
@@ -76,9 +76,12 @@ fn is_at(section: Str) -> Bool { router.segments().first() == section }
 // the div.
 pub view Field(label: Str, ...input) {<div><label>{label} <input .../></label></div>}
 
+// Where a link leads, or none if it isn't a sound web address.
+pub fn address_of(link: Str) -> Href? { safe_href("https://{try after_https(link)}") }
+
 // A link that someone has typed. It shows its host, so that people know where they're going.
 pub view OutsideLink(link: Str, label: Str, ...a) {
-  if safe_href(link) is some(address) {
+  if address_of(link) is some(address) {
     <a class="outside" href={address} target="_blank" rel="noopener noreferrer" ...>
       <Icon name={icons.external_link}/>
       "{label} on {isolated(address.host_and_port())}"
