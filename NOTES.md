@@ -1,7 +1,7 @@
 # Notes
 
 ## Open questions
-- Should an offer outlast a rewording of just the reason? The ticket on rewording doesn't mention offers. New words have to end one, or a client could confirm a castle at the price of a hat. For now a new reason ends it too, since that's where a client adds the details that the animator prices.
+None.
 
 ## Rules that must always hold
 **Who sees and does what**
@@ -55,7 +55,7 @@
 - If a commission moves on while the animator is writing an offer, the first press to send it is stopped.
 - Each offer that's sent is a new one, even if only its note differs, or nothing does.
 - While a change in words is waiting, its client can replace its words, its reason or both, within the limits for asking. If neither differs, that's refused. Any difference counts, even a space. A listed change can't be reworded.
-- A rewording ends any offer, so the change waits for a new one. The form warns of that, and the history says so.
+- A rewording ends any offer, even if only the reason differs, so the change waits for a new one. The form warns of that, and the history says so.
 - If a commission moves on while the client is rewording, the first press to save is stopped. So nobody ends an offer that they haven't seen.
 - Each rewording is in the history with its words and reason, and the earlier ones stay there.
 - Once it's made, a change in words is listed in the loop with its stage and extra, and later changes keep it. The client can ask to drop it, alone or along with swaps, which is quoted and accepted as a swap is. Once dropped, it's gone.
@@ -81,11 +81,12 @@
 - Anyone may join, and the only cure for a nuisance is to disable them. The limits are for each account, so five new accounts can fill five slots.
 - A complete commission can't be canceled.
 - The question before canceling gives the amount that this person's cancel will bill. If the 168 hours run out while it's open, the cancel is refused, and they have to ask again.
+- The 168 hours run even while the client is disabled.
 - A stage that's left off a bill still shows as done, with its link, and the bill says why it's off. The ledger doesn't count it as finished work.
 - A new shop is closed, with a suggested price list, until the animator opens it.
 - Money is in US dollars, and changes hands elsewhere. The animator records payments and refunds, and can't refund more than was paid.
 - Each side is mailed a link when the other acts, except for a payment or a withdrawn change. Messages that one person sends in a row, under an hour apart, share one mail, but each rewording has its own. Guardians get none of these.
-- The animator can disable a guardian or make them a client. A guardian can enable a client, even one whom the animator disabled.
+- The animator can disable a guardian or make them a client. A guardian can enable a client, even one whom the animator disabled, and the animator can enable one whom a guardian disabled.
 - When an animator who can sign in is disabled or given a lower role, every waiting invitation for a guardian or an animator ends, whoever sent it. Its link stops working, People no longer lists it, and it can be sent again. Nobody is mailed about that.
 - A guardian or an animator who is disabled or made a client is mailed one fixed sentence that says which. Nothing is sent to one who never accepted their invitation or was already disabled, or to an animator who is made a guardian.
 - Art is shared elsewhere too. A link to it, or to references, is https:// in any mix of capitals, followed by 1 to 500 characters in any alphabet, with no spaces or control characters. One that isn't a sound web address is kept, and shown as text.

@@ -85,3 +85,6 @@ I tried each of these.
 - "Record a payment" isn't stopped for a payment that was recorded before its dialog opened. With $10 just recorded on another device, recording $10 makes $20 paid. The dialog does say what has been paid so far.
 - A link's host is shown as it was typed. So anyone who orders can have the animator shown "References on drіve.google.com", with a Cyrillic і, which leads to another site.
 - Searching the ledger for an amount as it's shown, such as "$36", finds nothing. "36" finds it.
+
+## Since these reviews
+All seven bugs above are fixed, and an invitation for a guardian or an animator now ends when an animator is removed. The owner has decided that the other gaps stay as they are.
