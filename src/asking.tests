@@ -2,7 +2,8 @@
 import test_tabs { BrowserTab, css }
 import server/scenarios { wait }
 import ../share/loops { loop_with }
-import ./helpers { confirmed_quote, details, taken_order }
+import ./changes
+import ./helpers { confirmed_quote, details, latest, shows, taken_order }
 import ./main { play }
 
 with scenarios, test_tabs
@@ -37,6 +38,34 @@ test "each tab keeps its entries, and a quote that changes behind the other is s
     tab.click("Confirm quote")
     asked = details(cast.ann, cast.id)
     expect confirmed_quote(asked)?.added_price() == 30 and asked.request?.reason == "A friend"
+  })
+}
+
+test "the entries outlast a change that's declined, and start over after one that's made" {
+  play(() => {
+    cast = taken_order()
+    tab = cast.ann.open_tab("/commissions/{cast.id}/change")
+    tab.click("Characters: Two")
+    tab.type(reason_field, "A friend")
+    tab.click("In your own words")
+    tab.type(words_field, "Give her a hat")
+
+    for is_accepted in [false, true] {
+      cast.ask([42])
+      expect shows(tab, "You can't ask for a change right now")
+      if is_accepted {
+        cast.accept()
+      } else {
+        cast.kit.send(Server.changes.decline(latest(cast.kit, cast.id), ""))
+      }
+
+      expect shows(tab, "Ask for an offer")
+      expect tab.value(words_field) == if is_accepted { "" } else { "Give her a hat" }
+    }
+
+    tab.click("From the list")
+    expect tab.is_checked("Characters: One") and tab.is_checked("Shading: Cel shaded")
+    expect tab.value(reason_field) == ""
   })
 }
 

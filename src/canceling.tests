@@ -2,9 +2,10 @@
 import test_tabs { BrowserTab, css }
 import server/scenarios { TestClient, kill, start, wait }
 import ./account { signed_in }
-import ./helpers { Cast, latest, shows, taken_order }
+import ./helpers { Cast, cancel_by, details, latest, shows, taken_order }
 import ./main { play }
 import ./payments
+import ./people { id_of }
 import ./work
 
 with scenarios, test_tabs
@@ -91,6 +92,19 @@ test "the week starts over when a stage is marked done again, and a redo is alwa
       "Paid $30",
       "Overpaid by $12",
     ]
+  })
+}
+
+test "the week runs while the client is disabled" {
+  play(() => {
+    cast = taken_order()
+    cast.get_through(1)
+    cast.kit.send(Server.people.set_disabled(id_of(cast.kit, "ann"), true))
+    cast.finish()
+    (time, total) = each((167h, 6), (168h, 18))
+    wait(time)
+    cancel_by(cast.kit, cast.id)
+    expect details(cast.kit, cast.id).summary.total.units == total * 100
   })
 }
 

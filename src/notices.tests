@@ -66,6 +66,18 @@ test "every step mails the other side, except a payment or a withdrawn change" {
   })
 }
 
+test "what a client does is mailed once to each animator who isn't disabled" {
+  play(() => {
+    (cast, _, (_, cy)) = (taken_order(), invited("bo", :animator), invited("cy", :animator))
+    cast.kit.send(Server.people.set_disabled(cy, true))
+    since = quiet_checkpoint()
+    cast.get_through(1)
+    for name in ["admin", "bo"] { expect mail_to(name, since) == ["Approved: Sketch"] }
+    expect mail_to("cy", since) == []
+    expect mail_to("ann", since) == ["Ready for your approval: Sketch"]
+  })
+}
+
 test "an ask in words, each offer and the confirmation mail the other side" {
   play(() => {
     (cast, since) = (taken_order(), quiet_checkpoint())

@@ -151,6 +151,23 @@ test "a visitor joins and orders, and signing out clears every tab" with test_ta
   })
 }
 
+test "with fewer slots than commissions, those that are there go on, and nobody else can order"
+    with test_tabs {
+  play(() => {
+    (Cast { kit, ann, id }, bo, cy) = (taken_order(), joined("bo"), joined("cy"))
+    fox = bo.send(ordering("Fox"))
+    edit_shop(kit, shop => { shop.slots = 1 })
+    expect open_tab("/").is_visible("Every slot is taken")
+    expect cy.send(ordering("Owl")) fails e and e.message == "Every slot is taken for now."
+
+    kit.send(Server.orders.take_on(latest(kit, fox)))
+    cancel_by(ann, id)
+    expect open_tab("/").is_visible("Every slot is taken")
+    cancel_by(bo, fox)
+    expect open_tab("/").is_visible("Open · 1 of 1 slots free")
+  })
+}
+
 test "a price that rises while a client is typing stops their first press" with test_tabs {
   play(() => {
     (kit, ann) = (open_shop(), joined("ann"))

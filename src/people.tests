@@ -3,11 +3,13 @@ import server/scenarios {
   Checkpoint, TestClient, anonymous, checkpoint, kill, set_peer, start, wait,
 }
 import ./account { mailed_code, signed_in }
+import ./helpers { Cast, latest, taken_order }
 import ./main { play }
 import ./notices { quiet_checkpoint }
 import ./people
 import ./reset
 import ./roles { Role }
+import ./work
 
 // Returns someone whom the admin has invited, and their account's id.
 pub fn invited(name: Str, role: Role = :client) -> (TestClient, Text) {
@@ -84,6 +86,45 @@ test "a client is only given a role once the animator has confirmed it" with sce
     expect ann.send(Server.people.list()) fails e and e.kind is :forbidden
     office.click("Give the role")
     expect ann.send(Server.people.list()).size == 2
+  })
+}
+
+test "a guardian or the animator can enable a client whom the other disabled"
+    with scenarios, test_tabs {
+  play(() => {
+    (cast, (mum, _)) = (taken_order(), invited("mum", :guardian))
+    (disabler, enabler) = each((copy cast.kit, copy mum), (copy mum, copy cast.kit))
+    ann_id = id_of(mum, "ann")
+    disabler.send(Server.people.set_disabled(ann_id, true))
+    expect anonymous().send(Server.account.sign_in("ann@example.com", "a-password")) fails _
+    enabler.send(Server.people.set_disabled(ann_id, false))
+    expect signed_in("ann").open_tab("/commissions/{cast.id}").is_visible("Next up: Sketch")
+  })
+}
+
+test "a client who is made an animator is still the client of their own commission" with scenarios {
+  play(() => {
+    cast = taken_order()
+    Cast { kit, ann, id } = cast
+    kit.send(Server.people.set_role(id_of(kit, "ann"), :animator))
+    expect ann.send(Server.work.finish(latest(ann, id), none, "")) fails e
+      and e.message == "Only the animator can do that."
+    cast.get_through(1)
+    expect cast.phase() == :drawing(:motion)
+  })
+}
+
+test "a new ADMIN_EMAIL adds an animator once, even while another can sign in" with scenarios {
+  play(() => {
+    for _ in 0..2 {
+      start(["ADMIN_EMAIL=lee@example.com"])
+      for name in ["admin", "lee"] {
+        everyone = signed_in(name).send(Server.people.list())
+        expect everyone.map(it => copy it.email).sorted()
+          == ["admin@example.com", "lee@example.com"]
+        expect everyone.all(it => it.role is :animator)
+      }
+    }
   })
 }
 

@@ -141,6 +141,51 @@ test "a new quote that goes away and comes back higher is stopped" {
   })
 }
 
+test "a payment stops each of the client's buttons once, though it swaps nothing" {
+  play(() => {
+    cast = taken_order()
+    cast.finish()
+    cast.ask([42])
+    tab = cast.ann.open_tab("/commissions/{cast.id}")
+    cast.kit.send(Server.payments.record(latest(cast.kit, cast.id), 5, false))
+    expect shows(tab, "recorded a payment of $5")
+    for is_stopped in [true, false] {
+      tab.click("Withdraw change")
+      expect (details(cast.ann, cast.id).request is not none) == is_stopped
+      expect tab.has_text(css("body"), why) == is_stopped
+    }
+
+    for is_stopped in [true, false] {
+      tab.click("Cancel commission")
+      tab.click("Yes, cancel it")
+      expect cast.phase() == if is_stopped { :reviewing(:sketch) } else { :canceled }
+      expect tab.has_text(css("body"), why) == is_stopped
+    }
+
+    expect tab.texts(css(".bill .receipt > div"))
+      == ["Sketch $6", "Total $6", "Paid $5", "Left to pay $1"]
+  })
+}
+
+test "a quote that goes away and comes back the same is stopped, though it isn't called new" {
+  play(() => {
+    cast = taken_order()
+    cast.finish()
+    tab = cast.ann.open_tab("/commissions/{cast.id}/change")
+    tab.click("Characters: Two")
+    expect tab.texts(css(".quote .total")) == ["Added price $18"]
+    cast.kit.send(Server.work.unfinish(latest(cast.kit, cast.id)))
+    expect shows(tab, "No finished work to redo")
+    cast.finish()
+    expect shows(tab, "Redo sketch") and not tab.has_text(css("body"), "this is a new quote")
+
+    tab.click("Confirm quote")
+    expect details(cast.ann, cast.id).request is none and tab.has_text(css("body"), why)
+    tab.click("Confirm quote")
+    expect confirmed_quote(details(cast.ann, cast.id))?.added_price() == 18
+  })
+}
+
 // ## Every decision, whatever comes between the swap and the press
 
 // Each button that commits someone to what their screen shows. `other` is another step that they
