@@ -61,7 +61,8 @@ export mutation offer(
   folder.save(edit db, edit tx, :offered(quote), note)
 }
 
-// `seen` is optional since it's the screen's `offered`, which is watched even while there's none.
+// `seen` is the screen's `offered`. It's checked in place of the version, so a step that leaves
+// that quote alone, such as an approval, doesn't get this refused.
 export mutation confirm(user: User, edit db: State, edit tx: Tx, id: Text, seen: Seen<Quote?>) {
   var folder = access.open_to(db, user, id, :confirm_offer)
   quote = make_as_seen(edit folder.commission, seen)

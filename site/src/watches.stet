@@ -1,7 +1,7 @@
 // An open screen updates itself, so what a button would do can change while the person looks away.
-// These stop that button's next press, and nothing else makes them forget. `calls.deciding_on`
-// won't do, since it forgets after ten minutes, and takes whatever comes with a save or a sign-in
-// for the person's own change.
+// A watch then stops that button's next press, by the rules under "Stopped presses" in NOTES.md.
+// `calls.deciding_on` won't do, since it forgets after ten minutes, and takes whatever comes with a
+// save or a sign-in for the person's own change.
 import calls { CallError, Seen }
 import ../../share/quotes { Quote }
 import ../../share/stages { Stage }
@@ -35,7 +35,10 @@ fn send_unless<T: Copy>(
   }
 }
 
+// ## "Place order" and "Confirm quote"
+
 // For a form with one button. `shown` is the part of its price that the form doesn't set itself.
+// Any change to that stops the next press, even if it has since changed back.
 pub helper form_watch<T: Owned + Copy + Equal>(shown: T) {
   var last = shown
   var is_swapped = false
@@ -52,6 +55,8 @@ pub helper form_watch<T: Owned + Copy + Equal>(shown: T) {
   }
 }
 
+// ## The buttons on a commission's screen
+
 // "Approve sketch" and "Approve motion" are different buttons.
 data Button { action: Action, stage: Stage? }
 
@@ -60,30 +65,48 @@ fn Button.of(action: Action, details: Details) -> Button {
   Button { action, stage: if has_stage { Stage.all.get(details.summary.approved) } else { none } }
 }
 
-// What a button would commit the person to.
-type Terms = quote(Quote) | art(Delivery)
+// What a button is watching for.
+type Lookout =
+  | steps(since: Int)  // Any step that's taken elsewhere after this revision.
+  | quote(Quote)       // This quote changing or going away.
+  | art(Delivery)      // This art being taken back.
+  | swapped            // That has happened to its quote or its art.
 
-// Returns none if the button isn't on the screen, or if any step could matter to it.
-fn Button.terms(self, details: Details) -> Terms? {
-  if not details.may.has(@action) { return none }
-  match @action {
-    :confirm_offer => :quote(try details.offered)
-    :confirm_quote if details.request?.change is some(:listed(confirmed)) =>
+// Whether a button's watch starts as the screen opens, or on a screen that's already open.
+type Start = with_screen | later
+
+// What the button watches for, if the person has seen all that's in `details`.
+fn Button.lookout(self, details: Details, start: Start) -> Lookout {
+  any_step = Lookout.steps(details.version.revision)
+  if not details.may.has(@action) { return any_step }
+  match (@action, @stage, start) {
+    (:confirm_offer, _, _) if details.offered is some(quote) => :quote(quote)
+    (:confirm_quote, _, _) if details.request?.change is some(:listed(confirmed)) =>
       :quote(Quote { ..confirmed, finished: details.summary.finished })
-    :approve => :art(try details.deliveries.get(Int(try @stage)))
-    else => none
+    (:approve, some(stage), :later) if details.deliveries.get(Int(stage)) is some(art) => :art(art)
+    else => any_step
   }
 }
 
-// The steps up to `revision` don't stop a button. Nor do later ones, until one changes its `terms`.
-data Known { revision: Int, terms: Terms? }
+// Whether the button is watching a quote or art that the screen no longer has for it.
+fn Button.has_lost(self, lookout: Lookout, details: Details) -> Bool {
+  lookout is :quote(_) | :art(_) and lookout != @lookout(details, :later)
+}
+
+// Each step raises the revision by one, so the difference is how many steps there have been. If
+// that's more than this screen took, one was taken elsewhere. It doesn't matter which, or whether
+// the screen drew them one at a time.
+fn has_step_from_elsewhere(since: Int, revision: Int, own_steps: [Int]) -> Bool {
+  revision - since > own_steps.count(step => since < step <= revision)
+}
 
 // For all of a commission's buttons. It belongs to the screen, since one in a card would forget
 // whenever that card went away, as it does while art or a change is being swapped.
 pub helper commission_watch(details: Details) {
-  var known = at_first(details)
+  // Every button that has been on the screen, even if it's gone for now.
+  var lookouts = Map.of(buttons_in(details), it => (it, it.lookout(details, :with_screen)))
 
-  // The revisions that this screen's own presses made.
+  // For each press here that went through, the revision after the one that the screen showed.
   var own_steps = List<Int>()
 
   // After a wait, a function's `details` are still those that it began with.
@@ -93,13 +116,20 @@ pub helper commission_watch(details: Details) {
     restart on details
 
     @latest = details
-    follow(edit @known, details)
+    for button, edit lookout in @lookouts {
+      if button.has_lost(lookout, details) { lookout = :swapped }
+    }
+
+    for button in buttons_in(details) {
+      if not @lookouts.has(button) { @lookouts[button] = button.lookout(details, :later) }
+    }
   }
 
-  // Call this as a dialog opens, if it shows all that its button depends on.
+  // Starts a button's watch again from what's on the screen. That happens once its press has been
+  // stopped. Call this too as a dialog opens, if it shows all that its button depends on.
   pub fn catch_up(action: Action) {
     button = Button.of(action, @latest)
-    @known[button] = Known { revision: @latest.version.revision, terms: button.terms(@latest) }
+    @lookouts[button] = button.lookout(@latest, :later)
   }
 
   pub fn press(action: Action, send: fn(Seen<Version>) fails CallError) {
@@ -109,32 +139,17 @@ pub helper commission_watch(details: Details) {
   // For a mutation that checks a quote in place of the version.
   pub fn press_on<V: Copy>(action: Action, value: V, send: fn(Seen<V>) fails CallError) {
     revision = details.version.revision
-    since = @known.get(Button.of(action, details))?.revision else revision
-    has_moved_on = @own_steps.count(step => since < step <= revision) < revision - since
-    await send_unless(has_moved_on, value, send, () => catch_up(action))
+    is_stopped = match @lookouts.get(Button.of(action, details)) {
+      some(:steps(since)) => has_step_from_elsewhere(since, revision, @own_steps)
+      some(:swapped) => true
+      some(:quote(_) | :art(_)) | none => false
+    }
+
+    await send_unless(is_stopped, value, send, () => catch_up(action))
     @own_steps.push(revision + 1)
   }
 }
 
-// Any step stops a button that was there when the screen opened, unless it confirms a quote.
-fn at_first(details: Details) -> Map<Button, Known> {
-  var known = Map<Button, Known>()
-  follow(edit known, details)
-  if edit known.get(Button.of(:approve, details)) is some(approval) { approval.terms = none }
-  known
-}
-
-fn follow(edit known: Map<Button, Known>, details: Details) {
-  revision = details.version.revision
-  for button, edit seen in known {
-    if seen.terms != button.terms(details) { seen.terms = none }
-    if seen.terms is not none { seen.revision = revision }
-  }
-
-  for action in details.may {
-    button = Button.of(action, details)
-    if not known.has(button) {
-      known[button] = Known { revision, terms: button.terms(details) }
-    }
-  }
+fn buttons_in(details: Details) -> List<Button> {
+  details.may.map(action => Button.of(action, details))
 }
