@@ -30,61 +30,63 @@ fn Progress.of(commission: Commission) -> Progress {
 // Whether `side` did what the entry says, and nothing else. `earlier` is none for a new order.
 pub fn tells_the_step(entry: Event, earlier: Commission?, later: Commission, side: Side) -> Bool {
   was = Progress.of(earlier else return entry.what is :ordered)
-  now = Progress.of(later)
+  became = Progress.of(later)
   match entry.what {
     :ordered => false
-    :took_order => was.status is :requested and now == Progress { ..was, status: :taken }
-    :declined_order => was.status is :requested and now == Progress { ..was, status: :declined }
+    :took_order => was.status is :requested and became == Progress { ..was, status: :taken }
+    :declined_order => was.status is :requested and became == Progress { ..was, status: :declined }
     :canceled => was.status is not :canceled
-      and now == Progress { ..was, status: :canceled, request: none }
+      and became == Progress { ..was, status: :canceled, request: none }
     :finished(stage, link) => Int(stage) == was.finished
-      and now == Progress { ..was, finished: was.finished + 1 }
+      and became == Progress { ..was, finished: was.finished + 1 }
       and later.deliveries.last() == Delivery { link, at: entry.at }
-    :unfinished(stage) => Int(stage) == now.finished
-      and was == Progress { ..now, finished: now.finished + 1 }
+    :unfinished(stage) => Int(stage) == became.finished
+      and was == Progress { ..became, finished: became.finished + 1 }
     :approved(stage) => Int(stage) == was.approved
-      and now == Progress { ..was, approved: was.approved + 1 }
+      and became == Progress { ..was, approved: was.approved + 1 }
     :asked_for_change(quote) => was.request is none
-      and now == Progress { ..was, request: Request { change: :listed(quote), reason: entry.note } }
+      and became
+        == Progress { ..was, request: Request { change: :listed(quote), reason: entry.note } }
     :confirmed_new_quote(quote) => was.request
         is some(Request { change: :listed(confirmed), reason })
       and quote != confirmed
       and quote.wanted == confirmed.wanted
-      and now == Progress { ..was, request: Request { change: :listed(quote), reason } }
+      and became == Progress { ..was, request: Request { change: :listed(quote), reason } }
     :asked_in_words(words) => was.request is none
-      and now == Progress {
+      and became == Progress {
         ..was,
         request: Request { change: :in_words(words, none), reason: entry.note },
       }
     :reworded(words, ended_offer) => earlier is some(waiting)
       and is_reworded(waiting, later)
       and ended_offer == (was.request?.change is some(:in_words(_, some(_))))
-      and now == Progress {
+      and became == Progress {
         ..was,
         request: Request { change: :in_words(words, none), reason: entry.note },
       }
-    :offered(quote) => now.request?.change is some(:in_words(_, some(offer)))
+    :offered(quote) => became.request?.change is some(:in_words(_, some(offer)))
       and offer.note == entry.note
       and is_for_latest_offer(later, quote)
       and earlier?.revision == offer.id
-      and now == Progress { ..was, request: now.request }
-    :withdrew_change => side is :client and drops_the_request(was, now)
-    :declined_change => side is :animator and drops_the_request(was, now)
+      and became == Progress { ..was, request: became.request }
+    :withdrew_change => side is :client and drops_the_request(was, became)
+    :declined_change => side is :animator and drops_the_request(was, became)
     :accepted_change(quote) =>
-      was.request?.change == some(:listed(quote)) and makes_a_change(was, now)
-    :confirmed_offer(quote) =>
-      earlier is some(waiting) and is_for_latest_offer(waiting, quote) and makes_a_change(was, now)
-    :recorded_payment(amount) => now.paid - was.paid == amount
+      was.request?.change == some(:listed(quote)) and makes_a_change(was, became)
+    :confirmed_offer(quote) => earlier is some(waiting)
+      and is_for_latest_offer(waiting, quote)
+      and makes_a_change(was, became)
+    :recorded_payment(amount) => became.paid - was.paid == amount
       and amount != 0
-      and now == Progress { ..was, paid: now.paid }
+      and became == Progress { ..was, paid: became.paid }
     :wrote => earlier == later
   }
 }
 
-fn drops_the_request(was: Progress, now: Progress) -> Bool {
-  was.request is not none and now == Progress { ..was, request: none }
+fn drops_the_request(was: Progress, became: Progress) -> Bool {
+  was.request is not none and became == Progress { ..was, request: none }
 }
 
-fn makes_a_change(was: Progress, now: Progress) -> Bool {
-  now.changes == was.changes + 1 and now.status == was.status and now.paid == was.paid
+fn makes_a_change(was: Progress, became: Progress) -> Bool {
+  became.changes == was.changes + 1 and became.status == was.status and became.paid == was.paid
 }

@@ -4,10 +4,10 @@ import ../share/stages { StageCount }
 import ./commission { asking, asking_in_words, new_order, offering, quote_on, sample, with_change }
 import ./history { Happening }
 
-data Step { what: Happening, side: Side, was: Commission?, now: Commission }
+data Step { what: Happening, side: Side, earlier: Commission?, later: Commission }
 
-fn step(what: Happening, side: Side, was: Commission?, now: Commission) -> Step {
-  Step { what, side, was, now }
+fn step(what: Happening, side: Side, earlier: Commission?, later: Commission) -> Step {
+  Step { what, side, earlier, later }
 }
 
 // An offer's id is the revision that it was made at, and a sample's is 0.
@@ -20,19 +20,24 @@ fn quote_for(wish: Wish, finished: StageCount) -> Quote {
 // One fair step for each kind of entry.
 fn fair_steps() -> List<Step> {
   (going, asked) = (sample(1, 1), asking(sample(1, 1), [22]))
-  (quote, later) = (quote_on(going, [22]), sample(2, 1))
-  overtaken = Commission { ..later, request: asked.request }
+  (quote, motion_done) = (quote_on(going, [22]), sample(2, 1))
+  overtaken = Commission { ..motion_done, request: asked.request }
   reworded = asking_in_words(going, "A cap")
   [
     step(:ordered, :client, none, new_order()),
     step(:took_order, :animator, new_order(), sample(0, 0)),
     step(:declined_order, :animator, new_order(), Commission { ..new_order(), status: :declined }),
     step(:canceled, :client, asked, Commission { ..going, status: :canceled }),
-    step(:finished(:motion, none), :animator, going, later),
-    step(:unfinished(:motion), :animator, later, going),
-    step(:approved(:motion), :client, later, sample(2, 2)),
+    step(:finished(:motion, none), :animator, going, motion_done),
+    step(:unfinished(:motion), :animator, motion_done, going),
+    step(:approved(:motion), :client, motion_done, sample(2, 2)),
     step(:asked_for_change(quote), :client, going, asked),
-    step(:confirmed_new_quote(quote_on(later, [22])), :client, overtaken, asking(later, [22])),
+    step(
+      :confirmed_new_quote(quote_on(motion_done, [22])),
+      :client,
+      overtaken,
+      asking(motion_done, [22]),
+    ),
     step(
       :asked_in_words("Give her a hat"),
       :client,
@@ -62,7 +67,12 @@ fn fair_steps() -> List<Step> {
 }
 
 fn Step.is_told_by(self, what: Happening) -> Bool {
-  tells_the_step(Event { at: Moment.epoch(), author_id: "", what, note: "" }, @was, @now, @side)
+  tells_the_step(
+    Event { at: Moment.epoch(), author_id: "", what, note: "" },
+    @earlier,
+    @later,
+    @side,
+  )
 }
 
 test "each step is told by its own kind of entry, and by no other" {
@@ -98,7 +108,7 @@ test "a payment can't ride along with another step" {
   for fair in fair_steps() {
     if fair.what is :ordered { continue }  // `starts_afresh` covers that one.
     var padded = copy fair
-    padded.now.paid += 1
+    padded.later.paid += 1
     expect not padded.is_told_by(fair.what)
   }
 }

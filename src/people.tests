@@ -197,12 +197,12 @@ test "after any two changes to an account, just staff who were shut out have bee
       was = listed(kit, "mum") else return
       since = quiet_checkpoint()
       change_account(kit, was)
-      now = listed(kit, "mum")
+      became = listed(kit, "mum")
 
       var news = List<Text>()
       if was.role is :guardian | :animator and not was.is_invited and not was.is_disabled {
-        if now?.is_disabled != false { news.push(was_disabled) }
-        if now?.role == some(:client) { news.push(was_demoted) }
+        if became?.is_disabled != false { news.push(was_disabled) }
+        if became?.role == some(:client) { news.push(was_demoted) }
       }
 
       expect mail_texts("mum", since).filter(text => not text.contains("being invited")) == news

@@ -94,8 +94,8 @@ pub State is saved_state.Stored {
       tx.keeps_rule("an order needs a client, a free slot and the shop's prices", is_fair_order)
     proved require kept_orders
 
-    keeps_terms = all_steps(before, after, tx, (was, now, side) => {
-      side is not :guardian and rules.keeps_its_terms(was, now)
+    keeps_terms = all_steps(before, after, tx, (earlier, later, side) => {
+      side is not :guardian and rules.keeps_its_terms(earlier, later)
     })
 
     kept_terms =
@@ -107,8 +107,9 @@ pub State is saved_state.Stored {
       tx.keeps_rule("the animator answers an order, and an end is final", is_fair_status)
     proved require kept_status
 
-    is_fair_bill = all_steps(before, after, tx, (was, now, side) => {
-      rules.cancels_for_a_fair_bill(was, now, side, tx.now) and rules.keeps_its_last_bill(was, now)
+    is_fair_bill = all_steps(before, after, tx, (earlier, later, side) => {
+      rules.cancels_for_a_fair_bill(earlier, later, side, tx.now)
+        and rules.keeps_its_last_bill(earlier, later)
     })
 
     kept_bills =
@@ -125,7 +126,8 @@ pub State is saved_state.Stored {
       tx.keeps_rule("the animator finishes a stage, then the client approves it", is_in_order)
     proved require kept_stages
 
-    is_same_art = all_steps(before, after, tx, (was, now, _) => rules.keeps_approved_art(was, now))
+    is_same_art =
+      all_steps(before, after, tx, (earlier, later, _) => rules.keeps_approved_art(earlier, later))
     kept_art = tx.keeps_rule("an approved stage keeps its link and its time", is_same_art)
     proved require kept_art
 
@@ -136,7 +138,8 @@ pub State is saved_state.Stored {
     )
     proved require kept_quotes
 
-    is_harmless = all_steps(before, after, tx, (was, now, _) => rules.rewords_harmlessly(was, now))
+    is_harmless =
+      all_steps(before, after, tx, (earlier, later, _) => rules.rewords_harmlessly(earlier, later))
     kept_rewordings = tx.keeps_rule(
       "a rewording keeps the loop, stages, total and place, but no offer",
       is_harmless,
@@ -148,13 +151,18 @@ pub State is saved_state.Stored {
       tx.keeps_rule("a loop only changes by a current quote that both agreed", is_agreed)
     proved require kept_agreement
 
-    is_fair_payment =
-      all_steps(before, after, tx, (was, now, side) => now.paid == was.paid or side is :animator)
+    is_fair_payment = all_steps(
+      before,
+      after,
+      tx,
+      (earlier, later, side) => later.paid == earlier.paid or side is :animator,
+    )
     kept_payments = tx.keeps_rule("only the animator records a payment", is_fair_payment)
     proved require kept_payments
 
     // `access.open_as_seen` goes by the revision, so an old screen would miss a step that kept it.
-    is_counted = all_steps(before, after, tx, (was, now, _) => now.revision > was.revision)
+    is_counted =
+      all_steps(before, after, tx, (earlier, later, _) => later.revision > earlier.revision)
     kept_revisions = tx.keeps_rule("every step raises the revision", is_counted)
     proved require kept_revisions
 
@@ -223,10 +231,10 @@ fn all_steps(
   is_fair: fn(Commission, Commission, Side) -> Bool,
 ) -> Bool {
   after.commissions.all_changes(before.commissions, (_, old_row, new_row) => {
-    was = old_row else return true
-    now = new_row else return false
-    side = roles.side_of(tx.user_id, tx.role, was.owner) else return false
-    now.owner == was.owner and is_fair(contents(was), contents(now), side)
+    earlier = old_row else return true
+    later = new_row else return false
+    side = roles.side_of(tx.user_id, tx.role, earlier.owner) else return false
+    later.owner == earlier.owner and is_fair(contents(earlier), contents(later), side)
   })
 }
 

@@ -61,9 +61,9 @@ fn holding(commission: Commission) -> State {
   current
 }
 
-// Who the rules would let take Ann's commission from `was` to `now`.
-fn who_may(was: Commission, now: Commission) -> List<Text> {
-  allowed_people(holding(was), (current, user) => put(edit current, user, "1", now))
+// Who the rules would let take Ann's commission from `earlier` to `later`.
+fn who_may(earlier: Commission, later: Commission) -> List<Text> {
+  allowed_people(holding(earlier), (current, user) => put(edit current, user, "1", later))
 }
 
 test "only staff can set someone else's name" {
@@ -122,15 +122,15 @@ test "the animator answers an order, either side cancels, and an end is final" {
 }
 
 test "a cancel bills just what the client could see, and its total then stays" {
-  var was = sample(2, 1)
+  var earlier = sample(2, 1)
   has_had_a_week = each(false, true)
-  was.deliveries[1].at -= if has_had_a_week { 168h } else { 168h - 1ms }
-  billed = Commission { ..was, status: :canceled }
+  earlier.deliveries[1].at -= if has_had_a_week { 168h } else { 168h - 1ms }
+  billed = Commission { ..earlier, status: :canceled }
   left_off = Commission { ..billed, is_stage_left_off: true }
   if has_had_a_week {
-    expect who_may(was, billed) == ["ann", "kit"] and who_may(was, left_off) == []
+    expect who_may(earlier, billed) == ["ann", "kit"] and who_may(earlier, left_off) == []
   } else {
-    expect who_may(was, billed) == ["ann"] and who_may(was, left_off) == ["kit"]
+    expect who_may(earlier, billed) == ["ann"] and who_may(earlier, left_off) == ["kit"]
   }
 
   expect who_may(billed, left_off) == [] and who_may(left_off, billed) == []
@@ -172,7 +172,7 @@ fn with_other_art(commission: Commission, stage: Int) -> Commission {
 
 test "no step can replace a finished stage that it leaves finished" {
   asked = asking(sample(3, 2), [33])
-  (was, now) = match each(0..5) {
+  (earlier, later) = match each(0..5) {
     0 => (sample(2, 2), sample(2, 2))
     1 => (sample(2, 2), sample(3, 2))                           // Clean lines are finished,
     2 => (sample(3, 2), sample(2, 2))                           // or taken back,
@@ -180,47 +180,53 @@ test "no step can replace a finished stage that it leaves finished" {
     else => (asked, with_change(asked, quote_on(asked, [33])))  // or reopened by a change.
   }
 
-  expect who_may(was, now) != []
-  swapped = with_other_art(now, each(0, 1))
-  expect who_may(was, swapped) == [] and not rules.keeps_approved_art(was, swapped)
+  expect who_may(earlier, later) != []
+  swapped = with_other_art(later, each(0, 1))
+  expect who_may(earlier, swapped) == [] and not rules.keeps_approved_art(earlier, swapped)
 }
 
 test "a stage that's waiting for approval can't be replaced either" {
   asked = asking(sample(2, 1), [33])
-  (was, now) =
+  (earlier, later) =
     each((sample(2, 1), sample(2, 1)), (asked, with_change(asked, quote_on(asked, [33]))))
-  expect who_may(was, now) != []
-  expect who_may(was, with_other_art(now, 1)) == []
+  expect who_may(earlier, later) != []
+  expect who_may(earlier, with_other_art(later, 1)) == []
 }
 
 test "only the client confirms a quote, and only a current one at the order's prices" {
-  was = sample(2, 1)
-  expect who_may(was, asking(was, [22])) == ["ann"]
-  expect who_may(was, Commission { ..was, request: asking(sample(1, 1), [22]).request }) == []
-
-  expect who_may(was, asking(was, [])) == []
-
-  var cheap = quote_on(was, [22])
-  cheap.wanted.picks[1].choice.extra = 0
-  expect who_may(was, Commission { ..was, request: Request { change: :listed(cheap), reason: "" } })
+  earlier = sample(2, 1)
+  expect who_may(earlier, asking(earlier, [22])) == ["ann"]
+  expect who_may(earlier, Commission { ..earlier, request: asking(sample(1, 1), [22]).request })
     == []
+
+  expect who_may(earlier, asking(earlier, [])) == []
+
+  var cheap = quote_on(earlier, [22])
+  cheap.wanted.picks[1].choice.extra = 0
+  expect who_may(earlier, Commission {
+    ..earlier,
+    request: Request { change: :listed(cheap), reason: "" },
+  }) == []
 }
 
 test "only the client asks in words, and not in place of a listed change" {
-  (was, asked) = (sample(2, 1), asking_in_words(sample(2, 1), "Give her a hat"))
-  expect who_may(was, asked) == ["ann"]
-  expect who_may(asking(was, [22]), asked) == []
+  (earlier, asked) = (sample(2, 1), asking_in_words(sample(2, 1), "Give her a hat"))
+  expect who_may(earlier, asked) == ["ann"]
+  expect who_may(asking(earlier, [22]), asked) == []
 }
 
 // `holding` saves a commission at revision 0, which is then the id of an offer on it.
 const offered_hat = Wish { ..hat, id: 0 }
 
 test "only the animator offers, under a new id, and only for the words that are waiting" {
-  was = sample(2, 1)
-  (asked, offered) = (asking_in_words(was, hat.words), offering(was, offered_hat))
-  expect who_may(each(copy asked, offering(was, Wish { ..hat, id: -1 })), offered) == ["kit"]
-  expect who_may(each(copy was, asking(was, [22]), asking_in_words(was, "A cap")), offered) == []
-  expect who_may(asked, offering(was, Wish { ..hat, id: -1 })) == []
+  earlier = sample(2, 1)
+  (asked, offered) = (asking_in_words(earlier, hat.words), offering(earlier, offered_hat))
+  expect who_may(each(copy asked, offering(earlier, Wish { ..hat, id: -1 })), offered) == ["kit"]
+  expect who_may(
+    each(copy earlier, asking(earlier, [22]), asking_in_words(earlier, "A cap")),
+    offered,
+  ) == []
+  expect who_may(asked, offering(earlier, Wish { ..hat, id: -1 })) == []
   expect who_may(offered, asked) == []
 
   var excused = copy offered
@@ -229,31 +235,31 @@ test "only the animator offers, under a new id, and only for the words that are 
 }
 
 test "only the client rewords a change, and no offer outlasts that" {
-  was = sample(2, 1)
-  (asked, offered) = (asking_in_words(was, hat.words), offering(was, offered_hat))
+  earlier = sample(2, 1)
+  (asked, offered) = (asking_in_words(earlier, hat.words), offering(earlier, offered_hat))
   (words, reason) = each(("Give her a cap", ""), ("Give her a hat", "It's winter"))
-  reworded = Commission { ..was, request: Request { change: :in_words(words, none), reason } }
+  reworded = Commission { ..earlier, request: Request { change: :in_words(words, none), reason } }
   expect who_may(each(copy asked, copy offered), reworded) == ["ann"]
 
-  var still_offered = offering(was, Wish { ..offered_hat, words })
+  var still_offered = offering(earlier, Wish { ..offered_hat, words })
   if edit still_offered.request is some(request) { request.reason = reason }
   expect who_may(offered, still_offered) == []
     and not rules.rewords_harmlessly(offered, still_offered)
 }
 
 test "a rewording can't also move the loop, the stages, the total or the place in the queue" {
-  was = asking_in_words(sample(2, 1), "Give her a hta")
-  var now = asking_in_words(was, "Give her a hat")
-  expect who_may(was, now) == ["ann"]
+  earlier = asking_in_words(sample(2, 1), "Give her a hta")
+  var later = asking_in_words(earlier, "Give her a hat")
+  expect who_may(earlier, later) == ["ann"]
   match each(0..5) {
-    0 => now.animation.wishes = [Wish { ..hat, extra: 0 }]
-    1 => now.deliveries.truncate(1)
-    2 => now.approved = 2
-    3 => now.changes.push(quote_on(was, [22]))
-    else => now.rejoined = "3"
+    0 => later.animation.wishes = [Wish { ..hat, extra: 0 }]
+    1 => later.deliveries.truncate(1)
+    2 => later.approved = 2
+    3 => later.changes.push(quote_on(earlier, [22]))
+    else => later.rejoined = "3"
   }
 
-  expect who_may(was, now) == [] and not rules.rewords_harmlessly(was, now)
+  expect who_may(earlier, later) == [] and not rules.rewords_harmlessly(earlier, later)
 }
 
 test "a change only waits on a commission that's been taken and hasn't ended" {
@@ -265,31 +271,32 @@ test "a change only waits on a commission that's been taken and hasn't ended" {
 }
 
 test "a loop only changes when the animator accepts the client's current quote" {
-  was = asking(sample(2, 1), [22])
-  changed = with_change(was, quote_on(was, [22]))
-  expect who_may(was, changed) == ["kit"]
+  earlier = asking(sample(2, 1), [22])
+  changed = with_change(earlier, quote_on(earlier, [22]))
+  expect who_may(earlier, changed) == ["kit"]
   expect who_may(sample(2, 1), changed) == []
-  expect who_may(was, with_change(was, quote_on(was, [23]))) == []
-  expect who_may(was, Commission { ..changed, changes: [] }) == []
-  expect who_may(was, Commission { ..changed, deliveries: was.deliveries }) == []
+  expect who_may(earlier, with_change(earlier, quote_on(earlier, [23]))) == []
+  expect who_may(earlier, Commission { ..changed, changes: [] }) == []
+  expect who_may(earlier, Commission { ..changed, deliveries: earlier.deliveries }) == []
 
   // Clean lines were finished after Ann confirmed.
-  overtaken = Commission { ..sample(3, 2), request: was.request }
+  overtaken = Commission { ..sample(3, 2), request: earlier.request }
   expect who_may(overtaken, changed) == []
   expect who_may(overtaken, with_change(overtaken, quote_on(overtaken, [22]))) == []
 }
 
 test "a wish is only made by its client, for their words, on the latest offer and the work so far" {
   plain = sample(2, 1)
-  was = offering(plain, hat)
-  quote = Quote.for_wish(was.animation, hat, 2)
-  changed = with_change(was, quote)
-  expect who_may(was, changed) == ["ann"]
+  earlier = offering(plain, hat)
+  quote = Quote.for_wish(earlier.animation, hat, 2)
+  changed = with_change(earlier, quote)
+  expect who_may(earlier, changed) == ["ann"]
   expect who_may(each(copy plain, asking_in_words(plain, hat.words), asking(plain, [22])), changed)
     == []
   expect who_may(offering(sample(3, 2), hat), changed) == []
-  expect who_may(was, Commission { ..changed, deliveries: was.deliveries, approved: 1 }) == []
-  expect who_may(was, Commission { ..changed, request: was.request }) == []
+  expect who_may(earlier, Commission { ..changed, deliveries: earlier.deliveries, approved: 1 })
+    == []
+  expect who_may(earlier, Commission { ..changed, request: earlier.request }) == []
 
   var other = copy quote
   match each(0..5) {
@@ -297,17 +304,17 @@ test "a wish is only made by its client, for their words, on the latest offer an
     1 => other.wanted.wishes[0].words = "Give her a castle"
     2 => other.wanted.wishes[0].stage = :color
     3 => other.wanted.wishes[0].extra = 0
-    else => other.wanted.picks = quote_on(was, [22]).wanted.picks
+    else => other.wanted.picks = quote_on(earlier, [22]).wanted.picks
   }
 
-  expect who_may(was, with_change(was, other)) == []
+  expect who_may(earlier, with_change(earlier, other)) == []
 }
 
 test "nobody asks for an eleventh wish" {
-  var was = sample(0, 0)
+  var earlier = sample(0, 0)
   count = each(9, 10)
-  was.animation.wishes = List.filled_by(count, id => Wish { ..hat, id })
-  expect who_may(was, asking_in_words(was, "One more")).size == 10 - count
+  earlier.animation.wishes = List.filled_by(count, id => Wish { ..hat, id })
+  expect who_may(earlier, asking_in_words(earlier, "One more")).size == 10 - count
 }
 
 test "only the animator records a payment" {
