@@ -4,12 +4,13 @@ import server/members
 import server/private_rows
 import server/private_rows { Private }
 import server/saved_state
+import server/saved_state { Tx }
 import server/store
 import ../share/storefront { Shop, suggested_shop }
 import ./commission { Commission }
 import ./commission_rules as rules
 import ./history { Event }
-import ./history_rules { tells_the_step }
+import ./history_rules
 import ./roles
 import ./roles { Role, Side }
 
@@ -63,141 +64,31 @@ pub State is saved_state.Stored {
   staff_role = Role.guardian.rank()  // The lowest rank for an export that takes `Staff`.
 
   // This runs after every change, whichever mutation, job or sign-up made it. If a rule is broken,
-  // nothing is saved. Each `proved require` says that no mutation can break its rule.
-  fn rules(before: State, after: State, edit tx: saved_state.Tx) {
-    State { names, shop, commissions, history } = after
+  // nothing is saved. Each `proved require` says that no mutation can break its rule. Those in the
+  // functions below are only passed on to the mutations while this one has some of its own.
+  fn rules(before: State, after: State, edit tx: Tx) {
+    // A new table won't compile until it's listed here, which is the time to give it rules.
+    State { names, shop, commissions: _, history: _ } = after
 
-    only_own_name = names.all_changes(before.names, (member_id, _, _) => member_id == tx.user_id)
-    kept_names = tx.keeps_rule(
+    sets_names_fairly = tx.keeps_rule(
       "only staff can set someone else's name",
-      only_own_name or tx.role >= Role.guardian.rank(),
+      names.all_changes(before.names, (member_id, _, _) => member_id == tx.user_id)
+        or tx.role >= Role.guardian.rank(),
     )
+    proved require sets_names_fairly
 
-    proved require kept_names
-
-    kept_shop = tx.keeps_rule(
+    edits_shop_fairly = tx.keeps_rule(
       "only the animator can change the shop",
       shop == before.shop or tx.role >= Role.animator.rank(),
     )
-    proved require kept_shop
+    proved require edits_shop_fairly
 
-    is_fair_order = commissions.all_changes(before.commissions, (_, old_row, new_row) => {
-      if old_row is not none { return true }
-      row = new_row else return true
-      row.owner == tx.user_id
-        and tx.role == Role.client.rank()
-        and contents(row).placed == tx.now
-        and before.would_take(contents(row))
-    })
-
-    kept_orders =
-      tx.keeps_rule("an order needs a client, a free slot and the shop's prices", is_fair_order)
-    proved require kept_orders
-
-    keeps_terms = all_steps(before, after, tx, (earlier, later, side) => {
-      side is not :guardian and rules.keeps_its_terms(earlier, later)
-    })
-
-    kept_terms =
-      tx.keeps_rule("only its two sides touch a commission, and never its terms", keeps_terms)
-    proved require kept_terms
-
-    is_fair_status = all_steps(before, after, tx, rules.moves_status_fairly)
-    kept_status =
-      tx.keeps_rule("the animator answers an order, and an end is final", is_fair_status)
-    proved require kept_status
-
-    is_fair_bill = all_steps(before, after, tx, (earlier, later, side) => {
-      rules.cancels_for_a_fair_bill(earlier, later, side, tx.now)
-        and rules.keeps_its_last_bill(earlier, later)
-    })
-
-    kept_bills =
-      tx.keeps_rule("a cancel bills what the client could see, and that's final", is_fair_bill)
-    proved require kept_bills
-
-    // This one is about the order of all the rows, so it's checked on every save but isn't proved.
-    is_fair_queue =
-      commissions.all_changes(before.commissions, (_, _, _) => keeps_places(before, after))
-    tx.guard_rule("nobody gets ahead of anyone who is in the queue", is_fair_queue)
-
-    is_in_order = all_steps(before, after, tx, rules.works_in_order)
-    kept_stages =
-      tx.keeps_rule("the animator finishes a stage, then the client approves it", is_in_order)
-    proved require kept_stages
-
-    is_same_art =
-      all_steps(before, after, tx, (earlier, later, _) => rules.keeps_approved_art(earlier, later))
-    kept_art = tx.keeps_rule("an approved stage keeps its link and its time", is_same_art)
-    proved require kept_art
-
-    is_confirmed = all_steps(before, after, tx, rules.confirms_current_quote)
-    kept_quotes = tx.keeps_rule(
-      "the client asks at a current quote, or asks or rewords in words, and the animator offers",
-      is_confirmed,
-    )
-    proved require kept_quotes
-
-    is_harmless =
-      all_steps(before, after, tx, (earlier, later, _) => rules.rewords_harmlessly(earlier, later))
-    kept_rewordings = tx.keeps_rule(
-      "a rewording keeps the loop, stages, total and place, but no offer",
-      is_harmless,
-    )
-    proved require kept_rewordings
-
-    is_agreed = all_steps(before, after, tx, rules.changes_by_agreement)
-    kept_agreement =
-      tx.keeps_rule("a loop only changes by a current quote that both agreed", is_agreed)
-    proved require kept_agreement
-
-    is_fair_payment = all_steps(
-      before,
-      after,
-      tx,
-      (earlier, later, side) => later.paid == earlier.paid or side is :animator,
-    )
-    kept_payments = tx.keeps_rule("only the animator records a payment", is_fair_payment)
-    proved require kept_payments
-
-    // `access.open_as_seen` goes by the revision, so an old screen would miss a step that kept it.
-    is_counted =
-      all_steps(before, after, tx, (earlier, later, _) => later.revision > earlier.revision)
-    kept_revisions = tx.keeps_rule("every step raises the revision", is_counted)
-    proved require kept_revisions
-
-    is_recorded = commissions.all_changes(before.commissions, (id, _, _) => {
-      history.count_under(id) == before.history.count_under(id) + 1
-    })
-
-    is_unedited = history.all_old_rows(before.history, _ => false)
-    kept_history =
-      tx.keeps_rule("every step is in the history for good", is_recorded and is_unedited)
-    proved require kept_history
-
-    is_signed = history.all_changes(before.history, ((id, _), _, new_row) => {
-      entry = new_row else return true
-      row = commissions.get(id) else return false
-      roles.side_of(tx.user_id, tx.role, row.owner) is some(:client | :animator)
-        and entry.owner == row.owner
-        and contents(entry).author_id == tx.user_id
-        and contents(entry).at == tx.now
-    })
-
-    kept_authors =
-      tx.keeps_rule("only its two sides add to a history, under their own names", is_signed)
-    proved require kept_authors
-
-    is_true = history.all_changes(before.history, ((id, _), _, new_row) => {
-      entry = new_row else return true
-      row = commissions.get(id) else return false
-      side = roles.side_of(tx.user_id, tx.role, row.owner) else return false
-      earlier = before.commissions.get(id).map(old_row => copy contents(old_row))
-      tells_the_step(contents(entry), earlier, contents(row), side)
-    })
-
-    kept_truth = tx.keeps_rule("an entry says just what happened", is_true)
-    proved require kept_truth
+    check_queue(before, after, edit tx)
+    check_every_step(before, after, edit tx)
+    check_work(before, after, edit tx)
+    check_changes(before, after, edit tx)
+    check_money(before, after, edit tx)
+    check_history(before, after, edit tx)
   }
 }
 
@@ -205,6 +96,29 @@ pub fn State.slots_taken(self) -> Int { @commissions.count_by(it => it.holds_a_s
 
 // The ids of the commissions that hold a slot, in the order that they joined the queue.
 pub fn State.queue(self) -> List<Text> { @commissions.all_by(it => it.place).keys() }
+
+// ## Rules for joining the queue
+
+fn check_queue(before: State, after: State, edit tx: Tx) {
+  orders_fairly = tx.keeps_rule(
+    "an order needs a client, a free slot and the shop's prices",
+    after.commissions.all_changes(before.commissions, (_, old_row, new_row) => {
+      if old_row is not none { return true }
+      row = new_row else return true
+      row.owner == tx.user_id
+        and tx.role == Role.client.rank()
+        and contents(row).placed == tx.now
+        and before.would_take(contents(row))
+    }),
+  )
+  proved require orders_fairly
+
+  // This one is about the order of all the rows, so it's checked on every save but isn't proved.
+  tx.guard_rule(
+    "nobody gets ahead of anyone who is in the queue",
+    after.commissions.all_changes(before.commissions, (_, _, _) => keeps_places(before, after)),
+  )
+}
 
 fn State.would_take(self, order: Commission) -> Bool {
   @shop.is_open
@@ -222,12 +136,85 @@ fn keeps_places(before: State, after: State) -> Bool {
   queue[..stayed.size] == stayed
 }
 
+// ## Rules for a step on a commission
+// Each has the name of the function in commission_rules.stet that spells it out.
+
+fn check_every_step(before: State, after: State, edit tx: Tx) {
+  keeps_its_terms = tx.keeps_rule(
+    "only its two sides touch a commission, and never its terms",
+    all_steps(before, after, tx, rules.keeps_its_terms),
+  )
+  proved require keeps_its_terms
+
+  moves_status_fairly = tx.keeps_rule(
+    "the animator answers an order, and an end is final",
+    all_steps(before, after, tx, rules.moves_status_fairly),
+  )
+  proved require moves_status_fairly
+
+  raises_the_revision = tx.keeps_rule(
+    "every step raises the revision",
+    all_steps(before, after, tx, (earlier, later, _) => rules.raises_the_revision(earlier, later)),
+  )
+  proved require raises_the_revision
+}
+
+fn check_work(before: State, after: State, edit tx: Tx) {
+  works_in_order = tx.keeps_rule(
+    "the animator finishes a stage, then the client approves it",
+    all_steps(before, after, tx, rules.works_in_order),
+  )
+  proved require works_in_order
+
+  keeps_approved_art = tx.keeps_rule(
+    "an approved stage keeps its link and its time",
+    all_steps(before, after, tx, (earlier, later, _) => rules.keeps_approved_art(earlier, later)),
+  )
+  proved require keeps_approved_art
+}
+
+fn check_changes(before: State, after: State, edit tx: Tx) {
+  asks_and_offers_fairly = tx.keeps_rule(
+    "the client asks at a current quote, or asks or rewords in words, and the animator offers",
+    all_steps(before, after, tx, rules.asks_and_offers_fairly),
+  )
+  proved require asks_and_offers_fairly
+
+  rewords_harmlessly = tx.keeps_rule(
+    "a rewording keeps the loop, stages, total and place, but no offer",
+    all_steps(before, after, tx, (earlier, later, _) => rules.rewords_harmlessly(earlier, later)),
+  )
+  proved require rewords_harmlessly
+
+  changes_by_agreement = tx.keeps_rule(
+    "a loop only changes by a current quote that both agreed",
+    all_steps(before, after, tx, rules.changes_by_agreement),
+  )
+  proved require changes_by_agreement
+}
+
+fn check_money(before: State, after: State, edit tx: Tx) {
+  bills_a_cancel_fairly = tx.keeps_rule(
+    "a cancel bills what the client could see, and that's final",
+    all_steps(before, after, tx, (earlier, later, side) => {
+      rules.bills_a_cancel_fairly(earlier, later, side, tx.now)
+    }),
+  )
+  proved require bills_a_cancel_fairly
+
+  records_payments_fairly = tx.keeps_rule(
+    "only the animator records a payment",
+    all_steps(before, after, tx, rules.records_payments_fairly),
+  )
+  proved require records_payments_fairly
+}
+
 // Tests each commission that was there before and has changed. It's false if one was removed, given
 // to another client or changed by a stranger.
 fn all_steps(
   before: State,
   after: State,
-  tx: saved_state.Tx,
+  tx: Tx,
   is_fair: fn(Commission, Commission, Side) -> Bool,
 ) -> Bool {
   after.commissions.all_changes(before.commissions, (_, old_row, new_row) => {
@@ -236,6 +223,45 @@ fn all_steps(
     side = roles.side_of(tx.user_id, tx.role, earlier.owner) else return false
     later.owner == earlier.owner and is_fair(contents(earlier), contents(later), side)
   })
+}
+
+// ## Rules for the history
+
+fn check_history(before: State, after: State, edit tx: Tx) {
+  keeps_every_step = tx.keeps_rule(
+    "every step is in the history for good",
+    after.history.all_old_rows(before.history, _ => false)
+      and after.commissions.all_changes(before.commissions, (id, _, _) => {
+        after.history.count_under(id) == before.history.count_under(id) + 1
+      }),
+  )
+  proved require keeps_every_step
+
+  signs_each_entry = tx.keeps_rule(
+    "only its two sides add to a history, under their own names",
+    after.history.all_changes(before.history, ((id, _), _, new_row) => {
+      entry = new_row else return true
+      row = after.commissions.get(id) else return false
+      roles.side_of(tx.user_id, tx.role, row.owner) is some(:client | :animator)
+        and entry.owner == row.owner
+        and contents(entry).author_id == tx.user_id
+        and contents(entry).at == tx.now
+    }),
+  )
+  proved require signs_each_entry
+
+  // This refuses most bad steps too, so it's last, and the log names a more exact rule if it can.
+  tells_the_step = tx.keeps_rule(
+    "an entry says just what happened",
+    after.history.all_changes(before.history, ((id, _), _, new_row) => {
+      entry = new_row else return true
+      row = after.commissions.get(id) else return false
+      side = roles.side_of(tx.user_id, tx.role, row.owner) else return false
+      earlier = before.commissions.get(id).map(old_row => copy contents(old_row))
+      history_rules.tells_the_step(contents(entry), earlier, contents(row), side)
+    }),
+  )
+  proved require tells_the_step
 }
 
 // Only the rules may use this, as a claim in main.stet says.
