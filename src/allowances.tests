@@ -6,11 +6,10 @@ import ./account { joined, signed_in }
 import ./actions { answer_in }
 import ./changes
 import ./conversation
-import ./helpers { Cast, Lag, details, latest, ordering, race, taken_order }
+import ./helpers { Cast, Lag, details, latest, race, taken_from, taken_order }
 import ./main { play }
 import ./model { Answer, Person, Sending, answer_by_limits }
 import ./notices { mail_to, quiet_checkpoint }
-import ./orders
 import ./people { id_of, invited }
 import ./wishes
 
@@ -29,13 +28,6 @@ fn ask_and_withdraw(cast: Cast, count: Int) {
 
 fn history_size(cast: Cast) -> Int { cast.kit.send(Server.conversation.entries(cast.id)).size }
 
-// Another commission of the same client's.
-fn another(cast: Cast) -> Cast {
-  id = cast.ann.send(ordering("Dog"))
-  cast.kit.send(Server.orders.take_on(latest(cast.kit, id)))
-  Cast { ..cast, id }
-}
-
 const messages_today = "You've reached the limit of 50 messages in 24 hours. Waiting will help, since each one stops counting when it's 24 hours old."
 const asks_today = "You've reached the limit of 10 changes in 24 hours. Waiting will help, since each one stops counting when it's 24 hours old."
 
@@ -45,7 +37,7 @@ const messages_for_good =
 test "a client can send 50 messages in 24 hours, over all their commissions" {
   play(() => {
     cat = taken_order()
-    dog = another(cat)
+    dog = taken_from(cat.kit, cat.ann, "Dog")
     Cast { kit, ann, .. } = cat
     write(ann, cat.id, count: 30)
     write(ann, dog.id, count: 20)
@@ -203,7 +195,7 @@ test "of three messages at once, only one gets the day's last place" (lags: List
   set_time_limit(2m)
   play(() => {
     cat = taken_order()
-    dog = another(cat)
+    dog = taken_from(cat.kit, cat.ann, "Dog")
     write(cat.ann, cat.id, count: 49)
     entrants =
       [cat.id, dog.id, dog.id].map(id => { (copy cat.ann, Server.conversation.write(id, "Hello")) })
@@ -269,7 +261,8 @@ test "whoever sends what, and when, each is stopped by just their own limits" (s
   play(() => {
     // Ann has two commissions, and Bo has one. Most is sent on the first, so that it runs out.
     first = taken_order()
-    ids = [first.id, another(first).id, another(Cast { ..first, ann: joined("bo") }).id]
+    second = taken_from(first.kit, first.ann, "Dog")
+    ids = [first.id, second.id, taken_from(first.kit, joined("bo"), "Dog").id]
     var rng = random.new(seed), sent = List<Sending>(), hour = 0
     var refusals = Set<(Bool, Answer)>()
     while refusals.size < 4 {

@@ -3,13 +3,12 @@ import test_tabs { BrowserTab, css }
 import server/scenarios { wait }
 import ../share/loops { loop_with }
 import ./changes
-import ./helpers { confirmed_quote, details, latest, shows, taken_order }
+import ./helpers {
+  confirmed_quote, details, latest, reason_field, shows, taken_order, why_stopped, words_field,
+}
 import ./main { play }
 
 with scenarios, test_tabs
-
-const words_field = "What would you like changed?"
-const reason_field = "Tell the animator more (optional)"
 
 test "each tab keeps its entries, and a quote that changes behind the other is stopped" {
   play(() => {
@@ -34,7 +33,7 @@ test "each tab keeps its entries, and a quote that changes behind the other is s
     tab.click("From the list")
     tab.click("Confirm quote")
     expect details(cast.ann, cast.id).request is none
-    expect tab.has_text(css("main"), "this has changed since you opened it")
+    expect tab.has_text(css("main"), why_stopped)
     tab.click("Confirm quote")
     asked = details(cast.ann, cast.id)
     expect confirmed_quote(asked)?.added_price() == 30 and asked.request?.reason == "A friend"

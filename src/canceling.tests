@@ -2,7 +2,7 @@
 import test_tabs { BrowserTab, css }
 import server/scenarios { TestClient, kill, start, wait }
 import ./account { signed_in }
-import ./helpers { Cast, cancel_by, details, latest, shows, taken_order }
+import ./helpers { Cast, bill_lines, cancel_by, details, latest, shows, taken_order }
 import ./main { play }
 import ./payments
 import ./people { id_of }
@@ -28,8 +28,6 @@ fn asks_about(tab: BrowserTab, amount: Str) -> Bool {
   tab.has_text(css("dialog"), "The bill will be {amount},")
 }
 
-fn bill_on(tab: BrowserTab) -> List<Text> { tab.texts(css(".bill .receipt > div")) }
-
 const why_motion_is_off = "Motion was left off the bill, since it wasn't approved, and the animator canceled less than 7 days after marking it done."
 
 test "the animator's cancel leaves off a stage that the client has had for under a week" {
@@ -45,7 +43,8 @@ test "the animator's cancel leaves off a stage that the client has had for under
     kill()
     start([])
     tab = signed_in("ann").open_tab("/commissions/{cast.id}")
-    expect bill_on(tab) == ["Sketch $6", "Motion left off", "Total $6", "Paid $0", "Left to pay $6"]
+    expect bill_lines(tab)
+      == ["Sketch $6", "Motion left off", "Total $6", "Paid $0", "Left to pay $6"]
     expect tab.is_visible(why_motion_is_off)
     expect tab.texts(css(".frame .state")) == ["Approved", "Done", "Not started", "Not started"]
     expect tab.attribute("See motion", "href") == "https://art.example/motion"
@@ -64,7 +63,7 @@ test "a stage is billed if the animator has waited a week, or if it's the client
     tab = at_the_question(person, cast.id)
     expect asks_about(tab, "$18")
     tab.click("Yes, cancel it")
-    expect bill_on(tab) == ["Sketch $6", "Motion $12", "Total $18", "Paid $0", "Left to pay $18"]
+    expect bill_lines(tab) == ["Sketch $6", "Motion $12", "Total $18", "Paid $0", "Left to pay $18"]
     expect not tab.has_text(css("main"), "left off")
   })
 }
@@ -85,7 +84,7 @@ test "the week starts over when a stage is marked done again, and a redo is alwa
     desk = at_the_question(kit, id)
     expect asks_about(desk, "$18")
     desk.click("Yes, cancel it")
-    expect bill_on(desk) == [
+    expect bill_lines(desk) == [
       "Sketch left off",
       "Redo of sketch, motion $18",
       "Total $18",

@@ -1,10 +1,12 @@
-import test_tabs { BrowserTab, css }
+import test_tabs { css }
 import server/scenarios { kill, start }
 import ../share/loops { Loop, hat, loop_with }
 import ../share/prices { BasePrices, Choice, Option, PriceList }
 import ./account { joined }
 import ./commission { Brief }
-import ./helpers { Cast, Lag, confirmed_quote, details, latest, race, shows, taken_order }
+import ./helpers {
+  Cast, Lag, confirmed_quote, details, latest, quote_lines, race, shows, taken_order,
+}
 import ./main { play }
 import ./orders
 import ./shop { edit_shop, open_shop }
@@ -205,8 +207,6 @@ test "the largest price list can be saved, ordered from and changed, with the lo
 }
 
 // ## Through the page
-
-fn quote_lines(tab: BrowserTab) -> List<Text> { tab.texts(css(".quote .receipt > div")) }
 
 test "a client tries out changes, and the animator accepts the quote that they confirm"
     with test_tabs {

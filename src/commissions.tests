@@ -7,7 +7,7 @@ import ../share/storefront { suggested_shop }
 import ../share/writing { Link }
 import ./account { joined }
 import ./changes
-import ./helpers { Cast, confirmed_quote, details, latest, taken_order }
+import ./helpers { Cast, confirmed_quote, details, latest, taken_order, why_stopped }
 import ./main { play }
 import ./orders
 import ./shop { edit_shop, open_shop }
@@ -72,7 +72,7 @@ test "after any two steps elsewhere, a button that the person saw before them st
     version = details(cast.ann, cast.id).version
     decide(tab, familiar[each(0..familiar.size)])
     expect details(cast.ann, cast.id).version == version
-    expect tab.has_text(css("body"), "this has changed since you opened it")
+    expect tab.has_text(css("body"), why_stopped)
   })
 }
 

@@ -35,10 +35,27 @@ pub fn cancel_by(person: TestClient, id: Str) {
   person.send(Server.orders.cancel(latest(person, id), bill))
 }
 
+// ## Reading the page
+
+pub const words_field = "What would you like changed?"
+pub const reason_field = "Tell the animator more (optional)"
+
+// Part of what the page says when it stops a press.
+pub const why_stopped = "this has changed since you opened it"
+
 // Waits for someone else's change to reach the tab.
 pub fn shows(tab: BrowserTab, text: Str) -> Bool {
   becomes_true(15s, () => tab.has_text(css("body"), text))
 }
+
+pub fn bill_lines(tab: BrowserTab) -> List<Text> { tab.texts(css(".bill .receipt > div")) }
+
+// `place` is a selector, for when a dialog has a quote of its own.
+pub fn quote_lines(tab: BrowserTab, place: Str = "body") -> List<Text> {
+  tab.texts(css("{place} .quote .receipt > div"))
+}
+
+// ## Races
 
 // How many milliseconds each caller in a race waits before it starts. A scene's simulation gets
 // through only about ten orders of its tasks, but a test that takes this runs in a new order for
@@ -53,14 +70,20 @@ pub fn race<T: Owned>(entrants: [(TestClient, ExportCall<T>)], lags: [Lag]) -> L
   }))
 }
 
+// ## A commission that's under way
+
 // Kit is the animator, and has taken Ann's order.
 pub data Cast { kit: TestClient, ann: TestClient, id: Text }
 
 pub fn taken_order(choice_ids: [Int] = []) -> Cast {
-  (kit, ann) = (open_shop(), joined("ann"))
-  id = ann.send(ordering("Hopping cat", choice_ids))
+  taken_from(open_shop(), joined("ann"), "Hopping cat", choice_ids)
+}
+
+// The client plays Ann's part, whoever they are.
+pub fn taken_from(kit: TestClient, client: TestClient, title: Str, choice_ids: [Int] = []) -> Cast {
+  id = client.send(ordering(title, choice_ids))
   kit.send(Server.orders.take_on(latest(kit, id)))
-  Cast { kit, ann, id }
+  Cast { kit, ann: client, id }
 }
 
 pub fn Cast.finish(self) { @kit.send(Server.work.finish(latest(@kit, @id), none, "")) }

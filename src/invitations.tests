@@ -1,24 +1,16 @@
 // Which invitations end when an animator is removed.
 import test_tabs { css }
-import server/scenarios { TestClient, anonymous, checkpoint, kill, start, wait }
-import ./account { mailed_code, signed_in }
+import server/scenarios { TestClient, kill, start, wait }
+import ./account { signed_in }
 import ./helpers { Lag, race }
 import ./main { play }
-import ./people { change_account, id_of, invited, listed }
-import ./reset
+import ./people { accept_invitation, change_account, id_of, invited, listed, send_invitation }
 import ./roles { Role }
 
 with scenarios
 
-// Returns the code in their link.
-fn invite(staff: TestClient, name: Str, role: Role) -> Text {
-  since = checkpoint()
-  staff.send(Server.people.invite(name, "{name}@example.com", role))
-  mailed_code(name, since)
-}
-
 fn link_works(code: Str) -> Bool {
-  anonymous().send(Server.reset.set_password(code, "a-password")) catch error {
+  accept_invitation(code) catch error {
     expect error.kind is :invalid
     return false
   }
@@ -29,8 +21,8 @@ fn link_works(code: Str) -> Bool {
 test "removing an animator ends the invitations for staff, which can be sent again" with test_tabs {
   play(() => {
     ((bo, bo_id), kit) = (invited("bo", :animator), signed_in("admin"))
-    (cy, di) = (invite(bo, "cy", :animator), invite(bo, "di", :client))
-    mum = invite(kit, "mum", :guardian)
+    (cy, di) = (send_invitation(bo, "cy", :animator), send_invitation(bo, "di", :client))
+    mum = send_invitation(kit, "mum", :guardian)
     kit.send(
       each(
         Server.people.set_disabled(bo_id, true),
@@ -54,7 +46,7 @@ test "removing an animator ends the invitations for staff, which can be sent aga
       expect office.has_text(css(".list"), "{name}@example.com") == (name is "bo" | "di")
     }
 
-    expect link_works(di) and link_works(invite(kit, "mum", :guardian))
+    expect link_works(di) and link_works(send_invitation(kit, "mum", :guardian))
     expect signed_in("mum").send(Server.account.me()).role == :guardian
   })
 }
@@ -63,7 +55,11 @@ test "disabling a guardian ends no invitation" {
   play(() => {
     ((bo, _), (_, dad), kit) =
       (invited("bo", :animator), invited("dad", :guardian), signed_in("admin"))
-    codes = [invite(bo, "cy", :animator), invite(bo, "di", :client), invite(kit, "mum", :guardian)]
+    codes = [
+      send_invitation(bo, "cy", :animator),
+      send_invitation(bo, "di", :client),
+      send_invitation(kit, "mum", :guardian),
+    ]
     kit.send(Server.people.set_disabled(dad, true))
     for code in codes { expect link_works(code) }
   })
@@ -80,19 +76,19 @@ test "whatever is done to an account, invitations for staff end just if an anima
   set_time_limit(3m)
   play(() => {
     (kit, role) = (signed_in("admin"), each(Role.client, :guardian, :animator))
-    if each(true, false) { _ = invited("bo", role) } else { _ = invite(kit, "bo", role) }
+    if each(true, false) { _ = invited("bo", role) } else { _ = send_invitation(kit, "bo", role) }
     if each(true, false) { kit.send(Server.people.set_disabled(id_of(kit, "bo"), true)) }
 
     // Eve's role is raised while she's waiting. Fay is disabled, but could be enabled again.
     for_staff = [
-      invite(kit, "cy", :animator),
-      invite(kit, "mum", :guardian),
-      invite(kit, "eve", :client),
+      send_invitation(kit, "cy", :animator),
+      send_invitation(kit, "mum", :guardian),
+      send_invitation(kit, "eve", :client),
     ]
     kit.send(Server.people.set_role(id_of(kit, "eve"), :animator))
-    _ = invite(kit, "fay", :animator)
+    _ = send_invitation(kit, "fay", :animator)
     kit.send(Server.people.set_disabled(id_of(kit, "fay"), true))
-    for_client = invite(kit, "di", :client)
+    for_client = send_invitation(kit, "di", :client)
     (dad, _) = invited("dad", :guardian)
 
     was_animator = can_act_as_animator(kit, "bo")
@@ -109,7 +105,7 @@ test "an invitation that's sent as its sender is removed doesn't survive" (lags:
   set_time_limit(3m)
   play(() => {
     ((bo, bo_id), kit) = (invited("bo", :animator), signed_in("admin"))
-    _ = invite(bo, "di", :client)
+    _ = send_invitation(bo, "di", :client)
     removal =
       each(Server.people.set_disabled(bo_id, true), Server.people.set_role(bo_id, :guardian))
     entrants = [

@@ -12,11 +12,14 @@ import ./work
 
 with scenarios
 
-// The first line of each mail to them, after waiting for it to be sent.
+// The whole text of each mail to them, after waiting for it to be sent.
 pub fn mail_to(name: Str, since: Checkpoint) -> List<Text> {
   wait(20s)
-  since.outgoing_calls("MAIL {name}@example.com").map(call => Text(call.body.lines()[0]))
+  since.outgoing_calls("MAIL {name}@example.com").map(call => Text(call.body.trim()))
 }
+
+// A notice's first line is its subject, and the rest is its link.
+pub fn subjects(mails: [Text]) -> List<Text> { mails.map(text => Text(text.lines()[0])) }
 
 pub fn quiet_checkpoint() -> Checkpoint {
   wait(20s)
@@ -29,8 +32,8 @@ test "each side is mailed what the other has done, and a guardian isn't" {
     since = quiet_checkpoint()
     cast.finish()
     cast.ask([22])
-    expect mail_to("ann", since) == ["Ready for your approval: Sketch"]
-    expect mail_to("admin", since) == ["A change is waiting for your answer"]
+    expect subjects(mail_to("ann", since)) == ["Ready for your approval: Sketch"]
+    expect subjects(mail_to("admin", since)) == ["A change is waiting for your answer"]
     expect mail_to("mum", since) == []
     expect since.outgoing_calls("MAIL ann@example.com")[0].body
       .contains("https://app.example/commissions/{cast.id}")
@@ -55,13 +58,13 @@ test "every step mails the other side, except a payment or a withdrawn change" {
     kit.send(Server.changes.decline(latest(kit, id), ""))
     cancel_by(kit, id)
 
-    expect mail_to("ann", since) == [
+    expect subjects(mail_to("ann", since)) == [
       "Your order was declined", "Your order has been taken", "Ready for your approval: Sketch",
       "Your change was accepted", "Your change was declined", "A commission was canceled",
     ]
 
     (order, change) = ("You have a new order", "A change is waiting for your answer")
-    expect mail_to("admin", since)
+    expect subjects(mail_to("admin", since))
       == [order, order, change, "Approved: Sketch", change, change, change]
   })
 }
@@ -72,9 +75,12 @@ test "what a client does is mailed once to each animator who isn't disabled" {
     cast.kit.send(Server.people.set_disabled(cy, true))
     since = quiet_checkpoint()
     cast.get_through(1)
-    for name in ["admin", "bo"] { expect mail_to(name, since) == ["Approved: Sketch"] }
+    for name in ["admin", "bo"] {
+      expect subjects(mail_to(name, since)) == ["Approved: Sketch"]
+    }
+
     expect mail_to("cy", since) == []
-    expect mail_to("ann", since) == ["Ready for your approval: Sketch"]
+    expect subjects(mail_to("ann", since)) == ["Ready for your approval: Sketch"]
   })
 }
 
@@ -85,8 +91,9 @@ test "an ask in words, each offer and the confirmation mail the other side" {
     cast.offer(:sketch, 2)
     cast.offer(:sketch, 1)
     cast.confirm_offer()
-    expect mail_to("ann", since) == List.filled(2, Text("You have an offer for your change"))
-    expect mail_to("admin", since)
+    expect subjects(mail_to("ann", since))
+      == List.filled(2, Text("You have an offer for your change"))
+    expect subjects(mail_to("admin", since))
       == ["A change is waiting for your offer", "Your offer was confirmed"]
   })
 }
@@ -98,7 +105,7 @@ test "a client is mailed when a stage is taken back, since their change needs a 
     cast.ask([12])
     since = quiet_checkpoint()
     cast.kit.send(Server.work.unfinish(latest(cast.kit, cast.id)))
-    expect mail_to("ann", since) == ["Back in progress: Sketch"]
+    expect subjects(mail_to("ann", since)) == ["Back in progress: Sketch"]
   })
 }
 
@@ -111,7 +118,7 @@ test "a run of messages from one person sends one mail" {
     }
 
     expect mail_to("admin", since).size == 2
-    expect mail_to("ann", since) == ["You have a new message"]
+    expect subjects(mail_to("ann", since)) == ["You have a new message"]
 
     wait(2h)
     ann.send(Server.conversation.write(id, "Are you there?"))

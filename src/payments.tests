@@ -1,11 +1,9 @@
-import test_tabs { BrowserTab, css }
+import test_tabs { css }
 import server/scenarios
-import ./helpers { Cast, cancel_by, details, latest, shows, taken_order }
+import ./helpers { Cast, bill_lines, cancel_by, details, latest, shows, taken_order }
 import ./main { play }
 
 with scenarios, test_tabs
-
-fn bill(tab: BrowserTab) -> List<Text> { tab.texts(css(".bill .receipt > div")) }
 
 test "the bill has each stage, each redo and what's left to pay" {
   play(() => {
@@ -22,7 +20,7 @@ test "the bill has each stage, each redo and what's left to pay" {
     desk.click("Record")
 
     tab = cast.ann.open_tab(desk.address())
-    expect bill(tab) == [
+    expect bill_lines(tab) == [
       "Sketch $6", "Motion $17", "Clean lines $15", "Color $19", "Redo of motion, clean lines $22",
       "Total $79", "Paid $30.50", "Left to pay $48.50",
     ]
@@ -33,7 +31,7 @@ test "the bill has each stage, each redo and what's left to pay" {
     tab.click("Cancel commission")
     expect tab.is_visible("The bill will be $28, for the work that's been finished.")
     tab.click("Yes, cancel it")
-    expect bill(tab) == [
+    expect bill_lines(tab) == [
       "Sketch $6",
       "Redo of motion, clean lines $22",
       "Total $28",
@@ -49,7 +47,7 @@ test "a canceled commission's bill has a stage that was done but never approved"
     cast.get_through(1)
     cast.finish()
     cancel_by(cast.ann, cast.id)
-    expect bill(cast.ann.open_tab("/commissions/{cast.id}"))[..3]
+    expect bill_lines(cast.ann.open_tab("/commissions/{cast.id}"))[..3]
       == ["Sketch $6", "Motion $12", "Total $18"]
   })
 }
@@ -67,7 +65,7 @@ test "a refund can be recorded after a cancellation, but not for more than was p
     expect shows(desk, "That's more than has been paid.")
     desk.type("Amount in dollars", "10")
     desk.click("Record")
-    expect bill(desk) == ["Total $0", "Paid $0", "Left to pay $0"]
+    expect bill_lines(desk) == ["Total $0", "Paid $0", "Left to pay $0"]
     expect desk.texts(css(".what"))[0] == "Animator recorded a refund of $10"
   })
 }

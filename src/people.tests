@@ -1,21 +1,29 @@
 import test_tabs { open_tab }
-import server/scenarios {
-  Checkpoint, TestClient, anonymous, checkpoint, kill, set_peer, start, wait,
-}
+import server/scenarios { TestClient, anonymous, checkpoint, kill, set_peer, start, wait }
 import ./account { mailed_code, signed_in }
 import ./helpers { Cast, latest, taken_order }
 import ./main { play }
-import ./notices { quiet_checkpoint }
+import ./notices { mail_to, quiet_checkpoint }
 import ./people
 import ./reset
 import ./roles { Role }
 import ./work
 
-// Returns someone whom the admin has invited, and their account's id.
+// Returns the code in their link.
+pub fn send_invitation(staff: TestClient, name: Str, role: Role) -> Text {
+  since = checkpoint()
+  staff.send(Server.people.invite(name, "{name}@example.com", role))
+  mailed_code(name, since)
+}
+
+pub fn accept_invitation(code: Str) {
+  anonymous().send(Server.reset.set_password(code, "a-password"))
+}
+
+// Returns someone who has accepted the first animator's invitation, and their account's id.
 pub fn invited(name: Str, role: Role = :client) -> (TestClient, Text) {
-  (admin, since) = (signed_in("admin"), checkpoint())
-  admin.send(Server.people.invite(name, "{name}@example.com", role))
-  anonymous().send(Server.reset.set_password(mailed_code(name, since), "a-password"))
+  admin = signed_in("admin")
+  accept_invitation(send_invitation(admin, name, role))
   (signed_in(name), id_of(admin, name))
 }
 
@@ -35,7 +43,7 @@ test "the animator invites a guardian, demotes them, and disables them" with sce
     office.type("Their email", "ann@example.com")
     office.type("Their role", "guardian")
     office.click("Invite")
-    anonymous().send(Server.reset.set_password(mailed_code("ann", since), "a-password"))
+    accept_invitation(mailed_code("ann", since))
 
     ann = signed_in("ann")
     expect ann.send(Server.people.list()).size == 2
@@ -48,9 +56,8 @@ test "the animator invites a guardian, demotes them, and disables them" with sce
 
 test "a guardian invites a client and disables them, but can't promote them" with scenarios {
   play(() => {
-    ((mum, _), since) = (invited("mum", :guardian), checkpoint())
-    mum.send(Server.people.invite("ann", "ann@example.com", :client))
-    anonymous().send(Server.reset.set_password(mailed_code("ann", since), "a-password"))
+    (mum, _) = invited("mum", :guardian)
+    accept_invitation(send_invitation(mum, "ann", :client))
     (ann, ann_id) = (signed_in("ann"), id_of(mum, "ann"))
     expect mum.send(Server.people.set_role(ann_id, :guardian)) fails e and e.kind is :forbidden
     expect ann.send(Server.account.me()).role == :client
@@ -136,12 +143,6 @@ const was_disabled =
 const was_demoted =
   "You've been made a client on Retake, so you can no longer watch over its commissions."
 
-// The whole text of each mail to them, after waiting for it to be sent.
-fn mail_texts(name: Str, since: Checkpoint) -> List<Text> {
-  wait(20s)
-  since.outgoing_calls("MAIL {name}@example.com").map(call => Text(call.body.trim()))
-}
-
 test "a guardian is mailed once if they're disabled or made a client, and a client isn't"
     with scenarios {
   play(() => {
@@ -149,9 +150,9 @@ test "a guardian is mailed once if they're disabled or made a client, and a clie
     ((_, ann), kit, since) = (invited("ann"), signed_in("admin"), quiet_checkpoint())
     kit.send(Server.people.set_role(dad, :client))
     for id in [copy mum, mum, ann] { kit.send(Server.people.set_disabled(id, true)) }
-    expect mail_texts("mum", since) == [was_disabled]
-    expect mail_texts("dad", since) == [was_demoted]
-    expect mail_texts("ann", since) == []
+    expect mail_to("mum", since) == [was_disabled]
+    expect mail_to("dad", since) == [was_demoted]
+    expect mail_to("ann", since) == []
   })
 }
 
@@ -166,9 +167,9 @@ test "an animator is mailed if they're disabled or made a client, but not if mad
     kit.send(Server.people.set_role(heir, :client))
     expect kit.send(Server.people.set_disabled(id_of(kit, "admin"), true)) fails e
       and e.kind is :forbidden
-    expect mail_texts("mum", since) == [was_disabled]
-    expect mail_texts("heir", since) == [was_demoted]
-    expect mail_texts("dad", since) == [] and mail_texts("admin", since) == []
+    expect mail_to("mum", since) == [was_disabled]
+    expect mail_to("heir", since) == [was_demoted]
+    expect mail_to("dad", since) == [] and mail_to("admin", since) == []
   })
 }
 
@@ -205,7 +206,7 @@ test "after any two changes to an account, just staff who were shut out have bee
         if became?.role == some(:client) { news.push(was_demoted) }
       }
 
-      expect mail_texts("mum", since).filter(text => not text.contains("being invited")) == news
+      expect mail_to("mum", since).filter(text => not text.contains("being invited")) == news
     }
   })
 }
@@ -216,7 +217,7 @@ test "a guardian is told even after a crash, and not of an attempt that was refu
     ((_, mum), (dad, _)) = (invited("mum", :guardian), invited("dad", :guardian))
     (kit, since) = (signed_in("admin"), quiet_checkpoint())
     expect dad.send(Server.people.set_disabled(mum, true)) fails e and e.kind is :forbidden
-    expect mail_texts("mum", since) == []
+    expect mail_to("mum", since) == []
 
     // A crash while the relay has the mail would send it twice, so this one comes before that.
     set_peer("smtp", :down)
@@ -226,6 +227,6 @@ test "a guardian is told even after a crash, and not of an attempt that was refu
     start([])
     set_peer("smtp", :ok)
     wait(15m)
-    expect mail_texts("mum", since) == [was_disabled]
+    expect mail_to("mum", since) == [was_disabled]
   })
 }

@@ -4,27 +4,22 @@ import server/scenarios { TestClient, kill, move_clock, start, wait }
 import ../share/storefront { Shop }
 import ./account { joined, signed_in }
 import ./changes
-import ./helpers { Cast, Lag, cancel_by, details, latest, ordering, race, shows, taken_order }
+import ./helpers {
+  Cast, Lag, cancel_by, details, latest, ordering, race, shows, taken_from, taken_order,
+}
 import ./main { play }
-import ./orders
 import ./shop { edit_shop, open_shop }
 
 with scenarios, test_tabs
-
-fn another(kit: TestClient, name: Str, title: Str, choice_ids: [Int]) -> Cast {
-  client = joined(name)
-  id = client.send(ordering(title, choice_ids))
-  kit.send(Server.orders.take_on(latest(kit, id)))
-  Cast { kit, ann: client, id }
-}
 
 test "the board puts each commission under its stage, and leaves out those that are over" {
   play(() => {
     complete = taken_order()
     complete.get_through(4)
     kit = complete.kit
-    (fox, owl) = (another(kit, "bo", "Fox", [12]), another(kit, "cy", "Owl", [22]))
-    (eel, _) = (another(kit, "di", "Eel", []), another(kit, "ed", "Bat", []))
+    (fox, owl) =
+      (taken_from(kit, joined("bo"), "Fox", [12]), taken_from(kit, joined("cy"), "Owl", [22]))
+    (eel, _) = (taken_from(kit, joined("di"), "Eel"), taken_from(kit, joined("ed"), "Bat"))
     _ = joined("flo").send(ordering("Yak", [42]))
     fox.get_through(1)
     fox.ask([13])
@@ -47,7 +42,7 @@ test "the board puts each commission under its stage, and leaves out those that 
 test "a client sees their own loops, and moves up the queue" {
   play(() => {
     first = taken_order()
-    tab = another(first.kit, "bo", "Fox", [12]).ann.open_tab("/")
+    tab = taken_from(first.kit, joined("bo"), "Fox", [12]).ann.open_tab("/")
     expect tab.texts(css(".loop h3")) == ["Fox"]
     expect tab.texts(css(".facts")) == ["$48 · number 2 in the queue"]
     first.get_through(4)
@@ -69,7 +64,7 @@ test "a change to a complete loop joins the end of the queue, and keeps that pla
   play(() => {
     cast = taken_order()
     kit = cast.kit
-    (bo, _) = (another(kit, "bo", "Fox", []), another(kit, "cy", "Owl", []))
+    (bo, _) = (taken_from(kit, joined("bo"), "Fox"), taken_from(kit, joined("cy"), "Owl"))
     cast.get_through(4)
     cast.ask([42])
     expect clients_in_line(kit) == ["bo", "cy", "ann"]
@@ -87,7 +82,7 @@ test "a change to a complete loop joins the end of the queue, and keeps that pla
 test "a loop that's completed with a change waiting has never left the queue" {
   play(() => {
     cast = taken_order()
-    _ = (another(cast.kit, "bo", "Fox", []), another(cast.kit, "cy", "Owl", []))
+    _ = (taken_from(cast.kit, joined("bo"), "Fox"), taken_from(cast.kit, joined("cy"), "Owl"))
     cast.get_through(3)
     cast.finish()
     cast.ask([42])
@@ -135,7 +130,8 @@ test "two changes at once both go behind those who are waiting" (lags: List<Lag>
   set_time_limit(2m)
   play(() => {
     cat = taken_order()
-    (fox, owl) = (another(cat.kit, "bo", "Fox", []), another(cat.kit, "cy", "Owl", []))
+    (fox, owl) =
+      (taken_from(cat.kit, joined("bo"), "Fox"), taken_from(cat.kit, joined("cy"), "Owl"))
     for cast in [copy cat, copy fox] { cast.get_through(4) }
     entrants = [cat, fox].map(it => (copy it.ann, Server.changes.ask(it.id, it.quote([42]), "")))
     expect race(entrants, lags).all(reply => reply.status() == 200)
@@ -177,7 +173,7 @@ test "whatever anyone does, the queue is a plain line that's joined at its end" 
     for step in 0..50 {
       if step % 10 == 0 {
         edit_shop(kit, shop => { shop = Shop { ..shop, is_open: true, slots: 5 } })
-        cast = another(kit, "client{step}", "Cat", [])
+        cast = taken_from(kit, joined("client{step}"), "Cat")
         line.push(cast.id)
         casts.push(cast)
 

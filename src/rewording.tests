@@ -4,9 +4,12 @@ import server/scenarios { kill, start }
 import ./account { joined }
 import ./changes
 import ./conversation
-import ./helpers { Cast, Lag, cancel_by, details, latest, ordering, race, shows, taken_order }
+import ./helpers {
+  Cast, Lag, cancel_by, details, latest, ordering, race, reason_field, shows, taken_order,
+  words_field,
+}
 import ./main { play }
-import ./notices { mail_to, quiet_checkpoint }
+import ./notices { mail_to, quiet_checkpoint, subjects }
 import ./people { invited }
 import ./queue
 import ./wishes
@@ -67,7 +70,7 @@ test "each rewording has an entry and a mail, and one that's refused has neither
         (:reworded("Give her a woolly hat", false), "It's winter"),
       ]
 
-    expect mail_to("admin", since)
+    expect subjects(mail_to("admin", since))
       == ["A change is waiting for your offer", "A change was reworded", "A change was reworded"]
     expect mail_to("ann", since) == []
   })
@@ -170,9 +173,6 @@ test "a rewording is saved once, even if the server crashes or its disk fails" {
 }
 
 // ## Through the page
-
-const words_field = "What would you like changed?"
-const reason_field = "Tell the animator more (optional)"
 
 test "a client fixes a typo, which changes nothing else, and the loop gets just the new words"
     with test_tabs {

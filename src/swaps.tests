@@ -5,15 +5,16 @@ import server/scenarios { wait }
 import ./account { sign_in_by_form, signed_in }
 import ./changes
 import ./commissions
-import ./helpers { Cast, confirmed_quote, details, latest, ordering, shows, taken_order }
+import ./helpers {
+  Cast, bill_lines, confirmed_quote, details, latest, ordering, shows, taken_order, why_stopped,
+  words_field,
+}
 import ./main { play }
 import ./payments
 import ./shop { edit_shop }
 import ./work
 
 with scenarios, test_tabs
-
-const why = "this has changed since you opened it"
 
 // Changing a password signs out every other device, including the cast's.
 fn Cast.end_session(edit self, name: Str, tab: BrowserTab) {
@@ -53,7 +54,7 @@ test "approving a stage much later goes through, and doesn't excuse a swapped of
     tab.click("Approve motion")
     expect cast.phase() == :drawing(:lines)
     tab.click("Confirm offer")
-    expect cast.total() == 36 and tab.has_text(css("body"), why)
+    expect cast.total() == 36 and tab.has_text(css("body"), why_stopped)
     tab.click("Confirm offer")
     expect cast.total() == 454
   })
@@ -78,7 +79,7 @@ test "after an outage or signing in again, an offer is stopped just if it was re
 
     tab.click("Confirm offer")
     if is_replaced {
-      expect cast.total() == 36 and tab.has_text(css("body"), why)
+      expect cast.total() == 36 and tab.has_text(css("body"), why_stopped)
       tab.click("Confirm offer")
     }
 
@@ -98,7 +99,7 @@ test "an offer is stopped if the words were reworded while the animator was sign
     cast.reword("Give her a castle")
     sign_in_again(desk, "admin")
     desk.click("Send offer")
-    expect details(cast.ann, cast.id).offered is none and desk.has_text(css("dialog"), why)
+    expect details(cast.ann, cast.id).offered is none and desk.has_text(css("dialog"), why_stopped)
   })
 }
 
@@ -114,7 +115,7 @@ test "recording a payment much later doesn't excuse a swapped change" {
     record_payment(desk)
     expect details(cast.ann, cast.id).summary.paid == 5
     desk.click("Accept change")
-    expect cast.total() == 36 and desk.has_text(css("body"), why)
+    expect cast.total() == 36 and desk.has_text(css("body"), why_stopped)
     desk.click("Accept change")
     expect cast.total() == 66
   })
@@ -152,18 +153,17 @@ test "a payment stops each of the client's buttons once, though it swaps nothing
     for is_stopped in [true, false] {
       tab.click("Withdraw change")
       expect (details(cast.ann, cast.id).request is not none) == is_stopped
-      expect tab.has_text(css("body"), why) == is_stopped
+      expect tab.has_text(css("body"), why_stopped) == is_stopped
     }
 
     for is_stopped in [true, false] {
       tab.click("Cancel commission")
       tab.click("Yes, cancel it")
       expect cast.phase() == if is_stopped { :reviewing(:sketch) } else { :canceled }
-      expect tab.has_text(css("body"), why) == is_stopped
+      expect tab.has_text(css("body"), why_stopped) == is_stopped
     }
 
-    expect tab.texts(css(".bill .receipt > div"))
-      == ["Sketch $6", "Total $6", "Paid $5", "Left to pay $1"]
+    expect bill_lines(tab) == ["Sketch $6", "Total $6", "Paid $5", "Left to pay $1"]
   })
 }
 
@@ -180,7 +180,7 @@ test "a quote that goes away and comes back the same is stopped, though it isn't
     expect shows(tab, "Redo sketch") and not tab.has_text(css("body"), "this is a new quote")
 
     tab.click("Confirm quote")
-    expect details(cast.ann, cast.id).request is none and tab.has_text(css("body"), why)
+    expect details(cast.ann, cast.id).request is none and tab.has_text(css("body"), why_stopped)
     tab.click("Confirm quote")
     expect confirmed_quote(details(cast.ann, cast.id))?.added_price() == 18
   })
@@ -240,7 +240,7 @@ fn Cast.lead_up_to(edit self, decision: Decision) -> BrowserTab {
     }
     :reword => {
       tab.click("Reword")
-      tab.type("What would you like changed?", "Give her a scarf")
+      tab.type(words_field, "Give her a scarf")
     }
     :record => {
       tab.click("Record a payment")
@@ -345,7 +345,7 @@ test "whatever came between, a first press is stopped just if something was swap
     before = cast.steps_taken()
     if is_swapped {
       tab.click(decision.label)
-      expect cast.steps_taken() == before and tab.has_text(css("body"), why)
+      expect cast.steps_taken() == before and tab.has_text(css("body"), why_stopped)
     }
 
     tab.click(decision.label)

@@ -1,11 +1,14 @@
 // Changes in the client's own words. The plainest loop's stages cost $6, $12, $10 and $8.
-import test_tabs { BrowserTab, css }
+import test_tabs { css }
 import server/scenarios { kill, start, wait }
 import ../share/prices { Usd }
 import ../share/storefront { suggested_shop }
 import ./account { joined }
 import ./changes
-import ./helpers { Cast, Lag, cancel_by, details, latest, ordering, race, shows, taken_order }
+import ./helpers {
+  Cast, Lag, bill_lines, cancel_by, details, latest, ordering, quote_lines, race, reason_field,
+  shows, taken_order, words_field,
+}
 import ./ledger
 import ./main { play }
 import ./orders
@@ -332,13 +335,13 @@ test "a client asks in their own words, and both lists say that it needs an offe
     tab.click("In your own words")
     expect not tab.is_visible("Length: 4 seconds")
     for words in [" \u{3000}", "🎩".repeat(201)] {
-      tab.type("What would you like changed?", words)
+      tab.type(words_field, words)
       tab.click("Ask for an offer")
       expect tab.is_visible("Describe it in up to 200 characters.")
     }
 
-    tab.type("What would you like changed?", "Give her a hat")
-    tab.type("Tell the animator more (optional)", "It's cold out.")
+    tab.type(words_field, "Give her a hat")
+    tab.type(reason_field, "It's cold out.")
     tab.click("Ask for an offer")
     expect tab.texts(css(".waiting-change .written"))
       == ["“Give her a hat”", "The reason: It's cold out."]
@@ -353,10 +356,6 @@ test "a client asks in their own words, and both lists say that it needs an offe
   })
 }
 
-fn lines_in(tab: BrowserTab, place: Str) -> List<Text> {
-  tab.texts(css("{place} .quote .receipt > div"))
-}
-
 test "the animator sees an offer's quote before sending it, and can replace it" with test_tabs {
   play(() => {
     cast = taken_order()
@@ -367,11 +366,12 @@ test "the animator sees an offer's quote before sending it, and can replace it" 
     expect desk.texts(css(".waiting-change button")) == ["Make an offer", "Decline"]
     desk.click("Make an offer")
     desk.type("Earliest stage that it affects", "Motion")
-    expect lines_in(desk, "dialog") == ["Redo motion +$12", "Added price $12", "New total $48"]
+    expect quote_lines(desk, place: "dialog")
+      == ["Redo motion +$12", "Added price $12", "New total $48"]
     for extra in ["-1", "0.005", "1000.01", ""] {
       desk.type("Extra per stage, in dollars", extra)
       desk.click("Send offer")
-      expect lines_in(desk, "dialog") == [] and details(cast.ann, cast.id).offered is none
+      expect quote_lines(desk, place: "dialog") == [] and details(cast.ann, cast.id).offered is none
     }
 
     desk.type("Extra per stage, in dollars", "1.50")
@@ -385,18 +385,19 @@ test "the animator sees an offer's quote before sending it, and can replace it" 
       "Added price $16.50",
       "New total $52.50",
     ]
-    expect lines_in(desk, "dialog") == lines
+    expect quote_lines(desk, place: "dialog") == lines
     desk.click("Send offer")
-    expect desk.is_visible("ann has an offer to confirm") and lines_in(desk, "main") == lines
+    expect desk.is_visible("ann has an offer to confirm")
+      and quote_lines(desk, place: "main") == lines
 
     tab = cast.ann.open_tab(desk.address())
-    expect lines_in(tab, "main") == lines
+    expect quote_lines(tab, place: "main") == lines
       and tab.is_visible("The animator's note: It has to bounce.")
     desk.click("Replace offer")
     desk.type("Earliest stage that it affects", "Color")
     desk.click("Send offer")
     expect shows(tab, "From color on, with an extra of $1.50 a stage")
-    expect lines_in(tab, "main").has("New total $37.50")
+    expect quote_lines(tab, place: "main").has("New total $37.50")
 
     for screen in [copy desk, copy tab] { screen.visit("/") }
     expect desk.texts(css(".ticket .badge")) == ["To draw", "Waiting for the client"]
@@ -433,7 +434,7 @@ test "a client is shown the new quote if a stage is finished first, and is bille
     tab = cast.ann.open_tab("/commissions/{cast.id}")
     cast.offer(:sketch, 1.50)
     expect shows(tab, "You have an offer")
-    expect lines_in(tab, "main")
+    expect quote_lines(tab, place: "main")
       == ["Redo sketch +$6", "Price difference +$6", "Added price $12", "New total $48"]
 
     // Either the new quote reaches the page first, or the press does and is overtaken on its way.
@@ -450,7 +451,7 @@ test "a client is shown the new quote if a stage is finished first, and is bille
     }
 
     expect shows(tab, "Redo motion") and cast.total() == 36
-    expect lines_in(tab, "main") == [
+    expect quote_lines(tab, place: "main") == [
       "Redo sketch +$6",
       "Redo motion +$12",
       "Price difference +$6",
@@ -459,7 +460,7 @@ test "a client is shown the new quote if a stage is finished first, and is bille
     ]
     wait(5s)
     tab.click("Confirm offer")
-    expect tab.texts(css(".bill .receipt > div"))[..6] == [
+    expect bill_lines(tab)[..6] == [
       "Sketch $7.50",
       "Motion $13.50",
       "Clean lines $11.50",
@@ -545,7 +546,7 @@ test "a later change keeps a wish or drops it, and waits for the animator" with 
     tab.click("Drop “Give her a hat”")
     if not sequel.drops_hat { tab.click("Drop “Give her a hat”") }
     if sequel.is_longer { tab.click("Length: 4 seconds") }
-    expect lines_in(tab, "main")[..sequel.lines.size] == sequel.lines
+    expect quote_lines(tab, place: "main")[..sequel.lines.size] == sequel.lines
     tab.click("Confirm quote")
     expect tab.texts(css(".what"))[0] == sequel.told and cast.total() == 60
 
