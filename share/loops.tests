@@ -1,12 +1,23 @@
 import ./storefront { suggested_shop }
 
-// Picks from the suggested prices, where a choice's id starts with its option's.
-pub fn loop_with(choice_ids: [Int]) -> Loop {
-  Loop.choose(suggested_shop.prices, Map.of(choice_ids, id => (id / 10, id)))
+// The choices that tests make from the suggested prices, with their ids there.
+pub table Suggested | option_id: Int | choice_id: Int {
+  two_characters    | 1              | 12
+  three_characters  | 1              | 13
+  four_seconds      | 2              | 22
+  six_seconds       | 2              | 23
+  full_scene        | 3              | 33
+  flat              | 4              | 41
+  cel_shaded        | 4              | 42
+}
+
+// Every other option gets its first choice, which is the cheapest.
+pub fn loop_with(choices: [Suggested]) -> Loop {
+  Loop.choose(suggested_shop.prices, Map.of(choices, it => (it.option_id, it.choice_id)))
 }
 
 test "an extra is added to its option's stage and each later one" {
-  two_in_a_scene = loop_with([12, 33])
+  two_in_a_scene = loop_with([:two_characters, :full_scene])
   expect Stage.all.map(stage => two_in_a_scene.stage_price(stage)) == [9, 15, 20, 18]
   expect two_in_a_scene.price() == 62 and two_in_a_scene.price_of_first(2) == 24
   expect loop_with([]).price() == 36
@@ -27,7 +38,7 @@ test "extras add up to the cent, in any order, and when they share a stage" {
 }
 
 test "a loop is only on offer with every option, and at the listed prices" {
-  var forged = loop_with([12, 33])
+  var forged = loop_with([:two_characters, :full_scene])
   expect forged.is_offered_by(suggested_shop.prices)
   match each(0..5) {
     0 => forged.base.color = 1
@@ -46,7 +57,7 @@ pub const hat = Wish { id: 1, words: "Give her a hat", stage: :sketch, extra: 1.
 pub const sparkles = Wish { id: 2, words: "Add sparkles", stage: :lines, extra: 2 }
 
 test "a wish's extra is added to its stage and each later one" {
-  animation = wishing(loop_with([42]), [hat, sparkles])
+  animation = wishing(loop_with([:cel_shaded]), [hat, sparkles])
   expect Stage.all.map(stage => animation.stage_price(stage)) == [7.50, 13.50, 13.50, 17.50]
   expect animation.price() == 52
 }

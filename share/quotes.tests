@@ -1,27 +1,27 @@
-import ./loops { hat, loop_with, sparkles, wishing }
+import ./loops { Suggested, hat, loop_with, sparkles, wishing }
 
 // The plainest loop's stages cost $6, $12, $10 and $8.
-fn from_plain(choice_ids: [Int], finished: StageCount) -> Quote {
-  Quote { was: loop_with([]), wanted: loop_with(choice_ids), finished }
+fn from_plain(choices: [Suggested], finished: StageCount) -> Quote {
+  Quote { was: loop_with([]), wanted: loop_with(choices), finished }
 }
 
 test "a longer loop is charged for the finished stages from motion onward" {
-  expect [0, 1, 2, 3, 4].map(finished => from_plain([22], finished).redo_charge())
+  expect [0, 1, 2, 3, 4].map(finished => from_plain([:four_seconds], finished).redo_charge())
     == [0, 0, 12, 22, 30]
 
-  quote = from_plain([22], 3)
+  quote = from_plain([:four_seconds], 3)
   expect quote.reopened() == [:motion, :lines]
   expect quote.kept() == 1 and quote.difference() == 15 and quote.added_price() == 37
 }
 
 test "two options that change together don't pay for a stage twice" {
-  quote = from_plain([22, 33], 4)
+  quote = from_plain([:four_seconds, :full_scene], 4)
   expect quote.affected() == some(:motion) and quote.redo_charge() == 30
   expect quote.swaps().map(swap => Text(swap.wanted.choice.label)) == ["4 seconds", "Full scene"]
 }
 
 test "a cheaper choice pays for the work as it was drawn, and takes the difference off" {
-  quote = Quote { was: loop_with([13]), wanted: loop_with([]), finished: 1 }
+  quote = Quote { was: loop_with([:three_characters]), wanted: loop_with([]), finished: 1 }
   expect quote.redo_charge() == 12 and quote.difference() == -24 and quote.added_price() == -12
 }
 
@@ -31,8 +31,8 @@ test "changing nothing reopens nothing" {
 }
 
 test "a quote goes out of date when a stage is finished, even at the same price" {
-  expect from_plain([42], 1).added_price() == from_plain([42], 2).added_price()
-  expect from_plain([42], 1) != from_plain([42], 2)
+  expect from_plain([:cel_shaded], 1).added_price() == from_plain([:cel_shaded], 2).added_price()
+  expect from_plain([:cel_shaded], 1) != from_plain([:cel_shaded], 2)
 }
 
 test "a wish is charged for the finished stages from its own onward, at what they cost before it" {
@@ -50,9 +50,9 @@ test "a wish with no extra still reopens its stages, whether it's added or dropp
 
 test "a wish that's kept reopens nothing, and one that's dropped with a swap isn't charged twice" {
   was = wishing(loop_with([]), [hat])
-  keeping = Quote { was, wanted: wishing(loop_with([22]), [hat]), finished: 2 }
+  keeping = Quote { was, wanted: wishing(loop_with([:four_seconds]), [hat]), finished: 2 }
   expect keeping.redo_charge() == 13.50 and keeping.difference() == 15
-  dropping = Quote { was, wanted: loop_with([22]), finished: 2 }
+  dropping = Quote { was, wanted: loop_with([:four_seconds]), finished: 2 }
   expect dropping.redo_charge() == 21 and dropping.difference() == 9
 }
 

@@ -1,7 +1,7 @@
 import server/access_test { Customer }
 import server/scenarios { Reply, TestClient, anonymous, checkpoint, wait }
 import server/two_worlds
-import ../share/loops { loop_with }
+import ../share/loops { Suggested, loop_with }
 import ../share/storefront { suggested_shop }
 import ../share/writing { Link }
 import ./account { joined, signed_in }
@@ -55,7 +55,9 @@ test "one client can't tell what another has said or asked to change" with scena
     cast.finish()
     _ = worlds.secretly(owner: cast.ann, outsiders: [bo, anonymous()], () => {
       cast.ann.send(Server.conversation.write(cast.id, "It's a birthday surprise."))
-      cast.ann.post_call(Server.changes.ask(cast.id, cast.quote([13]), "Add her sisters."))
+      cast.ann.post_call(
+        Server.changes.ask(cast.id, cast.quote([:three_characters]), "Add her sisters.")
+      )
     })
 
     try_calls_with_arguments(bo, cast)
@@ -95,11 +97,18 @@ test "one client can't tell another's waiting words, or that they were reworded"
 }
 
 // Everything that the client and the animator put into a commission.
-data Story { brief: Brief, choice_ids: List<Int>, art: Link, note: Note, paid: Amount, stages: Int }
+data Story {
+  brief: Brief,
+  choices: List<Suggested>,
+  art: Link,
+  note: Note,
+  paid: Amount,
+  stages: Int,
+}
 
 const cat_story = Story {
   brief: Brief { title: "Cat", idea: "A cat that hops.", reference: "https://refs.example/cat" },
-  choice_ids: [12],
+  choices: [:two_characters],
   art: "https://art.example/cat",
   note: "The tail was hard.",
   paid: 5,
@@ -108,7 +117,7 @@ const cat_story = Story {
 
 const dragon_story = Story {
   brief: Brief { title: "Dragons", idea: "Three dragons take a nap.", reference: none },
-  choice_ids: [13, 22, 33, 42],
+  choices: [:three_characters, :four_seconds, :full_scene, :cel_shaded],
   art: "https://other.example/dragons",
   note: "I added some smoke.",
   paid: 70.25,
@@ -118,7 +127,7 @@ const dragon_story = Story {
 // Returns the reply to the order, which has its id.
 fn Story.act_out(self, kit: TestClient, ann: TestClient) -> Reply {
   seen = Seen.of(suggested_shop.prices)
-  placed = ann.post_call(Server.orders.place(seen, loop_with(@choice_ids), @brief))
+  placed = ann.post_call(Server.orders.place(seen, loop_with(@choices), @brief))
   id = copy ann.send(Server.commissions.mine())[0].id
   kit.send(Server.orders.take_on(latest(kit, id)))
   kit.send(Server.payments.record(latest(kit, id), @paid, false))
@@ -171,7 +180,7 @@ test "what's written about a commission is never mailed or logged" with scenario
     cast.reword("Give her a fedora", reason: "It's drizzling now.")
     cast.offer(:sketch, 1, note: "Brims are fiddly.")
     cast.confirm_offer()
-    ann.send(Server.changes.ask(id, cast.quote([13]), "Add her sisters."))
+    ann.send(Server.changes.ask(id, cast.quote([:three_characters]), "Add her sisters."))
     wait(1m)
 
     expect since.places_reached("Ready for your approval") == [:mail("ann@example.com")]
@@ -236,15 +245,15 @@ fn set_up_users(name: Str) -> Customer {
 fn go_through_changes(cast: Cast) {
   Cast { kit, ann, id } = cast
   kit.send(Server.orders.take_on(latest(kit, id)))
-  cast.ask([22])
+  cast.ask([:four_seconds])
   cast.finish()
-  ann.send(Server.changes.confirm(id, cast.quote([22])))
+  ann.send(Server.changes.confirm(id, cast.quote([:four_seconds])))
   cast.accept()
   cast.ask_in_words("Add sparkels")
   cast.reword("Add sparkles")
   cast.offer(:color, 4)
   cast.confirm_offer()
-  cast.ask([42])
+  cast.ask([:cel_shaded])
 }
 
 // Nor can it make up a bill.

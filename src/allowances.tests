@@ -21,7 +21,7 @@ fn write(author: TestClient, id: Str, count: Int = 1) {
 
 fn ask_and_withdraw(cast: Cast, count: Int) {
   for _ in 0..count {
-    cast.ask([22])
+    cast.ask([:four_seconds])
     cast.ann.send(Server.changes.withdraw(latest(cast.ann, cast.id)))
   }
 }
@@ -46,7 +46,7 @@ test "a client can send 50 messages in 24 hours, over all their commissions" {
     }
 
     cat.get_through(1)
-    ann.send(Server.changes.ask(cat.id, cat.quote([22]), "It's over too soon."))
+    ann.send(Server.changes.ask(cat.id, cat.quote([:four_seconds]), "It's over too soon."))
     write(kit, cat.id)
 
     wait(23h + 59m)
@@ -60,13 +60,13 @@ test "a client can ask for ten changes in 24 hours, and a new quote isn't one" {
   play(() => {
     cast = taken_order()
     ask_and_withdraw(cast, 9)
-    cast.ask([22])
+    cast.ask([:four_seconds])
     cast.finish()
-    cast.ann.send(Server.changes.confirm(cast.id, cast.quote([22])))
+    cast.ann.send(Server.changes.confirm(cast.id, cast.quote([:four_seconds])))
     cast.ann.send(Server.changes.withdraw(latest(cast.ann, cast.id)))
 
     (size, shown, since) = (history_size(cast), details(cast.ann, cast.id), quiet_checkpoint())
-    expect cast.ask([22]) fails e and e.message == asks_today
+    expect cast.ask([:four_seconds]) fails e and e.message == asks_today
     expect history_size(cast) == size and details(cast.ann, cast.id) == shown
     expect mail_to("admin", since) == []
   })
@@ -87,7 +87,7 @@ test "an ask in words counts as a change, but not one that's refused, and an off
     for _ in 0..each(3, 300) { cast.offer(:sketch, 1, note: "How's this?") }
     cast.confirm_offer()
     expect cast.total() == 40
-    expect cast.ask([22]) fails e and e.message == asks_today
+    expect cast.ask([:four_seconds]) fails e and e.message == asks_today
     expect cast.ask_in_words("And a scarf") fails e and e.message == asks_today
     write(cast.kit, id)
   })
@@ -121,7 +121,7 @@ test "a rewording doesn't count as a change" {
     for count in 2..=4 { cast.reword("Give her {count} hats") }
     cast.ann.send(Server.changes.withdraw(latest(cast.ann, cast.id)))
     ask_and_withdraw(cast, 1)
-    expect cast.ask([22]) fails e and e.message == asks_today
+    expect cast.ask([:four_seconds]) fails e and e.message == asks_today
   })
 }
 
@@ -164,7 +164,7 @@ test "each side has 250 messages of its own, and can still change the loop after
     expect write(ann, id) fails e and e.message == messages_for_good
 
     expect history_size(cast) == 502
-    cast.ask([22])
+    cast.ask([:four_seconds])
     cast.accept()
     cast.get_through(4)
   })
@@ -248,7 +248,7 @@ fn send(cast: Cast, sending: Sending, edit rng: random.Rng) -> Answer {
   }
 
   asking = if rng.below(2) == 0 {
-    Server.changes.ask(id, cast.quote([22]), "A reason")
+    Server.changes.ask(id, cast.quote([:four_seconds]), "A reason")
   } else {
     Server.wishes.ask(id, "Give her a hat", "A reason")
   }

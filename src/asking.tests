@@ -50,7 +50,7 @@ test "the entries outlast a change that's declined, and start over after one tha
     tab.type(words_field, "Give her a hat")
 
     for is_accepted in [false, true] {
-      cast.ask([42])
+      cast.ask([:cel_shaded])
       expect shows(tab, "You can't ask for a change right now")
       if is_accepted {
         cast.accept()
@@ -119,7 +119,7 @@ test "after any entries and switches, each tab is as it was left, and only its o
     match request.change {
       :in_words(sent, _) => expect is_in_words and sent == words
       :listed(quote) => {
-        expect not is_in_words and quote.wanted.picks == loop_with([12]).picks
+        expect not is_in_words and quote.wanted.picks == loop_with([:two_characters]).picks
         expect quote.wanted.wishes.is_empty() == is_dropped
       }
     }

@@ -74,7 +74,7 @@ test "the week starts over when a stage is marked done again, and a redo is alwa
     Cast { kit, id, .. } = cast
     cast.get_through(2)
     kit.send(Server.payments.record(latest(kit, id), 30, false))
-    cast.ask([12])
+    cast.ask([:two_characters])
     cast.accept()
     cast.finish()
     wait(8 * 24h)

@@ -1,6 +1,6 @@
 import test_tabs { css }
 import server/scenarios { kill, start }
-import ../share/loops { Loop, hat, loop_with }
+import ../share/loops { Loop, Suggested, hat, loop_with }
 import ../share/prices { BasePrices, Choice, Option, PriceList }
 import ./account { joined }
 import ./commission { Brief }
@@ -14,15 +14,15 @@ import ./work
 
 with scenarios
 
-// The plainest loop's stages cost $6, $12, $10 and $8. Choice 22 makes it 4 seconds long, which is
-// settled at motion and costs $15 more.
+// The plainest loop's stages cost $6, $12, $10 and $8. Making it four seconds long is settled at
+// motion, and costs $15 more.
 
 test "an accepted change reopens the finished stages from its own onward, and adds their price" {
   play(() => {
     cast = taken_order()
     cast.get_through(2)
     cast.finish()
-    cast.ask([22])
+    cast.ask([:four_seconds])
     expect cast.total() == 36
     cast.accept()
     kill()
@@ -38,7 +38,7 @@ test "a change before its stage is done costs what ordering it would have" {
   play(() => {
     cast = taken_order()
     cast.get_through(1)
-    cast.ask([22])
+    cast.ask([:four_seconds])
     cast.accept()
     expect cast.total() == 51 and cast.phase() == :drawing(:motion)
   })
@@ -48,7 +48,7 @@ test "a quote can't be confirmed once another stage is finished, even at the sam
   play(() => {
     cast = taken_order()
     cast.get_through(1)
-    shown = cast.quote([each(22, 42)])
+    shown = cast.quote([each(Suggested.four_seconds, :cel_shaded)])
     cast.finish()
     expect cast.ann.send(Server.changes.ask(cast.id, shown, "")) fails e
       and e.message.contains("The work has moved on since that quote.")
@@ -60,16 +60,16 @@ test "a stage that's finished before the animator answers needs a new quote too"
   play(() => {
     cast = taken_order()
     cast.get_through(1)
-    first = cast.quote([22])
-    cast.ask([22])
+    first = cast.quote([:four_seconds])
+    cast.ask([:four_seconds])
     cast.finish()
     expect cast.accept() fails e and e.message == "The client has to confirm a new quote first."
     expect cast.ann.send(Server.changes.confirm(cast.id, first)) fails e
       and e.message.contains("moved on")
-    expect cast.ann.send(Server.changes.confirm(cast.id, cast.quote([23]))) fails e
+    expect cast.ann.send(Server.changes.confirm(cast.id, cast.quote([:six_seconds]))) fails e
       and e.message.contains("a different change")
 
-    cast.ann.send(Server.changes.confirm(cast.id, cast.quote([22])))
+    cast.ann.send(Server.changes.confirm(cast.id, cast.quote([:four_seconds])))
     cast.accept()
     expect cast.total() == 63
   })
@@ -80,10 +80,10 @@ test "a client isn't charged for a stage that the animator has taken back" {
     cast = taken_order()
     cast.get_through(1)
     cast.finish()
-    cast.ask([22])
+    cast.ask([:four_seconds])
     cast.kit.send(Server.work.unfinish(latest(cast.kit, cast.id)))
     expect cast.accept() fails e and e.message.contains("new quote")
-    cast.ann.send(Server.changes.confirm(cast.id, cast.quote([22])))
+    cast.ann.send(Server.changes.confirm(cast.id, cast.quote([:four_seconds])))
     cast.accept()
     expect cast.total() == 51
   })
@@ -93,12 +93,12 @@ test "a made-up quote is refused" {
   play(() => {
     cast = taken_order()
     cast.get_through(2)
-    var forged = copy cast.quote([22]).value
+    var forged = copy cast.quote([:four_seconds]).value
     trick = each(0..5)
     match trick {
       0 => forged.finished = 0
       1 => forged.wanted.picks[1].choice.extra = 0
-      2 => forged.was = loop_with([23])
+      2 => forged.was = loop_with([:six_seconds])
       3 => forged.wanted.wishes = [hat]
       else => forged.wanted = loop_with([])
     }
@@ -113,11 +113,11 @@ test "a made-up quote is refused" {
 test "the animator can't accept a change that has been swapped for another" {
   play(() => {
     cast = taken_order()
-    cast.ask([22])
-    expect cast.ask([13]) fails e and e.message == "A change is already waiting."
+    cast.ask([:four_seconds])
+    expect cast.ask([:three_characters]) fails e and e.message == "A change is already waiting."
     shown = latest(cast.kit, cast.id)
     cast.ann.send(Server.changes.withdraw(latest(cast.ann, cast.id)))
-    cast.ask([13])
+    cast.ask([:three_characters])
     expect cast.kit.send(Server.changes.accept(shown)) fails e and e.code == "changed_elsewhere"
   })
 }
@@ -129,9 +129,9 @@ test "if a client confirms just as the animator finishes, only one of them gets 
   play(() => {
     cast = taken_order()
     Cast { kit, ann, id } = cast
-    if is_second_quote { cast.ask([22]) }
+    if is_second_quote { cast.ask([:four_seconds]) }
     cast.get_through(1)
-    quote = cast.quote([22])
+    quote = cast.quote([:four_seconds])
     confirming = if is_second_quote {
       Server.changes.confirm(id, quote)
     } else {
@@ -158,7 +158,7 @@ test "a change is charged once, even if the server crashes or its disk fails" {
   play(() => {
     cast = taken_order()
     cast.get_through(2)
-    cast.ask([22])
+    cast.ask([:four_seconds])
     seen = latest(cast.kit, cast.id)
     same_call = cast.kit.with_header("idempotency-key", "accepting")
     _ = simulate(() => same_call.post_call(Server.changes.accept(seen)))
@@ -211,7 +211,8 @@ test "the largest price list can be saved, ordered from and changed, with the lo
 test "a client tries out changes, and the animator accepts the quote that they confirm"
     with test_tabs {
   play(() => {
-    cast = taken_order([12])  // With two characters, the stages cost $9, $15, $13 and $11.
+    // With two characters, the stages cost $9, $15, $13 and $11.
+    cast = taken_order([:two_characters])
     cast.get_through(2)
     cast.finish()
     tab = cast.ann.open_tab("/commissions/{cast.id}")
@@ -262,7 +263,7 @@ test "a client tries out changes, and the animator accepts the quote that they c
 
 test "a cheaper choice shows the price dropping" with test_tabs {
   play(() => {
-    cast = taken_order([13])
+    cast = taken_order([:three_characters])
     cast.finish()
     tab = cast.ann.open_tab("/commissions/{cast.id}/change")
     tab.click("Characters: One")
@@ -309,7 +310,7 @@ test "a waiting change gets a new quote, which has to be confirmed before it's a
   play(() => {
     cast = taken_order()
     cast.get_through(1)
-    cast.ask([22])
+    cast.ask([:four_seconds])
     address = "/commissions/{cast.id}"
     (desk, tab) = (cast.kit.open_tab(address), cast.ann.open_tab(address))
     desk.click("Mark motion done")
@@ -332,7 +333,7 @@ test "a change that's declined or withdrawn leaves the loop as it was" with test
   play(() => {
     cast = taken_order()
     cast.get_through(2)
-    cast.ask([22])
+    cast.ask([:four_seconds])
     if each(true, false) {
       desk = cast.kit.open_tab("/commissions/{cast.id}")
       desk.click("Decline")
@@ -351,11 +352,11 @@ test "an animator who is about to accept is stopped if the change is swapped mea
   play(() => {
     cast = taken_order()
     cast.get_through(3)
-    cast.ask([42])
+    cast.ask([:cel_shaded])
     desk = cast.kit.open_tab("/commissions/{cast.id}")
     cast.ann.send(Server.changes.withdraw(latest(cast.ann, cast.id)))
     expect shows(desk, "withdrew the change")
-    cast.ask([13])
+    cast.ask([:three_characters])
     expect shows(desk, "One → Three")
     desk.click("Accept change")
     expect cast.phase() == :drawing(:color)
@@ -369,7 +370,7 @@ test "a change screen that has slept through another change doesn't ask to undo 
     cast = taken_order()
     tab = cast.ann.open_tab("/commissions/{cast.id}/change")
     tab.hide()
-    cast.ask([12])
+    cast.ask([:two_characters])
     cast.accept()
     tab.show()
     tab.click("Shading: Cel shaded")

@@ -1,4 +1,4 @@
-import ../share/loops { loop_with }
+import ../share/loops { Suggested, loop_with }
 import ../share/storefront { suggested_shop }
 
 // The plainest loop, whose stages cost $6, $12, $10 and $8.
@@ -14,16 +14,12 @@ pub fn sample(finished: StageCount, approved: StageCount) -> Commission {
   }
 }
 
-pub fn quote_on(commission: Commission, choice_ids: [Int]) -> Quote {
-  Quote {
-    was: commission.animation,
-    wanted: loop_with(choice_ids),
-    finished: commission.finished(),
-  }
+pub fn quote_on(commission: Commission, choices: [Suggested]) -> Quote {
+  Quote { was: commission.animation, wanted: loop_with(choices), finished: commission.finished() }
 }
 
-pub fn asking(was: Commission, choice_ids: [Int]) -> Commission {
-  Commission { ..was, request: Request { change: :listed(quote_on(was, choice_ids)), reason: "" } }
+pub fn asking(was: Commission, choices: [Suggested]) -> Commission {
+  Commission { ..was, request: Request { change: :listed(quote_on(was, choices)), reason: "" } }
 }
 
 pub fn asking_in_words(was: Commission, words: Words) -> Commission {
@@ -46,21 +42,25 @@ pub fn with_change(was: Commission, quote: Quote) -> Commission {
 
 test "a change is charged for a finished stage even if it isn't approved yet" {
   before = sample(3, 2)
-  after = with_change(before, quote_on(before, [22]))
+  after = with_change(before, quote_on(before, [:four_seconds]))
   expect after.finished() == 1 and after.approved == 1 and after.stage() == some(:motion)
   expect after.redo_charges() == 22 and after.total() == 73
 }
 
 test "a second change doesn't pay again for stages that the first has reopened" {
   done = sample(4, 4)
-  longer = with_change(done, quote_on(done, [22]))
+  longer = with_change(done, quote_on(done, [:four_seconds]))
   expect longer.holds_a_slot() and not done.holds_a_slot()
-  expect with_change(longer, quote_on(longer, [23])).redo_charges() == 30
+  expect with_change(longer, quote_on(longer, [:six_seconds])).redo_charges() == 30
 }
 
 test "a canceled commission costs its finished stages and its redo charges" {
   before = sample(2, 1)
-  canceled = Commission { ..with_change(before, quote_on(before, [22])), status: :canceled }
+  canceled = Commission {
+    ..with_change(before, quote_on(before, [:four_seconds])),
+    status: :canceled,
+  }
+
   expect canceled.total() == 18
   expect Commission { ..sample(0, 0), status: :declined }.total() == 0
 }
@@ -73,7 +73,7 @@ test "the animator can bill an unapproved stage from exactly 168 hours after it 
 }
 
 test "a change that was waiting in an earlier release is a listed one, with its quote and reason" {
-  quote = quote_on(sample(2, 1), [22])
+  quote = quote_on(sample(2, 1), [:four_seconds])
   expect Request.upgrade(RequestV1 { quote, reason: "It's over too soon." })
     == Request { change: :listed(quote), reason: "It's over too soon." }
 }

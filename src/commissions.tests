@@ -26,14 +26,17 @@ fn take_any_step(cast: Cast) {
     :finish => cast.finish()
     :unfinish => kit.send(Server.work.unfinish(latest(kit, id)))
     :approve => cast.approve()
-    :ask_for_change => cast.ask([13])
+    :ask_for_change => cast.ask([:three_characters])
     :ask_in_words => cast.ask_in_words("Give her a hat")
     :reword => cast.reword("Give her {shown.version.revision} hats")
     :make_offer => cast.offer(:sketch, 1)
     :confirm_offer => cast.confirm_offer()
     :confirm_quote => {
       quote = confirmed_quote(shown) else panic("a listed change is waiting")
-      cast.ann.send(Server.changes.confirm(id, cast.quote(quote.wanted.chosen().values())))
+      ann.send(Server.changes.confirm(id, Seen.of(Quote {
+        ..quote,
+        finished: shown.summary.finished,
+      })))
     }
     :withdraw_change => ann.send(Server.changes.withdraw(latest(ann, id)))
     :accept_change => cast.accept()
@@ -59,7 +62,7 @@ test "after any two steps elsewhere, a button that the person saw before them st
   play(() => {
     cast = taken_order()
     if each(true, false) { cast.finish() }
-    if each(true, false) { cast.ask([12]) }
+    if each(true, false) { cast.ask([:two_characters]) }
     person = if each(true, false) { copy cast.ann } else { copy cast.kit }
     tab = person.open_tab("/commissions/{cast.id}")
     at_first = decisions_on(tab)

@@ -15,11 +15,11 @@ test "the history tells the whole story, and a guardian can read it but not act"
   play(() => {
     cast = taken_order()
     cast.get_through(1)
-    cast.ask([12, 42])
+    cast.ask([:two_characters, :cel_shaded])
     cast.finish()
-    cast.ann.send(Server.changes.confirm(cast.id, cast.quote([12, 42])))
+    cast.ann.send(Server.changes.confirm(cast.id, cast.quote([:two_characters, :cel_shaded])))
     cast.accept()
-    cast.ask([13, 42])
+    cast.ask([:three_characters, :cel_shaded])
     cast.kit.send(Server.changes.decline(latest(cast.kit, cast.id), "Three won't fit."))
 
     tab = invited("mum", :guardian).0.open_tab("/commissions/{cast.id}")
@@ -74,7 +74,7 @@ test "each entry shows which side made it, whatever their names and roles have b
     cast = taken_order()
     Cast { kit, ann, id } = cast
     cast.get_through(1)
-    cast.ask([12])
+    cast.ask([:two_characters])
     cast.accept()
     kit.send(Server.payments.record(latest(kit, id), 5, false))
     for author in [copy ann, copy kit] { author.send(Server.conversation.write(id, "Hello")) }

@@ -3,7 +3,7 @@ import calls { ExportCall, Seen }
 import tasks
 import test_tabs { BrowserTab, css }
 import server/scenarios { Reply, TestClient, becomes_true, wait }
-import ../share/loops { loop_with, wishing }
+import ../share/loops { Suggested, loop_with, wishing }
 import ../share/prices { Price, Usd }
 import ../share/quotes { Quote }
 import ../share/stages { Stage }
@@ -19,9 +19,9 @@ import ./shop { open_shop }
 import ./wishes
 import ./work
 
-pub fn ordering(title: Str, choice_ids: [Int] = []) -> ExportCall<Text> {
+pub fn ordering(title: Str, choices: [Suggested] = []) -> ExportCall<Text> {
   brief = Brief { title, idea: "A cat that hops.", reference: none }
-  Server.orders.place(Seen.of(suggested_shop.prices), loop_with(choice_ids), brief)
+  Server.orders.place(Seen.of(suggested_shop.prices), loop_with(choices), brief)
 }
 
 pub fn details(person: TestClient, id: Str) -> Details { person.send(Server.commissions.one(id)) }
@@ -75,13 +75,18 @@ pub fn race<T: Owned>(entrants: [(TestClient, ExportCall<T>)], lags: [Lag]) -> L
 // Kit is the animator, and has taken Ann's order.
 pub data Cast { kit: TestClient, ann: TestClient, id: Text }
 
-pub fn taken_order(choice_ids: [Int] = []) -> Cast {
-  taken_from(open_shop(), joined("ann"), "Hopping cat", choice_ids)
+pub fn taken_order(choices: [Suggested] = []) -> Cast {
+  taken_from(open_shop(), joined("ann"), "Hopping cat", choices)
 }
 
 // The client plays Ann's part, whoever they are.
-pub fn taken_from(kit: TestClient, client: TestClient, title: Str, choice_ids: [Int] = []) -> Cast {
-  id = client.send(ordering(title, choice_ids))
+pub fn taken_from(
+  kit: TestClient,
+  client: TestClient,
+  title: Str,
+  choices: [Suggested] = [],
+) -> Cast {
+  id = client.send(ordering(title, choices))
   kit.send(Server.orders.take_on(latest(kit, id)))
   Cast { kit, ann: client, id }
 }
@@ -97,17 +102,17 @@ pub fn Cast.get_through(self, stage_count: Int) {
 }
 
 // The quote that Ann's screen would show now.
-pub fn Cast.quote(self, choice_ids: [Int]) -> Seen<Quote> {
+pub fn Cast.quote(self, choices: [Suggested]) -> Seen<Quote> {
   shown = details(@ann, @id)
   Seen.of(Quote {
     was: shown.animation,
-    wanted: wishing(loop_with(choice_ids), shown.animation.wishes),
+    wanted: wishing(loop_with(choices), shown.animation.wishes),
     finished: shown.summary.finished,
   })
 }
 
-pub fn Cast.ask(self, choice_ids: [Int]) {
-  @ann.send(Server.changes.ask(@id, @quote(choice_ids), ""))
+pub fn Cast.ask(self, choices: [Suggested]) {
+  @ann.send(Server.changes.ask(@id, @quote(choices), ""))
 }
 
 pub fn Cast.ask_in_words(self, words: Words) { @ann.send(Server.wishes.ask(@id, words, "")) }

@@ -19,8 +19,8 @@ fn quote_for(wish: Wish, finished: StageCount) -> Quote {
 
 // One fair step for each kind of entry.
 fn fair_steps() -> List<Step> {
-  (going, asked) = (sample(1, 1), asking(sample(1, 1), [22]))
-  (quote, motion_done) = (quote_on(going, [22]), sample(2, 1))
+  (going, asked) = (sample(1, 1), asking(sample(1, 1), [:four_seconds]))
+  (quote, motion_done) = (quote_on(going, [:four_seconds]), sample(2, 1))
   overtaken = Commission { ..motion_done, request: asked.request }
   reworded = asking_in_words(going, "A cap")
   [
@@ -33,10 +33,10 @@ fn fair_steps() -> List<Step> {
     step(:approved(:motion), :client, motion_done, sample(2, 2)),
     step(:asked_for_change(quote), :client, going, asked),
     step(
-      :confirmed_new_quote(quote_on(motion_done, [22])),
+      :confirmed_new_quote(quote_on(motion_done, [:four_seconds])),
       :client,
       overtaken,
-      asking(motion_done, [22]),
+      asking(motion_done, [:four_seconds]),
     ),
     step(
       :asked_in_words("Give her a hat"),
@@ -88,9 +88,9 @@ test "an entry can't name another stage, link, quote or amount" {
     :finished(:motion, "https://art.example/other"),
     :unfinished(:sketch),
     :approved(:sketch),
-    :asked_for_change(quote_on(sample(1, 1), [23])),
-    :confirmed_new_quote(quote_on(sample(2, 1), [23])),
-    :accepted_change(quote_on(sample(1, 1), [23])),
+    :asked_for_change(quote_on(sample(1, 1), [:six_seconds])),
+    :confirmed_new_quote(quote_on(sample(2, 1), [:six_seconds])),
+    :accepted_change(quote_on(sample(1, 1), [:six_seconds])),
     :asked_in_words("Give her a cap"),
     :reworded("Give her a hat", false),
     :reworded("Give her a hat", true),

@@ -48,7 +48,7 @@ test "a waiting decision is above the film on a phone, and under it on a wide sc
   play(() => {
     cast = taken_order()
     cast.finish()
-    cast.ask([12])
+    cast.ask([:two_characters])
     for person in [copy cast.ann, copy cast.kit] {
       tab = person.open_tab("/commissions/{cast.id}")
       tab.resize(390, 800)

@@ -13,13 +13,13 @@ test "the ledger lists every commission, and adds up the work and the money" {
     cast = taken_order()
     Cast { kit, id, .. } = cast
     cast.get_through(2)
-    cast.ask([22])
+    cast.ask([:four_seconds])
     cast.accept()
     kit.send(Server.payments.record(latest(kit, id), 5, false))
 
     // Bo pays in advance, and Cy's order is declined.
     wait(24h)
-    fox = joined("bo").send(ordering("Fox", [12]))
+    fox = joined("bo").send(ordering("Fox", [:two_characters]))
     kit.send(Server.payments.record(latest(kit, fox), 20, false))
     wait(24h)
     owl = joined("cy").send(ordering("Owl"))

@@ -31,7 +31,7 @@ test "each side is mailed what the other has done, and a guardian isn't" {
     (cast, _) = (taken_order(), invited("mum", :guardian))
     since = quiet_checkpoint()
     cast.finish()
-    cast.ask([22])
+    cast.ask([:four_seconds])
     expect subjects(mail_to("ann", since)) == ["Ready for your approval: Sketch"]
     expect subjects(mail_to("admin", since)) == ["A change is waiting for your answer"]
     expect mail_to("mum", since) == []
@@ -48,13 +48,13 @@ test "every step mails the other side, except a payment or a withdrawn change" {
     cast = Cast { kit, ann, id }
     kit.send(Server.orders.take_on(latest(kit, id)))
     kit.send(Server.payments.record(latest(kit, id), 5, false))
-    cast.ask([22])
+    cast.ask([:four_seconds])
     cast.get_through(1)
-    ann.send(Server.changes.confirm(id, cast.quote([22])))
+    ann.send(Server.changes.confirm(id, cast.quote([:four_seconds])))
     cast.accept()
-    cast.ask([23])
+    cast.ask([:six_seconds])
     ann.send(Server.changes.withdraw(latest(ann, id)))
-    cast.ask([23])
+    cast.ask([:six_seconds])
     kit.send(Server.changes.decline(latest(kit, id), ""))
     cancel_by(kit, id)
 
@@ -102,7 +102,7 @@ test "a client is mailed when a stage is taken back, since their change needs a 
   play(() => {
     cast = taken_order()
     cast.finish()
-    cast.ask([12])
+    cast.ask([:two_characters])
     since = quiet_checkpoint()
     cast.kit.send(Server.work.unfinish(latest(cast.kit, cast.id)))
     expect subjects(mail_to("ann", since)) == ["Back in progress: Sketch"]

@@ -44,7 +44,7 @@ test "a client can place five orders in a day" {
 
 test "new prices stop an order that was made at the old ones, and leave earlier ones alone" {
   play(() => {
-    Cast { kit, ann, id } = taken_order([12])
+    Cast { kit, ann, id } = taken_order([:two_characters])
     edit_shop(kit, shop => { shop.prices.base.motion = 50 })
     expect ann.send(ordering("Dog")) fails e and e.message.contains("prices have changed")
     expect details(ann, id).summary.total == 48
@@ -54,7 +54,7 @@ test "new prices stop an order that was made at the old ones, and leave earlier 
 test "a loop at made-up prices is refused" {
   play(() => {
     (_, ann) = (open_shop(), joined("ann"))
-    var forged = loop_with([12])
+    var forged = loop_with([:two_characters])
     if each(true, false) { forged.picks[0].choice.extra = 0 } else { forged.wishes = [hat] }
     brief = Brief { title: "Cat", idea: "A cat that hops.", reference: none }
     expect ann.send(Server.orders.place(Seen.of(suggested_shop.prices), forged, brief)) fails e

@@ -8,10 +8,10 @@ with scenarios, test_tabs
 test "the bill has each stage, each redo and what's left to pay" {
   play(() => {
     cast = taken_order()
-    cast.ask([42])  // This comes before any work, so it has no redo line.
+    cast.ask([:cel_shaded])  // This comes before any work, so it has no redo line.
     cast.accept()
     cast.get_through(3)
-    cast.ask([22, 42])
+    cast.ask([:four_seconds, :cel_shaded])
     cast.accept()
     desk = cast.kit.open_tab("/commissions/{cast.id}")
     desk.click("Record a payment")

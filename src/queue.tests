@@ -1,6 +1,7 @@
 import random
 import test_tabs { css }
 import server/scenarios { TestClient, kill, move_clock, start, wait }
+import ../share/loops { loop_with }
 import ../share/storefront { Shop }
 import ./account { joined, signed_in }
 import ./changes
@@ -17,14 +18,16 @@ test "the board puts each commission under its stage, and leaves out those that 
     complete = taken_order()
     complete.get_through(4)
     kit = complete.kit
-    (fox, owl) =
-      (taken_from(kit, joined("bo"), "Fox", [12]), taken_from(kit, joined("cy"), "Owl", [22]))
+    (fox, owl) = (
+      taken_from(kit, joined("bo"), "Fox", [:two_characters]),
+      taken_from(kit, joined("cy"), "Owl", [:four_seconds]),
+    )
     (eel, _) = (taken_from(kit, joined("di"), "Eel"), taken_from(kit, joined("ed"), "Bat"))
-    _ = joined("flo").send(ordering("Yak", [42]))
+    _ = joined("flo").send(ordering("Yak", [:cel_shaded]))
     fox.get_through(1)
-    fox.ask([13])
+    fox.ask([:three_characters])
     owl.get_through(1)
-    owl.ask([23])
+    owl.ask([:six_seconds])
     owl.finish()
     cancel_by(kit, eel.id)
 
@@ -42,7 +45,7 @@ test "the board puts each commission under its stage, and leaves out those that 
 test "a client sees their own loops, and moves up the queue" {
   play(() => {
     first = taken_order()
-    tab = taken_from(first.kit, joined("bo"), "Fox", [12]).ann.open_tab("/")
+    tab = taken_from(first.kit, joined("bo"), "Fox", [:two_characters]).ann.open_tab("/")
     expect tab.texts(css(".loop h3")) == ["Fox"]
     expect tab.texts(css(".facts")) == ["$48 · number 2 in the queue"]
     first.get_through(4)
@@ -50,7 +53,7 @@ test "a client sees their own loops, and moves up the queue" {
     expect first.ann.open_tab("/", browser: "phone").texts(css(".facts")) == ["$36"]
 
     // A change puts a complete loop back at the end.
-    first.ask([42])
+    first.ask([:cel_shaded])
     first.accept()
     expect shows(tab, "3 of 5 slots free") and tab.has_text(css(".facts"), "number 1 in the queue")
   })
@@ -66,7 +69,7 @@ test "a change to a complete loop joins the end of the queue, and keeps that pla
     kit = cast.kit
     (bo, _) = (taken_from(kit, joined("bo"), "Fox"), taken_from(kit, joined("cy"), "Owl"))
     cast.get_through(4)
-    cast.ask([42])
+    cast.ask([:cel_shaded])
     expect clients_in_line(kit) == ["bo", "cy", "ann"]
     _ = joined("di").send(ordering("Eel"))
     cast.accept()
@@ -85,7 +88,7 @@ test "a loop that's completed with a change waiting has never left the queue" {
     _ = (taken_from(cast.kit, joined("bo"), "Fox"), taken_from(cast.kit, joined("cy"), "Owl"))
     cast.get_through(3)
     cast.finish()
-    cast.ask([42])
+    cast.ask([:cel_shaded])
     cast.approve()
     expect clients_in_line(cast.kit) == ["ann", "bo", "cy"]
     cast.accept()
@@ -108,7 +111,7 @@ test "a change to a complete loop is on the board until it's declined" {
   play(() => {
     cast = taken_order()
     cast.get_through(4)
-    cast.ask([42])
+    cast.ask([:cel_shaded])
     desk = cast.kit.open_tab("/")
     expect desk.texts(css(".lane-color .badge")) == ["Complete", "Change requested"]
     expect desk.texts(css(".stats dd"))[0] == "1"
@@ -133,7 +136,8 @@ test "two changes at once both go behind those who are waiting" (lags: List<Lag>
     (fox, owl) =
       (taken_from(cat.kit, joined("bo"), "Fox"), taken_from(cat.kit, joined("cy"), "Owl"))
     for cast in [copy cat, copy fox] { cast.get_through(4) }
-    entrants = [cat, fox].map(it => (copy it.ann, Server.changes.ask(it.id, it.quote([42]), "")))
+    entrants =
+      [cat, fox].map(it => (copy it.ann, Server.changes.ask(it.id, it.quote([:cel_shaded]), "")))
     expect race(entrants, lags).all(reply => reply.status() == 200)
     line = clients_in_line(owl.kit)
     expect line[0] == "cy" and line[1..].sorted() == ["ann", "bo"]
@@ -151,7 +155,7 @@ fn move_on(cast: Cast, edit rng: random.Rng) -> Bool {
     (_, some(_), 1) => ann.send(Server.changes.withdraw(latest(ann, id)))
     (:complete, some(_), _) => kit.send(Server.changes.decline(latest(kit, id), ""))
     (:complete, none, _) | (_, none, 0) =>
-      cast.ask(if shown.animation.chosen().get(4) == 42 { [41] } else { [42] })
+      cast.ask(if shown.animation == loop_with([:flat]) { [:cel_shaded] } else { [:flat] })
     (:reviewing(_), _, _) => cast.approve()
     else => if rng.below(12) == 0 {
       cancel_by(ann, id)

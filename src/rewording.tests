@@ -98,7 +98,7 @@ test "only the client rewords, and only a change in words that's still waiting" 
     why = if ending == 3 { "has been canceled" } else { "no longer waiting" }
     expect cast.reword("Give her a cap") fails e and e.message.contains(why)
     if ending == 3 { return }
-    cast.ask([22])
+    cast.ask([:four_seconds])
     expect cast.reword("Give her a cap") fails e and e.message.contains("can't be reworded")
   })
 }
@@ -241,7 +241,7 @@ test "only the client has the button, and not for a listed change" with test_tab
     tabs = [copy ann, copy kit, mum, bo].map(person => person.open_tab("/commissions/{id}"))
     expect tabs.map(tab => tab.is_visible("Reword")) == [true, false, false, false]
     kit.send(Server.changes.decline(latest(kit, id), ""))
-    cast.ask([22])
+    cast.ask([:four_seconds])
     expect shows(tabs[0], "You've confirmed this quote")
     expect tabs[0].texts(css(".waiting-change button")) == ["Withdraw change"]
   })

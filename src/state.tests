@@ -140,7 +140,7 @@ test "a commission only joins the queue at its end, and doesn't move once it's t
   // "1" is complete, "2" is in the queue, and any new id sorts after both.
   var before = holding(sample(4, 4))
   put(edit before, "ann", "2", sample(0, 0))
-  asked = asking(sample(4, 4), [42])
+  asked = asking(sample(4, 4), [:cel_shaded])
   rejoined = Commission { ..asked, rejoined: "3" }
   expect not is_allowed(before, "ann", current => put(edit current, "ann", "1", asked))
   expect is_allowed(before, "ann", current => put(edit current, "ann", "1", rejoined))
@@ -171,13 +171,13 @@ fn with_other_art(commission: Commission, stage: Int) -> Commission {
 }
 
 test "no step can replace a finished stage that it leaves finished" {
-  asked = asking(sample(3, 2), [33])
+  asked = asking(sample(3, 2), [:full_scene])
   (earlier, later) = match each(0..5) {
     0 => (sample(2, 2), sample(2, 2))
-    1 => (sample(2, 2), sample(3, 2))                           // Clean lines are finished,
-    2 => (sample(3, 2), sample(2, 2))                           // or taken back,
-    3 => (sample(3, 2), sample(3, 3))                           // or approved,
-    else => (asked, with_change(asked, quote_on(asked, [33])))  // or reopened by a change.
+    1 => (sample(2, 2), sample(3, 2))  // Clean lines are finished,
+    2 => (sample(3, 2), sample(2, 2))  // or taken back,
+    3 => (sample(3, 2), sample(3, 3))  // or approved,
+    else => (asked, with_change(asked, quote_on(asked, [:full_scene])))  // or reopened by a change.
   }
 
   expect who_may(earlier, later) != []
@@ -186,22 +186,24 @@ test "no step can replace a finished stage that it leaves finished" {
 }
 
 test "a stage that's waiting for approval can't be replaced either" {
-  asked = asking(sample(2, 1), [33])
+  asked = asking(sample(2, 1), [:full_scene])
   (earlier, later) =
-    each((sample(2, 1), sample(2, 1)), (asked, with_change(asked, quote_on(asked, [33]))))
+    each((sample(2, 1), sample(2, 1)), (asked, with_change(asked, quote_on(asked, [:full_scene]))))
   expect who_may(earlier, later) != []
   expect who_may(earlier, with_other_art(later, 1)) == []
 }
 
 test "only the client confirms a quote, and only a current one at the order's prices" {
   earlier = sample(2, 1)
-  expect who_may(earlier, asking(earlier, [22])) == ["ann"]
-  expect who_may(earlier, Commission { ..earlier, request: asking(sample(1, 1), [22]).request })
-    == []
+  expect who_may(earlier, asking(earlier, [:four_seconds])) == ["ann"]
+  expect who_may(earlier, Commission {
+    ..earlier,
+    request: asking(sample(1, 1), [:four_seconds]).request,
+  }) == []
 
   expect who_may(earlier, asking(earlier, [])) == []
 
-  var cheap = quote_on(earlier, [22])
+  var cheap = quote_on(earlier, [:four_seconds])
   cheap.wanted.picks[1].choice.extra = 0
   expect who_may(earlier, Commission {
     ..earlier,
@@ -212,7 +214,7 @@ test "only the client confirms a quote, and only a current one at the order's pr
 test "only the client asks in words, and not in place of a listed change" {
   (earlier, asked) = (sample(2, 1), asking_in_words(sample(2, 1), "Give her a hat"))
   expect who_may(earlier, asked) == ["ann"]
-  expect who_may(asking(earlier, [22]), asked) == []
+  expect who_may(asking(earlier, [:four_seconds]), asked) == []
 }
 
 // `holding` saves a commission at revision 0, which is then the id of an offer on it.
@@ -223,7 +225,7 @@ test "only the animator offers, under a new id, and only for the words that are 
   (asked, offered) = (asking_in_words(earlier, hat.words), offering(earlier, offered_hat))
   expect who_may(each(copy asked, offering(earlier, Wish { ..hat, id: -1 })), offered) == ["kit"]
   expect who_may(
-    each(copy earlier, asking(earlier, [22]), asking_in_words(earlier, "A cap")),
+    each(copy earlier, asking(earlier, [:four_seconds]), asking_in_words(earlier, "A cap")),
     offered,
   ) == []
   expect who_may(asked, offering(earlier, Wish { ..hat, id: -1 })) == []
@@ -255,7 +257,7 @@ test "a rewording can't also move the loop, the stages, the total or the place i
     0 => later.animation.wishes = [Wish { ..hat, extra: 0 }]
     1 => later.deliveries.truncate(1)
     2 => later.approved = 2
-    3 => later.changes.push(quote_on(earlier, [22]))
+    3 => later.changes.push(quote_on(earlier, [:four_seconds]))
     else => later.rejoined = "3"
   }
 
@@ -264,25 +266,26 @@ test "a rewording can't also move the loop, the stages, the total or the place i
 
 test "a change only waits on a commission that's been taken and hasn't ended" {
   idle = Commission { ..sample(0, 0), status: each(:requested, :declined, :canceled) }
-  expect who_may(idle, each(asking(idle, [22]), asking_in_words(idle, "Give her a hat"))) == []
+  expect who_may(idle, each(asking(idle, [:four_seconds]), asking_in_words(idle, "Give her a hat")))
+    == []
 
-  asked = asking(sample(0, 0), [22])
+  asked = asking(sample(0, 0), [:four_seconds])
   expect who_may(asked, Commission { ..asked, status: :canceled }) == []
 }
 
 test "a loop only changes when the animator accepts the client's current quote" {
-  earlier = asking(sample(2, 1), [22])
-  changed = with_change(earlier, quote_on(earlier, [22]))
+  earlier = asking(sample(2, 1), [:four_seconds])
+  changed = with_change(earlier, quote_on(earlier, [:four_seconds]))
   expect who_may(earlier, changed) == ["kit"]
   expect who_may(sample(2, 1), changed) == []
-  expect who_may(earlier, with_change(earlier, quote_on(earlier, [23]))) == []
+  expect who_may(earlier, with_change(earlier, quote_on(earlier, [:six_seconds]))) == []
   expect who_may(earlier, Commission { ..changed, changes: [] }) == []
   expect who_may(earlier, Commission { ..changed, deliveries: earlier.deliveries }) == []
 
   // Clean lines were finished after Ann confirmed.
   overtaken = Commission { ..sample(3, 2), request: earlier.request }
   expect who_may(overtaken, changed) == []
-  expect who_may(overtaken, with_change(overtaken, quote_on(overtaken, [22]))) == []
+  expect who_may(overtaken, with_change(overtaken, quote_on(overtaken, [:four_seconds]))) == []
 }
 
 test "a wish is only made by its client, for their words, on the latest offer and the work so far" {
@@ -291,8 +294,10 @@ test "a wish is only made by its client, for their words, on the latest offer an
   quote = Quote.for_wish(earlier.animation, hat, 2)
   changed = with_change(earlier, quote)
   expect who_may(earlier, changed) == ["ann"]
-  expect who_may(each(copy plain, asking_in_words(plain, hat.words), asking(plain, [22])), changed)
-    == []
+  expect who_may(
+    each(copy plain, asking_in_words(plain, hat.words), asking(plain, [:four_seconds])),
+    changed,
+  ) == []
   expect who_may(offering(sample(3, 2), hat), changed) == []
   expect who_may(earlier, Commission { ..changed, deliveries: earlier.deliveries, approved: 1 })
     == []
@@ -304,7 +309,7 @@ test "a wish is only made by its client, for their words, on the latest offer an
     1 => other.wanted.wishes[0].words = "Give her a castle"
     2 => other.wanted.wishes[0].stage = :color
     3 => other.wanted.wishes[0].extra = 0
-    else => other.wanted.picks = quote_on(earlier, [22]).wanted.picks
+    else => other.wanted.picks = quote_on(earlier, [:four_seconds]).wanted.picks
   }
 
   expect who_may(earlier, with_change(earlier, other)) == []

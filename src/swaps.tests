@@ -107,10 +107,10 @@ test "recording a payment much later doesn't excuse a swapped change" {
   play(() => {
     cast = taken_order()
     cast.finish()
-    cast.ask([42])
+    cast.ask([:cel_shaded])
     desk = cast.kit.open_tab("/commissions/{cast.id}")
     cast.ann.send(Server.changes.withdraw(latest(cast.ann, cast.id)))
-    cast.ask([13])
+    cast.ask([:three_characters])
     wait(11m)
     record_payment(desk)
     expect details(cast.ann, cast.id).summary.paid == 5
@@ -125,7 +125,7 @@ test "a new quote that goes away and comes back higher is stopped" {
   play(() => {
     cast = taken_order()
     cast.finish()
-    cast.ask([12])
+    cast.ask([:two_characters])
     tab = cast.ann.open_tab("/commissions/{cast.id}")
     cast.kit.send(Server.work.unfinish(latest(cast.kit, cast.id)))
     expect shows(tab, "Confirm new quote")
@@ -146,7 +146,7 @@ test "a payment stops each of the client's buttons once, though it swaps nothing
   play(() => {
     cast = taken_order()
     cast.finish()
-    cast.ask([42])
+    cast.ask([:cel_shaded])
     tab = cast.ann.open_tab("/commissions/{cast.id}")
     cast.kit.send(Server.payments.record(latest(cast.kit, cast.id), 5, false))
     expect shows(tab, "recorded a payment of $5")
@@ -216,10 +216,10 @@ fn press_other(tab: BrowserTab, step: OtherStep) {
 
 // Returns a tab that's ready for the press.
 fn Cast.lead_up_to(edit self, decision: Decision) -> BrowserTab {
-  if decision is :confirm_again { @ask([12]) }
+  if decision is :confirm_again { @ask([:two_characters]) }
   @finish()
   match decision {
-    :approve | :withdraw | :accept => @ask([42])
+    :approve | :withdraw | :accept => @ask([:cel_shaded])
     :confirm_offer | :make_offer | :reword => @ask_in_words("Give her a hat")
     :take_on => @id = @ann.send(ordering("Fox"))
     else => {}
@@ -274,7 +274,7 @@ fn Cast.swap(self, decision: Decision) {
     :withdraw | :accept => {
       @ann.send(Server.changes.withdraw(latest(@ann, @id)))
       wait(1s)
-      @ask([13])
+      @ask([:three_characters])
     }
     :make_offer => @reword("Give her a castle")
     :take_on | :record => @kit.send(Server.payments.record(latest(@kit, @id), 5, false))

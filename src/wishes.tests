@@ -26,9 +26,9 @@ test "an ask in words has no price, can't be confirmed or accepted, and doesn't 
     cast.ask_in_words("Make her wave instead")
     expect cast.total() == 36
     expect cast.accept() fails e and e.message.contains("only made by confirming an offer")
-    expect cast.ann.send(Server.changes.confirm(cast.id, cast.quote([22]))) fails e
+    expect cast.ann.send(Server.changes.confirm(cast.id, cast.quote([:four_seconds]))) fails e
       and e.message.contains("only made by confirming an offer")
-    expect cast.ask([22]) fails e and e.message == "A change is already waiting."
+    expect cast.ask([:four_seconds]) fails e and e.message == "A change is already waiting."
     expect cast.ask_in_words("And a hat") fails e and e.message == "A change is already waiting."
 
     cast.get_through(1)
@@ -80,7 +80,7 @@ test "an offer is only for the words that the animator saw, and never for a list
     expect kit.send(Server.wishes.offer(shown, :color, 0, "")) fails e
       and e.code == "changed_elsewhere"
     ann.send(Server.changes.withdraw(latest(ann, id)))
-    cast.ask([22])
+    cast.ask([:four_seconds])
     expect cast.offer(:sketch, 9) fails e and e.message.contains("needs no offer")
   })
 }
@@ -152,7 +152,7 @@ test "words bring a complete loop back to the queue, and a quote for other words
     kit.send(Server.orders.take_on(latest(kit, joined("bo").send(ordering("Fox")))))
     cast.ask_in_words("Make the scarf red")
     expect ann.send(Server.queue.my_places()).map(place => place.number) == [2]
-    expect cast.ask([42]) fails e and e.message == "A change is already waiting."
+    expect cast.ask([:cel_shaded]) fails e and e.message == "A change is already waiting."
     cast.offer(:color, 0)
     red = cast.offered()
     expect red.added_price() == 8
@@ -271,7 +271,7 @@ fn Cast.quote_to_drop(self, position: Int) -> Quote {
 test "a listed change can't alter a wish, or bring back one that was dropped" {
   play(() => {
     cast = with_hat_and_two_stages()
-    var forged = copy cast.quote([22]).value
+    var forged = copy cast.quote([:four_seconds]).value
     match each(0..5) {
       0 => forged.wanted.wishes[0].extra = 0
       1 => forged.wanted.wishes[0].stage = :color
