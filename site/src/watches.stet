@@ -93,11 +93,14 @@ fn Button.has_lost(self, lookout: Lookout, details: Details) -> Bool {
   lookout is :quote(_) | :art(_) and lookout != @lookout(details, :later)
 }
 
-// Each step raises the revision by one, so the difference is how many steps there have been. If
-// that's more than this screen took, one was taken elsewhere. It doesn't matter which, or whether
-// the screen drew them one at a time.
-fn has_step_from_elsewhere(since: Int, revision: Int, own_steps: [Int]) -> Bool {
-  revision - since > own_steps.count(step => since < step <= revision)
+fn Lookout.stops_a_press(self, revision: Int, own_steps: [Int]) -> Bool {
+  match self {
+    // Each step raises the revision by one, so the difference is how many steps there have been. If
+    // that's more than this screen took, then one was taken elsewhere, and it doesn't matter which.
+    :steps(since) => revision - since > own_steps.count(step => since < step <= revision)
+    :quote(_) | :art(_) => false
+    :swapped => true
+  }
 }
 
 // For all of a commission's buttons. It belongs to the screen, since one in a card would forget
@@ -139,12 +142,8 @@ pub helper commission_watch(details: Details) {
   // For a mutation that checks a quote in place of the version.
   pub fn press_on<V: Copy>(action: Action, value: V, send: fn(Seen<V>) fails CallError) {
     revision = details.version.revision
-    is_stopped = match @lookouts.get(Button.of(action, details)) {
-      some(:steps(since)) => has_step_from_elsewhere(since, revision, @own_steps)
-      some(:swapped) => true
-      some(:quote(_) | :art(_)) | none => false
-    }
-
+    is_stopped = @lookouts.get(Button.of(action, details)) is some(lookout)
+      and lookout.stops_a_press(revision, @own_steps)
     await send_unless(is_stopped, value, send, () => catch_up(action))
     @own_steps.push(revision + 1)
   }
