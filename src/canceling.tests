@@ -1,11 +1,18 @@
-// What a cancel bills. The stages cost $6, $12, $10 and $8.
+// What a cancel bills, and what the page says about it. The stages cost $6, $12, $10 and $8.
+import calls { Seen }
 import test_tabs { BrowserTab, css }
 import server/scenarios { TestClient, kill, start, wait }
-import ./account { signed_in }
+import ../share/loops { Loop }
+import ../share/prices { BasePrices, Price, PriceList }
+import ../share/storefront { suggested_shop }
+import ./account { joined, signed_in }
+import ./commission { Brief }
 import ./helpers { Cast, bill_lines, cancel_by, details, latest, shows, taken_order }
 import ./main { play }
+import ./orders
 import ./payments
 import ./people { id_of }
+import ./shop { edit_shop, open_shop }
 import ./work
 
 with scenarios, test_tabs
@@ -134,5 +141,30 @@ test "a cancel is stopped if the week runs out while its question is open" {
     expect asks_about(desk, "$18")
     desk.click("Yes, cancel it")
     expect cast.phase() == :canceled and cast.total() == 18
+  })
+}
+
+test "canceling at any point tells the truth about the stages, even if they're free" {
+  play(() => {
+    (kit, ann) = (open_shop(), joined("ann"))
+    price: Price = each(0, 5)
+    base = BasePrices { sketch: price, motion: price, lines: price, color: price }
+    edit_shop(kit, shop => { shop.prices.base = base })
+    prices = PriceList { ..suggested_shop.prices, base }
+    brief = Brief { title: "Cat", idea: "A cat that hops.", reference: none }
+    id = ann.send(Server.orders.place(Seen.of(prices), Loop.choose(prices, Map()), brief))
+    kit.send(Server.orders.take_on(latest(kit, id)))
+    (cast, approved, unapproved) = (Cast { kit, ann, id }, each(0..4), each(0, 1))
+    cast.get_through(approved)
+    if unapproved == 1 { cast.finish() }
+
+    tab = ann.open_tab("/commissions/{id}")
+    tab.click("Cancel commission")
+    expect tab.has_text(css("dialog"), "No stage is finished") == (approved + unapproved == 0)
+    tab.click("Yes, cancel it")
+    expect tab.texts(css(".frame .state"))
+      == List.filled(approved, Text("Approved"))
+        + List.filled(unapproved, Text("Done"))
+        + List.filled(4 - approved - unapproved, Text("Not started"))
   })
 }

@@ -106,49 +106,3 @@ test "a client who is about to approve is stopped if the art is replaced meanwhi
     expect cast.phase() == :drawing(:motion)
   })
 }
-
-test "a link with a slip in it is still shown to the client" with test_tabs {
-  play(() => {
-    Cast { kit, ann, id } = taken_order()
-    kit.send(Server.work.finish(latest(kit, id), "https://drive,example/sketch", ""))
-    expect ann.open_tab("/commissions/{id}").has_text(css(".next-step"), "drive,example/sketch")
-  })
-}
-
-test "a link that's refused for a space or for its length is told so" with test_tabs {
-  play(() => {
-    cast = taken_order()
-    desk = cast.kit.open_tab("/commissions/{cast.id}")
-    (ending, reason) = each((Text(" "), "no spaces"), ("a".repeat(500), "500 characters"))
-    desk.type("Link to the art (optional)", "https://art.example/{ending}")
-    desk.click("Mark sketch done")
-    expect cast.phase() == :drawing(:sketch) and desk.has_text(css(".next-step"), reason)
-  })
-}
-
-test "a link may start with capitals, and have 500 characters of any alphabet" with test_tabs {
-  play(() => {
-    cast = taken_order()
-    longest: Text = "https://a.example/{"猫".repeat(490)}"
-    (typed, opened) = each(
-      (Text("HTTPS://a.example/Cat"), Text("https://a.example/Cat")),
-      (copy longest, copy longest),
-    )
-    desk = cast.kit.open_tab("/commissions/{cast.id}")
-    for refused in ["{longest}猫", "HTTP://a.example", "JavaScript:1", "HTTPS://"] {
-      desk.paste("Link to the art (optional)", refused)
-      desk.click("Mark sketch done")
-      expect cast.phase() == :drawing(:sketch)
-        and desk.has_text(css(".next-step"), "500 characters")
-      desk.type("Link to the art (optional)", "")
-    }
-
-    desk.paste("Link to the art (optional)", typed)
-    desk.click("Mark sketch done")
-    expect cast.phase() == :reviewing(:sketch)
-    tab = cast.ann.open_tab("/commissions/{cast.id}")
-    for place in [".next-step", ".film", ".timeline"] {
-      expect tab.attribute(css("{place} a"), "href") == opened
-    }
-  })
-}

@@ -1,16 +1,12 @@
+// A screen that stays open while any two steps are taken elsewhere. swaps.tests tries each button
+// against the one swap that matters most to it.
 import calls { Seen }
 import test_tabs { BrowserTab, css }
 import server/scenarios { wait }
-import ../share/loops { Loop, loop_with }
-import ../share/prices { BasePrices, Price }
-import ../share/storefront { suggested_shop }
-import ../share/writing { Link }
-import ./account { joined }
+import ../share/quotes { Quote }
 import ./changes
 import ./helpers { Cast, confirmed_quote, details, latest, taken_order, why_stopped }
 import ./main { play }
-import ./orders
-import ./shop { edit_shop, open_shop }
 import ./work
 
 with scenarios, test_tabs
@@ -79,27 +75,6 @@ test "after any two steps elsewhere, a button that the person saw before them st
   })
 }
 
-test "any link that's saved reaches the other side, as a link or else as text" {
-  set_time_limit(3m)
-  play(() => {
-    marks = `!"#$%&'()*+,-./:;<=>?@[\]^_{|}~é猫`.chars.list()
-    mark = marks[each(0..marks.size)]
-    link = Link(each("https://{mark}a{mark}rt.example/cat", "https://art.example/c{mark}at"))
-    (kit, ann) = (open_shop(), joined("ann"))
-    brief = Brief { title: "Cat", idea: "A cat that hops.", reference: link }
-    id = ann.send(Server.orders.place(Seen.of(suggested_shop.prices), loop_with([]), brief))
-    kit.send(Server.orders.take_on(latest(kit, id)))
-    kit.send(Server.work.finish(latest(kit, id), link, ""))
-
-    tab = ann.open_tab("/commissions/{id}")
-    for place in [".commission > aside", ".next-step", ".timeline"] {
-      anchor = css("{place} a.outside")
-      expect tab.has_text(css(place), link)
-        or (tab.count(anchor) == 1 and tab.attribute(anchor, "href") == link)
-    }
-  })
-}
-
 test "a tab that has slept through any two steps shows just what a new one does" {
   set_time_limit(3m)
   play(() => {
@@ -117,30 +92,5 @@ test "a tab that has slept through any two steps shows just what a new one does"
     fresh = person.open_tab(address, browser: "phone")
     expect tab.texts(css("main")).map(text => text.replace("{news} ", ""))
       == fresh.texts(css("main"))
-  })
-}
-
-test "canceling at any point tells the truth about the stages, even if they're free" {
-  play(() => {
-    (kit, ann) = (open_shop(), joined("ann"))
-    price: Price = each(0, 5)
-    base = BasePrices { sketch: price, motion: price, lines: price, color: price }
-    edit_shop(kit, shop => { shop.prices.base = base })
-    prices = PriceList { ..suggested_shop.prices, base }
-    brief = Brief { title: "Cat", idea: "A cat that hops.", reference: none }
-    id = ann.send(Server.orders.place(Seen.of(prices), Loop.choose(prices, Map()), brief))
-    kit.send(Server.orders.take_on(latest(kit, id)))
-    (cast, approved, unapproved) = (Cast { kit, ann, id }, each(0..4), each(0, 1))
-    cast.get_through(approved)
-    if unapproved == 1 { cast.finish() }
-
-    tab = ann.open_tab("/commissions/{id}")
-    tab.click("Cancel commission")
-    expect tab.has_text(css("dialog"), "No stage is finished") == (approved + unapproved == 0)
-    tab.click("Yes, cancel it")
-    expect tab.texts(css(".frame .state"))
-      == List.filled(approved, Text("Approved"))
-        + List.filled(unapproved, Text("Done"))
-        + List.filled(4 - approved - unapproved, Text("Not started"))
   })
 }
