@@ -86,7 +86,7 @@ pub proof fn costs_what_was_advertised(animation: Loop) {
 // `chosen` has a choice's id under its option's id. Any other option gets its first choice.
 pub fn Loop.choose(prices: PriceList, chosen: Map<Int, Int>) -> Loop {
   // Whatever a client picks on the page is a loop that the server believes.
-  claim result.is_offered_by(prices)
+  claim result.is_picked_from(prices)
 
   picks = prices.options.map(option => {
     found = option.choices.first_where(choice => chosen.get(option.id) == choice.id)
@@ -107,7 +107,7 @@ spec fn Pick.is_from(self, option: Option) -> Bool {
 
 // A loop comes from the browser, prices and all, so the server asks this before it believes one.
 // It may have any of the wishes that are `agreed`, in their order, and no others.
-pub fn Loop.is_offered_by(self, prices: PriceList, agreed: [Wish] = []) -> Bool {
+pub fn Loop.is_picked_from(self, prices: PriceList, agreed: [Wish] = []) -> Bool {
   claim result
     == (@base == prices.base
       and @wishes == agreed.filter(wish => @wishes.has(wish))

@@ -37,9 +37,9 @@ test "extras add up to the cent, in any order, and when they share a stage" {
   expect odd.price() == 1_010.56
 }
 
-test "a loop is only on offer with every option, and at the listed prices" {
+test "a loop is only believed with every option, and at the listed prices" {
   var forged = loop_with([:two_characters, :full_scene])
-  expect forged.is_offered_by(suggested_shop.prices)
+  expect forged.is_picked_from(suggested_shop.prices)
   match each(0..5) {
     0 => forged.base.color = 1
     1 => forged.picks[0].choice.extra = 0
@@ -48,7 +48,7 @@ test "a loop is only on offer with every option, and at the listed prices" {
     else => forged.picks.swap(0, 1)
   }
 
-  expect not forged.is_offered_by(suggested_shop.prices)
+  expect not forged.is_picked_from(suggested_shop.prices)
 }
 
 pub fn wishing(animation: Loop, wishes: [Wish]) -> Loop { Loop { ..animation, wishes } }
@@ -62,12 +62,12 @@ test "a wish's extra is added to its stage and each later one" {
   expect animation.price() == 52
 }
 
-test "a loop is only on offer with wishes that were agreed, as they were agreed" {
+test "a loop is only believed with wishes that were agreed, as they were agreed" {
   (plain, prices, agreed) = (loop_with([]), suggested_shop.prices, [hat, sparkles])
-  expect not wishing(plain, [hat]).is_offered_by(prices)
+  expect not wishing(plain, [hat]).is_picked_from(prices)
 
   kept: List<List<Wish>> = [[], [hat], [sparkles], [hat, sparkles]]
-  expect kept.all(wishes => wishing(plain, wishes).is_offered_by(prices, agreed: agreed))
+  expect kept.all(wishes => wishing(plain, wishes).is_picked_from(prices, agreed: agreed))
   forged: List<List<Wish>> = [
     [sparkles, hat],
     [hat, hat],
@@ -76,5 +76,5 @@ test "a loop is only on offer with wishes that were agreed, as they were agreed"
     [Wish { ..hat, words: "Give her a castle" }],
   ]
 
-  expect not forged.any(wishes => wishing(plain, wishes).is_offered_by(prices, agreed: agreed))
+  expect not forged.any(wishes => wishing(plain, wishes).is_picked_from(prices, agreed: agreed))
 }

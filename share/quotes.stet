@@ -3,8 +3,8 @@ import ./loops { Loop, Pick, Wish }
 import ./prices { PriceList, Usd }
 import ./stages { Stage, StageCount }
 
-// An offer to change a loop from `was` to `wanted`. It records how many stages were finished, so it
-// stops being the current quote as soon as another one is, even if the price stays the same.
+// What it takes to change a loop from `was` to `wanted`. It records how many stages were finished,
+// so it stops being the current quote as soon as another one is, even if the price stays the same.
 pub data Quote { was: Loop, wanted: Loop, finished: StageCount }
   where was.base == wanted.base and was.picks.size == wanted.picks.size
 
@@ -176,7 +176,7 @@ pub fn Quote.dropped_wishes(self) -> List<Wish> {
 
 // If no choice is swapped, nobody pays to redo a stage unless a wish that they drop is drawn in it.
 pub proof fn dropping_reopens_its_stages(quote: Quote, prices: PriceList, stage: Stage) {
-  require quote.wanted.is_offered_by(prices, agreed: quote.was.wishes)
+  require quote.wanted.is_picked_from(prices, agreed: quote.was.wishes)
   require quote.wanted.picks == quote.was.picks
   claim quote.reopens(stage)
     == (Int(stage) < quote.finished and any wish in quote.was.wishes {

@@ -1,5 +1,5 @@
 // What can be done to a commission, by whom and when. Mutations refuse by these, and the page's
-// buttons come from them, so it offers just what the server allows.
+// buttons come from them, so it shows just what the server allows.
 import ../share/loops { max_wishes, no_room_for_a_wish }
 import ./commission { Commission }
 import ./roles { Side }

@@ -37,13 +37,13 @@ fn price(cents: Int) -> Price { Price(Usd.units(cents)) }
 fn id_at(position: Int) -> Int { 7 - position }
 
 fn price_list(menu: Menu) -> PriceList {
-  options = List.filled_by(menu.offers.size, i => {
-    extras = menu.offers[i].extras
+  options = List.filled_by(menu.options.size, i => {
+    extras = menu.options[i].extras
     choices = List.filled_by(extras.size, j => {
       Choice { id: id_at(j), label: "Choice {j}", extra: price(extras[j]) }
     })
 
-    Option { id: id_at(i), name: "Option {i}", stage: Stage.all[menu.offers[i].stage], choices }
+    Option { id: id_at(i), name: "Option {i}", stage: Stage.all[menu.options[i].stage], choices }
   })
 
   base = menu.base.map(cents => price(cents))
@@ -151,7 +151,7 @@ fn Trial.new(menu: Menu, take rng: random.Rng) -> Trial {
   edit_shop(kit, shop => { shop.prices = price_list(menu) })
 
   var design = Design { choices: [] }
-  for offer in menu.offers { design.choices.push(rng.below(offer.extras.size)) }
+  for option in menu.options { design.choices.push(rng.below(option.extras.size)) }
   brief = Brief { title: "Cat", idea: "A cat that hops.", reference: none }
   id = ann.send(Server.orders.place(Seen.of(price_list(menu)), loop_from(menu, design), brief))
   var trial = Trial { people: [bo, mum, kit, ann], id, model: Model { menu, design }, rng }
@@ -212,10 +212,11 @@ fn Trial.let_everyone_try(edit self, move: Move, age: Int = 0) {
   @rng.shuffle(edit everyone)
   for person in everyone {
     if person is not :bo {
-      expect details(@client(person), @id).may.has(action_for(move)) == @model.offers(person, move)
+      expect details(@client(person), @id).may.has(action_for(move))
+        == @model.has_button_for(person, move)
     }
 
-    if move is :cancel and @model.offers(person, move) {
+    if move is :cancel and @model.has_button_for(person, move) {
       expect @client(person).send(Server.orders.bill_if_canceled(@id))
         == bill_of(@model.canceled_by(person))
     }
@@ -327,9 +328,9 @@ test "an order that's paid for and then ends unanswered takes only payments and 
 
 data Entrant { person: Person, attempt: Attempt, call: ExportCall<()> }
 
-// A move that this person's screen offers. A message never conflicts, so it's the last resort.
+// A move that this person has a button for. A message never conflicts, so it's the last resort.
 fn Trial.enter(edit self, person: Person) -> Entrant {
-  moves = Move.all.filter(move => move is not :write and @model.offers(person, move))
+  moves = Move.all.filter(move => move is not :write and @model.has_button_for(person, move))
   move = if moves.is_empty() { Move.write } else { moves[@rng.below(moves.size)] }
   (attempt, shown) = @prepare(move)
   Entrant { person, attempt, call: call_for(person, attempt, shown) }

@@ -70,7 +70,7 @@ fn check_quote(commission: Commission, seen: Seen<Quote>) {
     == (seen.value.was == commission.animation
       and seen.value.finished == commission.deliveries.size
       and seen.value.wanted != seen.value.was
-      and seen.value.wanted.is_offered_by(commission.prices, agreed: commission.animation.wishes))
+      and seen.value.wanted.is_picked_from(commission.prices, agreed: commission.animation.wishes))
 
   quote = seen.value
   if quote.was != commission.animation {
@@ -82,7 +82,7 @@ fn check_quote(commission: Commission, seen: Seen<Quote>) {
     message: "The work has moved on since that quote. Check the new one, and confirm it.",
   )
   if quote.wanted == quote.was { fail calls.invalid("Pick something different first.") }
-  if not quote.wanted.is_offered_by(commission.prices, agreed: quote.was.wishes) {
+  if not quote.wanted.is_picked_from(commission.prices, agreed: quote.was.wishes) {
     fail calls.invalid("That isn't on this commission's price list.")
   }
 }

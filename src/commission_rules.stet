@@ -79,7 +79,7 @@ pub fn asks_and_offers_fairly(earlier: Commission, later: Commission, side: Side
       and quote.was == later.animation
       and quote.finished == later.deliveries.size
       and quote.wanted != later.animation
-      and quote.wanted.is_offered_by(later.prices, agreed: later.animation.wishes)
+      and quote.wanted.is_picked_from(later.prices, agreed: later.animation.wishes)
     :in_words(_, none) if earlier.request is none =>
       side is :client and later.animation.wishes.size < 10
     :in_words(_, none) => side is :client and is_reworded(earlier, later)

@@ -3,18 +3,18 @@
 import random
 
 // An option: the stage where it's settled, and what each of its choices adds.
-pub data Offer { stage: Int, extras: List<Int> }
+pub data MenuOption { stage: Int, extras: List<Int> }
 
 // A price list.
-pub data Menu { base: List<Int>, offers: List<Offer> }
+pub data Menu { base: List<Int>, options: List<MenuOption> }
 
 pub const suggested_menu = Menu {
   base: [600, 1200, 1000, 800],
-  offers: [
-    Offer { stage: 0, extras: [0, 300, 600] },
-    Offer { stage: 1, extras: [0, 500, 900] },
-    Offer { stage: 2, extras: [0, 200, 700] },
-    Offer { stage: 3, extras: [0, 600] },
+  options: [
+    MenuOption { stage: 0, extras: [0, 300, 600] },
+    MenuOption { stage: 1, extras: [0, 500, 900] },
+    MenuOption { stage: 2, extras: [0, 200, 700] },
+    MenuOption { stage: 3, extras: [0, 600] },
   ],
 }
 
@@ -22,23 +22,23 @@ pub const suggested_menu = Menu {
 // lines, a first choice that isn't the cheapest, and two choices at one price.
 pub const awkward_menu = Menu {
   base: [199, 0, 1001, 33],
-  offers: [
-    Offer { stage: 3, extras: [7, 0, 250] },
-    Offer { stage: 1, extras: [125, 125] },
-    Offer { stage: 1, extras: [99, 1, 100_000] },
+  options: [
+    MenuOption { stage: 3, extras: [7, 0, 250] },
+    MenuOption { stage: 1, extras: [125, 125] },
+    MenuOption { stage: 1, extras: [99, 1, 100_000] },
   ],
 }
 
 // Any price list that the shop allows, from no options up to 8 with 8 choices each.
 pub fn Menu.random(edit rng: random.Rng) -> Menu {
-  var offers = List<Offer>()
+  var options = List<MenuOption>()
   for _ in 0..rng.below(9) {
     choice_count = 1 + rng.below(8)
     extras = random_prices(edit rng, choice_count)
-    offers.push(Offer { stage: rng.below(4), extras })
+    options.push(MenuOption { stage: rng.below(4), extras })
   }
 
-  Menu { base: random_prices(edit rng, 4), offers }
+  Menu { base: random_prices(edit rng, 4), options }
 }
 
 fn random_prices(edit rng: random.Rng, count: Int) -> List<Int> {
@@ -134,8 +134,8 @@ pub fn Model.done(self) -> Int { @links.size }
 
 fn Model.cost(self, stage: Int) -> Int {
   var cost = @menu.base[stage]
-  for i, offer in @menu.offers {
-    if offer.stage <= stage { cost += offer.extras[@design.choices[i]] }
+  for i, option in @menu.options {
+    if option.stage <= stage { cost += option.extras[@design.choices[i]] }
   }
 
   for custom in @design.customs {
@@ -187,7 +187,7 @@ fn Model.is_time_for(self, move: Move) -> Bool {
 }
 
 // Whether this person's screen should have a button for the move.
-pub fn Model.offers(self, person: Person, move: Move) -> Bool {
+pub fn Model.has_button_for(self, person: Person, move: Move) -> Bool {
   move.belongs_to(person) and @is_time_for(move)
 }
 
@@ -298,8 +298,8 @@ fn Model.change_to(edit self, wanted: Design) {
 
 // Whether a finished stage has settled anything in some other way than `wanted`.
 fn Model.has_drawn_other_than(self, wanted: Design) -> Bool {
-  for i, offer in @menu.offers {
-    if offer.stage < @done() and @design.choices[i] != wanted.choices[i] { return true }
+  for i, option in @menu.options {
+    if option.stage < @done() and @design.choices[i] != wanted.choices[i] { return true }
   }
 
   for custom in @design.customs + wanted.customs {
@@ -322,7 +322,7 @@ pub fn Model.next_wanted(self, edit rng: random.Rng) -> Design {
   if wanted.choices.is_empty() or (wanted != @design and rng.below(2) == 0) { return wanted }
   for _ in 0..=rng.below(2) {
     option = rng.below(wanted.choices.size)
-    wanted.choices[option] = (@design.choices[option] + 1) % @menu.offers[option].extras.size
+    wanted.choices[option] = (@design.choices[option] + 1) % @menu.options[option].extras.size
   }
 
   wanted

@@ -27,7 +27,7 @@ export mutation place(
     db.shop.prices,
     message: "The prices have changed since you saw them. Check them, and order again.",
   )
-  if not animation.is_offered_by(db.shop.prices) {
+  if not animation.is_picked_from(db.shop.prices) {
     fail calls.invalid("That isn't on the price list.")
   }
 

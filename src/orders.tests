@@ -182,7 +182,7 @@ test "a price that rises while a client is typing stops their first press" with 
   })
 }
 
-test "an order that's declined or canceled says so, and offers nothing more" with test_tabs {
+test "an order that's declined or canceled says so, and can't be canceled again" with test_tabs {
   play(() => {
     (kit, ann) = (open_shop(), joined("ann"))
     address = "/commissions/{ann.send(ordering("Cat"))}"

@@ -24,7 +24,7 @@ test "a visitor sees each stage's price, and what each choice adds to a whole lo
   play(() => {
     tab = open_tab("/")
     expect tab.texts(css(".frame .caption")) == ["from $6", "from $12", "from $10", "from $8"]
-    expect tab.texts(css(".offer .amount")) == [
+    expect tab.texts(css(".price-card .amount")) == [
       "included", "+$12", "+$24", "included", "+$15", "+$27", "included", "+$4", "+$14",
       "included", "+$6",
     ]
@@ -50,8 +50,9 @@ test "the animator opens the shop, changes a price, and replaces an option" {
 
     visitor = open_tab("/", browser: "phone")
     expect visitor.texts(css(".frame .caption"))[0] == "from $7.50"
-    expect visitor.texts(css(".offer h3")) == ["Characters", "Length", "Background", "Sparkles"]
-    expect visitor.texts(css(".offer .amount")).last() == "+$2.50"
+    expect visitor.texts(css(".price-card h3"))
+      == ["Characters", "Length", "Background", "Sparkles"]
+    expect visitor.texts(css(".price-card .amount")).last() == "+$2.50"
     expect not visitor.is_visible("Three") and not visitor.is_visible("Closed for now")
   })
 }

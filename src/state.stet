@@ -124,7 +124,7 @@ fn State.would_take(self, order: Commission) -> Bool {
   @shop.is_open
     and @slots_taken() < @shop.slots
     and order.prices == @shop.prices
-    and order.animation.is_offered_by(@shop.prices)
+    and order.animation.is_picked_from(@shop.prices)
     and rules.starts_afresh(order)
 }
 

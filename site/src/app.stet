@@ -18,7 +18,7 @@ const config = site.Config {}
 // This takes a screen's place if there's no such address, or if a query that the screen awaits is
 // refused.
 view ErrorPage(error: CallError) at else in Layout {
-  // If a session has just ended, the layout is already offering a sign-in.
+  // If a session has just ended, the layout is already showing the sign-in form.
   if error.kind is :signed_out and not Server.session_ended {
     <Welcome/>
   } else {

@@ -47,13 +47,13 @@ pub view PriceGuide(prices: PriceList) {
       </Frame>
     }
   </Film>
-  <div class="offers">
-    for option in prices.options { <Offer option={option}/> }
+  <div class="price-cards">
+    for option in prices.options { <PriceCard option={option}/> }
   </div>
 }
 
-view Offer(option: Option) {
-  <div class="card stack offer">
+view PriceCard(option: Option) {
+  <div class="card stack price-card">
     <div class="row">
       <h3>{option.name}</h3>
       <StageTag stage={option.stage} class="end"/>
