@@ -3,7 +3,7 @@ import widgets/dialog
 import ../../share/stages { Stage }
 import ../../src/commissions { Details }
 import ../../src/payments { Amount }
-import ./layout { Field }
+import ./form_fields { Field }
 import ./money { dollars }
 import ./quote_view { reopened_text }
 import ./receipt { Line }

@@ -9,8 +9,10 @@ import ../../share/writing { Note }
 import ../../src/changes
 import ../../src/commissions { Details }
 import ../../src/wishes
-import ./layout { Field, Notice, Shell }
+import ./form_fields { ReasonField, WordsField }
+import ./layout { Shell }
 import ./money { dollars }
+import ./notice { Notice }
 import ./picker { Picker, WishDropper }
 import ./quote_view { QuoteView, reopened_text }
 import ./watches { form_watch }
@@ -95,16 +97,6 @@ view WordsForm(id: Text, edit wording: Wording) {
     </p>
     <button class="primary">"Ask for an offer"</button>
   </form>
-}
-
-pub view WordsField(...input) {
-  <Field label="What would you like changed?" name="words" autocomplete="off" required .../>
-}
-
-pub view ReasonField(...textarea) {
-  <div>
-    <label>"Tell the animator more (optional)" <textarea name="reason" rows="2" .../></label>
-  </div>
 }
 
 // `dropped` has the ids of the wishes to leave out.

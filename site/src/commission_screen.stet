@@ -8,7 +8,8 @@ import ../../src/conversation
 import ../../src/orders { LastBill }
 import ./bill { Bill }
 import ./film { Film, Frame, StageTag }
-import ./layout { OutsideLink, Shell, address_of }
+import ./layout { Shell }
+import ./links { OutsideLink, address_of }
 import ./money { dollars }
 import ./next_step { NextStep }
 import ./phases { PhaseBadge, stage_state }

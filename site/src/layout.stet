@@ -1,13 +1,11 @@
-// What the screens share.
+// What goes around the screens.
 import avatar { Avatar }
 import icons { Icon }
 import router
 import widgets/dialog
 import widgets/toasts
-import ../../share/writing { Note, after_https }
 import ../../src/account
 import ./sign_in { SignInAgain }
-import ./typed { isolated }
 
 // Goes around every screen.
 pub view Layout(children: view()) {
@@ -71,42 +69,3 @@ pub view Shell(children: view()) in Layout {
 }
 
 fn is_at(section: Str) -> Bool { router.segments().first() == section }
-
-// An input and its label. If what's typed is refused, Stet puts the reason after the label, inside
-// the div.
-pub view Field(label: Str, ...input) {<div><label>{label} <input .../></label></div>}
-
-// Where a link leads, or none if it isn't a sound web address.
-pub fn address_of(link: Str) -> Href? { safe_href("https://{try after_https(link)}") }
-
-// A link that someone has typed. It shows its host, so that people know where they're going.
-pub view OutsideLink(link: Str, label: Str, ...a) {
-  if address_of(link) is some(address) {
-    <a class="outside" href={address} target="_blank" rel="noopener noreferrer" ...>
-      <Icon name={icons.external_link}/>
-      "{label} on {isolated(address.host_and_port())}"
-    </a>
-  } else {
-    <p class="written">
-      "This link may have a slip in it, and can't be opened from here: {isolated(link)}"
-    </p>
-  }
-}
-
-// Asks whether the person is sure, and lets them say why.
-pub view NoteDialog(title: Str, accept: Str, on.send: Note, on.close) {
-  fn send(note: Note) { await on.send(note) }
-
-  <dialog.Dialog aria-label={title} on.close={on.close()}>
-    <h2>{title}</h2>
-    <form on.submit={await send(form)}>
-      <div><label>"Say why (optional)" <textarea name="note" rows="3" autofocus/></label></div>
-      <footer>
-        <button class="danger">{accept}</button>
-        <button type="button" on.click={on.close()}>"Go back"</button>
-      </footer>
-    </form>
-  </dialog.Dialog>
-}
-
-pub view Notice(title: Str, text: Str) { <hgroup><h2>{title}</h2><p>{text}</p></hgroup> }

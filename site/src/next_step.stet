@@ -4,8 +4,11 @@ import ../../share/writing { Link, Note }
 import ../../src/commissions { Details }
 import ../../src/orders
 import ../../src/work
-import ./layout { Field, NoteDialog, Notice, OutsideLink }
+import ./dialogs { NoteDialog }
+import ./form_fields { Field }
+import ./links { OutsideLink }
 import ./money { dollars }
+import ./notice { Notice }
 import ./typed { isolated }
 import ./watches { commission_watch }
 

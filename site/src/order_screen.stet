@@ -5,7 +5,8 @@ import ../../share/stages { Stage }
 import ../../src/commission { Brief }
 import ../../src/orders
 import ../../src/shop
-import ./layout { Field, Shell }
+import ./form_fields { Field }
+import ./layout { Shell }
 import ./money { dollars }
 import ./picker { Picker }
 import ./receipt { Line }

@@ -4,7 +4,8 @@ import widgets/dialog
 import ../../src/account
 import ../../src/people { Person }
 import ../../src/roles { Role }
-import ./layout { Field, Shell }
+import ./form_fields { Field }
+import ./layout { Shell }
 import ./typed { isolated }
 
 view PeopleScreen() at "/people" in Shell {

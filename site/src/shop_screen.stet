@@ -5,7 +5,8 @@ import widgets/toasts
 import ../../share/prices { BasePrices, Choice, Option, Price, full_extra }
 import ../../share/stages { Stage }
 import ../../src/shop
-import ./layout { Field, Shell }
+import ./form_fields { Field }
+import ./layout { Shell }
 import ./money { signed_dollars }
 
 view ShopScreen() at "/shop" in Shell {

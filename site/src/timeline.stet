@@ -4,7 +4,7 @@ import widgets/relative_time { RelativeTime }
 import ../../share/quotes { Quote }
 import ../../src/conversation { Entry }
 import ../../src/history { Happening }
-import ./layout { OutsideLink }
+import ./links { OutsideLink }
 import ./money { dollars, signed_dollars }
 import ./quote_view { reopened_text, swaps_text, wishes_text }
 import ./typed { isolated, quoted }

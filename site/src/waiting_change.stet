@@ -3,8 +3,9 @@ import ../../share/quotes { Quote }
 import ../../src/changes
 import ../../src/commission { Request }
 import ../../src/commissions { Details }
-import ./layout { NoteDialog, Notice }
+import ./dialogs { NoteDialog }
 import ./money { signed_dollars }
+import ./notice { Notice }
 import ./quote_view { QuoteView }
 import ./typed { isolated, quoted }
 import ./waiting_wish { WaitingWish }

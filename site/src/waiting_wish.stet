@@ -8,8 +8,8 @@ import ../../share/writing { Note, Words }
 import ../../src/commission { Offer }
 import ../../src/commissions { Details }
 import ../../src/wishes
-import ./change_screen { ReasonField, WordsField }
-import ./layout { Field, Notice }
+import ./form_fields { Field, ReasonField, WordsField }
+import ./notice { Notice }
 import ./quote_view { QuoteView }
 import ./typed { isolated, quoted }
 import ./watches { commission_watch }
