@@ -1,8 +1,8 @@
 // What a commission costs, line by line, and how much of that has been paid.
-import widgets/dialog
 import ../../share/stages { Stage }
 import ../../src/commissions { Details }
 import ../../src/payments { Amount }
+import ./dialogs { FormDialog }
 import ./form_fields { Field }
 import ./money { dollars }
 import ./quote_view { reopened_text }
@@ -77,20 +77,20 @@ view PaymentDialog(details: Details, watch: commission_watch, on.close) {
     on.close()
   }
 
-  <dialog.Dialog aria-label="Record a payment" on.close={on.close()}>
-    <h2>"Record a payment"</h2>
-    <p class="muted">
-      "So far, {isolated(@summary.client)} has paid {dollars(@summary.paid)} of {dollars(@summary.total)}."
-    </p>
-    <form on.submit={await record(form)}>
-      <Field label="Amount in dollars" name="amount" inputmode="decimal" required autofocus/>
-      <label>
-        <input type="checkbox" name="is_refund"/> "This is a refund, or corrects a mistake"
-      </label>
-      <footer>
-        <button class="primary">"Record"</button>
-        <button type="button" on.click={on.close()}>"Go back"</button>
-      </footer>
-    </form>
-  </dialog.Dialog>
+  <FormDialog
+    title="Record a payment"
+    accept="Record"
+    on.submit={await record(form)}
+    on.close={on.close()}
+  >
+    view lead() {
+      <p class="muted">
+        "So far, {isolated(@summary.client)} has paid {dollars(@summary.paid)} of {dollars(@summary.total)}."
+      </p>
+    }
+    <Field label="Amount in dollars" name="amount" inputmode="decimal" required autofocus/>
+    <label>
+      <input type="checkbox" name="is_refund"/> "This is a refund, or corrects a mistake"
+    </label>
+  </FormDialog>
 }

@@ -85,6 +85,13 @@ pub view WishView(wish: Wish) {
   </div>
 }
 
+// The client's reason for a wish that's waiting.
+pub view ReasonView(reason: Str) {
+  if not reason.is_blank() {
+    <p class="written"><span class="muted">"The reason: "</span>{isolated(reason)}</p>
+  }
+}
+
 // Gives "change Length to 4 seconds, Shading to Flat and drop “Give her a hat”".
 pub fn swaps_text(quote: Quote) -> Text {
   swaps = quote.swaps()

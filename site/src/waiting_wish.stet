@@ -1,16 +1,12 @@
-// A change in the client's own words, which isn't settled yet.
-import widgets/dialog
-import ../../share/loops { Wish }
-import ../../share/prices { Price }
-import ../../share/quotes { Quote }
-import ../../share/stages { Stage }
-import ../../share/writing { Note, Words }
+// The card for a change in the client's own words, which isn't settled yet.
+import ../../share/writing { Words }
 import ../../src/commission { Offer }
 import ../../src/commissions { Details }
 import ../../src/wishes
-import ./form_fields { Field, ReasonField, WordsField }
 import ./notice { Notice }
-import ./quote_view { QuoteView }
+import ./offer_dialog { OfferDialog }
+import ./quote_view { QuoteView, ReasonView }
+import ./reword_dialog { RewordDialog }
 import ./typed { isolated, quoted }
 import ./watches { commission_watch }
 
@@ -37,7 +33,7 @@ pub view WaitingWish(
   <Heading details={details}/>
   if offer is none { <p class="written"><strong>{quoted(words)}</strong></p> }
   if details.offered is some(quote) { <QuoteView quote={quote} total={details.summary.total}/> }
-  <Reason reason={reason}/>
+  <ReasonView reason={reason}/>
   if offer?.note is some(note) and not note.is_blank() {
     <p class="written"><span class="muted">"The animator's note: "</span>{isolated(note)}</p>
   }
@@ -89,12 +85,6 @@ pub view WaitingWish(
   }
 }
 
-view Reason(reason: Str) {
-  if not reason.is_blank() {
-    <p class="written"><span class="muted">"The reason: "</span>{isolated(reason)}</p>
-  }
-}
-
 view Heading(details: Details) {
   live client = isolated(details.summary.client)
 
@@ -116,102 +106,4 @@ view Heading(details: Details) {
       text="It isn't on the price list, so it needs an offer."
     />
   }
-}
-
-// All that saving would replace is in the dialog, so only a step since it opened stops a press.
-view RewordDialog(
-  details: Details,
-  old_words: Words,
-  old_reason: Str,
-  watch: commission_watch,
-  on.close,
-) {
-  fn save(words: Words, reason: Note) {
-    await watch.press(:reword, seen => await Server.wishes.reword(seen, words, reason))
-    on.close()
-  }
-
-  <dialog.Dialog aria-label="Reword your change" on.close={on.close()}>
-    <h2>"Reword your change"</h2>
-    <form on.submit={await save(form)}>
-      <WordsField value={old_words} autofocus/>
-      <ReasonField value={old_reason}/>
-      if details.offered is not none {
-        <p class="alert warning" role="status">
-          "You have an offer for this as it stands. Saving ends that offer, and you'll wait for a new one."
-        </p>
-      }
-      <p class="muted">"You keep your place in the queue. This counts as one of your messages."</p>
-      <footer>
-        <button class="primary">"Save"</button>
-        <button type="button" on.click={on.close()}>"Go back"</button>
-      </footer>
-    </form>
-  </dialog.Dialog>
-}
-
-// The words, the reason and the quote are all in the dialog, so only a step since it opened stops a
-// press.
-view OfferDialog(
-  details: Details,
-  words: Words,
-  reason: Str,
-  earlier: Offer?,
-  watch: commission_watch,
-  on.close,
-) {
-  var stage: Stage? = earlier?.stage
-  var extra: Price? = earlier?.extra else 0
-
-  // This is none until the fields make an offer.
-  live wish = wish_from(details, words, @stage, @extra)
-
-  fn send(note: Note) {
-    terms = @wish else return
-    await watch.press(
-      :make_offer,
-      seen => await Server.wishes.offer(seen, terms.stage, terms.extra, note),
-    )
-    on.close()
-  }
-
-  <dialog.Dialog aria-label="Your offer" on.close={on.close()}>
-    <h2>"Your offer"</h2>
-    // allow(unchecked-edit): `send` goes through the watch, which stops it if the offer has changed.
-    <form on.submit={await send(form)}>
-      <label>
-        "Earliest stage that it affects"
-        <select value={edit @stage} required autofocus>
-          <option value="">"Choose a stage"</option>
-          for choice in Stage.all key choice { <option value={choice.name}>{choice.title}</option> }
-        </select>
-      </label>
-      <Field label="Extra per stage, in dollars" inputmode="decimal" value={edit @extra} required/>
-      <Field
-        label="Note with the offer (optional)"
-        name="note"
-        value={earlier?.note else ""}
-        autocomplete="off"
-      />
-      if @wish is some(wish) {
-        <QuoteView
-          quote={Quote.for_wish(details.animation, wish, details.summary.finished)}
-          total={details.summary.total}
-        />
-      } else {
-        <p class="muted written">
-          "Give a stage, and an extra from $0 to $1,000, to see the quote for {quoted(words)}."
-        </p>
-      }
-      <Reason reason={reason}/>
-      <footer>
-        <button class="primary">"Send offer"</button>
-        <button type="button" on.click={on.close()}>"Go back"</button>
-      </footer>
-    </form>
-  </dialog.Dialog>
-}
-
-fn wish_from(details: Details, words: Words, stage: Stage?, extra: Price?) -> Wish? {
-  Wish { id: details.version.revision, words, stage: try stage, extra: try extra }
 }
