@@ -6,6 +6,9 @@ pub table Stage | title: Str    | about: Str {
   color         | "Color"       | "Color and finishing"
 }
 
+// Gives "clean lines".
+pub fn Stage.in_a_sentence(self) -> Text { @title.lower_ascii() }
+
 // A number of stages, counted from the first.
 pub type StageCount = Int where 0 <= it <= 4
 

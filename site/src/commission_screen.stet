@@ -62,7 +62,7 @@ view Progress(details: Details) {
         if details.deliveries.get(Int(stage))?.link is some(link)
             and address_of(link) is some(address) {
           <a class="caption" href={address} target="_blank" rel="noopener noreferrer">
-            "See {stage.title.lower_ascii()}"
+            "See {stage.in_a_sentence()}"
           </a>
         }
       </Frame>
@@ -114,7 +114,7 @@ view CancelButton(details: Details, watch: commission_watch) {
 
 fn cost_of_canceling(details: Details, bill: LastBill) -> Text {
   if bill.left_off is some(stage) {
-    "The bill will be {dollars(bill.total)}, with {stage.title.lower_ascii()} left off, since it isn't approved and was marked done less than 7 days ago."
+    "The bill will be {dollars(bill.total)}, with {stage.in_a_sentence()} left off, since it isn't approved and was marked done less than 7 days ago."
   } else if details.summary.finished == 0 and bill.total == 0 {
     "No stage is finished, so it costs nothing."
   } else {

@@ -91,12 +91,12 @@ view FinishStage(details: Details, stage: Stage, watch: commission_watch) {
       autocomplete="off"
     />
     <Field label="Note (optional)" name="note" autocomplete="off"/>
-    <button class="primary">"Mark {stage.title.lower_ascii()} done"</button>
+    <button class="primary">"Mark {stage.in_a_sentence()} done"</button>
   </form>
 }
 
 view ReviewStage(details: Details, stage: Stage, watch: commission_watch) {
-  live name = stage.title.lower_ascii()
+  live name = stage.in_a_sentence()
 
   if details.may.has(:approve) {
     <Notice

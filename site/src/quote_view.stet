@@ -52,7 +52,7 @@ pub view QuoteView(quote: Quote, total: Usd) {
     <dl class="receipt">
       for stage in quote.reopened() key stage {
         <Line
-          label="Redo {stage.title.lower_ascii()}"
+          label="Redo {stage.in_a_sentence()}"
           amount={signed_dollars(quote.was.stage_price(stage))}
         />
       }
@@ -109,10 +109,10 @@ pub fn wishes_text(quote: Quote) -> Text {
 
 fn terms_text(wish: Wish) -> Text {
   extra = if wish.extra == 0 { "no extra" } else { "an extra of {dollars(wish.extra)} a stage" }
-  "{wish.stage.title.lower_ascii()} on, with {extra}"
+  "{wish.stage.in_a_sentence()} on, with {extra}"
 }
 
 // Gives "motion, clean lines".
 pub fn reopened_text(quote: Quote) -> Text {
-  quote.reopened().map(stage => stage.title.lower_ascii()).join(", ")
+  quote.reopened().map(stage => stage.in_a_sentence()).join(", ")
 }

@@ -80,9 +80,9 @@ fn describe(what: Happening) -> Text {
     :took_order => "took the order"
     :declined_order => "declined the order"
     :canceled => "canceled the commission"
-    :finished(stage, _) => "marked {stage.title.lower_ascii()} done"
-    :unfinished(stage) => "went back to working on {stage.title.lower_ascii()}"
-    :approved(stage) => "approved {stage.title.lower_ascii()}"
+    :finished(stage, _) => "marked {stage.in_a_sentence()} done"
+    :unfinished(stage) => "went back to working on {stage.in_a_sentence()}"
+    :approved(stage) => "approved {stage.in_a_sentence()}"
     :asked_for_change(quote) =>
       "asked to {swaps_text(quote)} ({signed_dollars(quote.added_price())})"
     :confirmed_new_quote(quote) => "confirmed a new quote ({signed_dollars(quote.added_price())})"
