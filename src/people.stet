@@ -15,15 +15,15 @@ import ./roles
 import ./roles { Role }
 import ./state { database, State }
 
-// If the role went to whoever joined first, a stranger could take over a new server. If no admin
-// can sign in, a new ADMIN_EMAIL adds another, who can then disable the old ones.
-pub fn add_first_admin() {
+// If the role went to whoever joined first, a stranger could take over a new server. An ADMIN_EMAIL
+// that has no account yet always adds an animator, who can then disable any earlier ones.
+pub fn add_animator_from_settings() {
   members.add_admin_from_env_with(
     "ADMIN_EMAIL",
     "ADMIN_PASSWORD",
     database,
     Role.animator.rank(),
-    (draft, admin) => { draft.state.names.insert(admin.id, "Animator") },
+    (draft, animator) => { draft.state.names.insert(animator.id, "Animator") },
   )
 }
 
@@ -86,9 +86,20 @@ fn is_active_animator(tx: Tx, id: Str) -> Bool {
   member.role >= Role.animator.rank() and not member.invited and not member.disabled
 }
 
-// An animator who is removed could come back by any of these. They may have sent one again or
-// raised its role, so it doesn't matter who sent it first.
-fn end_staff_invitations(staff: Staff, edit db: State, edit tx: Tx) {
+// Makes a change to an account. If that removes an animator, it ends every invitation for a
+// guardian or an animator, since they could come back by any of those. They may have sent one again
+// or raised its role, so it doesn't matter who sent it first.
+fn alter_account<E>(
+  staff: Staff,
+  edit db: State,
+  edit tx: Tx,
+  id: Str,
+  alter: fn(edit Tx) fails E,
+) {
+  was_animator = is_active_animator(tx, id)
+  alter(edit tx)
+  if not was_animator or is_active_animator(tx, id) { return }
+
   waiting = tx.members.list().items.filter(it => it.invited and it.role >= Role.guardian.rank())
   for member in waiting { end_invitation(staff, edit db, edit tx, member.id) }
 }
@@ -96,9 +107,9 @@ fn end_staff_invitations(staff: Staff, edit db: State, edit tx: Tx) {
 export mutation set_role(staff: Staff, edit db: State, edit tx: Tx, id: Text, role: Role) {
   roles.check_at_least(staff.role, :animator)
   if role is :client { notices.tell_if_staff(edit tx, id, :made_a_client) }
-  removes_an_animator = is_active_animator(tx, id) and role is not :animator
-  members.set_role(edit tx, id, role.rank(), members.as_staff(staff), database)
-  if removes_an_animator { end_staff_invitations(staff, edit db, edit tx) }
+  alter_account(staff, edit db, edit tx, id, change => {
+    members.set_role(edit change, id, role.rank(), members.as_staff(staff), database)
+  })
 }
 
 // For someone who has left. They're signed out and can't sign in, and their rows stay.
@@ -111,9 +122,9 @@ export mutation set_disabled(
 ) {
   if is_disabled {
     notices.tell_if_staff(edit tx, id, :disabled)
-    removes_an_animator = is_active_animator(tx, id)
-    members.disable(edit tx, id, members.as_staff(staff), database)
-    if removes_an_animator { end_staff_invitations(staff, edit db, edit tx) }
+    alter_account(staff, edit db, edit tx, id, change => {
+      members.disable(edit change, id, members.as_staff(staff), database)
+    })
   } else {
     members.enable(edit tx, id, members.as_staff(staff), database)
   }
