@@ -5,7 +5,6 @@ import error
 import json { Json }
 import smtp
 import server/jobs
-import server/mail
 import server/members { Member }
 import server/saved_state { Tx }
 import ./history { Happening }
@@ -76,14 +75,7 @@ fn send(mailer: Mailer, site_url: Href, job: jobs.Job<Notice>) {
 fn deliver(mailer: Mailer, member: Member, subject: Str, text: Str, key: Str) {
   address = smtp.Address.parse_international(member.name)
     else fail jobs.give_up(error.other("a member's address can't be mailed"))
-  message = smtp.Mail {
-    sender: smtp.Mailbox { name: "", address: mailer.sender },
-    to: [smtp.Mailbox { name: "", address }],
-    subject,
-    text,
-  }
-
-  with mail.Transport = mailer.relay { jobs.require_sent(mail.try_send(key, message)) }
+  mailer.send(address, subject, text, key: key)
 }
 
 // ## Removed guardians and animators
