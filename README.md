@@ -43,7 +43,7 @@ No request can store anything that breaks these rules, though the proofs don't c
 - Rewording a change ends any offer, and leaves the loop, its stages and its total alone.
 - Only a client can order, and only from an open shop at its prices. That commission's price list then never changes.
 - Only the animator changes the shop, answers an order, marks a stage done, makes an offer or records a payment. Only the client approves a stage or asks for a change. Nobody else can change a commission.
-- An approved stage keeps its link, unless an agreed change reopens it.
+- An approved stage keeps its link, unless an agreed change reopens it. Retake can't tell if the art behind a link is replaced.
 - The animator's cancel only bills an unapproved stage if it was marked done at least 168 hours before. A canceled commission stays canceled, at the same total.
 - Whatever is done to a commission adds a true entry to its history, and no entry is ever edited or removed.
 
